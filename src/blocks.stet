@@ -1,0 +1,398 @@
+// Finds Markdown's block structure, as far as notes need it: which lines are prose and which are
+// code, where the headings are, and which lines belong to a note.
+
+pub type Kind =
+  | blank
+  | verbatim      // code, a comment or a rule, where nothing is a reference
+  | paragraph     // the first line of a paragraph
+  | continuation  // a later line of one
+  | single        // prose that ends with its line, such as a `#` heading
+  | metadata      // a line of YAML front matter
+
+// The `[^label]:` that begins a note.
+pub data NoteStart {
+  label: Text,
+  parent: Size?,  // the note that it's nested in, if any
+  margin: Text,   // the quote marks and indentation of the blocks around it
+}
+
+// Without its note's label and indentation, a line reads `margin + content`.
+pub data Line {
+  kind: Kind,
+  margin: Text,  // indentation, quote marks and list markers
+  content: Text,
+  note: Size?,  // the innermost note that it's in, counting the file's notes from 0
+  note_start: NoteStart? = none,
+  heading_level: Int? = none,  // on the first line of a heading that's in no quote, list or note
+  is_in_list: Bool,
+  is_nested: Bool,  // in a quote or a list of its own note, or of the running text
+}
+
+// A code block or a comment that's still open at the end of the file.
+pub data Unclosed { line_number: Int, closer: Text }
+
+pub data Blocks { lines: List<Line>, unclosed: Unclosed? }
+
+pub const spaces = ascii_set(" \t")
+const digits = ascii_set("0123456789")
+const label_enders = ascii_set(" \t\r\n[]")
+const code_indent = 4  // This is also how far a note's later lines are indented.
+
+// Returns the label, if the text begins with `[^label]`.
+pub fn leading_label(text: Str) -> Str? {
+  rest = try text.strip_prefix("[^")
+  end = try rest.bytes.find_in(label_enders)
+  if end > 0 and rest[end] == ']' { rest[..end] } else { none }
+}
+
+fn note_label(text: Str) -> Str? {
+  label = try leading_label(text)
+  if text.get(label.size + 3) == ':' { label } else { none }
+}
+
+fn run_size(text: Str, mark: u8) -> Int {
+  text.bytes.find_where(byte => byte != mark) else text.size
+}
+
+fn is_space_or_end(text: Str, at: Int) -> Bool { at == text.size or spaces.has(text[at]) }
+
+fn hash_level(text: Str) -> Int? {
+  level = run_size(text, '#')
+  if 1 <= level <= 6 and is_space_or_end(text, level) { level } else { none }
+}
+
+fn underline_level(text: Str) -> Int? {
+  marks = text.trim_end()
+  mark = try marks.get(0)
+  if run_size(marks, mark) < marks.size { return none }
+  match mark {
+    '=' => 1
+    '-' => 2
+    else => none
+  }
+}
+
+fn is_rule(text: Str) -> Bool {
+  mark = text.get(0) else return false
+  mark is '-' | '*' | '_'
+    and text.bytes.all(byte => byte == mark or spaces.has(byte))
+    and text.bytes.count(byte => byte == mark) >= 3
+}
+
+fn opening_fence(text: Str) -> Str? {
+  mark = try text.get(0)
+  if mark is not '`' | '~' { return none }
+  size = run_size(text, mark)
+  if size < 3 or (mark == '`' and text[size..].has('`')) { none } else { text[..size] }
+}
+
+fn closes_fence(text: Str, fence: Str) -> Bool {
+  text.starts_with(fence) and text[run_size(text, fence[0])..].is_blank()
+}
+
+// Returns what ends the HTML, if the text begins a comment or an element that isn't Markdown
+// inside.
+fn raw_html_closer(text: Str) -> Text? {
+  if text.starts_with("<!--") { return "-->" }
+  rest = try text.strip_prefix("<")
+  for name in ["pre", "script", "style"] {
+    if rest.bytes.starts_with_no_case_ascii(name)
+        and (is_space_or_end(rest, name.size) or rest[name.size] == '>') {
+      return "</{name}>"
+    }
+  }
+
+  none
+}
+
+fn list_marker(text: Str) -> Str? {
+  digit_count = text.bytes.skip(0, digits)
+  mark = try text.get(digit_count)
+  is_marker = if digit_count == 0 {
+    mark is '-' | '+' | '*'
+  } else {
+    digit_count <= 9 and mark is '.' | ')'
+  }
+
+  if is_marker and is_space_or_end(text, digit_count + 1) { text[..digit_count + 1] } else { none }
+}
+
+fn can_interrupt_paragraph(item: Str, marker: Str) -> Bool {
+  not item[marker.size..].is_blank() and (marker.size == 1 or marker == "1." or marker == "1)")
+}
+
+fn is_yaml_key(line: Str) -> Bool {
+  (key, some(value)) = line.cut(':') else return false
+  not key.is_empty()
+    and key.bytes.all(byte => byte.is_letter() or byte.is_digit() or byte is '_' | '-')
+    and is_space_or_end(value, 0)
+}
+
+// Returns how many lines the YAML front matter has, if these lines begin with some.
+fn metadata_size(lines: [Str]) -> Int? {
+  if lines.size < 3 or lines[0].trim_end() != "---" or not is_yaml_key(lines[1]) { return none }
+  for index in 2..lines.size {
+    line = lines[index].trim_end()
+    if line == "---" or line == "..." { return index + 1 }
+    if not (line.is_empty() or line[0] is ' ' | '-' | '#' or is_yaml_key(line)) { return none }
+  }
+
+  none
+}
+
+// A place in a line. Indentation is counted in columns, so it can be partway through a tab.
+type Cursor { line: Str, at: Int = 0, column: Int = 0, tab_columns_left: Int = 0 }
+
+fn width(byte: u8, column: Int) -> Int {
+  if byte == '\t' { 4 - column % 4 } else { 1 }
+}
+
+fn Cursor.content_at(self) -> Int { @line.bytes.skip(@at, spaces) }
+
+fn Cursor.content(self) -> Str { @line[@content_at()..] }
+
+fn Cursor.indent(self) -> Int {
+  var column = @column + @tab_columns_left
+  for byte in @line[@at..@content_at()].bytes { column += width(byte, column) }
+  column - @column
+}
+
+// Moves on by this many columns, or to the end of the line.
+fn Cursor.advance(edit self, columns: Int) {
+  for _ in 0..columns {
+    if @tab_columns_left == 0 {
+      byte = @line.get(@at) else return
+      @tab_columns_left = width(byte, @column)
+      @at += 1
+    }
+
+    @tab_columns_left -= 1
+    @column += 1
+  }
+}
+
+fn Cursor.text_until(self, end: Int) -> Text { " ".repeat(@tab_columns_left) + @line[@at..end] }
+
+type Container = quote | item(indent: Int) | note(index: Size)
+
+// Moves past what keeps this line in the container. Returns false if the line isn't in it.
+fn Cursor.enter(edit self, container: Container) -> Bool {
+  indent = match container {
+    :quote => {
+      if @indent() >= code_indent or not @content().starts_with(">") { return false }
+      @advance(@indent() + 1)
+      @advance(min(@indent(), 1))
+      return true
+    }
+    :item(columns) => columns
+    :note(_) => code_indent
+  }
+
+  if @indent() < indent and not @content().is_empty() { return false }
+  @advance(indent)
+  true
+}
+
+// The block that the next line may continue.
+type Open = nothing | paragraph(first_line: Size) | fence(Unclosed) | html(Unclosed)
+
+type Scanner {
+  lines: List<Line> = [],
+  containers: List<Container> = [],
+  open: Open = :nothing,
+  note_count: Size = 0,
+}
+
+// What's known of the line that's being read.
+type Reading {
+  cursor: Cursor,
+  origin: Cursor,   // where the text of its note begins, or else the line
+  depth: Size = 0,  // how many of the open containers it's in
+  note_start: NoteStart? = none,
+}
+
+fn innermost_note(containers: [Container]) -> Size? {
+  for container in reverse containers {
+    if container is :note(index) { return index }
+  }
+
+  none
+}
+
+fn Scanner.add(edit self, reading: Reading, kind: Kind, content_at: Int) {
+  @lines.push(Line {
+    kind,
+    margin: reading.origin.text_until(content_at),
+    content: reading.cursor.line[content_at..],
+    note: innermost_note(@containers),
+    note_start: reading.note_start,
+    is_in_list: @containers.any(container => container is :item(_)),
+    is_nested: @containers.last() is some(:quote | :item(_)),
+  })
+}
+
+fn Scanner.close_blocks(edit self, depth: Size) {
+  @containers.truncate(depth)
+  @open = :nothing
+}
+
+fn Scanner.open_container(edit self, edit reading: Reading, container: Container) {
+  @close_blocks(reading.depth)
+  @containers.push(container)
+  reading.depth += 1
+}
+
+fn Scanner.is_in_paragraph(self, reading: Reading) -> Bool {
+  @open is :paragraph(_) and reading.depth == @containers.size
+}
+
+// Opens the quotes, list items and note that begin on this line.
+fn Scanner.open_containers(edit self, edit reading: Reading) {
+  // After a list marker or a label, `[^a]:` is a reference and a colon.
+  var can_start_note = true
+  while reading.cursor.indent() < code_indent {
+    indent = reading.cursor.indent()
+    content = reading.cursor.content()
+    if reading.cursor.enter(:quote) {
+      @open_container(edit reading, :quote)
+    } else if can_start_note and note_label(content) is some(label) {
+      reading.note_start = NoteStart {
+        label,
+        parent: innermost_note(@containers[..reading.depth]),
+        margin: reading.origin.text_until(reading.cursor.at),
+      }
+
+      reading.cursor.advance(indent + label.size + "[^]:".size)
+      reading.cursor.advance(reading.cursor.indent())
+      reading.origin = reading.cursor
+      @open_container(edit reading, :note(@note_count))
+      @note_count += 1
+      can_start_note = false
+    } else if list_marker(content) is some(marker)
+        and not is_rule(content)
+        and (not @is_in_paragraph(reading) or can_interrupt_paragraph(content, marker)) {
+      reading.cursor.advance(indent + marker.size)
+      gap = reading.cursor.indent()
+      padding = if gap > code_indent or reading.cursor.content().is_empty() { 1 } else { gap }
+      reading.cursor.advance(padding)
+      @open_container(edit reading, :item(indent + marker.size + padding))
+      can_start_note = false
+    } else {
+      return
+    }
+  }
+}
+
+// Adds a line of raw HTML. Whatever follows its closer is prose again.
+fn Scanner.add_html(edit self, reading: Reading, closer: Str) {
+  at = reading.cursor.content_at()
+  if reading.cursor.content().lower_ascii().bytes.find_bytes(closer) is some(offset) {
+    @open = :nothing
+    @add(reading, :single, at + offset + closer.size)
+  } else {
+    @add(reading, :verbatim, at)
+  }
+}
+
+// Adds the line if it begins a block that's neither a paragraph nor indented code.
+fn Scanner.start_block(edit self, reading: Reading) -> Bool {
+  content = reading.cursor.content()
+  at = reading.cursor.content_at()
+  line_number = @lines.size + 1
+  if @is_in_paragraph(reading)
+      and @open is :paragraph(first)
+      and underline_level(content) is some(level) {
+    if @containers.is_empty() { @lines[first].heading_level = level }
+    @open = :nothing
+    @add(reading, :verbatim, at)
+  } else if hash_level(content) is some(level) {
+    @close_blocks(reading.depth)
+    @add(reading, :single, at)
+    if @containers.is_empty() { @lines[line_number - 1].heading_level = level }
+  } else if is_rule(content) {
+    @close_blocks(reading.depth)
+    @add(reading, :verbatim, at)
+  } else if opening_fence(content) is some(fence) {
+    @close_blocks(reading.depth)
+    @open = :fence(Unclosed { line_number, closer: fence })
+    @add(reading, :verbatim, at)
+  } else if raw_html_closer(content) is some(closer) {
+    @close_blocks(reading.depth)
+    @open = :html(Unclosed { line_number, closer })
+    @add_html(reading, closer)
+  } else {
+    return false
+  }
+
+  true
+}
+
+// A paragraph's later lines may leave out the marks of its containers, and are still in them.
+fn Scanner.continue_paragraph(edit self, reading: Reading) {
+  @add(reading, :continuation, reading.cursor.content_at())
+  if innermost_note(@containers[reading.depth..]) is not none {
+    // The margin isn't the note's. Only deep indentation matters, as it stops a block from
+    // starting.
+    is_deep = reading.cursor.indent() >= code_indent
+    @lines[@lines.size - 1].margin = if is_deep { " ".repeat(code_indent) } else { "" }
+  }
+}
+
+fn Scanner.read_line(edit self, line: Str) {
+  var reading = Reading { cursor: Cursor { line }, origin: Cursor { line } }
+  for container in @containers {
+    if not reading.cursor.enter(container) { break }
+    reading.depth += 1
+    if container is :note(_) { reading.origin = reading.cursor }
+  }
+
+  is_raw = reading.depth == @containers.size and @open is :fence(_) | :html(_)
+  if not is_raw { @open_containers(edit reading) }
+  at = reading.cursor.content_at()
+  is_indented = reading.cursor.indent() >= code_indent
+  if at == line.size {
+    if not is_raw { @close_blocks(reading.depth) }
+    @add(reading, :blank, at)
+  } else if is_raw and @open is :fence(fence) {
+    if not is_indented and closes_fence(line[at..], fence.closer) { @open = :nothing }
+    @add(reading, :verbatim, at)
+  } else if is_raw and @open is :html(html) {
+    @add_html(reading, html.closer)
+  } else if not is_indented and @start_block(reading) {
+    return
+  } else if @open is :paragraph(_) {
+    @continue_paragraph(reading)
+  } else {
+    @close_blocks(reading.depth)
+    if not is_indented { @open = :paragraph(@lines.size) }
+    @add(reading, if is_indented { :verbatim } else { :paragraph }, at)
+  }
+}
+
+fn Scanner.add_metadata(edit self, lines: [Str]) {
+  @close_blocks(0)
+  for line in lines {
+    @add(Reading { cursor: Cursor { line }, origin: Cursor { line } }, :metadata, 0)
+  }
+}
+
+pub fn scan(text: Str) -> Blocks {
+  lines = text.lines()
+  var scanner = Scanner {}
+  while scanner.lines.size < lines.size {
+    rest = lines[scanner.lines.size..]
+    if scanner.open is :nothing and metadata_size(rest) is some(size) {
+      scanner.add_metadata(rest[..size])
+    } else {
+      scanner.read_line(rest[0])
+    }
+  }
+
+  // Inside a container, a block ends when the container does, so it needs no closer.
+  unclosed: Unclosed? = match scanner.open {
+    :fence(block) | :html(block) if scanner.containers.is_empty() => block
+    else => none
+  }
+
+  Blocks { lines: take scanner.lines, unclosed }
+}
