@@ -347,12 +347,15 @@ fn Scanner.read_line(edit self, line: Str) {
   }
 
   is_raw = reading.depth == @containers.size and @open is :fence(_) | :html(_)
+  continued_depth = reading.depth
   if not is_raw { @open_containers(edit reading) }
   at = reading.cursor.content_at()
   is_indented = reading.cursor.indent() >= code_indent
   if at == line.size {
     if not is_raw { @close_blocks(reading.depth) }
-    @add(reading, :blank, at)
+    is_bare_marker =
+      reading.depth > continued_depth and @containers.last() is some(:quote | :item(_))
+    @add(reading, if is_bare_marker { :verbatim } else { :blank }, at)
   } else if is_raw and @open is :fence(fence) {
     if not is_indented and closes_fence(line[at..], fence.closer) { @open = :nothing }
     @add(reading, :verbatim, at)

@@ -78,3 +78,7 @@ test "any text is read line for line" (text: Text) {
     if line.note is none { expect line.margin + line.content == text.lines()[index] }
   }
 }
+
+test "an empty list item or quote isn't a blank line" {
+  expect outline("-\n\n>\n>\n[^x]:") == "v b v b b0"
+}

@@ -1,0 +1,168 @@
+// Reads one source file, and separates its running text from its labeled notes.
+import ./blocks { Line }
+import ./spans
+
+// A file is made of stretches: some running text, and then the notes that follow it.
+pub data Spot { line_number: Int, stretch: Int }
+
+pub type Token =
+  | text(Text)
+  | margin(Text)  // what comes before a paragraph's later line, which is no part of an inline note
+  | reference(label: Text, spot: Spot)
+  | open(Spot)  // the `^[` of an inline note
+  | close
+  | heading(level: Int)  // comes just before a heading's line
+
+// A labeled note. Its tokens have no indentation of their own, and no line break at the end.
+pub data Definition { label: Text, spot: Spot, tokens: List<Token> }
+
+pub data Draft {
+  body: List<Token>,  // Each line ends with a line break.
+  definitions: List<Definition>,
+  ends_in_list: Bool,
+  unclosed: blocks.Unclosed?,  // The body has its closer added, or it would hide all that follows.
+}
+
+// This line comes before the unused notes in the output, so it's dropped from a source.
+pub const unused_marker = "<!-- Unused notes -->"
+
+// Markdown's way to end a list, so that the list doesn't swallow an indented line after it.
+pub const list_ender = "<!-- -->"
+
+// Collects the lines of the running text, or of one note.
+type Collector {
+  tokens: List<Token> = [],
+  blank_lines: List<Text> = [],  // held back until another line follows
+  cut_margin: Text? = none,      // the margin of a note that was cut out since the last line
+  is_in_list: Bool = false,
+}
+
+fn Collector.add_text(edit self, text: Str) {
+  if not text.is_empty() { @tokens.push(:text(text)) }
+}
+
+fn Collector.cut(edit self, margin: Str) {
+  @cut_margin = margin
+  @blank_lines.push(margin)
+}
+
+fn Collector.begin_block(edit self, first: Line) {
+  if @tokens.is_empty() {
+    // Blank lines at the start are dropped.
+  } else if @cut_margin.take() is some(margin) {
+    // One blank line is left where a note was. The one with fewest `>` ends the same quotes.
+    blank = @blank_lines.min_by(line => line.count(">")) else panic("a cut adds a blank line")
+    gap = "{blank.trim_end()}\n"
+    @add_text(gap)
+    indent = first.margin.strip_prefix(margin)?.get(0)
+    if @is_in_list and indent is some(' ' | '\t') { @add_text("{margin}{list_ender}\n{gap}") }
+  } else {
+    @add_text(@blank_lines.map(line => "{line}\n").join(""))
+  }
+
+  @blank_lines.clear()
+  @cut_margin = none
+  @is_in_list = first.is_in_list
+  if first.heading_level is some(level) { @tokens.push(:heading(level)) }
+  @add_text(first.margin)
+}
+
+// Adds a part of the lines' joined contents. `row` is the index of the line that it starts in.
+fn Collector.add_prose(edit self, text: Str, lines: [Line], edit row: Int) {
+  for part in text.split_inclusive('\n') {
+    @add_text(part)
+    if part.ends_with("\n") {
+      row += 1
+      @tokens.push(:margin(lines[row].margin))
+    }
+  }
+}
+
+// Adds a paragraph, or a single line of another kind.
+fn Collector.add_block(edit self, lines: [Line], spot: Spot) {
+  @begin_block(lines[0])
+  text = lines.map(line => line.content[..]).join("\n")
+  var at = 0, row = 0
+  if lines[0].kind is not :verbatim {
+    for mark in spans.scan(text).marks {
+      @add_prose(text[at..mark.start], lines, edit row)
+      here = Spot { ..spot, line_number: spot.line_number + row }
+      @tokens.push(match mark.kind {
+        :reference => :reference(text[mark.start + 2..mark.end - 1], here)
+        :open => :open(here)
+        :close => :close
+      })
+
+      at = mark.end
+    }
+  }
+
+  @add_prose(text[at..], lines, edit row)
+  @add_text("\n")
+}
+
+type Reader {
+  body: Collector = Collector {},
+  notes: List<OpenNote> = [],
+  stretch: Int = 0,
+  is_after_note: Bool = false,
+}
+
+type OpenNote { label: Text, spot: Spot, collector: Collector = Collector {} }
+
+fn Reader.collector(self, note: Size?) -> edit Collector {
+  if note is some(index) { @notes[index].collector } else { @body }
+}
+
+fn is_unused_marker(line: Line) -> Bool {
+  line.kind is :single
+    and line.note is none
+    and line.margin == unused_marker
+    and line.content.is_blank()
+}
+
+fn Reader.add_block(edit self, lines: [Line], line_number: Int) {
+  first = lines[0]
+  if first.note_start is some(start) {
+    @collector(start.parent).cut(start.margin)
+    @notes.push(OpenNote { label: start.label, spot: Spot { line_number, stretch: @stretch } })
+    @is_after_note = true
+  }
+
+  if first.kind is :blank {
+    @collector(first.note).blank_lines.push(first.margin)
+  } else if is_unused_marker(first) {
+    @body.cut("")
+  } else {
+    if first.note is none and replace(edit @is_after_note, false) { @stretch += 1 }
+    spot = Spot { line_number, stretch: @stretch }
+    @collector(first.note).add_block(lines, spot)
+  }
+}
+
+fn OpenNote.finish(take self) -> Definition {
+  var tokens = take @collector.tokens
+  _ = tokens.pop()  // the last line's break
+  Definition { label: take @label, spot: @spot, tokens }
+}
+
+pub fn read(text: Str) -> Draft {
+  scanned = blocks.scan(text.trim_prefix("\u{feff}"))
+  var reader = Reader {}, at = 0
+  while at < scanned.lines.size {
+    var end = at + 1
+    while scanned.lines.get(end)?.kind == :continuation { end += 1 }
+    reader.add_block(scanned.lines[at..end], at + 1)
+    at = end
+  }
+
+  if scanned.unclosed is some(block) { reader.body.add_text("{block.closer}\n") }
+  var definitions = List<Definition>()
+  for note in take reader.notes { definitions.push(note.finish()) }
+  Draft {
+    ends_in_list: reader.body.is_in_list,
+    body: take reader.body.tokens,
+    definitions,
+    unclosed: scanned.unclosed,
+  }
+}
