@@ -121,6 +121,27 @@ fn can_interrupt_paragraph(item: Str, marker: Str) -> Bool {
   not item[marker.size..].is_blank() and (marker.size == 1 or marker == "1." or marker == "1)")
 }
 
+// Adds a backslash to a line of prose, if it would otherwise begin a list, a heading or the like.
+pub fn escape_block_start(line: Str) -> Text {
+  is_block = line.starts_with(">")
+    or hash_level(line) is not none
+    or is_rule(line)
+    or underline_level(line) is not none
+    or opening_fence(line) is not none
+    or (raw_html_closer(line) is some(closer) and not line.lower_ascii().contains(closer))
+  at = if note_label(line) is some(label) {
+    label.size + "[^]".size
+  } else if list_marker(line) is some(marker) {
+    marker.size - 1
+  } else if is_block {
+    0
+  } else {
+    return line
+  }
+
+  "{line[..at]}\\{line[at..]}"
+}
+
 fn is_yaml_key(line: Str) -> Bool {
   (key, some(value)) = line.cut(':') else return false
   not key.is_empty()

@@ -1,0 +1,96 @@
+// Writes the essay as one Markdown document. Notes get their numbers as their references are
+// written, so the numbers are in the order that a reader meets them.
+import ./draft
+import ./essay { Essay, NoteId, Piece }
+import ./numbering { Numbering, SpareLabels }
+import ./prose
+
+pub data Document {
+  text: Text,
+  labels: Map<NoteId, Text>,  // each note's new label
+}
+
+type Writer { essay: read Essay, numbering: Numbering, labels: Map<NoteId, Text>, out: Text = "" }
+
+fn spare_labels(essay: Essay) -> Map<NoteId, Text> {
+  var spare = SpareLabels(), labels = Map<NoteId, Text>()
+  for id, note in essay.notes {
+    if note.kind is :unused | :missing { labels[id] = spare.make("{note.kind.name}-", note.label) }
+  }
+
+  labels
+}
+
+fn Writer.reference(edit self, id: NoteId) -> Text {
+  if @essay.notes[id].kind is :labeled | :inline { @labels[id] = "{@numbering.cite(id)}" }
+  "[^{@labels[id]}]"
+}
+
+fn is_at_line_start(text: Str) -> Bool {
+  text.trim_end_chars(ascii_set(" \t>")).bytes.last() is none | some('\n')
+}
+
+fn Writer.render(edit self, pieces: [Piece]) -> Text {
+  var text = ""
+  for index, piece in pieces {
+    match piece {
+      :text(part) => text.add(part)
+      :reference(id) => {
+        // A line that began `^[a]: b` would turn into the note `[^1]: b`.
+        needs_escape = @essay.notes[id].kind is :inline
+          and is_at_line_start(text)
+          and pieces.get(index + 1) is some(:text(next))
+          and next.starts_with(":")
+        text.add(@reference(id))
+        if needs_escape { text.add("\\") }
+      }
+    }
+  }
+
+  text
+}
+
+fn Writer.begin_block(edit self) {
+  if not @out.is_empty() and not @out.ends_with("\n\n") { @out.add("\n") }
+}
+
+fn Writer.write_note(edit self, label: Str, id: NoteId) {
+  note = @essay.notes[id]
+  var text = @render(note.text)
+  if note.kind is :inline { text = prose.standalone(text) }
+
+  // Indentation means nothing on the label's line, so text that has some starts below it.
+  if text.get(0) is some(' ' | '\t') { text = "\n{text}" }
+  @begin_block()
+  @out.add("[^{label}]:")
+  for index, line in text.split('\n').list() {
+    indent = if line.is_empty() { "" } else if index == 0 { " " } else { "    " }
+    @out.add("{indent}{line}\n")
+  }
+}
+
+// Writes the notes that have been cited so far, and then those that they cite.
+fn Writer.write_cited_notes(edit self) {
+  while @numbering.next_to_write() is some((number, id)) { @write_note("{number}", id) }
+}
+
+fn Writer.set_aside_unused_notes(edit self) {
+  if not @essay.notes.any(note => note.kind is :unused) { return }
+  @begin_block()
+  @out.add("{draft.unused_marker}\n")
+  for id, note in @essay.notes {
+    if note.kind is :unused { @write_note(@labels[id], id) }
+  }
+}
+
+pub fn write(essay: Essay) -> Document {
+  var writer = Writer { essay, numbering: Numbering(), labels: spare_labels(essay) }
+  for section in essay.sections {
+    text = writer.render(section.text)
+    writer.out.add(text)
+  }
+
+  writer.write_cited_notes()
+  writer.set_aside_unused_notes()
+  Document { text: take writer.out, labels: take writer.labels }
+}

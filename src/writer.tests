@@ -1,0 +1,35 @@
+fn essay_of(texts: [Str]) -> Essay { essay.join(texts.map(text => draft.read(text))) }
+
+fn at_end(texts: [Str]) -> Text { write(essay_of(texts)).text }
+
+test "notes are renumbered across files" {
+  expect at_end(["a[^z] b^[inline] c[^z]\n\n[^z]: Z", "[^z]: other\n\nd[^z]"])
+    == "a[^1] b[^2] c[^1]\n\nd[^3]\n\n[^1]: Z\n\n[^2]: inline\n\n[^3]: other\n"
+}
+
+test "notes that only notes cite come after the others, even in a cycle" {
+  expect at_end(["a[^x] b[^y]\n\n[^z]: Z[^x][^z]\n[^x]: X[^z]\n[^y]: Y"])
+    == "a[^1] b[^2]\n\n[^1]: X[^3]\n\n[^2]: Y\n\n[^3]: Z[^1][^3]\n"
+}
+
+test "a reference with no note isn't captured by a new number, or by another file's note" {
+  expect at_end(["a[^1] b[^x]\n\n[^x]: X", "c[^1]", "[^1]: U"])
+    == "a[^missing-1] b[^1]\n\nc[^missing-1-2]\n\n[^1]: X\n\n<!-- Unused notes -->\n\n[^unused-1]: U\n"
+}
+
+test "an unused note is intact, and its references still lead to the same notes" {
+  expect at_end(["[^u]: a[^x]  \n    b^[c\n    d]\n\n        code[^x]\n\ne[^x]\n\n[^x]: X"])
+    == "e[^1]\n\n[^1]: X\n\n<!-- Unused notes -->\n\n"
+      + "[^unused-u]: a[^1]  \n    b^[c\n    d]\n\n        code[^x]\n"
+}
+
+test "a note may be empty, or begin with code" {
+  expect at_end(["[^a][^b]\n\n[^a]:\n\n[^b]:\n        code"])
+    == "[^1][^2]\n\n[^1]:\n\n[^2]:\n        code\n"
+}
+
+test "moving a note doesn't make new Markdown" {
+  expect at_end(["> ^[1990. a]: b"]) == "> [^1]\\: b\n\n[^1]: 1990\\. a\n"
+}
+
+test "nothing comes of nothing" { expect at_end(["", "\n"]) == "" }
