@@ -2,16 +2,21 @@
 import cli
 import io
 import ./tidy { Source }
+import ./writer { HeadingLevel, Layout, Placement }
 
 // Joins Markdown files into one document, with its footnotes renumbered in reading order.
 data Options {
-  files: Files,    // the sources, in reading order, or - for standard input
-  out: cli.File?,  // write the document here, and not to standard output
-}
+  files: Files,                  // the sources, in reading order, or - for standard input
+  out: cli.File?,                // write the document here, and not to standard output
+  place: Placement = :end,       // where the notes go
+  section_level: HeadingLevel?,  // only headings of level 1 to N end a section
+} where section_level is none or place is :section, "--section-level needs --place section"
 
 type Files = List<cli.FileOrDash> where it.size > 0
 
-Options is cli.Cli { files as "FILE", out as "-o --out FILE" }
+Options is cli.Cli {
+  files as "FILE", out as "-o --out FILE", place as "-p --place"
+}
 
 const exit_bad_input = 2
 const exit_not_written = 3
@@ -45,7 +50,9 @@ fn main() -> u8 {
     return io.report(exit_bad_input, "footnote-tidier: {e}")
   }
 
-  outcome = tidy.tidy(sources)
+  var layout = Layout { placement: options.place }
+  if options.section_level is some(level) { layout.section_level = level }
+  outcome = tidy.tidy(sources, layout)
   io.save_or_print(out, add => add(outcome.document)) catch e {
     return io.report(exit_not_written, "footnote-tidier: couldn't write the document: {e}")
   }

@@ -64,3 +64,12 @@ test "whatever fails, the saved document is the old one or the new one" with sce
 test "two runs that save one file act as if one ran after the other" with scenarios {
   with_tool(() => check_concurrent("a.md -o out.md", "b.md -o out.md"))
 }
+
+test "--place section" with scenarios {
+  with_tool(() => {
+    expect run_command("a.md b.md --place section --section-level 1")
+      == CommandResult { stdout: "# One\n\nA[^1].\n\n[^1]: Ex.\n\n# Two\n\nB[^2].\n\n[^2]: Why.\n" }
+    expect run_command("a.md --place section --section-level 7").exit_code == 2
+    expect run_command("a.md --section-level 1").exit_code == 2
+  })
+}

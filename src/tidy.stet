@@ -8,9 +8,9 @@ pub data Outcome { document: Text }
 
 fn uses_crlf(text: Str) -> Bool { text.cut('\n').0.ends_with("\r") }
 
-pub fn tidy(sources: [Source]) -> Outcome {
+pub fn tidy(sources: [Source], layout: writer.Layout) -> Outcome {
   joined = essay.join(sources.map(source => draft.read(source.text)))
-  document = writer.write(joined)
+  document = writer.write(joined, layout)
   is_crlf = sources.first() is some(first) and uses_crlf(first.text)
   Outcome { document: if is_crlf { document.text.replace("\n", "\r\n") } else { document.text } }
 }

@@ -5,6 +5,14 @@ import ./essay { Essay, NoteId, Piece }
 import ./numbering { Numbering, SpareLabels }
 import ./prose
 
+pub type Placement = end | section
+pub type HeadingLevel = Int where 1 <= it <= 6
+
+pub data Layout {
+  placement: Placement = :end,
+  section_level: HeadingLevel = 6,  // Deeper headings don't end a section.
+}
+
 pub data Document {
   text: Text,
   labels: Map<NoteId, Text>,  // each note's new label
@@ -74,6 +82,12 @@ fn Writer.write_cited_notes(edit self) {
   while @numbering.next_to_write() is some((number, id)) { @write_note("{number}", id) }
 }
 
+fn Writer.end_section(edit self) {
+  size_before = @out.size
+  @write_cited_notes()
+  if @out.size > size_before { @begin_block() }
+}
+
 fn Writer.set_aside_unused_notes(edit self) {
   if not @essay.notes.any(note => note.kind is :unused) { return }
   @begin_block()
@@ -83,9 +97,13 @@ fn Writer.set_aside_unused_notes(edit self) {
   }
 }
 
-pub fn write(essay: Essay) -> Document {
+pub fn write(essay: Essay, layout: Layout) -> Document {
   var writer = Writer { essay, numbering: Numbering(), labels: spare_labels(essay) }
   for section in essay.sections {
+    if layout.placement is :section and section.level <= layout.section_level {
+      writer.end_section()
+    }
+
     text = writer.render(section.text)
     writer.out.add(text)
   }

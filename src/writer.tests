@@ -1,6 +1,10 @@
 fn essay_of(texts: [Str]) -> Essay { essay.join(texts.map(text => draft.read(text))) }
 
-fn at_end(texts: [Str]) -> Text { write(essay_of(texts)).text }
+fn at_end(texts: [Str]) -> Text { write(essay_of(texts), Layout {}).text }
+
+fn by_section(texts: [Str], section_level: HeadingLevel = 6) -> Text {
+  write(essay_of(texts), Layout { placement: :section, section_level }).text
+}
 
 test "notes are renumbered across files" {
   expect at_end(["a[^z] b^[inline] c[^z]\n\n[^z]: Z", "[^z]: other\n\nd[^z]"])
@@ -33,3 +37,13 @@ test "moving a note doesn't make new Markdown" {
 }
 
 test "nothing comes of nothing" { expect at_end(["", "\n"]) == "" }
+
+test "a note ends the section that first cites it, with the notes that it cites" {
+  expect by_section(["a[^x]\n# B[^y]\n\nb[^x]\n\nC\n-\nc\n# D\n\n[^x]: X[^z]\n[^y]: Y\n[^z]: Z"])
+    == "a[^1]\n\n[^1]: X[^2]\n\n[^2]: Z\n\n# B[^3]\n\nb[^1]\n\n[^3]: Y\n\nC\n-\nc\n# D\n"
+}
+
+test "a section runs on through deeper headings, and into the next file" {
+  expect by_section(["# A^[a]\n\n## B^[b]", "c^[c]\n\n# D^[d]"], section_level: 1)
+    == "# A[^1]\n\n## B[^2]\n\nc[^3]\n\n[^1]: a\n\n[^2]: b\n\n[^3]: c\n\n# D[^4]\n\n[^4]: d\n"
+}
