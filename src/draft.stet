@@ -2,8 +2,12 @@
 import ./blocks { Line }
 import ./spans
 
-// A file is made of stretches: some running text, and then the notes that follow it.
-pub data Spot { line_number: Int, stretch: Int }
+pub data Spot {
+  line_number: Int,
+  // A file is made of stretches: some running text, and then the notes that follow it.
+  stretch: Int,
+  banned: Text = "",  // characters that would break the block, if an inline note here had them
+}
 
 pub type Token =
   | text(Text)
@@ -14,7 +18,7 @@ pub type Token =
   | heading(level: Int)  // comes just before a heading's line
 
 // A labeled note. Its tokens have no indentation of their own, and no line break at the end.
-pub data Definition { label: Text, spot: Spot, tokens: List<Token> }
+pub data Definition { label: Text, spot: Spot, tokens: List<Token>, is_one_paragraph: Bool }
 
 pub data Draft {
   body: List<Token>,  // Each line ends with a line break.
@@ -35,6 +39,7 @@ type Collector {
   blank_lines: List<Text> = [],  // held back until another line follows
   cut_margin: Text? = none,      // the margin of a note that was cut out since the last line
   is_in_list: Bool = false,
+  is_one_paragraph: Bool = false,
 }
 
 fn Collector.add_text(edit self, text: Str) {
@@ -78,15 +83,33 @@ fn Collector.add_prose(edit self, text: Str, lines: [Line], edit row: Int) {
   }
 }
 
+// A table is read as a paragraph, in which a line such as `|---|:-:|` divides off the header.
+fn is_table(lines: [Line]) -> Bool {
+  lines.any(line => {
+    line.content.has('|')
+      and line.content.has('-')
+      and line.content.trim_chars(ascii_set("|-: \t")).is_empty()
+  })
+}
+
+fn structural_characters(lines: [Line]) -> Str {
+  if lines[0].kind is :metadata { ":#'\"\\" } else if is_table(lines) { "|" } else { "" }
+}
+
 // Adds a paragraph, or a single line of another kind.
 fn Collector.add_block(edit self, lines: [Line], spot: Spot) {
-  @begin_block(lines[0])
+  first = lines[0]
+  @is_one_paragraph =
+    @tokens.is_empty() and first.kind is :paragraph and not first.is_nested and not is_table(lines)
+  @begin_block(first)
   text = lines.map(line => line.content[..]).join("\n")
   var at = 0, row = 0
-  if lines[0].kind is not :verbatim {
-    for mark in spans.scan(text).marks {
+  if first.kind is not :verbatim {
+    found = spans.scan(text)
+    banned = found.awaited + structural_characters(lines)
+    for mark in found.marks {
       @add_prose(text[at..mark.start], lines, edit row)
-      here = Spot { ..spot, line_number: spot.line_number + row }
+      here = Spot { ..spot, line_number: spot.line_number + row, banned }
       @tokens.push(match mark.kind {
         :reference => :reference(text[mark.start + 2..mark.end - 1], here)
         :open => :open(here)
@@ -143,7 +166,12 @@ fn Reader.add_block(edit self, lines: [Line], line_number: Int) {
 fn OpenNote.finish(take self) -> Definition {
   var tokens = take @collector.tokens
   _ = tokens.pop()  // the last line's break
-  Definition { label: take @label, spot: @spot, tokens }
+  Definition {
+    label: take @label,
+    spot: @spot,
+    tokens,
+    is_one_paragraph: @collector.is_one_paragraph,
+  }
 }
 
 pub fn read(text: Str) -> Draft {

@@ -11,9 +11,20 @@ pub data Location { file: Size, line_number: Int }
 // What a note was in its source. A reference with no note gets an empty one that's `missing`.
 pub type Kind = labeled | inline | unused | missing
 
-pub data Note { kind: Kind, label: Text, location: Location, text: List<Piece> = [] }
+pub data Note {
+  kind: Kind,
+  label: Text,
+  location: Location,
+  text: List<Piece> = [],
+  is_one_paragraph: Bool = false,
+}
 
-pub data Reference { note: NoteId, location: Location }
+pub data Reference {
+  note: NoteId,
+  location: Location,
+  is_in_note: Bool,
+  banned: Text,  // characters that an inline note can't have here
+}
 
 // What comes before the first heading has level 0.
 pub data Section { level: Int, text: List<Piece> = [] }
@@ -70,9 +81,14 @@ fn Essay.add_text(edit self, to: NoteId?, text: Str) {
   if edit pieces.last() is some(:text(last)) { last.add(text) } else { pieces.push(:text(text)) }
 }
 
-fn Essay.add_reference(edit self, to: NoteId?, reference: Reference) {
-  @text_of(to).push(:reference(reference.note))
-  @references.push(reference)
+fn Essay.add_reference(edit self, scope: Scope, to: NoteId?, note: NoteId, spot: Spot) {
+  @text_of(to).push(:reference(note))
+  @references.push(Reference {
+    note,
+    location: scope.locate(spot),
+    is_in_note: to is not none,
+    banned: spot.banned,
+  })
 }
 
 // Adds the tokens to a note, or to the running text. Each inline note becomes a note of its own,
@@ -88,13 +104,19 @@ fn Essay.add_tokens(edit self, edit scope: Scope, owner: NoteId?, tokens: [Token
       :heading(level) => @sections.push(Section { level })
       :reference(label, spot) => {
         note = @note_for(edit scope, label, spot)
-        @add_reference(to, Reference { note, location: scope.locate(spot) })
+        @add_reference(scope, to, note, spot)
       }
       :open(_) if stays_intact => @add_text(to, "^[")
       :close if stays_intact => @add_text(to, "]")
       :open(spot) => {
-        note = @add_note(Note { kind: :inline, label: "", location: scope.locate(spot) })
-        @add_reference(to, Reference { note, location: scope.locate(spot) })
+        note = @add_note(Note {
+          kind: :inline,
+          label: "",
+          location: scope.locate(spot),
+          is_one_paragraph: true,
+        })
+
+        @add_reference(scope, to, note, spot)
         open_notes.push(note)
       }
       :close => { _ = open_notes.pop() }
@@ -112,6 +134,7 @@ fn Essay.add_draft(edit self, file: Size, source: Draft) {
       kind: if used.has(index) { :labeled } else { :unused },
       label: definition.label,
       location: scope.locate(definition.spot),
+      is_one_paragraph: definition.is_one_paragraph,
     })
   }
 

@@ -8,6 +8,7 @@ pub data Mark { kind: MarkKind, start: Int, end: Int }
 
 pub data Spans {
   marks: List<Mark>,  // in order, and each `open` has its `close`
+  awaited: Text,      // characters that could end a code span or a comment that's left open
 }
 
 const special = ascii_set("\\`<[]^")
@@ -146,5 +147,8 @@ pub fn scan(text: Str) -> Spans {
   }
 
   scanner.marks.sort_by_int(mark => mark.start)
-  Spans { marks: take scanner.marks }
+  var awaited = ""
+  if not scanner.unmatched_runs.is_empty() { awaited.add("`") }
+  if scanner.has_open_comment { awaited.add(">") }
+  Spans { marks: take scanner.marks, awaited }
 }

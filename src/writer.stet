@@ -2,10 +2,11 @@
 // written, so the numbers are in the order that a reader meets them.
 import ./draft
 import ./essay { Essay, NoteId, Piece }
+import ./inlining { Obstacle }
 import ./numbering { Numbering, SpareLabels }
 import ./prose
 
-pub type Placement = end | section
+pub type Placement = end | section | inline
 pub type HeadingLevel = Int where 1 <= it <= 6
 
 pub data Layout {
@@ -15,10 +16,17 @@ pub data Layout {
 
 pub data Document {
   text: Text,
-  labels: Map<NoteId, Text>,  // each note's new label
+  labels: Map<NoteId, Text>,         // each note's new label, unless it's inline
+  obstacles: Map<NoteId, Obstacle>,  // why a note isn't inline, if the layout asked for that
 }
 
-type Writer { essay: read Essay, numbering: Numbering, labels: Map<NoteId, Text>, out: Text = "" }
+type Writer {
+  essay: read Essay,
+  inline_notes: Set<NoteId>,
+  numbering: Numbering,
+  labels: Map<NoteId, Text>,
+  out: Text = "",
+}
 
 fn spare_labels(essay: Essay) -> Map<NoteId, Text> {
   var spare = SpareLabels(), labels = Map<NoteId, Text>()
@@ -43,6 +51,11 @@ fn Writer.render(edit self, pieces: [Piece]) -> Text {
   for index, piece in pieces {
     match piece {
       :text(part) => text.add(part)
+      // An inline note is never in another note, so this recursion is only one level deep.
+      :reference(id) if @inline_notes.has(id) => {
+        note_text = @render(@essay.notes[id].text)
+        text.add("^[{prose.unwrapped(note_text)}]")
+      }
       :reference(id) => {
         // A line that began `^[a]: b` would turn into the note `[^1]: b`.
         needs_escape = @essay.notes[id].kind is :inline
@@ -98,7 +111,14 @@ fn Writer.set_aside_unused_notes(edit self) {
 }
 
 pub fn write(essay: Essay, layout: Layout) -> Document {
-  var writer = Writer { essay, numbering: Numbering(), labels: spare_labels(essay) }
+  choice = if layout.placement is :inline { inlining.choose(essay) } else { inlining.Choice {} }
+  var writer = Writer {
+    essay,
+    inline_notes: choice.inline_notes,
+    numbering: Numbering(),
+    labels: spare_labels(essay),
+  }
+
   for section in essay.sections {
     if layout.placement is :section and section.level <= layout.section_level {
       writer.end_section()
@@ -110,5 +130,5 @@ pub fn write(essay: Essay, layout: Layout) -> Document {
 
   writer.write_cited_notes()
   writer.set_aside_unused_notes()
-  Document { text: take writer.out, labels: take writer.labels }
+  Document { text: take writer.out, labels: take writer.labels, obstacles: choice.obstacles }
 }

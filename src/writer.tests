@@ -47,3 +47,9 @@ test "a section runs on through deeper headings, and into the next file" {
   expect by_section(["# A^[a]\n\n## B^[b]", "c^[c]\n\n# D^[d]"], section_level: 1)
     == "# A[^1]\n\n## B[^2]\n\nc[^3]\n\n[^1]: a\n\n[^2]: b\n\n[^3]: c\n\n# D[^4]\n\n[^4]: d\n"
 }
+
+test "inline notes take no number, and the others go to the end" {
+  text = "> a[^x] b[^y] c[^y] d^[D]\n\n[^x]: X\n    again[^z]\n[^y]: Y\n[^z]: Z"
+  expect write(essay_of([text]), Layout { placement: :inline }).text
+    == "> a^[X again[^1]] b[^2] c[^2] d^[D]\n\n[^1]: Z\n\n[^2]: Y\n"
+}
