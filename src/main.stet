@@ -18,6 +18,7 @@ Options is cli.Cli {
   files as "FILE", out as "-o --out FILE", place as "-p --place"
 }
 
+const exit_has_faults = 1
 const exit_bad_input = 2
 const exit_not_written = 3
 
@@ -57,5 +58,6 @@ fn main() -> u8 {
     return io.report(exit_not_written, "footnote-tidier: couldn't write the document: {e}")
   }
 
-  0
+  for line in outcome.report { io.print_error(line) }
+  if outcome.has_faults { exit_has_faults } else { 0 }
 }

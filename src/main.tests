@@ -73,3 +73,18 @@ test "--place section" with scenarios {
     expect run_command("a.md --section-level 1").exit_code == 2
   })
 }
+
+test "findings go to standard error, and only a fault gives 1" with scenarios {
+  with_tool(() => {
+    expect run_command("-", input: "a[^1]") == CommandResult {
+      exit_code: 1,
+      stdout: "a[^missing-1]\n",
+      stderr: "stdin:1: missing note: [^1] (now [^missing-1]) has no note in this file\n",
+    }
+
+    expect run_command("- --place inline", input: "a[^1]\n\n[^1]: b\n[^2]: c") == CommandResult {
+      stdout: "a^[b]\n\n<!-- Unused notes -->\n\n[^unused-2]: c\n",
+      stderr: "stdin:4: unused note: [^2] (now [^unused-2]) is set aside\n",
+    }
+  })
+}

@@ -1,0 +1,119 @@
+// Lists what the author should look at, by its place in the sources.
+import unicode
+import ./draft { Draft }
+import ./essay { Essay, Location, Note, NoteId }
+import ./writer { Document }
+
+// A fault is something that the author has to mend, since the document may be wrong.
+pub table Topic | title: Str       | is_fault: Bool {
+  missing       | "missing note"   | true
+  clash         | "repeated label" | true
+  unclosed      | "unclosed block" | true
+  unused        | "unused note"    | false
+  not_inline    | "not inline"     | false
+}
+
+pub data Finding { location: Location, topic: Topic, detail: Text }
+
+type Reporter {
+  names: [Text],
+  essay: read Essay,
+  document: read Document,
+  findings: List<Finding> = [],
+}
+
+fn place(names: [Text], location: Location) -> Text {
+  "{names[location.file]}:{location.line_number}"
+}
+
+pub fn Finding.line(self, names: [Text]) -> Text {
+  "{place(names, @location)}: {@topic.title}: {@detail}"
+}
+
+fn has_own_label(note: Note) -> Bool { note.kind is :labeled | :unused }
+
+// Names a note as the source has it, and as the document does.
+fn Reporter.name(self, id: NoteId) -> Text {
+  note = @essay.notes[id]
+  before = if note.kind is :inline { "the inline note" } else { "[^{note.label}]" }
+  if @document.labels.get(id) is some(label) {
+    "{before} (now [^{label}])"
+  } else if note.kind is :inline {
+    before
+  } else {
+    "{before} (now inline)"
+  }
+}
+
+fn Reporter.place_of(self, id: NoteId) -> Text { place(@names, @essay.notes[id].location) }
+
+fn Reporter.add(edit self, location: Location, topic: Topic, take detail: Text) {
+  @findings.push(Finding { location, topic, detail })
+}
+
+// A note that was left behind in another draft is a likely cause, so the finding points to one.
+fn Reporter.find_missing(edit self) {
+  var unused_by_label = Map<Text, NoteId>()
+  for id, note in @essay.notes {
+    if note.kind is :unused {
+      _ = unused_by_label.get_or_insert(unicode.name_key(note.label), id)
+    }
+  }
+
+  for reference in @essay.references {
+    note = @essay.notes[reference.note]
+    if note.kind is not :missing { continue }
+    var detail = "{@name(reference.note)} has no note in this file"
+    if unused_by_label.get(unicode.name_key(note.label)) is some(other) {
+      detail.add(", though an unused one at {@place_of(other)} has that label")
+    }
+
+    @add(reference.location, :missing, detail)
+  }
+}
+
+fn Reporter.find_clashes(edit self) {
+  var first_with = Map<(Size, Text), NoteId>()
+  for id, note in @essay.notes {
+    if not has_own_label(note) { continue }
+    first = first_with.get_or_insert((note.location.file, note.label), id)
+    if first != id {
+      @add(
+        note.location,
+        :clash,
+        "{@name(id)} has the same label as the note at {@place_of(first)}",
+      )
+    }
+  }
+}
+
+fn Reporter.find_displaced(edit self) {
+  for id, note in @essay.notes {
+    if note.kind is :unused {
+      @add(note.location, :unused, "{@name(id)} is set aside")
+    } else if note.kind is not :missing and @document.obstacles.get(id) is some(obstacle) {
+      @add(note.location, :not_inline, "{@name(id)} {obstacle.reason}")
+    }
+  }
+}
+
+fn Reporter.find_unclosed(edit self, drafts: [Draft]) {
+  for file, source in drafts {
+    block = source.unclosed else continue
+    location = Location { file, line_number: block.line_number }
+    @add(
+      location,
+      :unclosed,
+      "the rest of the file is in it, so {block.closer} was added at the end",
+    )
+  }
+}
+
+pub fn findings(names: [Text], drafts: [Draft], essay: Essay, document: Document) -> List<Finding> {
+  var reporter = Reporter { names, essay, document }
+  reporter.find_missing()
+  reporter.find_clashes()
+  reporter.find_unclosed(drafts)
+  reporter.find_displaced()
+  reporter.findings.sorted_by(finding => (finding.location.file, finding.location.line_number))
+}
