@@ -1,16 +1,18 @@
 // Lists what the author should look at, by its place in the sources.
 import unicode
 import ./draft { Draft }
+import ./duplicates
 import ./essay { Essay, Location, Note, NoteId }
 import ./writer { Document }
 
 // A fault is something that the author has to mend, since the document may be wrong.
-pub table Topic | title: Str       | is_fault: Bool {
-  missing       | "missing note"   | true
-  clash         | "repeated label" | true
-  unclosed      | "unclosed block" | true
-  unused        | "unused note"    | false
-  not_inline    | "not inline"     | false
+pub table Topic | title: Str         | is_fault: Bool {
+  missing       | "missing note"     | true
+  clash         | "repeated label"   | true
+  unclosed      | "unclosed block"   | true
+  unused        | "unused note"      | false
+  duplicate     | "likely duplicate" | false
+  not_inline    | "not inline"       | false
 }
 
 pub data Finding { location: Location, topic: Topic, detail: Text }
@@ -97,6 +99,13 @@ fn Reporter.find_displaced(edit self) {
   }
 }
 
+fn Reporter.find_duplicates(edit self) {
+  for pair in duplicates.find(@essay) {
+    detail = "{@name(pair.note)} reads like {@name(pair.original)} at {@place_of(pair.original)}"
+    @add(@essay.notes[pair.note].location, :duplicate, detail)
+  }
+}
+
 fn Reporter.find_unclosed(edit self, drafts: [Draft]) {
   for file, source in drafts {
     block = source.unclosed else continue
@@ -115,5 +124,6 @@ pub fn findings(names: [Text], drafts: [Draft], essay: Essay, document: Document
   reporter.find_clashes()
   reporter.find_unclosed(drafts)
   reporter.find_displaced()
+  reporter.find_duplicates()
   reporter.findings.sorted_by(finding => (finding.location.file, finding.location.line_number))
 }

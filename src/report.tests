@@ -36,3 +36,8 @@ test "each note that couldn't go inline has its reason" {
     "a:3: not inline: [^a] (now [^1]) has more than one reference",
   ]
 }
+
+test "a likely duplicate names the earlier note" {
+  expect report_on(["x^[Smith, p. 4.]", "y[^s]\n\n[^s]: Smith p 4"])
+    == ["b:3: likely duplicate: [^s] (now [^2]) reads like the inline note (now [^1]) at a:1"]
+}
