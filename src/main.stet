@@ -53,7 +53,13 @@ fn main() -> u8 {
 
   var layout = Layout { placement: options.place }
   if options.section_level is some(level) { layout.section_level = level }
-  outcome = tidy.tidy(sources, layout)
+  outcome = tidy.tidy(sources, layout) catch e {
+    return io.report(
+      exit_not_written,
+      "footnote-tidier: nothing was written, as moving the notes would change how this reads: {e.near}",
+    )
+  }
+
   io.save_or_print(out, add => add(outcome.document)) catch e {
     return io.report(exit_not_written, "footnote-tidier: couldn't write the document: {e}")
   }

@@ -88,3 +88,15 @@ test "findings go to standard error, and only a fault gives 1" with scenarios {
     }
   })
 }
+
+// Without the space, `(see[^1])` would be a link's address, and the reference would be lost.
+test "a document that would be misread isn't written" with scenarios {
+  with_tool(() => {
+    expect run_command("- -o out.md", input: "[sic](see^[a note])") == CommandResult {
+      exit_code: 3,
+      stderr: "footnote-tidier: nothing was written, as moving the notes would change how this reads: \"[sic](see\"\n",
+    }
+
+    expect read_file("out.md") is none
+  })
+}

@@ -1,6 +1,7 @@
 // The whole job, from the sources' text to the document's. It uses no ports.
 import ./draft
 import ./essay
+import ./read_back
 import ./report
 import ./writer
 
@@ -10,9 +11,12 @@ pub data Outcome { document: Text, report: List<Text>, has_faults: Bool }
 fn uses_crlf(text: Str) -> Bool { text.cut('\n').0.ends_with("\r") }
 
 pub fn tidy(sources: [Source], layout: writer.Layout) -> Outcome {
+  claim if succeeds { read_back.check returned _ }
+
   drafts = sources.map(source => draft.read(source.text))
   joined = essay.join(drafts)
   document = writer.write(joined, layout)
+  read_back.check(joined, document.text)
   names = sources.map(source => copy source.name)
   findings = report.findings(names, drafts, joined, document)
   is_crlf = sources.first() is some(first) and uses_crlf(first.text)
