@@ -194,6 +194,17 @@ fn Cursor.advance(edit self, columns: Int) {
 
 fn Cursor.text_until(self, end: Int) -> Text { " ".repeat(@tab_columns_left) + @line[@at..end] }
 
+// Like `text_until`, with the spaces that each tab stands for.
+fn Cursor.columns_until(self, end: Int) -> Text {
+  var text = " ".repeat(@tab_columns_left)
+  for index, part in @line[@at..end].split('\t').list() {
+    if index > 0 { text.add(" ".repeat(width('\t', @column + text.size))) }
+    text.add(part)
+  }
+
+  text
+}
+
 type Container = quote | item(indent: Int) | note(index: Size)
 
 // Moves past what keeps this line in the container. Returns false if the line isn't in it.
@@ -241,9 +252,16 @@ fn innermost_note(containers: [Container]) -> Size? {
 }
 
 fn Scanner.add(edit self, reading: Reading, kind: Kind, content_at: Int) {
+  // A new label would move the tab stops on its line, and could turn a list item into code.
+  margin = if reading.note_start is none {
+    reading.origin.text_until(content_at)
+  } else {
+    reading.origin.columns_until(content_at)
+  }
+
   @lines.push(Line {
     kind,
-    margin: reading.origin.text_until(content_at),
+    margin,
     content: reading.cursor.line[content_at..],
     note: innermost_note(@containers),
     note_start: reading.note_start,

@@ -145,7 +145,8 @@ fn Essay.add_draft(edit self, file: Size, source: Draft) {
 }
 
 fn separator(before: Draft, after: Draft) -> Text {
-  is_indented = after.body.first() is some(:text(text)) and text.get(0) is some(' ' | '\t')
+  is_indented = after.body.first_where(token => token is not :heading(_)) is some(:text(text))
+    and text.get(0) is some(' ' | '\t')
   if before.ends_in_list and is_indented { "\n{draft.list_ender}\n\n" } else { "\n" }
 }
 

@@ -37,4 +37,5 @@ test "an unused note keeps its inline notes" {
 
 test "a list doesn't run on into the next file" {
   expect essay_of(["- a", "", "    code"]).body() == "- a\n\n<!-- -->\n\n    code\n"
+  expect essay_of(["- a", "  # b"]).body() == "- a\n\n<!-- -->\n\n§  # b\n"
 }

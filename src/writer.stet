@@ -71,8 +71,17 @@ fn Writer.render(edit self, pieces: [Piece]) -> Text {
   text
 }
 
+// Leaves exactly one blank line after what has been written.
 fn Writer.begin_block(edit self) {
-  if not @out.is_empty() and not @out.ends_with("\n\n") { @out.add("\n") }
+  if @out.is_empty() { return }
+  text_end = @out.trim_end_chars(ascii_set(" \t\n")).size
+  @out.truncate(text_end + @out.bytes[text_end..].find_or_end('\n'))
+  @out.add("\n\n")
+}
+
+// On the label's line, indentation is ignored, and a tab after a list marker has another width.
+fn needs_own_line(text: Str) -> Bool {
+  text.starts_with(" ") or text.trim_start_chars(ascii_set("0123456789.)-+*> ")).starts_with("\t")
 }
 
 fn Writer.write_note(edit self, label: Str, id: NoteId) {
@@ -80,8 +89,7 @@ fn Writer.write_note(edit self, label: Str, id: NoteId) {
   var text = @render(note.text)
   if note.kind is :inline { text = prose.standalone(text) }
 
-  // Indentation means nothing on the label's line, so text that has some starts below it.
-  if text.get(0) is some(' ' | '\t') { text = "\n{text}" }
+  if needs_own_line(text) { text = "\n{text}" }
   @begin_block()
   @out.add("[^{label}]:")
   for index, line in text.split('\n').list() {
@@ -90,15 +98,20 @@ fn Writer.write_note(edit self, label: Str, id: NoteId) {
   }
 }
 
-// Writes the notes that have been cited so far, and then those that they cite.
-fn Writer.write_cited_notes(edit self) {
-  while @numbering.next_to_write() is some((number, id)) { @write_note("{number}", id) }
+// Writes the notes that have been cited so far, and then those that they cite. Returns whether
+// there were any.
+fn Writer.write_cited_notes(edit self) -> Bool {
+  var has_written = false
+  while @numbering.next_to_write() is some((number, id)) {
+    @write_note("{number}", id)
+    has_written = true
+  }
+
+  has_written
 }
 
 fn Writer.end_section(edit self) {
-  size_before = @out.size
-  @write_cited_notes()
-  if @out.size > size_before { @begin_block() }
+  if @write_cited_notes() { @begin_block() }
 }
 
 fn Writer.set_aside_unused_notes(edit self) {
@@ -128,7 +141,7 @@ pub fn write(essay: Essay, layout: Layout) -> Document {
     writer.out.add(text)
   }
 
-  writer.write_cited_notes()
+  _ = writer.write_cited_notes()
   writer.set_aside_unused_notes()
   Document { text: take writer.out, labels: take writer.labels, obstacles: choice.obstacles }
 }

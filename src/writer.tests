@@ -53,3 +53,12 @@ test "inline notes take no number, and the others go to the end" {
   expect write(essay_of([text]), Layout { placement: :inline }).text
     == "> a^[X again[^1]] b[^2] c[^2] d^[D]\n\n[^1]: Z\n\n[^2]: Y\n"
 }
+
+test "a tab after a label keeps its width" {
+  expect at_end(["a[^xyz]\n\n[^xyz]: -\tb"]) == "a[^1]\n\n[^1]: -   b\n"
+  expect at_end(["a[^xyz]\n\n[^xyz]:\n\t-\tb"]) == "a[^1]\n\n[^1]:\n    -\tb\n"
+}
+
+test "one blank line comes before a section's notes" {
+  expect by_section(["a^[b]  \n\n \n\n# C"]) == "a[^1]  \n\n[^1]: b\n\n# C\n"
+}
