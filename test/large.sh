@@ -1,0 +1,42 @@
+#!/bin/sh
+# Runs the built program on far more notes than any book has, and on shapes that could be slow.
+set -eu
+
+# Twenty drafts, which all use the labels 1 to 2,500, in reverse.
+for draft in $(seq 10 29); do
+  awk -v draft="$draft" 'BEGIN {
+    for (n = 2500; n >= 1; n--) {
+      if (n % 50 == 0) print "# Part " n "\n"
+      print "Claim " draft "-" n " needs a source.[^" n "]\n"
+    }
+    for (n = 1; n <= 2500; n++) print "[^" n "]: Source for " draft "-" n "\n"
+  }' > "draft$draft.md"
+done
+
+"$PROGRAM" draft*.md > end.md
+
+# Each claim has the next number, and that number's note names the claim.
+awk '
+  /^Claim/ { claims[++cited] = $2; if ($5 != "source.[^" cited "]") bad = 1 }
+  /^\[\^/ { ++written; if ($1 != "[^" written "]:" || $4 != claims[written]) bad = 1 }
+  END { exit bad || cited != 50000 || written != 50000 }
+' end.md
+
+"$PROGRAM" --place section end.md > section.md
+"$PROGRAM" --place inline section.md > inline.md
+test "$(grep -c '\.^\[Source for' inline.md)" = 50000
+"$PROGRAM" inline.md | cmp - end.md
+
+# A chain of notes, each of which cites the next.
+awk 'BEGIN { print "a[^1]\n"; for (n = 1; n < 50000; n++) print "[^" n "]: " n "[^" n + 1 "]"; print "[^50000]: z" }' > chain.md
+"$PROGRAM" chain.md | tail -n 1 | grep -qxF '[^50000]: z'
+
+# Inline notes inside one another.
+awk 'BEGIN { for (n = 1; n <= 50000; n++) printf "^[n%d", n; for (n = 1; n <= 50000; n++) printf "]" }' > nested.md
+"$PROGRAM" nested.md | tail -n 1 | grep -qxF '[^50000]: n50000'
+
+# Openers that never close are left as they are.
+for opener in '^[' '[^' '[](' '<a' 'x<!--'; do
+  awk -v opener="$opener" 'BEGIN { for (n = 0; n < 200000; n++) printf "%s", opener; print "" }' > open.md
+  "$PROGRAM" open.md | cmp - open.md
+done
