@@ -105,11 +105,12 @@ fn raw_html_closer(text: Str) -> Text? {
   none
 }
 
+// A colon begins an item of one of Pandoc's definition lists.
 fn list_marker(text: Str) -> Str? {
   digit_count = text.bytes.skip(0, digits)
   mark = try text.get(digit_count)
   is_marker = if digit_count == 0 {
-    mark is '-' | '+' | '*'
+    mark is '-' | '+' | '*' | ':'
   } else {
     digit_count <= 9 and mark is '.' | ')'
   }

@@ -47,6 +47,7 @@ test "an indented line in a list or a paragraph isn't code" {
   expect outline("a\n    b") == "p c"
   expect outline("1.  a\n\n    b\n\n        c") == "p b p b v"
   expect outline("- a\n\t- b\n\n\t  c") == "p p b p"
+  expect outline("term\n:   a\n\n    b") == "p p b p"
 }
 
 test "comments and raw HTML aren't prose, but what follows them is" {
