@@ -19,3 +19,24 @@
 4. A note goes inline only if it has one paragraph and one reference.
 5. No note is lost or written twice. Unused notes are set aside intact.
 6. The rest of my essay is left as I wrote it, and my source files are never changed.
+
+## Other rules
+- A label matches exactly if it can, and otherwise without regard to case.
+- A note that only unused notes cite is unused too.
+- A reference in an unused note counts against its note going inline.
+- A note isn't put inline inside another note, or where its text would be misread, as with an
+  unmatched bracket, a hard line break or a `|` in a table. An empty note isn't either.
+- The end of a file doesn't end a section, and nor does a heading in a quote, a list or a note.
+- Two notes are likely duplicates if they have the same numbers and share four words in five, whatever
+  the case and punctuation. Notes that begin "Ibid." or "Id." never are. Duplicates aren't merged.
+- If a `missing-` or `unused-` label is taken, it gains `-2`, `-3` and so on. A label that already has
+  its prefix doesn't get another.
+- A note's lines are joined when it moves into or out of the text. Otherwise they're kept, and
+  indented by four spaces. Tabs among the list markers on a label's line become spaces.
+- A backslash is added where moved text would become markup, as in `[^1]: 1990\. A year`.
+- Files are joined by one blank line, and one is left where notes were. `<!-- -->` is added there if a
+  list would otherwise swallow the next line.
+- A code block or a comment that's open at the end of a file is closed there.
+- Line breaks are CR LF if the first file's first line has one, and otherwise LF. A byte-order mark is
+  dropped.
+- Each file's YAML front matter stays where it is, and references in it count.

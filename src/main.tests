@@ -100,3 +100,23 @@ test "a document that would be misread isn't written" with scenarios {
     expect read_file("out.md") is none
   })
 }
+
+const readme: [u8] = embed "../README.md"
+const opening: [u8] = embed "../example/opening.md"
+const ending: [u8] = embed "../example/ending.md"
+
+fn indented(text: Str) -> Text {
+  text.lines().map(line => if line.is_empty() { "\n" } else { "    {line}\n" }).join("")
+}
+
+test "the README's example" with scenarios {
+  with_tool(() => {
+    write_file("opening.md", opening)
+    write_file("ending.md", ending)
+    result = run_command("--place section opening.md ending.md")
+    expect result.exit_code == 1
+    expect readme.contains(
+      "prints:\n\n{indented(result.stdout)}\nand lists:\n\n{indented(result.stderr)}\n|"
+    )
+  })
+}
