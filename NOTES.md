@@ -40,3 +40,5 @@
 - Line breaks are CR LF if the first file's first line has one, and otherwise LF. A byte-order mark is
   dropped.
 - Each file's YAML front matter stays where it is, and references in it count.
+- If moving a note would complete some half-written markup around it, such as a link's address or an
+  HTML tag with an open quote, nothing is written, and the message quotes the text.
