@@ -25,6 +25,8 @@ pub data Line {
   note_start: NoteStart? = none,
   heading_level: Int? = none,  // on the first line of a heading that's in no quote, list or note
   is_in_list: Bool,
+  // the indentation that stays in its outermost container, if that's a list item
+  list_indent: Int?,
   is_nested: Bool,  // in a quote or a list of its own note, or of the running text
 }
 
@@ -195,6 +197,11 @@ fn Cursor.advance(edit self, columns: Int) {
 
 fn Cursor.text_until(self, end: Int) -> Text { " ".repeat(@tab_columns_left) + @line[@at..end] }
 
+// Whether the line would be part of a list item that has this indentation, if it came after it.
+pub fn continues_item(line: Str, list_indent: Int?) -> Bool {
+  list_indent is some(indent) and Cursor { line }.indent() >= indent
+}
+
 // Like `text_until`, with the spaces that each tab stands for.
 fn Cursor.columns_until(self, end: Int) -> Text {
   var text = " ".repeat(@tab_columns_left)
@@ -267,6 +274,7 @@ fn Scanner.add(edit self, reading: Reading, kind: Kind, content_at: Int) {
     note: innermost_note(@containers),
     note_start: reading.note_start,
     is_in_list: @containers.any(container => container is :item(_)),
+    list_indent: if @containers.first() is some(:item(indent)) { indent } else { none },
     is_nested: @containers.last() is some(:quote | :item(_)),
   })
 }

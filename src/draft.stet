@@ -23,7 +23,7 @@ pub data Definition { label: Text, spot: Spot, tokens: List<Token>, is_one_parag
 pub data Draft {
   body: List<Token>,  // Each line ends with a line break.
   definitions: List<Definition>,
-  ends_in_list: Bool,
+  list_indent: Int?,           // that of the body's last line
   unclosed: blocks.Unclosed?,  // The body has its closer added, or it would hide all that follows.
 }
 
@@ -39,6 +39,7 @@ type Collector {
   blank_lines: List<Text> = [],  // held back until another line follows
   cut_margin: Text? = none,      // the margin of a note that was cut out since the last line
   is_in_list: Bool = false,
+  list_indent: Int? = none,
   is_one_paragraph: Bool = false,
 }
 
@@ -51,6 +52,16 @@ fn Collector.cut(edit self, margin: Str) {
   @blank_lines.push(margin)
 }
 
+// Whether a list that a note ended could run on into this line, now that the note is gone. Inside
+// another block, any extra indentation counts.
+fn Collector.could_swallow(self, next: Line, cut_margin: Str) -> Bool {
+  if cut_margin.is_empty() and next.note is none {
+    return blocks.continues_item(next.margin, @list_indent)
+  }
+
+  @is_in_list and next.margin.strip_prefix(cut_margin)?.get(0) is some(' ' | '\t')
+}
+
 fn Collector.begin_block(edit self, first: Line) {
   if @tokens.is_empty() {
     // Blank lines at the start are dropped.
@@ -59,8 +70,7 @@ fn Collector.begin_block(edit self, first: Line) {
     blank = @blank_lines.min_by(line => line.count(">")) else panic("a cut adds a blank line")
     gap = "{blank.trim_end()}\n"
     @add_text(gap)
-    indent = first.margin.strip_prefix(margin)?.get(0)
-    if @is_in_list and indent is some(' ' | '\t') { @add_text("{margin}{list_ender}\n{gap}") }
+    if @could_swallow(first, margin) { @add_text("{margin}{list_ender}\n{gap}") }
   } else {
     @add_text(@blank_lines.map(line => "{line}\n").join(""))
   }
@@ -68,6 +78,7 @@ fn Collector.begin_block(edit self, first: Line) {
   @blank_lines.clear()
   @cut_margin = none
   @is_in_list = first.is_in_list
+  @list_indent = first.list_indent
   if first.heading_level is some(level) { @tokens.push(:heading(level)) }
   @add_text(first.margin)
 }
@@ -188,7 +199,7 @@ pub fn read(text: Str) -> Draft {
   var definitions = List<Definition>()
   for note in take reader.notes { definitions.push(note.finish()) }
   Draft {
-    ends_in_list: reader.body.is_in_list,
+    list_indent: reader.body.list_indent,
     body: take reader.body.tokens,
     definitions,
     unclosed: scanned.unclosed,

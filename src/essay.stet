@@ -1,5 +1,6 @@
 // Joins the drafts into one essay, in which a reference holds its note and no longer a label.
 import graph
+import ./blocks
 import ./draft { Draft, Spot, Token }
 import ./labels { Labels }
 
@@ -145,9 +146,9 @@ fn Essay.add_draft(edit self, file: Size, source: Draft) {
 }
 
 fn separator(before: Draft, after: Draft) -> Text {
-  is_indented = after.body.first_where(token => token is not :heading(_)) is some(:text(text))
-    and text.get(0) is some(' ' | '\t')
-  if before.ends_in_list and is_indented { "\n{draft.list_ender}\n\n" } else { "\n" }
+  first = after.body.first_where(token => token is not :heading(_))
+  is_swallowed = first is some(:text(text)) and blocks.continues_item(text, before.list_indent)
+  if is_swallowed { "\n{draft.list_ender}\n\n" } else { "\n" }
 }
 
 pub fn join(drafts: [Draft]) -> Essay {

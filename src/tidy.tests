@@ -212,3 +212,8 @@ test "jumbled Markdown is tidied without loss" (
 ) {
   _ = tidy([scrambled(first), scrambled(second)], Layout { placement })
 }
+
+test "notes can go between a list and a heading that's indented, but not enough to be in it" {
+  expect tidied("^[a]\n\n- \n # ", :section) == "[^1]\n\n- \n\n[^1]: a\n\n # \n"
+  expect tidied("1. a^[b]\n  # C", :section) == "1. a[^1]\n\n[^1]: b\n\n  # C\n"
+}
