@@ -7,7 +7,6 @@ pub type Kind =
   | paragraph     // the first line of a paragraph
   | continuation  // a later line of one
   | single        // prose that ends with its line, such as a `#` heading
-  | metadata      // a line of YAML front matter
 
 // The `[^label]:` that begins a note.
 pub data NoteStart {
@@ -27,7 +26,8 @@ pub data Line {
   is_in_list: Bool,
   // the indentation that stays in its outermost container, if that's a list item
   list_indent: Int?,
-  is_nested: Bool,  // in a quote or a list of its own note, or of the running text
+  is_nested: Bool,            // in a quote or a list of its own note, or of the running text
+  is_metadata: Bool = false,  // in YAML front matter
 }
 
 // A code block or a comment that's still open at the end of the file.
@@ -420,10 +420,14 @@ fn Scanner.read_line(edit self, line: Str) {
   }
 }
 
-fn Scanner.add_metadata(edit self, lines: [Str]) {
-  @close_blocks(0)
-  for line in lines {
-    @add(Reading { cursor: Cursor { line }, origin: Cursor { line } }, :metadata, 0)
+// Front matter is read like any other lines, since joining files or cutting out a note can make
+// something that looks like it, and that mustn't change what's a reference.
+fn Scanner.read_metadata(edit self, lines: [Str]) {
+  start = @lines.size
+  for line in lines { @read_line(line) }
+  for edit line in @lines[start..] {
+    line.is_metadata = true
+    line.heading_level = none
   }
 }
 
@@ -433,7 +437,7 @@ pub fn scan(text: Str) -> Blocks {
   while scanner.lines.size < lines.size {
     rest = lines[scanner.lines.size..]
     if scanner.open is :nothing and metadata_size(rest) is some(size) {
-      scanner.add_metadata(rest[..size])
+      scanner.read_metadata(rest[..size])
     } else {
       scanner.read_line(rest[0])
     }

@@ -62,7 +62,9 @@ test "only headings outside every container have a level" {
 }
 
 test "front matter isn't a heading" {
-  expect outline("---\ntitle: a\n# b\n---\nc") == "m m m m p"
+  text = "---\ntitle: a\n# b\n\nby: c\n---\n# d"
+  expect scan(text).lines.map(line => line.is_metadata) == List.filled(6, true) + [false]
+  expect heading_levels(text) == [0, 0, 0, 0, 0, 0, 1]
   expect heading_levels("---\nSome words\n---") == [0, 2, 0]
 }
 

@@ -104,7 +104,7 @@ fn is_table(lines: [Line]) -> Bool {
 }
 
 fn structural_characters(lines: [Line]) -> Str {
-  if lines[0].kind is :metadata { ":#'\"\\" } else if is_table(lines) { "|" } else { "" }
+  if lines[0].is_metadata { ":#'\"\\" } else if is_table(lines) { "|" } else { "" }
 }
 
 // Adds a paragraph, or a single line of another kind.

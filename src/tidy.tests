@@ -217,3 +217,8 @@ test "notes can go between a list and a heading that's indented, but not enough 
   expect tidied("^[a]\n\n- \n # ", :section) == "[^1]\n\n- \n\n[^1]: a\n\n # \n"
   expect tidied("1. a^[b]\n  # C", :section) == "1. a[^1]\n\n[^1]: b\n\n  # C\n"
 }
+
+test "code stays code, though the joined files look like front matter" {
+  sources = ["---\nk: v", "    [^a]\n---"].map(text => Source { name: "in.md", text })
+  expect tidy(sources, Layout {}).document == "---\nk: v\n\n    [^a]\n---\n"
+}
