@@ -378,12 +378,17 @@ fn Scanner.start_block(edit self, reading: Reading) -> Bool {
 // A paragraph's later lines may leave out the marks of its containers, and are still in them.
 fn Scanner.continue_paragraph(edit self, reading: Reading) {
   @add(reading, :continuation, reading.cursor.content_at())
-  if innermost_note(@containers[reading.depth..]) is not none {
-    // The margin isn't the note's. Only deep indentation matters, as it stops a block from
-    // starting.
-    is_deep = reading.cursor.indent() >= code_indent
-    @lines[@lines.size - 1].margin = if is_deep { " ".repeat(code_indent) } else { "" }
-  }
+  left_out = @containers[reading.depth..]
+  note_at = left_out.find_last_where(container => container is :note(_)) else return
+
+  // The line will be indented with the rest of its note. If it could then start a block or
+  // underline a heading, it needs a margin that's too deep for that.
+  is_fragile =
+    reading.cursor.indent() >= code_indent or underline_level(reading.cursor.content()) is not none
+  item_indents =
+    left_out[note_at..].sum(container => if container is :item(indent) { indent } else { 0 })
+  margin: Text = if is_fragile { " ".repeat(item_indents + code_indent) } else { "" }
+  @lines[@lines.size - 1].margin = margin
 }
 
 fn Scanner.read_line(edit self, line: Str) {

@@ -222,3 +222,8 @@ test "code stays code, though the joined files look like front matter" {
   sources = ["---\nk: v", "    [^a]\n---"].map(text => Source { name: "in.md", text })
   expect tidy(sources, Layout {}).document == "---\nk: v\n\n    [^a]\n---\n"
 }
+
+test "a note's unindented line doesn't become an underline" {
+  expect tidied("[^a]\n\n[^a]: b\n===\n        [^a]", :end)
+    == "[^1]\n\n[^1]: b\n        ===\n        [^1]\n"
+}
