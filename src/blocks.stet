@@ -107,6 +107,9 @@ fn raw_html_closer(text: Str) -> Text? {
   none
 }
 
+// What list markers and quote marks are made of, with the spaces between them.
+pub const marker_bytes = ascii_set("0123456789.)-+*:> ")
+
 // A colon begins an item of one of Pandoc's definition lists.
 fn list_marker(text: Str) -> Str? {
   digit_count = text.bytes.skip(0, digits)

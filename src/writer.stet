@@ -1,5 +1,6 @@
 // Writes the essay as one Markdown document. Notes get their numbers as their references are
 // written, so the numbers are in the order that a reader meets them.
+import ./blocks
 import ./draft
 import ./essay { Essay, NoteId, Piece }
 import ./inlining { Obstacle }
@@ -81,7 +82,7 @@ fn Writer.begin_block(edit self) {
 
 // On the label's line, indentation is ignored, and a tab after a list marker has another width.
 fn needs_own_line(text: Str) -> Bool {
-  text.starts_with(" ") or text.trim_start_chars(ascii_set("0123456789.)-+*> ")).starts_with("\t")
+  text.starts_with(" ") or text.trim_start_chars(blocks.marker_bytes).starts_with("\t")
 }
 
 fn Writer.write_note(edit self, label: Str, id: NoteId) {

@@ -57,6 +57,7 @@ test "inline notes take no number, and the others go to the end" {
 test "a tab after a label keeps its width" {
   expect at_end(["a[^xyz]\n\n[^xyz]: -\tb"]) == "a[^1]\n\n[^1]: -   b\n"
   expect at_end(["a[^xyz]\n\n[^xyz]:\n\t-\tb"]) == "a[^1]\n\n[^1]:\n    -\tb\n"
+  expect at_end(["[^1]\n[^1]:\n    : \t[^1]"]) == "[^1]\n\n[^1]:\n    : \t[^1]\n"
 }
 
 test "one blank line comes before a section's notes" {
