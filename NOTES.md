@@ -10,7 +10,8 @@
 - **How intact is an unused note?** Its text is kept. Its label gains `unused-`, and the references
   in it are renumbered, since otherwise they would lead to other notes.
 - **What if one file has two notes with the same label?** Markdown readers disagree. A reference
-  gets the first such note below it, or else the last one, and the clash is reported.
+  gets the first such note below it, or else the last one, and the clash is reported. A reference
+  in a note looks from the top of its run of notes.
 
 ## Rules that must always hold
 1. Every reference leads to the same note text afterwards. One that had no note still has none.

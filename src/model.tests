@@ -1,0 +1,312 @@
+// A plain model of the whole job, built from the rules in NOTES.md. It works on an essay's
+// structure, so it never has to read Markdown, and it shares no code with the program.
+import random
+import ./tidy { Source }
+import ./writer { Layout }
+
+// With so few labels, files clash, labels repeat and notes cite each other. Two of them look like
+// new numbers, and three differ only in case.
+pub table Label | text: Str {
+  one           | "1"
+  two           | "2"
+  lower         | "ab"
+  mixed         | "Ab"
+  upper         | "AB"
+}
+
+// The Markdown around some prose, which goes at the `%`. If the prose can run on to another line,
+// that begins with the margin. A form has a level if it's a heading that can end a section.
+pub table Form   | template: Str                    | margin: Str? | level: Int? {
+  paragraph      | "%"                              | ""           | none
+  piped          | "% | b"                          | ""           | none
+  hard_break     | "%  \nb\\\nc"                    | ""           | none
+  two_paragraphs | "%\n\n\n\\> b"                   | ""           | none
+  title          | "# %"                            | none         | 1
+  underlined     | "%\n---"                         | ""           | 2
+  subheading     | "### % ###"                      | none         | 3
+  quote          | "> a\n>\n> > %"                  | "> > "       | none
+  quoted_title   | "> # %"                          | none         | none
+  list           | "- a\n- %"                       | "  "         | none
+  loose_list     | "1.  a\n\n    %"                 | "    "       | none
+  grid           | "a | b\n--|--\n% | c"            | none         | none
+  indented_code  | "%\n\n    [^1]: a\n      > \\b"  | ""           | none
+  fenced_code    | "~~~\n[^1]: a\n\n\t# b \n~~~\n%" | ""           | none
+}
+
+pub type Item = cite(Label) | aside | wrapped_aside | code | wrap
+pub data Prose { form: Form, items: List<Item> }
+pub type Block = text(Prose) | note(Label, prose: Prose, is_tabbed: Bool)
+
+fn draw_label(edit rng: random.Rng) -> Label { Label.all[rng.below(Label.all.size)] }
+
+fn draw_prose(edit rng: random.Rng, max_items: Int) -> Prose {
+  var items = List<Item>()
+  for _ in 0..rng.below(max_items + 1) {
+    others: List<Item> = [:aside, :wrapped_aside, :code, :wrap]
+    items.push(if rng.below(2) == 0 { :cite(draw_label(edit rng)) } else { others[rng.below(4)] })
+  }
+
+  // Only the first two forms can go inline, so they come up more often.
+  Prose { form: Form.all[rng.below(if rng.below(3) == 0 { 2 } else { Form.all.size })], items }
+}
+
+// Generated lists seldom bring a rule's conditions together, as when a note with a `|` has its only
+// reference in a table. These files are small and busy, so they do.
+pub fn draw_file(edit rng: random.Rng) -> List<Block> {
+  var contents = List<Block>()
+  for _ in 0..rng.below(9) {
+    contents.push(
+      if rng.below(2) == 0 {
+        :text(draw_prose(edit rng, 3))
+      } else {
+        :note(draw_label(edit rng), draw_prose(edit rng, 2), rng.below(2) == 0)
+      }
+    )
+  }
+
+  contents
+}
+
+data Place { file: Int, line: Int }
+
+// A note has a name that no other has, and that's also its first word.
+type Part = words(Text) | link(Link)
+data Link { name: Text, place: Place, form: Form }
+type Origin = labeled | aside | missing
+data Note { origin: Origin, label: Text = "", place: Place, passage: Passage }
+data Passage { form: Form = :paragraph, parts: List<Part> = [] }
+
+pub type Model {
+  pub sources: List<Source> = [],
+  can_wrap: Bool,
+  body: List<Passage> = [],
+  notes: Map<Text, Note> = Map(),  // by name, in the sources' order
+}
+
+// The index of the note that a reference in the block at `from` leads to.
+fn note_for(contents: [Block], from: Int, label: Label) -> Int? {
+  var exact = List<Int>(), similar = List<Int>()
+  for index, block in contents {
+    :note(other, _, _) = block else continue
+    if other == label { exact.push(index) }
+    if other.text.lower_ascii() == label.text.lower_ascii() { similar.push(index) }
+  }
+
+  // A reference in a note looks from the top of its run of notes.
+  top = contents[..=from].find_last_where(block => block is :text(_)) else 0
+  candidates = if exact.is_empty() { similar } else { exact }
+  candidates.first_where(index => index >= top) else candidates.last()
+}
+
+// Adds the block's inline notes. Returns its prose as the source has it, and as the model does.
+fn Model.add_prose(edit self, contents: [Block], index: Int, top: Place) -> (Text, Passage) {
+  :text(prose) | :note(_, prose, _) = contents[index]
+  (before, some(after)) = prose.form.template.cut('%') else panic("a template has a %")
+  first_word = "w{top.file}-{index}"
+  wrap: Text = if @can_wrap and prose.form.margin is some(margin) { "\n{margin}" } else { " " }
+  var text = "{before}{first_word}", parts: List<Part> = [:words("{before}{first_word}")]
+  for position, item in prose.items {
+    place = Place { file: top.file, line: top.line + text.count("\n") }
+    words: Text = match item {
+      :code => " `[^1]`"
+      :wrap => "{wrap}on"
+      :cite(label) => {
+        name = match note_for(contents, index, label) {
+          some(found) => "w{top.file}-{found}"
+          none => "{top.file}?{label.text}"
+        }
+
+        text.add("[^{label.text}]")
+        parts.push(:link(Link { name, place, form: prose.form }))
+        continue
+      }
+      :aside | :wrapped_aside => {
+        name = "{first_word}-aside{position}"
+        inner: Text = if item is :aside { name } else { "{name}{wrap}on" }
+        passage = Passage { parts: [:words(inner)] }
+        @notes[name] = Note { origin: :aside, place, passage }
+        text.add("^[{inner}]")
+        parts.push(:link(Link { name, place, form: prose.form }))
+        continue
+      }
+    }
+
+    text.add(words)
+    parts.push(:words(words))
+  }
+
+  (text + after, Passage { form: prose.form, parts: parts + [:words(after)] })
+}
+
+// Indents every line but the first, unless it's empty.
+fn hanging(text: Str, indent: Str) -> Text {
+  var lines = List<Text>()
+  for index, line in text.lines() {
+    lines.push(if index == 0 or line.is_empty() { line } else { "{indent}{line}" })
+  }
+
+  lines.join("\n")
+}
+
+fn Model.add_file(edit self, contents: [Block]) {
+  file = @sources.size
+  var source = ""
+  for index, block in contents {
+    if index > 0 { source.add("\n\n") }
+    place = Place { file, line: source.count("\n") + 1 }
+    match block {
+      :text(_) => {
+        (text, passage) = @add_prose(contents, index, place)
+        source.add(text)
+        @body.push(passage)
+      }
+      :note(label, _, is_tabbed) => {
+        name = "w{file}-{index}"
+        @notes[name] = Note { origin: :labeled, label: label.text, place, passage: Passage {} }
+        (text, passage) = @add_prose(contents, index, place)
+        source.add("[^{label.text}]: {hanging(text, if is_tabbed { "\t" } else { "    " })}")
+        @notes[name].passage = passage
+      }
+    }
+  }
+
+  @sources.push(Source { name: "{file}.md", text: source })
+  for link in @all_links() {
+    if @notes.has(link.name) { continue }
+    label = link.name.cut('?').1 else panic("only a missing note has no entry")
+    @notes[link.name] = Note { origin: :missing, label, place: link.place, passage: Passage {} }
+  }
+}
+
+// Without `can_wrap`, prose stays on one line.
+pub fn Model.of(files: [List<Block>], can_wrap: Bool = true) -> Model {
+  var model = Model { can_wrap }
+  for contents in files { model.add_file(contents) }
+  model
+}
+
+fn Passage.links(self) -> List<Link> {
+  @parts.filter_map(part => if part is :link(link) { copy link } else { none })
+}
+
+fn Model.body_links(self) -> List<Link> { @body.flat_map(passage => passage.links()) }
+
+fn Model.all_links(self) -> List<Link> {
+  @body_links() + @notes.values().flat_map(note => note.passage.links())
+}
+
+fn Model.unused(self) -> List<Text> {
+  var used = Set.of(@body_links().map(link => copy link.name)), size = -1
+  while size != used.size {
+    size = used.size
+    for name, note in @notes {
+      if used.has(name) {
+        used.extend(note.passage.links().map(link => copy link.name))
+      }
+    }
+  }
+
+  @notes.keys().filter(name => @notes[name].origin is :labeled and not used.has(name))
+}
+
+pub fn Model.has_faults(self) -> Bool {
+  @notes.any((name, note) => note.origin is :missing or @first_with_label(name) != name)
+}
+
+// The first note in this one's file that has the very same label.
+fn Model.first_with_label(self, name: Text) -> Text {
+  note = @notes[name]
+  if note.origin is not :labeled { return name }
+  @notes.keys()
+    .filter(other => {
+      @notes[other].place.file == note.place.file and @notes[other].label == note.label
+    })[0]
+}
+
+fn Model.can_go_inline(self, name: Text) -> Bool {
+  form = @notes[name].passage.form
+  [link] = @all_links().filter(link => link.name == name)[..] else return false
+  @body_links().has(link) and (form is :paragraph or (form is :piped and link.form is not :grid))
+}
+
+type Page {
+  model: read Model,
+  layout: Layout,
+  spare: Map<Text, Text> = Map(),  // the labels of unused and missing notes
+  numbered: List<Text> = [],
+  written_count: Int = 0,
+  paragraphs: List<Text> = [],
+}
+
+fn Page.set_spare(edit self, name: Text, prefix: Str) {
+  wanted = "{prefix}{@model.notes[name].label}"
+  earlier = @spare.values().count(label => label.lower_ascii().starts_with(wanted.lower_ascii()))
+  @spare[name] = if earlier == 0 { wanted } else { "{wanted}-{earlier + 1}" }
+}
+
+fn joined(text: Str) -> Text {
+  text.lines().map(line => line.trim_start_chars(ascii_set("> "))).join(" ")
+}
+
+fn Page.show(edit self, passage: Passage, is_unused: Bool = false) -> Text {
+  var text = ""
+  for part in passage.parts {
+    match part {
+      :words(words) => text.add(words)
+      :link(link) => text.add(@show_link(link.name, is_unused))
+    }
+  }
+
+  text
+}
+
+fn Page.show_link(edit self, name: Text, is_in_unused: Bool) -> Text {
+  note = copy @model.notes[name]
+  if is_in_unused and note.origin is :aside { return "^[{@show(note.passage)}]" }
+  if @spare.get(name) is some(label) { return "[^{label}]" }
+  if @layout.placement is :inline and @model.can_go_inline(name) {
+    return "^[{joined(@show(note.passage))}]"
+  }
+
+  @numbered.push_unique(name)
+  "[^{1 + (@numbered.find(name) else panic("it was just pushed"))}]"
+}
+
+fn Page.add_note(edit self, label: Str, name: Text) {
+  note = copy @model.notes[name]
+  text = @show(note.passage, is_unused: @spare.has(name))
+  lines = if note.origin is :aside { joined(text) } else { hanging(text, "    ") }
+  @paragraphs.push("[^{label}]: {lines}")
+}
+
+fn Page.add_numbered_notes(edit self) {
+  while @written_count < @numbered.size {
+    @written_count += 1
+    @add_note("{@written_count}", @numbered[@written_count - 1])
+  }
+}
+
+fn Model.page(self, layout: Layout) -> Page {
+  var page = Page { model: self, layout }
+  unused = @unused()
+  for name, note in @notes {
+    if unused.has(name) { page.set_spare(name, "unused-") }
+    if note.origin is :missing { page.set_spare(name, "missing-") }
+  }
+
+  for passage in @body {
+    ends_section = passage.form.level is some(level) and level <= layout.section_level
+    if ends_section and layout.placement is :section { page.add_numbered_notes() }
+    text = page.show(passage)
+    page.paragraphs.push(text)
+  }
+
+  page.add_numbered_notes()
+  if not unused.is_empty() { page.paragraphs.push("<!-- Unused notes -->") }
+  for name in unused { page.add_note(page.spare[name], name) }
+  page
+}
+
+pub fn Model.document(self, layout: Layout) -> Text {
+  @page(layout).paragraphs.map(text => "{text}\n").join("\n")
+}
