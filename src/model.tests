@@ -35,7 +35,11 @@ pub table Form   | template: Str                    | margin: Str? | level: Int?
 
 pub type Item = cite(Label) | aside | wrapped_aside | code | wrap
 pub data Prose { form: Form, items: List<Item> }
-pub type Block = text(Prose) | note(Label, prose: Prose, is_tabbed: Bool)
+
+// All citations have the same words, so they're duplicates. No other notes are alike.
+pub type Block = text(Prose) | note(Label, prose: Prose, is_tabbed: Bool) | citation(Label)
+
+const citation = "Smith, p. 4."
 
 fn draw_label(edit rng: random.Rng) -> Label { Label.all[rng.below(Label.all.size)] }
 
@@ -58,6 +62,8 @@ pub fn draw_file(edit rng: random.Rng) -> List<Block> {
     contents.push(
       if rng.below(2) == 0 {
         :text(draw_prose(edit rng, 3))
+      } else if rng.below(5) == 0 {
+        :citation(draw_label(edit rng))
       } else {
         :note(draw_label(edit rng), draw_prose(edit rng, 2), rng.below(2) == 0)
       }
@@ -87,7 +93,7 @@ pub type Model {
 fn note_for(contents: [Block], from: Int, label: Label) -> Int? {
   var exact = List<Int>(), similar = List<Int>()
   for index, block in contents {
-    :note(other, _, _) = block else continue
+    :note(other, _, _) | :citation(other) = block else continue
     if other == label { exact.push(index) }
     if other.text.lower_ascii() == label.text.lower_ascii() { similar.push(index) }
   }
@@ -100,7 +106,9 @@ fn note_for(contents: [Block], from: Int, label: Label) -> Int? {
 
 // Adds the block's inline notes. Returns its prose as the source has it, and as the model does.
 fn Model.add_prose(edit self, contents: [Block], index: Int, top: Place) -> (Text, Passage) {
-  :text(prose) | :note(_, prose, _) = contents[index]
+  :text(prose) | :note(_, prose, _) =
+    contents[index] else return (citation, Passage { parts: [:words(citation)] })
+
   (before, some(after)) = prose.form.template.cut('%') else panic("a template has a %")
   first_word = "w{top.file}-{index}"
   wrap: Text = if @can_wrap and prose.form.margin is some(margin) { "\n{margin}" } else { " " }
@@ -160,11 +168,12 @@ fn Model.add_file(edit self, contents: [Block]) {
         source.add(text)
         @body.push(passage)
       }
-      :note(label, _, is_tabbed) => {
+      :note(label, _, _) | :citation(label) => {
+        indent = if block is :note(_, _, true) { "\t" } else { "    " }
         name = "w{file}-{index}"
         @notes[name] = Note { origin: :labeled, label: label.text, place, passage: Passage {} }
         (text, passage) = @add_prose(contents, index, place)
-        source.add("[^{label.text}]: {hanging(text, if is_tabbed { "\t" } else { "    " })}")
+        source.add("[^{label.text}]: {hanging(text, indent)}")
         @notes[name].passage = passage
       }
     }
@@ -223,10 +232,21 @@ fn Model.first_with_label(self, name: Text) -> Text {
     })[0]
 }
 
-fn Model.can_go_inline(self, name: Text) -> Bool {
+// Why a note that's used can't go inline.
+fn Model.obstacle(self, name: Text) -> Text? {
   form = @notes[name].passage.form
-  [link] = @all_links().filter(link => link.name == name)[..] else return false
-  @body_links().has(link) and (form is :paragraph or (form is :piped and link.form is not :grid))
+  [link] =
+    @all_links().filter(link => link.name == name)[..] else return "has more than one reference"
+
+  if form is not :paragraph | :piped | :hard_break {
+    "isn't a single paragraph"
+  } else if not @body_links().has(link) {
+    "is cited by another note"
+  } else if form is :hard_break or (form is :piped and link.form is :grid) {
+    "has a line break or a character that would be misread there"
+  } else {
+    none
+  }
 }
 
 type Page {
@@ -264,7 +284,7 @@ fn Page.show_link(edit self, name: Text, is_in_unused: Bool) -> Text {
   note = copy @model.notes[name]
   if is_in_unused and note.origin is :aside { return "^[{@show(note.passage)}]" }
   if @spare.get(name) is some(label) { return "[^{label}]" }
-  if @layout.placement is :inline and @model.can_go_inline(name) {
+  if @layout.placement is :inline and @model.obstacle(name) is none {
     return "^[{joined(@show(note.passage))}]"
   }
 
@@ -309,4 +329,66 @@ fn Model.page(self, layout: Layout) -> Page {
 
 pub fn Model.document(self, layout: Layout) -> Text {
   @page(layout).paragraphs.map(text => "{text}\n").join("\n")
+}
+
+fn Place.text(self) -> Text { "{@file}.md:{@line}" }
+
+// Names a note as the source has it, and as the document does.
+fn Page.name(self, name: Text) -> Text {
+  note = @model.notes[name]
+  before = if note.origin is :aside { "the inline note" } else { "[^{note.label}]" }
+  if @spare.get(name) is some(label) { return "{before} (now [^{label}])" }
+  if @numbered.find(name) is some(index) { return "{before} (now [^{index + 1}])" }
+  "{before} (now inline)"
+}
+
+// An unused note with this label, in whichever file.
+fn Model.hint(self, label: Str) -> Text {
+  for name in @unused() {
+    note = @notes[name]
+    if note.label.equals_no_case_ascii(label) {
+      return ", though an unused one at {note.place.text()} has that label"
+    }
+  }
+
+  ""
+}
+
+pub fn Model.findings(self, layout: Layout) -> List<Text> {
+  page = @page(layout)
+  var found = List<(Place, Text)>()
+  for link in @all_links() {
+    note = @notes[link.name]
+    if note.origin is not :missing { continue }
+    detail = "{page.name(link.name)} has no note in this file{@hint(note.label)}"
+    found.push((link.place, "missing note: {detail}"))
+  }
+
+  for name, note in @notes {
+    first = @first_with_label(name)
+    if first == name { continue }
+    detail = "{page.name(name)} has the same label as the note at {@notes[first].place.text()}"
+    found.push((note.place, "repeated label: {detail}"))
+  }
+
+  unused = @unused()
+  for name, note in @notes {
+    if unused.has(name) {
+      found.push((note.place, "unused note: {page.name(name)} is set aside"))
+    } else if layout.placement is :inline and page.numbered.has(name) {
+      reason = @obstacle(name) else panic("it would have gone inline")
+      found.push((note.place, "not inline: {page.name(name)} {reason}"))
+    }
+  }
+
+  citations = @notes.keys().filter(name => @notes[name].passage.parts == [:words(citation)])
+  for name in citations {
+    first = citations[0]
+    if first == name { continue }
+    detail = "{page.name(name)} reads like {page.name(first)} at {@notes[first].place.text()}"
+    found.push((@notes[name].place, "likely duplicate: {detail}"))
+  }
+
+  found.sort_by(((place, _)) => (place.file, place.line))
+  found.map(((place, text)) => "{place.text()}: {text}")
 }

@@ -9,6 +9,7 @@ fn tidied(text: Str, placement: Placement) -> Text {
 fn compare_with_model(essay: Model, layout: Layout) {
   outcome = tidy(essay.sources, layout)
   expect outcome.document == essay.document(layout)
+  expect outcome.report == essay.findings(layout)
   expect outcome.has_faults == essay.has_faults()
 }
 
