@@ -47,7 +47,21 @@ fn Collector.add_text(edit self, text: Str) {
   if not text.is_empty() { @tokens.push(:text(text)) }
 }
 
+// A quote may end with lines that have only its marks. They're the author's, so they're kept even
+// if no line follows. `margin` is that of whatever comes after them.
+fn Collector.end_quotes(edit self, margin: Str) {
+  if @cut_margin is not none { return }
+  last = @blank_lines.find_last_where(line => line.count(">") > margin.count(">")) else return
+  for index in 0..=last {
+    @add_text(@blank_lines[index])
+    @add_text("\n")
+  }
+
+  @blank_lines.remove_range(0, last + 1)
+}
+
 fn Collector.cut(edit self, margin: Str) {
+  @end_quotes(margin)
   @cut_margin = margin
   @blank_lines.push(margin)
 }
@@ -175,6 +189,7 @@ fn Reader.add_block(edit self, lines: [Line], line_number: Int) {
 }
 
 fn OpenNote.finish(take self) -> Definition {
+  @collector.end_quotes("")
   var tokens = take @collector.tokens
   _ = tokens.pop()  // the last line's break
   Definition {
@@ -195,6 +210,7 @@ pub fn read(text: Str) -> Draft {
     at = end
   }
 
+  reader.body.end_quotes("")
   if scanned.unclosed is some(block) { reader.body.add_text("{block.closer}\n") }
   var definitions = List<Definition>()
   for note in take reader.notes { definitions.push(note.finish()) }

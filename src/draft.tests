@@ -30,6 +30,13 @@ test "one blank line is left where notes were" {
   expect notes("[^x]: a\n    [^y]: b\n\n    c") == ["x=a\n\nc", "y=b"]
 }
 
+test "a quote keeps its last marks, unless a note in it came next" {
+  expect body("> a\n>\n\n") == "> a\n>\n"
+  expect body("> a\n>\n\n[^x]: 1\n\nb") == "> a\n>\n\nb\n"
+  expect body("> a\n>\n> [^x]: 1\n>") == "> a\n"
+  expect notes("[^x]: > a\n    >\n\nb") == ["x=> a\n>"]
+}
+
 test "a list that a note ended still ends there" {
   expect body("- a\n\n[^x]: 1\n\n  b") == "- a\n\n<!-- -->\n\n  b\n"
   expect body("- a\n\n  [^x]: 1\n\n  b") == "- a\n\n  b\n"
