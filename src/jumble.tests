@@ -1,5 +1,6 @@
 // Tries the rules on jumbled Markdown. The document is judged by plain searches and comparisons, so
 // these tests can catch a mistake in the program's reader, which the read-back check would share.
+import random
 import ./tidy { Source }
 import ./writer { Layout, Placement }
 
@@ -43,4 +44,128 @@ test "an unused note is intact" (picks: List<u8>, placement: Placement) {
   rest = inner_lines("b{jumbled(picks, scraps)}", indent: "    ").trim_start()
   expect tidied("[^n]: {rest}\na", placement).document
     == "a\n\n<!-- Unused notes -->\n\n[^unused-n]: {rest}"
+}
+
+// A word that follows a reference or begins a note, and says where that was written. As text, it
+// looks like `@0a17r`. The label of an inline note is `i`.
+data Tag { file: Int, label: u8, position: Int, role: Role }
+
+table Role        | letter: u8 {
+  reference       | 'r'
+  escaped         | 'e'
+  note            | 'n'
+  later_paragraph | 'p'
+}
+
+fn Tag.text(self) -> Text { "@{@file}{Char(@label)}{@position}{Char(@role.letter)}" }
+
+data Tagged { sources: List<Source> = [], tags: List<Tag> = [] }
+
+fn Tagged.tag(edit self, label: u8, position: Int, role: Role) -> Text {
+  tag = Tag { file: @sources.size, label, position, role }
+  @tags.push(tag)
+  tag.text()
+}
+
+// No label here is a number, so every number in the document is one that the program gave out.
+fn Tagged.add_file(edit self, edit rng: random.Rng) {
+  var text = ""
+  for at in 0..rng.below(30) {
+    label: u8 = "abc"[rng.below(3)]
+    mark = "[^{Char(label)}]"
+    is_escaped = (text.size - text.trim_end_chars("\\").size) % 2 == 1
+    text.add(match rng.below(16) {
+      0..=2 => "{mark}{@tag(label, at, if is_escaped { :escaped } else { :reference })}"
+      3 => "\n{mark}: {@tag(label, at, :note)}"
+      4 => "\n\n{mark}: {@tag(label, at, :note)}"
+      5 => "\n\n{mark}: {@tag(label, at, :note)}\n\n    {@tag(label, at, :later_paragraph)}"
+      6 => "^[{@tag('i', at, :note)}"
+      7 => "]"
+      8 => "\n\nx"
+      else => copy markup[rng.below(markup.size)]
+    })
+  }
+
+  @sources.push(Source { name: "in.md", text })
+}
+
+fn tagged_essay(seed: u32) -> Tagged {
+  var rng = random.new(seed), essay = Tagged {}
+  for _ in 0..2 { essay.add_file(edit rng) }
+  essay
+}
+
+// The label of the `[^label]` that the text ends with.
+fn last_label(text: Str) -> Str? {
+  bracketed = try (try text.strip_suffix("]")).cut_last('[').1
+  if bracketed.has(']') { none } else { bracketed.strip_prefix("^") }
+}
+
+// The tag that begins the note with this label, if there's such a note.
+fn Tagged.note_at(self, document: Str, label: Str) -> Tag? {
+  @tags.first_where(tag => "\n{document}".contains("\n[^{label}]: {tag.text()}"))
+}
+
+// The last note in the text that had a label, and is now inline.
+fn Tagged.last_inlined(self, text: Str) -> Tag? {
+  @tags
+    .filter(tag => tag.label != 'i' and text.contains("^[{tag.text()}"))
+    .max_by(tag => text.cut_text(tag.text()).0.size)
+}
+
+test "jumbled references lead to their own file's note with that label" (
+  seed: u32,
+  placement: Placement,
+) {
+  essay = tagged_essay(seed)
+  document = tidy.tidy(essay.sources, Layout { placement }).document
+  for tag in essay.tags {
+    if tag.role is not :reference { continue }
+    before = document.cut_text(tag.text()).0
+    label = last_label(before)
+
+    // It wasn't read as a reference, as when it's in code.
+    if label == "{Char(tag.label)}" { continue }
+    found = if label is some(new) {
+      essay.note_at(document, new)
+    } else {
+      essay.last_inlined(before)
+    }
+
+    match found {
+      some(note) => expect note.file == tag.file and note.label == tag.label
+      none => expect label is some(new) and new.starts_with("missing-{Char(tag.label)}")
+    }
+  }
+}
+
+test "jumbled notes are numbered in order of first use" (seed: u32, layout: Layout) {
+  document = tidy.tidy(tagged_essay(seed).sources, layout).document
+  var cited = List<Int>(), written = List<Int>()
+  for part in document.split_text("[^") {
+    (label, some(rest)) = part.cut(']') else continue
+    number = label.to_int() else continue
+    if rest.starts_with(": @") and cited.has(number) and document.contains("\n[^{part}") {
+      written.push(number)
+    } else {
+      cited.push_unique(number)
+    }
+  }
+
+  expect cited == List.filled_by(cited.size, index => index + 1)
+  expect written == cited
+}
+
+test "no jumbled note is lost or written twice, or goes inline with two paragraphs" (
+  seed: u32,
+  placement: Placement,
+) {
+  essay = tagged_essay(seed)
+  document = tidy.tidy(essay.sources, Layout { placement }).document
+  for tag in essay.tags {
+    expect document.count(tag.text()) == 1
+    if tag.role is :later_paragraph {
+      expect not document.contains("^[{Tag { ..tag, role: :note }.text()}")
+    }
+  }
 }
