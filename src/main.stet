@@ -4,6 +4,19 @@ import io
 import ./tidy { Source }
 import ./writer { HeadingLevel, Layout, Placement }
 
+// The only file that's ever changed is the one that the document is saved to.
+claim never uses files except [files.read, io.save_or_print]
+
+// That happens only once the sources have been read, and none of them was found to be that file.
+claim before io.save_or_print(out, _) {
+  any cli.read<Options>(_, _, _, _, _) returned options {
+    read_sources(options.files, out) returned _
+  }
+}
+
+// Nothing is written unless a document has been made, and has passed its check.
+claim before io.save_or_print(_, _) { tidy.tidy returned _ }
+
 // Joins Markdown files into one document, with its footnotes renumbered in reading order.
 data Options {
   files: Files,                  // the sources, in reading order, or - for standard input
@@ -28,27 +41,56 @@ NotUtf8 is Shown {
   fn text(self) -> LogLine { "{@name} isn't UTF-8" }
 }
 
-fn read_source(file: cli.FileOrDash) -> Source {
-  name = if file.path() is none { "stdin" } else { file.text() }
-  reader = io.reader_or_stdin(file.path())
-  Source { name, text: reader.read_all().into_text() else fail NotUtf8 { name } }
+type OutIsSource {}
+
+// After `< essay.md`, standard input is a source file too. Once it's opened, it can only be read
+// through that file.
+fn read_standard_input(out: Path?) -> List<u8> {
+  input = io.open_stdin() else return io.read_stdin()
+  if out is some(path) and io.stat(path) is some(stat) and stat.is_same_file(input.stat()) {
+    fail OutIsSource {}
+  }
+
+  input.read_all()
 }
 
-fn is_a_source(out: Path, files: [cli.FileOrDash]) -> Bool {
-  files.any(file => file.path() is some(path) and io.is_same_file(path, out))
+fn read_source(file: cli.FileOrDash, out: Path?) -> Source {
+  name = if file.path() is none { "stdin" } else { file.text() }
+  bytes = if file.path() is some(path) {
+    reader = io.reader(path)
+    reader.read_all()
+  } else {
+    read_standard_input(out)
+  }
+
+  Source { name, text: bytes.into_text() else fail NotUtf8 { name } }
+}
+
+fn read_sources(files: [cli.FileOrDash], out: Path?) -> List<Source> {
+  claim if succeeds and out is some(out_path) {
+    every file in files {
+      if file.path() is some(path) { io.is_same_file(path, out_path) returned false }
+    }
+  }
+
+  for file in files {
+    if out is some(out_path) and file.path() is some(path) and io.is_same_file(path, out_path) {
+      fail OutIsSource {}
+    }
+  }
+
+  files.map(file => read_source(file, out))
 }
 
 fn main() -> u8 {
   options = cli.read<Options>("footnote-tidier") catch e { return cli.report(e) }
   out = options.out?.path()
-  sources = {
-    if out is some(path) and is_a_source(path, options.files) {
-      return cli.report(cli.invalid("footnote-tidier", "--out is one of the sources"))
+  sources = read_sources(options.files, out) catch e {
+    return match e {
+      OutIsSource(_) => cli.report(cli.invalid("footnote-tidier", "--out is one of the sources"))
+      NotUtf8(failure) => io.report(exit_bad_input, "footnote-tidier: {failure}")
+      io.Error(failure) => io.report(exit_bad_input, "footnote-tidier: {failure}")
     }
-
-    options.files.map(file => read_source(file))
-  } catch e {
-    return io.report(exit_bad_input, "footnote-tidier: {e}")
   }
 
   var layout = Layout { placement: options.place }

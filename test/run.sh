@@ -30,6 +30,12 @@ ln -s in link
 expect_exit 2 "$PROGRAM" in -o link
 expect_text in '[^x]'
 
+expect_exit 2 "$PROGRAM" - -o in < in
+expect_text in '[^x]'
+
+expect_exit 0 "$PROGRAM" - -o saved < in
+diff expected saved
+
 expect_exit 2 "$PROGRAM" missing
 expect_text err 'no such file or folder'
 
