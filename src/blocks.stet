@@ -440,7 +440,8 @@ fn Scanner.read_metadata(edit self, lines: [Str]) {
 }
 
 pub fn scan(text: Str) -> Blocks {
-  lines = text.lines()
+  // This drops a byte-order mark. A file that was converted to CR LF twice has extra CRs.
+  lines = text.lines().map(line => line.trim_end_chars("\r"))
   var scanner = Scanner {}
   while scanner.lines.size < lines.size {
     rest = lines[scanner.lines.size..]

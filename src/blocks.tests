@@ -78,7 +78,9 @@ test "any text is read line for line" (text: Text) {
   lines = scan(text).lines
   expect lines.size == text.lines().size
   for index, line in lines {
-    if line.note is none { expect line.margin + line.content == text.lines()[index] }
+    if line.note is none {
+      expect line.margin + line.content == text.lines()[index].trim_end_chars("\r")
+    }
   }
 }
 

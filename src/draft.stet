@@ -201,7 +201,7 @@ fn OpenNote.finish(take self) -> Definition {
 }
 
 pub fn read(text: Str) -> Draft {
-  scanned = blocks.scan(text.trim_prefix("\u{feff}"))
+  scanned = blocks.scan(text)
   var reader = Reader {}, at = 0
   while at < scanned.lines.size {
     var end = at + 1

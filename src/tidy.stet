@@ -11,17 +11,19 @@ pub data Outcome { document: Text, report: List<Text>, has_faults: Bool }
 fn uses_crlf(text: Str) -> Bool { text.cut('\n').0.ends_with("\r") }
 
 pub fn tidy(sources: [Source], layout: writer.Layout) -> Outcome {
-  claim if succeeds { read_back.check returned _ }
+  // The text that's returned is the very text that passed the check.
+  claim if succeeds { read_back.check(document: result.document) returned _ }
 
   drafts = sources.map(source => draft.read(source.text))
   joined = essay.join(drafts)
   document = writer.write(joined, layout)
-  read_back.check(joined, document.text)
+  is_crlf = sources.first() is some(first) and uses_crlf(first.text)
+  text = if is_crlf { document.text.replace("\n", "\r\n") } else { document.text }
+  read_back.check(joined, text)
   names = sources.map(source => copy source.name)
   findings = report.findings(names, drafts, joined, document)
-  is_crlf = sources.first() is some(first) and uses_crlf(first.text)
   Outcome {
-    document: if is_crlf { document.text.replace("\n", "\r\n") } else { document.text },
+    document: text,
     report: findings.map(finding => finding.line(names)),
     has_faults: findings.any(finding => finding.topic.is_fault),
   }

@@ -70,3 +70,12 @@ test "a note's unindented line doesn't become an underline" {
   expect tidied("[^a]\n\n[^a]: b\n===\n        [^a]", :end)
     == "[^1]\n\n[^1]: b\n        ===\n        [^1]\n"
 }
+
+test "a byte-order mark that isn't at the start of its file is text" {
+  expect tidied("\u{feff}\n\u{feff}a", :end) == "\u{feff}a\n"
+}
+
+test "a line break with two CRs is still one line break" {
+  expect tidied("a[^x]\n\n[^x]: b\n\nc\n".replace("\n", "\r\r\n"), :end)
+    == "a[^1]\r\n\r\nc\r\n\r\n[^1]: b\r\n"
+}
