@@ -33,7 +33,8 @@
 - If a `missing-` or `unused-` label is taken, it gains `-2`, `-3` and so on. A label that already has
   its prefix doesn't get another.
 - A note's lines are joined when it moves into or out of the text. Otherwise they're kept, and
-  indented by four spaces. Tabs among the list markers on a label's line become spaces.
+  indented by four spaces. Tabs among the list markers on a label's line become spaces, and so
+  do those that indent a note's lines, if leaving a quote or a list would change their width.
 - A backslash is added where moved text would become markup, as in `[^1]: 1990\. A year`.
 - Files are joined by one blank line, and one is left where notes were. `<!-- -->` is added there if a
   list would otherwise swallow the next line.

@@ -249,8 +249,9 @@ type Scanner {
 // What's known of the line that's being read.
 type Reading {
   cursor: Cursor,
-  origin: Cursor,   // where the text of its note begins, or else the line
-  depth: Size = 0,  // how many of the open containers it's in
+  origin: Cursor,        // where the text of its note begins, or else the line
+  depth: Size = 0,       // how many of the open containers it's in
+  is_raw: Bool = false,  // in fenced code or raw HTML that an earlier line began
   note_start: NoteStart? = none,
 }
 
@@ -262,14 +263,19 @@ fn innermost_note(containers: [Container]) -> Size? {
   none
 }
 
-fn Scanner.add(edit self, reading: Reading, kind: Kind, content_at: Int) {
-  // A new label would move the tab stops on its line, and could turn a list item into code.
-  margin = if reading.note_start is none {
-    reading.origin.text_until(content_at)
-  } else {
-    reading.origin.columns_until(content_at)
-  }
+// A tab's width depends on its column. That changes after a new label, and when a note leaves a
+// quote or a list, which could turn prose into code. So there, tabs become the spaces they stand
+// for.
+fn Scanner.margin(self, reading: Reading, content_at: Int) -> Text {
+  origin = reading.origin
+  if reading.note_start is none and origin.column % 4 == 0 { return origin.text_until(content_at) }
+  is_in_code = reading.is_raw and @open is not :nothing
+  end = if is_in_code { reading.cursor.at } else { reading.cursor.content_at() }
+  origin.columns_until(end) + origin.line[end..content_at]
+}
 
+fn Scanner.add(edit self, reading: Reading, kind: Kind, content_at: Int) {
+  margin = @margin(reading, content_at)
   @lines.push(Line {
     kind,
     margin,
@@ -403,6 +409,7 @@ fn Scanner.read_line(edit self, line: Str) {
   }
 
   is_raw = reading.depth == @containers.size and @open is :fence(_) | :html(_)
+  reading.is_raw = is_raw
   continued_depth = reading.depth
   if not is_raw { @open_containers(edit reading) }
   at = reading.cursor.content_at()

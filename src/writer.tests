@@ -60,6 +60,16 @@ test "a tab after a label keeps its width" {
   expect at_end(["[^1]\n[^1]:\n    : \t[^1]"]) == "[^1]\n\n[^1]:\n    : \t[^1]\n"
 }
 
+test "a tab keeps its width when its note leaves a quote" {
+  expect at_end(["a[^x]\n\n> [^x]: b\n>\n>     \tprose"]) == "a[^1]\n\n[^1]: b\n\n      prose\n"
+}
+
+test "a tab in a comment or in fenced code stays a tab" {
+  expect at_end(["a[^x]\n\n[^x]: <!-- b\tc -->"]) == "a[^1]\n\n[^1]: <!-- b\tc -->\n"
+  expect at_end(["a[^x]\n\n> [^x]: ~~~\n>     \tcode\n>     \t~~~"])
+    == "a[^1]\n\n[^1]: ~~~\n    \tcode\n      ~~~\n"
+}
+
 test "one blank line comes before a section's notes" {
   expect by_section(["a^[b]  \n\n \n\n# C"]) == "a[^1]  \n\n[^1]: b\n\n# C\n"
 }
