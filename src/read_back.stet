@@ -1,43 +1,126 @@
 // Markdown is read differently in different places, so moving text can change its meaning. As a
 // last defense, the finished document is read again, and compared with the essay that it came from.
+// What the writer may change is spelled out here afresh, so that one slip can't be in both.
 import ./draft
-import ./essay { Essay, NoteId, Piece }
+import ./essay { Essay, Note, NoteId, Piece }
+import ./writer { Placement }
 
 // `near` quotes the source's text where the two first differ.
 pub data Misread { near: Text }
 
-// Moving a note changes white space and quote marks, and can add an escape.
-const layout_bytes = ascii_set(" \t\r\n>\\")
+// Stands for a reference, whatever its label. No UTF-8 text has this byte.
+const reference_mark: u8 = 0xff
 const excerpt_bytes = 60
+const digits = ascii_set("0123456789")
 
-fn misread(text: Str, at: Int) -> Misread {
-  end = min(at + excerpt_bytes / 2, text.size)
-  Misread { near: text.bytes[max(end - excerpt_bytes, 0)..end].utf8_lossy() }
+fn misread(text: [u8], at: Int) -> Misread {
+  end = at + min(text[at..].find_or_end(reference_mark), excerpt_bytes / 2)
+  start = text[..at].find_last(reference_mark).map(mark => mark + 1) else 0
+  Misread { near: text[max(end - excerpt_bytes, start)..end].utf8_lossy() }
 }
 
-fn compare_text(before: Str, after: Str) {
-  var at = 0, other = 0
-  loop {
-    at = before.bytes.skip(at, layout_bytes)
-    other = after.bytes.skip(other, layout_bytes)
-    if before.get(at) != after.get(other) { fail misread(before, at) }
-    if at == before.size { return }
-    at += 1
-    other += 1
-  }
-}
+fn misread_note(note: Note) -> Misread { Misread { near: "[^{note.label}]" } }
 
-// The text before, between and after the references.
-fn runs(pieces: [Piece]) -> List<Text> {
-  var found: List<Text> = [""]
+// The text, with a mark for each reference. After one, `\:` reads the same as `:`.
+fn spelling(pieces: [Piece]) -> List<u8> {
+  var bytes = List<u8>()
   for piece in pieces {
     match piece {
-      :text(text) => found[found.size - 1].add(text)
-      :reference(_) => found.push("")
+      :text(text) if bytes.last() == reference_mark and text.starts_with("\\:") =>
+        bytes.extend(text[1..])
+      :text(text) => bytes.extend(text)
+      :reference(_) => bytes.push(reference_mark)
     }
   }
 
-  found
+  bytes
+}
+
+fn shared_size(before: [u8], after: [u8]) -> Int {
+  for at, byte in before {
+    if after.get(at) != byte { return at }
+  }
+
+  before.size
+}
+
+fn compare_exactly(before: [u8], after: [u8]) {
+  claim succeeds == (before == after)
+
+  if before != after { fail misread(before, shared_size(before, after)) }
+}
+
+// The size of the blank lines that the text begins with.
+fn blank_lines_size(text: [u8]) -> Int {
+  text[..text.skip(0, ascii_set(" \t\n"))].find_last('\n').map(last => last + 1) else 0
+}
+
+// Where a section's notes were put, the blank lines before the next heading have become one.
+fn compare_running_text(before: Essay, after: Essay, placement: Placement) {
+  written = after.sections.flat_map(section => spelling(section.text))
+  var rest = written[..]
+  for section in before.sections {
+    text = spelling(section.text)
+    text_end = text.trim_end_chars(ascii_set(" \t\n")).size
+    lines_end = text_end + min(text[text_end..].find_or_end('\n') + 1, text.size - text_end)
+    compare_exactly(text[..lines_end], rest.first_items(lines_end))
+    rest = rest[lines_end..]
+    gap = rest[..blank_lines_size(rest)]
+    if not (placement is :section and gap == "\n") and gap != text[lines_end..] {
+      fail misread(text, lines_end)
+    }
+
+    rest = rest[gap.size..]
+  }
+
+  if not rest.is_empty() { fail misread(rest, 0) }
+}
+
+// Joins a paragraph's lines, except at a hard line break. Fails if it isn't one paragraph.
+fn joined_lines(paragraph: [u8]) -> List<List<u8>> {
+  var lines: List<List<u8>> = [[]]
+  for line in paragraph.trim().split('\n') {
+    edit last = lines[lines.size - 1]
+    if last.is_empty() {
+      last.extend(line)
+    } else if line.trim().is_empty() {
+      fail misread(last, last.size)
+    } else if last.ends_with("  ") or (last.size - last.trim_end_chars("\\").size) % 2 == 1 {
+      lines.push(copy line.trim_start())
+    } else {
+      last.truncate(last.trim_end().size)
+      last.push(' ')
+      last.extend(line.trim_start())
+    }
+  }
+
+  lines
+}
+
+// A line that now stands alone may have gained a backslash at its start, or after a number there.
+fn is_escaped(line: [u8], after: [u8]) -> Bool {
+  at = line.skip(0, digits)
+  line.get(at) is some(byte)
+    and not (byte.is_letter() or byte.is_space() or byte >= 128 or byte == '\\')
+    and after == concat([line[..at], "\\", line[at..]])
+}
+
+// A note keeps its exact text, unless it moves into or out of the running text.
+fn compare_notes(before: Note, after: Note) {
+  text = spelling(before.text)
+  written = spelling(after.text)
+  if before.kind is not :inline and after.kind is not :inline {
+    return compare_exactly(text, written)
+  }
+
+  lines = joined_lines(text)
+  written_lines = written.split('\n').list()
+  for index, line in lines {
+    other = written_lines.get(index) else fail misread(line, 0)
+    if after.kind is :inline or not is_escaped(line, other) { compare_exactly(line, other) }
+  }
+
+  if written_lines.size > lines.size { fail misread(text, text.size) }
 }
 
 // Pairs each note of the essay with one of the document's.
@@ -55,53 +138,48 @@ fn Matching.pair(edit self, before: NoteId, after: NoteId) -> Bool {
   @taken.add(after)
 }
 
-fn Matching.compare(edit self, before: [Piece], after: [Piece]) {
-  texts = runs(before)
-  other_texts = runs(after)
-  cited = essay.cited_notes(before)
-  other_cited = essay.cited_notes(after)
-  for index, text in texts {
-    compare_text(text, other_texts[index])
-    is_same = match (cited.get(index), other_cited.get(index)) {
-      (some(note), some(other)) => @pair(note, other)
-      (none, none) => true
-      else => false
-    }
-
-    if not is_same { fail misread(text, text.size) }
+fn Matching.pair_all(edit self, before: Essay, notes: [NoteId], others: [NoteId]) {
+  for index, id in notes {
+    other = others.get(index) else fail misread_note(before.notes[id])
+    if not @pair(id, other) { fail misread_note(before.notes[id]) }
   }
 }
 
-fn running_text(joined: Essay) -> List<Piece> {
-  joined.sections.flat_map(section => copy section.text)
+fn cited_in_running_text(joined: Essay) -> List<NoteId> {
+  joined.sections.flat_map(section => essay.cited_notes(section.text))
 }
 
-// The unused notes, as if something cited each in turn.
-fn unused_notes(joined: Essay) -> List<Piece> {
-  var pieces = List<Piece>()
+fn unused_notes(joined: Essay) -> List<NoteId> {
+  var ids = List<NoteId>()
   for id, note in joined.notes {
-    if note.kind is :unused { pieces.push(:reference(id)) }
+    if note.kind is :unused { ids.push(id) }
   }
 
-  pieces
+  ids
 }
 
 // Fails unless the document has the same text and notes, and every reference leads to the same one.
-pub fn check(before: Essay, document: Str) {
+pub fn check(before: Essay, document: Str, placement: Placement) {
   // The reader drops one byte-order mark, and any that the document begins with is text.
   after = essay.join([draft.read("\u{feff}{document}")])
+  compare_running_text(before, after, placement)
   var matching = Matching {}
-  matching.compare(
-    running_text(before) + unused_notes(before),
-    running_text(after) + unused_notes(after),
-  )
+  matching.pair_all(before, cited_in_running_text(before), cited_in_running_text(after))
+  matching.pair_all(before, unused_notes(before), unused_notes(after))
   while matching.to_compare.pop() is some((id, other_id)) {
     note = before.notes[id]
     other = after.notes[other_id]
-    if (note.kind is :missing) != (other.kind is :missing) {
-      fail Misread { near: "[^{note.label}]" }
-    }
+    if (note.kind is :missing) != (other.kind is :missing) { fail misread_note(note) }
+    compare_notes(note, other)
+    matching.pair_all(before, essay.cited_notes(note.text), essay.cited_notes(other.text))
+  }
 
-    matching.compare(note.text, other.text)
+  // No note has been lost or added, even one that nothing leads to.
+  for id, note in before.notes {
+    if not matching.partners.has(id) { fail misread_note(note) }
+  }
+
+  for id, note in after.notes {
+    if not matching.taken.has(id) { fail misread_note(note) }
   }
 }

@@ -1,10 +1,12 @@
+fn essay_of(text: Str) -> Essay { essay.join([draft.read(text)]) }
+
 fn original() -> Essay {
-  essay.join([draft.read("a[^x] b[^y] c[^x] d[^m]\n\n[^x]: X\n[^y]: X\n[^u]: U[^y]")])
+  essay_of("a[^x] b[^y] c[^x] d[^m]\n\n[^x]: X\n[^y]: X\n[^u]: U[^y]")
 }
 
 const sound = "a[^1] b[^2] c[^1] d[^gone]\n\n[^1]: X\n\n[^2]: X\n\n[^spare]: U[^2]\n"
 
-test "new labels and spacing aren't a difference" { check(original(), sound) }
+test "new labels aren't a difference" { check(original(), sound, :end) }
 
 test "every other change is" {
   (part, by) = each(
@@ -20,6 +22,64 @@ test "every other change is" {
     ("[^spare]: U[^2]", ""),
     ("[^1]: X", "[^1]: X\n[^extra]: E"),
     (" b", " B"),
+    (" b", "b"),
+    (" b", "\n\nb"),
+    (" b", " \\b"),
+    ("a[^1]", "> a[^1]"),
   )
-  expect check(original(), sound.replace(part, by)) fails Misread { .. }
+  expect check(original(), sound.replace(part, by), :end) fails Misread { .. }
+}
+
+test "a note that stays a note keeps every byte, whether or not it's used" {
+  start = each("a[^1]\n\n[^1]: ", "a\n\n[^unused-1]: ")
+  note = "b \\*  \n    c\n\n    > d\n\n        e\n          f\n"
+  check(essay_of(start + note), start + note, :end)
+  (part, by) = each(
+    ("c\n\n", "c\n"),  // a paragraph break
+    ("> ", ""),
+    ("        e", "    e"),
+    ("  f", "f"),
+    ("*  ", "*"),  // a hard line break
+    ("\\", ""),
+    ("b ", "b\n    "),
+  )
+  expect check(essay_of(start + note), start + note.replace(part, by), :end) fails Misread { .. }
+}
+
+test "a note that goes inline only has its lines joined" {
+  before = essay_of("a[^x]\n\n[^x]: 1 \n      b  c")
+  check(before, "a^[1 b  c]\n", :inline)
+  text = each("1b  c", "1 b c", "1\nb  c", "1 b  c\nd", "1 > b  c", "\\1 b  c")
+  expect check(before, "a^[{text}]\n", :inline) fails Misread { .. }
+}
+
+test "going inline can't lose a paragraph break or a hard line break" {
+  before = essay_of("a[^x]\n\n[^x]: b{each("\n\n", "  \n", "\\\n")}    c")
+  expect check(before, "a^[b{each(" ", "  ", "\\ ")}c]\n", :inline) fails Misread { .. }
+}
+
+test "a note that comes out of the text may gain a backslash where a block would begin" {
+  before = essay_of("a^[1990.\nb  \nc.]")
+  check(before, "a[^1]\n\n[^1]: 1990\\. b  \n    c.\n", :end)
+  text =
+    each("1990\\. b c.", "\\1990. b  \n    c.", "1990\\. b  \n    \\c.", "1990\\. b  \n    c\\.")
+  expect check(before, "a[^1]\n\n[^1]: {text}\n", :end) fails Misread { .. }
+}
+
+test "blank lines only change where a section ends" {
+  before = essay_of("a^[b]\n\n\n# C\n\n\nd")
+  check(before, "a[^1]\n\n[^1]: b\n\n# C\n\n\nd\n", :section)
+  (document, placement): (Str, Placement) = each(
+    ("a[^1]\n\n[^1]: b\n\n# C\n\nd\n", :section),
+    ("a[^1]\n# C\n\n\nd\n\n[^1]: b\n", :section),
+    ("a[^1]\n\n# C\n\n\nd\n\n[^1]: b\n", :end),
+    ("a[^1]\n\n\n# C\n\n\nd\n\ne\n\n[^1]: b\n", :end),
+  )
+  expect check(before, document, placement) fails Misread { .. }
+}
+
+test "a note that was wrongly taken to be used, and so was never written, is missed" {
+  var before = essay_of("a\n\n[^x]: b")
+  before.notes[0].kind = :labeled
+  expect check(before, "a\n", :end) fails Misread { near: "[^x]" }
 }

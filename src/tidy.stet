@@ -19,7 +19,7 @@ pub fn tidy(sources: [Source], layout: writer.Layout) -> Outcome {
   document = writer.write(joined, layout)
   is_crlf = sources.first() is some(first) and uses_crlf(first.text)
   text = if is_crlf { document.text.replace("\n", "\r\n") } else { document.text }
-  read_back.check(joined, text)
+  read_back.check(joined, text, layout.placement)
   names = sources.map(source => copy source.name)
   findings = report.findings(names, drafts, joined, document)
   Outcome {
