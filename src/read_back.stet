@@ -158,7 +158,48 @@ fn unused_notes(joined: Essay) -> List<NoteId> {
   ids
 }
 
-// Fails unless the document has the same text and notes, and every reference leads to the same one.
+// Whether the numbers run from 1, without gaps, in order of first use.
+fn run_in_order(numbers: [Int]) -> Bool {
+  claim result == every at, number in numbers {
+    number == 1 or (number > 1 and numbers[..at].has(number - 1))
+  }
+
+  var highest = 0
+  for at, number in numbers {
+    invariant every used: Int { numbers[..at].has(used) == (1 <= used <= highest) }
+
+    if number < 1 or number > highest + 1 { return false }
+    highest = max(highest, number)
+  }
+
+  true
+}
+
+// The notes in use are labeled 1, 2, 3 as they stand, and no other label can be taken for a number.
+fn check_labels(after: Essay) {
+  var numbers = Map<NoteId, Int>()
+  for id, note in after.notes {
+    if note.kind is :labeled { numbers[id] = numbers.size + 1 }
+    is_right = match note.kind {
+      :labeled => note.label == "{numbers.size}"
+      :unused => note.label.starts_with("unused-")
+      :missing => note.label.starts_with("missing-")
+      :inline => true
+    }
+
+    if not is_right { fail misread_note(note) }
+  }
+
+  var uses = after.references.filter_map(reference => {
+    (reference.location.line_number, try numbers.get(reference.note))
+  })
+
+  uses.sort_by_int(((line_number, _)) => line_number)
+  if not run_in_order(uses.map(((_, number)) => number)) { fail Misread { near: "the numbers" } }
+}
+
+// Fails unless the document has the same text and notes, every reference leads to the same one, and
+// the notes are numbered and put inline by the rules.
 pub fn check(before: Essay, document: Str, placement: Placement) {
   // The reader drops one byte-order mark, and any that the document begins with is text.
   after = essay.join([draft.read("\u{feff}{document}")])
@@ -170,6 +211,12 @@ pub fn check(before: Essay, document: Str, placement: Placement) {
     note = before.notes[id]
     other = after.notes[other_id]
     if (note.kind is :missing) != (other.kind is :missing) { fail misread_note(note) }
+
+    // An inline note has one reference, so the pairing has shown that this note had just one too.
+    if other.kind is :inline and not (placement is :inline and note.is_one_paragraph) {
+      fail misread_note(note)
+    }
+
     compare_notes(note, other)
     matching.pair_all(before, essay.cited_notes(note.text), essay.cited_notes(other.text))
   }
@@ -182,4 +229,6 @@ pub fn check(before: Essay, document: Str, placement: Placement) {
   for id, note in after.notes {
     if not matching.taken.has(id) { fail misread_note(note) }
   }
+
+  check_labels(after)
 }

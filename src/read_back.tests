@@ -4,7 +4,7 @@ fn original() -> Essay {
   essay_of("a[^x] b[^y] c[^x] d[^m]\n\n[^x]: X\n[^y]: X\n[^u]: U[^y]")
 }
 
-const sound = "a[^1] b[^2] c[^1] d[^gone]\n\n[^1]: X\n\n[^2]: X\n\n[^spare]: U[^2]\n"
+const sound = "a[^1] b[^2] c[^1] d[^missing-m]\n\n[^1]: X\n\n[^2]: X\n\n[^unused-u]: U[^2]\n"
 
 test "new labels aren't a difference" { check(original(), sound, :end) }
 
@@ -13,13 +13,13 @@ test "every other change is" {
     ("c[^1]", "c[^2]"),  // another note, though it has the same text
     ("[^2]", "[^1]"),    // two notes merged
     ("c[^1]", "c"),
-    ("d[^gone]", "d[^gone][^1]"),
-    ("[^gone]", "[^spare]"),
-    ("[^gone]", "^[]"),
+    ("d[^missing-m]", "d[^missing-m][^1]"),
+    ("[^missing-m]", "[^unused-u]"),
+    ("[^missing-m]", "^[]"),
     ("[^1]: X", "[^1]: Y"),
     ("[^1]: X", ""),
     ("U[^2]", "U[^1]"),
-    ("[^spare]: U[^2]", ""),
+    ("[^unused-u]: U[^2]", ""),
     ("[^1]: X", "[^1]: X\n[^extra]: E"),
     (" b", " B"),
     (" b", "b"),
@@ -28,6 +28,41 @@ test "every other change is" {
     ("a[^1]", "> a[^1]"),
   )
   expect check(original(), sound.replace(part, by), :end) fails Misread { .. }
+}
+
+test "labels that lead to the right notes, but aren't the right labels" {
+  document = each(
+    sound.replace("[^2]", "[^3]"),  // a gap
+    sound.replace("[^2]", "[^02]"),
+    sound.replace("[^1]", "[^0]").replace("[^2]", "[^1]"),
+    sound.replace("[^1]", "[^x]"),
+    sound.replace("a[^1] b[^2] c[^1]", "a[^2] b[^1] c[^2]").replace("U[^2]", "U[^1]"),
+    sound.replace("[^1]: X\n\n[^2]: X", "[^2]: X\n\n[^1]: X"),
+    sound.replace("missing-m", "3"),
+    sound.replace("unused-u", "3"),
+  )
+  expect check(original(), document, :end) fails Misread { .. }
+}
+
+test "first use is by position in the document, even for a note that a note cites" {
+  before = essay_of("a[^x]\n\n# B[^y]\n\n[^x]: X[^z]\n[^y]: Y\n[^z]: Z")
+  check(before, "a[^1]\n\n[^1]: X[^2]\n\n[^2]: Z\n\n# B[^3]\n\n[^3]: Y\n", :section)
+  expect check(
+    before,
+    "a[^1]\n\n[^1]: X[^3]\n\n# B[^2]\n\n[^2]: Y\n\n[^3]: Z\n",
+    :section,
+  ) fails Misread { .. }
+}
+
+test "a note is inline only if that was asked for, and it had one paragraph and one reference" {
+  check(essay_of("a[^x]\n\n[^x]: b"), "a^[b]\n", :inline)
+  (source, document, placement): (Str, Str, Placement) = each(
+    ("a[^x]\n\n[^x]: b", "a^[b]\n", :end),
+    ("a[^x]\n\n[^x]: - b", "a^[- b]\n", :inline),
+    ("a[^x][^x]\n\n[^x]: b", "a^[b]^[b]\n", :inline),
+    ("a[^x][^x]\n\n[^x]: b", "a^[b][^1]\n\n[^1]: b\n", :inline),
+  )
+  expect check(essay_of(source), document, placement) fails Misread { .. }
 }
 
 test "a note that stays a note keeps every byte, whether or not it's used" {
