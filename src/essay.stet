@@ -126,8 +126,7 @@ fn Essay.add_tokens(edit self, edit scope: Scope, owner: NoteId?, tokens: [Token
 }
 
 fn Essay.add_draft(edit self, file: Size, source: Draft) {
-  var labels = Labels()
-  for definition in source.definitions { labels.add(definition.label, definition.spot.stretch) }
+  labels = Labels(source.definitions)
   used = used_definitions(source, labels)
   var scope = Scope { file, labels, first_note: @notes.size }
   for index, definition in source.definitions {
