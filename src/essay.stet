@@ -1,8 +1,8 @@
 // Joins the drafts into one essay, in which a reference holds its note and no longer a label.
 import graph
 import ./blocks
-import ./draft { Draft, Spot, Token }
-import ./labels { Labels }
+import ./draft { Definition, Draft, Spot, Token }
+import ./labels { Labels, is_match }
 
 pub type NoteId = Size  // an index in `Essay.notes`
 pub type Piece = text(Text) | reference(NoteId)
@@ -16,6 +16,7 @@ pub data Note {
   kind: Kind,
   label: Text,
   location: Location,
+  definition: Size? = none,  // which of its file's labeled notes it is
   text: List<Piece> = [],
   is_one_paragraph: Bool = false,
 }
@@ -23,6 +24,8 @@ pub data Note {
 pub data Reference {
   note: NoteId,
   location: Location,
+  label: Text?,  // An inline note has none.
+  stretch: Int,
   is_in_note: Bool,
   banned: Text,  // characters that an inline note can't have here
 }
@@ -40,11 +43,75 @@ pub fn cited_notes(text: [Piece]) -> List<NoteId> {
   text.filter_map(piece => if piece is :reference(note) { note } else { none })
 }
 
+// The reference leads to a note of its own file, which has these labeled notes. That's the one that
+// its label finds, or a missing one if its label finds none.
+pub spec fn is_matched(reference: Reference, notes: [Note], definitions: [Definition]) -> Bool {
+  note = notes.get(reference.note) else return false
+  note.location.file == reference.location.file and match reference.label {
+    some(label) => is_match(definitions, label, reference.stretch, note.definition)
+      and (note.kind is :missing) == (note.definition is none)
+    none => note.kind is :inline
+  }
+}
+
+// A `[^label]`, with all that decides where it leads.
+pub spec data Citation { file: Int, label: Text, stretch: Int }
+
+pub spec fn citations_in(file: Int, tokens: [Token]) -> [Citation] {
+  tokens.flat_map(token => match token {
+    :reference(label, spot) => [Citation { file, label, stretch: spot.stretch }]
+    else => []
+  })
+}
+
+pub spec fn citations_of(file: Int, source: Draft) -> [Citation] {
+  citations_in(file, source.body)
+    + source.definitions.flat_map(definition => citations_in(file, definition.tokens))
+}
+
+pub spec fn citations_kept(references: [Reference]) -> [Citation] {
+  references.flat_map(reference => match reference.label {
+    some(label) => [Citation { file: reference.location.file, label, stretch: reference.stretch }]
+    none => []
+  })
+}
+
 // What's needed to match one file's references. No other file's labels are in it.
 type Scope { file: Size, labels: Labels, first_note: NoteId, missing: Map<Text, NoteId> = Map() }
 
 fn Scope.locate(self, spot: Spot) -> Location {
   Location { file: @file, line_number: spot.line_number }
+}
+
+// Each note that the scope can give is where it says.
+spec fn Scope.fits(self, notes: [Note]) -> Bool {
+  @first_note + @labels.notes.size <= notes.size
+    and every id in @first_note..@first_note + @labels.notes.size {
+      notes[id].definition == id - @first_note
+        and notes[id].location.file == @file
+        and notes[id].kind is not :missing
+    }
+    and every _, id in @missing {
+      id < notes.size
+        and notes[id].definition is none
+        and notes[id].location.file == @file
+        and notes[id].kind is :missing
+    }
+}
+
+// Notes may have been added, or have gained text, but each is still the note that it was. The
+// references that have been added are in this file, and are matched with its notes.
+spec fn Essay.grew_from(self, before: Essay, file: Int, definitions: [Definition]) -> Bool {
+  before.notes.size <= @notes.size
+    and every id, note in before.notes {
+      @notes[id].kind == note.kind
+        and @notes[id].location == note.location
+        and @notes[id].definition == note.definition
+    }
+    and before.references.is_prefix_of(@references)
+    and every at in before.references.size..@references.size {
+      @references[at].location.file == file and is_matched(@references[at], @notes, definitions)
+    }
 }
 
 fn cited_definitions(tokens: [Token], labels: Labels) -> List<Size> {
@@ -82,11 +149,20 @@ fn Essay.add_text(edit self, to: NoteId?, text: Str) {
   if edit pieces.last() is some(:text(last)) { last.add(text) } else { pieces.push(:text(text)) }
 }
 
-fn Essay.add_reference(edit self, scope: Scope, to: NoteId?, note: NoteId, spot: Spot) {
+fn Essay.add_reference(
+  edit self,
+  scope: Scope,
+  to: NoteId?,
+  note: NoteId,
+  label: Text?,
+  spot: Spot,
+) {
   @text_of(to).push(:reference(note))
   @references.push(Reference {
     note,
     location: scope.locate(spot),
+    label,
+    stretch: spot.stretch,
     is_in_note: to is not none,
     banned: spot.banned,
   })
@@ -95,9 +171,20 @@ fn Essay.add_reference(edit self, scope: Scope, to: NoteId?, note: NoteId, spot:
 // Adds the tokens to a note, or to the running text. Each inline note becomes a note of its own,
 // except in an unused note, which has to stay as it is.
 fn Essay.add_tokens(edit self, edit scope: Scope, owner: NoteId?, tokens: [Token]) {
+  proved require scope.fits(@notes)
+  claim scope.fits(@notes) and identical(scope, Scope { ..old scope, missing: scope.missing })
+  claim @grew_from(old self, scope.file, scope.labels.notes)
+  claim citations_kept(@references)
+    == citations_kept(old @references) + citations_in(scope.file, tokens)
+
   stays_intact = owner is some(id) and @notes[id].kind is :unused
   var open_notes = List<NoteId>()
-  for token in tokens {
+  for done, token in tokens {
+    invariant scope.fits(@notes) and identical(scope, Scope { ..old scope, missing: scope.missing })
+    invariant @grew_from(old self, scope.file, scope.labels.notes)
+    invariant citations_kept(@references)
+      == citations_kept(old @references) + citations_in(scope.file, tokens[..done])
+
     to: NoteId? = open_notes.last() else owner
     match token {
       :text(text) => @add_text(to, text)
@@ -105,7 +192,7 @@ fn Essay.add_tokens(edit self, edit scope: Scope, owner: NoteId?, tokens: [Token
       :heading(level) => @sections.push(Section { level })
       :reference(label, spot) => {
         note = @note_for(edit scope, label, spot)
-        @add_reference(scope, to, note, spot)
+        @add_reference(scope, to, note, label, spot)
       }
       :open(_) if stays_intact => @add_text(to, "^[")
       :close if stays_intact => @add_text(to, "]")
@@ -117,7 +204,7 @@ fn Essay.add_tokens(edit self, edit scope: Scope, owner: NoteId?, tokens: [Token
           is_one_paragraph: true,
         })
 
-        @add_reference(scope, to, note, spot)
+        @add_reference(scope, to, note, none, spot)
         open_notes.push(note)
       }
       :close => { _ = open_notes.pop() }
@@ -126,20 +213,41 @@ fn Essay.add_tokens(edit self, edit scope: Scope, owner: NoteId?, tokens: [Token
 }
 
 fn Essay.add_draft(edit self, file: Size, source: Draft) {
+  claim @grew_from(old self, file, source.definitions)
+  claim citations_kept(@references) == citations_kept(old @references) + citations_of(file, source)
+
   labels = Labels(source.definitions)
   used = used_definitions(source, labels)
   var scope = Scope { file, labels, first_note: @notes.size }
   for index, definition in source.definitions {
+    invariant @notes.size == scope.first_note + index
+      and @grew_from(old self, file, source.definitions)
+    invariant every id in scope.first_note..@notes.size {
+      @notes[id].definition == id - scope.first_note
+        and @notes[id].location.file == file
+        and @notes[id].kind is not :missing
+    }
+
     @notes.push(Note {
       kind: if used.has(index) { :labeled } else { :unused },
       label: definition.label,
       location: scope.locate(definition.spot),
+      definition: index,
       is_one_paragraph: definition.is_one_paragraph,
     })
   }
 
   @add_tokens(edit scope, none, source.body)
   for index, definition in source.definitions {
+    invariant scope.fits(@notes)
+      and scope.file == file
+      and identical(scope.labels.notes, source.definitions)
+    invariant @grew_from(old self, file, source.definitions)
+    invariant citations_kept(@references)
+      == citations_kept(old @references)
+        + citations_in(file, source.body)
+        + source.definitions[..index].flat_map(each => citations_in(file, each.tokens))
+
     @add_tokens(edit scope, scope.first_note + index, definition.tokens)
   }
 }
@@ -151,8 +259,25 @@ fn separator(before: Draft, after: Draft) -> Text {
 }
 
 pub fn join(drafts: [Draft]) -> Essay {
+  // The essay has each of the drafts' references once, in order.
+  claim citations_kept(result.references)
+    == range_list(0, drafts.size).flat_map(file => citations_of(file, drafts[file]))
+
+  // Each leads to the note that its label finds in its own file, and never to another file's.
+  claim every reference in result.references {
+    drafts.get(reference.location.file) is some(source)
+      and is_matched(reference, result.notes, source.definitions)
+  }
+
   var essay = Essay {}, last_with_text: Size? = none
   for file, source in drafts {
+    invariant citations_kept(essay.references)
+      == range_list(0, file).flat_map(done => citations_of(done, drafts[done]))
+    invariant every reference in essay.references {
+      drafts.get(reference.location.file) is some(own)
+        and is_matched(reference, essay.notes, own.definitions)
+    }
+
     if not source.body.is_empty() {
       if last_with_text is some(last) { essay.add_text(none, separator(drafts[last], source)) }
       last_with_text = file
