@@ -26,8 +26,8 @@ pub data Reference {
   location: Location,
   label: Text?,  // An inline note has none.
   stretch: Int,
-  is_in_note: Bool,
-  banned: Text,  // characters that an inline note can't have here
+  holder: NoteId?,  // the note that it's in, unless it's in the running text
+  banned: Text,     // characters that an inline note can't have here
 }
 
 // What comes before the first heading has level 0.
@@ -74,6 +74,23 @@ pub spec fn citations_kept(references: [Reference]) -> [Citation] {
     some(label) => [Citation { file: reference.location.file, label, stretch: reference.stretch }]
     none => []
   })
+}
+
+pub spec fn cited(text: [Piece]) -> [NoteId] {
+  text.flat_map(piece => if piece is :reference(note) { [note] } else { [] })
+}
+
+pub spec fn cited_by(holder: NoteId?, references: [Reference]) -> [NoteId] {
+  references.flat_map(reference => if reference.holder == holder { [reference.note] } else { [] })
+}
+
+// The list of references has just those that are in the running text and in the notes' texts.
+pub spec fn Essay.lists_its_references(self) -> Bool {
+  @sections.flat_map(section => cited(section.text)) == cited_by(none, @references)
+    and every id, note in @notes { cited(note.text) == cited_by(id, @references) }
+    and every reference in @references {
+      if reference.holder is some(id) { id < @notes.size }
+    }
 }
 
 // What's needed to match one file's references. No other file's labels are in it.
@@ -129,11 +146,17 @@ fn used_definitions(source: Draft, labels: Labels) -> Set<Size> {
 }
 
 fn Essay.add_note(edit self, take note: Note) -> NoteId {
+  proved require @lists_its_references() and note.text.is_empty()
+  claim @lists_its_references()
+
   @notes.push(note)
   @notes.size - 1
 }
 
 fn Essay.note_for(edit self, edit scope: Scope, label: Text, spot: Spot) -> NoteId {
+  proved require @lists_its_references()
+  claim @lists_its_references()
+
   if scope.labels.find(label, spot.stretch) is some(index) { return scope.first_note + index }
   location = scope.locate(spot)
   scope.missing.get_or_insert_by(label, () => @add_note(Note { kind: :missing, label, location }))
@@ -144,9 +167,17 @@ fn Essay.text_of(self, note: NoteId?) -> edit List<Piece> {
   if note is some(id) { @notes[id].text } else { @sections[@sections.size - 1].text }
 }
 
-fn Essay.add_text(edit self, to: NoteId?, text: Str) {
-  edit pieces = @text_of(to)
+fn append_text(edit pieces: List<Piece>, text: Str) {
+  claim cited(pieces) == cited(old pieces)
+
   if edit pieces.last() is some(:text(last)) { last.add(text) } else { pieces.push(:text(text)) }
+}
+
+fn Essay.add_text(edit self, to: NoteId?, text: Str) {
+  proved require @lists_its_references()
+  claim @lists_its_references()
+
+  append_text(edit @text_of(to), text)
 }
 
 fn Essay.add_reference(
@@ -157,13 +188,16 @@ fn Essay.add_reference(
   label: Text?,
   spot: Spot,
 ) {
+  proved require @lists_its_references()
+  claim @lists_its_references()
+
   @text_of(to).push(:reference(note))
   @references.push(Reference {
     note,
     location: scope.locate(spot),
     label,
     stretch: spot.stretch,
-    is_in_note: to is not none,
+    holder: to,
     banned: spot.banned,
   })
 }
@@ -171,7 +205,8 @@ fn Essay.add_reference(
 // Adds the tokens to a note, or to the running text. Each inline note becomes a note of its own,
 // except in an unused note, which has to stay as it is.
 fn Essay.add_tokens(edit self, edit scope: Scope, owner: NoteId?, tokens: [Token]) {
-  proved require scope.fits(@notes)
+  proved require scope.fits(@notes) and @lists_its_references()
+  claim @lists_its_references()
   claim scope.fits(@notes) and identical(scope, Scope { ..old scope, missing: scope.missing })
   claim @grew_from(old self, scope.file, scope.labels.notes)
   claim citations_kept(@references)
@@ -180,6 +215,7 @@ fn Essay.add_tokens(edit self, edit scope: Scope, owner: NoteId?, tokens: [Token
   stays_intact = owner is some(id) and @notes[id].kind is :unused
   var open_notes = List<NoteId>()
   for done, token in tokens {
+    invariant @lists_its_references()
     invariant scope.fits(@notes) and identical(scope, Scope { ..old scope, missing: scope.missing })
     invariant @grew_from(old self, scope.file, scope.labels.notes)
     invariant citations_kept(@references)
@@ -213,6 +249,8 @@ fn Essay.add_tokens(edit self, edit scope: Scope, owner: NoteId?, tokens: [Token
 }
 
 fn Essay.add_draft(edit self, file: Size, source: Draft) {
+  proved require @lists_its_references()
+  claim @lists_its_references()
   claim @grew_from(old self, file, source.definitions)
   claim citations_kept(@references) == citations_kept(old @references) + citations_of(file, source)
 
@@ -220,6 +258,7 @@ fn Essay.add_draft(edit self, file: Size, source: Draft) {
   used = used_definitions(source, labels)
   var scope = Scope { file, labels, first_note: @notes.size }
   for index, definition in source.definitions {
+    invariant @lists_its_references()
     invariant @notes.size == scope.first_note + index
       and @grew_from(old self, file, source.definitions)
     invariant every id in scope.first_note..@notes.size {
@@ -228,7 +267,7 @@ fn Essay.add_draft(edit self, file: Size, source: Draft) {
         and @notes[id].kind is not :missing
     }
 
-    @notes.push(Note {
+    _ = @add_note(Note {
       kind: if used.has(index) { :labeled } else { :unused },
       label: definition.label,
       location: scope.locate(definition.spot),
@@ -239,6 +278,7 @@ fn Essay.add_draft(edit self, file: Size, source: Draft) {
 
   @add_tokens(edit scope, none, source.body)
   for index, definition in source.definitions {
+    invariant @lists_its_references()
     invariant scope.fits(@notes)
       and scope.file == file
       and identical(scope.labels.notes, source.definitions)
@@ -269,8 +309,12 @@ pub fn join(drafts: [Draft]) -> Essay {
       and is_matched(reference, result.notes, source.definitions)
   }
 
+  // Those are the references that the texts hold, and that get written.
+  claim result.lists_its_references()
+
   var essay = Essay {}, last_with_text: Size? = none
   for file, source in drafts {
+    invariant essay.lists_its_references()
     invariant citations_kept(essay.references)
       == range_list(0, file).flat_map(done => citations_of(done, drafts[done]))
     invariant every reference in essay.references {

@@ -39,7 +39,7 @@ fn obstacle(note: Note, reference: Reference, reference_count: Int) -> Obstacle?
     :several_references
   } else if not note.is_one_paragraph {
     :not_one_paragraph
-  } else if reference.is_in_note {
+  } else if reference.holder is not none {
     :cited_by_note
   } else if not fits_in_brackets(note.text, reference.banned) {
     :would_be_misread
@@ -75,7 +75,7 @@ pub fn choose(essay: Essay) -> Choice {
 
   // No reference in a note, even an unused one, is replaced or left with nothing to lead to.
   claim every reference in essay.references {
-    if reference.is_in_note { not result.inline_notes.has(reference.note) }
+    if reference.holder is not none { not result.inline_notes.has(reference.note) }
   }
 
   // If a note doesn't go inline, there's a reason to give.
