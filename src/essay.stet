@@ -4,8 +4,13 @@ import ./blocks
 import ./draft { Definition, Draft, Spot, Token }
 import ./labels { Labels, is_match }
 
+part essay_terms
+
 pub type NoteId = Size  // an index in `Essay.notes`
 pub type Piece = text(Text) | reference(NoteId)
+
+// Stands for a reference in a text's bytes, whatever its label. No UTF-8 text has this byte.
+pub const reference_mark: u8 = 0xff
 
 pub data Location { file: Size, line_number: Int }
 
@@ -43,92 +48,11 @@ pub fn cited_notes(text: [Piece]) -> List<NoteId> {
   text.filter_map(piece => if piece is :reference(note) { note } else { none })
 }
 
-// The reference leads to a note of its own file, which has these labeled notes. That's the one that
-// its label finds, or a missing one if its label finds none.
-pub spec fn is_matched(reference: Reference, notes: [Note], definitions: [Definition]) -> Bool {
-  note = notes.get(reference.note) else return false
-  note.location.file == reference.location.file and match reference.label {
-    some(label) => is_match(definitions, label, reference.stretch, note.definition)
-      and (note.kind is :missing) == (note.definition is none)
-    none => note.kind is :inline
-  }
-}
-
-// A `[^label]`, with all that decides where it leads.
-pub spec data Citation { file: Int, label: Text, stretch: Int }
-
-pub spec fn citations_in(file: Int, tokens: [Token]) -> [Citation] {
-  tokens.flat_map(token => match token {
-    :reference(label, spot) => [Citation { file, label, stretch: spot.stretch }]
-    else => []
-  })
-}
-
-pub spec fn citations_of(file: Int, source: Draft) -> [Citation] {
-  citations_in(file, source.body)
-    + source.definitions.flat_map(definition => citations_in(file, definition.tokens))
-}
-
-pub spec fn citations_kept(references: [Reference]) -> [Citation] {
-  references.flat_map(reference => match reference.label {
-    some(label) => [Citation { file: reference.location.file, label, stretch: reference.stretch }]
-    none => []
-  })
-}
-
-pub spec fn cited(text: [Piece]) -> [NoteId] {
-  text.flat_map(piece => if piece is :reference(note) { [note] } else { [] })
-}
-
-pub spec fn cited_by(holder: NoteId?, references: [Reference]) -> [NoteId] {
-  references.flat_map(reference => if reference.holder == holder { [reference.note] } else { [] })
-}
-
-// The list of references has just those that are in the running text and in the notes' texts.
-pub spec fn Essay.lists_its_references(self) -> Bool {
-  @sections.flat_map(section => cited(section.text)) == cited_by(none, @references)
-    and every id, note in @notes { cited(note.text) == cited_by(id, @references) }
-    and every reference in @references {
-      if reference.holder is some(id) { id < @notes.size }
-    }
-}
-
 // What's needed to match one file's references. No other file's labels are in it.
 type Scope { file: Size, labels: Labels, first_note: NoteId, missing: Map<Text, NoteId> = Map() }
 
 fn Scope.locate(self, spot: Spot) -> Location {
   Location { file: @file, line_number: spot.line_number }
-}
-
-// Each note that the scope can give is where it says.
-spec fn Scope.fits(self, notes: [Note]) -> Bool {
-  @first_note + @labels.notes.size <= notes.size
-    and every id in @first_note..@first_note + @labels.notes.size {
-      notes[id].definition == id - @first_note
-        and notes[id].location.file == @file
-        and notes[id].kind is not :missing
-    }
-    and every _, id in @missing {
-      id < notes.size
-        and notes[id].definition is none
-        and notes[id].location.file == @file
-        and notes[id].kind is :missing
-    }
-}
-
-// Notes may have been added, or have gained text, but each is still the note that it was. The
-// references that have been added are in this file, and are matched with its notes.
-spec fn Essay.grew_from(self, before: Essay, file: Int, definitions: [Definition]) -> Bool {
-  before.notes.size <= @notes.size
-    and every id, note in before.notes {
-      @notes[id].kind == note.kind
-        and @notes[id].location == note.location
-        and @notes[id].definition == note.definition
-    }
-    and before.references.is_prefix_of(@references)
-    and every at in before.references.size..@references.size {
-      @references[at].location.file == file and is_matched(@references[at], @notes, definitions)
-    }
 }
 
 fn cited_definitions(tokens: [Token], labels: Labels) -> List<Size> {
@@ -155,7 +79,8 @@ fn Essay.add_note(edit self, take note: Note) -> NoteId {
 
 fn Essay.note_for(edit self, edit scope: Scope, label: Text, spot: Spot) -> NoteId {
   proved require @lists_its_references()
-  claim @lists_its_references()
+  claim @lists_its_references() and identical(@references, old @references)
+  claim @changed_only(none, old self)
 
   if scope.labels.find(label, spot.stretch) is some(index) { return scope.first_note + index }
   location = scope.locate(spot)
@@ -168,14 +93,18 @@ fn Essay.text_of(self, note: NoteId?) -> edit List<Piece> {
 }
 
 fn append_text(edit pieces: List<Piece>, text: Str) {
-  claim cited(pieces) == cited(old pieces)
+  claim cited(pieces) == cited(old pieces) and spelled(pieces) == spelled(old pieces) + text.bytes
 
   if edit pieces.last() is some(:text(last)) { last.add(text) } else { pieces.push(:text(text)) }
 }
 
 fn Essay.add_text(edit self, to: NoteId?, text: Str) {
   proved require @lists_its_references()
-  claim @lists_its_references()
+  claim @lists_its_references() and identical(@references, old @references)
+  claim @changed_only(to, old self) and @notes.size == (old @notes).size
+  claim if to is some(id) {
+    spelled(@notes[id].text) == spelled(old @notes[id].text) + text.bytes
+  }
 
   append_text(edit @text_of(to), text)
 }
@@ -190,6 +119,18 @@ fn Essay.add_reference(
 ) {
   proved require @lists_its_references()
   claim @lists_its_references()
+  claim @changed_only(to, old self) and @notes.size == (old @notes).size
+  claim if to is some(id) {
+    spelled(@notes[id].text) == spelled(old @notes[id].text) + [reference_mark]
+  }
+
+  claim citations_kept(@references)
+    == citations_kept(old @references)
+      + if label is some(text) {
+        [Citation { file: scope.file, label: text, stretch: spot.stretch }]
+      } else {
+        []
+      }
 
   @text_of(to).push(:reference(note))
   @references.push(Reference {
@@ -206,7 +147,14 @@ fn Essay.add_reference(
 // except in an unused note, which has to stay as it is.
 fn Essay.add_tokens(edit self, edit scope: Scope, owner: NoteId?, tokens: [Token]) {
   proved require scope.fits(@notes) and @lists_its_references()
+  proved require if owner is some(id) { id < @notes.size }
   claim @lists_its_references()
+  claim @changed_only(owner, old self)
+  claim if owner is some(id) {
+    spelled(@notes[id].text)
+      == spelled(old @notes[id].text) + as_read(tokens, @notes[id].kind is :unused)
+  }
+
   claim scope.fits(@notes) and identical(scope, Scope { ..old scope, missing: scope.missing })
   claim @grew_from(old self, scope.file, scope.labels.notes)
   claim citations_kept(@references)
@@ -215,6 +163,14 @@ fn Essay.add_tokens(edit self, edit scope: Scope, owner: NoteId?, tokens: [Token
   stays_intact = owner is some(id) and @notes[id].kind is :unused
   var open_notes = List<NoteId>()
   for done, token in tokens {
+    invariant @changed_only(owner, old self)
+    invariant open_notes.size == if stays_intact { 0 } else { depth(tokens[..done]) }
+    invariant every id in open_notes { id >= (old @notes).size }
+    invariant if owner is some(id) {
+      spelled(@notes[id].text)
+        == spelled(old @notes[id].text) + as_read(tokens[..done], stays_intact)
+    }
+
     invariant @lists_its_references()
     invariant scope.fits(@notes) and identical(scope, Scope { ..old scope, missing: scope.missing })
     invariant @grew_from(old self, scope.file, scope.labels.notes)
@@ -251,6 +207,19 @@ fn Essay.add_tokens(edit self, edit scope: Scope, owner: NoteId?, tokens: [Token
 fn Essay.add_draft(edit self, file: Size, source: Draft) {
   proved require @lists_its_references()
   claim @lists_its_references()
+  claim (old @notes).size <= @notes.size
+    and every id, note in old @notes { identical(@notes[id], note) }
+  claim every index, definition in source.definitions {
+    @notes.get((old @notes).size + index) is some(note)
+      and note.location.file == file
+      and note.definition == index
+      and note.is_from(definition)
+  }
+
+  claim every id in (old @notes).size + source.definitions.size..@notes.size {
+    @notes[id].definition is none
+  }
+
   claim @grew_from(old self, file, source.definitions)
   claim citations_kept(@references) == citations_kept(old @references) + citations_of(file, source)
 
@@ -265,7 +234,14 @@ fn Essay.add_draft(edit self, file: Size, source: Draft) {
       @notes[id].definition == id - scope.first_note
         and @notes[id].location.file == file
         and @notes[id].kind is not :missing
+        and @notes[id].text.is_empty()
+        and @notes[id].label == source.definitions[id - scope.first_note].label
+        and @notes[id].is_one_paragraph
+          == source.definitions[id - scope.first_note].is_one_paragraph
     }
+
+    invariant (old @notes).size <= @notes.size
+      and every id, note in old @notes { identical(@notes[id], note) }
 
     _ = @add_note(Note {
       kind: if used.has(index) { :labeled } else { :unused },
@@ -279,6 +255,24 @@ fn Essay.add_draft(edit self, file: Size, source: Draft) {
   @add_tokens(edit scope, none, source.body)
   for index, definition in source.definitions {
     invariant @lists_its_references()
+    invariant (old @notes).size <= @notes.size
+      and every id, note in old @notes { identical(@notes[id], note) }
+      and scope.first_note == (old @notes).size
+    invariant every id in scope.first_note + source.definitions.size..@notes.size {
+      @notes[id].definition is none
+    }
+
+    invariant every at, each in source.definitions {
+      @notes.get(scope.first_note + at) is some(note)
+        and if at < index {
+          note.is_from(each)
+        } else {
+          note.text.is_empty()
+            and note.label == each.label
+            and note.is_one_paragraph == each.is_one_paragraph
+        }
+    }
+
     invariant scope.fits(@notes)
       and scope.file == file
       and identical(scope.labels.notes, source.definitions)
@@ -312,8 +306,42 @@ pub fn join(drafts: [Draft]) -> Essay {
   // Those are the references that the texts hold, and that get written.
   claim result.lists_its_references()
 
+  // Each labeled note has the text that it had in its draft.
+  claim every note in result.notes {
+    if note.definition is some(index) {
+      drafts.get(note.location.file) is some(source)
+        and source.definitions.get(index) is some(definition)
+        and note.is_from(definition)
+    }
+  }
+
+  // None is left out, and none is there twice.
+  claim every file, source in drafts {
+    every index in 0..source.definitions.size {
+      any note in result.notes { note.location.file == file and note.definition == index }
+    }
+  }
+
+  claim are_distinct(result.notes)
+
   var essay = Essay {}, last_with_text: Size? = none
   for file, source in drafts {
+    invariant every note in essay.notes {
+      if note.definition is some(index) {
+        note.location.file < file
+          and drafts[note.location.file].definitions.get(index) is some(definition)
+          and note.is_from(definition)
+      }
+    }
+
+    invariant every done in 0..file {
+      every index in 0..drafts[done].definitions.size {
+        any note in essay.notes { note.location.file == done and note.definition == index }
+      }
+    }
+
+    invariant are_distinct(essay.notes)
+
     invariant essay.lists_its_references()
     invariant citations_kept(essay.references)
       == range_list(0, file).flat_map(done => citations_of(done, drafts[done]))

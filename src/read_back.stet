@@ -2,14 +2,12 @@
 // last defense, the finished document is read again, and compared with the essay that it came from.
 // What the writer may change is spelled out here afresh, so that one slip can't be in both.
 import ./draft
-import ./essay { Essay, Note, NoteId, Piece }
+import ./essay { Essay, Note, NoteId, Piece, reference_mark }
 import ./writer { Placement }
 
 // `near` quotes the source's text where the two first differ.
 pub data Misread { near: Text }
 
-// Stands for a reference, whatever its label. No UTF-8 text has this byte.
-const reference_mark: u8 = 0xff
 const excerpt_bytes = 60
 const digits = ascii_set("0123456789")
 
