@@ -175,6 +175,8 @@ fn run_in_order(numbers: [Int]) -> Bool {
 
 // The notes in use are labeled 1, 2, 3 as they stand, and no other label can be taken for a number.
 fn check_labels(after: Essay) {
+  claim if succeeds { run_in_order returned true }
+
   var numbers = Map<NoteId, Int>()
   for id, note in after.notes {
     if note.kind is :labeled { numbers[id] = numbers.size + 1 }
@@ -199,6 +201,8 @@ fn check_labels(after: Essay) {
 // Fails unless the document has the same text and notes, every reference leads to the same one, and
 // the notes are numbered and put inline by the rules.
 pub fn check(before: Essay, document: Str, placement: Placement) {
+  claim if succeeds { compare_running_text returned _ and check_labels returned _ }
+
   // The reader drops one byte-order mark, and any that the document begins with is text.
   after = essay.join([draft.read("\u{feff}{document}")])
   compare_running_text(before, after, placement)
