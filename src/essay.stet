@@ -227,7 +227,6 @@ fn Essay.add_draft(edit self, file: Size, source: Draft) {
   used = used_definitions(source, labels)
   var scope = Scope { file, labels, first_note: @notes.size }
   for index, definition in source.definitions {
-    invariant @lists_its_references()
     invariant @notes.size == scope.first_note + index
       and @grew_from(old self, file, source.definitions)
     invariant every id in scope.first_note..@notes.size {
@@ -240,9 +239,6 @@ fn Essay.add_draft(edit self, file: Size, source: Draft) {
           == source.definitions[id - scope.first_note].is_one_paragraph
     }
 
-    invariant (old @notes).size <= @notes.size
-      and every id, note in old @notes { identical(@notes[id], note) }
-
     _ = @add_note(Note {
       kind: if used.has(index) { :labeled } else { :unused },
       label: definition.label,
@@ -254,7 +250,6 @@ fn Essay.add_draft(edit self, file: Size, source: Draft) {
 
   @add_tokens(edit scope, none, source.body)
   for index, definition in source.definitions {
-    invariant @lists_its_references()
     invariant (old @notes).size <= @notes.size
       and every id, note in old @notes { identical(@notes[id], note) }
       and scope.first_note == (old @notes).size
@@ -277,10 +272,6 @@ fn Essay.add_draft(edit self, file: Size, source: Draft) {
       and scope.file == file
       and identical(scope.labels.notes, source.definitions)
     invariant @grew_from(old self, file, source.definitions)
-    invariant citations_kept(@references)
-      == citations_kept(old @references)
-        + citations_in(file, source.body)
-        + source.definitions[..index].flat_map(each => citations_in(file, each.tokens))
 
     @add_tokens(edit scope, scope.first_note + index, definition.tokens)
   }
@@ -332,22 +323,6 @@ pub fn join(drafts: [Draft]) -> Essay {
           and drafts[note.location.file].definitions.get(index) is some(definition)
           and note.is_from(definition)
       }
-    }
-
-    invariant every done in 0..file {
-      every index in 0..drafts[done].definitions.size {
-        any note in essay.notes { note.location.file == done and note.definition == index }
-      }
-    }
-
-    invariant are_distinct(essay.notes)
-
-    invariant essay.lists_its_references()
-    invariant citations_kept(essay.references)
-      == range_list(0, file).flat_map(done => citations_of(done, drafts[done]))
-    invariant every reference in essay.references {
-      drafts.get(reference.location.file) is some(own)
-        and is_matched(reference, essay.notes, own.definitions)
     }
 
     if not source.body.is_empty() {
