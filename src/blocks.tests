@@ -66,6 +66,8 @@ test "front matter isn't a heading" {
   expect scan(text).lines.map(line => line.is_metadata) == List.filled(6, true) + [false]
   expect heading_levels(text) == [0, 0, 0, 0, 0, 0, 1]
   expect heading_levels("---\nSome words\n---") == [0, 2, 0]
+  expect heading_levels("---\nk: v\nSome words\n---") == [0, 2, 0, 0]
+  expect heading_levels("---\nk: v\n# never closed") == [0, 0, 1]
 }
 
 test "a block that's never closed is found" {

@@ -21,6 +21,8 @@ test "every other change is" {
     ("U[^2]", "U[^1]"),
     ("[^unused-u]: U[^2]", ""),
     ("[^1]: X", "[^1]: X\n[^extra]: E"),
+    ("U[^2]\n", "U[^2]\n[^unused-extra]: E"),
+    ("d[^missing-m]\n", "d[^missing-m]\ne\n"),
     (" b", " B"),
     (" b", "b"),
     (" b", "\n\nb"),
@@ -89,8 +91,11 @@ test "a note that goes inline only has its lines joined" {
 }
 
 test "going inline can't lose a paragraph break or a hard line break" {
-  before = essay_of("a[^x]\n\n[^x]: b{each("\n\n", "  \n", "\\\n")}    c")
-  expect check(before, "a^[b{each(" ", "  ", "\\ ")}c]\n", :inline) fails Misread { .. }
+  var before = essay_of("a[^x]\n\n[^x]: b{each("\n\n", "  \n", "\\\n")}    c")
+  before.notes[0].is_one_paragraph = true  // even if the reader was wrong
+  expect check(before, "a^[b{each(" c", "  c", "\\ c", "  ", "\\")}]\n", :inline) fails Misread {
+    ..,
+  }
 }
 
 test "a note that comes out of the text may gain a backslash where a block would begin" {

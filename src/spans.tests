@@ -29,8 +29,9 @@ test "escapes, code, HTML and addresses hide marks" {
 }
 
 test "what only looks like those hides nothing" {
-  expect marks_in(each("\\\\[^1]", "`` [^1] `", "<!-- [^1]", "a <b [^1] > c", "[a](b [^1])"))
-    == "[^1]"
+  expect marks_in(
+    each("\\\\[^1]", "`` [^1] `", "<!-- [^1]", "a <b [^1] > c", "<see:[^1] >", "[a](b [^1])")
+  ) == "[^1]"
 }
 
 test "marks never overlap, and inline notes are balanced" (picks: List<u8>) {
