@@ -84,7 +84,12 @@ fn Collector.begin_block(edit self, first: Line) {
     blank = @blank_lines.min_by(line => line.count(">")) else panic("a cut adds a blank line")
     gap = "{blank.trim_end()}\n"
     @add_text(gap)
-    if @could_swallow(first, margin) { @add_text("{margin}{list_ender}\n{gap}") }
+
+    // A quote that held only notes is gone with them, and no longer ends the list before it.
+    is_quote_gone =
+      first.note is none and gap == "\n" and not blocks.continues_item(margin, @list_indent)
+    outer = if is_quote_gone { "" } else { margin[..] }
+    if @could_swallow(first, outer) { @add_text("{outer}{list_ender}\n{gap}") }
   } else {
     @add_text(@blank_lines.map(line => "{line}\n").join(""))
   }

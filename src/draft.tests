@@ -39,6 +39,8 @@ test "a quote keeps its last marks, unless a note in it came next" {
 
 test "a list that a note ended still ends there" {
   expect body("- a\n\n[^x]: 1\n\n  b") == "- a\n\n<!-- -->\n\n  b\n"
+  expect body("- a\n\n> [^x]: 1\n\n    code") == "- a\n\n<!-- -->\n\n    code\n"
+  expect body("- a\n\n  > [^x]: 1\n\n  b") == "- a\n\n  b\n"
   expect body("- a\n\n  [^x]: 1\n\n  b") == "- a\n\n  b\n"
 }
 
