@@ -62,20 +62,43 @@ by four spaces is code, as in CommonMark, unless it continues a paragraph, a lis
 gets no special treatment.
 
 ## What's proved, checked and tested
-**Proved,** for every input:
-- Numbers are given out from 1, without gaps, in the order that notes are first cited. A note keeps
-  its number, and no two share one. That the writer cites them in reading order is only tested.
-- A note is chosen to go inline only if it was read as one paragraph, and exactly one reference to it
-  was found. Reading paragraphs and finding references are only tested.
-- Looking up a label gives a note with that label, or failing that one that differs only in case, and
-  gives nothing only if there's neither. That it looks only in the reference's file is only tested.
-- The same `missing-` or `unused-` label is never given out twice.
+The program reads each file's Markdown, joins the files into one essay, writes that out, and reads
+the document back. **The Markdown reader is only tested.** The proofs start from what it found, and
+the read-back uses it too, so neither can catch its mistakes.
 
-**Checked on every run:** the document is read back before it's written. It has to have the same text
-and notes, apart from white space, `>` and backslashes, and every reference has to lead to the same
-note. This uses the program's own Markdown reader, so it can't catch that reader's mistakes.
+**Proved,** for every input on which the program doesn't crash:
+- When the files are joined, each reference leads to a note of its own file. That's the note with its
+  label, or failing that one that differs only in case. Of several, it's the first that isn't above
+  the reference, or else the last. A reference is missing its note only if none fits.
+- The joined essay has each `[^label]` reference once, and each labeled note once, with the text that
+  was read. The text of inline notes and of the essay itself is only tested this far.
+- Numbers are given out from 1, without gaps, in the order that the writer asks for them. A note keeps
+  its number, and no two share one.
+- A note is chosen to go inline only if it was read as one paragraph, and the essay and its notes hold
+  exactly one reference to it. That a note which can go inline does is only tested.
+- The maker of `missing-` and `unused-` labels never gives out the same one twice.
+- No file is changed but the output. That's written only after it was found to be none of the files
+  that are named as sources, and after a document has passed the check below. Spotting a source that's
+  given as `- < FILE` is only tested.
 
-**Only tested:** everything else, including the placing of notes, that unused ones are intact, the
-list of findings, and that a saved document is whole after a crash. Generated essays are compared
-with a plain model, and the built program is run on 50,000 notes. The reader hasn't been compared
-with Pandoc's or GitHub's.
+**Checked on every run:** writing the document isn't proved. So the finished text is read back and
+compared with the joined essay, and nothing is written unless:
+- every reference leads to the same note, or still to none, and no note is lost, added or merged;
+- the numbers run from 1, without gaps, in order of first use from the top of the document;
+- a note is inline only if that was asked for, and it had one paragraph and one reference;
+- each note has the same text, byte for byte, apart from labels. One that is or was inline may have
+  its lines joined and its ends trimmed, and a backslash where a line would begin a block;
+- the running text is the same too, apart from blank lines before a heading with `--place section`.
+
+After a reference, `\:` counts as `:`. The check's test of the numbers' order is proved to be exact.
+The rest of it is tested on documents that are wrong in each of these ways.
+
+**Only tested:** everything else, including where notes are placed, which ones count as unused, the
+list of findings, and that a saved document is whole after a crash.
+- Generated essays are compared with a plain model's exact document and findings. They have lists,
+  quotes, tables, code, headings, repeated labels and labels that differ in case, in every layout.
+- Jumbled Markdown is judged without the reader: text and notes have to come through unchanged, and
+  tags show where each reference leads and how the numbers run.
+- The built program is run on 50,000 notes.
+
+The reader hasn't been compared with Pandoc's or GitHub's.
