@@ -79,3 +79,13 @@ test "a line break with two CRs is still one line break" {
   expect tidied("a[^x]\n\n[^x]: b\n\nc\n".replace("\n", "\r\r\n"), :end)
     == "a[^1]\r\n\r\nc\r\n\r\n[^1]: b\r\n"
 }
+
+test "a table's rows aren't joined into a note" {
+  keys = "| Key | Name |\n|-|-|\n| ^[ | ESC |\n| ^] | GS |\n"
+  expect tidied(keys, :end) == keys
+}
+
+test "backticks in two rows don't hide the reference between them" {
+  expect tidied("| ` | a[^2] |\n|-|-|\n| ` | b |\n\nc[^1][^3]\n\n[^1]: C\n[^2]: A\n[^3]: D", :end)
+    == "| ` | a[^1] |\n|-|-|\n| ` | b |\n\nc[^2][^3]\n\n[^1]: A\n\n[^2]: C\n\n[^3]: D\n"
+}
