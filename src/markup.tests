@@ -1,0 +1,35 @@
+// Holds the reader and the writer to CommonMark's rules, one kind of markup at a time. The
+// read-back can't, since it would misread the document just as the source was misread.
+import random
+import ./tidy { Source }
+import ./writer { Layout, Placement }
+
+fn tidied(text: Str, placement: Placement = :end) -> Text {
+  tidy.tidy([Source { name: "in.md", text }], Layout { placement }).document
+}
+
+fn draw(edit rng: random.Rng, scraps: [Text], max_count: Int) -> Text {
+  List.filled_by(rng.below(max_count + 1), _ => copy scraps[rng.below(scraps.size)]).join("")
+}
+
+test "a table's cells are tidied as if each were a paragraph" (seed: u32) {
+  var rng = random.new(seed), cells = List<Text>()
+  brackets: List<Text> = ["^[", "[", "]", "^[n]", "[^a]", " x", "\\|"]
+  for index in 0..7 {
+    // Readers disagree on whether code can hide a `|`, so a row has only one cell with code.
+    scraps = if index % 2 == 0 { brackets + ["`", "<!--", "-->"] } else { copy brackets }
+    cells.push("x {draw(edit rng, scraps, 3)}")
+  }
+
+  // The last is a line of prose just above the table.
+  ordered = [copy cells[6]] + cells[..6]
+  paragraphs = tidied("{ordered.join("\n\n")}\n\n[^a]: A").split_text("\n\n").map(text => "{text}")
+  expect tidied(as_table(ordered + ["[^a]: A"])) == as_table(paragraphs)
+}
+
+// Makes a line of prose and a table of the first seven paragraphs.
+fn as_table(paragraphs: [Text]) -> Text {
+  rows = paragraphs[1..7].chunks(2).map(cells => "| {cells.join(" | ")} |")
+  lines = [copy paragraphs[0], copy rows[0], "|-|-|"] + rows[1..]
+  ([lines.join("\n")] + paragraphs[7..]).join("\n\n")
+}
