@@ -6,6 +6,7 @@ pub type Kind =
   | verbatim      // code, a comment or a rule, where nothing is a reference
   | paragraph     // the first line of a paragraph
   | continuation  // a later line of one
+  | row           // a line of a table
   | single        // prose that ends with its line, such as a `#` heading
 
 // The `[^label]:` that begins a note.
@@ -79,6 +80,11 @@ fn is_rule(text: Str) -> Bool {
   mark is '-' | '*' | '_'
     and text.bytes.all(byte => byte == mark or spaces.has(byte))
     and text.bytes.count(byte => byte == mark) >= 3
+}
+
+// A line such as `|---|:-:|`, which divides a table's header from its other rows.
+fn is_table_divider(text: Str) -> Bool {
+  text.has('|') and text.has('-') and text.trim_chars(ascii_set("|-: \t")).is_empty()
 }
 
 fn opening_fence(text: Str) -> Str? {
@@ -384,9 +390,13 @@ fn Scanner.start_block(edit self, reading: Reading) -> Bool {
   true
 }
 
-// A paragraph's later lines may leave out the marks of its containers, and are still in them.
+// A paragraph's later lines may leave out the marks of its containers, and are still in them. A
+// divider makes a table of the rest, from the line above it.
 fn Scanner.continue_paragraph(edit self, reading: Reading) {
-  @add(reading, :continuation, reading.cursor.content_at())
+  above = @lines.size - 1
+  if is_table_divider(reading.cursor.content()) { @lines[above].kind = :row }
+  kind: Kind = if @lines[above].kind is :row { :row } else { :continuation }
+  @add(reading, kind, reading.cursor.content_at())
   left_out = @containers[reading.depth..]
   note_at = left_out.find_last_where(container => container is :note(_)) else return
 

@@ -50,6 +50,11 @@ test "an indented line in a list or a paragraph isn't code" {
   expect outline("term\n:   a\n\n    b") == "p p b p"
 }
 
+test "a table runs from the line above its divider to the paragraph's end" {
+  expect outline("a\nb | c\n-|-\nd | e\nf\n\ng") == "p r r r r b p"
+  expect outline("-|-\na") == "p c"
+}
+
 test "comments and raw HTML aren't prose, but what follows them is" {
   expect outline("<!--\n\n[^x]: a\n--> b") == "v b v s"
   expect scan("<!-- a --> b").lines[0].content == " b"

@@ -113,30 +113,20 @@ fn Collector.add_prose(edit self, text: Str, lines: [Line], edit row: Int) {
   }
 }
 
-// A table is read as a paragraph, in which a line such as `|---|:-:|` divides off the header.
-fn is_table(lines: [Line]) -> Bool {
-  lines.any(line => {
-    line.content.has('|')
-      and line.content.has('-')
-      and line.content.trim_chars(ascii_set("|-: \t")).is_empty()
-  })
-}
-
-fn structural_characters(lines: [Line]) -> Str {
-  if lines[0].is_metadata { ":#'\"\\" } else if is_table(lines) { "|" } else { "" }
+fn structural_characters(line: Line) -> Str {
+  if line.is_metadata { ":#'\"\\" } else if line.kind is :row { "|" } else { "" }
 }
 
 // Adds a paragraph, or a single line of another kind.
 fn Collector.add_block(edit self, lines: [Line], spot: Spot) {
   first = lines[0]
-  @is_one_paragraph =
-    @tokens.is_empty() and first.kind is :paragraph and not first.is_nested and not is_table(lines)
+  @is_one_paragraph = @tokens.is_empty() and first.kind is :paragraph and not first.is_nested
   @begin_block(first)
   text = lines.map(line => line.content[..]).join("\n")
   var at = 0, row = 0
   if first.kind is not :verbatim {
-    found = spans.scan(text)
-    banned = found.awaited + structural_characters(lines)
+    found = spans.scan(text, is_row: first.kind is :row)
+    banned = found.awaited + structural_characters(first)
     for mark in found.marks {
       @add_prose(text[at..mark.start], lines, edit row)
       here = Spot { ..spot, line_number: spot.line_number + row, banned }

@@ -1,5 +1,5 @@
-// Finds the references and inline notes in one paragraph. It passes over escapes, code spans, HTML
-// and link addresses, where `[^a]` is only text.
+// Finds the references and inline notes in one paragraph or row. It passes over escapes, code
+// spans, HTML and link addresses, where `[^a]` is only text.
 import ./blocks
 
 // `[^label]`, `^[`, and the `]` that ends an inline note.
@@ -11,7 +11,7 @@ pub data Spans {
   awaited: Text,      // characters that could end a code span or a comment that's left open
 }
 
-const special = ascii_set("\\`<[]^")
+const special = ascii_set("\\`<[]^|")
 const address_enders = ascii_set(" \t\n<>")
 
 const scheme_bytes =
@@ -66,6 +66,7 @@ type Bracket = plain | note(start: Int)
 
 type Scanner {
   text: Str,
+  is_row: Bool,
   marks: List<Mark> = [],
   brackets: List<Bracket> = [],  // those that aren't closed yet
   // These remember the searches that reached the end, so that they aren't repeated.
@@ -132,8 +133,14 @@ fn Scanner.after_closing_bracket(edit self, start: Int) -> Int {
   }
 }
 
-pub fn scan(text: Str) -> Spans {
-  var scanner = Scanner { text }, at = 0
+// In a table's row, a bracket can't be closed in a later cell.
+fn Scanner.after_bar(edit self, start: Int) -> Int {
+  if @is_row { @brackets.clear() }
+  start + 1
+}
+
+pub fn scan(text: Str, is_row: Bool = false) -> Spans {
+  var scanner = Scanner { text, is_row }, at = 0
   while at < text.size and text.bytes[at..].find_in(special) is some(offset) {
     start = at + offset
     at = match text[start] {
@@ -142,6 +149,7 @@ pub fn scan(text: Str) -> Spans {
       '<' => scanner.after_angle(start)
       '[' => scanner.after_opening_bracket(start)
       '^' => scanner.after_caret(start)
+      '|' => scanner.after_bar(start)
       else => scanner.after_closing_bracket(start)
     }
   }
