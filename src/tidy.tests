@@ -89,3 +89,13 @@ test "backticks in two rows don't hide the reference between them" {
   expect tidied("| ` | a[^2] |\n|-|-|\n| ` | b |\n\nc[^1][^3]\n\n[^1]: C\n[^2]: A\n[^3]: D", :end)
     == "| ` | a[^1] |\n|-|-|\n| ` | b |\n\nc[^2][^3]\n\n[^1]: A\n\n[^2]: C\n\n[^3]: D\n"
 }
+
+test "a note doesn't take along the closing tag below it" {
+  expect tidied("<details>\n\na[^x]\n\n[^x]: b\n</details>\n\nc", :end)
+    == "<details>\n\na[^1]\n\n</details>\n\nc\n\n[^1]: b\n"
+}
+
+test "a note with two paragraphs of HTML doesn't go inline" {
+  expect tidied("a[^x]\n\n[^x]: <p>b</p>\n    <p>c</p>", :inline)
+    == "a[^1]\n\n[^1]: <p>b</p>\n    <p>c</p>\n"
+}
