@@ -33,3 +33,49 @@ fn as_table(paragraphs: [Text]) -> Text {
   lines = [copy paragraphs[0], copy rows[0], "|-|-|"] + rows[1..]
   ([lines.join("\n")] + paragraphs[7..]).join("\n\n")
 }
+
+// Every kind of block that can interrupt a paragraph in CommonMark, with all six kinds of HTML.
+const blocks: List<Text> = [
+  "# b",
+  "***",
+  "> b",
+  "- b",
+  "1. b",
+  "~~~\nb\n~~~",
+  "<pre>b</pre>",
+  "<textarea>\nb\n</textarea>",
+  "<!-- b -->",
+  "<?b?>",
+  "<!DOCTYPE b>",
+  "<![CDATA[b]]>",
+  "<div>",
+  "</DIV>",
+  "<hr/>",
+  "<p>b</p>",
+  "<table class=\"b\">",
+  "<figure\nid=\"b\">",
+  "   <h2>b</h2>",
+]
+
+test "a block that ends a paragraph ends a note too, and stays where it is" {
+  block = blocks[each(0..blocks.size)]
+  (note, text) = each(("n", "n"), ("n\no", "n\n    o"), ("- n", "- n"), ("> n", "> n"))
+  expect tidied("a[^x]\n\n[^x]: {note}\n{block}") == "a[^1]\n\n{block}\n\n[^1]: {text}\n"
+}
+
+test "a note that holds such a block doesn't go inline" {
+  block = blocks[each(0..blocks.size)].trim_start().replace("\n", "\n    ")
+  text = "a[^1]\n\n[^1]: {each("", "n\n    ")}{block}\n"
+  expect tidied(text, :inline) == text
+}
+
+test "other HTML is part of the note's paragraph" {
+  line = each("<i>b</i>", "<br>", "<divide>", "<p:b>", "<http://b>", "< div>", "<!>")
+  expect tidied("a[^x]\n\n[^x]: n\n{line}", :inline) == "a^[n {line.trim()}]\n"
+}
+
+test "an element that isn't Markdown inside is left alone" {
+  name = each("pre", "script", "style", "textarea")
+  text = "<{name}>\n[^a] ^[b]\n\n[^a]: c\n</{name}>\n"
+  expect tidied(text) == text
+}
