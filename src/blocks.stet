@@ -1,5 +1,6 @@
 // Finds Markdown's block structure, as far as notes need it: which lines are prose and which are
 // code, where the headings are, and which lines belong to a note.
+import ./html_blocks
 
 pub type Kind =
   | blank
@@ -98,21 +99,6 @@ fn closes_fence(text: Str, fence: Str) -> Bool {
   text.starts_with(fence) and text[run_size(text, fence[0])..].is_blank()
 }
 
-// Returns what ends the HTML, if the text begins a comment or an element that isn't Markdown
-// inside.
-fn raw_html_closer(text: Str) -> Text? {
-  if text.starts_with("<!--") { return "-->" }
-  rest = try text.strip_prefix("<")
-  for name in ["pre", "script", "style"] {
-    if rest.bytes.starts_with_no_case_ascii(name)
-        and (is_space_or_end(rest, name.size) or rest[name.size] == '>') {
-      return "</{name}>"
-    }
-  }
-
-  none
-}
-
 // What list markers and quote marks are made of, with the spaces between them.
 pub const marker_bytes = ascii_set("0123456789.)-+*:> ")
 
@@ -140,7 +126,7 @@ pub fn escape_block_start(line: Str) -> Text {
     or is_rule(line)
     or underline_level(line) is not none
     or opening_fence(line) is not none
-    or (raw_html_closer(line) is some(closer) and not line.lower_ascii().contains(closer))
+    or (html_blocks.raw_closer(line) is some(closer) and not line.lower_ascii().contains(closer))
   at = if note_label(line) is some(label) {
     label.size + "[^]".size
   } else if list_marker(line) is some(marker) {
@@ -379,7 +365,7 @@ fn Scanner.start_block(edit self, reading: Reading) -> Bool {
     @close_blocks(reading.depth)
     @open = :fence(Unclosed { line_number, closer: fence })
     @add(reading, :verbatim, at)
-  } else if raw_html_closer(content) is some(closer) {
+  } else if html_blocks.raw_closer(content) is some(closer) {
     @close_blocks(reading.depth)
     @open = :html(Unclosed { line_number, closer })
     @add_html(reading, closer)
@@ -424,6 +410,10 @@ fn Scanner.read_line(edit self, line: Str) {
   if not is_raw { @open_containers(edit reading) }
   at = reading.cursor.content_at()
   is_indented = reading.cursor.indent() >= code_indent
+
+  // Other HTML is read as prose, as Pandoc reads it, but it isn't drawn into a container above it.
+  leaves_container =
+    reading.depth < @containers.size and not is_indented and html_blocks.starts_block(line[at..])
   if at == line.size {
     if not is_raw { @close_blocks(reading.depth) }
     is_bare_marker =
@@ -436,7 +426,7 @@ fn Scanner.read_line(edit self, line: Str) {
     @add_html(reading, html.closer)
   } else if not is_indented and @start_block(reading) {
     return
-  } else if @open is :paragraph(_) {
+  } else if @open is :paragraph(_) and not leaves_container {
     @continue_paragraph(reading)
   } else {
     @close_blocks(reading.depth)

@@ -1,5 +1,6 @@
 // Reads one source file, and separates its running text from its labeled notes.
 import ./blocks { Line }
+import ./html_blocks
 import ./spans
 
 pub data Spot {
@@ -117,10 +118,16 @@ fn structural_characters(line: Line) -> Str {
   if line.is_metadata { ":#'\"\\" } else if line.kind is :row { "|" } else { "" }
 }
 
+fn is_plain_paragraph(lines: [Line]) -> Bool {
+  lines[0].kind is :paragraph
+    and not lines[0].is_nested
+    and not lines.any(line => html_blocks.starts_block(line.content))
+}
+
 // Adds a paragraph, or a single line of another kind.
 fn Collector.add_block(edit self, lines: [Line], spot: Spot) {
   first = lines[0]
-  @is_one_paragraph = @tokens.is_empty() and first.kind is :paragraph and not first.is_nested
+  @is_one_paragraph = @tokens.is_empty() and is_plain_paragraph(lines)
   @begin_block(first)
   text = lines.map(line => line.content[..]).join("\n")
   var at = 0, row = 0
