@@ -99,3 +99,15 @@ test "a note with two paragraphs of HTML doesn't go inline" {
   expect tidied("a[^x]\n\n[^x]: <p>b</p>\n    <p>c</p>", :inline)
     == "a[^1]\n\n[^1]: <p>b</p>\n    <p>c</p>\n"
 }
+
+test "an inline note that begins a list item doesn't become a second note" {
+  expect tidied("* ^[a]: b", :end) == "* [^1]\\: b\n\n[^1]: a\n"
+}
+
+test "an inline note before a parenthesis doesn't become a link" {
+  expect tidied("a^[b](1990)", :end) == "a[^1]\\(1990)\n\n[^1]: b\n"
+}
+
+test "an inline note's text doesn't become a link's definition" {
+  expect tidied("a^[[Smith]: 1990]", :end) == "a[^1]\n\n[^1]: [Smith]\\: 1990\n"
+}
