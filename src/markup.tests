@@ -79,3 +79,41 @@ test "an element that isn't Markdown inside is left alone" {
   text = "<{name}>\n[^a] ^[b]\n\n[^a]: c\n</{name}>\n"
   expect tidied(text) == text
 }
+
+test "the reference that replaces an inline note is never a note's label or a link" (seed: u32) {
+  var rng = random.new(seed)
+  start = ["", "a\n", "a[^n]\n\n[^n]: "][rng.below(3)]
+  markers = draw(edit rng, ["- ", "+ ", "* ", "1. ", "1) ", ": ", "> ", ">", "-\t"], 3)
+  after = [": c", ":", "(c)", "()", "(c(d))", "(c \"d\")", "(<c d>)"][rng.below(7)]
+  document = tidied("{start}{markers}^[b]{after}")
+  number = if start.has('^') { 2 } else { 1 }
+  expect document.contains("[^{number}]\\{after}\n") and document.ends_with("[^{number}]: b\n")
+}
+
+test "no backslash is added after a reference that's safe without one" {
+  (before, after) = each(("a", ": c"), ("- a ", ":"), ("a", " (c)"), ("", " c"))
+  expect tidied("{before}^[b]{after}") == "{before}[^1]{after}\n\n[^1]: b\n"
+}
+
+test "an inline note's text is still prose when it stands alone" {
+  escaped = each(
+    "\\# b",
+    "\\***",
+    "\\> b",
+    "\\- b",
+    "\\: b",
+    "1\\. b",
+    "\\~~~",
+    "\\<pre>",
+    "\\===",
+    "\\|-|-|",
+    "[b]\\: c",
+    "[b c]\\:d",
+    "[b]\\: <c> \"d\"",
+  )
+  (first_line, indent) = each(("", ""), ("a  \n", "    "))
+
+  // In the source, the margin keeps the second line from beginning a block.
+  expect tidied("a^[{first_line}{indent}{escaped.replace("\\", "")}]")
+    == "a[^1]\n\n[^1]: {first_line}{indent}{escaped}\n"
+}
