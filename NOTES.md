@@ -35,7 +35,8 @@
 - A note's lines are joined when it moves into or out of the text. Otherwise they're kept, and
   indented by four spaces. Tabs among the list markers on a label's line become spaces, and so
   do those that indent a note's lines, if leaving a quote or a list would change their width.
-- A backslash is added where moved text would become markup, as in `[^1]: 1990\. A year`.
+- A backslash is added where moved text would become markup, as in `[^1]: 1990\. A year`, or
+  `[^1]\(1990)` for `^[…](1990)`.
 - Files are joined by one blank line, and one is left where notes were. `<!-- -->` is added there if a
   list would otherwise swallow the next line. Two lists, or two blocks of indented code, that had only
   notes between them become one.

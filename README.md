@@ -90,8 +90,8 @@ compared with the joined essay, and nothing is written unless:
   its lines joined and its ends trimmed, and a backslash where a line would begin a block;
 - the running text is the same too, apart from blank lines before a heading with `--place section`.
 
-After a reference, `\:` counts as `:`. The check's test of the numbers' order is proved to be exact.
-The rest of it is tested on documents that are wrong in each of these ways.
+After a reference, `\:` and `\(` count as `:` and `(`. The check's test of the numbers' order is
+proved to be exact. The rest of it is tested on documents that are wrong in each of these ways.
 
 **Only tested:** everything else, including where notes are placed, which ones count as unused, the
 list of findings, and that a saved document is whole after a crash.

@@ -119,16 +119,24 @@ fn can_interrupt_paragraph(item: Str, marker: Str) -> Bool {
   not item[marker.size..].is_blank() and (marker.size == 1 or marker == "1." or marker == "1)")
 }
 
+// The size of the `[name]` before a colon, with which a note or a link's definition begins.
+fn defined_name_size(text: Str) -> Int? {
+  rest = try text.strip_prefix("[")
+  end = try rest.bytes.find_in(ascii_set("[]`"))
+  if rest.bytes[end..].starts_with("]:") { end + "[]".size } else { none }
+}
+
 // Adds a backslash to a line of prose, if it would otherwise begin a list, a heading or the like.
 pub fn escape_block_start(line: Str) -> Text {
   is_block = line.starts_with(">")
     or hash_level(line) is not none
     or is_rule(line)
     or underline_level(line) is not none
+    or is_table_divider(line)
     or opening_fence(line) is not none
     or (html_blocks.raw_closer(line) is some(closer) and not line.lower_ascii().contains(closer))
-  at = if note_label(line) is some(label) {
-    label.size + "[^]".size
+  at = if defined_name_size(line) is some(size) {
+    size
   } else if list_marker(line) is some(marker) {
     marker.size - 1
   } else if is_block {

@@ -19,12 +19,12 @@ fn misread(text: [u8], at: Int) -> Misread {
 
 fn misread_note(note: Note) -> Misread { Misread { near: "[^{note.label}]" } }
 
-// The text, with a mark for each reference. After one, `\:` reads the same as `:`.
+// The text, with a mark for each reference. After one, `\:` and `\(` read as `:` and `(`.
 fn spelling(pieces: [Piece]) -> List<u8> {
   var bytes = List<u8>()
   for piece in pieces {
     match piece {
-      :text(text) if bytes.last() == reference_mark and text.starts_with("\\:") =>
+      :text(text) if bytes.last() == reference_mark and text.first_bytes(2) is "\\:" | "\\(" =>
         bytes.extend(text[1..])
       :text(text) => bytes.extend(text)
       :reference(_) => bytes.push(reference_mark)
@@ -95,9 +95,16 @@ fn joined_lines(paragraph: [u8]) -> List<List<u8>> {
   lines
 }
 
-// A line that now stands alone may have gained a backslash at its start, or after a number there.
+// A line that now stands alone may have gained a backslash at its start, or after a number or a
+// `[name]` there.
 fn is_escaped(line: [u8], after: [u8]) -> Bool {
-  at = line.skip(0, digits)
+  name_end = line.find_or_end(']') + 1
+  at = if line.starts_with("[") and line.get(name_end) == ':' {
+    name_end
+  } else {
+    line.skip(0, digits)
+  }
+
   line.get(at) is some(byte)
     and not (byte.is_letter() or byte.is_space() or byte >= 128 or byte == '\\')
     and after == concat([line[..at], "\\", line[at..]])

@@ -43,8 +43,15 @@ fn Writer.reference(edit self, id: NoteId) -> Text {
   "[^{@labels[id]}]"
 }
 
-fn is_at_line_start(text: Str) -> Bool {
-  text.trim_end_chars(ascii_set(" \t>")).bytes.last() is none | some('\n')
+fn could_begin_block(before: Str) -> Bool {
+  last = before.bytes.last_where(byte => byte != '\t' and not blocks.marker_bytes.has(byte))
+  last is none | some('\n')
+}
+
+// Whether a reference between these texts would be read as the link `[^1](b)` or the note
+// `[^1]: b`.
+fn would_be_markup(before: Str, after: Str) -> Bool {
+  after.starts_with("(") or (after.starts_with(":") and could_begin_block(before))
 }
 
 fn Writer.render(edit self, pieces: [Piece]) -> Text {
@@ -58,11 +65,9 @@ fn Writer.render(edit self, pieces: [Piece]) -> Text {
         text.add("^[{prose.unwrapped(note_text)}]")
       }
       :reference(id) => {
-        // A line that began `^[a]: b` would turn into the note `[^1]: b`.
         needs_escape = @essay.notes[id].kind is :inline
-          and is_at_line_start(text)
           and pieces.get(index + 1) is some(:text(next))
-          and next.starts_with(":")
+          and would_be_markup(text, next)
         text.add(@reference(id))
         if needs_escape { text.add("\\") }
       }
