@@ -111,3 +111,8 @@ test "an inline note before a parenthesis doesn't become a link" {
 test "an inline note's text doesn't become a link's definition" {
   expect tidied("a^[[Smith]: 1990]", :end) == "a[^1]\n\n[^1]: [Smith]\\: 1990\n"
 }
+
+test "the address of a link with a title, or of a link's definition, is left alone" {
+  text = "[a](https://example.org/?q=[^a-z] \"Search\")\n\n[b]: https://example.org/?q=[^0-9]\n"
+  expect tidied(text, :end) == text
+}
