@@ -117,3 +117,45 @@ test "an inline note's text is still prose when it stands alone" {
   expect tidied("a^[{first_line}{indent}{escaped.replace("\\", "")}]")
     == "a[^1]\n\n[^1]: {first_line}{indent}{escaped}\n"
 }
+
+test "nothing in a link's address or title is a note" (seed: u32, placement: Placement) {
+  var rng = random.new(seed)
+  scraps: List<Text> = ["[^a]", "^[b]", "^[", "]", "c", "\\)", "\\\"", "\\'", "\\>"]
+  plain = "/{draw(edit rng, scraps + ["([^a])"], 4)}"
+  spaced = draw(edit rng, scraps + [" "], 4)
+  address = [plain[..], "</{spaced}>"][rng.below(2)]
+  gap = [" ", "  ", "\n"][rng.below(3)]
+  title = ["", "{gap}\"{spaced}\"", "{gap}'{spaced}'", "{gap}({spaced})"][rng.below(4)]
+  link = [
+    "[d]({address}{title}) ",
+    "![d]({gap}{address}{title}{gap}) ",
+    "[d]:{gap}{address}{title}\n",
+    "[e]: f\n[d]:{address}{title} \n",
+  ][rng.below(4)]
+
+  expect tidied("{link}g[^a][^a]\n\n[^a]: A", placement) == "{link}g[^1][^1]\n\n[^1]: A\n"
+}
+
+test "what only looks like a link hides no reference" {
+  text = each(
+    "[b](c %)",
+    "[b](c \"%\" d)",
+    "[b](c \"%)",
+    "[b](<%\nc>)",
+    "[b](<c>\"%\")",
+    "[b](c (d(%)))",
+    "[b]: /c %",
+    "[b]: /c% d",
+    "[b]: /c \"%\" d",
+    "[b]: /c\n\"%\" d",
+    "b\n[c]: /%",
+    "[b]: Yes.%",
+  )
+  expect tidied("{text.replace("%", "[^a]")}\n\n[^a]: A")
+    == "{text.replace("%", "[^1]")}\n\n[^1]: A\n"
+}
+
+test "a note that defines a link doesn't go inline, where it no longer would" {
+  text = "a[^1] [b]\n\n[^1]: [b]: {each("/c", "c", "/c\n    d")}\n"
+  expect tidied(text, :inline) == text
+}
