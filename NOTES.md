@@ -27,6 +27,7 @@
 - A reference in an unused note counts against its note going inline.
 - A note isn't put inline inside another note, or where its text would be misread, as with an
   unmatched bracket, a hard line break or a `|` in a table. An empty note isn't either.
+- In `[name]: word[^1]`, the reference counts, unless a `/` before it shows that it's in an address.
 - The end of a file doesn't end a section, and nor does a heading in a quote, a list or a note.
 - Two notes are likely duplicates if they have the same numbers and share four words in five, whatever
   the case and punctuation. Notes that begin "Ibid." or "Id." never are. Duplicates aren't merged.

@@ -57,7 +57,7 @@ and lists:
 A label has no spaces or brackets. A note's later paragraphs are indented by four spaces or a tab.
 Notes can cite other notes.
 
-Code, HTML tags and comments, link addresses and `\[^escapes]` are left alone. Text that's indented
+Code, HTML tags and comments, links' addresses and titles, and `\[^escapes]` are left alone. Text that's indented
 by four spaces is code, as in CommonMark, unless it continues a paragraph, a list or a note. `$math$`
 gets no special treatment.
 

@@ -1,6 +1,7 @@
 // Reads one source file, and separates its running text from its labeled notes.
 import ./blocks { Line }
 import ./html_blocks
+import ./links
 import ./spans
 
 pub data Spot {
@@ -118,18 +119,19 @@ fn structural_characters(line: Line) -> Str {
   if line.is_metadata { ":#'\"\\" } else if line.kind is :row { "|" } else { "" }
 }
 
-fn is_plain_paragraph(lines: [Line]) -> Bool {
+fn is_plain_paragraph(lines: [Line], text: Str) -> Bool {
   lines[0].kind is :paragraph
     and not lines[0].is_nested
     and not lines.any(line => html_blocks.starts_block(line.content))
+    and links.definitions_size(text) == 0
 }
 
 // Adds a paragraph, or a single line of another kind.
 fn Collector.add_block(edit self, lines: [Line], spot: Spot) {
   first = lines[0]
-  @is_one_paragraph = @tokens.is_empty() and is_plain_paragraph(lines)
-  @begin_block(first)
   text = lines.map(line => line.content[..]).join("\n")
+  @is_one_paragraph = @tokens.is_empty() and is_plain_paragraph(lines, text)
+  @begin_block(first)
   var at = 0, row = 0
   if first.kind is not :verbatim {
     found = spans.scan(text, is_row: first.kind is :row)

@@ -1,6 +1,7 @@
 // Finds the references and inline notes in one paragraph or row. It passes over escapes, code
 // spans, HTML and link addresses, where `[^a]` is only text.
 import ./blocks
+import ./links
 
 // `[^label]`, `^[`, and the `]` that ends an inline note.
 pub type MarkKind = reference | open | close
@@ -24,9 +25,6 @@ const tag_bytes = ascii_set_where(byte => {
     or byte is '-' | '_' | ':' | '.' | '/' | '='
 })
 
-// Markdown readers stop at this depth too. Without a limit, `](](](…` would take quadratic time.
-const max_parentheses = 32
-
 // Returns the size of the `<scheme:address>` that the text begins with.
 fn autolink_size(text: [u8]) -> Int? {
   colon = text.skip(1, scheme_bytes)
@@ -46,20 +44,6 @@ fn tag_size(text: [u8]) -> Int? {
     if byte is not '"' | '\'' or text[at - 1] != '=' { return none }
     at += 2 + try text[at + 1..].find(byte)
   }
-}
-
-// Returns the size of the `(address)` that the text begins with.
-fn destination_size(text: [u8]) -> Int? {
-  if text.get(0) != '(' { return none }
-  var depth = 0
-  for at, byte in text {
-    if byte == '(' { depth += 1 }
-    if byte == ')' { depth -= 1 }
-    if depth == 0 { return at + 1 }
-    if byte.is_space() or depth > max_parentheses { return none }
-  }
-
-  none
 }
 
 type Bracket = plain | note(start: Int)
@@ -124,7 +108,7 @@ fn Scanner.after_closing_bracket(edit self, start: Int) -> Int {
   end = start + 1
   match @brackets.pop() {
     none => end
-    some(:plain) => end + (destination_size(@text.bytes[end..]) else 0)
+    some(:plain) => end + (links.destination_size(@text.bytes[end..]) else 0)
     some(:note(opener)) => {
       @marks.push(Mark { kind: :open, start: opener, end: opener + 2 })
       @marks.push(Mark { kind: :close, start, end })
@@ -140,7 +124,7 @@ fn Scanner.after_bar(edit self, start: Int) -> Int {
 }
 
 pub fn scan(text: Str, is_row: Bool = false) -> Spans {
-  var scanner = Scanner { text, is_row }, at = 0
+  var scanner = Scanner { text, is_row }, at = links.definitions_size(text)
   while at < text.size and text.bytes[at..].find_in(special) is some(offset) {
     start = at + offset
     at = match text[start] {

@@ -36,7 +36,7 @@ awk 'BEGIN { for (n = 1; n <= 50000; n++) printf "^[n%d", n; for (n = 1; n <= 50
 "$PROGRAM" nested.md | tail -n 1 | grep -qxF '[^50000]: n50000'
 
 # Openers that never close are left as they are.
-for opener in '^[' '[^' '[](' '<a' 'x<!--'; do
+for opener in '^[' '[^' '[](' '[](<' '[](a "' '[](a (' '<a' 'x<!--'; do
   awk -v opener="$opener" 'BEGIN { for (n = 0; n < 200000; n++) printf "%s", opener; print "" }' > open.md
   "$PROGRAM" open.md | cmp - open.md
 done
