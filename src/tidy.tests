@@ -116,3 +116,13 @@ test "the address of a link with a title, or of a link's definition, is left alo
   text = "[a](https://example.org/?q=[^a-z] \"Search\")\n\n[b]: https://example.org/?q=[^0-9]\n"
   expect tidied(text, :end) == text
 }
+
+test "a section's notes aren't put inside front matter that begins with a comment" {
+  expect tidied("a^[b]\n\n---\n# draft 2\ntitle: c\n---\n\nd", :section)
+    == "a[^1]\n\n---\n# draft 2\ntitle: c\n---\n\nd\n\n[^1]: b\n"
+}
+
+test "a rule right below a table doesn't make the table a heading" {
+  expect tidied("a^[b]\n\nc | d\n-|-\n---\n\ne", :section)
+    == "a[^1]\n\nc | d\n-|-\n---\n\ne\n\n[^1]: b\n"
+}
