@@ -159,3 +159,38 @@ test "a note that defines a link doesn't go inline, where it no longer would" {
   text = "a[^1] [b]\n\n[^1]: [b]: {each("/c", "c", "/c\n    d")}\n"
   expect tidied(text, :inline) == text
 }
+
+// The text has no heading, so the note has to come after all of it.
+fn expect_one_section(text: Str) {
+  expect tidied("a^[n]\n\n{text}\n\nz", :section) == "a[^1]\n\n{text}\n\nz\n\n[^1]: n\n"
+}
+
+test "no front matter ends a section" (seed: u32) {
+  var rng = random.new(seed)
+  keys: List<Text> = ["b: c\n", "título: c\n", "og.title: c\n", "og:title: c\n", "\"b\": c\n"]
+  comments = draw(edit rng, ["# b\n", "#b\n"], 2)
+  rest = draw(edit rng, keys + ["# b\n", "\n", "b:\n- c\n", "b: |\n  # c\n", "last edited: c\n"], 4)
+  expect_one_section("---\n{comments}{keys[rng.below(keys.size)]}{rest}---")
+}
+
+test "only a paragraph can be underlined" {
+  above = each(
+    "b | c\n-|-",
+    "b\n| c |\n|-|\n| d |",
+    "[b]: /c",
+    "</div>",
+    "<div>\nb\n</div>",
+    "<!-- b -->",
+    "- b",
+    "> b",
+    "    b",
+    "~~~\nb\n~~~",
+    "***",
+  )
+  expect_one_section("{above}\n{each("---", "===")}")
+}
+
+test "a heading between two rules still ends a section" {
+  text = each("# b\n\nNote: c\n\n---", "# b\n---", "# b\nAs I said: c\n\n---")
+  expect tidied("a^[n]\n\n---\n{text}", :section) == "a[^1]\n\n---\n\n[^1]: n\n\n{text}\n"
+}
