@@ -1,6 +1,7 @@
 // Finds Markdown's block structure, as far as notes need it: which lines are prose and which are
 // code, where the headings are, and which lines belong to a note.
 import ./html_blocks
+import ./links
 
 pub type Kind =
   | blank
@@ -148,20 +149,29 @@ pub fn escape_block_start(line: Str) -> Text {
   "{line[..at]}\\{line[at..]}"
 }
 
-fn is_yaml_key(line: Str) -> Bool {
-  (key, some(value)) = line.cut(':') else return false
-  not key.is_empty()
-    and key.bytes.all(byte => byte.is_letter() or byte.is_digit() or byte is '_' | '-')
-    and is_space_or_end(value, 0)
+// Returns the key, if the line is `key: value` or `key:`.
+fn yaml_key(line: Str) -> Text? {
+  spaced = "{line} ".replace("\t", " ")
+  (key, some(_)) = spaced.cut_text(": ") else return none
+  is_plain = key.bytes.all(byte => {
+    byte.is_letter() or byte.is_digit() or byte >= 128 or "_-.: \"'".has(byte)
+  })
+
+  if is_plain and not key.is_empty() { key } else { none }
 }
 
-// Returns how many lines the YAML front matter has, if these lines begin with some.
+// Returns how many lines the YAML front matter has, if these lines begin with some. To tell it from
+// a rule and some prose, its first key has to be one word, with only comments above it.
 fn metadata_size(lines: [Str]) -> Int? {
-  if lines.size < 3 or lines[0].trim_end() != "---" or not is_yaml_key(lines[1]) { return none }
-  for index in 2..lines.size {
+  if lines[0].trim_end() != "---" { return none }
+  first = 1 + try lines[1..].find_where(line => not line.starts_with("#"))
+  if (try yaml_key(lines[first])).has(' ') { return none }
+  for index in first + 1..lines.size {
     line = lines[index].trim_end()
     if line == "---" or line == "..." { return index + 1 }
-    if not (line.is_empty() or line[0] is ' ' | '-' | '#' or is_yaml_key(line)) { return none }
+    if not (line.is_empty() or line[0] is ' ' | '-' | '#' or yaml_key(line) is not none) {
+      return none
+    }
   }
 
   none
@@ -351,6 +361,13 @@ fn Scanner.add_html(edit self, reading: Reading, closer: Str) {
   }
 }
 
+// These are read like a paragraph's lines, but an underline doesn't make a heading of them.
+fn can_be_underlined(line: Line) -> Bool {
+  line.kind is not :row
+    and not html_blocks.starts_block(line.content)
+    and links.definitions_size(line.content) == 0
+}
+
 // Adds the line if it begins a block that's neither a paragraph nor indented code.
 fn Scanner.start_block(edit self, reading: Reading) -> Bool {
   content = reading.cursor.content()
@@ -359,7 +376,10 @@ fn Scanner.start_block(edit self, reading: Reading) -> Bool {
   if @is_in_paragraph(reading)
       and @open is :paragraph(first)
       and underline_level(content) is some(level) {
-    if @containers.is_empty() { @lines[first].heading_level = level }
+    if @containers.is_empty() and can_be_underlined(@lines[@lines.size - 1]) {
+      @lines[first].heading_level = level
+    }
+
     @open = :nothing
     @add(reading, :verbatim, at)
   } else if hash_level(content) is some(level) {

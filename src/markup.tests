@@ -167,7 +167,9 @@ fn expect_one_section(text: Str) {
 
 test "no front matter ends a section" (seed: u32) {
   var rng = random.new(seed)
-  keys: List<Text> = ["b: c\n", "título: c\n", "og.title: c\n", "og:title: c\n", "\"b\": c\n"]
+  keys: List<Text> = [
+    "b:\tc\n", "b: c\n", "título: c\n", "og.title: c\n", "og:title: c\n", "\"b\": c\n",
+  ]
   comments = draw(edit rng, ["# b\n", "#b\n"], 2)
   rest = draw(edit rng, keys + ["# b\n", "\n", "b:\n- c\n", "b: |\n  # c\n", "last edited: c\n"], 4)
   expect_one_section("---\n{comments}{keys[rng.below(keys.size)]}{rest}---")
