@@ -126,3 +126,8 @@ test "a rule right below a table doesn't make the table a heading" {
   expect tidied("a^[b]\n\nc | d\n-|-\n---\n\ne", :section)
     == "a[^1]\n\nc | d\n-|-\n---\n\ne\n\n[^1]: b\n"
 }
+
+test "the marker of unused notes is kept if it closes the author's own comment" {
+  text = "<!--\nold\n<!-- Unused notes -->\n\na\n"
+  expect tidied(text, :end) == text
+}
