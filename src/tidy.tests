@@ -38,9 +38,38 @@ test "going by way of another placement loses nothing" (
 }
 
 const scraps: List<Text> = [
-  "\n", "\n\n", "\n[^a]: ", "\n\n[^1]:", "[^a]", "[^1]", "^[", "]", "^[n m]", "x", " ", "    ",
-  "\t", "> ", "- ", "2. ", "# ", "---", "===", "\n~~~\n", "`x`", "\\", "[", ":", "|", "-|-",
-  "\n<!--\n", "-->", "^", "é", "k: v",
+  "\n",
+  "\n\n",
+  "\n[^a]: ",
+  "\n\n[^1]:",
+  "[^a]",
+  "[^1]",
+  "^[",
+  "]",
+  "^[n m]",
+  "x",
+  " ",
+  "    ",
+  "\t",
+  "> ",
+  "- ",
+  "2. ",
+  "# ",
+  "---",
+  "===",
+  "\n~~~\n",
+  "`x`",
+  "\\",
+  "[",
+  ":",
+  "|",
+  "-|-",
+  "\n<!--\n",
+  "-->",
+  "^",
+  "é",
+  "k: v",
+  "\n<!-- Unused notes -->\n",
 ]
 
 fn scrambled(picks: [u8]) -> Source {
