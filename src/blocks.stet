@@ -30,6 +30,7 @@ pub data Line {
   // the indentation that stays in its outermost container, if that's a list item
   list_indent: Int?,
   is_nested: Bool,            // in a quote or a list of its own note, or of the running text
+  is_raw: Bool,               // in fenced code or raw HTML that an earlier line began
   is_metadata: Bool = false,  // in YAML front matter
 }
 
@@ -295,6 +296,7 @@ fn Scanner.add(edit self, reading: Reading, kind: Kind, content_at: Int) {
     is_in_list: @containers.any(container => container is :item(_)),
     list_indent: if @containers.first() is some(:item(indent)) { indent } else { none },
     is_nested: @containers.last() is some(:quote | :item(_)),
+    is_raw: reading.is_raw,
   })
 }
 
