@@ -1,4 +1,5 @@
 import random
+import tasks
 import ./model { Block, Model }
 import ./writer { HeadingLevel, Layout, Placement }
 
@@ -159,4 +160,16 @@ test "a rule right below a table doesn't make the table a heading" {
 test "the marker of unused notes is kept if it closes the author's own comment" {
   text = "<!--\nold\n<!-- Unused notes -->\n\na\n"
   expect tidied(text, :end) == text
+}
+
+fn tidy_in_little_memory(text: Str) {
+  _ = tasks.isolated(limits: tasks.Limits { memory: 50_000_000 }, () => tidied(text, :end))
+}
+
+fn numbered(count: Int, template: Str) -> Text {
+  List.filled_by(count, index => template.replace("%", "{index}")).join("")
+}
+
+test "a note with a long table of figures needs little memory" {
+  tidy_in_little_memory("a[^x]\n\n[^x]: b | c\n    -|-\n{numbered(5000, "    %.5 | %00\n")}")
 }
