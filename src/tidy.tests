@@ -173,3 +173,10 @@ fn numbered(count: Int, template: Str) -> Text {
 test "a note with a long table of figures needs little memory" {
   tidy_in_little_memory("a[^x]\n\n[^x]: b | c\n    -|-\n{numbered(5000, "    %.5 | %00\n")}")
 }
+
+test "memory stays in proportion, whatever is repeated and wherever it is" {
+  set_time_limit(120s)
+  start = each("", "a[^x]\n\n[^x]: ", "[^unused]: ", "a^[")
+  part = each("% ", "w%x ", "[^%]", "^[%]", "%\n    ", "%\n\n    ", "%\n\n[^%]: ")
+  tidy_in_little_memory("{start}{numbered(8000, part)}]")
+}
