@@ -4,8 +4,9 @@ import ./essay { Essay, NoteId, Piece }
 
 pub data Duplicate { note: NoteId, original: NoteId }
 
-// Two citations of one book differ only in a page or a year, so numbers have to match exactly.
-type Profile { note: NoteId, words: Set<Text>, numbers: Text }
+// Two citations of one book differ only in a page or a year, so numbers have to match exactly. Each
+// series of them has an id, since it's part of every key and may be long.
+type Profile { note: NoteId, words: Set<Text>, numbers_id: Size }
 
 // These mean "the work cited just before", so two notes that begin so aren't the same note.
 const back_references: List<Text> = ["ibid", "ibidem", "id", "idem"]
@@ -27,6 +28,7 @@ fn words_of(text: [Piece]) -> List<Text> {
 fn profiles(joined: Essay) -> List<Profile> {
   wordings = joined.notes.map(note => words_of(note.text))
   var first_with = Map<List<Text>, NoteId>(), found = List<Profile>()
+  var numbers_ids = Map<Text, Size>()
   for id, wording in wordings { _ = first_with.get_or_insert(wording, id) }
   for id, wording in wordings {
     if wording.is_empty() or back_references.has(wording[0]) { continue }
@@ -38,7 +40,7 @@ fn profiles(joined: Essay) -> List<Profile> {
     }
 
     numbers = wording.filter(word => word.chars.any(char => unicode.is_digit(char))).join(" ")
-    found.push(Profile { note: id, words, numbers })
+    found.push(Profile { note: id, words, numbers_id: numbers_ids.get_or_insert(numbers, id) })
   }
 
   found.sort_by(profile => {
@@ -53,7 +55,7 @@ fn profiles(joined: Essay) -> List<Profile> {
 fn words_to_share(word_count: Int) -> Int { (word_count * 4).ceil_div(5) }
 
 fn are_alike(a: Profile, b: Profile) -> Bool {
-  a.numbers == b.numbers
+  a.numbers_id == b.numbers_id
     and a.words.count(word => b.words.has(word)) >= words_to_share(max(a.words.size, b.words.size))
 }
 
@@ -76,7 +78,7 @@ pub fn find(joined: Essay) -> List<Duplicate> {
 
   var originals = Map<Text, List<Size>>(), found = List<Duplicate>()
   for index, profile in all {
-    keys = key_words(profile, frequencies).map(word => "{word} {profile.numbers}")
+    keys = key_words(profile, frequencies).map(word => "{word} {profile.numbers_id}")
     matches = keys.filter_map(key => {
       candidates = try originals.get(key)
       candidates[try candidates.find_where(other => are_alike(profile, all[other]))]
