@@ -33,6 +33,11 @@ expect_text in '[^x]'
 expect_exit 2 "$PROGRAM" - -o in < in
 expect_text in '[^x]'
 
+# The script has read the title itself, so the program would save the essay without it.
+printf 'Title\na\n' > titled
+{ read -r _; expect_exit 2 "$PROGRAM" - -o titled; } < titled
+expect_text titled Title
+
 expect_exit 0 "$PROGRAM" - -o saved < in
 diff expected saved
 
