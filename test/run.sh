@@ -38,6 +38,19 @@ printf 'Title\na\n' > titled
 { read -r _; expect_exit 2 "$PROGRAM" - -o titled; } < titled
 expect_text titled Title
 
+# However the source and the output are given, they can't be one file.
+cp in original
+ln in hard_link
+for source in 'in' 'link' 'hard_link' 'expected in' '- < in' '- <> in' '/dev/stdin < in'; do
+  for output in '-o in' '-o ./link' '-o hard_link' '>> in' '1<> in' '-o /dev/stdout >> in'; do
+    expect_exit 2 sh -c "\"\$PROGRAM\" $source $output"
+    cmp in original
+  done
+done
+
+# A terminal is both input and output too, and so is this.
+expect_exit 0 sh -c '"$PROGRAM" - < /dev/null > /dev/null'
+
 expect_exit 0 "$PROGRAM" - -o saved < in
 diff expected saved
 
