@@ -45,7 +45,7 @@
 - A code block or a comment that's open at the end of a file is closed there.
 - Line breaks are CR LF if the first file's first line has one, and otherwise LF. Extra CRs at the end
   of a line are dropped, and so is a byte-order mark at the start of a file.
-- `--out` can't be a source, even one that's given as `- < FILE`. A file behind a pipe can't be told.
+- The output can't be a source, even by way of `- < FILE` or `>> FILE`.
 - Each file's YAML front matter stays where it is, and references in it count.
 - If moving a note would complete some half-written markup around it, such as a link's address or an
   HTML tag with an open quote, nothing is written, and the message quotes the text.

@@ -43,8 +43,9 @@ NotUtf8 is Shown {
 
 type OutIsSource {}
 
-// After `< essay.md`, standard input is a source file too. Once it's opened, it can only be read
-// through that file.
+// After `< essay.md`, standard input is a source file too. It's compared here as well, since not
+// every system's /dev/stdin shows which file that is. Once it's opened, it can only be read through
+// that file.
 fn read_standard_input(out: Path?) -> List<u8> {
   input = io.open_stdin() else return io.read_stdin()
   if out is some(path) and io.stat(path) is some(stat) and stat.is_same_file(input.stat()) {
@@ -66,16 +67,25 @@ fn read_source(file: cli.FileOrDash, out: Path?) -> Source {
   Source { name, text: bytes.into_text() else fail NotUtf8 { name } }
 }
 
+fn source_path(file: cli.FileOrDash) -> Path { file.path() else "/dev/stdin" }
+
+fn output_path(out: Path?) -> Path { out else "/dev/stdout" }
+
+// A terminal can be both the input and the output, so only a regular file is refused.
 fn read_sources(files: [cli.FileOrDash], out: Path?) -> List<Source> {
-  claim if succeeds and out is some(out_path) {
+  claim if succeeds {
     every file in files {
-      if file.path() is some(path) { io.is_same_file(path, out_path) returned false }
+      io.is_same_file(source_path(file), output_path(out)) returned false
     }
+      or any io.stat(path) returned some(stat) {
+        identical(path, output_path(out)) and stat.kind is not :file
+      }
   }
 
-  for file in files {
-    if out is some(out_path) and file.path() is some(path) and io.is_same_file(path, out_path) {
-      fail OutIsSource {}
+  is_stream = io.stat(output_path(out)) is some(stat) and stat.kind is not :file
+  if not is_stream {
+    for file in files {
+      if io.is_same_file(source_path(file), output_path(out)) { fail OutIsSource {} }
     }
   }
 
@@ -87,7 +97,8 @@ fn main() -> u8 {
   out = options.out?.path()
   sources = read_sources(options.files, out) catch e {
     return match e {
-      OutIsSource(_) => cli.report(cli.invalid("footnote-tidier", "--out is one of the sources"))
+      OutIsSource(_) =>
+        cli.report(cli.invalid("footnote-tidier", "the output is one of the sources"))
       NotUtf8(failure) => io.report(exit_bad_input, "footnote-tidier: {failure}")
       io.Error(failure) => io.report(exit_bad_input, "footnote-tidier: {failure}")
     }

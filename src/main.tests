@@ -30,7 +30,7 @@ test "line breaks follow the first file's" with scenarios {
 test "a source is never overwritten" with scenarios {
   with_tool(() => {
     result = run_command("a.md b.md -o ./b.md")
-    expect result.exit_code == 2 and result.stderr.contains("--out is one of the sources")
+    expect result.exit_code == 2 and result.stderr.contains("the output is one of the sources")
     expect read_file("b.md") == second
   })
 }
