@@ -14,8 +14,10 @@ claim before io.save_or_print(out, _) {
   }
 }
 
-// Nothing is written unless a document has been made, and has passed its check.
-claim before io.save_or_print(_, _) { tidy.tidy returned _ }
+// Nothing is written unless a document has been made from those sources, and has passed its check.
+claim before io.save_or_print(_, _) {
+  any read_sources(_, _) returned sources { tidy.tidy(sources, _) returned _ }
+}
 
 // Joins Markdown files into one document, with its footnotes renumbered in reading order.
 data Options {

@@ -11,8 +11,14 @@ pub data Outcome { document: Text, report: List<Text>, has_faults: Bool }
 fn uses_crlf(text: Str) -> Bool { text.cut('\n').0.ends_with("\r") }
 
 pub fn tidy(sources: [Source], layout: writer.Layout) -> Outcome {
-  // The text that's returned is the very text that passed the check.
-  claim if succeeds { read_back.check(document: result.document) returned _ }
+  // The text that's returned is the very text that passed the check, against all of the sources.
+  claim if succeeds {
+    read_back.check(
+      essay.join(sources.map(source => draft.read(source.text))),
+      result.document,
+      layout.placement,
+    ) returned _
+  }
 
   drafts = sources.map(source => draft.read(source.text))
   joined = essay.join(drafts)
