@@ -69,25 +69,26 @@ fn read_source(file: cli.FileOrDash, out: Path?) -> Source {
   Source { name, text: bytes.into_text() else fail NotUtf8 { name } }
 }
 
-fn source_path(file: cli.FileOrDash) -> Path { file.path() else "/dev/stdin" }
+fn standard_input() -> Path { "/dev/stdin" }
 
-fn output_path(out: Path?) -> Path { out else "/dev/stdout" }
+fn standard_output() -> Path { "/dev/stdout" }
 
 // A terminal can be both the input and the output, so only a regular file is refused.
 fn read_sources(files: [cli.FileOrDash], out: Path?) -> List<Source> {
   claim if succeeds {
     every file in files {
-      io.is_same_file(source_path(file), output_path(out)) returned false
+      io.is_same_file(file.path() else standard_input(), out else standard_output()) returned false
     }
       or any io.stat(path) returned some(stat) {
-        identical(path, output_path(out)) and stat.kind is not :file
+        identical(path, out else standard_output()) and stat.kind is not :file
       }
   }
 
-  is_stream = io.stat(output_path(out)) is some(stat) and stat.kind is not :file
+  output = out else standard_output()
+  is_stream = io.stat(output) is some(stat) and stat.kind is not :file
   if not is_stream {
     for file in files {
-      if io.is_same_file(source_path(file), output_path(out)) { fail OutIsSource {} }
+      if io.is_same_file(file.path() else standard_input(), output) { fail OutIsSource {} }
     }
   }
 
