@@ -12,6 +12,19 @@
 - **What if one file has two notes with the same label?** Markdown readers disagree. A reference
   gets the first such note below it, or else the last one, and the clash is reported. A reference
   in a note looks from the top of its run of notes.
+- **Which Markdown?** CommonMark with GitHub's tables. So a paragraph that's indented under MkDocs's
+  `!!! note` is code, and a reference there keeps its old label, which may now be another note's. Its
+  own note is listed as unused. Pandoc's `:::` right below a note moves with the note, and `$a^[i]$`
+  has a note in it. Each of those would need a rule of its own, or an option for the dialect.
+- **Is `- [^x]: text` a note?** No, it's a reference and a colon, so a list of such notes is reported
+  as missing. Some readers take it for a note. Moving it would leave an empty item, or remove one.
+- **Should two lists stay apart once the notes between them have moved?** They become one, so two
+  that each began with 1 are numbered straight through. `<!-- -->` would keep them apart, but would
+  also split a list whose author only put notes between its items.
+- **Are links' names kept separate for each file, as labels are?** No. If two drafts both define
+  `[1]: address`, every link to `[1]` gets the first draft's address, even in a note. It isn't reported.
+- **Should `cat a.md | footnote-tidier - -o a.md` be refused?** It replaces a.md, since a pipe hides
+  its source. To stop that, `-o` would have to refuse any existing file when the input is a pipe.
 
 ## Rules that must always hold
 1. Every reference leads to the same note text afterwards. One that had no note still has none.
@@ -25,6 +38,8 @@
 - A label matches exactly if it can, and otherwise without regard to case.
 - A note that only unused notes cite is unused too.
 - A reference in an unused note counts against its note going inline.
+- A note that holds a table, a block of HTML or a link's definition isn't one paragraph.
+- An inline note can't run from one cell of a table into another. Code can, within a row.
 - A note isn't put inline inside another note, or where its text would be misread, as with an
   unmatched bracket, a hard line break or a `|` in a table. An empty note isn't either.
 - In `[name]: word[^1]`, the reference counts, unless a `/` before it shows that it's in an address.
@@ -40,12 +55,13 @@
   `[^1]\(1990)` for `^[…](1990)`.
 - Files are joined by one blank line, and one is left where notes were. `<!-- -->` is added there if a
   list would otherwise swallow the next line. Two lists, or two blocks of indented code, that had only
-  notes between them become one.
+  notes between them become one. A list with a note between its items gains that blank line.
 - A line that's just the comment `<!-- Unused notes -->` is dropped, and written again if any are.
 - A code block or a comment that's open at the end of a file is closed there.
 - Line breaks are CR LF if the first file's first line has one, and otherwise LF. Extra CRs at the end
   of a line are dropped, and so is a byte-order mark at the start of a file.
-- The output can't be a source, even by way of `- < FILE` or `>> FILE`.
+- The output can't be a source, even by way of `- < FILE` or `>> FILE`. `> FILE` is refused too, but
+  by then the shell has emptied the file.
 - Each file's YAML front matter stays where it is, and references in it count.
 - If moving a note would complete some half-written markup around it, such as a link's address or an
   HTML tag with an open quote, nothing is written, and the message quotes the text.

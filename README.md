@@ -49,7 +49,7 @@ and lists:
 |-|-|
 | 0 | The document was written. There may be unused notes or duplicates. |
 | 1 | It was written, but a note is missing, a file repeats a label, or a code block or comment is never closed. |
-| 2 | The command line is wrong, or a source can't be read as UTF-8. Nothing was written. |
+| 2 | The command line is wrong, the output is a source, or a source can't be read as UTF-8. Nothing was written. |
 | 3 | The document couldn't be saved, or wouldn't have read the same as the sources. |
 
 ## What it reads
@@ -57,9 +57,9 @@ and lists:
 A label has no spaces or brackets. A note's later paragraphs are indented by four spaces or a tab.
 Notes can cite other notes.
 
-Code, HTML tags and comments, links' addresses and titles, and `\[^escapes]` are left alone. Text that's indented
-by four spaces is code, as in CommonMark, unless it continues a paragraph, a list or a note. `$math$`
-gets no special treatment.
+Code, HTML tags and comments, links' addresses and titles, and `\[^escapes]` are left alone. Text
+that's indented by four spaces is code, as in CommonMark, unless it continues a paragraph, a list or
+a note. `$math$` gets no special treatment.
 
 ## What's proved, checked and tested
 The program reads each file's Markdown, joins the files into one essay, writes that out, and reads
@@ -68,8 +68,9 @@ the read-back uses it too, so neither can catch its mistakes.
 
 **Proved,** for every input on which the program doesn't crash:
 - When the files are joined, each reference leads to a note of its own file. That's the note with its
-  label, or failing that one that differs only in case. Of several, it's the first that isn't above
-  the reference, or else the last. A reference is missing its note only if none fits.
+  label, or failing that one that differs only in case or in how an accent is encoded. Of several,
+  it's the first that isn't above the reference, or else the last. A reference is missing its note
+  only if none fits.
 - The joined essay has each `[^label]` reference once, and each labeled note once, with the text that
   was read. The text of inline notes and of the essay itself is only tested this far.
 - Numbers are given out from 1, without gaps, in the order that the writer asks for them. A note keeps
@@ -77,9 +78,11 @@ the read-back uses it too, so neither can catch its mistakes.
 - A note is chosen to go inline only if it was read as one paragraph, and the essay and its notes hold
   exactly one reference to it. That a note which can go inline does is only tested.
 - The maker of `missing-` and `unused-` labels never gives out the same one twice.
-- No file is changed but the output. That's written only after it was found to be none of the files
-  that are named as sources, and after a document has passed the check below. Spotting a source that's
-  given as `- < FILE` is only tested.
+- No file is changed but the output. That's written only after the system has said that it's none of
+  the sources, or isn't a regular file. Standard input and output count, but a file behind a pipe
+  doesn't.
+- Nothing is written until a document has passed the check below, against all the sources that were
+  read. That those are the bytes which get saved is only tested.
 
 **Checked on every run:** writing the document isn't proved. So the finished text is read back and
 compared with the joined essay, and nothing is written unless:
@@ -99,6 +102,16 @@ list of findings, and that a saved document is whole after a crash.
   quotes, tables, code, headings, repeated labels and labels that differ in case, in every layout.
 - Jumbled Markdown is judged without the reader: text and notes have to come through unchanged, and
   tags show where each reference leads and how the numbers run.
+- Tables, HTML, links, front matter and escapes are tried against CommonMark's and GitHub's rules.
 - The built program is run on 50,000 notes.
 
-The reader hasn't been compared with Pandoc's or GitHub's.
+The reader hasn't been compared with Pandoc's or GitHub's. It's known to differ from CommonMark in
+these cases, which the read-back can't see:
+- `[Smith]: Yes^[a note]` becomes `[Smith]: Yes[^1]`, which defines a link, and `^[a note][name]`
+  becomes a link if `[name]` is defined.
+- Indented code is read as prose after an empty list item and a blank line. Indented prose is read
+  as code after a link's definition and a line of `===`.
+- A table right below a note, with no blank line, is only text until it's indented with the note.
+
+Some unusual input takes quadratic time: thousands of notes with no numbers that all draw on the same
+few hundred words, thousands of nested lists, or one missing label in thousands of mixtures of case.
