@@ -101,6 +101,33 @@ test "a document that would be misread isn't written" with scenarios {
   })
 }
 
+test "a link that two drafts give different addresses is a fault" with scenarios {
+  with_tool(() => {
+    write_file(
+      "one.md",
+      "One[^a]\n\n[^a]: See [the register][1].\n\n[1]: http://a.example/register\n",
+    )
+    write_file("two.md", "Two[^a]\n\n[^a]: See [the map][1].\n\n[1]: http://b.example/map\n")
+    expect run_command("one.md two.md") == CommandResult {
+      exit_code: 1,
+      stdout: "One[^1]\n\n[1]: http://a.example/register\n\nTwo[^2]\n\n[1]: http://b.example/map\n\n"
+        + "[^1]: See [the register][1].\n\n[^2]: See [the map][1].\n",
+      stderr: "two.md:5: repeated link: [1] has another address at one.md:5\n",
+    }
+  })
+}
+
+test "a link that's defined twice with the same address isn't" with scenarios {
+  with_tool(() => {
+    one = "See [Old Map].\n\n[Old Map]: http://a.example/map\n"
+    two = "See [old map].\n\n[old  map]: <http://a.example/map> \"The map\"\n\n"
+      + "```\n[Old Map]: http://b.example/other\n```\n"
+    write_file("one.md", one)
+    write_file("two.md", two)
+    expect run_command("one.md two.md") == CommandResult { stdout: "{one}\n{two}" }
+  })
+}
+
 const readme: [u8] = embed "../README.md"
 const opening: [u8] = embed "../example/opening.md"
 const ending: [u8] = embed "../example/ending.md"
