@@ -1,0 +1,70 @@
+import random
+import ./tidy { Source }
+import ./writer { Layout }
+
+// Each row has the ways to write one name, or one address.
+const names: List<List<Text>> = [
+  ["1"],
+  ["old map", "Old  MAP", " old\tmap ", "old\nmap"],
+  ["oldmap"],
+  ["Straße", "STRASSE"],
+]
+
+const addresses: List<List<Text>> = [["/a", "</a>"], ["/A"], ["/a/"], ["<>"], ["</a b>"]]
+
+// Where a definition may be written, at the `%`, and the margin of its later lines.
+table Setting  | template: Str        | margin: Str | defines: Bool {
+  paragraph    | "%"                  | ""          | true
+  indented     | "   %"               | " "         | true
+  second       | "[other]:\n/u\n%"    | ""          | true
+  above_prose  | "%\nprose"           | ""          | true
+  below_title  | "# title\n%"         | ""          | true
+  quote        | "> %"                | "> "        | true
+  list         | "- a\n- %"           | "  "        | true
+  note         | "[^n]: %"            | "    "      | true
+  deep_in_note | "[^n]: a\n\n    > %" | "    > "    | true
+  below_prose  | "prose\n%"           | ""          | false
+  row          | "a | b\n-|-\n%"      | ""          | false
+  fenced_code  | "~~~\n%\n~~~"        | ""          | false
+  code         | "prose\n\n    %"     | "    "      | false
+  code_span    | "`\n%\n`"            | ""          | false
+  comment      | "<!--\n\n%\n\n-->"   | ""          | false
+  on_comment   | "<!-- a -->%"        | ""          | false
+}
+
+fn pick(edit rng: random.Rng, choices: [Text]) -> Text { copy choices[rng.below(choices.size)] }
+
+test "just the definitions that differ from the first of their name are listed" (
+  seed: u32,
+  layout: Layout,
+) {
+  var rng = random.new(seed), sources = List<Source>(), expected = List<Text>()
+  var firsts = Map<Int, (Int, Text)>()
+  for file in 0..3 {
+    var text = ""
+    for _ in 0..rng.below(5) {
+      setting = Setting.all[rng.below(Setting.all.size)]
+      name = rng.below(names.size)
+      address = rng.below(addresses.size)
+      spelled = pick(edit rng, names[name])
+      gap = pick(edit rng, [" ", "", "\n"])
+      written = pick(edit rng, addresses[address])
+      title = pick(edit rng, ["", " \"a\"", "\n(b)"])
+      line_number = "{text}{setting.template.cut('%').0}".count("\n") + 1
+      definition = "[{spelled}]:{gap}{written}{title}".replace("\n", "\n{setting.margin}")
+      text.add(setting.template.replace("%", definition).replace("^n", "^{line_number}") + "\n\n")
+      if not setting.defines { continue }
+      place = "{file}.md:{line_number}"
+      (first_address, first_place) = copy firsts.get_or_insert(name, (address, place))
+      if address == first_address { continue }
+      shown = spelled.replace("\n", " ")
+      expected.push("{place}: repeated link: [{shown}] has another address at {first_place}")
+    }
+
+    sources.push(Source { name: "{file}.md", text })
+  }
+
+  outcome = tidy.tidy(sources, layout)
+  expect outcome.report.filter(line => line.contains("repeated link")) == expected
+  expect outcome.has_faults == not expected.is_empty()
+}
