@@ -21,8 +21,6 @@
 - **Should two lists stay apart once the notes between them have moved?** They become one, so two
   that each began with 1 are numbered straight through. `<!-- -->` would keep them apart, but would
   also split a list whose author only put notes between its items.
-- **Are links' names kept separate for each file, as labels are?** No. If two drafts both define
-  `[1]: address`, every link to `[1]` gets the first draft's address, even in a note. It isn't reported.
 - **Should `cat a.md | footnote-tidier - -o a.md` be refused?** It replaces a.md, since a pipe hides
   its source. To stop that, `-o` would have to refuse any existing file when the input is a pipe.
 
@@ -33,6 +31,7 @@
 4. A note goes inline only if it has one paragraph and one reference.
 5. No note is lost or written twice. Unused notes are set aside intact.
 6. The rest of my essay is left as I wrote it, and my source files are never changed.
+7. Joining my drafts never sends a link from its own file's address to another without telling me.
 
 ## Other rules
 - A label matches exactly if it can, and otherwise without regard to case.
@@ -43,6 +42,10 @@
 - A note isn't put inline inside another note, or where its text would be misread, as with an
   unmatched bracket, a hard line break or a `|` in a table. An empty note isn't either.
 - In `[name]: word[^1]`, the reference counts, unless a `/` before it shows that it's in an address.
+- Links' names are shared by all the files, and links are left as written. A definition is listed as a
+  repeated link if its address isn't that of the first definition of its name, in the sources' order.
+  Names match whatever their case and runs of spaces. Addresses are compared exactly, apart from
+  enclosing `<` and `>`, and titles aren't. Definitions in notes, quotes and lists count.
 - The end of a file doesn't end a section, and nor does a heading in a quote, a list or a note.
 - Two notes are likely duplicates if they have the same numbers and share four words in five, whatever
   the case and punctuation. Notes that begin "Ibid." or "Id." never are. Duplicates aren't merged.

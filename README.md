@@ -2,7 +2,8 @@
 
 Joins Markdown drafts into one document, renumbers their footnotes in reading order, and puts the
 notes where you want them. Each file's labels are its own, so two drafts can both have a `[^1]`.
-It also lists missing notes, unused ones and likely duplicates. It never changes a source file.
+It also lists missing notes, unused ones, likely duplicates, and links that are defined again with
+another address. It never changes a source file.
 
 Build it with `stet release -o out/footnote-tidier`.
 
@@ -48,7 +49,7 @@ and lists:
 | Exit code | Meaning |
 |-|-|
 | 0 | The document was written. There may be unused notes or duplicates. |
-| 1 | It was written, but a note is missing, a file repeats a label, or a code block or comment is never closed. |
+| 1 | It was written, but a note is missing, a file repeats a label, a link has two addresses, or a code block or comment is never closed. |
 | 2 | The command line is wrong, the output is a source, or a source can't be read as UTF-8. Nothing was written. |
 | 3 | The document couldn't be saved, or wouldn't have read the same as the sources. |
 
@@ -78,6 +79,9 @@ the read-back uses it too, so neither can catch its mistakes.
 - A note is chosen to go inline only if it was read as one paragraph, and the essay and its notes hold
   exactly one reference to it. That a note which can go inline does is only tested.
 - The maker of `missing-` and `unused-` labels never gives out the same one twice.
+- If two of the links' definitions that were found have one name and different addresses, at least one
+  of them is picked for the list. Any that's picked differs from the first of its name. Finding the
+  definitions, matching their names and printing the list are only tested.
 - No file is changed but the output. That's written only after the system has said that it's none of
   the sources, or isn't a regular file. Standard input and output count, but a file behind a pipe
   doesn't.

@@ -22,9 +22,13 @@ pub type Token =
 // A labeled note. Its tokens have no indentation of their own, and no line break at the end.
 pub data Definition { label: Text, spot: Spot, tokens: List<Token>, is_one_paragraph: Bool }
 
+// The definition of a link. It stays in the text too.
+pub data Link { name: Text, address: Text, line_number: Int }
+
 pub data Draft {
   body: List<Token>,  // Each line ends with a line break.
   definitions: List<Definition>,
+  links: List<Link>,
   list_indent: Int?,           // that of the body's last line
   unclosed: blocks.Unclosed?,  // The body has its closer added, or it would hide all that follows.
 }
@@ -126,10 +130,9 @@ fn is_plain_paragraph(lines: [Line], text: Str) -> Bool {
     and links.definitions_size(text) == 0
 }
 
-// Adds a paragraph, or a single line of another kind.
-fn Collector.add_block(edit self, lines: [Line], spot: Spot) {
+// Adds a paragraph, or a single line of another kind. `text` is the lines' joined contents.
+fn Collector.add_block(edit self, lines: [Line], text: Str, spot: Spot) {
   first = lines[0]
-  text = lines.map(line => line.content[..]).join("\n")
   @is_one_paragraph = @tokens.is_empty() and is_plain_paragraph(lines, text)
   @begin_block(first)
   var at = 0, row = 0
@@ -156,6 +159,7 @@ fn Collector.add_block(edit self, lines: [Line], spot: Spot) {
 type Reader {
   body: Collector = Collector {},
   notes: List<OpenNote> = [],
+  links: List<Link> = [],
   stretch: Int = 0,
   is_after_note: Bool = false,
 }
@@ -174,6 +178,14 @@ fn is_unused_marker(line: Line) -> Bool {
     and line.content.is_blank()
 }
 
+fn Reader.add_links(edit self, paragraph: Str, first_line_number: Int) {
+  var line_number = first_line_number
+  for found in links.definitions(paragraph) {
+    @links.push(Link { name: found.name, address: found.address, line_number })
+    line_number += paragraph[found.start..found.end].count("\n")
+  }
+}
+
 fn Reader.add_block(edit self, lines: [Line], line_number: Int) {
   first = lines[0]
   if first.note_start is some(start) {
@@ -189,7 +201,9 @@ fn Reader.add_block(edit self, lines: [Line], line_number: Int) {
   } else {
     if first.note is none and replace(edit @is_after_note, false) { @stretch += 1 }
     spot = Spot { line_number, stretch: @stretch }
-    @collector(first.note).add_block(lines, spot)
+    text = lines.map(line => line.content[..]).join("\n")
+    if first.kind is :paragraph { @add_links(text, line_number) }
+    @collector(first.note).add_block(lines, text, spot)
   }
 }
 
@@ -223,6 +237,7 @@ pub fn read(text: Str) -> Draft {
     list_indent: reader.body.list_indent,
     body: take reader.body.tokens,
     definitions,
+    links: take reader.links,
     unclosed: scanned.unclosed,
   }
 }

@@ -3,6 +3,7 @@ import graph
 import ./blocks
 import ./draft { Definition, Draft, Spot, Token }
 import ./labels { Labels, is_match }
+import ./links
 
 part essay_terms
 
@@ -35,6 +36,9 @@ pub data Reference {
   banned: Text,     // characters that an inline note can't have here
 }
 
+// The definition of a link. Unlike labels, links' names are shared by all the files.
+pub data Link { name: Text, key: Text, address: Text, location: Location }
+
 // What comes before the first heading has level 0.
 pub data Section { level: Int, text: List<Piece> = [] }
 
@@ -42,6 +46,7 @@ pub data Essay {
   sections: List<Section> = [Section { level: 0 }],
   notes: List<Note> = [],
   references: List<Reference> = [],  // all of them, in the running text and in notes
+  links: List<Link> = [],            // in the sources' order
 }
 
 pub fn cited_notes(text: [Piece]) -> List<NoteId> {
@@ -283,6 +288,22 @@ fn separator(before: Draft, after: Draft) -> Text {
   if is_swallowed { "\n{draft.list_ender}\n\n" } else { "\n" }
 }
 
+fn links_in(drafts: [Draft]) -> List<Link> {
+  var found = List<Link>()
+  for file, source in drafts {
+    for link in source.links {
+      found.push(Link {
+        name: link.name,
+        key: links.name_key(link.name),
+        address: link.address,
+        location: Location { file, line_number: link.line_number },
+      })
+    }
+  }
+
+  found
+}
+
 pub fn join(drafts: [Draft]) -> Essay {
   // The essay has each of the drafts' references once, in order.
   claim citations_kept(result.references)
@@ -315,7 +336,7 @@ pub fn join(drafts: [Draft]) -> Essay {
 
   claim are_distinct(result.notes)
 
-  var essay = Essay {}, last_with_text: Size? = none
+  var essay = Essay { links: links_in(drafts) }, last_with_text: Size? = none
   for file, source in drafts {
     invariant every note in essay.notes {
       if note.definition is some(index) {

@@ -1,5 +1,9 @@
-// Measures the addresses and titles of links, in which `[^a]` is only text. The functions whose
-// names end in `_end` read what begins at `start`, and return where it ends.
+// Reads links' definitions, and measures the addresses and titles in which `[^a]` is only text. The
+// functions whose names end in `_end` read what begins at `start`, and return where it ends.
+import unicode
+
+// `[name]: address "title"`, and where it is in its paragraph.
+pub data Definition { name: Str, address: Str, start: Int, end: Int }
 
 const blanks = ascii_set(" \t")
 const whitespace = ascii_set(" \t\n")
@@ -68,21 +72,33 @@ fn is_word_with_note(address: [u8]) -> Bool {
   word.contains("[^") or word.contains("^[")
 }
 
-// Reads a line such as `[name]: address "title"`.
-fn definition_end(text: [u8], start: Int) -> Int? {
-  if text.get(start) != '[' or text.get(start + 1) == '^' { return none }
-  colon = try enclosed_end(text, start, ']', banned: "[")
-  if text.get(colon) != ':' { return none }
-  address = text.skip(colon + 1, whitespace)
-  end = try address_end(text, address)
-  if end == address or is_word_with_note(text[address..end]) { return none }
-  if title_end(text, end) is some(title) and line_end(text, title) is some(next) { return next }
-  line_end(text, end)
+// Returns the name, if the text begins with `[name]`.
+fn leading_name(text: Str) -> Str? {
+  if not text.starts_with("[") or text.starts_with("[^") { return none }
+  name = text[1..(try enclosed_end(text, 0, ']', banned: "[")) - 1]
+  if name.is_blank() { none } else { name }
 }
 
-// Returns the size of the definitions of links that a paragraph begins with.
-pub fn definitions_size(paragraph: [u8]) -> Int {
-  var at = 0
-  while definition_end(paragraph, at) is some(end) { at = end }
-  at
+// Names match whatever their case and runs of spaces.
+pub fn name_key(name: Str) -> Text { unicode.fold_full(name.words().list().join(" ")) }
+
+fn definition_at(text: Str, start: Int) -> Definition? {
+  name = try leading_name(text[start..])
+  colon = start + name.size + "[]".size
+  if text.get(colon) != ':' { return none }
+  from = text.bytes.skip(colon + 1, whitespace)
+  to = try address_end(text, from)
+  if to == from or is_word_with_note(text[from..to]) { return none }
+  end = try (line_end(text, title_end(text, to) else to) else line_end(text, to))
+  address = if text[from] == '<' { text[from + 1..to - 1] } else { text[from..to] }
+  Definition { name, address, start, end }
 }
+
+// The definitions that a paragraph begins with.
+pub fn definitions(paragraph: Str) -> List<Definition> {
+  var found = List<Definition>()
+  while definition_at(paragraph, found.last()?.end else 0) is some(next) { found.push(next) }
+  found
+}
+
+pub fn definitions_size(paragraph: Str) -> Int { definitions(paragraph).last()?.end else 0 }

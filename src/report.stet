@@ -2,13 +2,14 @@
 import unicode
 import ./draft { Draft }
 import ./duplicates
-import ./essay { Essay, Location, Note, NoteId }
+import ./essay { Essay, Link, Location, Note, NoteId }
 import ./writer { Document }
 
 // A fault is something that the author has to mend, since the document may be wrong.
 pub table Topic | title: Str         | is_fault: Bool {
   missing       | "missing note"     | true
   clash         | "repeated label"   | true
+  link_clash    | "repeated link"    | true
   unclosed      | "unclosed block"   | true
   unused        | "unused note"      | false
   duplicate     | "likely duplicate" | false
@@ -89,6 +90,57 @@ fn Reporter.find_clashes(edit self) {
   }
 }
 
+spec fn is_first_of(links: [Link], first: Int, key: Text) -> Bool {
+  0 <= first < links.size
+    and links[first].key == key
+    and every earlier in 0..first { links[earlier].key != key }
+}
+
+// Maps each definition whose address isn't that of the first of its name to that first one.
+fn link_clashes(links: [Link]) -> Map<Size, Size> {
+  claim every at, first in result {
+    at < links.size
+      and is_first_of(links, first, links[at].key)
+      and links[first].address != links[at].address
+  }
+
+  // Whichever definition of a name wins, no link changes its address unless one of them is listed.
+  claim every a, one in links {
+    every b, other in links {
+      if one.key == other.key and one.address != other.address { result.has(a) or result.has(b) }
+    }
+  }
+
+  var first_with = Map<Text, Size>(), clashes = Map<Size, Size>()
+  for at, link in links {
+    invariant every key, first in first_with { is_first_of(links, first, key) }
+    invariant every seen in 0..at {
+      first_with.get(links[seen].key) is some(first)
+        and (clashes.has(seen) or links[first].address == links[seen].address)
+    }
+
+    invariant every seen, first in clashes {
+      seen < at
+        and is_first_of(links, first, links[seen].key)
+        and links[first].address != links[seen].address
+    }
+
+    first = first_with.get_or_insert(link.key, at)
+    if links[first].address != link.address { clashes[at] = first }
+  }
+
+  clashes
+}
+
+fn Reporter.find_link_clashes(edit self) {
+  for at, first in link_clashes(@essay.links) {
+    link = @essay.links[at]
+    other = place(@names, @essay.links[first].location)
+    name = link.name.replace("\n", " ")
+    @add(link.location, :link_clash, "[{name}] has another address at {other}")
+  }
+}
+
 fn Reporter.find_displaced(edit self) {
   for id, note in @essay.notes {
     if note.kind is :unused {
@@ -122,6 +174,7 @@ pub fn findings(names: [Text], drafts: [Draft], essay: Essay, document: Document
   var reporter = Reporter { names, essay, document }
   reporter.find_missing()
   reporter.find_clashes()
+  reporter.find_link_clashes()
   reporter.find_unclosed(drafts)
   reporter.find_displaced()
   reporter.find_duplicates()
