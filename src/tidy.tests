@@ -125,6 +125,12 @@ test "a note doesn't take along the closing tag below it" {
     == "<details>\n\na[^1]\n\n</details>\n\nc\n\n[^1]: b\n"
 }
 
+test "a note doesn't take along the colons that close a box" {
+  boxed = "Boxed.\n\n    ::: small\n    Inside.\n    :::\n"
+  expect tidied("::: box\nHidden[^b]\n\n[^b]: hb\n:::\n\nAfter.[^c]\n\n[^c]: {boxed}", :end)
+    == "::: box\nHidden[^1]\n\n:::\n\nAfter.[^2]\n\n[^1]: hb\n\n[^2]: {boxed}"
+}
+
 test "a note with two paragraphs of HTML doesn't go inline" {
   expect tidied("a[^x]\n\n[^x]: <p>b</p>\n    <p>c</p>", :inline)
     == "a[^1]\n\n[^1]: <p>b</p>\n    <p>c</p>\n"
