@@ -74,6 +74,34 @@ test "other HTML is part of the note's paragraph" {
   expect tidied("a[^x]\n\n[^x]: n\n{line}", :inline) == "a^[n {line.trim()}]\n"
 }
 
+const box_fences: List<Text> = [":::", "::::::", "::: b", ":::b", "::: \{.b} :::", "::: "]
+
+test "a box's fence ends a note and stays where it is, wherever the note is" {
+  fence = each("", " ") + box_fences[each(0..box_fences.size)]
+  (start, margin) = each(("", ""), ("> ", "> "), ("- ", "  "))
+  note = each("n", "n\n    o", "- n", "> n", "n | o\n    -|-")
+  in_place = "[^x]: {note}\n{fence}\nz".replace("\n", "\n{margin}")
+  expect tidied("{start}a[^x]\n{margin}{in_place}")
+    == "{start}a[^1]\n{margin.trim_end()}\n{margin}{fence}\n{margin}z\n\n[^1]: {note}\n"
+}
+
+test "a fence that's indented with a note belongs to it, and not to a note inside it" {
+  fence = box_fences[each(0..box_fences.size)]
+  expect tidied("a[^x]\n\n[^x]: n\n{each("    ", "\t")}{fence}")
+    == "a[^1]\n\n[^1]: n\n    {fence}\n"
+  expect tidied("a[^x]\n\n[^x]: n[^y]\n    [^y]: o\n    {fence}")
+    == "a[^1]\n\n[^1]: n[^2]\n\n    {fence}\n\n[^2]: o\n"
+}
+
+test "other colons are part of the note's paragraph" {
+  line = each("::", ":: :", "b :::", "\\:::")
+  expect tidied("a[^x]\n\n[^x]: n\n{line}", :inline) == "a^[n {line}]\n"
+}
+
+test "a fence doesn't end a list, so it hides no reference there" {
+  expect tidied("- a\n:::\n\n    b[^x]\n\n[^x]: n") == "- a\n:::\n\n    b[^1]\n\n[^1]: n\n"
+}
+
 test "an element that isn't Markdown inside is left alone" {
   name = each("pre", "script", "style", "textarea")
   text = "<{name}>\n[^a] ^[b]\n\n[^a]: c\n</{name}>\n"
@@ -180,6 +208,7 @@ test "only a paragraph can be underlined" {
     "b | c\n-|-",
     "b\n| c |\n|-|\n| d |",
     "[b]: /c",
+    ":::",
     "</div>",
     "<div>\nb\n</div>",
     "<!-- b -->",
