@@ -14,8 +14,8 @@
   in a note looks from the top of its run of notes.
 - **Which Markdown?** CommonMark with GitHub's tables. So a paragraph that's indented under MkDocs's
   `!!! note` is code, and a reference there keeps its old label, which may now be another note's. Its
-  own note is listed as unused. Pandoc's `:::` right below a note moves with the note, and `$a^[i]$`
-  has a note in it. Each of those would need a rule of its own, or an option for the dialect.
+  own note is listed as unused. `$a^[i]$` has a note in it. Each of those would need a rule of its
+  own, or an option for the dialect.
 - **Is `- [^x]: text` a note?** No, it's a reference and a colon, so a list of such notes is reported
   as missing. Some readers take it for a note. Moving it would leave an empty item, or remove one.
 - **Should two lists stay apart once the notes between them have moved?** They become one, so two
@@ -32,12 +32,15 @@
 5. No note is lost or written twice. Unused notes are set aside intact.
 6. The rest of my essay is left as I wrote it, and my source files are never changed.
 7. Joining my drafts never sends a link from its own file's address to another without telling me.
+8. No line of my essay vanishes or moves into a note.
 
 ## Other rules
 - A label matches exactly if it can, and otherwise without regard to case.
 - A note that only unused notes cite is unused too.
 - A reference in an unused note counts against its note going inline.
 - A note that holds a table, a block of HTML or a link's definition isn't one paragraph.
+- A line that begins with three or more colons ends the note above it and stays where it is, unless
+  it's indented as part of the note. It's never a heading, and is otherwise read as prose.
 - An inline note can't run from one cell of a table into another. Code can, within a row.
 - A note isn't put inline inside another note, or where its text would be misread, as with an
   unmatched bracket, a hard line break or a `|` in a table. An empty note isn't either.

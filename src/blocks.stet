@@ -101,6 +101,9 @@ fn closes_fence(text: Str, fence: Str) -> Bool {
   text.starts_with(fence) and text[run_size(text, fence[0])..].is_blank()
 }
 
+// The line that opens or closes one of Pandoc's boxes.
+fn is_box_fence(text: Str) -> Bool { text.starts_with(":::") }
+
 // What list markers and quote marks are made of, with the spaces between them.
 pub const marker_bytes = ascii_set("0123456789.)-+*:> ")
 
@@ -367,6 +370,7 @@ fn Scanner.add_html(edit self, reading: Reading, closer: Str) {
 fn can_be_underlined(line: Line) -> Bool {
   line.kind is not :row
     and not html_blocks.starts_block(line.content)
+    and not is_box_fence(line.content)
     and links.definitions_size(line.content) == 0
 }
 
@@ -426,6 +430,13 @@ fn Scanner.continue_paragraph(edit self, reading: Reading) {
   @lines[@lines.size - 1].margin = margin
 }
 
+// These lines are read as prose, but other HTML isn't drawn into a container above it, and a box's
+// fence isn't drawn into a note.
+fn stays_out_of(containers: [Container], content: Str) -> Bool {
+  (not containers.is_empty() and html_blocks.starts_block(content))
+    or (is_box_fence(content) and innermost_note(containers) is not none)
+}
+
 fn Scanner.read_line(edit self, line: Str) {
   var reading = Reading { cursor: Cursor { line }, origin: Cursor { line } }
   for container in @containers {
@@ -440,10 +451,7 @@ fn Scanner.read_line(edit self, line: Str) {
   if not is_raw { @open_containers(edit reading) }
   at = reading.cursor.content_at()
   is_indented = reading.cursor.indent() >= code_indent
-
-  // Other HTML is read as prose, as Pandoc reads it, but it isn't drawn into a container above it.
-  leaves_container =
-    reading.depth < @containers.size and not is_indented and html_blocks.starts_block(line[at..])
+  leaves_container = not is_indented and stays_out_of(@containers[reading.depth..], line[at..])
   if at == line.size {
     if not is_raw { @close_blocks(reading.depth) }
     is_bare_marker =

@@ -81,8 +81,11 @@ test "a box's fence ends a note and stays where it is, wherever the note is" {
   (start, margin) = each(("", ""), ("> ", "> "), ("- ", "  "))
   note = each("n", "n\n    o", "- n", "> n", "n | o\n    -|-")
   in_place = "[^x]: {note}\n{fence}\nz".replace("\n", "\n{margin}")
+
+  // In a list, any line with extra indentation is kept apart from what was above the note.
+  ender = if start == "- " and fence.starts_with(" ") { "  <!-- -->\n\n" } else { "" }
   expect tidied("{start}a[^x]\n{margin}{in_place}")
-    == "{start}a[^1]\n{margin.trim_end()}\n{margin}{fence}\n{margin}z\n\n[^1]: {note}\n"
+    == "{start}a[^1]\n{margin.trim_end()}\n{ender}{margin}{fence}\n{margin}z\n\n[^1]: {note}\n"
 }
 
 test "a fence that's indented with a note belongs to it, and not to a note inside it" {
