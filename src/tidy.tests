@@ -163,6 +163,11 @@ test "a rule right below a table doesn't make the table a heading" {
     == "a[^1]\n\nc | d\n-|-\n---\n\ne\n\n[^1]: b\n"
 }
 
+test "a line of `===` below a link's definition doesn't make code of the next line" {
+  expect tidied("[a]: /u\n===\n    prose[^x]\n\nB[^y]\n\n[^x]: X\n[^y]: Y\n", :end)
+    == "[a]: /u\n===\n    prose[^1]\n\nB[^2]\n\n[^1]: X\n\n[^2]: Y\n"
+}
+
 test "the marker of unused notes is kept if it closes the author's own comment" {
   text = "<!--\nold\n<!-- Unused notes -->\n\na\n"
   expect tidied(text, :end) == text
