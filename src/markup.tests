@@ -211,6 +211,7 @@ test "only a paragraph can be underlined" {
     "b | c\n-|-",
     "b\n| c |\n|-|\n| d |",
     "[b]: /c",
+    "[b]:\n/c\n'd'",
     ":::",
     "</div>",
     "<div>\nb\n</div>",
@@ -222,6 +223,30 @@ test "only a paragraph can be underlined" {
     "***",
   )
   expect_one_section("{above}\n{each("---", "===")}")
+}
+
+// Puts an inline note at the end of these lines, which is left alone only if it's in code.
+fn expect_last_line(lines: Str, is_code: Bool) {
+  (start, margin) = each(("", ""), ("> ", "> "), ("1. a\n\n   ", "   "), ("[^1]: ", "    "))
+  in_place = "{lines}^[n]".replace("\n", "\n{margin}")
+  expect tidied("a[^1]\n\n{start}{in_place}").contains("^[n]") == is_code
+}
+
+test "an underline ends a paragraph unless that has only definitions of links" {
+  definitions =
+    each("[b]: /c", "[b]:\n/c", "[b]: /c\n'd\ne'", "[b\nc]: <d>", "[b]: /c \"d\"  \n[e]: /f")
+  (underline, is_rule) = each(("=", false), ("===  ", false), ("--", false), ("---", true))
+  (before, after) = each(("", ""), ("b\n", ""), ("", "\nb"), ("", "\n==="))
+  is_heading = before != "" or after != ""
+  expect_last_line(
+    "{before}{definitions}{after}\n{underline}\n    ",
+    is_code: is_heading or is_rule,
+  )
+}
+
+test "a heading ends a section though its last line looks like a link's definition" {
+  text = "b\n[c]: /d\n{each("===", "---")}"
+  expect tidied("a^[n]\n\n{text}", :section) == "a[^1]\n\n[^1]: n\n\n{text}\n"
 }
 
 test "a heading between two rules still ends a section" {
