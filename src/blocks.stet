@@ -371,7 +371,15 @@ fn can_be_underlined(line: Line) -> Bool {
   line.kind is not :row
     and not html_blocks.starts_block(line.content)
     and not is_box_fence(line.content)
-    and links.definitions_size(line.content) == 0
+}
+
+pub fn joined_contents(lines: [Line]) -> Text { lines.map(line => line.content[..]).join("\n") }
+
+// Whether the open paragraph is all definitions of links so far, so that it has nothing to
+// underline.
+fn Scanner.has_only_definitions(self, first_line: Size) -> Bool {
+  text = joined_contents(@lines[first_line..])
+  links.definitions_size(text) == text.size
 }
 
 // Adds the line if it begins a block that's neither a paragraph nor indented code.
@@ -381,7 +389,8 @@ fn Scanner.start_block(edit self, reading: Reading) -> Bool {
   line_number = @lines.size + 1
   if @is_in_paragraph(reading)
       and @open is :paragraph(first)
-      and underline_level(content) is some(level) {
+      and underline_level(content) is some(level)
+      and not @has_only_definitions(first) {
     if @containers.is_empty() and can_be_underlined(@lines[@lines.size - 1]) {
       @lines[first].heading_level = level
     }

@@ -201,7 +201,7 @@ fn Reader.add_block(edit self, lines: [Line], line_number: Int) {
   } else {
     if first.note is none and replace(edit @is_after_note, false) { @stretch += 1 }
     spot = Spot { line_number, stretch: @stretch }
-    text = lines.map(line => line.content[..]).join("\n")
+    text = blocks.joined_contents(lines)
     if first.kind is :paragraph { @add_links(text, line_number) }
     @collector(first.note).add_block(lines, text, spot)
   }
