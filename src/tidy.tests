@@ -168,6 +168,11 @@ test "a line of `===` below a link's definition doesn't make code of the next li
     == "[a]: /u\n===\n    prose[^1]\n\nB[^2]\n\n[^1]: X\n\n[^2]: Y\n"
 }
 
+test "code below an empty list item is left alone" {
+  expect tidied("-\n\n    code[^x]\n\nA[^x]\n\n[^x]: X\n", :end)
+    == "-\n\n    code[^x]\n\nA[^1]\n\n[^1]: X\n"
+}
+
 test "the marker of unused notes is kept if it closes the author's own comment" {
   text = "<!--\nold\n<!-- Unused notes -->\n\na\n"
   expect tidied(text, :end) == text
