@@ -244,6 +244,35 @@ test "an underline ends a paragraph unless that has only definitions of links" {
   )
 }
 
+test "a blank line ends a list item only if it has nothing in it yet" {
+  marker = each("-", "*  ", "1.", "10)")
+  gap = each("\n\n", "\n     \n", "\n\n\n")
+  (lines, is_code) = each(
+    ("%{gap}", true),
+    ("- a\n%{gap}", true),
+    ("- %{gap}  ", true),
+    ("- %{gap}", false),
+    ("%\n", false),
+    ("%\n    a{gap}", false),
+    ("% >{gap}", false),
+  )
+  expect_last_line("{lines.replace("%", marker)}    ", is_code)
+}
+
+test "an item that begins with a note keeps the rest of its text" {
+  (start, margin) = each(("", ""), ("> ", "> "), ("- b\n\n  ", "  "))
+  (rest, kept) =
+    each(("  c[^x]", "\n  c[^1]"), ("    c[^x]", "\n    c[^1]"), ("c[^x]", "\n\nc[^1]"))
+  source = "-\n  [^x]: n\n\n{rest}".replace("\n", "\n{margin}")
+  lines = "-{kept}".lines().map(line => "{margin}{line}".trim_end() + "\n").join("")
+  expect tidied("{start}{source}") == "{start}{lines[margin.size..]}\n[^1]: n\n"
+}
+
+test "nothing is added to end an empty item, since a blank line does" {
+  expect tidied("a^[n]\n\n-\n\n  # b", :section) == "a[^1]\n\n-\n\n[^1]: n\n\n  # b\n"
+  expect tidied("-\n[^x]: n\n\n  b[^x]") == "-\n\n  b[^1]\n\n[^1]: n\n"
+}
+
 test "a heading ends a section though its last line looks like a link's definition" {
   text = "b\n[c]: /d\n{each("===", "---")}"
   expect tidied("a^[n]\n\n{text}", :section) == "a[^1]\n\n[^1]: n\n\n{text}\n"
