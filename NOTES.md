@@ -62,6 +62,7 @@
 - Files are joined by one blank line, and one is left where notes were. `<!-- -->` is added there if a
   list would otherwise swallow the next line. Two lists, or two blocks of indented code, that had only
   notes between them become one. A list with a note between its items gains that blank line.
+  None is left where an item began with a note and goes on, since it would end the item.
 - A line that's just the comment `<!-- Unused notes -->` is dropped, and written again if any are.
 - A code block or a comment that's open at the end of a file is closed there.
 - Line breaks are CR LF if the first file's first line has one, and otherwise LF. Extra CRs at the end

@@ -113,7 +113,6 @@ The reader hasn't been compared with Pandoc's or GitHub's. It's known to differ 
 these cases, which the read-back can't see:
 - `[Smith]: Yes^[a note]` becomes `[Smith]: Yes[^1]`, which defines a link, and `^[a note][name]`
   becomes a link if `[name]` is defined.
-- Indented code is read as prose after an empty list item and a blank line.
 - A table right below a note, with no blank line, is only text until it's indented with the note.
 
 Some unusual input takes quadratic time: thousands of notes with no numbers that all draw on the same

@@ -26,8 +26,13 @@ pub data Line {
   note: Size?,  // the innermost note that it's in, counting the file's notes from 0
   note_start: NoteStart? = none,
   heading_level: Int? = none,  // on the first line of a heading that's in no quote, list or note
+  // A mark for each container around the block that it begins, outermost first: `>` for a quote,
+  // `^` for a note, and the last character of a list item's marker.
+  nesting: Text,
+  continued_depth: Size,  // how many of those an earlier line began
+  is_empty_item: Bool,    // It ends with a list item's marker, so a blank line would end that item.
   is_in_list: Bool,
-  // the indentation that stays in its outermost container, if that's a list item
+  // the indentation that stays in its outermost container after a blank line, if that's a list item
   list_indent: Int?,
   is_nested: Bool,            // in a quote or a list of its own note, or of the running text
   is_raw: Bool,               // in fenced code or raw HTML that an earlier line began
@@ -230,7 +235,15 @@ fn Cursor.columns_until(self, end: Int) -> Text {
   text
 }
 
-type Container = quote | item(indent: Int) | note(index: Size)
+type Container = quote | item(indent: Int, mark: u8) | note(index: Size)
+
+fn Container.mark(self) -> u8 {
+  match self {
+    :quote => '>'
+    :item(_, mark) => mark
+    :note(_) => '^'
+  }
+}
 
 // Moves past what keeps this line in the container. Returns false if the line isn't in it.
 fn Cursor.enter(edit self, container: Container) -> Bool {
@@ -241,7 +254,7 @@ fn Cursor.enter(edit self, container: Container) -> Bool {
       @advance(min(@indent(), 1))
       return true
     }
-    :item(columns) => columns
+    :item(columns, _) => columns
     :note(_) => code_indent
   }
 
@@ -263,9 +276,10 @@ type Scanner {
 // What's known of the line that's being read.
 type Reading {
   cursor: Cursor,
-  origin: Cursor,        // where the text of its note begins, or else the line
-  depth: Size = 0,       // how many of the open containers it's in
-  is_raw: Bool = false,  // in fenced code or raw HTML that an earlier line began
+  origin: Cursor,             // where the text of its note begins, or else the line
+  depth: Size = 0,            // how many of the open containers it's in
+  continued_depth: Size = 0,  // how many of those an earlier line began
+  is_raw: Bool = false,       // in fenced code or raw HTML that an earlier line began
   note_start: NoteStart? = none,
 }
 
@@ -290,15 +304,27 @@ fn Scanner.margin(self, reading: Reading, content_at: Int) -> Text {
 
 fn Scanner.add(edit self, reading: Reading, kind: Kind, content_at: Int) {
   margin = @margin(reading, content_at)
+  content = reading.cursor.line[content_at..]
+  is_empty_item =
+    kind is :verbatim and content.is_empty() and @containers.last() is some(:item(_, _))
+  var nesting = ""
+  if kind is not :blank | :continuation {
+    for container in @containers { nesting.push_char(Char(container.mark())) }
+  }
+
+  lasting = @containers[..@containers.size - if is_empty_item { 1 } else { 0 }]
   @lines.push(Line {
     kind,
     margin,
-    content: reading.cursor.line[content_at..],
+    content,
     note: innermost_note(@containers),
     note_start: reading.note_start,
-    is_in_list: @containers.any(container => container is :item(_)),
-    list_indent: if @containers.first() is some(:item(indent)) { indent } else { none },
-    is_nested: @containers.last() is some(:quote | :item(_)),
+    nesting,
+    continued_depth: reading.continued_depth,
+    is_empty_item,
+    is_in_list: lasting.any(container => container is :item(_, _)),
+    list_indent: if lasting.first() is some(:item(indent, _)) { indent } else { none },
+    is_nested: @containers.last() is some(:quote | :item(_, _)),
     is_raw: reading.is_raw,
   })
 }
@@ -347,7 +373,7 @@ fn Scanner.open_containers(edit self, edit reading: Reading) {
       gap = reading.cursor.indent()
       padding = if gap > code_indent or reading.cursor.content().is_empty() { 1 } else { gap }
       reading.cursor.advance(padding)
-      @open_container(edit reading, :item(indent + marker.size + padding))
+      @open_container(edit reading, :item(indent + marker.size + padding, marker[marker.size - 1]))
       can_start_note = false
     } else {
       return
@@ -434,7 +460,7 @@ fn Scanner.continue_paragraph(edit self, reading: Reading) {
   is_fragile =
     reading.cursor.indent() >= code_indent or underline_level(reading.cursor.content()) is not none
   item_indents =
-    left_out[note_at..].sum(container => if container is :item(indent) { indent } else { 0 })
+    left_out[note_at..].sum(container => if container is :item(indent, _) { indent } else { 0 })
   margin: Text = if is_fragile { " ".repeat(item_indents + code_indent) } else { "" }
   @lines[@lines.size - 1].margin = margin
 }
@@ -449,14 +475,17 @@ fn stays_out_of(containers: [Container], content: Str) -> Bool {
 fn Scanner.read_line(edit self, line: Str) {
   var reading = Reading { cursor: Cursor { line }, origin: Cursor { line } }
   for container in @containers {
-    if not reading.cursor.enter(container) { break }
+    ends_empty_item = reading.depth == @containers.size - 1
+      and @lines[@lines.size - 1].is_empty_item
+      and reading.cursor.content().is_empty()
+    if ends_empty_item or not reading.cursor.enter(container) { break }
     reading.depth += 1
     if container is :note(_) { reading.origin = reading.cursor }
   }
 
   is_raw = reading.depth == @containers.size and @open is :fence(_) | :html(_)
   reading.is_raw = is_raw
-  continued_depth = reading.depth
+  reading.continued_depth = reading.depth
   if not is_raw { @open_containers(edit reading) }
   at = reading.cursor.content_at()
   is_indented = reading.cursor.indent() >= code_indent
@@ -464,7 +493,7 @@ fn Scanner.read_line(edit self, line: Str) {
   if at == line.size {
     if not is_raw { @close_blocks(reading.depth) }
     is_bare_marker =
-      reading.depth > continued_depth and @containers.last() is some(:quote | :item(_))
+      reading.depth > reading.continued_depth and @containers.last() is some(:quote | :item(_, _))
     @add(reading, if is_bare_marker { :verbatim } else { :blank }, at)
   } else if is_raw and @open is :fence(fence) {
     if not is_indented and closes_fence(line[at..], fence.closer) { @open = :nothing }

@@ -44,6 +44,9 @@ type Collector {
   tokens: List<Token> = [],
   blank_lines: List<Text> = [],  // held back until another line follows
   cut_margin: Text? = none,      // the margin of a note that was cut out since the last line
+  // These are as in the line that began the last block.
+  nesting: Text = "",
+  is_empty_item: Bool = false,
   is_in_list: Bool = false,
   list_indent: Int? = none,
   is_one_paragraph: Bool = false,
@@ -85,6 +88,8 @@ fn Collector.could_swallow(self, next: Line, cut_margin: Str) -> Bool {
 fn Collector.begin_block(edit self, first: Line) {
   if @tokens.is_empty() {
     // Blank lines at the start are dropped.
+  } else if @is_empty_item and first.nesting[..first.continued_depth].starts_with(@nesting) {
+    // If the item began with a note, a blank line in its place would end the item.
   } else if @cut_margin.take() is some(margin) {
     // One blank line is left where a note was. The one with fewest `>` ends the same quotes.
     blank = @blank_lines.min_by(line => line.count(">")) else panic("a cut adds a blank line")
@@ -102,6 +107,8 @@ fn Collector.begin_block(edit self, first: Line) {
 
   @blank_lines.clear()
   @cut_margin = none
+  @nesting = first.nesting
+  @is_empty_item = first.is_empty_item
   @is_in_list = first.is_in_list
   @list_indent = first.list_indent
   if first.heading_level is some(level) { @tokens.push(:heading(level)) }
