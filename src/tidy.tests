@@ -173,6 +173,16 @@ test "code below an empty list item is left alone" {
     == "-\n\n    code[^x]\n\nA[^1]\n\n[^1]: X\n"
 }
 
+test "numbered lists stay apart when a note or the end of a file was between them" {
+  sources = [
+    "1. Row[^x]\n\n[^x]: By oar.\n\n2. Land[^y]\n\n[^y]: At dusk.\n\n1. Again\n",
+    "1. Last\n",
+  ].map(text => Source { name: "in.md", text })
+  expect tidy(sources, Layout {}).document
+    == "1. Row[^1]\n\n2. Land[^2]\n\n<!-- -->\n\n1. Again\n\n<!-- -->\n\n1. Last\n\n"
+      + "[^1]: By oar.\n\n[^2]: At dusk.\n"
+}
+
 test "the marker of unused notes is kept if it closes the author's own comment" {
   text = "<!--\nold\n<!-- Unused notes -->\n\na\n"
   expect tidied(text, :end) == text
