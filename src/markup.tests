@@ -273,6 +273,65 @@ test "nothing is added to end an empty item, since a blank line does" {
   expect tidied("-\n[^x]: n\n\n  b[^x]") == "-\n\n  b[^1]\n\n[^1]: n\n"
 }
 
+const first_lists: List<Text> = [
+  "1. a", "7. a\n8. a\na", "1. a\n   - a", "1. > a", "1. a\n2.", "1) a", "- a",
+]
+
+const second_lists: List<Text> = [
+  "1. b", "01. b", "1. - b", "1.", "1) b", "2. b", "0. b", "11. b", "- b",
+]
+
+// Whether the second list begins at 1, and would go on from the first.
+fn must_be_parted(first: Str, second: Str) -> Bool {
+  (number, marker) = (second.trim_start_chars("0").first_bytes(2), first[1..2])
+  number == "1{marker}" and marker is "." | ")"
+}
+
+fn with_margin(text: Str, margin: Str) -> Text {
+  text.lines().map(line => "{margin}{line}".trim_end() + "\n").join("")
+}
+
+test "a comment parts just the numbered lists that would lose their 1, wherever they are" (
+  seed: u32,
+) {
+  var rng = random.new(seed)
+  first = first_lists[rng.below(first_lists.size)]
+  second = second_lists[rng.below(second_lists.size)]
+  (start, margin) =
+    [("", ""), ("> c\n", "> "), ("- c\n", "  "), ("[^1]: c\n", "    ")][rng.below(4)]
+  note = ["\n[^x]: n\n", "\n\n[^x]: 1. n\n\n", "\n\n> [^x]: n\n\n"][rng.below(3)]
+  ender = if must_be_parted(first, second) { "<!-- -->\n\n" } else { "" }
+  head = "z[^1][^x]\n\n{if start.has('^') { "" } else { "[^1]: c\n\n" }}{start}"
+  document = tidied(head + with_margin("\n{first}{note}{second}", margin))
+  expect document.contains(start + with_margin("\n{first}\n\n{ender}{second}", margin))
+  expect tidied(document) == document
+}
+
+test "a comment parts just those lists where two files join" {
+  first = first_lists[each(0..first_lists.size)]
+  second = each("", " ") + second_lists[each(0..second_lists.size)]
+  ender = if must_be_parted(first, second.trim()) { "<!-- -->\n\n" } else { "" }
+  sources = [copy first, "", "[^x]: n\n\n{second}"].map(text => Source { name: "in.md", text })
+  expect tidy.tidy(sources, Layout {}).document.starts_with("{first}\n\n{ender}{second}\n")
+}
+
+test "no comment goes into one list, or between lists that stay apart without it" {
+  text = each(
+    "1. a\n\n   [^x]: n\n\n1. b",
+    "1. a\n\n1. b\n\n[^x]: n",
+    "1. a\n\nc\n\n[^x]: n\n\n1. b",
+    "- 1. a\n\n[^x]: n\n\n1. b",
+    "- 1. a\n\n[^x]: n\n\n- 1. b",
+    "1. a\n\n[^x]: n\n\n> 1. b",
+    "> 1. a\n\n> [^x]: n\n>\n> 1. b",
+  )
+  expect not tidied("z[^x]\n\n{text}").contains("<!--")
+}
+
+test "lists stay apart when the marker of unused notes between them is dropped" {
+  expect tidied("1. a\n\n<!-- Unused notes -->\n\n1. b") == "1. a\n\n<!-- -->\n\n1. b\n"
+}
+
 test "a heading ends a section though its last line looks like a link's definition" {
   text = "b\n[c]: /d\n{each("===", "---")}"
   expect tidied("a^[n]\n\n{text}", :section) == "a[^1]\n\n[^1]: n\n\n{text}\n"

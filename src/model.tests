@@ -163,7 +163,13 @@ fn Model.add_file(edit self, contents: [Block]) {
     if index > 0 { source.add("\n\n") }
     place = Place { file, line: source.count("\n") + 1 }
     match block {
-      :text(_) => {
+      :text(prose) => {
+        // Two numbered lists that were apart stay apart.
+        was_apart = index == 0 or contents[index - 1] is not :text(_)
+        if was_apart and prose.form is :loose_list and @body.last()?.form == :loose_list {
+          @body.push(Passage { parts: [:words("<!-- -->")] })
+        }
+
         (text, passage) = @add_prose(contents, index, place)
         source.add(text)
         @body.push(passage)
