@@ -18,9 +18,6 @@
   own, or an option for the dialect.
 - **Is `- [^x]: text` a note?** No, it's a reference and a colon, so a list of such notes is reported
   as missing. Some readers take it for a note. Moving it would leave an empty item, or remove one.
-- **Should two lists stay apart once the notes between them have moved?** They become one, so two
-  that each began with 1 are numbered straight through. `<!-- -->` would keep them apart, but would
-  also split a list whose author only put notes between its items.
 - **Should `cat a.md | footnote-tidier - -o a.md` be refused?** It replaces a.md, since a pipe hides
   its source. To stop that, `-o` would have to refuse any existing file when the input is a pipe.
 
@@ -33,6 +30,7 @@
 6. The rest of my essay is left as I wrote it, and my source files are never changed.
 7. Joining my drafts never sends a link from its own file's address to another without telling me.
 8. No line of my essay vanishes or moves into a note.
+9. Tidying a tidied document again adds no further backslash or `<!-- -->`.
 
 ## Other rules
 - A label matches exactly if it can, and otherwise without regard to case.
@@ -60,9 +58,10 @@
 - A backslash is added where moved text would become markup, as in `[^1]: 1990\. A year`, or
   `[^1]\(1990)` for `^[…](1990)`.
 - Files are joined by one blank line, and one is left where notes were. `<!-- -->` is added there if a
-  list would otherwise swallow the next line. Two lists, or two blocks of indented code, that had only
-  notes between them become one. A list with a note between its items gains that blank line.
-  None is left where an item began with a note and goes on, since it would end the item.
+  list would otherwise swallow the next line, or if two numbered lists would become one and the second
+  begins at 1. Other lists, and blocks of indented code, become one. A list with a note between its
+  items gains that blank line. None is left where an item began with a note and goes on, since it
+  would end the item.
 - A line that's just the comment `<!-- Unused notes -->` is dropped, and written again if any are.
 - A code block or a comment that's open at the end of a file is closed there.
 - Line breaks are CR LF if the first file's first line has one, and otherwise LF. Extra CRs at the end

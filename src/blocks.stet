@@ -18,6 +18,18 @@ pub data NoteStart {
   margin: Text,   // the quote marks and indentation of the blocks around it
 }
 
+// The first item of a list that begins at 1, if no other marker comes before it on its line.
+pub data ListStart {
+  nesting: Text,  // that of a line, as far as this item
+  margin: Text,   // the quote marks and indentation of the blocks around it
+}
+
+// Whether its items would be numbered on from those of a block above, with only this blank line
+// between.
+pub fn ListStart.would_join(self, nesting_above: Str, blank_line: Str) -> Bool {
+  nesting_above.starts_with(@nesting) and blank_line.count(">") == @margin.count(">")
+}
+
 // Without its note's label and indentation, a line reads `margin + content`.
 pub data Line {
   kind: Kind,
@@ -25,6 +37,7 @@ pub data Line {
   content: Text,
   note: Size?,  // the innermost note that it's in, counting the file's notes from 0
   note_start: NoteStart? = none,
+  list_start: ListStart? = none,
   heading_level: Int? = none,  // on the first line of a heading that's in no quote, list or note
   // A mark for each container around the block that it begins, outermost first: `>` for a quote,
   // `^` for a note, and the last character of a list item's marker.
@@ -237,12 +250,17 @@ fn Cursor.columns_until(self, end: Int) -> Text {
 
 type Container = quote | item(indent: Int, mark: u8) | note(index: Size)
 
-fn Container.mark(self) -> u8 {
-  match self {
-    :quote => '>'
-    :item(_, mark) => mark
-    :note(_) => '^'
+fn nesting_of(containers: [Container]) -> Text {
+  var marks = ""
+  for container in containers {
+    marks.push_char(match container {
+      :quote => '>'
+      :item(_, mark) => Char(mark)
+      :note(_) => '^'
+    })
   }
+
+  marks
 }
 
 // Moves past what keeps this line in the container. Returns false if the line isn't in it.
@@ -281,6 +299,7 @@ type Reading {
   continued_depth: Size = 0,  // how many of those an earlier line began
   is_raw: Bool = false,       // in fenced code or raw HTML that an earlier line began
   note_start: NoteStart? = none,
+  list_start: ListStart? = none,
 }
 
 fn innermost_note(containers: [Container]) -> Size? {
@@ -307,11 +326,6 @@ fn Scanner.add(edit self, reading: Reading, kind: Kind, content_at: Int) {
   content = reading.cursor.line[content_at..]
   is_empty_item =
     kind is :verbatim and content.is_empty() and @containers.last() is some(:item(_, _))
-  var nesting = ""
-  if kind is not :blank | :continuation {
-    for container in @containers { nesting.push_char(Char(container.mark())) }
-  }
-
   lasting = @containers[..@containers.size - if is_empty_item { 1 } else { 0 }]
   @lines.push(Line {
     kind,
@@ -319,7 +333,8 @@ fn Scanner.add(edit self, reading: Reading, kind: Kind, content_at: Int) {
     content,
     note: innermost_note(@containers),
     note_start: reading.note_start,
-    nesting,
+    list_start: reading.list_start,
+    nesting: if kind is :blank | :continuation { "" } else { nesting_of(@containers) },
     continued_depth: reading.continued_depth,
     is_empty_item,
     is_in_list: lasting.any(container => container is :item(_, _)),
@@ -342,6 +357,16 @@ fn Scanner.open_container(edit self, edit reading: Reading, container: Container
 
 fn Scanner.is_in_paragraph(self, reading: Reading) -> Bool {
   @open is :paragraph(_) and reading.depth == @containers.size
+}
+
+fn Scanner.list_start(self, reading: Reading, marker: Str) -> ListStart? {
+  (number, mark) = (marker[..marker.size - 1], marker[marker.size - 1..])
+  is_later_item = @containers.get(reading.depth) is some(:item(_, _))
+  if number.to_int() != 1 or is_later_item { return none }
+  ListStart {
+    nesting: nesting_of(@containers[..reading.depth]) + mark,
+    margin: reading.origin.columns_until(reading.cursor.at),
+  }
 }
 
 // Opens the quotes, list items and note that begin on this line.
@@ -369,6 +394,10 @@ fn Scanner.open_containers(edit self, edit reading: Reading) {
     } else if list_marker(content) is some(marker)
         and not is_rule(content)
         and (not @is_in_paragraph(reading) or can_interrupt_paragraph(content, marker)) {
+      if reading.depth == reading.continued_depth {
+        reading.list_start = @list_start(reading, marker)
+      }
+
       reading.cursor.advance(indent + marker.size)
       gap = reading.cursor.indent()
       padding = if gap > code_indent or reading.cursor.content().is_empty() { 1 } else { gap }

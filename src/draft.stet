@@ -1,5 +1,5 @@
 // Reads one source file, and separates its running text from its labeled notes.
-import ./blocks { Line }
+import ./blocks { Line, ListStart }
 import ./html_blocks
 import ./links
 import ./spans
@@ -29,21 +29,24 @@ pub data Draft {
   body: List<Token>,  // Each line ends with a line break.
   definitions: List<Definition>,
   links: List<Link>,
-  list_indent: Int?,           // that of the body's last line
+  list_start: ListStart?,      // that of the body's first line
+  nesting: Text,               // that of its last block
+  list_indent: Int?,           // that of its last line
   unclosed: blocks.Unclosed?,  // The body has its closer added, or it would hide all that follows.
 }
 
 // This line comes before the unused notes in the output, so it's dropped from a source.
 pub const unused_marker = "<!-- Unused notes -->"
 
-// Markdown's way to end a list, so that the list doesn't swallow an indented line after it.
+// Markdown's way to end a list, so that the list doesn't swallow an indented line or another list.
 pub const list_ender = "<!-- -->"
 
 // Collects the lines of the running text, or of one note.
 type Collector {
   tokens: List<Token> = [],
-  blank_lines: List<Text> = [],  // held back until another line follows
-  cut_margin: Text? = none,      // the margin of a note that was cut out since the last line
+  blank_lines: List<Text> = [],   // held back until another line follows
+  cut_margin: Text? = none,       // the margin of a note that was cut out since the last line
+  list_start: ListStart? = none,  // that of the first line
   // These are as in the line that began the last block.
   nesting: Text = "",
   is_empty_item: Bool = false,
@@ -88,6 +91,7 @@ fn Collector.could_swallow(self, next: Line, cut_margin: Str) -> Bool {
 fn Collector.begin_block(edit self, first: Line) {
   if @tokens.is_empty() {
     // Blank lines at the start are dropped.
+    @list_start = first.list_start
   } else if @is_empty_item and first.nesting[..first.continued_depth].starts_with(@nesting) {
     // If the item began with a note, a blank line in its place would end the item.
   } else if @cut_margin.take() is some(margin) {
@@ -100,7 +104,11 @@ fn Collector.begin_block(edit self, first: Line) {
     is_quote_gone =
       first.note is none and gap == "\n" and not blocks.continues_item(margin, @list_indent)
     outer = if is_quote_gone { "" } else { margin[..] }
-    if @could_swallow(first, outer) { @add_text("{outer}{list_ender}\n{gap}") }
+    if @could_swallow(first, outer) {
+      @add_text("{outer}{list_ender}\n{gap}")
+    } else if first.list_start is some(list) and list.would_join(@nesting, gap) {
+      @add_text("{list.margin}{list_ender}\n{gap}")
+    }
   } else {
     @add_text(@blank_lines.map(line => "{line}\n").join(""))
   }
@@ -241,6 +249,8 @@ pub fn read(text: Str) -> Draft {
   var definitions = List<Definition>()
   for note in take reader.notes { definitions.push(note.finish()) }
   Draft {
+    list_start: reader.body.list_start,
+    nesting: reader.body.nesting,
     list_indent: reader.body.list_indent,
     body: take reader.body.tokens,
     definitions,

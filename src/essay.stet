@@ -285,7 +285,8 @@ fn Essay.add_draft(edit self, file: Size, source: Draft) {
 fn separator(before: Draft, after: Draft) -> Text {
   first = after.body.first_where(token => token is not :heading(_))
   is_swallowed = first is some(:text(text)) and blocks.continues_item(text, before.list_indent)
-  if is_swallowed { "\n{draft.list_ender}\n\n" } else { "\n" }
+  is_joined = after.list_start is some(list) and list.would_join(before.nesting, "\n")
+  if is_swallowed or is_joined { "\n{draft.list_ender}\n\n" } else { "\n" }
 }
 
 fn links_in(drafts: [Draft]) -> List<Link> {
