@@ -148,6 +148,15 @@ test "an inline note's text doesn't become a link's definition" {
   expect tidied("a^[[Smith]: 1990]", :end) == "a[^1]\n\n[^1]: [Smith]\\: 1990\n"
 }
 
+test "a line of dialogue doesn't become a link's definition" {
+  expect tidied(
+    "[Smith]: Yes^[a note]\n\n[Jones]: No, never.^[with feeling][sic]\n\n[r]: /u^[one more]\n",
+    :end,
+  )
+    == "[Smith]\\: Yes[^1]\n\n[Jones]: No, never.[^2][sic]\n\n[r]\\: /u[^3]\n\n"
+      + "[^1]: a note\n\n[^2]: with feeling\n\n[^3]: one more\n"
+}
+
 test "the address of a link with a title, or of a link's definition, is left alone" {
   text = "[a](https://example.org/?q=[^a-z] \"Search\")\n\n[b]: https://example.org/?q=[^0-9]\n"
   expect tidied(text, :end) == text
