@@ -1,6 +1,7 @@
 import random
+import ./read_back
 import ./tidy { Source }
-import ./writer { Layout }
+import ./writer { Layout, Placement }
 
 // Each row has the ways to write one name, or one address.
 const names: List<List<Text>> = [
@@ -67,4 +68,68 @@ test "just the definitions that differ from the first of their name are listed" 
   outcome = tidy.tidy(sources, layout)
   expect outcome.report.filter(line => line.contains("repeated link")) == expected
   expect outcome.has_faults == not expected.is_empty()
+}
+
+fn tidied(text: Str, placement: Placement) -> Text {
+  tidy.tidy([Source { name: "in.md", text }], Layout { placement }).document
+}
+
+// Prose with an inline note at the `%`. There's a `~` where it needs a backslash, if the note
+// leaves.
+const dialogue: List<Text> = [
+  "[S]~: Yes%",
+  "[S]~:%",
+  "[S]~: /u%.  ",
+  "[S]~: Yes% \"title\"",
+  "[S]~:\nYes%",
+  "[S\nT]~: Yes%\nmore",
+  "[S\\]]~: Yes%",
+  "[`S`]~: Yes%",
+  "[a]: /b\n[S]~: Yes%",
+  "[S]~: Yes%\n[T]: No%",
+  "[S]~: Yes%\n[a]: /b",
+  "[S]~: /u%\n===\n[T]~: No%",
+  "[S]: Yes indeed%",
+  "[S]: Yes %",
+  "[S]: Yes% no",
+  "[S]: (Yes%",
+  "[S]: <Yes%",
+  "[S]: Yes% \"title\" no",
+  "[S] : Yes%",
+  "[ ]: Yes%",
+  "[S[T]]: Yes%",
+  "a\n[S]: Yes%",
+  "[a]: /b\n===\n[S]: Yes%",
+  "# [S]: Yes%",
+]
+
+test "a line gains a backslash just where it would become a link's definition" {
+  template = dialogue[each(0..dialogue.size)]
+  (start, margin) = each(("", ""), ("> ", "> "), ("1. ", "   "), ("z[^1][^1]\n\n[^1]: ", "    "))
+  in_place = start + template.replace("\n", "\n{margin}")
+  source = in_place.replace("~", "").replace("%", "^[a note]")
+  var expected = ""
+  number = if start.has('^') { 1 } else { 0 }
+  for index, part in in_place.replace("~", "\\").split('%').list() {
+    expected.add(if index == 0 { "{part}" } else { "[^{number + index}]{part}" })
+  }
+
+  document = tidied(source, each(:end, :section))
+  expect document.starts_with("{expected}\n\n")
+  expect tidied(document, :end) == document
+  if not start.has('^') { expect tidied(source, :inline) == "{source}\n" }
+}
+
+test "so does a line whose note stays inline, and loses its spaces" {
+  expect tidied("[S]: Yes^[ a ]", :inline) == "[S]\\: Yes^[a]\n"
+  expect tidied("[S]: Yes^[a^[b c]]", :inline) == "[S]\\: Yes^[a[^1]]\n\n[^1]: b c\n"
+  expect tidied("[S]: Yes^[a]", :inline) == "[S]: Yes^[a]\n"
+}
+
+test "so does an inline note's own text, whatever its name is made of" {
+  expect tidied("a^[[`S`]: Yes]", :end) == "a[^1]\n\n[^1]: [`S`]\\: Yes\n"
+}
+
+test "a line that would become the title of the definition above it is refused" {
+  expect tidied("[a]: /b\n'Yes^[it's so]'", :end) fails read_back.Misread { .. }
 }
