@@ -56,7 +56,9 @@
   indented by four spaces. Tabs among the list markers on a label's line become spaces, and so
   do those that indent a note's lines, if leaving a quote or a list would change their width.
 - A backslash is added where moved text would become markup, as in `[^1]: 1990\. A year`, or
-  `[^1]\(1990)` for `^[…](1990)`.
+  `[^1]\(1990)` for `^[…](1990)`. A line that would become a link's definition gains one before its
+  colon, as in `[Smith]\: Yes[^1]` for `[Smith]: Yes^[a note]`. One that stays prose doesn't, and nor
+  does `[Smith]: Yes[^a]`, which Markdown readers already took for a definition.
 - Files are joined by one blank line, and one is left where notes were. `<!-- -->` is added there if a
   list would otherwise swallow the next line, or if two numbered lists would become one and the second
   begins at 1. Other lists, and blocks of indented code, become one. A list with a note between its

@@ -95,10 +95,12 @@ compared with the joined essay, and nothing is written unless:
 - a note is inline only if that was asked for, and it had one paragraph and one reference;
 - each note has the same text, byte for byte, apart from labels. One that is or was inline may have
   its lines joined and its ends trimmed, and a backslash where a line would begin a block;
-- the running text is the same too, apart from blank lines before a heading with `--place section`.
+- the running text is the same too, apart from blank lines before a heading with `--place section`;
+- the same links are defined, with the same addresses.
 
-After a reference, `\:` and `\(` count as `:` and `(`. The check's test of the numbers' order is
-proved to be exact. The rest of it is tested on documents that are wrong in each of these ways.
+After a reference, `\:` and `\(` count as `:` and `(`, and before one in its paragraph, `]\:` counts
+as `]:`. The check's test of the numbers' order is proved to be exact. The rest of it is tested on
+documents that are wrong in each of these ways.
 
 **Only tested:** everything else, including where notes are placed, which ones count as unused, the
 list of findings, and that a saved document is whole after a crash.
@@ -111,8 +113,7 @@ list of findings, and that a saved document is whole after a crash.
 
 The reader hasn't been compared with Pandoc's or GitHub's. It's known to differ from CommonMark in
 these cases, which the read-back can't see:
-- `[Smith]: Yes^[a note]` becomes `[Smith]: Yes[^1]`, which defines a link, and `^[a note][name]`
-  becomes a link if `[name]` is defined.
+- `^[a note][name]` becomes a link if `[name]` is defined.
 - A table right below a note, with no blank line, is only text until it's indented with the note.
 
 Some unusual input takes quadratic time: thousands of notes with no numbers that all draw on the same

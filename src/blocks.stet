@@ -57,6 +57,13 @@ pub data Unclosed { line_number: Int, closer: Text }
 
 pub data Blocks { lines: List<Line>, unclosed: Unclosed? }
 
+// The paragraph that these lines begin with, or else just the first of them.
+pub fn first_block(lines: [Line]) -> [Line] {
+  lines[..1 + (lines[1..].find_where(line => line.kind is not :continuation) else lines.size - 1)]
+}
+
+pub fn joined_contents(lines: [Line]) -> Text { lines.map(line => line.content[..]).join("\n") }
+
 pub const spaces = ascii_set(" \t")
 const digits = ascii_set("0123456789")
 const label_enders = ascii_set(" \t\r\n[]")
@@ -285,6 +292,7 @@ fn Cursor.enter(edit self, container: Container) -> Bool {
 type Open = nothing | paragraph(first_line: Size) | fence(Unclosed) | html(Unclosed)
 
 type Scanner {
+  prose_lines: Set<Int>,  // the indexes of lines that are known to define no link
   lines: List<Line> = [],
   containers: List<Container> = [],
   open: Open = :nothing,
@@ -428,13 +436,12 @@ fn can_be_underlined(line: Line) -> Bool {
     and not is_box_fence(line.content)
 }
 
-pub fn joined_contents(lines: [Line]) -> Text { lines.map(line => line.content[..]).join("\n") }
-
 // Whether the open paragraph is all definitions of links so far, so that it has nothing to
 // underline.
 fn Scanner.has_only_definitions(self, first_line: Size) -> Bool {
   text = joined_contents(@lines[first_line..])
   links.definitions_size(text) == text.size
+    and every index in first_line..@lines.size { not @prose_lines.has(index) }
 }
 
 // Adds the line if it begins a block that's neither a paragraph nor indented code.
@@ -551,10 +558,10 @@ fn Scanner.read_metadata(edit self, lines: [Str]) {
   }
 }
 
-pub fn scan(text: Str) -> Blocks {
+pub fn scan(text: Str, prose_lines: Set<Int> = Set()) -> Blocks {
   // This drops a byte-order mark. A file that was converted to CR LF twice has extra CRs.
   lines = text.lines().map(line => line.trim_end_chars("\r"))
-  var scanner = Scanner {}
+  var scanner = Scanner { prose_lines }
   while scanner.lines.size < lines.size {
     rest = lines[scanner.lines.size..]
     if scanner.open is :nothing and metadata_size(rest) is some(size) {

@@ -238,10 +238,9 @@ pub fn read(text: Str) -> Draft {
   scanned = blocks.scan(text)
   var reader = Reader {}, at = 0
   while at < scanned.lines.size {
-    var end = at + 1
-    while scanned.lines.get(end)?.kind == :continuation { end += 1 }
-    reader.add_block(scanned.lines[at..end], at + 1)
-    at = end
+    lines = blocks.first_block(scanned.lines[at..])
+    reader.add_block(lines, at + 1)
+    at += lines.size
   }
 
   reader.body.end_quotes("")

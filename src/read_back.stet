@@ -19,15 +19,25 @@ fn misread(text: [u8], at: Int) -> Misread {
 
 fn misread_note(note: Note) -> Misread { Misread { near: "[^{note.label}]" } }
 
-// The text, with a mark for each reference. After one, `\:` and `\(` read as `:` and `(`.
+// The text, with a mark for each reference. After one, `\:` and `\(` read as `:` and `(`. Before
+// one in its paragraph, `]\:` reads as `]:`.
 fn spelling(pieces: [Piece]) -> List<u8> {
   var bytes = List<u8>()
-  for piece in pieces {
-    match piece {
-      :text(text) if bytes.last() == reference_mark and text.first_bytes(2) is "\\:" | "\\(" =>
-        bytes.extend(text[1..])
-      :text(text) => bytes.extend(text)
-      :reference(_) => bytes.push(reference_mark)
+  for index, piece in pieces {
+    :text(whole) = piece else {
+      bytes.push(reference_mark)
+      continue
+    }
+
+    has_escape = bytes.last() == reference_mark and whole.first_bytes(2) is "\\:" | "\\("
+    text = if has_escape { whole[1..] } else { whole[..] }
+    if pieces.get(index + 1) is some(:reference(_)) and text.contains("]\\:") {
+      var paragraphs = text.split_text("\n\n").map(paragraph => "{paragraph}")
+      edit last = paragraphs[paragraphs.size - 1]
+      last = last.replace("]\\:", "]:")
+      bytes.extend(paragraphs.join("\n\n"))
+    } else {
+      bytes.extend(text)
     }
   }
 
@@ -126,6 +136,16 @@ fn compare_notes(before: Note, after: Note) {
   }
 
   if written_lines.size > lines.size { fail misread(text, text.size) }
+}
+
+// No definition of a link has been made or unmade, though those in notes may be in another order.
+fn compare_links(before: Essay, after: Essay) {
+  var gains = Map<Text, Int>()
+  for link in before.links { gains.get_or_insert("[{link.key}]: {link.address}", 0) -= 1 }
+  for link in after.links { gains.get_or_insert("[{link.key}]: {link.address}", 0) += 1 }
+  for definition, gain in gains {
+    if gain != 0 { fail Misread { near: definition } }
+  }
 }
 
 // Pairs each note of the essay with one of the document's.
@@ -239,5 +259,6 @@ pub fn check(before: Essay, document: Str, placement: Placement) {
     if not matching.taken.has(id) { fail misread_note(note) }
   }
 
+  compare_links(before, after)
   check_labels(after)
 }

@@ -106,6 +106,14 @@ test "a note that comes out of the text may gain a backslash where a block would
   expect check(before, "a[^1]\n\n[^1]: {text}\n", :end) fails Misread { .. }
 }
 
+test "a backslash may keep a line with a reference from defining a link, and unmake no definition" {
+  before = essay_of("[a]: b c\n\n[d]: /e\n[f]: g^[h i]\n\n[j]: k l")
+  document = "[a]: b c\n\n[d]: /e\n[f]\\: g[^1]\n\n[j]: k l\n\n[^1]: h i\n"
+  check(before, document, :end)
+  name = each("[a]", "[d]", "[j]")
+  expect check(before, document.replace(name, "{name}\\"), :end) fails Misread { .. }
+}
+
 test "blank lines only change where a section ends" {
   before = essay_of("a^[b]\n\n\n# C\n\n\nd")
   check(before, "a[^1]\n\n[^1]: b\n\n# C\n\n\nd\n", :section)

@@ -77,6 +77,30 @@ fn Writer.render(edit self, pieces: [Piece]) -> Text {
   text
 }
 
+// Whether writing the note can take away spaces, which may be all that kept its line from defining
+// a link. A word that's written inline had none.
+fn Writer.may_lose_spaces(self, id: NoteId) -> Bool {
+  note = @essay.notes[id]
+  if not @inline_notes.has(id) { return note.kind is :inline }
+  note.text.any(piece => match piece {
+    :text(part) => part.bytes.any(byte => byte.is_space())
+    :reference(inner) => @essay.notes[inner].kind is :inline
+  })
+}
+
+// Renders the text of a section or of a labeled note.
+fn Writer.render_blocks(edit self, pieces: [Piece]) -> Text {
+  var prose_lines = Set<Int>(), line = 0
+  for piece in pieces {
+    match piece {
+      :text(part) => line += part.count("\n")
+      :reference(id) => if @may_lose_spaces(id) { prose_lines.add(line) }
+    }
+  }
+
+  prose.escape_definitions(@render(pieces), prose_lines)
+}
+
 // Leaves exactly one blank line after what has been written.
 fn Writer.begin_block(edit self) {
   if @out.is_empty() { return }
@@ -92,8 +116,11 @@ fn needs_own_line(text: Str) -> Bool {
 
 fn Writer.write_note(edit self, label: Str, id: NoteId) {
   note = @essay.notes[id]
-  var text = @render(note.text)
-  if note.kind is :inline { text = prose.standalone(text) }
+  var text = if note.kind is :inline {
+    prose.standalone(@render(note.text))
+  } else {
+    @render_blocks(note.text)
+  }
 
   if needs_own_line(text) { text = "\n{text}" }
   @begin_block()
@@ -143,7 +170,7 @@ pub fn write(essay: Essay, layout: Layout) -> Document {
       writer.end_section()
     }
 
-    text = writer.render(section.text)
+    text = writer.render_blocks(section.text)
     writer.out.add(text)
   }
 
