@@ -128,6 +128,17 @@ test "a link that's defined twice with the same address isn't" with scenarios {
   })
 }
 
+test "a reference that would become a link's text isn't written" with scenarios {
+  with_tool(() => {
+    write_file("text.md", "Text^[a note][name]\n")
+    write_file("link.md", "[name]: http://a.example/\n")
+    expect run_command("text.md link.md") == CommandResult {
+      exit_code: 3,
+      stderr: "footnote-tidier: nothing was written, as moving the notes would change how this reads: \"Text^[a note][name]\"\n",
+    }
+  })
+}
+
 const readme: [u8] = embed "../README.md"
 const opening: [u8] = embed "../example/opening.md"
 const ending: [u8] = embed "../example/ending.md"
