@@ -133,3 +133,45 @@ test "so does an inline note's own text, whatever its name is made of" {
 test "a line that would become the title of the definition above it is refused" {
   expect tidied("[a]: /b\n'Yes^[it's so]'", :end) fails read_back.Misread { .. }
 }
+
+// Whether the sources are refused. If they are, the message has to quote the name.
+fn is_refused(texts: [Text], placement: Placement) -> Bool {
+  _ = tidy.tidy(texts.map(text => Source { name: "in.md", text }), Layout { placement }) catch e {
+    expect e.near.contains("][")
+    return true
+  }
+
+  false
+}
+
+test "a note is refused just where its new reference would be the text of a link" (seed: u32) {
+  var rng = random.new(seed)
+  placement = Placement.all[rng.below(Placement.all.size)]
+  (start, margin) =
+    [("", ""), ("> ", "> "), ("- ", "  "), ("z[^1][^1]\n\n[^1]: ", "    ")][rng.below(4)]
+  name = rng.below(names.size)
+  gap = pick(edit rng, ["", "", "", " ", "\n", "\\"])
+  cited = "a^[b]{gap}[{pick(edit rng, names[name])}]{pick(edit rng, ["", "(c)", "[c]"])}"
+  text = start + cited.replace("\n", "\n{margin}")
+
+  setting = Setting.all[rng.below(Setting.all.size)]
+  defined = if rng.below(3) == 0 { rng.below(names.size) } else { name }
+  definition = "[{pick(edit rng, names[defined])}]: /u".replace("\n", "\n{setting.margin}")
+  other = setting.template.replace("%", definition)
+  files: List<List<Text>> = [[text, other], [other, text], ["{text}\n\nz\n\n{other}"]]
+
+  stays_inline = placement is :inline and not start.has('^')
+  expect is_refused(files[rng.below(3)], placement)
+    == (gap == "" and setting.defines and defined == name and not stays_inline)
+}
+
+test "a labeled reference is refused only if another file's definition would make it a link" {
+  text = "a[^x][b]\n\n[^x]: n"
+  expect is_refused([text, "[b]: /u"], :end)
+  expect not is_refused([text, "[b]: /u"], :inline)
+  expect not is_refused(["{text}\n\n[b]: /u", "[b]: /u"], :end)
+}
+
+test "an inline note in an unused note stays as it is, whatever follows it" {
+  expect not is_refused(["[^x]: a^[n][b]\n\n[b]: /u"], each(Placement.all))
+}
