@@ -73,3 +73,6 @@
 - Each file's YAML front matter stays where it is, and references in it count.
 - If moving a note would complete some half-written markup around it, such as a link's address or an
   HTML tag with an open quote, nothing is written, and the message quotes the text.
+- So too if a reference would become a link's text, as in `[^1][name]` when any source defines `[name]`.
+  That goes for a labeled reference as well, unless its own file defines the name, and so it was a link
+  already.

@@ -96,7 +96,8 @@ compared with the joined essay, and nothing is written unless:
 - each note has the same text, byte for byte, apart from labels. One that is or was inline may have
   its lines joined and its ends trimmed, and a backslash where a line would begin a block;
 - the running text is the same too, apart from blank lines before a heading with `--place section`;
-- the same links are defined, with the same addresses.
+- the same links are defined, with the same addresses;
+- no reference has become a link's text, as `[^1][name]` does if `[name]` is defined.
 
 After a reference, `\:` and `\(` count as `:` and `(`, and before one in its paragraph, `]\:` counts
 as `]:`. The check's test of the numbers' order is proved to be exact. The rest of it is tested on
@@ -113,7 +114,6 @@ list of findings, and that a saved document is whole after a crash.
 
 The reader hasn't been compared with Pandoc's or GitHub's. It's known to differ from CommonMark in
 these cases, which the read-back can't see:
-- `^[a note][name]` becomes a link if `[name]` is defined.
 - A table right below a note, with no blank line, is only text until it's indented with the note.
 
 Some unusual input takes quadratic time: thousands of notes with no numbers that all draw on the same

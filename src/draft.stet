@@ -4,11 +4,17 @@ import ./html_blocks
 import ./links
 import ./spans
 
+// A `[name]` right after a reference or an inline note. `quote` is the text that ends with it.
+pub data NextName { key: Text, quote: Text }
+
+pub const excerpt_bytes = 60
+
 pub data Spot {
   line_number: Int,
   // A file is made of stretches: some running text, and then the notes that follow it.
   stretch: Int,
   banned: Text = "",  // characters that would break the block, if an inline note here had them
+  next_name: Box<NextName>? = none,
 }
 
 pub type Token =
@@ -145,6 +151,13 @@ fn is_plain_paragraph(lines: [Line], text: Str) -> Bool {
     and links.definitions_size(text) == 0
 }
 
+fn name_after(text: Str, mark: spans.Mark) -> Box<NextName>? {
+  start = mark.note_end else mark.end
+  name = try links.leading_name(text[start..])
+  quote = text[..start + name.size + "[]".size].last_bytes(excerpt_bytes)
+  Box.of(NextName { key: links.name_key(name), quote })
+}
+
 // Adds a paragraph, or a single line of another kind. `text` is the lines' joined contents.
 fn Collector.add_block(edit self, lines: [Line], text: Str, spot: Spot) {
   first = lines[0]
@@ -156,7 +169,13 @@ fn Collector.add_block(edit self, lines: [Line], text: Str, spot: Spot) {
     banned = found.awaited + structural_characters(first)
     for mark in found.marks {
       @add_prose(text[at..mark.start], lines, edit row)
-      here = Spot { ..spot, line_number: spot.line_number + row, banned }
+      here = Spot {
+        ..spot,
+        line_number: spot.line_number + row,
+        banned,
+        next_name: name_after(text, mark),
+      }
+
       @tokens.push(match mark.kind {
         :reference => :reference(text[mark.start + 2..mark.end - 1], here)
         :open => :open(here)

@@ -1,7 +1,7 @@
 // Joins the drafts into one essay, in which a reference holds its note and no longer a label.
 import graph
 import ./blocks
-import ./draft { Definition, Draft, Spot, Token }
+import ./draft { Definition, Draft, NextName, Spot, Token }
 import ./labels { Labels, is_match }
 import ./links
 
@@ -34,6 +34,7 @@ pub data Reference {
   stretch: Int,
   holder: NoteId?,  // the note that it's in, unless it's in the running text
   banned: Text,     // characters that an inline note can't have here
+  next_name: Box<NextName>?,
 }
 
 // The definition of a link. Unlike labels, links' names are shared by all the files.
@@ -145,6 +146,7 @@ fn Essay.add_reference(
     stretch: spot.stretch,
     holder: to,
     banned: spot.banned,
+    next_name: spot.next_name,
   })
 }
 

@@ -76,7 +76,7 @@ fn is_word_with_note(address: [u8]) -> Bool {
 }
 
 // Returns the name, if the text begins with `[name]`.
-fn leading_name(text: Str) -> Str? {
+pub fn leading_name(text: Str) -> Str? {
   if not text.starts_with("[") or text.starts_with("[^") { return none }
   name = text[1..(try enclosed_end(text, 0, ']', banned: "[")) - 1]
   if name.is_blank() { none } else { name }

@@ -1,14 +1,13 @@
 // Markdown is read differently in different places, so moving text can change its meaning. As a
 // last defense, the finished document is read again, and compared with the essay that it came from.
 // What the writer may change is spelled out here afresh, so that one slip can't be in both.
-import ./draft
+import ./draft { excerpt_bytes }
 import ./essay { Essay, Note, NoteId, Piece, reference_mark }
 import ./writer { Placement }
 
 // `near` quotes the source's text where the two first differ.
 pub data Misread { near: Text }
 
-const excerpt_bytes = 60
 const digits = ascii_set("0123456789")
 
 fn misread(text: [u8], at: Int) -> Misread {
@@ -170,6 +169,19 @@ fn Matching.pair_all(edit self, before: Essay, notes: [NoteId], others: [NoteId]
   }
 }
 
+// If any file defines `[name]`, `[^1][name]` is a link, and no longer leads to a note. That's only
+// accepted where it was a link in its own file too.
+fn Matching.check_next_names(self, before: Essay, after: Essay) {
+  defined = Set.of(before.links.map(link => copy link.key))
+  defined_in = Set.of(before.links.map(link => (link.location.file, copy link.key)))
+  for reference in before.references {
+    next = reference.next_name else continue
+    was_link = reference.label is not none and defined_in.has((reference.location.file, next.key))
+    needs_label = after.notes[@partners[reference.note]].kind is :labeled | :unused
+    if needs_label and defined.has(next.key) and not was_link { fail Misread { near: next.quote } }
+  }
+}
+
 fn cited_in_running_text(joined: Essay) -> List<NoteId> {
   joined.sections.flat_map(section => essay.cited_notes(section.text))
 }
@@ -260,5 +272,6 @@ pub fn check(before: Essay, document: Str, placement: Placement) {
   }
 
   compare_links(before, after)
+  matching.check_next_names(before, after)
   check_labels(after)
 }

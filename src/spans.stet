@@ -5,7 +5,13 @@ import ./links
 
 // `[^label]`, `^[`, and the `]` that ends an inline note.
 pub type MarkKind = reference | open | close
-pub data Mark { kind: MarkKind, start: Int, end: Int }
+
+pub data Mark {
+  kind: MarkKind,
+  start: Int,
+  end: Int,
+  note_end: Int? = none,  // for an `open`, where its `close` ends
+}
 
 pub data Spans {
   marks: List<Mark>,  // in order, and each `open` has its `close`
@@ -110,7 +116,7 @@ fn Scanner.after_closing_bracket(edit self, start: Int) -> Int {
     none => end
     some(:plain) => end + (links.destination_size(@text.bytes[end..]) else 0)
     some(:note(opener)) => {
-      @marks.push(Mark { kind: :open, start: opener, end: opener + 2 })
+      @marks.push(Mark { kind: :open, start: opener, end: opener + 2, note_end: end })
       @marks.push(Mark { kind: :close, start, end })
       end
     }
