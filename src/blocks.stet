@@ -37,11 +37,11 @@ pub data Line {
   content: Text,
   note: Size?,  // the innermost note that it's in, counting the file's notes from 0
   note_start: NoteStart? = none,
-  list_start: ListStart? = none,
+  list_start: Box<ListStart>? = none,
   heading_level: Int? = none,  // on the first line of a heading that's in no quote, list or note
-  // A mark for each container around the block that it begins, outermost first: `>` for a quote,
-  // `^` for a note, and the last character of a list item's marker.
-  nesting: Text,
+  // A mark for each container that it's in, outermost first: `>` for a quote, `^` for a note, and
+  // the last character of a list item's marker.
+  nesting: Frozen<Text>,
   continued_depth: Size,  // how many of those an earlier line began
   is_empty_item: Bool,    // It ends with a list item's marker, so a blank line would end that item.
   is_in_list: Bool,
@@ -307,7 +307,7 @@ type Reading {
   continued_depth: Size = 0,  // how many of those an earlier line began
   is_raw: Bool = false,       // in fenced code or raw HTML that an earlier line began
   note_start: NoteStart? = none,
-  list_start: ListStart? = none,
+  list_start: Box<ListStart>? = none,
 }
 
 fn innermost_note(containers: [Container]) -> Size? {
@@ -329,6 +329,17 @@ fn Scanner.margin(self, reading: Reading, content_at: Int) -> Text {
   origin.columns_until(end) + origin.line[end..content_at]
 }
 
+// Lines share this until it changes, since many short ones can be deep in the same containers.
+fn Scanner.nesting(self, reading: Reading) -> Frozen<Text> {
+  if @lines.last() is some(above)
+      and reading.depth == reading.continued_depth
+      and above.nesting.size == @containers.size {
+    return above.nesting
+  }
+
+  Frozen.of(nesting_of(@containers))
+}
+
 fn Scanner.add(edit self, reading: Reading, kind: Kind, content_at: Int) {
   margin = @margin(reading, content_at)
   content = reading.cursor.line[content_at..]
@@ -342,7 +353,7 @@ fn Scanner.add(edit self, reading: Reading, kind: Kind, content_at: Int) {
     note: innermost_note(@containers),
     note_start: reading.note_start,
     list_start: reading.list_start,
-    nesting: if kind is :blank | :continuation { "" } else { nesting_of(@containers) },
+    nesting: @nesting(reading),
     continued_depth: reading.continued_depth,
     is_empty_item,
     is_in_list: lasting.any(container => container is :item(_, _)),
@@ -367,14 +378,14 @@ fn Scanner.is_in_paragraph(self, reading: Reading) -> Bool {
   @open is :paragraph(_) and reading.depth == @containers.size
 }
 
-fn Scanner.list_start(self, reading: Reading, marker: Str) -> ListStart? {
+fn Scanner.list_start(self, reading: Reading, marker: Str) -> Box<ListStart>? {
   (number, mark) = (marker[..marker.size - 1], marker[marker.size - 1..])
   is_later_item = @containers.get(reading.depth) is some(:item(_, _))
   if number.to_int() != 1 or is_later_item { return none }
-  ListStart {
+  Box.of(ListStart {
     nesting: nesting_of(@containers[..reading.depth]) + mark,
     margin: reading.origin.columns_until(reading.cursor.at),
-  }
+  })
 }
 
 // Opens the quotes, list items and note that begin on this line.

@@ -35,10 +35,10 @@ pub data Draft {
   body: List<Token>,  // Each line ends with a line break.
   definitions: List<Definition>,
   links: List<Link>,
-  list_start: ListStart?,      // that of the body's first line
-  nesting: Text,               // that of its last block
-  list_indent: Int?,           // that of its last line
-  unclosed: blocks.Unclosed?,  // The body has its closer added, or it would hide all that follows.
+  list_start: Box<ListStart>?,  // that of the body's first line
+  nesting: Text,                // that of its last block
+  list_indent: Int?,            // that of its last line
+  unclosed: blocks.Unclosed?,   // The body has its closer added, or it would hide all that follows.
 }
 
 // This line comes before the unused notes in the output, so it's dropped from a source.
@@ -50,9 +50,9 @@ pub const list_ender = "<!-- -->"
 // Collects the lines of the running text, or of one note.
 type Collector {
   tokens: List<Token> = [],
-  blank_lines: List<Text> = [],   // held back until another line follows
-  cut_margin: Text? = none,       // the margin of a note that was cut out since the last line
-  list_start: ListStart? = none,  // that of the first line
+  blank_lines: List<Text> = [],        // held back until another line follows
+  cut_margin: Text? = none,            // the margin of a note that was cut out since the last line
+  list_start: Box<ListStart>? = none,  // that of the first line
   // These are as in the line that began the last block.
   nesting: Text = "",
   is_empty_item: Bool = false,

@@ -209,6 +209,10 @@ test "a note with a long table of figures needs little memory" {
   tidy_in_little_memory("a[^x]\n\n[^x]: b | c\n    -|-\n{numbered(5000, "    %.5 | %00\n")}")
 }
 
+test "many short lines in deeply nested lists need little memory" {
+  tidy_in_little_memory("{"- ".repeat(3000)}a | b\n-|-\n{"c\n".repeat(20_000)}")
+}
+
 test "memory stays in proportion, whatever is repeated and wherever it is" {
   set_time_limit(120s)
   start = each("", "a[^x]\n\n[^x]: ", "[^unused]: ", "a^[")

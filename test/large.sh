@@ -40,3 +40,20 @@ for opener in '^[' '[^' '[](' '[](<' '[](a "' '[](a (' '<a' 'x<!--'; do
   awk -v opener="$opener" 'BEGIN { for (n = 0; n < 200000; n++) printf "%s", opener; print "" }' > open.md
   "$PROGRAM" open.md | cmp - open.md
 done
+
+# Each round has a list, a box and a line of dialogue that its notes could change, and gives a link
+# another address.
+awk 'BEGIN {
+  for (n = 1; n <= 25000; n++) {
+    print "::: box\n\n1. a[^" n "]\n\n[^" n "]: " n "\n\n1. [S]: Yes^[b " n "][c]\n\n[^x" n "]: x" n "\n:::\n"
+    print "[d]: /" n "\n"
+  }
+}' > fragile.md
+code=0
+"$PROGRAM" fragile.md > mended.md 2> findings || code=$?
+test "$code" = 1
+test "$(grep -c 'repeated link' findings)" = 24999
+for line in '<!-- -->' ':::' '1\. \[S\]\\: Yes.*'; do
+  test "$(grep -cx "$line" mended.md)" = 25000
+done
+"$PROGRAM" mended.md 2> findings | cmp - mended.md
