@@ -73,8 +73,8 @@ const scraps: List<Text> = [
   "\n<!-- Unused notes -->\n",
 ]
 
-fn scrambled(picks: [u8]) -> Source {
-  Source { name: "in.md", text: picks.map(pick => scraps[Int(pick) % scraps.size][..]).join("") }
+fn scrambled(picks: [u8], from: [Text] = scraps) -> Source {
+  Source { name: "in.md", text: picks.map(pick => from[Int(pick) % from.size][..]).join("") }
 }
 
 // `tidy` fails unless its document reads back as the same essay.
@@ -84,6 +84,18 @@ test "jumbled Markdown is tidied without loss" (
   placement: Placement,
 ) {
   _ = tidy([scrambled(first), scrambled(second)], Layout { placement })
+}
+
+test "tidying jumbled Markdown again adds no backslash or comment" (
+  first: List<u8>,
+  second: List<u8>,
+  placement: Placement,
+) {
+  more: List<Text> = ["\n1. ", "\n\n1. x\n", "\n-\n", "\n\n[S]: x", "\n:::"]
+  sources = [first, second].map(picks => scrambled(picks, scraps + more))
+  once = tidy(sources, Layout { placement }).document
+  again = tidied(once, placement)
+  expect again.count("\\") == once.count("\\") and again.count("<!-- -->") == once.count("<!-- -->")
 }
 
 test "notes can go between a list and a heading that's indented, but not enough to be in it" {
