@@ -1,25 +1,7 @@
 # Notes
 
 ## Open questions about the spec
-- **Which format?** The spec names none. The files are Markdown, with `[^label]` references,
-  `[^label]: text` notes and `^[text]` inline notes.
-- **When is a note first used, if another note cites it?** Where its reference stands in the
-  document as written, from top to bottom. So the running text never skips a number, and a note's
-  number can depend on where the notes are placed.
-- **Does an inline note take a number?** No. It has no label, and the notes that do run 1, 2, 3.
-- **How intact is an unused note?** Its text is kept. Its label gains `unused-`, and the references
-  in it are renumbered, since otherwise they would lead to other notes.
-- **What if one file has two notes with the same label?** Markdown readers disagree. A reference
-  gets the first such note below it, or else the last one, and the clash is reported. A reference
-  in a note looks from the top of its run of notes.
-- **Which Markdown?** CommonMark with GitHub's tables. So a paragraph that's indented under MkDocs's
-  `!!! note` is code, and a reference there keeps its old label, which may now be another note's. Its
-  own note is listed as unused. `$a^[i]$` has a note in it. Each of those would need a rule of its
-  own, or an option for the dialect.
-- **Is `- [^x]: text` a note?** No, it's a reference and a colon, so a list of such notes is reported
-  as missing. Some readers take it for a note. Moving it would leave an empty item, or remove one.
-- **Should `cat a.md | footnote-tidier - -o a.md` be refused?** It replaces a.md, since a pipe hides
-  its source. To stop that, `-o` would have to refuse any existing file when the input is a pipe.
+None.
 
 ## Rules that must always hold
 1. Every reference leads to the same note text afterwards. One that had no note still has none.
@@ -33,12 +15,20 @@
 9. Tidying a tidied document again adds no further backslash or `<!-- -->`.
 
 ## Other rules
+- The files are CommonMark with GitHub's tables, and README.md gives the limits of that.
+- A note is first used where its reference stands in the document as written, from top to bottom, even
+  if another note cites it. So the running text never skips a number, and a note's number can depend
+  on where the notes are placed.
+- An inline note takes no number. The notes that have labels run 1, 2, 3.
+- An unused note keeps its text. Its label gains `unused-`, and the references in it are renumbered.
+- If one file has two notes with the same label, a reference gets the first such note below it, or else
+  the last one, and the clash is reported. A reference in a note looks from the top of its run of notes.
 - A label matches exactly if it can, and otherwise without regard to case.
 - A note that only unused notes cite is unused too.
 - A reference in an unused note counts against its note going inline.
 - A note that holds a table, a block of HTML or a link's definition isn't one paragraph.
 - A line that begins with three or more colons ends the note above it and stays where it is, unless
-  it's indented as part of the note. It's never a heading, and is otherwise read as prose.
+  it's indented as part of the note. It's read as prose, but an underline doesn't make it a heading.
 - An inline note can't run from one cell of a table into another. Code can, within a row.
 - A note isn't put inline inside another note, or where its text would be misread, as with an
   unmatched bracket, a hard line break or a `|` in a table. An empty note isn't either.
@@ -73,6 +63,6 @@
 - Each file's YAML front matter stays where it is, and references in it count.
 - If moving a note would complete some half-written markup around it, such as a link's address or an
   HTML tag with an open quote, nothing is written, and the message quotes the text.
-- So too if a reference would become a link's text, as in `[^1][name]` when any source defines `[name]`.
-  That goes for a labeled reference as well, unless its own file defines the name, and so it was a link
-  already.
+- So too if a reference would become a link's text, as in `[^1][name]` when any source defines
+  `[name]`. That goes for a labeled reference as well, unless its own file defines the name, and so it
+  was a link already.

@@ -3,7 +3,7 @@
 Joins Markdown drafts into one document, renumbers their footnotes in reading order, and puts the
 notes where you want them. Each file's labels are its own, so two drafts can both have a `[^1]`.
 It also lists missing notes, unused ones, likely duplicates, and links that are defined again with
-another address. It never changes a source file.
+another address. It never changes a file that it's given as a source.
 
 Build it with `stet release -o out/footnote-tidier`.
 
@@ -60,7 +60,33 @@ Notes can cite other notes.
 
 Code, HTML tags and comments, links' addresses and titles, and `\[^escapes]` are left alone. Text
 that's indented by four spaces is code, as in CommonMark, unless it continues a paragraph, a list or
-a note. `$math$` gets no special treatment.
+a note. A note ends at a line such as `</div>` or `:::`, unless that's indented with it.
+
+Links' names, unlike labels, are shared by all the files. Links are left as written, and a definition
+whose address isn't that of the first of its name is listed:
+
+    two.md:5: repeated link: [1] has another address at one.md:5
+
+So that the essay reads the same, `[Smith]: Yes^[a note]` becomes `[Smith]\: Yes[^1]`, which doesn't
+define a link. Where two numbered lists would become one and the second begins at 1, `<!-- -->` goes
+between them. `Text^[a note][name]` is refused if the note would move and any source defines `[name]`.
+
+## Limits
+The Markdown is CommonMark with GitHub's tables.
+- Text that's indented under MkDocs's `!!! note` is code. A reference there keeps its old label, which
+  may now be another note's, and its own note is listed as unused.
+- Math gets no special treatment, so `$a^[i]$` has a note in it.
+- `- [^x]: text` isn't a note. It's a reference and a colon, so a list of such notes is reported as
+  missing.
+- A table right below a note, with no blank line, is only text until it's indented with the note.
+- A line right below `:::` goes on with its paragraph, so a link's definition counts only after a
+  blank line.
+- `[name]^[a note]` becomes `[name][^1]`, in which CommonMark no longer takes `[name]` for a link.
+  `[name][]^[a note]` is safe.
+- A file behind a pipe can't be protected: `cat a.md | footnote-tidier - -o a.md` replaces a.md.
+- Three unusual inputs take quadratic time: thousands of notes with no numbers that all draw on the
+  same few hundred words, thousands of nested lists, and one missing label in thousands of mixtures
+  of case.
 
 ## What's proved, checked and tested
 The program reads each file's Markdown, joins the files into one essay, writes that out, and reads
@@ -97,7 +123,7 @@ compared with the joined essay, and nothing is written unless:
   its lines joined and its ends trimmed, and a backslash where a line would begin a block;
 - the running text is the same too, apart from blank lines before a heading with `--place section`;
 - the same links are defined, with the same addresses;
-- no reference has become a link's text, as `[^1][name]` does if `[name]` is defined.
+- no reference to a note has become a link's text, as `[^1][name]` does if `[name]` is defined.
 
 After a reference, `\:` and `\(` count as `:` and `(`, and before one in its paragraph, `]\:` counts
 as `]:`. The check's test of the numbers' order is proved to be exact. The rest of it is tested on
@@ -109,12 +135,9 @@ list of findings, and that a saved document is whole after a crash.
   quotes, tables, code, headings, repeated labels and labels that differ in case, in every layout.
 - Jumbled Markdown is judged without the reader: text and notes have to come through unchanged, and
   tags show where each reference leads and how the numbers run.
-- Tables, HTML, links, front matter and escapes are tried against CommonMark's and GitHub's rules.
+- Tables, HTML, links, lists, front matter and escapes are tried against CommonMark's and GitHub's
+  rules. Repeated links, boxes, dialogue and lists that meet are tried in quotes, lists and notes too.
+- Tidying again is tested to add no backslash or `<!-- -->`.
 - The built program is run on 50,000 notes.
 
-The reader hasn't been compared with Pandoc's or GitHub's. It's known to differ from CommonMark in
-these cases, which the read-back can't see:
-- A table right below a note, with no blank line, is only text until it's indented with the note.
-
-Some unusual input takes quadratic time: thousands of notes with no numbers that all draw on the same
-few hundred words, thousands of nested lists, or one missing label in thousands of mixtures of case.
+The reader hasn't been compared with Pandoc's or GitHub's.
