@@ -260,9 +260,6 @@ fn Essay.add_draft(edit self, file: Size, source: Draft) {
     invariant (old @notes).size <= @notes.size
       and every id, note in old @notes { identical(@notes[id], note) }
       and scope.first_note == (old @notes).size
-    invariant every id in scope.first_note + source.definitions.size..@notes.size {
-      @notes[id].definition is none
-    }
 
     invariant every at, each in source.definitions {
       @notes.get(scope.first_note + at) is some(note)

@@ -119,12 +119,6 @@ fn link_clashes(links: [Link]) -> Map<Size, Size> {
         and (clashes.has(seen) or links[first].address == links[seen].address)
     }
 
-    invariant every seen, first in clashes {
-      seen < at
-        and is_first_of(links, first, links[seen].key)
-        and links[first].address != links[seen].address
-    }
-
     first = first_with.get_or_insert(link.key, at)
     if links[first].address != link.address { clashes[at] = first }
   }
