@@ -13,6 +13,10 @@ None.
 7. Joining my drafts never sends a link from its own file's address to another without telling me.
 8. No line of my essay vanishes or moves into a note.
 9. Tidying a tidied document again adds no further backslash or `<!-- -->`.
+10. With `--mentions`, every mention names the same notes afterwards, or is left as written and listed.
+11. No mention changes without being listed, and the rest of my essay and its notes still reads as I
+    wrote it.
+12. Tidying a tidied document again with the same options changes no mention.
 
 ## Other rules
 - The files are CommonMark with GitHub's tables, and README.md gives the limits of that.
@@ -21,6 +25,7 @@ None.
   on where the notes are placed.
 - An inline note takes no number. The notes that have labels run 1, 2, 3.
 - An unused note keeps its text. Its label gains `unused-`, and the references in it are renumbered.
+  With `--mentions`, so are the mentions.
 - If one file has two notes with the same label, a reference gets the first such note below it, or else
   the last one, and the clash is reported. A reference in a note looks from the top of its run of notes.
 - A label matches exactly if it can, and otherwise without regard to case.
@@ -66,3 +71,18 @@ None.
 - So too if a reference would become a link's text, as in `[^1][name]` when any source defines
   `[name]`. That goes for a labeled reference as well, unless its own file defines the name, and so it
   was a link already.
+- A mention's word isn't whole if it follows a letter or a digit, even with an apostrophe or underscores
+  between, as in `Ass'n. 2`. `_note 2_` and `Smith(n 2)` are mentions.
+- In a mention, a tab, `&nbsp;` and a hard line break are spaces too. `to`, `and` and `or` are in lower
+  case with a space on each side, and a comma needs none.
+- A mention's number is matched as it's spelled, so `note 01` names `[^01]`, and `08–10` has `09` in it.
+- A link's name hides a mention if any source defines it. A link's text doesn't, as in `[note 2](/u)`
+  or `[note 2][name]`.
+- A range that becomes a list loses any line break in it, except that a hard one follows the first comma.
+- A new number gains a backslash only if its line would begin a list in the document as written.
+- With `--place inline`, a range after a singular word is judged as if its own notes kept numbers. If
+  two such ranges can't both stay whole, the one with fewer other mentioned or numbered notes inside it
+  is kept, or else the first, counting a file's running text before its notes.
+- Nothing is written if new numbers would change how a mention is read, as when `[note 2]` would become
+  the defined link `[note 1]`, or `nn. 1–3–5` would become `nn. 2, 4, 6–5`. So too if tidying again
+  would put another note inline, and change a mention.
