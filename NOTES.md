@@ -74,7 +74,7 @@ None.
 - A mention's word isn't whole if it follows a letter or a digit, even with an apostrophe or underscores
   between, as in `Ass'n. 2`. `_note 2_` and `Smith(n 2)` are mentions.
 - In a mention, a tab, `&nbsp;` and a hard line break are spaces too. `to`, `and` and `or` are in lower
-  case with a space on each side, and a comma needs none.
+  case with a space after them, and a comma needs none.
 - A mention's number is matched as it's spelled, so `note 01` names `[^01]`, and `08–10` has `09` in it.
 - A link's name hides a mention if any source defines it. A link's text doesn't, as in `[note 2](/u)`
   or `[note 2][name]`.
