@@ -2,7 +2,8 @@
 import ./blocks { Line, ListStart }
 import ./html_blocks
 import ./links
-import ./spans
+import ./mentions { Wording }
+import ./spans { MentionSearch }
 
 // A `[name]` right after a reference or an inline note. `quote` is the text that ends with it.
 pub data NextName { key: Text, quote: Text }
@@ -17,13 +18,17 @@ pub data Spot {
   next_name: Box<NextName>? = none,
 }
 
+// Its spot is where its word begins.
+pub data Mention { wording: Wording, spot: Spot }
+
 pub type Token =
   | text(Text)
   | margin(Text)  // what comes before a paragraph's later line, which is no part of an inline note
   | reference(label: Text, spot: Spot)
   | open(Spot)  // the `^[` of an inline note
   | close
-  | heading(level: Int)  // comes just before a heading's line
+  | heading(level: Int)    // comes just before a heading's line
+  | mention(Box<Mention>)  // comes just before its first number, and its text follows as usual
 
 // A labeled note. Its tokens have no indentation of their own, and no line break at the end.
 pub data Definition { label: Text, spot: Spot, tokens: List<Token>, is_one_paragraph: Bool }
@@ -159,13 +164,13 @@ fn name_after(text: Str, mark: spans.Mark) -> Box<NextName>? {
 }
 
 // Adds a paragraph, or a single line of another kind. `text` is the lines' joined contents.
-fn Collector.add_block(edit self, lines: [Line], text: Str, spot: Spot) {
+fn Collector.add_block(edit self, lines: [Line], text: Str, spot: Spot, search: MentionSearch?) {
   first = lines[0]
   @is_one_paragraph = @tokens.is_empty() and is_plain_paragraph(lines, text)
   @begin_block(first)
   var at = 0, row = 0
   if first.kind is not :verbatim {
-    found = spans.scan(text, is_row: first.kind is :row)
+    found = spans.scan(text, is_row: first.kind is :row, search: search)
     banned = found.awaited + structural_characters(first)
     for mark in found.marks {
       @add_prose(text[at..mark.start], lines, edit row)
@@ -176,13 +181,17 @@ fn Collector.add_block(edit self, lines: [Line], text: Str, spot: Spot) {
         next_name: name_after(text, mark),
       }
 
-      @tokens.push(match mark.kind {
-        :reference => :reference(text[mark.start + 2..mark.end - 1], here)
-        :open => :open(here)
-        :close => :close
-      })
-
       at = mark.end
+      match mark.kind {
+        :reference => @tokens.push(:reference(text[mark.start + 2..mark.end - 1], here))
+        :open => @tokens.push(:open(here))
+        :close => @tokens.push(:close)
+        :mention(wording) => {
+          at = mark.start + wording.lead_size()
+          @add_prose(text[mark.start..at], lines, edit row)
+          @tokens.push(:mention(Box.of(Mention { wording, spot: here })))
+        }
+      }
     }
   }
 
@@ -220,7 +229,7 @@ fn Reader.add_links(edit self, paragraph: Str, first_line_number: Int) {
   }
 }
 
-fn Reader.add_block(edit self, lines: [Line], line_number: Int) {
+fn Reader.add_block(edit self, lines: [Line], line_number: Int, search: MentionSearch?) {
   first = lines[0]
   if first.note_start is some(start) {
     @collector(start.parent).cut(start.margin)
@@ -237,7 +246,7 @@ fn Reader.add_block(edit self, lines: [Line], line_number: Int) {
     spot = Spot { line_number, stretch: @stretch }
     text = blocks.joined_contents(lines)
     if first.kind is :paragraph { @add_links(text, line_number) }
-    @collector(first.note).add_block(lines, text, spot)
+    @collector(first.note).add_block(lines, text, spot, search)
   }
 }
 
@@ -253,12 +262,12 @@ fn OpenNote.finish(take self) -> Definition {
   }
 }
 
-pub fn read(text: Str) -> Draft {
+pub fn read(text: Str, search: MentionSearch? = none) -> Draft {
   scanned = blocks.scan(text)
   var reader = Reader {}, at = 0
   while at < scanned.lines.size {
     lines = blocks.first_block(scanned.lines[at..])
-    reader.add_block(lines, at + 1)
+    reader.add_block(lines, at + 1, search)
     at += lines.size
   }
 

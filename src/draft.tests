@@ -6,6 +6,7 @@ fn shown(tokens: [Token]) -> Text {
       :open(_) => "<"
       :close => ">"
       :heading(level) => "§{level}"
+      :mention(mention) => "<mention on {mention.spot.line_number}>"
     })
     .join("")
 }
@@ -53,4 +54,10 @@ test "a code block that's left open is closed" { expect body("```\n[^1]") == "``
 
 test "a byte-order mark, CR LF and the marker of unused notes are dropped" {
   expect body("\u{feff}a\r\nb\r\n\r\n<!-- Unused notes -->\r\n\r\n[^x]: 1\r\n") == "a\nb\n"
+}
+
+test "a mention is marked at its first number, and has the line of its word" {
+  text = "> a\n> notes\n> 1 and\n> 2[^x]\n\n    note 3\n\nnote\n\n4"
+  expect shown(read(text, MentionSearch { link_names: Set() }).body)
+    == "> a\n> notes\n> <mention on 2>1 and\n> 2<x on 4>\n\n    note 3\n\nnote\n\n4\n"
 }

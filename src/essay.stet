@@ -189,6 +189,7 @@ fn Essay.add_tokens(edit self, edit scope: Scope, owner: NoteId?, tokens: [Token
       :text(text) => @add_text(to, text)
       :margin(text) => if open_notes.is_empty() { @add_text(to, text) }
       :heading(level) => @sections.push(Section { level })
+      :mention(_) => {}
       :reference(label, spot) => {
         note = @note_for(edit scope, label, spot)
         @add_reference(scope, to, note, label, spot)

@@ -81,7 +81,7 @@ pub spec fn as_read(tokens: [Token], stays_intact: Bool) -> [u8] {
     :open(_) if stays_intact => "^[".bytes
     :close if stays_intact => "]".bytes
     :reference(_, _) | :open(_) => [reference_mark]
-    :close | :heading(_) => []
+    :close | :heading(_) | :mention(_) => []
   }
 }
 

@@ -15,6 +15,11 @@ pub data Wording {
   follows_number: Bool,  // It cites another book, as in "Smith, 12 n. 2".
 }
 
+// The size of the word and the space after it.
+pub fn Wording.lead_size(self) -> Int {
+  @text.bytes.find_in(digits) else panic("a mention has a number")
+}
+
 pub data Found { start: Int, wording: Wording }
 
 pub const digits = ascii_set("0123456789")

@@ -1,10 +1,14 @@
-// Finds the references and inline notes in one paragraph or row. It passes over escapes, code
-// spans, HTML and link addresses, where `[^a]` is only text.
+// Finds the references, inline notes and mentions in one paragraph or row. It passes over escapes,
+// code spans, HTML and link addresses, where `[^a]` is only text.
 import ./blocks
 import ./links
+import ./mentions { Wording }
 
-// `[^label]`, `^[`, and the `]` that ends an inline note.
-pub type MarkKind = reference | open | close
+// `[^label]`, `^[`, the `]` that ends an inline note, and "note 2".
+pub type MarkKind = reference | open | close | mention(Box<Wording>)
+
+// Asks for mentions to be found. There are none in these names of links, which are given by key.
+pub data MentionSearch { link_names: Set<Text> }
 
 pub data Mark {
   kind: MarkKind,
@@ -52,16 +56,49 @@ fn tag_size(text: [u8]) -> Int? {
   }
 }
 
-type Bracket = plain | note(start: Int)
+type Bracket = plain(start: Int) | note(start: Int)
 
 type Scanner {
   text: Str,
   is_row: Bool,
+  search: read MentionSearch?,
   marks: List<Mark> = [],
   brackets: List<Bracket> = [],  // those that aren't closed yet
   // These remember the searches that reached the end, so that they aren't repeated.
   unmatched_runs: Set<Int> = Set(),
   has_open_comment: Bool = false,
+  link_text_end: Int? = none,  // where the `[text]` of the last `[text][name]` ended
+}
+
+fn Scanner.add_mentions(edit self, start: Int, end: Int) {
+  if @search is none { return }
+  for found in mentions.find(@text[start..end]) {
+    from = start + found.start
+    kind: MarkKind = :mention(Box.of(found.wording))
+    @marks.push(Mark { kind, start: from, end: from + found.wording.text.size })
+  }
+}
+
+fn Scanner.has_link_name_at(self, start: Int) -> Bool {
+  @search is some(search)
+    and links.leading_name(@text[start..]) is some(name)
+    and search.link_names.has(links.name_key(name))
+}
+
+// If these brackets hold a defined link's name, and not a link's text, its mentions don't count.
+fn Scanner.close_plain_brackets(edit self, opener: Int, end: Int, has_address: Bool) {
+  if @link_text_end != opener {
+    if has_address { return }
+    if @has_link_name_at(end) {
+      @link_text_end = end
+      return
+    }
+  }
+
+  if not @has_link_name_at(opener) { return }
+  while @marks.last() is some(last) and last.kind is :mention(_) and last.start > opener {
+    _ = @marks.pop()
+  }
 }
 
 // Each of the `after_` methods reads what begins at `start`, and returns where it ends.
@@ -93,7 +130,7 @@ fn Scanner.after_angle(edit self, start: Int) -> Int {
 
 fn Scanner.after_opening_bracket(edit self, start: Int) -> Int {
   label = blocks.leading_label(@text[start..]) else {
-    @brackets.push(:plain)
+    @brackets.push(:plain(start))
     return start + 1
   }
 
@@ -114,7 +151,11 @@ fn Scanner.after_closing_bracket(edit self, start: Int) -> Int {
   end = start + 1
   match @brackets.pop() {
     none => end
-    some(:plain) => end + (links.destination_size(@text.bytes[end..]) else 0)
+    some(:plain(opener)) => {
+      address_size = links.destination_size(@text.bytes[end..])
+      @close_plain_brackets(opener, end, has_address: address_size is not none)
+      end + (address_size else 0)
+    }
     some(:note(opener)) => {
       @marks.push(Mark { kind: :open, start: opener, end: opener + 2, note_end: end })
       @marks.push(Mark { kind: :close, start, end })
@@ -129,12 +170,20 @@ fn Scanner.after_bar(edit self, start: Int) -> Int {
   start + 1
 }
 
-pub fn scan(text: Str, is_row: Bool = false) -> Spans {
-  var scanner = Scanner { text, is_row }, at = links.definitions_size(text)
+pub fn scan(text: Str, is_row: Bool = false, search: MentionSearch? = none) -> Spans {
+  var scanner = Scanner { text, is_row, search }, at = links.definitions_size(text)
+  var prose_start = at
   while at < text.size and text.bytes[at..].find_in(special) is some(offset) {
     start = at + offset
+
+    // An escape doesn't end a run of prose, since a mention can have `\(n` or a hard line break.
+    if text[start] == '\\' {
+      at = start + 2
+      continue
+    }
+
+    scanner.add_mentions(prose_start, start)
     at = match text[start] {
-      '\\' => start + 2
       '`' => scanner.after_backticks(start)
       '<' => scanner.after_angle(start)
       '[' => scanner.after_opening_bracket(start)
@@ -142,8 +191,11 @@ pub fn scan(text: Str, is_row: Bool = false) -> Spans {
       '|' => scanner.after_bar(start)
       else => scanner.after_closing_bracket(start)
     }
+
+    prose_start = at
   }
 
+  scanner.add_mentions(prose_start, text.size)
   scanner.marks.sort_by_int(mark => mark.start)
   var awaited = ""
   if not scanner.unmatched_runs.is_empty() { awaited.add("`") }

@@ -44,11 +44,45 @@ test "marks never overlap, and inline notes are balanced" (picks: List<u8>) {
     depth += match mark.kind {
       :open => 1
       :close => -1
-      :reference => 0
+      :reference | :mention(_) => 0
     }
 
     expect depth >= 0
   }
 
   expect depth == 0
+}
+
+fn mentions_in(text: Str) -> List<Text> {
+  scan(text, search: MentionSearch { link_names: Set.of(["see note 1", "map"]) }).marks
+    .filter(mark => mark.kind is :mention(_))
+    .map(mark => "{text[mark.start..mark.end]}")
+}
+
+test "mentions are only found if they're asked for" { expect marks_in("note 1[^a]") == "[^a]" }
+
+test "mentions count wherever references do" {
+  place = each("%", "a^[%]", "[^a]%[^b]", "`a`%", "<i>%</i>", "[%](/u)", "[%]", "\\é %", "a|%|b")
+  expect mentions_in(place.replace("%", "n.1")) == ["n.1"]
+  expect mentions_in("a\\(n 1) note\\\n2") == ["(n 1", "note\\\n2"]
+}
+
+test "what hides a reference hides a mention, and so does a label" {
+  place = each("`%`", "<!-- % -->", "<a b=\"%\">", "<ab:%>", "[a](%)", "[a](/u \"%\")", "[^%]")
+  expect mentions_in("[a]: /n.1\n{place.replace("%", "n.1")} n.2") == ["n.2"]
+}
+
+test "markup parts a mention" {
+  expect mentions_in("note {each("<!-- -->", "[^a]", "^[", "| ", "`")}3").is_empty()
+}
+
+test "a defined link's name has no mentions" {
+  link = each("[%]", "![%]", "[%][]", "[a][%]", "[a][%][map]", "[map][%]", "[%][^a]", "^[[%]]")
+  name = each("see note 1", "See  NOTE\n1")
+  expect mentions_in("n.2 {link.replace("%", name)} n.3") == ["n.2", "n.3"]
+}
+
+test "a link's text has, even if it reads like a name" {
+  text = each("[%](/u)", "[%][map]", "[a][map][%][map]", "\\[%]", "^[%]", "[but %]", "[% [map]]")
+  expect mentions_in(text.replace("%", "see note 1")) == ["note 1"]
 }
