@@ -16,6 +16,7 @@ fn words_of(text: [Piece]) -> List<Text> {
     .map(piece => match piece {
       :text(part) => part[..]
       :reference(_) => " "
+      :mention(_) => ""
     })
     .join("")
   key = unicode.name_key(plain)

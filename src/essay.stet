@@ -4,11 +4,15 @@ import ./blocks
 import ./draft { Definition, Draft, NextName, Spot, Token }
 import ./labels { Labels, is_match }
 import ./links
+import ./mentions { Item, Wording }
 
 part essay_terms
 
-pub type NoteId = Size  // an index in `Essay.notes`
-pub type Piece = text(Text) | reference(NoteId)
+pub type NoteId = Size     // an index in `Essay.notes`
+pub type MentionId = Size  // an index in `Essay.mentions`
+
+// A mention's piece only marks a place. The piece after it is text, and begins with its numbers.
+pub type Piece = text(Text) | reference(NoteId) | mention(MentionId)
 
 // Stands for a reference in a text's bytes, whatever its label. No UTF-8 text has this byte.
 pub const reference_mark: u8 = 0xff
@@ -37,6 +41,13 @@ pub data Reference {
   next_name: Box<NextName>?,
 }
 
+pub data Mention {
+  wording: Wording,
+  location: Location,
+  holder: NoteId?,
+  notes: List<List<NoteId>>?,  // those of each item, unless it's known to name no note
+}
+
 // The definition of a link. Unlike labels, links' names are shared by all the files.
 pub data Link { name: Text, key: Text, address: Text, location: Location }
 
@@ -47,6 +58,7 @@ pub data Essay {
   sections: List<Section> = [Section { level: 0 }],
   notes: List<Note> = [],
   references: List<Reference> = [],  // all of them, in the running text and in notes
+  mentions: List<Mention> = [],      // likewise, if they were asked for
   links: List<Link> = [],            // in the sources' order
 }
 
@@ -150,6 +162,39 @@ fn Essay.add_reference(
   })
 }
 
+// Returns none if a range doesn't rise, or if a number leads to no note or to an unused one.
+fn notes_in(item: Item, stretch: Int, scope: Scope, notes: [Note]) -> List<NoteId>? {
+  if not item.is_single_or_rises() { return none }
+  var label = copy item.first, found = List<NoteId>()
+  loop {
+    id = scope.first_note + try scope.labels.find(label, stretch)
+    if notes[id].kind is not :labeled { return none }
+    found.push(id)
+    if label == (item.last else item.first) { return found }
+    label = mentions.next_number(label)
+  }
+}
+
+fn notes_named(mention: draft.Mention, scope: Scope, notes: [Note]) -> List<List<NoteId>>? {
+  if mention.wording.follows_number { return none }
+  var found = List<List<NoteId>>()
+  for item in mention.wording.items {
+    found.push(try notes_in(item, mention.spot.stretch, scope, notes))
+  }
+
+  found
+}
+
+fn Essay.add_mention(edit self, scope: Scope, to: NoteId?, mention: draft.Mention) {
+  @text_of(to).push(:mention(@mentions.size))
+  @mentions.push(Mention {
+    wording: mention.wording,
+    location: scope.locate(mention.spot),
+    holder: to,
+    notes: notes_named(mention, scope, @notes),
+  })
+}
+
 // Adds the tokens to a note, or to the running text. Each inline note becomes a note of its own,
 // except in an unused note, which has to stay as it is.
 fn Essay.add_tokens(edit self, edit scope: Scope, owner: NoteId?, tokens: [Token]) {
@@ -189,7 +234,7 @@ fn Essay.add_tokens(edit self, edit scope: Scope, owner: NoteId?, tokens: [Token
       :text(text) => @add_text(to, text)
       :margin(text) => if open_notes.is_empty() { @add_text(to, text) }
       :heading(level) => @sections.push(Section { level })
-      :mention(_) => {}
+      :mention(mention) => @add_mention(scope, to, mention)
       :reference(label, spot) => {
         note = @note_for(edit scope, label, spot)
         @add_reference(scope, to, note, label, spot)

@@ -55,6 +55,7 @@ pub spec fn spelled(text: [Piece]) -> [u8] {
   text.flat_map(piece => match piece {
     :text(part) => part.bytes
     :reference(_) => [reference_mark]
+    :mention(_) => []
   })
 }
 

@@ -21,6 +21,7 @@ fn fits_in_brackets(text: [Piece], banned: Str) -> Bool {
       .map(piece => match piece {
         :text(part) => part[..]
         :reference(_) => "[^1]"
+        :mention(_) => ""
       })
       .join("")
   )

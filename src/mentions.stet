@@ -8,6 +8,19 @@ pub data Item {
   last: Text? = none,  // in full, even if it was shortened
 }
 
+pub fn Item.is_single_or_rises(self) -> Bool {
+  last = @last else return true
+  (@first.size, @first[..]) < (last.size, last[..])
+}
+
+// Adds one to a run of digits. Leading zeros are kept, so 09 follows 08.
+pub fn next_number(number: Str) -> Text {
+  head = number.trim_end_chars("9")
+  zeros = "0".repeat(number.size - head.size)
+  digit = head.bytes.last() else return "1{zeros}"
+  "{head[..head.size - 1]}{Char(digit + 1)}{zeros}"
+}
+
 pub data Wording {
   text: Text,  // from the word to the last number
   items: List<Item>,

@@ -68,3 +68,11 @@ test "a word after a number cites another book" {
     "12{each(". n.", "; n.", ",n.", " , n.", "a n.", " (n.", " (n", ", (n")} 2"
   ).follows_number
 }
+
+test "counting and comparing runs of digits agrees with arithmetic" (a: u16, b: u16) {
+  expect next_number("{a}") == "{Int(a) + 1}"
+  expect next_number(a.zero_pad(6)) == (Int(a) + 1).zero_pad(6)
+  expect Item { first: "{a}", last: "{b}" }.is_single_or_rises() == (a < b)
+}
+
+test "a number can be of any size" { expect next_number("9".repeat(30)) == "1{"0".repeat(30)}" }

@@ -59,6 +59,7 @@ fn Writer.render(edit self, pieces: [Piece]) -> Text {
   for index, piece in pieces {
     match piece {
       :text(part) => text.add(part)
+      :mention(_) => {}
       // An inline note is never in another note, so this recursion is only one level deep.
       :reference(id) if @inline_notes.has(id) => {
         note_text = @render(@essay.notes[id].text)
@@ -85,6 +86,7 @@ fn Writer.may_lose_spaces(self, id: NoteId) -> Bool {
   note.text.any(piece => match piece {
     :text(part) => part.bytes.any(byte => byte.is_space())
     :reference(inner) => @essay.notes[inner].kind is :inline
+    :mention(_) => false
   })
 }
 
@@ -95,6 +97,7 @@ fn Writer.render_blocks(edit self, pieces: [Piece]) -> Text {
     match piece {
       :text(part) => line += part.count("\n")
       :reference(id) => if @may_lose_spaces(id) { prose_lines.add(line) }
+      :mention(_) => {}
     }
   }
 
