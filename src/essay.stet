@@ -66,6 +66,30 @@ pub fn cited_notes(text: [Piece]) -> List<NoteId> {
   text.filter_map(piece => if piece is :reference(note) { note } else { none })
 }
 
+fn respelled_text(text: [Piece], respell: fn(MentionId, Str) -> Text) -> List<Piece> {
+  var pieces = List<Piece>(), marked: MentionId? = none
+  for piece in text {
+    match piece {
+      :mention(id) => marked = id
+      :text(part) if marked is some(id) => {
+        append_text(edit pieces, respell(id, part))
+        marked = none
+      }
+      else => pieces.push(piece)
+    }
+  }
+
+  pieces
+}
+
+// Replaces each text that begins with a mention's numbers, and takes out the mentions' pieces.
+pub fn Essay.respelled(self, respell: fn(MentionId, Str) -> Text) -> Essay {
+  var essay = copy self
+  for edit section in essay.sections { section.text = respelled_text(section.text, respell) }
+  for edit note in essay.notes { note.text = respelled_text(note.text, respell) }
+  essay
+}
+
 // What's needed to match one file's references. No other file's labels are in it.
 type Scope { file: Size, labels: Labels, first_note: NoteId, missing: Map<Text, NoteId> = Map() }
 

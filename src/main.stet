@@ -25,6 +25,7 @@ data Options {
   out: cli.File?,                // write the document here, and not to standard output
   place: Placement = :end,       // where the notes go
   section_level: HeadingLevel?,  // only headings of level 1 to N end a section
+  mentions: Bool,                // renumber notes that the prose mentions, as in "see note 2"
 } where section_level is none or place is :section, "--section-level needs --place section"
 
 type Files = List<cli.FileOrDash> where it.size > 0
@@ -107,7 +108,7 @@ fn main() -> u8 {
     }
   }
 
-  var layout = Layout { placement: options.place }
+  var layout = Layout { placement: options.place, renumbers_mentions: options.mentions }
   if options.section_level is some(level) { layout.section_level = level }
   outcome = tidy.tidy(sources, layout) catch e {
     return io.report(

@@ -139,6 +139,140 @@ test "a reference that would become a link's text isn't written" with scenarios 
   })
 }
 
+test "--mentions renumbers each file's mentions" with scenarios {
+  with_tool(() => {
+    write_file(
+      "one.md",
+      "The ferry ran.[^1] The toll rose.[^2]\n\n"
+        + "[^1]: Smith, *The River*, 12.\n[^2]: Smith (n 1) 30.\n",
+    )
+    write_file(
+      "two.md",
+      "It opened[^1] and flooded.[^2] On the cost see Note 2.\n\n"
+        + "[^1]: Jones, *Bridges* 2 (1901).\n"
+        + "[^2]: Jones, supra note 1, 2. Compare Brown, 12 n. 2, and Jones 1901 (n 1).\n",
+    )
+    expect run_command("--mentions one.md two.md") == CommandResult {
+      stdout: "The ferry ran.[^1] The toll rose.[^2]\n\n"
+        + "It opened[^3] and flooded.[^4] On the cost see Note 4.\n\n"
+        + "[^1]: Smith, *The River*, 12.\n\n[^2]: Smith (n 1) 30.\n\n"
+        + "[^3]: Jones, *Bridges* 2 (1901).\n\n"
+        + "[^4]: Jones, supra note 3, 2. Compare Brown, 12 n. 2, and Jones 1901 (n 3).\n",
+      stderr: "two.md:1: renumbered mention: Note 2 is now Note 4\n"
+        + "two.md:4: renumbered mention: note 1 is now note 3\n"
+        + "two.md:4: skipped mention: n. 2 follows a number\n"
+        + "two.md:4: renumbered mention: (n 1 is now (n 3\n",
+    }
+  })
+}
+
+test "without --mentions, they're left alone" with scenarios {
+  with_tool(() => {
+    write_file(
+      "one.md",
+      "The ferry ran.[^1] The toll rose.[^2]\n\n"
+        + "[^1]: Smith, *The River*, 12.\n[^2]: Smith (n 1) 30.\n",
+    )
+    write_file(
+      "two.md",
+      "It opened[^1] and flooded.[^2] On the cost see Note 2.\n\n"
+        + "[^1]: Jones, *Bridges* 2 (1901).\n"
+        + "[^2]: Jones, supra note 1, 2. Compare Brown, 12 n. 2, and Jones 1901 (n 1).\n",
+    )
+    expect run_command("one.md two.md") == CommandResult {
+      stdout: "The ferry ran.[^1] The toll rose.[^2]\n\n"
+        + "It opened[^3] and flooded.[^4] On the cost see Note 2.\n\n"
+        + "[^1]: Smith, *The River*, 12.\n\n[^2]: Smith (n 1) 30.\n\n"
+        + "[^3]: Jones, *Bridges* 2 (1901).\n\n"
+        + "[^4]: Jones, supra note 1, 2. Compare Brown, 12 n. 2, and Jones 1901 (n 1).\n",
+    }
+  })
+}
+
+test "mentions of ranges and lists" with scenarios {
+  with_tool(() => {
+    write_file(
+      "a.md",
+      "A[^22] b[^21] c[^new] d[^23] e.[^24]\n\n"
+        + "See nn. 21–3. See notes 21--22, 24, and 23. See footnotes 23 to 24 or 21. See n.23-4.\n\n"
+        + "[^21]: Ash.\n[^22]: Beech.\n[^23]: Cedar.\n[^24]: Elm.\n[^new]: Fir.\n",
+    )
+    expect run_command("--mentions a.md") == CommandResult {
+      stdout: "A[^1] b[^2] c[^3] d[^4] e.[^5]\n\n"
+        + "See nn. 1, 2, 4. See notes 1--2, 5, and 4. See footnotes 4 to 5 or 2. See n.4-5.\n\n"
+        + "[^1]: Beech.\n\n[^2]: Ash.\n\n[^3]: Fir.\n\n[^4]: Cedar.\n\n[^5]: Elm.\n",
+      stderr: "a.md:3: renumbered mention: nn. 21–3 is now nn. 1, 2, 4\n"
+        + "a.md:3: renumbered mention: notes 21--22, 24, and 23 is now notes 1--2, 5, and 4\n"
+        + "a.md:3: renumbered mention: footnotes 23 to 24 or 21 is now footnotes 4 to 5 or 2\n"
+        + "a.md:3: renumbered mention: n.23-4 is now n.4-5\n",
+    }
+  })
+}
+
+test "a lost mention is left whole, and gives 1" with scenarios {
+  with_tool(() => {
+    write_file("one.md", "First.[^7]\n\n[^7]: Ash.\n")
+    write_file(
+      "two.md",
+      "A[^1] b[^x] c.[^2]\n\nSee note 7.\nSee notes 1 and 3.\nSee nn. 2–1.\nSee note 1–2.\n"
+        + "See notes 1–99999999999999999999.\nSee fn. 2.\n\n"
+        + "[^1]: Beech.\n[^x]: Cedar.\n[^2]: Elm.\n[^3]: Fir, as in note 1.\n",
+    )
+    expect run_command("--mentions one.md two.md") == CommandResult {
+      exit_code: 1,
+      stdout: "First.[^1]\n\nA[^2] b[^3] c.[^4]\n\nSee note 7.\nSee notes 1 and 3.\nSee nn. 2–1.\n"
+        + "See note 1–2.\nSee notes 1–99999999999999999999.\nSee fn. 4.\n\n[^1]: Ash.\n\n"
+        + "[^2]: Beech.\n\n[^3]: Cedar.\n\n[^4]: Elm.\n\n<!-- Unused notes -->\n\n"
+        + "[^unused-3]: Fir, as in note 2.\n",
+      stderr: "two.md:3: lost mention: note 7 can't be renumbered\n"
+        + "two.md:4: lost mention: notes 1 and 3 can't be renumbered\n"
+        + "two.md:5: lost mention: nn. 2–1 can't be renumbered\n"
+        + "two.md:6: lost mention: note 1–2 can't be renumbered\n"
+        + "two.md:7: lost mention: notes 1–99999999999999999999 can't be renumbered\n"
+        + "two.md:8: renumbered mention: fn. 2 is now fn. 4\n"
+        + "two.md:13: unused note: [^3] (now [^unused-3]) is set aside\n"
+        + "two.md:13: renumbered mention: note 1 is now note 2\n",
+    }
+  })
+}
+
+test "--mentions with --place section" with scenarios {
+  with_tool(() => {
+    write_file(
+      "a.md",
+      "# One\n\nSee note 1 below, and note 5.[^a]\n\n# Two\n\nB[^2] c.[^1]\n\n"
+        + "[^a]: Ash.[^5]\n[^5]: Beech.\n[^1]: Cedar.\n[^2]: Elm.\n\n"
+        + "    Against this, see\n    n. 5 above.\n",
+    )
+    expect run_command("--mentions --place section a.md") == CommandResult {
+      stdout: "# One\n\nSee note 4 below, and note 2.[^1]\n\n[^1]: Ash.[^2]\n\n[^2]: Beech.\n\n"
+        + "# Two\n\nB[^3] c.[^4]\n\n[^3]: Elm.\n\n    Against this, see\n    n. 2 above.\n\n"
+        + "[^4]: Cedar.\n",
+      stderr: "a.md:3: renumbered mention: note 1 is now note 4\n"
+        + "a.md:3: renumbered mention: note 5 is now note 2\n"
+        + "a.md:15: renumbered mention: n. 5 is now n. 2\n",
+    }
+  })
+}
+
+test "what only looks like a mention is left alone" with scenarios {
+  with_tool(() => {
+    write_file(
+      "a.md",
+      "A.[^2] A keynote 2, note 2a, note 2.5, Smith, N. 2, and `note 2`.\n"
+        + "Please note <!-- -->2 things. <!-- note 2 --> See [note 2] and [this](/u \"note 2\").\n"
+        + "Brown, p. 9, note 2, differs [but see note\u{a0}2].\n\n[note 2]: /v\n\n[^2]: Ash.\n",
+    )
+    expect run_command("--mentions a.md") == CommandResult {
+      stdout: "A.[^1] A keynote 2, note 2a, note 2.5, Smith, N. 2, and `note 2`.\n"
+        + "Please note <!-- -->2 things. <!-- note 2 --> See [note 2] and [this](/u \"note 2\").\n"
+        + "Brown, p. 9, note 2, differs [but see note\u{a0}1].\n\n[note 2]: /v\n\n[^1]: Ash.\n",
+      stderr: "a.md:3: skipped mention: note 2 follows a number\n"
+        + "a.md:3: renumbered mention: note\u{a0}2 is now note\u{a0}1\n",
+    }
+  })
+}
+
 const readme: [u8] = embed "../README.md"
 const opening: [u8] = embed "../example/opening.md"
 const ending: [u8] = embed "../example/ending.md"

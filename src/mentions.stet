@@ -29,13 +29,33 @@ pub data Wording {
 }
 
 // The size of the word and the space after it.
-pub fn Wording.lead_size(self) -> Int {
-  @text.bytes.find_in(digits) else panic("a mention has a number")
+pub fn Wording.lead_size(self) -> Int { cut_number(@text).0.size }
+
+// Cuts a mention's text before and after its next number.
+pub fn cut_number(text: Str) -> (Str, Str, Str) {
+  start = text.bytes.find_in(digits) else panic("the mention has another number")
+  end = text.bytes.skip(start, digits)
+  (text[..start], text[start..end], text[end..])
+}
+
+// Cuts a text that begins with this mention's numbers after the last of them. Its lines may have
+// their margins, since those have no digits.
+pub fn Wording.cut_numbers(self, text: Str) -> (Str, Str) {
+  var rest = text
+  for _ in 0..@items.size + @items.count(item => item.last is not none) {
+    rest = cut_number(rest).2
+  }
+
+  (text[..text.size - rest.size], rest)
+}
+
+pub fn one_line(mention: Str) -> Text {
+  mention.split('\n').map(line => line.trim_suffix("\\").trim()).join(" ")
 }
 
 pub data Found { start: Int, wording: Wording }
 
-pub const digits = ascii_set("0123456789")
+const digits = ascii_set("0123456789")
 const letters = ascii_set_where(byte => byte.is_letter())
 
 const spaces: List<Text> = [" ", "\t", "\\\n", "\n", "\u{a0}", "\u{202f}", "\u{2007}", "&nbsp;"]

@@ -3,6 +3,7 @@
 // What the writer may change is spelled out here afresh, so that one slip can't be in both.
 import ./draft { excerpt_bytes }
 import ./essay { Essay, Note, NoteId, Piece, reference_mark }
+import ./spans { MentionSearch }
 import ./writer { Placement }
 
 // `near` quotes the source's text where the two first differ.
@@ -237,13 +238,22 @@ fn check_labels(after: Essay) {
   if not run_in_order(uses.map(((_, number)) => number)) { fail Misread { near: "the numbers" } }
 }
 
+// The essay with a `#` in place of each mention's numbers, unless it has no mentions.
+fn masked(joined: Essay) -> Essay? {
+  if joined.mentions.is_empty() { return none }
+  joined.respelled((id, text) => "#{joined.mentions[id].wording.cut_numbers(text).1}")
+}
+
 // Fails unless the document has the same text and notes, every reference leads to the same one, and
 // the notes are numbered and put inline by the rules.
-pub fn check(before: Essay, document: Str, placement: Placement) {
+pub fn check(sources: Essay, document: Str, placement: Placement, search: MentionSearch? = none) {
   claim if succeeds { compare_running_text returned _ and check_labels returned _ }
 
   // The reader drops one byte-order mark, and any that the document begins with is text.
-  after = essay.join([draft.read("\u{feff}{document}")])
+  written = essay.join([draft.read("\u{feff}{document}", search)])
+  (masked_sources, masked_written) = (masked(sources), masked(written))
+  before = masked_sources else sources
+  after = masked_written else written
   compare_running_text(before, after, placement)
   var matching = Matching {}
   matching.pair_all(before, cited_in_running_text(before), cited_in_running_text(after))

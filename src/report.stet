@@ -3,17 +3,22 @@ import unicode
 import ./draft { Draft }
 import ./duplicates
 import ./essay { Essay, Link, Location, Note, NoteId }
+import ./mentions
+import ./renumbering { Fate }
 import ./writer { Document }
 
 // A fault is something that the author has to mend, since the document may be wrong.
-pub table Topic | title: Str         | is_fault: Bool {
-  missing       | "missing note"     | true
-  clash         | "repeated label"   | true
-  link_clash    | "repeated link"    | true
-  unclosed      | "unclosed block"   | true
-  unused        | "unused note"      | false
-  duplicate     | "likely duplicate" | false
-  not_inline    | "not inline"       | false
+pub table Topic | title: Str           | is_fault: Bool {
+  missing       | "missing note"       | true
+  clash         | "repeated label"     | true
+  link_clash    | "repeated link"      | true
+  unclosed      | "unclosed block"     | true
+  lost          | "lost mention"       | true
+  unused        | "unused note"        | false
+  duplicate     | "likely duplicate"   | false
+  not_inline    | "not inline"         | false
+  renumbered    | "renumbered mention" | false
+  skipped       | "skipped mention"    | false
 }
 
 pub data Finding { location: Location, topic: Topic, detail: Text }
@@ -164,7 +169,25 @@ fn Reporter.find_unclosed(edit self, drafts: [Draft]) {
   }
 }
 
-pub fn findings(names: [Text], drafts: [Draft], essay: Essay, document: Document) -> List<Finding> {
+fn Reporter.find_mentions(edit self, fates: [Fate]) {
+  for id, mention in @essay.mentions {
+    quote = mentions.one_line(mention.wording.text)
+    match fates[id] {
+      :unchanged => {}
+      :renumbered(now) => @add(mention.location, :renumbered, "{quote} is now {now}")
+      :skipped => @add(mention.location, :skipped, "{quote} follows a number")
+      :lost => @add(mention.location, :lost, "{quote} can't be renumbered")
+    }
+  }
+}
+
+pub fn findings(
+  names: [Text],
+  drafts: [Draft],
+  essay: Essay,
+  document: Document,
+  fates: [Fate] = [],
+) -> List<Finding> {
   var reporter = Reporter { names, essay, document }
   reporter.find_missing()
   reporter.find_clashes()
@@ -172,5 +195,6 @@ pub fn findings(names: [Text], drafts: [Draft], essay: Essay, document: Document
   reporter.find_unclosed(drafts)
   reporter.find_displaced()
   reporter.find_duplicates()
+  reporter.find_mentions(fates)
   reporter.findings.sorted_by(finding => (finding.location.file, finding.location.line_number))
 }

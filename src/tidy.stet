@@ -1,8 +1,11 @@
 // The whole job, from the sources' text to the document's. It uses no ports.
 import ./draft
 import ./essay
+import ./links
 import ./read_back
+import ./renumbering
 import ./report
+import ./spans { MentionSearch }
 import ./writer
 
 pub data Source { name: Text, text: Text }
@@ -10,24 +13,35 @@ pub data Outcome { document: Text, report: List<Text>, has_faults: Bool }
 
 fn uses_crlf(text: Str) -> Bool { text.cut('\n').0.ends_with("\r") }
 
+// Any source can define a link's name, so they're all read for those before mentions can be found.
+fn mention_search(sources: [Source], layout: writer.Layout) -> MentionSearch? {
+  if not layout.renumbers_mentions { return none }
+  defined = sources.flat_map(source => draft.read(source.text).links)
+  MentionSearch { link_names: Set.of(defined.map(link => links.name_key(link.name))) }
+}
+
 pub fn tidy(sources: [Source], layout: writer.Layout) -> Outcome {
   // The text that's returned is the very text that passed the check, against all of the sources.
   claim if succeeds {
     read_back.check(
-      essay.join(sources.map(source => draft.read(source.text))),
+      essay.join(sources.map(source => draft.read(source.text, mention_search(sources, layout)))),
       result.document,
       layout.placement,
+      mention_search(sources, layout),
     ) returned _
   }
 
-  drafts = sources.map(source => draft.read(source.text))
+  search = mention_search(sources, layout)
+  drafts = sources.map(source => draft.read(source.text, search))
   joined = essay.join(drafts)
-  document = writer.write(joined, layout)
+  renumbered = renumbering.renumber(joined, layout)
+  finished = renumbered.essay else joined
+  document = writer.write(finished, layout)
   is_crlf = sources.first() is some(first) and uses_crlf(first.text)
   text = if is_crlf { document.text.replace("\n", "\r\n") } else { document.text }
-  read_back.check(joined, text, layout.placement)
+  read_back.check(joined, text, layout.placement, search)
   names = sources.map(source => copy source.name)
-  findings = report.findings(names, drafts, joined, document)
+  findings = report.findings(names, drafts, finished, document, renumbered.fates)
   Outcome {
     document: text,
     report: findings.map(finding => finding.line(names)),

@@ -13,6 +13,7 @@ pub type HeadingLevel = Int where 1 <= it <= 6
 pub data Layout {
   placement: Placement = :end,
   section_level: HeadingLevel = 6,  // Deeper headings don't end a section.
+  renumbers_mentions: Bool = false,
 }
 
 pub data Document {

@@ -1,0 +1,101 @@
+// Gives each mention the new numbers of the notes that it names.
+import ./essay { Essay, Mention, NoteId }
+import ./mentions { Item, Wording, cut_number, one_line }
+import ./writer { Document, Layout }
+
+pub type Fate = unchanged | renumbered(quote: Text) | skipped | lost
+
+pub data Renumbered {
+  essay: Essay? = none,    // with the new numbers in its text, unless it has no mentions
+  fates: List<Fate> = [],  // one for each mention
+}
+
+// The new numbers of one item. A single number is a run too.
+type Shape = run(low: Int, high: Int) | scattered(List<Int>)
+
+fn shape_of(numbers: [Int]) -> Shape {
+  sorted = numbers.sorted()
+  has_no_gap = every at in 1..sorted.size { sorted[at] == sorted[at - 1] + 1 }
+  if has_no_gap { :run(sorted[0], sorted[sorted.size - 1]) } else { :scattered(sorted) }
+}
+
+fn numbers_of(notes: [NoteId], document: Document) -> List<Int>? {
+  var numbers = List<Int>()
+  for id in notes { numbers.push(try document.labels.get(id)?.to_int()) }
+  numbers
+}
+
+// Returns none if the mention has to be left as it's written.
+fn new_shapes(mention: Mention, document: Document) -> List<Shape>? {
+  var shapes = List<Shape>()
+  for notes in try mention.notes {
+    shape = shape_of(try numbers_of(notes, document))
+    if shape is :scattered(_) and not mention.wording.is_plural { return none }
+    shapes.push(shape)
+  }
+
+  shapes
+}
+
+// The hard line break in what joins a range's ends, with the margin after it.
+fn hard_break_in(joiner: Str) -> Text? {
+  mark = try ["  \n", "\\\n"].first_where(mark => joiner.contains(mark))
+  rest = try joiner.cut_text(mark).1
+  "{mark}{rest[..rest.bytes.skip(0, ascii_set(" \t>"))]}"
+}
+
+// `joiner` and `last` are as they're written, and are empty for a single number.
+fn spell(item: Item, joiner: Str, last: Str, shape: Shape) -> Text {
+  match shape {
+    :run(low, _) if item.last is none => "{low}"
+    :run(low, high) if item == Item { first: "{low}", last: "{high}" } => "{low}{joiner}{last}"
+    :run(low, high) => "{low}{joiner}{high}"
+    :scattered(numbers) => {
+      others = numbers[1..].map(number => "{number}").join(", ")
+      "{numbers[0]},{hard_break_in(joiner) else " "}{others}"
+    }
+  }
+}
+
+// The text ends with the mention's last number, and has no digits but the mention's.
+fn respell(text: Str, wording: Wording, shapes: [Shape]) -> Text {
+  var spelled = "", rest = text
+  for index, item in wording.items {
+    (before, _, after_first) = cut_number(rest)
+    (joiner, last, after) = if item.last is none {
+      ("", "", after_first)
+    } else {
+      cut_number(after_first)
+    }
+
+    spelled.add(before)
+    spelled.add(spell(item, joiner, last, shapes[index]))
+    rest = after
+  }
+
+  spelled
+}
+
+fn fate_of(wording: Wording, shapes: List<Shape>?) -> Fate {
+  if wording.follows_number { return :skipped }
+  text = respell(wording.text, wording, shapes else return :lost)
+  if text == wording.text { :unchanged } else { :renumbered(one_line(text)) }
+}
+
+// A mention can come before its note's first use, so a trial document is written to learn the
+// numbers. They don't depend on the mentions' text.
+pub fn renumber(essay: Essay, layout: Layout) -> Renumbered {
+  if essay.mentions.is_empty() { return Renumbered {} }
+  trial = writer.write(essay, layout)
+  shapes = essay.mentions.map(mention => new_shapes(mention, trial))
+  renumbered = essay.respelled((id, text) => {
+    wording = essay.mentions[id].wording
+    (numbers, rest) = wording.cut_numbers(text)
+    "{respell(numbers, wording, shapes[id] else return "{text}")}{rest}"
+  })
+
+  Renumbered {
+    essay: renumbered,
+    fates: List.filled_by(shapes.size, id => fate_of(essay.mentions[id].wording, shapes[id])),
+  }
+}

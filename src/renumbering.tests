@@ -1,0 +1,77 @@
+import ./tidy { Outcome, Source }
+import ./writer { Placement }
+
+fn tidied(text: Str, placement: Placement = :end) -> Outcome {
+  tidy.tidy([Source { name: "a", text }], Layout { placement, renumbers_mentions: true })
+}
+
+// Cites notes with these labels in turn, so that's the order of their new numbers.
+fn essay_with(prose: Str, labels: Str) -> Text {
+  references = labels.words().map(label => "[^{label}]").join("")
+  notes = labels.words().map(label => "\n[^{label}]: Text {label}").join("")
+  "{references}\n\n{prose}\n\n***\n{notes}"
+}
+
+// What becomes of the prose.
+fn renumbered(prose: Str, labels: Str, placement: Placement = :end) -> Text {
+  rest = tidied(essay_with(prose, labels), placement).document.cut_text("\n\n").1
+  (rest else panic("the prose is the second block")).cut_text("\n\n***").0
+}
+
+test "a range stays one if its notes are still together, in any order" {
+  expect renumbered("nn. 21 to 3", "x 23 21 22") == "nn. 2 to 4"
+  expect renumbered("note 9--10", "10 9") == "note 1--2"
+}
+
+test "a shortened end is only written out if an end changes" {
+  labels = "1 2 3 4 5 6 7 8 9 10 12 11 13"
+  expect renumbered("nn. 11–3, 10–1, 12–3, 10–2", labels) == "nn. 11–3, 10, 12, 11, 13, 10–2"
+  expect renumbered("nn. 11–3", "x {labels}") == "nn. 12–14"
+  expect tidied(essay_with("nn. 11–3", labels)).report.is_empty()
+}
+
+test "spaces, line breaks and margins stay, unless they're in a range that becomes a list" {
+  expect renumbered("> Notes\u{a0} 5 –\n> 6,\n>and\n7 x", "7 5 6")
+    == "> Notes\u{a0} 2 –\n> 3,\n>and\n1 x"
+  expect renumbered("> nn. 5 –\n> 7 x", "5 6 x 7") == "> nn. 1, 2, 4 x"
+  hard = each("  \n", "\\\n")
+  expect renumbered("> nn. 5–{hard}> 7 x", "5 6 x 7") == "> nn. 1,{hard}> 2, 4 x"
+}
+
+test "a mention is quoted on one line, at the line where it begins" {
+  expect tidied(essay_with("> a notes  \n> 5 and\\\n>   6; 3\n> n.\n> 5; (n\n> 9)", "5 6")).report
+    == [
+      "a:3: renumbered mention: notes 5 and 6 is now notes 1 and 2",
+      "a:6: skipped mention: n. 5 follows a number",
+      "a:7: lost mention: (n 9 can't be renumbered",
+    ]
+}
+
+test "only a lost mention is a fault" {
+  expect not tidied(essay_with("note 5, and 12 n. 9", "5")).has_faults
+  expect tidied(essay_with("note 9", "5")).has_faults
+}
+
+test "a mention in an inline note moves with it" {
+  expect tidied("> a^[notes\n> 5–\n> 6]^[b](n 5)[^5][^6]\n\n[^5]: c\n[^6]: d").document
+    == "> a[^1][^2]\\(n 3)[^3][^4]\n\n[^1]: notes 3– 4\n\n[^2]: b\n\n[^3]: c\n\n[^4]: d\n"
+}
+
+test "a link's name is shared by all the files" {
+  sources =
+    ["[note 2][^2] [a][note 2]\n\n[^2]: b", "[Note 2]: /u"].map(text => Source { name: "a", text })
+  expect tidy.tidy(sources, Layout { renumbers_mentions: true }).document
+    == "[note 2][^1] [a][note 2]\n\n[Note 2]: /u\n\n[^1]: b\n"
+}
+
+test "likely duplicates are judged with the new numbers" {
+  report =
+    tidied("[^5][^6]^[See n. 5]^[See n. 6]^[See 1 n. 5]^[See N. 2]\n\n[^5]: a\n[^6]: b").report
+  expect report.filter(line => line.contains("duplicate")) == [
+    "a:1: likely duplicate: the inline note (now [^6]) reads like the inline note (now [^4]) at a:1",
+  ]
+
+  source = Source { name: "a", text: "[^1]^[See note 1]\n\n[^1]: Ibid." }
+  expect tidy.tidy([source, source], Layout { renumbers_mentions: true }).report
+    == ["a:1: renumbered mention: note 1 is now note 3"]
+}
