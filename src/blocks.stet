@@ -30,6 +30,9 @@ pub fn ListStart.would_join(self, nesting_above: Str, blank_line: Str) -> Bool {
   nesting_above.starts_with(@nesting) and blank_line.count(">") == @margin.count(">")
 }
 
+// Whether a paragraph's later line, such as `2. It`, would begin a list if it had another number.
+pub type ListRisk = safe | if_one | if_any
+
 // Without its note's label and indentation, a line reads `margin + content`.
 pub data Line {
   kind: Kind,
@@ -50,6 +53,7 @@ pub data Line {
   is_nested: Bool,            // in a quote or a list of its own note, or of the running text
   is_raw: Bool,               // in fenced code or raw HTML that an earlier line began
   is_metadata: Bool = false,  // in YAML front matter
+  list_risk: ListRisk = :safe,
 }
 
 // A code block or a comment that's still open at the end of the file.
@@ -492,6 +496,16 @@ fn Scanner.start_block(edit self, reading: Reading) -> Bool {
   true
 }
 
+fn Scanner.list_risk(self, reading: Reading) -> ListRisk {
+  content = reading.cursor.content()
+  digit_count = content.bytes.skip(0, digits)
+  if digit_count == 0 or reading.cursor.indent() >= code_indent { return :safe }
+  item = "1{content[digit_count..]}"
+  marker = list_marker(item) else return :safe
+  if not @is_in_paragraph(reading) { return :if_any }  // Only its number's length kept it prose.
+  if can_interrupt_paragraph(item, marker) { :if_one } else { :safe }
+}
+
 // A paragraph's later lines may leave out the marks of its containers, and are still in them. A
 // divider makes a table of the rest, from the line above it.
 fn Scanner.continue_paragraph(edit self, reading: Reading) {
@@ -499,6 +513,7 @@ fn Scanner.continue_paragraph(edit self, reading: Reading) {
   if is_table_divider(reading.cursor.content()) { @lines[above].kind = :row }
   kind: Kind = if @lines[above].kind is :row { :row } else { :continuation }
   @add(reading, kind, reading.cursor.content_at())
+  @lines[above + 1].list_risk = @list_risk(reading)
   left_out = @containers[reading.depth..]
   note_at = left_out.find_last_where(container => container is :note(_)) else return
 

@@ -1,5 +1,5 @@
 // Reads one source file, and separates its running text from its labeled notes.
-import ./blocks { Line, ListStart }
+import ./blocks { Line, ListRisk, ListStart }
 import ./html_blocks
 import ./links
 import ./mentions { Wording }
@@ -18,8 +18,11 @@ pub data Spot {
   next_name: Box<NextName>? = none,
 }
 
-// Its spot is where its word begins.
-pub data Mention { wording: Wording, spot: Spot }
+pub data Mention {
+  wording: Wording,
+  spot: Spot,           // where its word begins
+  list_risk: ListRisk,  // that of its last line, if it runs on to another
+}
 
 pub type Token =
   | text(Text)
@@ -187,9 +190,11 @@ fn Collector.add_block(edit self, lines: [Line], text: Str, spot: Spot, search: 
         :open => @tokens.push(:open(here))
         :close => @tokens.push(:close)
         :mention(wording) => {
+          breaks = wording.text.count("\n")
+          list_risk: ListRisk = if breaks == 0 { :safe } else { lines[row + breaks].list_risk }
           at = mark.start + wording.lead_size()
           @add_prose(text[mark.start..at], lines, edit row)
-          @tokens.push(:mention(Box.of(Mention { wording, spot: here })))
+          @tokens.push(:mention(Box.of(Mention { wording, spot: here, list_risk })))
         }
       }
     }

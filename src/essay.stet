@@ -1,6 +1,6 @@
 // Joins the drafts into one essay, in which a reference holds its note and no longer a label.
 import graph
-import ./blocks
+import ./blocks { ListRisk }
 import ./draft { Definition, Draft, NextName, Spot, Token }
 import ./labels { Labels, is_match }
 import ./links
@@ -45,6 +45,7 @@ pub data Mention {
   wording: Wording,
   location: Location,
   holder: NoteId?,
+  list_risk: ListRisk,
   notes: List<List<NoteId>>?,  // those of each item, unless it's known to name no note
 }
 
@@ -215,6 +216,7 @@ fn Essay.add_mention(edit self, scope: Scope, to: NoteId?, mention: draft.Mentio
     wording: mention.wording,
     location: scope.locate(mention.spot),
     holder: to,
+    list_risk: mention.list_risk,
     notes: notes_named(mention, scope, @notes),
   })
 }

@@ -273,6 +273,22 @@ test "what only looks like a mention is left alone" with scenarios {
   })
 }
 
+test "a mention's new number doesn't begin a list" with scenarios {
+  with_tool(() => {
+    write_file(
+      "a.md",
+      "A.[^2] On this, see note\n2. It says more.\n\n"
+        + "> B.[^1] See notes 1 and\n> 2 as well.\n\n[^1]: Ash.\n[^2]: Beech.\n",
+    )
+    expect run_command("--mentions a.md") == CommandResult {
+      stdout: "A.[^1] On this, see note\n1\\. It says more.\n\n"
+        + "> B.[^2] See notes 2 and\n> 1 as well.\n\n[^1]: Beech.\n\n[^2]: Ash.\n",
+      stderr: "a.md:1: renumbered mention: note 2 is now note 1\n"
+        + "a.md:4: renumbered mention: notes 1 and 2 is now notes 2 and 1\n",
+    }
+  })
+}
+
 const readme: [u8] = embed "../README.md"
 const opening: [u8] = embed "../example/opening.md"
 const ending: [u8] = embed "../example/ending.md"

@@ -238,10 +238,14 @@ fn check_labels(after: Essay) {
   if not run_in_order(uses.map(((_, number)) => number)) { fail Misread { near: "the numbers" } }
 }
 
-// The essay with a `#` in place of each mention's numbers, unless it has no mentions.
+// The essay with a `#` in place of each mention's numbers, unless it has no mentions. After those,
+// `\.` and `\)` read as `.` and `)`.
 fn masked(joined: Essay) -> Essay? {
   if joined.mentions.is_empty() { return none }
-  joined.respelled((id, text) => "#{joined.mentions[id].wording.cut_numbers(text).1}")
+  joined.respelled((id, text) => {
+    rest = joined.mentions[id].wording.cut_numbers(text).1
+    "#{if rest.first_bytes(2) is "\\." | "\\)" { rest[1..] } else { rest }}"
+  })
 }
 
 // Fails unless the document has the same text and notes, every reference leads to the same one, and

@@ -1,4 +1,5 @@
 // Gives each mention the new numbers of the notes that it names.
+import ./blocks { ListRisk }
 import ./essay { Essay, Mention, NoteId }
 import ./mentions { Item, Wording, cut_number, one_line }
 import ./writer { Document, Layout }
@@ -76,6 +77,18 @@ fn respell(text: Str, wording: Wording, shapes: [Shape]) -> Text {
   spelled
 }
 
+// A note that is or was inline has its lines joined, and the writer escapes any that are left.
+fn keeps_its_lines(holder: NoteId?, essay: Essay, document: Document) -> Bool {
+  id = holder else return true
+  essay.notes[id].kind is not :inline and document.labels.has(id)
+}
+
+// Only a mention's last number can have a `.` or a `)` after it.
+fn would_begin_list(risk: ListRisk, last: Shape) -> Bool {
+  :run(_, number) = last else return false
+  risk is :if_any or (risk is :if_one and number == 1)
+}
+
 fn fate_of(wording: Wording, shapes: List<Shape>?) -> Fate {
   if wording.follows_number { return :skipped }
   text = respell(wording.text, wording, shapes else return :lost)
@@ -89,9 +102,12 @@ pub fn renumber(essay: Essay, layout: Layout) -> Renumbered {
   trial = writer.write(essay, layout)
   shapes = essay.mentions.map(mention => new_shapes(mention, trial))
   renumbered = essay.respelled((id, text) => {
-    wording = essay.mentions[id].wording
-    (numbers, rest) = wording.cut_numbers(text)
-    "{respell(numbers, wording, shapes[id] else return "{text}")}{rest}"
+    mention = essay.mentions[id]
+    new = shapes[id] else return "{text}"
+    (numbers, rest) = mention.wording.cut_numbers(text)
+    needs_escape = would_begin_list(mention.list_risk, new[new.size - 1])
+      and keeps_its_lines(mention.holder, essay, trial)
+    "{respell(numbers, mention.wording, new)}{if needs_escape { "\\" } else { "" }}{rest}"
   })
 
   Renumbered {

@@ -75,3 +75,43 @@ test "likely duplicates are judged with the new numbers" {
   expect tidy.tidy([source, source], Layout { renumbers_mentions: true }).report
     == ["a:1: renumbered mention: note 1 is now note 3"]
 }
+
+// The new number goes at the `%`. There's a `~` where it needs a backslash, if it's 1.
+const wrapped: List<Text> = [
+  "note\n%~. a",
+  "(n\n%~) a",
+  "note\n   %~.\ta",
+  "> notes\n> %~. a",
+  "- a note\n  %~. a",
+  "note\n%~. a\n---",
+  "note\n%\\. a",
+  "note\n%.\na",
+  "note\n%, a",
+  "note\n%.a",
+  "note\n    %. a",
+  "- a note\n      %. a",
+  "a\n2. note %. a",
+]
+
+test "a backslash is added just where a new number would begin a list" {
+  prose = wrapped[each(0..wrapped.size)]
+  source = prose.replace("%", "5").replace("~", "")
+  expect renumbered(source, "5") == prose.replace("%", "1").replace("~", "\\")
+  expect renumbered(source, "x 5") == prose.replace("%", "2").replace("~", "")
+}
+
+test "a line that was only prose because its number is too long needs one for any number" {
+  expect renumbered("> note\n2027010712. a", "x 2027010712") == "> note\n2\\. a"
+  expect renumbered("note\n2027010712. a", "x 2027010712") == "note\n2. a"
+}
+
+test "a note's line needs one too, unless the note's lines are joined" {
+  (source, placement, expected): (Str, Placement, Str) = each(
+    ("[^a]\n\n[^a]: note\n    5. b", :end, "[^2]: note\n    1\\. b"),
+    ("[^a]\n\n[^a]: note\n    5. b", :inline, "^[note 1. b]"),
+    ("\n\n[^a]: ^[note\n    5. b]", :inline, "[^unused-a]: ^[note\n    1\\. b]"),
+    ("^[note\n5. b]", :end, "[^2]: note 1. b"),
+    ("^[note  \n5. b]", :end, "[^2]: note  \n    1\\. b"),
+  )
+  expect tidied("[^5][^5]{source}\n\n[^5]: c", placement).document.contains(expected)
+}
