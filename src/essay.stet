@@ -49,6 +49,10 @@ pub data Mention {
   notes: List<List<NoteId>>?,  // those of each item, unless it's known to name no note
 }
 
+pub fn Mention.all_notes(self) -> List<NoteId> {
+  if @notes is some(items) { items.join([]) } else { [] }
+}
+
 // The definition of a link. Unlike labels, links' names are shared by all the files.
 pub data Link { name: Text, key: Text, address: Text, location: Location }
 

@@ -8,6 +8,7 @@ pub table Obstacle   | reason: Str {
   not_one_paragraph  | "isn't a single paragraph"
   cited_by_note      | "is cited by another note"
   would_be_misread   | "has a line break or a character that would be misread there"
+  mentioned          | "is mentioned by number"
 }
 
 // Each note that has a reference is in one of these.
@@ -35,7 +36,12 @@ fn fits_in_brackets(text: [Piece], banned: Str) -> Bool {
     and not banned.bytes.any(byte => line.has(byte))
 }
 
-fn obstacle(note: Note, reference: Reference, reference_count: Int) -> Obstacle? {
+fn obstacle(
+  note: Note,
+  reference: Reference,
+  reference_count: Int,
+  is_mentioned: Bool,
+) -> Obstacle? {
   if reference_count > 1 {
     :several_references
   } else if not note.is_one_paragraph {
@@ -44,6 +50,8 @@ fn obstacle(note: Note, reference: Reference, reference_count: Int) -> Obstacle?
     :cited_by_note
   } else if not fits_in_brackets(note.text, reference.banned) {
     :would_be_misread
+  } else if is_mentioned {
+    :mentioned
   } else {
     none
   }
@@ -70,7 +78,7 @@ spec fn is_allowed_inline(essay: Essay, id: NoteId) -> Bool {
   id < essay.notes.size and essay.notes[id].is_one_paragraph and count_of(essay.references, id) == 1
 }
 
-pub fn choose(essay: Essay) -> Choice {
+pub fn choose(essay: Essay, mentioned: Set<NoteId> = Set()) -> Choice {
   // A note goes inline only if it has one paragraph and one reference.
   claim every id in result.inline_notes { is_allowed_inline(essay, id) }
 
@@ -78,6 +86,9 @@ pub fn choose(essay: Essay) -> Choice {
   claim every reference in essay.references {
     if reference.holder is not none { not result.inline_notes.has(reference.note) }
   }
+
+  // A note that a mention names keeps a number.
+  claim every id in mentioned { not result.inline_notes.has(id) }
 
   // If a note doesn't go inline, there's a reason to give.
   claim every reference in essay.references {
@@ -90,7 +101,7 @@ pub fn choose(essay: Essay) -> Choice {
     invariant every chosen in choice.inline_notes { is_allowed_inline(essay, chosen) }
 
     id = reference.note
-    match obstacle(essay.notes[id], reference, counts[id]) {
+    match obstacle(essay.notes[id], reference, counts[id], mentioned.has(id)) {
       some(found) => choice.obstacles[id] = found
       none => { choice.inline_notes.add(id) }
     }

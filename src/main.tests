@@ -289,6 +289,22 @@ test "a mention's new number doesn't begin a list" with scenarios {
   })
 }
 
+test "with --place inline, a mentioned note keeps a number" with scenarios {
+  with_tool(() => {
+    write_file(
+      "a.md",
+      "A[^1] b[^2] c[^3] d.^[But see note 2.]\n\n"
+        + "[^1]: Ash.\n[^2]: Beech.\n[^3]: Cedar, 40 n. 1.\n",
+    )
+    expect run_command("--mentions --place inline a.md") == CommandResult {
+      stdout: "A^[Ash.] b[^1] c^[Cedar, 40 n. 1.] d.^[But see note 1.]\n\n[^1]: Beech.\n",
+      stderr: "a.md:1: renumbered mention: note 2 is now note 1\n"
+        + "a.md:4: not inline: [^2] (now [^1]) is mentioned by number\n"
+        + "a.md:5: skipped mention: n. 1 follows a number\n",
+    }
+  })
+}
+
 const readme: [u8] = embed "../README.md"
 const opening: [u8] = embed "../example/opening.md"
 const ending: [u8] = embed "../example/ending.md"

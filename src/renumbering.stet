@@ -1,14 +1,15 @@
 // Gives each mention the new numbers of the notes that it names.
 import ./blocks { ListRisk }
-import ./essay { Essay, Mention, NoteId }
+import ./essay { Essay, Mention, MentionId, NoteId }
 import ./mentions { Item, Wording, cut_number, one_line }
 import ./writer { Document, Layout }
 
 pub type Fate = unchanged | renumbered(quote: Text) | skipped | lost
 
 pub data Renumbered {
-  essay: Essay? = none,    // with the new numbers in its text, unless it has no mentions
-  fates: List<Fate> = [],  // one for each mention
+  essay: Essay? = none,            // with the new numbers in its text, unless it has no mentions
+  fates: List<Fate> = [],          // one for each mention
+  mentioned: Set<NoteId> = Set(),  // the notes that have to keep a number
 }
 
 // The new numbers of one item. A single number is a run too.
@@ -96,22 +97,44 @@ fn fate_of(wording: Wording, shapes: List<Shape>?) -> Fate {
 }
 
 // A mention can come before its note's first use, so a trial document is written to learn the
-// numbers. They don't depend on the mentions' text.
+// numbers. They depend on which notes are mentioned, but not on the mentions' text.
+type Trial { mentioned: Set<NoteId>, document: Document }
+
+fn Trial.new(essay: Essay, layout: Layout, naming: [MentionId]) -> Trial {
+  var mentioned = Set<NoteId>()
+  for id in naming { mentioned.extend(essay.mentions[id].all_notes()) }
+  Trial { document: writer.write(essay, layout, mentioned), mentioned }
+}
+
+// A range that would need commas is lost, so its notes are free to go inline. That changes the
+// numbers, and so the mentions that are left are tried again.
+fn settled_trial(essay: Essay, layout: Layout) -> Trial {
+  var naming = List.filled_by(essay.mentions.size, id => MentionId(id))
+  naming.retain(id => essay.mentions[id].notes is not none)
+  loop {
+    trial = Trial(essay, layout, naming)
+    kept = naming.filter(id => new_shapes(essay.mentions[id], trial.document) is not none)
+    if layout.placement is not :inline or kept.size == naming.size { return trial }
+    naming = kept
+  }
+}
+
 pub fn renumber(essay: Essay, layout: Layout) -> Renumbered {
   if essay.mentions.is_empty() { return Renumbered {} }
-  trial = writer.write(essay, layout)
-  shapes = essay.mentions.map(mention => new_shapes(mention, trial))
+  trial = settled_trial(essay, layout)
+  shapes = essay.mentions.map(mention => new_shapes(mention, trial.document))
   renumbered = essay.respelled((id, text) => {
     mention = essay.mentions[id]
     new = shapes[id] else return "{text}"
     (numbers, rest) = mention.wording.cut_numbers(text)
     needs_escape = would_begin_list(mention.list_risk, new[new.size - 1])
-      and keeps_its_lines(mention.holder, essay, trial)
+      and keeps_its_lines(mention.holder, essay, trial.document)
     "{respell(numbers, mention.wording, new)}{if needs_escape { "\\" } else { "" }}{rest}"
   })
 
   Renumbered {
     essay: renumbered,
     fates: List.filled_by(shapes.size, id => fate_of(essay.mentions[id].wording, shapes[id])),
+    mentioned: trial.mentioned,
   }
 }

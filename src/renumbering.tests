@@ -115,3 +115,33 @@ test "a note's line needs one too, unless the note's lines are joined" {
   )
   expect tidied("[^5][^5]{source}\n\n[^5]: c", placement).document.contains(expected)
 }
+
+fn first_line_inline(prose: Str, labels: Str) -> Text {
+  tidied(essay_with(prose, labels), :inline).document.cut('\n').0.replace("Text ", "")
+}
+
+test "a mentioned note keeps a number, and those between may go inline" {
+  expect first_line_inline("note 5–6", "4 5 x 6") == "^[4][^1]^[x][^2]"
+  expect renumbered("note 5–6", "4 5 x 6", :inline) == "note 1–2"
+  expect first_line_inline("[^u]: note 5", "4 5") == "^[4][^1]"
+}
+
+test "a skipped or lost mention keeps no note from going inline" {
+  expect first_line_inline(each("3 n. 5", "nn. 5, 7", "nn. 6–5"), "5 6") == "^[5]^[6]"
+  expect first_line_inline("note 5–6[^x]", "5 x 6") == "^[5][^1]^[6]"
+  expect first_line_inline("note 5–6; note 7", "5 7 6") == "^[5][^1]^[6]"
+}
+
+test "being mentioned is only given as the reason if there's no other" {
+  expect tidied("[^1][^1][^2] nn. 1–2\n\n[^1]: a\n[^2]: b", :inline).report == [
+    "a:3: not inline: [^1] (now [^1]) has more than one reference",
+    "a:4: not inline: [^2] (now [^2]) is mentioned by number",
+  ]
+}
+
+test "a range is lost if a note that another lost range frees brings a number into it" {
+  text = "[^1][^x][^x][^5][^2][^6] note 1–2; note 5–6\n\n"
+    + "[^1]: a\n[^2]: b[^y]\n[^5]: c\n[^6]: d\n[^x]: e\n[^y]: f"
+  expect tidied(text, :inline).document
+    == "^[a][^1][^1]^[c]^[b[^2]]^[d] note 1–2; note 5–6\n\n[^1]: e\n\n[^2]: f\n"
+}

@@ -36,7 +36,7 @@ pub fn tidy(sources: [Source], layout: writer.Layout) -> Outcome {
   joined = essay.join(drafts)
   renumbered = renumbering.renumber(joined, layout)
   finished = renumbered.essay else joined
-  document = writer.write(finished, layout)
+  document = writer.write(finished, layout, renumbered.mentioned)
   is_crlf = sources.first() is some(first) and uses_crlf(first.text)
   text = if is_crlf { document.text.replace("\n", "\r\n") } else { document.text }
   read_back.check(joined, text, layout.placement, search)

@@ -160,8 +160,14 @@ fn Writer.set_aside_unused_notes(edit self) {
   }
 }
 
-pub fn write(essay: Essay, layout: Layout) -> Document {
-  choice = if layout.placement is :inline { inlining.choose(essay) } else { inlining.Choice {} }
+// The mentioned notes don't go inline.
+pub fn write(essay: Essay, layout: Layout, mentioned: Set<NoteId> = Set()) -> Document {
+  choice = if layout.placement is :inline {
+    inlining.choose(essay, mentioned)
+  } else {
+    inlining.Choice {}
+  }
+
   var writer = Writer {
     essay,
     inline_notes: choice.inline_notes,
