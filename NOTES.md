@@ -81,8 +81,8 @@ None.
 - A range that becomes a list loses any line break in it, except that a hard one follows the first comma.
 - A new number gains a backslash only if its line would begin a list in the document as written.
 - With `--place inline`, a range after a singular word is judged as if its own notes kept numbers. If
-  two such ranges can't both stay whole, the one with fewer other mentioned or numbered notes inside it
-  is kept, or else the first, counting a file's running text before its notes.
+  two such ranges would each part the other, the one with the smaller gap is kept, or else the first,
+  counting a file's running text before its notes.
 - Nothing is written if new numbers would change how a mention is read, as when `[note 2]` would become
   the defined link `[note 1]`, or `nn. 1–3–5` would become `nn. 2, 4, 6–5`. So too if tidying again
   would put another note inline, and change a mention.

@@ -21,9 +21,11 @@ fn shape_of(numbers: [Int]) -> Shape {
   if has_no_gap { :run(sorted[0], sorted[sorted.size - 1]) } else { :scattered(sorted) }
 }
 
+fn number_of(id: NoteId, document: Document) -> Int? { document.labels.get(id)?.to_int() }
+
 fn numbers_of(notes: [NoteId], document: Document) -> List<Int>? {
   var numbers = List<Int>()
-  for id in notes { numbers.push(try document.labels.get(id)?.to_int()) }
+  for id in notes { numbers.push(try number_of(id, document)) }
   numbers
 }
 
@@ -106,16 +108,58 @@ fn Trial.new(essay: Essay, layout: Layout, naming: [MentionId]) -> Trial {
   Trial { document: writer.write(essay, layout, mentioned), mentioned }
 }
 
+fn Trial.can_renumber(self, mention: Mention) -> Bool { new_shapes(mention, @document) is not none }
+
+fn Trial.numbers(self, mention: Mention) -> List<Int> {
+  numbers_of(mention.all_notes(), @document) else panic("a mentioned note has a number")
+}
+
+// Of the ranges that would need commas in this trial, some are only parted by the others' notes.
+// Returns those that are whole once the rest are lost, trying the narrowest gaps first.
+fn Trial.ranges_that_close_up(
+  self,
+  essay: Essay,
+  whole: [MentionId],
+  parted: [MentionId],
+) -> List<MentionId> {
+  var is_needed = List.filled(@document.labels.size + 1, false)  // by number
+  for id, obstacle in @document.obstacles {
+    if obstacle is not :mentioned and number_of(id, @document) is some(number) {
+      is_needed[number] = true
+    }
+  }
+
+  for id in whole {
+    for number in @numbers(essay.mentions[id]) { is_needed[number] = true }
+  }
+
+  var ranges = parted.map(id => (id, @numbers(essay.mentions[id]).sorted()))
+  var closed = List<MentionId>()
+  ranges.sort_by_int(((_, numbers)) => numbers[numbers.size - 1] - numbers[0] - numbers.size)
+  for (id, numbers) in ranges {
+    span = is_needed[numbers[0]..=numbers[numbers.size - 1]]
+    if span.count(needed => needed) > numbers.count(number => is_needed[number]) { continue }
+    for number in numbers { is_needed[number] = true }
+    closed.push(id)
+  }
+
+  closed
+}
+
 // A range that would need commas is lost, so its notes are free to go inline. That changes the
 // numbers, and so the mentions that are left are tried again.
 fn settled_trial(essay: Essay, layout: Layout) -> Trial {
   var naming = List.filled_by(essay.mentions.size, id => MentionId(id))
   naming.retain(id => essay.mentions[id].notes is not none)
+  first = Trial(essay, layout, naming)
+  parted = naming.filter(id => not first.can_renumber(essay.mentions[id]))
+  if layout.placement is not :inline or parted.is_empty() { return first }
+  naming.retain(id => first.can_renumber(essay.mentions[id]))
+  naming += first.ranges_that_close_up(essay, naming, parted)
   loop {
     trial = Trial(essay, layout, naming)
-    kept = naming.filter(id => new_shapes(essay.mentions[id], trial.document) is not none)
-    if layout.placement is not :inline or kept.size == naming.size { return trial }
-    naming = kept
+    if naming.all(id => trial.can_renumber(essay.mentions[id])) { return trial }
+    naming.retain(id => trial.can_renumber(essay.mentions[id]))
   }
 }
 

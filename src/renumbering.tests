@@ -145,3 +145,19 @@ test "a range is lost if a note that another lost range frees brings a number in
   expect tidied(text, :inline).document
     == "^[a][^1][^1]^[c]^[b[^2]]^[d] note 1–2; note 5–6\n\n[^1]: e\n\n[^2]: f\n"
 }
+
+test "a range that only a lost range's notes would part is kept" {
+  prose = each("note 3–4; note 7–8[^x]", "note 7–8[^x]; note 3–4")
+  expect first_line_inline(prose, "3 7 4 x 8") == "[^1]^[7][^2][^3]^[8]"
+  expect renumbered(prose, "3 7 4 x 8", :inline) == prose.replace("3–4", "1–2").replace("x", "3")
+}
+
+test "a range that's whole in any case outranks one that it parts" {
+  expect renumbered("note 7–8; note 3–4", "7 3 4 8", :inline) == "note 7–8; note 1–2"
+  expect renumbered("note 3–4; note 4–6", "3 5 4 6", :inline) == "note 3–4; note 1–3"
+}
+
+test "of two ranges that would part each other, the one with the smaller gap or the first is kept" {
+  expect renumbered("note 7–8; note 3–4", "3 7 4 8", :inline) == "note 1–2; note 3–4"
+  expect renumbered("note 7–8; note 3–5", "3 7 4 5 8", :inline) == "note 7–8; note 1–3"
+}
