@@ -2,7 +2,9 @@
 // last defense, the finished document is read again, and compared with the essay that it came from.
 // What the writer may change is spelled out here afresh, so that one slip can't be in both.
 import ./draft { excerpt_bytes }
-import ./essay { Essay, Note, NoteId, Piece, reference_mark }
+import ./essay { Essay, Mention, MentionId, Note, NoteId, Piece, reference_mark }
+import ./mentions { one_line }
+import ./renumbering { Fate }
 import ./spans { MentionSearch }
 import ./writer { Placement }
 
@@ -183,6 +185,52 @@ fn Matching.check_next_names(self, before: Essay, after: Essay) {
   }
 }
 
+fn misread_mention(mention: Mention) -> Misread { Misread { near: one_line(mention.wording.text) } }
+
+// Whether the mention names some notes, and the other names just their partners.
+fn Matching.name_same_notes(self, mention: Mention, other: Mention) -> Bool {
+  mention.notes is not none
+    and mention.all_notes().map(id => @partners[id]).sorted() == other.all_notes().sorted()
+}
+
+// A mention reads as it did unless the list says how it changed, and names the same notes unless
+// the list says that it was left as written.
+fn Matching.compare_mentions(self, mention: Mention, other: Mention, fate: Fate) {
+  quote = if fate is :renumbered(now) { now } else { one_line(mention.wording.text) }
+  if one_line(other.wording.text) != quote { fail misread_mention(mention) }
+  if fate is not :skipped | :lost and not @name_same_notes(mention, other) {
+    fail misread_mention(mention)
+  }
+}
+
+fn mentions_by_holder(joined: Essay) -> Map<NoteId?, List<MentionId>> {
+  var found = Map<NoteId?, List<MentionId>>()
+  for id, mention in joined.mentions { found.get_or_insert(mention.holder, []).push(id) }
+  found
+}
+
+fn Matching.check_mentions(self, before: Essay, after: Essay, fates: [Fate]) {
+  written = mentions_by_holder(after)
+  for holder, ids in mentions_by_holder(before) {
+    for index, id in ids {
+      mention = before.mentions[id]
+      others = written.get(holder.map(note => @partners[note])) else fail misread_mention(mention)
+      other = others.get(index) else fail misread_mention(mention)
+      @compare_mentions(mention, after.mentions[other], fates[id])
+    }
+  }
+
+  if after.mentions.size != before.mentions.size { fail Misread { near: "the mentions" } }
+}
+
+// A note's text can keep another from going inline, as with a stray backtick. Once it has moved, a
+// second run would put that one inline, and the numbers after it would change.
+fn check_mentions_stay(written: Essay) {
+  for id, fate in renumbering.renumber(written, writer.Layout { placement: :inline }).fates {
+    if fate is :renumbered(_) { fail misread_mention(written.mentions[id]) }
+  }
+}
+
 fn cited_in_running_text(joined: Essay) -> List<NoteId> {
   joined.sections.flat_map(section => essay.cited_notes(section.text))
 }
@@ -238,20 +286,27 @@ fn check_labels(after: Essay) {
   if not run_in_order(uses.map(((_, number)) => number)) { fail Misread { near: "the numbers" } }
 }
 
-// The essay with a `#` in place of each mention's numbers, unless it has no mentions. After those,
+// The essay with `…` in place of each mention's numbers, unless it has no mentions. After those,
 // `\.` and `\)` read as `.` and `)`.
 fn masked(joined: Essay) -> Essay? {
   if joined.mentions.is_empty() { return none }
   joined.respelled((id, text) => {
     rest = joined.mentions[id].wording.cut_numbers(text).1
-    "#{if rest.first_bytes(2) is "\\." | "\\)" { rest[1..] } else { rest }}"
+    "…{if rest.first_bytes(2) is "\\." | "\\)" { rest[1..] } else { rest }}"
   })
 }
 
 // Fails unless the document has the same text and notes, every reference leads to the same one, and
-// the notes are numbered and put inline by the rules.
-pub fn check(sources: Essay, document: Str, placement: Placement, search: MentionSearch? = none) {
+// the notes are numbered and put inline by the rules. `fates` is what's listed for each mention.
+pub fn check(
+  sources: Essay,
+  document: Str,
+  placement: Placement,
+  search: MentionSearch? = none,
+  fates: [Fate] = [],
+) {
   claim if succeeds { compare_running_text returned _ and check_labels returned _ }
+  claim if succeeds { Matching.check_mentions returned _ }
 
   // The reader drops one byte-order mark, and any that the document begins with is text.
   written = essay.join([draft.read("\u{feff}{document}", search)])
@@ -288,4 +343,6 @@ pub fn check(sources: Essay, document: Str, placement: Placement, search: Mentio
   compare_links(before, after)
   matching.check_next_names(before, after)
   check_labels(after)
+  matching.check_mentions(before, after, fates)
+  if placement is :inline { check_mentions_stay(written) }
 }

@@ -131,3 +131,43 @@ test "a note that was wrongly taken to be used, and so was never written, is mis
   before.notes[0].kind = :labeled
   expect check(before, "a\n", :end) fails Misread { near: "[^x]" }
 }
+
+fn check_with_mentions(source: Str, document: Str, fates: [Fate]) {
+  search = MentionSearch { link_names: Set() }
+  check(essay.join([draft.read(source, search)]), document, :end, search, fates)
+}
+
+const mentioning = "[^2][^1] note 1; 3 n. 1; note 9.\n\n[^1]: a\n[^2]: nn. 1–2"
+const renumbered = "[^1][^2] note 2; 3 n. 1; note 9.\n\n[^1]: nn. 1–2\n\n[^2]: a\n"
+const listed: List<Fate> = [:renumbered("note 2"), :skipped, :lost, :unchanged]
+
+test "a mention only changes as it's listed, and nothing changes around it" {
+  check_with_mentions(mentioning, renumbered, listed)
+  (part, by) = each(
+    ("note 2", "note 1"),
+    ("note 2", "Note 2"),
+    ("note 2", "note 2a"),
+    ("note 2", "note …"),
+    ("note 2;", "note 2"),
+    ("note 2;", "note 2\\;"),
+    ("3 n. 1", "3 n. 2"),
+    ("note 9", "note 2"),
+    ("1–2", "1, 2"),
+    ("1–2", "1"),
+    ("[^2]: a", "[^2]: a note 1"),
+  )
+  expect check_with_mentions(mentioning, renumbered.replace(part, by), listed) fails Misread { .. }
+}
+
+test "a mention that isn't listed as skipped or lost has to name the same notes" {
+  (first, third): (Fate, Fate) =
+    each((:unchanged, :lost), (:renumbered("note 1"), :lost), (:lost, :unchanged))
+  document = renumbered.replace("note 2", "note 1")
+  check_with_mentions(mentioning, document, [:lost, :skipped, :lost, :unchanged])
+  expect check_with_mentions(mentioning, document, [
+    first,
+    :skipped,
+    third,
+    :unchanged,
+  ]) fails Misread { .. }
+}

@@ -1,3 +1,4 @@
+import ./read_back { Misread }
 import ./tidy { Outcome, Source }
 import ./writer { Placement }
 
@@ -160,4 +161,20 @@ test "a range that's whole in any case outranks one that it parts" {
 test "of two ranges that would part each other, the one with the smaller gap or the first is kept" {
   expect renumbered("note 7–8; note 3–4", "3 7 4 8", :inline) == "note 1–2; note 3–4"
   expect renumbered("note 7–8; note 3–5", "3 7 4 5 8", :inline) == "note 7–8; note 1–3"
+}
+
+test "nothing is written if a new number would make a link's name" {
+  expect tidied("See [note 2].[^2]\n\n[note 1]: /u\n\n[^2]: a") fails Misread {
+    near: "See [note …].",
+  }
+}
+
+test "nothing is written if a list would run on into what follows it" {
+  expect tidied(essay_with("nn. 5–6–3", "5 x 6")) fails Misread { .. }
+}
+
+test "nothing is written if tidying again would change a mention" {
+  text = "[^a]^[`][^2]\n\nnote 2\n\n[^a]: `b`\n[^2]: c"
+  expect tidied(text).document.contains("note 3")
+  expect tidied(text, :inline) fails Misread { near: "note 3" }
 }

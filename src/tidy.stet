@@ -28,6 +28,7 @@ pub fn tidy(sources: [Source], layout: writer.Layout) -> Outcome {
       result.document,
       layout.placement,
       mention_search(sources, layout),
+      _,
     ) returned _
   }
 
@@ -39,7 +40,7 @@ pub fn tidy(sources: [Source], layout: writer.Layout) -> Outcome {
   document = writer.write(finished, layout, renumbered.mentioned)
   is_crlf = sources.first() is some(first) and uses_crlf(first.text)
   text = if is_crlf { document.text.replace("\n", "\r\n") } else { document.text }
-  read_back.check(joined, text, layout.placement, search)
+  read_back.check(joined, text, layout.placement, search, renumbered.fates)
   names = sources.map(source => copy source.name)
   findings = report.findings(names, drafts, finished, document, renumbered.fates)
   Outcome {
