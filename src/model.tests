@@ -33,7 +33,19 @@ pub table Form   | template: Str                    | margin: Str? | level: Int?
   fenced_code    | "~~~\n[^1]: a\n\n\t# b \n~~~\n%" | ""           | none
 }
 
-pub type Item = cite(Label) | aside | wrapped_aside | code | wrap
+// A mention, with the text around it. It may run on to another line at the `~`.
+pub table Saying | before: Str | template: Str    | after: Str | labels: List<Label> {
+  single         | "; "        | "Note 1"         | ""         | [:one]
+  bracketed      | " 12 "      | "(n 2"           | ")"        | [:two]
+  wrapped        | "; "        | "fn.~2"          | ". on"     | [:two]
+  listed         | "; "        | "notes 2,~and 1" | ""         | [:two, :one]
+  range          | "; "        | "nn. 1–2"        | ""         | [:one, :two]
+  singular_range | "; "        | "note 1–2"       | ""         | [:one, :two]
+  other_book     | " 12, "     | "n. 1"           | ""         | []
+  falling        | "; "        | "nn. 2–1"        | ""         | []
+}
+
+pub type Item = cite(Label) | aside | wrapped_aside | code | wrap | mention(Saying)
 pub data Prose { form: Form, items: List<Item> }
 
 // All citations have the same words, so they're duplicates. No other notes are alike.
@@ -48,6 +60,7 @@ fn draw_prose(edit rng: random.Rng, max_items: Int) -> Prose {
   for _ in 0..rng.below(max_items + 1) {
     others: List<Item> = [:aside, :wrapped_aside, :code, :wrap]
     items.push(if rng.below(2) == 0 { :cite(draw_label(edit rng)) } else { others[rng.below(4)] })
+    if rng.below(3) == 0 { items.push(:mention(Saying.all[rng.below(Saying.all.size)])) }
   }
 
   // Only the first two forms can go inline, so they come up more often.
@@ -76,7 +89,8 @@ pub fn draw_file(edit rng: random.Rng) -> List<Block> {
 data Place { file: Int, line: Int }
 
 // A note has a name that no other has, and that's also its first word.
-type Part = words(Text) | link(Link)
+type Part = words(Text) | link(Link) | mention(Mention)
+data Mention { saying: Saying, wrap: Text, names: List<Text>, place: Place }
 data Link { name: Text, place: Place, form: Form }
 type Origin = labeled | aside | missing
 data Note { origin: Origin, label: Text = "", place: Place, passage: Passage }
@@ -85,6 +99,7 @@ data Passage { form: Form = :paragraph, parts: List<Part> = [] }
 pub type Model {
   pub sources: List<Source> = [],
   can_wrap: Bool,
+  has_singular_range: Bool = false,
   body: List<Passage> = [],
   notes: Map<Text, Note> = Map(),  // by name, in the sources' order
 }
@@ -126,6 +141,20 @@ fn Model.add_prose(edit self, contents: [Block], index: Int, top: Place) -> (Tex
 
         text.add("[^{label.text}]")
         parts.push(:link(Link { name, place, form: prose.form }))
+        continue
+      }
+      :mention(wanted) => {
+        // The rules for two such ranges that part each other have tests of their own.
+        is_second = wanted is :singular_range and replace(edit @has_singular_range, true)
+        saying: Saying = if is_second { :range } else { wanted }
+        names = saying.labels.map(label => {
+          "w{top.file}-{note_for(contents, index, label) else return "nothing"}"
+        })
+
+        text.add("{saying.before}{saying.template.replace("~", wrap)}{saying.after}")
+        parts.push(:words(saying.before))
+        parts.push(:mention(Mention { saying, wrap, names, place }))
+        parts.push(:words(saying.after))
         continue
       }
       :aside | :wrapped_aside => {
@@ -224,8 +253,16 @@ fn Model.unused(self) -> List<Text> {
   @notes.keys().filter(name => @notes[name].origin is :labeled and not used.has(name))
 }
 
-pub fn Model.has_faults(self) -> Bool {
+fn Model.mentions(self) -> List<Mention> {
+  passages = @body + @notes.values().map(note => copy note.passage)
+  passages.flat_map(passage => {
+    passage.parts.filter_map(part => if part is :mention(mention) { copy mention } else { none })
+  })
+}
+
+pub fn Model.has_faults(self, layout: Layout) -> Bool {
   @notes.any((name, note) => note.origin is :missing or @first_with_label(name) != name)
+    or @findings(layout).any(finding => finding.contains("lost mention"))
 }
 
 // The first note in this one's file that has the very same label.
@@ -259,6 +296,8 @@ type Page {
   model: read Model,
   layout: Layout,
   spare: Map<Text, Text> = Map(),  // the labels of unused and missing notes
+  mentioned: List<Text>,
+  numbers: Map<Text, Int>,  // as an earlier page had them, since a mention can look ahead
   numbered: List<Text> = [],
   written_count: Int = 0,
   paragraphs: List<Text> = [],
@@ -274,12 +313,45 @@ fn joined(text: Str) -> Text {
   text.lines().map(line => line.trim_start_chars(ascii_set("> "))).join(" ")
 }
 
-fn Page.show(edit self, passage: Passage, is_unused: Bool = false) -> Text {
+fn Page.obstacle(self, name: Text) -> Text? {
+  @model.obstacle(name) else if @mentioned.has(name) { "is mentioned by number" } else { none }
+}
+
+// The mention's new template, unless it's skipped or lost.
+fn Page.renumber(self, mention: Mention) -> Text? {
+  numbers = mention.names.filter_map(name => @numbers.get(name))
+  if numbers.is_empty() or numbers.size < mention.names.size { return none }
+  (low, high) = (try numbers.min(), try numbers.max())
+  match mention.saying {
+    :single => "Note {low}"
+    :bracketed => "(n {low}"
+    :wrapped => "fn.~{low}"
+    :listed => "notes {numbers[0]},~and {numbers[1]}"
+    :range => if high == low + 1 { "nn. {low}–{high}" } else { "nn. {low}, {high}" }
+    :singular_range if high == low + 1 => "note {low}–{high}"
+    :singular_range | :other_book | :falling => none
+  }
+}
+
+fn Page.show_mention(self, mention: Mention, is_inline: Bool) -> Text {
+  new = if @layout.renumbers_mentions { @renumber(mention) } else { none }
+  text = (new else "{mention.saying.template}").replace("~", mention.wrap)
+  begins_list = new == "fn.~1" and mention.wrap.has('\n') and not is_inline
+  if begins_list { "{text}\\" } else { text }
+}
+
+fn Page.show(
+  edit self,
+  passage: Passage,
+  is_unused: Bool = false,
+  is_inline: Bool = false,
+) -> Text {
   var text = ""
   for part in passage.parts {
     match part {
       :words(words) => text.add(words)
       :link(link) => text.add(@show_link(link.name, is_unused))
+      :mention(mention) => text.add(@show_mention(mention, is_inline))
     }
   }
 
@@ -290,8 +362,8 @@ fn Page.show_link(edit self, name: Text, is_in_unused: Bool) -> Text {
   note = copy @model.notes[name]
   if is_in_unused and note.origin is :aside { return "^[{@show(note.passage)}]" }
   if @spare.get(name) is some(label) { return "[^{label}]" }
-  if @layout.placement is :inline and @model.obstacle(name) is none {
-    return "^[{joined(@show(note.passage))}]"
+  if @layout.placement is :inline and @obstacle(name) is none {
+    return "^[{joined(@show(note.passage, is_inline: true))}]"
   }
 
   @numbered.push_unique(name)
@@ -312,8 +384,10 @@ fn Page.add_numbered_notes(edit self) {
   }
 }
 
-fn Model.page(self, layout: Layout) -> Page {
-  var page = Page { model: self, layout }
+fn Model.page_with(self, layout: Layout, mentioned: List<Text>, numbers: Map<Text, Int>) -> Page {
+  from self
+
+  var page = Page { model: self, layout, mentioned, numbers }
   unused = @unused()
   for name, note in @notes {
     if unused.has(name) { page.set_spare(name, "unused-") }
@@ -331,6 +405,27 @@ fn Model.page(self, layout: Layout) -> Page {
   if not unused.is_empty() { page.paragraphs.push("<!-- Unused notes -->") }
   for name in unused { page.add_note(page.spare[name], name) }
   page
+}
+
+// The page on which these mentions' notes keep numbers.
+fn Model.page_naming(self, layout: Layout, mentions: [Mention]) -> Page {
+  from self
+
+  mentioned = mentions.flat_map(mention => copy mention.names)
+  var numbers = Map<Text, Int>()
+  for index, name in @page_with(layout, mentioned, Map()).numbered { numbers[name] = index + 1 }
+  @page_with(layout, mentioned, numbers)
+}
+
+fn Model.page(self, layout: Layout) -> Page {
+  if not layout.renumbers_mentions { return @page_naming(layout, []) }
+  unused = @unused()
+  found = @mentions().filter(mention => {
+    mention.names.all(name => @notes.has(name) and not unused.has(name))
+  })
+
+  hopeful = @page_naming(layout, found)
+  @page_naming(layout, found.filter(mention => hopeful.renumber(mention) is not none))
 }
 
 pub fn Model.document(self, layout: Layout) -> Text {
@@ -382,7 +477,7 @@ pub fn Model.findings(self, layout: Layout) -> List<Text> {
     if unused.has(name) {
       found.push((note.place, "unused note: {page.name(name)} is set aside"))
     } else if layout.placement is :inline and page.numbered.has(name) {
-      reason = @obstacle(name) else panic("it would have gone inline")
+      reason = page.obstacle(name) else panic("it would have gone inline")
       found.push((note.place, "not inline: {page.name(name)} {reason}"))
     }
   }
@@ -393,6 +488,20 @@ pub fn Model.findings(self, layout: Layout) -> List<Text> {
     if first == name { continue }
     detail = "{page.name(name)} reads like {page.name(first)} at {@notes[first].place.text()}"
     found.push((@notes[name].place, "likely duplicate: {detail}"))
+  }
+
+  for mention in @mentions() {
+    if not layout.renumbers_mentions { break }
+    quote = mention.saying.template.replace("~", " ")
+    if mention.saying is :other_book {
+      found.push((mention.place, "skipped mention: {quote} follows a number"))
+    } else if page.renumber(mention)?.replace("~", " ") is some(new) {
+      if new != quote {
+        found.push((mention.place, "renumbered mention: {quote} is now {new}"))
+      }
+    } else {
+      found.push((mention.place, "lost mention: {quote} can't be renumbered"))
+    }
   }
 
   found.sort_by(((place, _)) => (place.file, place.line))

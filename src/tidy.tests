@@ -11,7 +11,7 @@ fn compare_with_model(essay: Model, layout: Layout) {
   outcome = tidy(essay.sources, layout)
   expect outcome.document == essay.document(layout)
   expect outcome.report == essay.findings(layout)
-  expect outcome.has_faults == essay.has_faults()
+  expect outcome.has_faults == essay.has_faults(layout)
 }
 
 test "matches a plain model" (first: List<Block>, second: List<Block>, layout: Layout) {
@@ -22,9 +22,13 @@ test "busy essays match the model in every placement" (seed: u32, section_level:
   var rng = random.new(seed)
   essay = Model.of(List.filled_by(3, _ => model.draw_file(edit rng)))
   for placement in Placement.all {
-    compare_with_model(essay, Layout { placement, section_level })
+    for renumbers_mentions in [false, true] {
+      compare_with_model(essay, Layout { placement, section_level, renumbers_mentions })
+    }
   }
 }
+
+fn without_mentions(layout: Layout) -> Layout { Layout { ..layout, renumbers_mentions: false } }
 
 test "going by way of another placement loses nothing" (
   first: List<Block>,
@@ -34,8 +38,11 @@ test "going by way of another placement loses nothing" (
 ) {
   // A note that has been inline keeps its lines joined.
   essay = Model.of([first, second], can_wrap: by_way_of.placement is not :inline)
-  halfway = Source { name: "in.md", text: tidy(essay.sources, by_way_of).document }
-  expect tidy([halfway], layout).document == essay.document(layout)
+
+  // A lost mention may find a note once the files are joined, so this leaves mentions alone.
+  (outward, onward) = (without_mentions(by_way_of), without_mentions(layout))
+  halfway = Source { name: "in.md", text: tidy(essay.sources, outward).document }
+  expect tidy([halfway], onward).document == essay.document(onward)
 }
 
 const scraps: List<Text> = [
