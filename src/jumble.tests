@@ -169,3 +169,86 @@ test "no jumbled note is lost or written twice, or goes inline with two paragrap
     }
   }
 }
+
+// Each mention is between `?` and `!`, and then come its old labels as letters. The note with each
+// of those labels is that letter in capitals.
+const sayings: List<Text> = [
+  "?note 7!g",
+  "?n.\n8!h",
+  "?nn. 7–9!ghi",
+  "?nn. 7 -\n8!gh",
+  "?notes 9 and\n    7!gi",
+  "?(n 8–9!hi",
+]
+
+fn with_mentions(seed: u32) -> Text {
+  var rng = random.new(seed), text = ""
+  citing: List<Text> = ["[^7]", "[^8]", "[^9]", "[^x]", "^[", "]", "\n\n[^x]: ", " note\n8. a"]
+  for _ in 0..rng.below(30) {
+    scraps = match rng.below(3) {
+      0 => sayings[..]
+      1 => citing[..]
+      else => markup[..]
+    }
+
+    text.add(scraps[rng.below(scraps.size)])
+  }
+
+  "{text}\n\n[^7]: G\n[^8]: H\n[^9]: I\n"
+}
+
+fn renumbered(text: Str, placement: Placement) -> tidy.Outcome {
+  tidy.tidy([Source { name: "in.md", text }], Layout { placement, renumbers_mentions: true })
+}
+
+fn numbers_in(mention: Str) -> List<Int> {
+  numbers = mention.replace("–", "-")
+    .split_in(ascii_set_where(byte => not byte.is_digit()))
+    .filter_map(part => part.to_int())
+  if not (mention.contains("–") or mention.has('-')) { return numbers }
+  List.filled_by(numbers[1] - numbers[0] + 1, index => numbers[0] + index)
+}
+
+test "a jumbled mention is as it was written, or is listed and names the same notes" (
+  seed: u32,
+  placement: Placement,
+) {
+  outcome = renumbered(with_mentions(seed), placement)
+  for part in outcome.document.split('?').list()[1..] {
+    (mention, some(rest)) = part.cut('!') else panic("a mention has its `!`")
+    letters = rest[..rest.bytes.skip(0, ascii_set("ghi"))]
+    quote = mention.words().list().join(" ")
+    if sayings.any(saying => saying.words().list().join(" ") == "?{quote}!{letters}") { continue }
+    expect outcome.report.any(line => line.ends_with(" is now {quote}"))
+    named = numbers_in(mention).map(number => {
+      note = outcome.document.cut_text("\n[^{number}]: ").1 else panic("the number has a note")
+      note[..1].lower_ascii()
+    })
+
+    expect named.sorted().join("") == letters
+  }
+}
+
+// Leaves out the tagged mentions, and the number of any other.
+fn outside_mentions(document: Str) -> Text {
+  var text = document.split('?').map(part => part.cut('!').1 else part).join("?")
+  for number in 1..=9 {
+    text = text.replace("{number}\\. a", "#. a").replace("{number}. a", "#. a")
+  }
+
+  text
+}
+
+test "renumbering jumbled mentions changes only numbers, and only once" (
+  seed: u32,
+  placement: Placement,
+) {
+  source = with_mentions(seed)
+  once = renumbered(source, placement).document
+  again = renumbered(once, placement)
+  expect not again.report.any(line => line.contains("renumbered mention"))
+  expect again.document.count("\\") == once.count("\\")
+  if placement is not :inline {
+    expect outside_mentions(once) == outside_mentions(tidied(source, placement).document)
+  }
+}
