@@ -178,3 +178,10 @@ test "nothing is written if tidying again would change a mention" {
   expect tidied(text).document.contains("note 3")
   expect tidied(text, :inline) fails Misread { near: "note 3" }
 }
+
+test "a mention ends with its heading or its row" {
+  expect renumbered("# nn. 7 -\n8", "7 8") == "# nn. 1 -\n8"
+  expect renumbered("a | b\n-|-\nnotes 8 and\n7", "7 8") == "a | b\n-|-\nnotes 2 and\n7"
+  expect tidied("[^7]\n\n[^x]: # nn. 7 -\n8\n\n[^7]: a").document
+    == "[^1]\n\n8\n\n[^1]: a\n\n<!-- Unused notes -->\n\n[^unused-x]: # nn. 1 -\n"
+}
