@@ -83,6 +83,7 @@ None.
 - With `--place inline`, a range after a singular word is judged as if its own notes kept numbers. If
   two such ranges would each part the other, the one with the smaller gap is kept, or else the first,
   counting a file's running text before its notes.
-- Nothing is written if new numbers would change how a mention is read, as when `[note 2]` would become
-  the defined link `[note 1]`, or `nn. 1–3–5` would become `nn. 2, 4, 6–5`. So too if tidying again
-  would put another note inline, and change a mention.
+- A mention is also lost if commas would run on into what follows it, as when `nn. 1–3 to 9` would
+  become `nn. 2, 4, 6 to 9`.
+- Nothing is written if new numbers would make markup, as when `[note 2]` would become the defined link
+  `[note 1]`. So too if tidying again would put another note inline, and so change a mention.

@@ -26,6 +26,12 @@ pub data Wording {
   items: List<Item>,
   is_plural: Bool,
   follows_number: Bool,  // It cites another book, as in "Smith, 12 n. 2".
+  runs_on: Bool,  // What follows would make a range of its last number, as in "nn. 1–3 to 5".
+}
+
+// Whether commas in this item would be read as a list of the same numbers.
+pub fn Wording.allows_commas(self, item: Int) -> Bool {
+  @is_plural and not (@runs_on and item == @items.size - 1)
 }
 
 // The size of the word and the space after it.
@@ -145,6 +151,7 @@ fn mention_at(text: Str, from: Int, to: Int) -> Found? {
     items,
     is_plural,
     follows_number: ends_with_number_and_space(text[..from]),
+    runs_on: after_range_joiner(rest) is some(end) and leading_number(end) is not none,
   }
 
   Found { start, wording }

@@ -32,9 +32,9 @@ fn numbers_of(notes: [NoteId], document: Document) -> List<Int>? {
 // Returns none if the mention has to be left as it's written.
 fn new_shapes(mention: Mention, document: Document) -> List<Shape>? {
   var shapes = List<Shape>()
-  for notes in try mention.notes {
+  for item, notes in try mention.notes {
     shape = shape_of(try numbers_of(notes, document))
-    if shape is :scattered(_) and not mention.wording.is_plural { return none }
+    if shape is :scattered(_) and not mention.wording.allows_commas(item) { return none }
     shapes.push(shape)
   }
 

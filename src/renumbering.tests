@@ -169,8 +169,11 @@ test "nothing is written if a new number would make a link's name" {
   }
 }
 
-test "nothing is written if a list would run on into what follows it" {
-  expect tidied(essay_with("nn. 5–6–3", "5 x 6")) fails Misread { .. }
+test "a range is lost if its last number would begin another range in a list" {
+  rest = each("–3", " to 9")
+  expect tidied(essay_with("nn. 5–6{rest}", "5 x 6")).report
+    == ["a:3: lost mention: nn. 5–6 can't be renumbered"]
+  expect renumbered("nn. 5–6, 6–7{rest}", "5 x 6 7") == "nn. 1, 3, 3–4{rest}"
 }
 
 test "nothing is written if tidying again would change a mention" {
