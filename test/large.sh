@@ -57,3 +57,36 @@ for line in '<!-- -->' ':::' '1\. \[S\]\\: Yes.*'; do
   test "$(grep -cx "$line" mended.md)" = 25000
 done
 "$PROGRAM" mended.md 2> findings | cmp - mended.md
+
+# The twenty drafts again, and now each claim mentions its own note and the two before it.
+for draft in draft*.md; do
+  awk '/^Claim/ { n = $5; gsub(/[^0-9]/, "", n); n += 0; if (n < 2499) $0 = $0 " See note " n "-" n + 2 } 1' \
+    "$draft" > "mentions-$draft"
+done
+for place in end section inline; do
+  "$PROGRAM" --mentions --place "$place" mentions-draft*.md > mentions.md 2> findings
+  test "$(grep -c 'renumbered mention' findings)" = 49960
+  awk '
+    /^Claim/ && ++cited && NF > 5 { ++seen; if ($8 != cited - 2 "-" cited) bad = 1 }
+    END { exit bad || seen != 49960 }
+  ' mentions.md
+  "$PROGRAM" --mentions --place "$place" mentions.md 2> findings | cmp - mentions.md
+done
+
+# Each range is parted by the next one's first note, so only some of them can stay whole.
+awk 'BEGIN {
+  for (n = 1; n < 50000; n += 2) print "a[^" n + 2 "][^" n + 1 "] note " n "-" n + 1 "\n"
+  for (n = 2; n <= 50001; n++) print "[^" n "]: " n
+}' > parted.md
+code=0
+"$PROGRAM" --mentions --place inline parted.md > settled.md 2> findings || code=$?
+test "$code" = 1
+test "$(grep -c 'renumbered mention' findings)" = 12500
+
+# One paragraph that's all mentions, or all beginnings of them.
+for part in 'note 1; ' 'notes 1, ' ', 1' '[n.1' '[n.1]' 'n.  ' '_'; do
+  awk -v part="$part" 'BEGIN {
+    printf "a[^1] notes 1"; for (n = 0; n < 100000; n++) printf "%s", part; print "\n\n[^1]: b"
+  }' > many.md
+  "$PROGRAM" --mentions many.md 2> findings | cmp - many.md
+done
