@@ -193,6 +193,9 @@ fn Essay.add_reference(
 
 // Returns none if a range doesn't rise, or if a number leads to no note or to an unused one.
 fn notes_in(item: Item, stretch: Int, scope: Scope, notes: [Note]) -> List<NoteId>? {
+  proved require scope.fits(notes)
+  claim if result is some(ids) { are_used_in(scope.file, ids, notes) }
+
   if not item.is_single_or_rises() { return none }
   var label = copy item.first, found = List<NoteId>()
   loop {
@@ -205,6 +208,11 @@ fn notes_in(item: Item, stretch: Int, scope: Scope, notes: [Note]) -> List<NoteI
 }
 
 fn notes_named(mention: draft.Mention, scope: Scope, notes: [Note]) -> List<List<NoteId>>? {
+  proved require scope.fits(notes)
+  claim if result is some(items) {
+    every ids in items { are_used_in(scope.file, ids, notes) }
+  }
+
   if mention.wording.follows_number { return none }
   var found = List<List<NoteId>>()
   for item in mention.wording.items {
@@ -215,6 +223,8 @@ fn notes_named(mention: draft.Mention, scope: Scope, notes: [Note]) -> List<List
 }
 
 fn Essay.add_mention(edit self, scope: Scope, to: NoteId?, mention: draft.Mention) {
+  proved require scope.fits(@notes)
+
   @text_of(to).push(:mention(@mentions.size))
   @mentions.push(Mention {
     wording: mention.wording,
@@ -411,6 +421,9 @@ pub fn join(drafts: [Draft]) -> Essay {
   }
 
   claim are_distinct(result.notes)
+
+  // A mention never names another file's note, or one that's unused or missing.
+  claim every mention in result.mentions { mention.names_own_notes(result.notes) }
 
   var essay = Essay { links: links_in(drafts) }, last_with_text: Size? = none
   for file, source in drafts {

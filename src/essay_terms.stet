@@ -103,6 +103,17 @@ pub spec fn are_distinct(notes: [Note]) -> Bool {
   }
 }
 
+pub spec fn are_used_in(file: Int, ids: [NoteId], notes: [Note]) -> Bool {
+  every id in ids {
+    id < notes.size and notes[id].kind is :labeled and notes[id].location.file == file
+  }
+}
+
+pub spec fn Mention.names_own_notes(self, notes: [Note]) -> Bool {
+  items = @notes else return true
+  every ids in items { are_used_in(@location.file, ids, notes) }
+}
+
 // The rest are only for the steps of the proof.
 
 // Each note that the scope can give is where it says.
@@ -122,7 +133,8 @@ spec fn Scope.fits(self, notes: [Note]) -> Bool {
 }
 
 // Notes may have been added, or have gained text, but each is still the note that it was. The
-// references that have been added are in this file, and are matched with its notes.
+// references that have been added are in this file, and are matched with its notes. The new
+// mentions name their own files' notes.
 spec fn Essay.grew_from(self, before: Essay, file: Int, definitions: [Definition]) -> Bool {
   before.notes.size <= @notes.size
     and every id, note in before.notes {
@@ -134,6 +146,8 @@ spec fn Essay.grew_from(self, before: Essay, file: Int, definitions: [Definition
     and every at in before.references.size..@references.size {
       @references[at].location.file == file and is_matched(@references[at], @notes, definitions)
     }
+    and before.mentions.is_prefix_of(@mentions)
+    and every at in before.mentions.size..@mentions.size { @mentions[at].names_own_notes(@notes) }
 }
 
 // No note has changed but for this one's text, and any that are new aren't labeled ones.

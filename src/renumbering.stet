@@ -15,10 +15,22 @@ pub data Renumbered {
 // The new numbers of one item. A single number is a run too.
 type Shape = run(low: Int, high: Int) | scattered(List<Int>)
 
+spec fn Shape.names(self, number: Int) -> Bool {
+  match self {
+    :run(low, high) => low <= number <= high
+    :scattered(numbers) => numbers.has(number)
+  }
+}
+
 fn shape_of(numbers: [Int]) -> Shape {
+  // A new range takes in no other note, and leaves none out.
+  claim every number: Int { result.names(number) == numbers.has(number) }
+
   sorted = numbers.sorted()
-  has_no_gap = every at in 1..sorted.size { sorted[at] == sorted[at - 1] + 1 }
-  if has_no_gap { :run(sorted[0], sorted[sorted.size - 1]) } else { :scattered(sorted) }
+  low = sorted[0]
+  if any at in 0..sorted.size { sorted[at] != low + at } { return :scattered(sorted) }
+  prove every number in low..low + sorted.size { sorted[number - low] == number }
+  :run(low, low + sorted.size - 1)
 }
 
 fn number_of(id: NoteId, document: Document) -> Int? { document.labels.get(id)?.to_int() }
