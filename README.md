@@ -9,7 +9,7 @@ Build it with `stet release -o out/footnote-tidier`.
 
 ## Using it
 
-    footnote-tidier [--place end|section|inline] [--section-level N] [-o OUT] FILE...
+    footnote-tidier [--place end|section|inline] [--section-level N] [--mentions] [-o OUT] FILE...
 
 | `--place` | Where the notes go |
 |-|-|
@@ -49,7 +49,7 @@ and lists:
 | Exit code | Meaning |
 |-|-|
 | 0 | The document was written. There may be unused notes or duplicates. |
-| 1 | It was written, but a note is missing, a file repeats a label, a link has two addresses, or a code block or comment is never closed. |
+| 1 | It was written, but a note is missing, a file repeats a label, a link has two addresses, a mention is lost, or a code block or comment is never closed. |
 | 2 | The command line is wrong, the output is a source, or a source can't be read as UTF-8. Nothing was written. |
 | 3 | The document couldn't be saved, or wouldn't have read the same as the sources. |
 
@@ -71,6 +71,35 @@ So that the essay reads the same, `[Smith]: Yes^[a note]` becomes `[Smith]\: Yes
 define a link. Where two numbered lists would become one and the second begins at 1, `<!-- -->` goes
 between them. `Text^[a note][name]` is refused if the note would move and any source defines `[name]`.
 
+## Mentions
+`--mentions` renumbers the notes that your prose mentions, as in "see note 2" or "Smith (n 1)". A
+mention is a whole word, a space and a number. It counts wherever a reference does, even in an unused
+note, but not in a defined link's name.
+- The words are `note`, `notes`, `footnote` and `footnotes` in any case, and `n.`, `nn.`, `fn.` and `(n`
+  in lower case.
+- A space is any run of spaces, no-break spaces and line breaks within a paragraph. After a full stop
+  it's optional.
+- A number is a run of digits that isn't followed by a letter, or by a full stop and a digit.
+- Two numbers joined by `–`, `-`, `--` or `to` are a range, and `21–3` ends at 23.
+- After `notes`, `footnotes` or `nn.`, more numbers and ranges may follow, each after a comma, `and`,
+  `or`, `, and` or `, or`. So "note 1, 44" names only 1.
+
+A number names the note that a reference with that label would lead to from the same spot, and becomes
+that note's new number. A mention isn't a use of the note. A range stays one if its new numbers have no
+gap, with its end in full if either end changed, and otherwise becomes a list. A backslash is added
+where a new number would begin a list, as in `1\.` Likely duplicates are judged with the new numbers.
+With `--place inline`, a note that a mention names keeps a number and goes to the end.
+
+    two.md:3: renumbered mention: nn. 1–3 is now nn. 4, 5, 7
+    two.md:4: skipped mention: n. 2 follows a number
+    two.md:5: lost mention: note 7 can't be renumbered
+    two.md:8: not inline: [^2] (now [^1]) is mentioned by number
+
+Skipped and lost mentions are left as written, and name no note. One is skipped if its word follows a
+digit and a space, with or without a comma, since "Smith, 12 n. 2" cites another book. `(n` never is.
+One is lost if a number leads to no note or an unused one, if a range doesn't rise, or if a range after
+a singular word would need commas.
+
 ## Limits
 The Markdown is CommonMark with GitHub's tables.
 - Text that's indented under MkDocs's `!!! note` is code. A reference there keeps its old label, which
@@ -83,10 +112,17 @@ The Markdown is CommonMark with GitHub's tables.
   blank line.
 - `[name]^[a note]` becomes `[name][^1]`, in which CommonMark no longer takes `[name]` for a link.
   `[name][]^[a note]` is safe.
+- A mention's numbers are matched to labels. If your draft's second note is `[^smith]`, "note 2" doesn't
+  name it.
+- "Please note 3 things" is taken for a mention, unless a comment parts it: `note <!-- -->3 things`.
+- Pandoc counts inline notes when it shows numbers, so with `--place inline` the number that it shows
+  for a note may not be the one that's mentioned.
+- Mend lost mentions before you tidy the document again, since their numbers may now be other notes'.
 - A file behind a pipe can't be protected: `cat a.md | footnote-tidier - -o a.md` replaces a.md.
 - Three unusual inputs take quadratic time: thousands of notes with no numbers that all draw on the
   same few hundred words, thousands of nested lists, and one missing label in thousands of mixtures
-  of case.
+  of case. A range takes time and memory for each number in it, so hundreds of ranges that each name
+  50,000 notes take seconds.
 
 ## What's proved, checked and tested
 The program reads each file's Markdown, joins the files into one essay, writes that out, and reads
@@ -104,6 +140,11 @@ the read-back uses it too, so neither can catch its mistakes.
   its number, and no two share one.
 - A note is chosen to go inline only if it was read as one paragraph, and the essay and its notes hold
   exactly one reference to it. That a note which can go inline does is only tested.
+- A mention is only ever matched with notes of its own file that are in use. Finding mentions, and
+  which of those notes they name, are only tested.
+- The range or list that's chosen for some new numbers has just those numbers. Spelling it is only
+  tested.
+- A note that the writer is told is mentioned isn't chosen to go inline.
 - The maker of `missing-` and `unused-` labels never gives out the same one twice.
 - If two of the links' definitions that were found have one name and different addresses, at least one
   of them is picked for the list. Any that's picked differs from the first of its name. Finding the
@@ -119,25 +160,30 @@ compared with the joined essay, and nothing is written unless:
 - every reference leads to the same note, or still to none, and no note is lost, added or merged;
 - the numbers run from 1, without gaps, in order of first use from the top of the document;
 - a note is inline only if that was asked for, and it had one paragraph and one reference;
-- each note has the same text, byte for byte, apart from labels. One that is or was inline may have
-  its lines joined and its ends trimmed, and a backslash where a line would begin a block;
+- each note has the same text, byte for byte, apart from labels and mentions' numbers. One that is or
+  was inline may have its lines joined and its ends trimmed, and a backslash where a line would begin a
+  block;
 - the running text is the same too, apart from blank lines before a heading with `--place section`;
 - the same links are defined, with the same addresses;
-- no reference to a note has become a link's text, as `[^1][name]` does if `[name]` is defined.
+- no reference to a note has become a link's text, as `[^1][name]` does if `[name]` is defined;
+- each mention, quoted on one line, reads as it did or as the list is to say that it now does, and it
+  names the same notes unless it's to be listed as skipped or lost;
+- with `--place inline`, tidying the document again would change no mention.
 
 After a reference, `\:` and `\(` count as `:` and `(`, and before one in its paragraph, `]\:` counts
-as `]:`. The check's test of the numbers' order is proved to be exact. The rest of it is tested on
-documents that are wrong in each of these ways.
+as `]:`. After a mention, `\.` and `\)` count as `.` and `)`. The check's test of the numbers' order is
+proved to be exact. The rest of it is tested on documents that are wrong in each of these ways.
 
 **Only tested:** everything else, including where notes are placed, which ones count as unused, the
 list of findings, and that a saved document is whole after a crash.
 - Generated essays are compared with a plain model's exact document and findings. They have lists,
-  quotes, tables, code, headings, repeated labels and labels that differ in case, in every layout.
+  quotes, tables, code, headings, mentions, repeated labels and labels that differ in case, in every
+  layout.
 - Jumbled Markdown is judged without the reader: text and notes have to come through unchanged, and
-  tags show where each reference leads and how the numbers run.
+  tags show where each reference leads, what each mention names and how the numbers run.
 - Tables, HTML, links, lists, front matter and escapes are tried against CommonMark's and GitHub's
   rules. Repeated links, boxes, dialogue and lists that meet are tried in quotes, lists and notes too.
-- Tidying again is tested to add no backslash or `<!-- -->`.
-- The built program is run on 50,000 notes.
+- Tidying again is tested to add no backslash or `<!-- -->`, and to change no mention.
+- The built program is run on 50,000 notes, with as many mentions.
 
 The reader hasn't been compared with Pandoc's or GitHub's.
