@@ -29,7 +29,6 @@ fn shape_of(numbers: [Int]) -> Shape {
   sorted = numbers.sorted()
   low = sorted[0]
   if any at in 0..sorted.size { sorted[at] != low + at } { return :scattered(sorted) }
-  prove every number in low..low + sorted.size { sorted[number - low] == number }
   :run(low, low + sorted.size - 1)
 }
 
