@@ -86,9 +86,9 @@ note, but not in a defined link's name.
 
 A number names the note that a reference with that label would lead to from the same spot, and becomes
 that note's new number. A mention isn't a use of the note. A range stays one if its new numbers have no
-gap, with its end in full if either end changed, and otherwise becomes a list. A backslash is added
-where a new number would begin a list, as in `1\.` Likely duplicates are judged with the new numbers.
-With `--place inline`, a note that a mention names keeps a number and goes to the end.
+gap, with its end in full if either end changed, and otherwise becomes a list. A new number that
+would begin a Markdown list is written as `1\.` or `1\)`. Likely duplicates are judged with the new
+numbers. With `--place inline`, a note that a mention names keeps a number and goes to the end.
 
     two.md:3: renumbered mention: nn. 1–3 is now nn. 4, 5, 7
     two.md:4: skipped mention: n. 2 follows a number
