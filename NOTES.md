@@ -1,7 +1,12 @@
 # Notes
 
 ## Open questions about the spec
-None.
+`--unused` is to work with every option and leave the essay as it would be. On two kinds of input that
+breaks a rule below, so for now nothing is written, with exit code 3. Would you rather have the
+document and a warning?
+- The document uses a link that only an unused note defines, and the link would be dead (rules 7, 11).
+- With `--place inline --mentions`, only an unused note keeps some note from going inline, and tidying
+  the document again would put it inline and change a mention (rule 12).
 
 ## Rules that must always hold
 1. Every reference leads to the same note text afterwards. One that had no note still has none.
@@ -17,6 +22,8 @@ None.
 11. No mention changes without being listed, and the rest of my essay and its notes still reads as I
     wrote it.
 12. Tidying a tidied document again with the same options changes no mention.
+13. With `--unused`, the running text, the numbered notes and every label are just as they'd be without
+    it, and the unused notes are in its file and not in the document.
 
 ## Other rules
 - The files are CommonMark with GitHub's tables, and README.md gives the limits of that.
@@ -59,12 +66,18 @@ None.
   begins at 1. Other lists, and blocks of indented code, become one. A list with a note between its
   items gains that blank line. None is left where an item began with a note and goes on, since it
   would end the item.
-- A line that's just the comment `<!-- Unused notes -->` is dropped, and written again if any are.
+- A line that's just the comment `<!-- Unused notes -->` is dropped, and written again if the document
+  has any.
 - A code block or a comment that's open at the end of a file is closed there.
 - Line breaks are CR LF if the first file's first line has one, and otherwise LF. Extra CRs at the end
   of a line are dropped, and so is a byte-order mark at the start of a file.
 - The output can't be a source, even by way of `- < FILE` or `>> FILE`. `> FILE` is refused too, but
   by then the shell has emptied the file.
+- The file for `--unused` can't be a source either. Nor can it be where the document goes, unless that's
+  a device such as a terminal. If that only shows once the file exists, as with a link that led nowhere,
+  the file gets the unused notes, the document isn't written, and the exit code is 3.
+- That file is saved before the document, and if it can't be, the document isn't written. It's left alone
+  if the document is refused or OUT can't be opened, but not if writing the document fails later.
 - Each file's YAML front matter stays where it is, and references in it count.
 - If moving a note would complete some half-written markup around it, such as a link's address or an
   HTML tag with an open quote, nothing is written, and the message quotes the text.
