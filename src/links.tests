@@ -66,7 +66,8 @@ test "just the definitions that differ from the first of their name are listed" 
   }
 
   outcome = tidy.tidy(sources, layout)
-  expect outcome.report.filter(line => line.contains("repeated link")) == expected
+  listed = outcome.report.filter(line => line.split_text(": ").get(1) == "repeated link")
+  expect listed == expected
   expect outcome.has_faults == not expected.is_empty()
 }
 

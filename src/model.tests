@@ -301,6 +301,7 @@ type Page {
   numbered: List<Text> = [],
   written_count: Int = 0,
   paragraphs: List<Text> = [],
+  unused_paragraphs: List<Text> = [],
 }
 
 fn Page.set_spare(edit self, name: Text, prefix: Str) {
@@ -402,8 +403,9 @@ fn Model.page_with(self, layout: Layout, mentioned: List<Text>, numbers: Map<Tex
   }
 
   page.add_numbered_notes()
-  if not unused.is_empty() { page.paragraphs.push("<!-- Unused notes -->") }
+  kept_count = page.paragraphs.size
   for name in unused { page.add_note(page.spare[name], name) }
+  page.unused_paragraphs = page.paragraphs.split_off(kept_count)
   page
 }
 
@@ -428,8 +430,19 @@ fn Model.page(self, layout: Layout) -> Page {
   @page_naming(layout, found.filter(mention => hopeful.renumber(mention) is not none))
 }
 
+fn file_of(paragraphs: [Text]) -> Text { paragraphs.map(text => "{text}\n").join("\n") }
+
 pub fn Model.document(self, layout: Layout) -> Text {
-  @page(layout).paragraphs.map(text => "{text}\n").join("\n")
+  page = @page(layout)
+  if layout.unused_file is not none or page.unused_paragraphs.is_empty() {
+    return file_of(page.paragraphs)
+  }
+
+  file_of(page.paragraphs + ["<!-- Unused notes -->"] + page.unused_paragraphs)
+}
+
+pub fn Model.unused_notes(self, layout: Layout) -> Text? {
+  if layout.unused_file is none { none } else { file_of(@page(layout).unused_paragraphs) }
 }
 
 fn Place.text(self) -> Text { "{@file}.md:{@line}" }
@@ -475,7 +488,8 @@ pub fn Model.findings(self, layout: Layout) -> List<Text> {
   unused = @unused()
   for name, note in @notes {
     if unused.has(name) {
-      found.push((note.place, "unused note: {page.name(name)} is set aside"))
+      line = "unused note: {page.name(name)} is set aside"
+      found.push((note.place, layout.unused_file.map(file => "{line} in {file}") else line))
     } else if layout.placement is :inline and page.numbered.has(name) {
       reason = page.obstacle(name) else panic("it would have gone inline")
       found.push((note.place, "not inline: {page.name(name)} {reason}"))

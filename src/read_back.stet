@@ -296,20 +296,40 @@ fn masked(joined: Essay) -> Essay? {
   })
 }
 
+// The reader drops one byte-order mark, and any that the document begins with is text.
+fn read_document(text: Str, search: MentionSearch?) -> Essay {
+  essay.join([draft.read("\u{feff}{text}", search)])
+}
+
+// The unused notes' own file has all of them and nothing else.
+fn check_apart(document: Str, unused_text: Str, search: MentionSearch?) {
+  kept = read_document(document, search)
+  if unused_notes(kept).first() is some(id) { fail misread_note(kept.notes[id]) }
+  cut = draft.read(unused_text)
+  if not cut.body.is_empty() or not cut.definitions.all(note => note.label.starts_with("unused-")) {
+    fail Misread { near: "the unused notes" }
+  }
+}
+
 // Fails unless the document has the same text and notes, every reference leads to the same one, and
 // the notes are numbered and put inline by the rules. `fates` is what's listed for each mention.
+// If the unused notes have their own file, its text is read as the end of the document.
 pub fn check(
   sources: Essay,
   document: Str,
   placement: Placement,
   search: MentionSearch? = none,
   fates: [Fate] = [],
+  unused_text: Text? = none,
 ) {
   claim if succeeds { compare_running_text returned _ and check_labels returned _ }
   claim if succeeds { Matching.check_mentions returned _ }
 
-  // The reader drops one byte-order mark, and any that the document begins with is text.
-  written = essay.join([draft.read("\u{feff}{document}", search)])
+  written = match unused_text {
+    some(text) => read_document("{document}\n{text}", search)
+    none => read_document(document, search)
+  }
+
   (masked_sources, masked_written) = (masked(sources), masked(written))
   before = masked_sources else sources
   after = masked_written else written
@@ -345,4 +365,5 @@ pub fn check(
   check_labels(after)
   matching.check_mentions(before, after, fates)
   if placement is :inline { check_mentions_stay(written) }
+  if unused_text is some(text) { check_apart(document, text, search) }
 }

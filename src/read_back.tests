@@ -32,6 +32,25 @@ test "every other change is" {
   expect check(original(), sound.replace(part, by), :end) fails Misread { .. }
 }
 
+test "the unused notes' own file has all of them, intact, and nothing else" {
+  (text, notes, unused) =
+    ("a[^1] b[^2] c[^1] d[^missing-m]\n", "\n[^1]: X\n\n[^2]: X\n", "[^unused-u]: U[^2]\n")
+  check(original(), text + notes, :end, unused_text: unused)
+  (document, file): (Text, Text) = each(
+    (text + notes, ""),
+    (sound, ""),
+    (sound, unused),
+    (text, notes + unused),
+    (text + notes, unused.replace("U", "V")),
+    (text + notes, unused.replace("2", "1")),
+  )
+  expect check(original(), document, :end, unused_text: file) fails Misread { .. }
+}
+
+test "the running text doesn't go into the unused notes' file" {
+  expect check(essay_of("a\n\nb"), "a\n", :end, unused_text: "b\n") fails Misread { .. }
+}
+
 test "labels that lead to the right notes, but aren't the right labels" {
   document = each(
     sound.replace("[^2]", "[^3]"),  // a gap

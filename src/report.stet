@@ -140,10 +140,11 @@ fn Reporter.find_link_clashes(edit self) {
   }
 }
 
-fn Reporter.find_displaced(edit self) {
+fn Reporter.find_displaced(edit self, unused_file: Text?) {
+  destination: Text = if unused_file is some(name) { " in {name}" } else { "" }
   for id, note in @essay.notes {
     if note.kind is :unused {
-      @add(note.location, :unused, "{@name(id)} is set aside")
+      @add(note.location, :unused, "{@name(id)} is set aside{destination}")
     } else if note.kind is not :missing and @document.obstacles.get(id) is some(obstacle) {
       @add(note.location, :not_inline, "{@name(id)} {obstacle.reason}")
     }
@@ -187,13 +188,14 @@ pub fn findings(
   essay: Essay,
   document: Document,
   fates: [Fate] = [],
+  unused_file: Text? = none,
 ) -> List<Finding> {
   var reporter = Reporter { names, essay, document }
   reporter.find_missing()
   reporter.find_clashes()
   reporter.find_link_clashes()
   reporter.find_unclosed(drafts)
-  reporter.find_displaced()
+  reporter.find_displaced(unused_file)
   reporter.find_duplicates()
   reporter.find_mentions(fates)
   reporter.findings.sorted_by(finding => (finding.location.file, finding.location.line_number))

@@ -9,9 +9,19 @@ import ./spans { MentionSearch }
 import ./writer
 
 pub data Source { name: Text, text: Text }
-pub data Outcome { document: Text, report: List<Text>, has_faults: Bool }
+
+pub data Outcome {
+  document: Text,
+  unused_notes: Text?,  // the text of their own file, if the layout gives them one
+  report: List<Text>,
+  has_faults: Bool,
+}
 
 fn uses_crlf(text: Str) -> Bool { text.cut('\n').0.ends_with("\r") }
+
+fn with_line_breaks(text: Text, is_crlf: Bool) -> Text {
+  if is_crlf { text.replace("\n", "\r\n") } else { text }
+}
 
 // Any source can define a link's name, so they're all read for those before mentions can be found.
 fn mention_search(sources: [Source], layout: writer.Layout) -> MentionSearch? {
@@ -21,7 +31,8 @@ fn mention_search(sources: [Source], layout: writer.Layout) -> MentionSearch? {
 }
 
 pub fn tidy(sources: [Source], layout: writer.Layout) -> Outcome {
-  // The text that's returned is the very text that passed the check, against all of the sources.
+  // The texts that are returned are the very ones that passed the check, against all of the
+  // sources.
   claim if succeeds {
     read_back.check(
       essay.join(sources.map(source => draft.read(source.text, mention_search(sources, layout)))),
@@ -29,6 +40,7 @@ pub fn tidy(sources: [Source], layout: writer.Layout) -> Outcome {
       layout.placement,
       mention_search(sources, layout),
       _,
+      result.unused_notes,
     ) returned _
   }
 
@@ -39,12 +51,15 @@ pub fn tidy(sources: [Source], layout: writer.Layout) -> Outcome {
   finished = renumbered.essay else joined
   document = writer.write(finished, layout, renumbered.mentioned)
   is_crlf = sources.first() is some(first) and uses_crlf(first.text)
-  text = if is_crlf { document.text.replace("\n", "\r\n") } else { document.text }
-  read_back.check(joined, text, layout.placement, search, renumbered.fates)
+  text = with_line_breaks(document.text, is_crlf)
+  unused_notes = document.unused_notes.map(notes => with_line_breaks(notes, is_crlf))
+  read_back.check(joined, text, layout.placement, search, renumbered.fates, unused_notes)
   names = sources.map(source => copy source.name)
-  findings = report.findings(names, drafts, finished, document, renumbered.fates)
+  findings =
+    report.findings(names, drafts, finished, document, renumbered.fates, layout.unused_file)
   Outcome {
     document: text,
+    unused_notes,
     report: findings.map(finding => finding.line(names)),
     has_faults: findings.any(finding => finding.topic.is_fault),
   }

@@ -10,6 +10,7 @@ fn tidied(text: Str, placement: Placement) -> Text {
 fn compare_with_model(essay: Model, layout: Layout) {
   outcome = tidy(essay.sources, layout)
   expect outcome.document == essay.document(layout)
+  expect outcome.unused_notes == essay.unused_notes(layout)
   expect outcome.report == essay.findings(layout)
   expect outcome.has_faults == essay.has_faults(layout)
 }
@@ -23,7 +24,9 @@ test "busy essays match the model in every placement" (seed: u32, section_level:
   essay = Model.of(List.filled_by(3, _ => model.draw_file(edit rng)))
   for placement in Placement.all {
     for renumbers_mentions in [false, true] {
-      compare_with_model(essay, Layout { placement, section_level, renumbers_mentions })
+      layout = Layout { placement, section_level, renumbers_mentions }
+      compare_with_model(essay, layout)
+      compare_with_model(essay, Layout { ..layout, unused_file: "cut.md" })
     }
   }
 }
@@ -41,8 +44,11 @@ test "going by way of another placement loses nothing" (
 
   // A lost mention may find a note once the files are joined, so this leaves mentions alone.
   (outward, onward) = (without_mentions(by_way_of), without_mentions(layout))
-  halfway = Source { name: "in.md", text: tidy(essay.sources, outward).document }
-  expect tidy([halfway], onward).document == essay.document(onward)
+  first_run = tidy(essay.sources, outward)
+  halfway = Source { name: "in.md", text: "{first_run.document}\n{first_run.unused_notes else ""}" }
+  second_run = tidy([halfway], onward)
+  expect second_run.document == essay.document(onward)
+  expect second_run.unused_notes == essay.unused_notes(onward)
 }
 
 const scraps: List<Text> = [
@@ -91,6 +97,31 @@ test "jumbled Markdown is tidied without loss" (
   placement: Placement,
 ) {
   _ = tidy([scrambled(first), scrambled(second)], Layout { placement })
+}
+
+test "a file for the unused notes only takes the end off a jumbled document" (
+  first: List<u8>,
+  second: List<u8>,
+  placement: Placement,
+) {
+  sources = [first, second].map(picks => scrambled(picks, scraps + ["\r\n"]))
+  whole = tidy(sources, Layout { placement })
+  parted = tidy(sources, Layout { placement, unused_file: "cut.md" })
+  notes = parted.unused_notes else panic("a file was asked for")
+  line_break = if whole.document.ends_with("\r\n") { "\r\n" } else { "\n" }
+  marker: Text = if notes.is_empty() { "" } else { "<!-- Unused notes -->{line_break}" }
+  parts = [parted.document, marker, notes].filter(part => not part.is_empty())
+  expect parts.join(line_break) == whole.document
+  expect parted.report == whole.report.map(line => line.replace("set aside", "set aside in cut.md"))
+  expect parted.has_faults == whole.has_faults
+}
+
+test "a document is cut where its unused notes begin, whatever else looks like their marker" {
+  code = "~~~\n<!-- Unused notes -->\n\n[^unused-1]: a\n~~~\n"
+  note = "b\n\n    <!-- Unused notes -->\n\n    c\n"
+  source = Source { name: "in.md", text: "[^x]: {note}\n{code}" }
+  outcome = tidy([source], Layout { unused_file: "cut.md" })
+  expect outcome.document == code and outcome.unused_notes == "[^unused-x]: {note}"
 }
 
 test "tidying jumbled Markdown again adds no backslash or comment" (

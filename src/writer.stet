@@ -14,10 +14,12 @@ pub data Layout {
   placement: Placement = :end,
   section_level: HeadingLevel = 6,  // Deeper headings don't end a section.
   renumbers_mentions: Bool = false,
+  unused_file: Text? = none,  // the name of the unused notes' own file, if they have one
 }
 
 pub data Document {
   text: Text,
+  unused_notes: Text?,               // the text of their own file, if they have one
   labels: Map<NoteId, Text>,         // each note's new label, unless it's inline
   obstacles: Map<NoteId, Obstacle>,  // why a note isn't inline, if the layout asked for that
 }
@@ -151,13 +153,27 @@ fn Writer.end_section(edit self) {
   if @write_cited_notes() { @begin_block() }
 }
 
-fn Writer.set_aside_unused_notes(edit self) {
-  if not @essay.notes.any(note => note.kind is :unused) { return }
-  @begin_block()
-  @out.add("{draft.unused_marker}\n")
+fn Writer.write_unused_notes(edit self) {
   for id, note in @essay.notes {
     if note.kind is :unused { @write_note(@labels[id], id) }
   }
+}
+
+// Returns the text of their own file, if they have one. Otherwise they end the document.
+fn Writer.set_aside_unused_notes(edit self, layout: Layout) -> Text? {
+  if layout.unused_file is not none {
+    document = replace(edit @out, "")
+    @write_unused_notes()
+    return replace(edit @out, document)
+  }
+
+  if @essay.notes.any(note => note.kind is :unused) {
+    @begin_block()
+    @out.add("{draft.unused_marker}\n")
+    @write_unused_notes()
+  }
+
+  none
 }
 
 // The mentioned notes don't go inline.
@@ -185,6 +201,11 @@ pub fn write(essay: Essay, layout: Layout, mentioned: Set<NoteId> = Set()) -> Do
   }
 
   _ = writer.write_cited_notes()
-  writer.set_aside_unused_notes()
-  Document { text: take writer.out, labels: take writer.labels, obstacles: choice.obstacles }
+  unused_notes = writer.set_aside_unused_notes(layout)
+  Document {
+    text: take writer.out,
+    unused_notes,
+    labels: take writer.labels,
+    obstacles: choice.obstacles,
+  }
 }
