@@ -1,16 +1,18 @@
 // The command: reads the files, and writes the tidied document.
 import cli
 import io
-import ./tidy { Source }
+import ./tidy { Outcome, Source }
 import ./writer { HeadingLevel, Layout, Placement }
 
-// The only file that's ever changed is the one that the document is saved to.
+// No file is ever changed but those that the document and the unused notes are saved to.
 claim never uses files except [files.read, io.save_or_print]
 
-// That happens only once the sources have been read, and none of them was found to be that file.
+// That happens only once the sources have been read, and none of them was found to be either file.
 claim before io.save_or_print(out, _) {
   any cli.read<Options>(_, _, _, _, _) returned options {
-    read_sources(options.files, out) returned _
+    any read_sources(files, outputs) returned _ {
+      identical(files, options.files) and any output in outputs { identical(output, out) }
+    }
   }
 }
 
@@ -23,6 +25,7 @@ claim before io.save_or_print(_, _) {
 data Options {
   files: Files,                  // the sources, in reading order, or - for standard input
   out: cli.File?,                // write the document here, and not to standard output
+  unused: cli.File?,             // write the unused notes here, and not at the document's end
   place: Placement = :end,       // where the notes go
   section_level: HeadingLevel?,  // only headings of level 1 to N end a section
   mentions: Bool,                // renumber notes that the prose mentions, as in "see note 2"
@@ -31,7 +34,7 @@ data Options {
 type Files = List<cli.FileOrDash> where it.size > 0
 
 Options is cli.Cli {
-  files as "FILE", out as "-o --out FILE", place as "-p --place"
+  files as "FILE", out as "-o --out FILE", unused as "--unused FILE", place as "-p --place"
 }
 
 const exit_has_faults = 1
@@ -45,26 +48,30 @@ NotUtf8 is Shown {
 }
 
 type OutIsSource {}
+type OutIsUnusedFile {}
+type UnusedNotSaved { cause: io.Error }
 
 // After `< essay.md`, standard input is a source file too. It's compared here as well, since not
 // every system's /dev/stdin shows which file that is. Once it's opened, it can only be read through
 // that file.
-fn read_standard_input(out: Path?) -> List<u8> {
+fn read_standard_input(outputs: [Path?]) -> List<u8> {
   input = io.open_stdin() else return io.read_stdin()
-  if out is some(path) and io.stat(path) is some(stat) and stat.is_same_file(input.stat()) {
-    fail OutIsSource {}
+  for out in outputs {
+    if out is some(path) and io.stat(path) is some(stat) and stat.is_same_file(input.stat()) {
+      fail OutIsSource {}
+    }
   }
 
   input.read_all()
 }
 
-fn read_source(file: cli.FileOrDash, out: Path?) -> Source {
+fn read_source(file: cli.FileOrDash, outputs: [Path?]) -> Source {
   name = if file.path() is none { "stdin" } else { file.text() }
   bytes = if file.path() is some(path) {
     reader = io.reader(path)
     reader.read_all()
   } else {
-    read_standard_input(out)
+    read_standard_input(outputs)
   }
 
   Source { name, text: bytes.into_text() else fail NotUtf8 { name } }
@@ -75,7 +82,7 @@ fn standard_input() -> Path { "/dev/stdin" }
 fn standard_output() -> Path { "/dev/stdout" }
 
 // A terminal can be both the input and the output, so only a regular file is refused.
-fn read_sources(files: [cli.FileOrDash], out: Path?) -> List<Source> {
+fn refuse_sources(files: [cli.FileOrDash], out: Path?) {
   claim if succeeds {
     every file in files {
       io.is_same_file(file.path() else standard_input(), out else standard_output()) returned false
@@ -92,14 +99,65 @@ fn read_sources(files: [cli.FileOrDash], out: Path?) -> List<Source> {
       if io.is_same_file(file.path() else standard_input(), output) { fail OutIsSource {} }
     }
   }
+}
 
-  files.map(file => read_source(file, out))
+fn read_sources(files: [cli.FileOrDash], outputs: [Path?]) -> List<Source> {
+  claim if succeeds {
+    every out in outputs { refuse_sources(files, out) returned _ }
+  }
+
+  for out in outputs { refuse_sources(files, out) }
+  files.map(file => read_source(file, outputs))
+}
+
+// In one file the document would replace the unused notes, and in one pipe it would run on from
+// them. Neither path has to exist yet.
+fn refuse_shared_output(out: Path?, unused: Path) {
+  output = out else standard_output()
+  is_shared = match (io.stat(output), io.stat(unused)) {
+    (some(one), some(other)) => one.is_same_file(other) and one.kind is not :char_device
+    (none, none) => io.is_within(output, unused) and io.is_within(unused, output)
+    else => false
+  }
+
+  if is_shared { fail OutIsUnusedFile {} }
+}
+
+fn save_unused_notes(outcome: Outcome, out: Path?, unused: Path) {
+  notes = outcome.unused_notes else panic("the layout gave them a file")
+  io.save_or_print(unused, add => add(notes)) catch cause { fail UnusedNotSaved { cause } }
+
+  // Two names may only prove to be one file now that it exists, as on a disk that ignores case.
+  refuse_shared_output(out, unused)
+}
+
+// The unused notes are saved once the document's file is open, and before it's written. So a
+// mistake in either path changes neither file, and a document never lacks notes that weren't saved.
+fn save(outcome: Outcome, out: Path?, unused: Path?) {
+  io.save_or_print(out, add => {
+    if unused is some(path) { save_unused_notes(outcome, out, path) }
+    add(outcome.document)
+  })
 }
 
 fn main() -> u8 {
   options = cli.read<Options>("footnote-tidier") catch e { return cli.report(e) }
   out = options.out?.path()
-  sources = read_sources(options.files, out) catch e {
+  unused = options.unused?.path()
+  var outputs: List<Path?> = [out]
+  if unused is some(path) {
+    outputs.push(path)
+    refuse_shared_output(out, path) catch e {
+      return match e {
+        OutIsUnusedFile(_) =>
+          cli.report(cli.invalid("footnote-tidier", "--unused names the document's own file"))
+        io.Error(failure) =>
+          io.report(exit_not_written, "footnote-tidier: nothing was written: {failure}")
+      }
+    }
+  }
+
+  sources = read_sources(options.files, outputs) catch e {
     return match e {
       OutIsSource(_) =>
         cli.report(cli.invalid("footnote-tidier", "the output is one of the sources"))
@@ -110,6 +168,7 @@ fn main() -> u8 {
 
   var layout = Layout { placement: options.place, renumbers_mentions: options.mentions }
   if options.section_level is some(level) { layout.section_level = level }
+  if options.unused is some(file) { layout.unused_file = file.text() }
   outcome = tidy.tidy(sources, layout) catch e {
     return io.report(
       exit_not_written,
@@ -117,8 +176,14 @@ fn main() -> u8 {
     )
   }
 
-  io.save_or_print(out, add => add(outcome.document)) catch e {
-    return io.report(exit_not_written, "footnote-tidier: couldn't write the document: {e}")
+  save(outcome, out, unused) catch e {
+    reason: LogLine = match e {
+      UnusedNotSaved(failure) => "the unused notes: {failure.cause}"
+      OutIsUnusedFile(_) => "the document: --unused names the same file"
+      io.Error(failure) => "the document: {failure}"
+    }
+
+    return io.report(exit_not_written, "footnote-tidier: couldn't write {reason}")
   }
 
   for line in outcome.report { io.print_error(line) }

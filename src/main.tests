@@ -1,6 +1,7 @@
 // These tests run the real main on a simulated machine.
 import server/scenarios {
-  CommandResult, check_all_or_nothing, check_concurrent, read_file, run_command, write_file,
+  CommandResult, check_all_or_nothing, check_concurrent, read_file, remove_file, run_command,
+  write_file,
 }
 
 const first = "# One\n\nA[^x].\n\n[^x]: Ex.\n"
@@ -302,6 +303,173 @@ test "with --place inline, a mentioned note keeps a number" with scenarios {
         + "a.md:4: not inline: [^2] (now [^1]) is mentioned by number\n"
         + "a.md:5: skipped mention: n. 1 follows a number\n",
     }
+  })
+}
+
+test "--unused puts the unused notes in a file of their own" with scenarios {
+  with_tool(() => {
+    write_file(
+      "one.md",
+      "# The river\n\nThe ferry ran until 1911.[^1]\n\n[^1]: Parish records.\n\n"
+        + "[^2]: Cut from the first draft.\n",
+    )
+    write_file(
+      "two.md",
+      "# The bridge\n\nIt opened that spring.[^1]\n\n[^1]: The date is disputed.\n\n"
+        + "[^2]: Cut from the second.\n\n    It had two paragraphs.\n",
+    )
+    document = "# The river\n\nThe ferry ran until 1911.[^1]\n\n"
+      + "# The bridge\n\nIt opened that spring.[^2]\n\n"
+      + "[^1]: Parish records.\n\n[^2]: The date is disputed.\n"
+    notes = "[^unused-2]: Cut from the first draft.\n\n"
+      + "[^unused-2-2]: Cut from the second.\n\n    It had two paragraphs.\n"
+    stderr = "one.md:7: unused note: [^2] (now [^unused-2]) is set aside in cut.md\n"
+      + "two.md:7: unused note: [^2] (now [^unused-2-2]) is set aside in cut.md\n"
+    expect run_command("--unused cut.md one.md two.md")
+      == CommandResult { stdout: document, stderr }
+    expect read_file("cut.md") == notes
+    expect run_command("cut.md") == CommandResult {
+      stdout: "<!-- Unused notes -->\n\n{notes}",
+      stderr: "cut.md:1: unused note: [^unused-2] (now [^unused-2]) is set aside\n"
+        + "cut.md:3: unused note: [^unused-2-2] (now [^unused-2-2]) is set aside\n",
+    }
+
+    remove_file("cut.md")
+    expect run_command("--unused cut.md -o out.md one.md two.md") == CommandResult { stderr }
+    expect read_file("out.md") == document and read_file("cut.md") == notes
+  })
+}
+
+const stale = "[^unused-stale]: From the last run.\n"
+
+test "the unused notes' file is replaced, even when the exit code is 1" with scenarios {
+  with_tool(() => {
+    write_file("cut.md", stale)
+    write_file(
+      "a.md",
+      "# Tolls\n\nA penny,[^toll] or two.[^lost]\n\n# Floods\n\nThere were three.[^flood]\n\n"
+        + "[^flood]: In 1912, 1927 and 1947.\n[^old]: An aside.[^older]\n[^older]: Its source.\n"
+        + "[^toll]: Each way.\n",
+    )
+    expect run_command("--place section --unused ./cut.md a.md") == CommandResult {
+      exit_code: 1,
+      stdout: "# Tolls\n\nA penny,[^1] or two.[^missing-lost]\n\n[^1]: Each way.\n\n"
+        + "# Floods\n\nThere were three.[^2]\n\n[^2]: In 1912, 1927 and 1947.\n",
+      stderr: "a.md:3: missing note: [^lost] (now [^missing-lost]) has no note in this file\n"
+        + "a.md:10: unused note: [^old] (now [^unused-old]) is set aside in ./cut.md\n"
+        + "a.md:11: unused note: [^older] (now [^unused-older]) is set aside in ./cut.md\n",
+    }
+
+    notes = "[^unused-old]: An aside.[^unused-older]\n\n[^unused-older]: Its source.\n"
+    expect read_file("cut.md") == notes
+    expect run_command("cut.md").stdout == "<!-- Unused notes -->\n\n{notes}"
+  })
+}
+
+test "if no note is unused, their file is written empty" with scenarios {
+  with_tool(() => {
+    write_file("cut.md", stale)
+    write_file("a.md", "Nothing was cut.[^x]\n\n[^x]: Not a word.\n")
+    for file in ["cut.md", "new.md"] {
+      expect run_command("--unused {file} a.md")
+        == CommandResult { stdout: "Nothing was cut.[^1]\n\n[^1]: Not a word.\n" }
+      expect read_file(file) == ""
+      expect run_command(file) == CommandResult {}
+    }
+  })
+}
+
+test "--unused with --place inline and --mentions" with scenarios {
+  with_tool(() => {
+    write_file(
+      "essay.md",
+      "The ferry ran.[^1] It stopped.[^2] See note 2.\n\n[^1]: Daily.\n\n[^2]: In 1911.\n\n"
+        + "<!-- Unused notes -->\n\n[^unused-3]: Set aside before.\n",
+    )
+    expect run_command("--place inline --mentions --unused cut.md essay.md") == CommandResult {
+      stdout: "The ferry ran.^[Daily.] It stopped.[^1] See note 1.\n\n[^1]: In 1911.\n",
+      stderr: "essay.md:1: renumbered mention: note 2 is now note 1\n"
+        + "essay.md:5: not inline: [^2] (now [^1]) is mentioned by number\n"
+        + "essay.md:9: unused note: [^unused-3] (now [^unused-3]) is set aside in cut.md\n",
+    }
+
+    expect read_file("cut.md") == "[^unused-3]: Set aside before.\n"
+  })
+}
+
+test "the unused notes' file has the document's line breaks" with scenarios {
+  with_tool(() => {
+    expect run_command("- --unused cut.md", input: "a\r\n[^x]: b\r\n[^y]: c").stdout == "a\r\n"
+    expect read_file("cut.md") == "[^unused-x]: b\r\n\r\n[^unused-y]: c\r\n"
+  })
+}
+
+test "--unused needs a file that's neither a source nor the document's" with scenarios {
+  with_tool(() => {
+    write_file("old.md", "old")
+    for (options, message) in [
+      ("--unused", "--unused"),
+      ("--unused -", "--unused"),
+      ("--unused --mentions", "--unused"),
+      ("--unused ./b.md -o new.md", "the output is one of the sources"),
+      ("--unused new.md -o b.md", "the output is one of the sources"),
+      ("--unused ./old.md -o old.md", "--unused names the document's own file"),
+      ("--unused ./new.md -o new.md", "--unused names the document's own file"),
+    ] {
+      result = run_command("a.md b.md {options}")
+      expect result.exit_code == 2 and result.stdout == "" and result.stderr.contains(message)
+      expect read_file("b.md") == second and read_file("old.md") == "old"
+      expect read_file("new.md") is none
+    }
+  })
+}
+
+test "a path that can't be saved to gives 3, and neither file changes" with scenarios {
+  with_tool(() => {
+    write_file("old.md", "old")
+    expect run_command("a.md --unused nowhere/cut.md") == CommandResult {
+      exit_code: 3,
+      stderr: "footnote-tidier: couldn't write the unused notes: \"nowhere/cut.md\": no such file or folder\n",
+    }
+
+    for options in [
+      "--unused nowhere/cut.md -o old.md",
+      "--unused b.md/cut.md -o old.md",
+      "--unused b.md/cut.md -o new.md",
+      "--unused old.md -o nowhere/out.md",
+    ] {
+      expect run_command("a.md {options}").exit_code == 3
+      expect read_file("old.md") == "old" and read_file("new.md") is none
+    }
+  })
+}
+
+test "a run that's refused leaves the unused notes' file alone" with scenarios {
+  with_tool(() => {
+    write_file("cut.md", stale)
+    expect run_command("a.md c.md --unused cut.md").exit_code == 2
+    expect run_command("- --unused cut.md", input: "[sic](see^[a note])").exit_code == 3
+    expect read_file("cut.md") == stale
+  })
+}
+
+test "whatever fails, a new document's unused notes have been saved" with scenarios {
+  with_tool(() => {
+    write_file("a.md", "a\n\n[^x]: b\n")
+    write_file("out.md", "old")
+    write_file("cut.md", "old")
+    result = simulate(() => run_command("a.md -o out.md --unused cut.md"))
+    saved = (read_file("out.md") else "", read_file("cut.md") else "")
+    notes = "[^unused-x]: b\n"
+    expect saved == ("a\n", notes)
+      or (result.exit_code != 0 and (saved == ("old", notes) or saved == ("old", "old")))
+  })
+}
+
+test "two runs that share the unused notes' file act as if one ran after the other" with scenarios {
+  with_tool(() => {
+    write_file("a.md", "a\n\n[^x]: b\n")
+    check_concurrent("a.md -o one.md --unused cut.md", "b.md -o two.md --unused cut.md")
   })
 }
 

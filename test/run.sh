@@ -37,12 +37,16 @@ expect_text in '[^x]'
 printf 'Title\na\n' > titled
 { read -r _; expect_exit 2 "$PROGRAM" - -o titled; } < titled
 expect_text titled Title
+{ read -r _; expect_exit 2 "$PROGRAM" - --unused titled; } < titled
+expect_text titled Title
 
 # However the source and the output are given, they can't be one file.
 cp in original
 ln in hard_link
 for source in 'in' 'link' 'hard_link' 'expected in' '- < in' '- <> in' '/dev/stdin < in'; do
-  for output in '-o in' '-o ./link' '-o hard_link' '>> in' '1<> in' '-o /dev/stdout >> in'; do
+  for output in '-o in' '-o ./link' '-o hard_link' '>> in' '1<> in' '-o /dev/stdout >> in' \
+    '--unused in' '--unused ./link -o saved' '--unused hard_link' \
+    '--unused /dev/stdout -o saved >> in'; do
     expect_exit 2 sh -c "\"\$PROGRAM\" $source $output"
     cmp in original
   done
@@ -54,8 +58,43 @@ expect_exit 0 sh -c '"$PROGRAM" - < /dev/null > /dev/null'
 expect_exit 0 "$PROGRAM" - -o saved < in
 diff expected saved
 
+printf 'a\n\n[^x]: b\n' > draft
+mkdir folder
+expect_exit 0 "$PROGRAM" draft -o essay --unused "$PWD/folder/cut"
+test "$(cat essay)" = a
+test "$(cat folder/cut)" = '[^unused-x]: b'
+
+# However the document and the unused notes are given one file, they can't share it.
+ln essay hard_essay
+ln -s folder linked_folder
+for outputs in '--unused hard_essay -o essay' '--unused essay >> essay' \
+  '--unused linked_folder/new -o folder/new' '--unused folder/../new -o new'; do
+  expect_exit 2 sh -c "\"\$PROGRAM\" draft $outputs"
+  test "$(cat essay)" = a
+  test ! -e new
+  test ! -e folder/new
+done
+test -z "$("$PROGRAM" draft --unused /dev/stdout 2> err)"
+expect_text err "the document's own file"
+expect_exit 0 sh -c '"$PROGRAM" draft --unused /dev/null > /dev/null'
+
+# This link only leads to the other file once that's been saved.
+ln -s new dangling
+for outputs in '--unused new -o dangling' '--unused dangling -o new'; do
+  expect_exit 3 sh -c "\"\$PROGRAM\" draft $outputs"
+  cmp new folder/cut
+  rm new
+done
+
+ln -s loop loop
+for file in folder loop; do
+  expect_exit 3 "$PROGRAM" draft --unused "$file"
+  test ! -s out
+done
+
 expect_exit 2 "$PROGRAM" missing
 expect_text err 'no such file or folder'
 
 expect_exit 0 "$PROGRAM" --help
 expect_text out usage
+expect_text out '--unused FILE'
