@@ -290,3 +290,17 @@ pub fn read(text: Str, search: MentionSearch? = none) -> Draft {
     unclosed: scanned.unclosed,
   }
 }
+
+// Which of these names of links, given by key, the text uses. They're returned as they're written.
+pub fn used_link_names(text: Str, link_names: Set<Text>) -> List<Text> {
+  search: MentionSearch? = MentionSearch { link_names }
+  lines = blocks.scan(text).lines
+  var used = List<Text>()
+  for at, line in lines {
+    if line.kind is :blank | :verbatim | :continuation { continue }
+    block = blocks.joined_contents(blocks.first_block(lines[at..]))
+    used += spans.scan(block, is_row: line.kind is :row, search: search).link_names
+  }
+
+  used
+}

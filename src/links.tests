@@ -65,7 +65,8 @@ test "just the definitions that differ from the first of their name are listed" 
     sources.push(Source { name: "{file}.md", text })
   }
 
-  outcome = tidy.tidy(sources, layout)
+  // A `[name]` that defines nothing may be a link, and then an unused note can't take its address.
+  outcome = tidy.tidy(sources, Layout { ..layout, unused_file: none })
   listed = outcome.report.filter(line => line.split_text(": ").get(1) == "repeated link")
   expect listed == expected
   expect outcome.has_faults == not expected.is_empty()
@@ -175,4 +176,33 @@ test "a labeled reference is refused only if another file's definition would mak
 
 test "an inline note in an unused note stays as it is, whatever follows it" {
   expect not is_refused(["[^x]: a^[n][b]\n\n[b]: /u"], each(Placement.all))
+}
+
+// The quote that the text is refused with, if its unused notes are to have their own file.
+fn refusal_apart(text: Text, placement: Placement) -> Text? {
+  sources = [Source { name: "in.md", text }]
+  _ = tidy.tidy(sources, Layout { placement })
+  _ = tidy.tidy(sources, Layout { placement, unused_file: "cut.md" }) catch e { return e.near }
+  none
+}
+
+const cut_definition = "\n\n[other]: /o\n\n[^cut]: See [old map].\n\n    [old map]: /u\n"
+
+test "the unused notes can't take away the only definition of a link that the document uses" {
+  link = each("[%]", "![%]", "[%][]", "[a][%]", "[other][%]")
+  place = each("%", "# %", "> a\n> %", "a | b\n-|-\n% | c", "a^[%]", "a[^x]\n\n[^x]: %")
+  text = place.replace("%", link.replace("%", "Old  Map")) + cut_definition
+  placement = each(Placement.all)
+  expect refusal_apart(text, placement) == "[Old  Map]"
+  expect refusal_apart("[OLD MAP]: /u\n\n{text}", placement) is none
+}
+
+test "a line that only looks like another definition is such a link" {
+  expect refusal_apart("a\n[old map]: /prose{cut_definition}", :end) == "[old map]"
+}
+
+test "they can take away a definition that the document doesn't use" {
+  text =
+    each("a", "[%s]", "[%](/u)", "[%][other]", "\\[%]", "^[%]", "`[%]`", "    [%]", "<!-- [%] -->")
+  expect refusal_apart(text.replace("%", "old map") + cut_definition, each(Placement.all)) is none
 }

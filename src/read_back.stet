@@ -1,8 +1,9 @@
 // Markdown is read differently in different places, so moving text can change its meaning. As a
 // last defense, the finished document is read again, and compared with the essay that it came from.
 // What the writer may change is spelled out here afresh, so that one slip can't be in both.
-import ./draft { excerpt_bytes }
+import ./draft { Draft, excerpt_bytes }
 import ./essay { Essay, Mention, MentionId, Note, NoteId, Piece, reference_mark }
+import ./links
 import ./mentions { one_line }
 import ./renumbering { Fate }
 import ./spans { MentionSearch }
@@ -301,7 +302,17 @@ fn read_document(text: Str, search: MentionSearch?) -> Essay {
   essay.join([draft.read("\u{feff}{text}", search)])
 }
 
-// The unused notes' own file has all of them and nothing else.
+// An unused note takes any link's definition along, and the document's links can't do without it.
+fn check_links_stay(document: Str, kept: Essay, cut: Draft) {
+  defined = Set.of(kept.links.map(link => copy link.key))
+  gone = Set.of(cut.links.map(link => links.name_key(link.name))).difference(defined)
+  if gone.is_empty() { return }
+  for name in draft.used_link_names("\u{feff}{document}", defined.union(gone)) {
+    if gone.has(links.name_key(name)) { fail Misread { near: "[{name}]" } }
+  }
+}
+
+// The unused notes' own file has all of them and nothing else, and the document can stand alone.
 fn check_apart(document: Str, unused_text: Str, search: MentionSearch?) {
   kept = read_document(document, search)
   if unused_notes(kept).first() is some(id) { fail misread_note(kept.notes[id]) }
@@ -309,6 +320,8 @@ fn check_apart(document: Str, unused_text: Str, search: MentionSearch?) {
   if not cut.body.is_empty() or not cut.definitions.all(note => note.label.starts_with("unused-")) {
     fail Misread { near: "the unused notes" }
   }
+
+  check_links_stay(document, kept, cut)
 }
 
 // Fails unless the document has the same text and notes, every reference leads to the same one, and

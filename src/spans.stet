@@ -18,8 +18,9 @@ pub data Mark {
 }
 
 pub data Spans {
-  marks: List<Mark>,  // in order, and each `open` has its `close`
-  awaited: Text,      // characters that could end a code span or a comment that's left open
+  marks: List<Mark>,       // in order, and each `open` has its `close`
+  awaited: Text,           // characters that could end a code span or a comment that's left open
+  link_names: List<Text>,  // those of the search's that it uses, as they're written
 }
 
 const special = ascii_set("\\`<[]^|")
@@ -63,6 +64,7 @@ type Scanner {
   is_row: Bool,
   search: read MentionSearch?,
   marks: List<Mark> = [],
+  link_names: List<Text> = [],
   brackets: List<Bracket> = [],  // those that aren't closed yet
   // These remember the searches that reached the end, so that they aren't repeated.
   unmatched_runs: Set<Int> = Set(),
@@ -79,23 +81,24 @@ fn Scanner.add_mentions(edit self, start: Int, end: Int) {
   }
 }
 
-fn Scanner.has_link_name_at(self, start: Int) -> Bool {
-  @search is some(search)
-    and links.leading_name(@text[start..]) is some(name)
-    and search.link_names.has(links.name_key(name))
+fn Scanner.link_name_at(self, start: Int) -> Text? {
+  search = try @search
+  name = try links.leading_name(@text[start..])
+  if search.link_names.has(links.name_key(name)) { name } else { none }
 }
 
 // If these brackets hold a defined link's name, and not a link's text, its mentions don't count.
 fn Scanner.close_plain_brackets(edit self, opener: Int, end: Int, has_address: Bool) {
   if @link_text_end != opener {
     if has_address { return }
-    if @has_link_name_at(end) {
+    if @link_name_at(end) is not none {
       @link_text_end = end
       return
     }
   }
 
-  if not @has_link_name_at(opener) { return }
+  name = @link_name_at(opener) else return
+  @link_names.push(name)
   while @marks.last() is some(last) and last.kind is :mention(_) and last.start > opener {
     _ = @marks.pop()
   }
@@ -200,5 +203,5 @@ pub fn scan(text: Str, is_row: Bool = false, search: MentionSearch? = none) -> S
   var awaited = ""
   if not scanner.unmatched_runs.is_empty() { awaited.add("`") }
   if scanner.has_open_comment { awaited.add(">") }
-  Spans { marks: take scanner.marks, awaited }
+  Spans { marks: take scanner.marks, awaited, link_names: take scanner.link_names }
 }
