@@ -251,6 +251,25 @@ fn outside_mentions(document: Str) -> Text {
   text
 }
 
+test "a jumbled document that's written without its unused notes keeps its mentions next time" (
+  seed: u32,
+  placement: Placement,
+) {
+  layout = Layout { placement, renumbers_mentions: true, unused_file: "cut.md" }
+  source = with_mentions(seed) + ["", "[^cut]: [^7]\n", "[^cut]: note 8\n"][Int(seed) % 3]
+  whole = renumbered(source, placement).document
+  before = whole.cut_text("<!-- Unused notes -->\n")
+  kept = if before.1 is none { before.0 } else { before.0.trim_suffix("\n") }
+  is_stable =
+    not renumbered(kept, placement).report.any(line => line.contains("renumbered mention"))
+  once = tidy.tidy([Source { name: "in.md", text: source }], layout) catch _ {
+    expect not is_stable
+    return
+  }
+
+  expect is_stable and once.document == kept
+}
+
 test "renumbering jumbled mentions changes only numbers, and only once" (
   seed: u32,
   placement: Placement,

@@ -262,7 +262,7 @@ fn Model.mentions(self) -> List<Mention> {
 
 pub fn Model.has_faults(self, layout: Layout) -> Bool {
   @notes.any((name, note) => note.origin is :missing or @first_with_label(name) != name)
-    or @findings(layout).any(finding => finding.contains("lost mention"))
+    or @findings(layout).any(finding => finding.split_text(": ").get(1) == "lost mention")
 }
 
 // The first note in this one's file that has the very same label.
@@ -428,6 +428,36 @@ fn Model.page(self, layout: Layout) -> Page {
 
   hopeful = @page_naming(layout, found)
   @page_naming(layout, found.filter(mention => hopeful.renumber(mention) is not none))
+}
+
+// A lost mention keeps its numbers, so in the document it names whichever notes now have them.
+fn Page.reread(self, take passage: Passage) -> Passage {
+  for edit part in passage.parts {
+    if edit part is :mention(mention) and @renumber(mention) is none {
+      mention.names = mention.saying.labels.map(label => {
+        "{@numbered.get(if label is :one { 0 } else { 1 }) else "nothing"}"
+      })
+    }
+  }
+
+  passage
+}
+
+// Whether a mention would change if the document were tidied again, without its unused notes.
+pub fn Model.is_refused(self, layout: Layout) -> Bool {
+  if layout.unused_file is none or not layout.renumbers_mentions { return false }
+  page = @page(layout)
+  unused = @unused()
+  var kept = Model { can_wrap: @can_wrap, body: @body.map(passage => page.reread(passage)) }
+  for name, note in @notes {
+    if not unused.has(name) {
+      kept.notes[name] = Note { ..note, passage: page.reread(note.passage) }
+    }
+  }
+
+  again = kept.page(layout)
+  kept.mentions()
+    .any(mention => again.renumber(mention) is some(new) and page.renumber(mention) != new)
 }
 
 fn file_of(paragraphs: [Text]) -> Text { paragraphs.map(text => "{text}\n").join("\n") }

@@ -313,7 +313,7 @@ fn check_links_stay(document: Str, kept: Essay, cut: Draft) {
 }
 
 // The unused notes' own file has all of them and nothing else, and the document can stand alone.
-fn check_apart(document: Str, unused_text: Str, search: MentionSearch?) {
+fn check_apart(document: Str, unused_text: Str, placement: Placement, search: MentionSearch?) {
   kept = read_document(document, search)
   if unused_notes(kept).first() is some(id) { fail misread_note(kept.notes[id]) }
   cut = draft.read(unused_text)
@@ -322,6 +322,9 @@ fn check_apart(document: Str, unused_text: Str, search: MentionSearch?) {
   }
 
   check_links_stay(document, kept, cut)
+
+  // A note that only kept its number for an unused note's sake would go inline in a second run.
+  if placement is :inline { check_mentions_stay(kept) }
 }
 
 // Fails unless the document has the same text and notes, every reference leads to the same one, and
@@ -378,5 +381,5 @@ pub fn check(
   check_labels(after)
   matching.check_mentions(before, after, fates)
   if placement is :inline { check_mentions_stay(written) }
-  if unused_text is some(text) { check_apart(document, text, search) }
+  if unused_text is some(text) { check_apart(document, text, placement, search) }
 }

@@ -1,6 +1,7 @@
 import random
 import tasks
 import ./model { Block, Model }
+import ./read_back { Misread }
 import ./writer { HeadingLevel, Layout, Placement }
 
 fn tidied(text: Str, placement: Placement) -> Text {
@@ -8,6 +9,11 @@ fn tidied(text: Str, placement: Placement) -> Text {
 }
 
 fn compare_with_model(essay: Model, layout: Layout) {
+  if essay.is_refused(layout) {
+    expect tidy(essay.sources, layout) fails Misread { .. }
+    return
+  }
+
   outcome = tidy(essay.sources, layout)
   expect outcome.document == essay.document(layout)
   expect outcome.unused_notes == essay.unused_notes(layout)
@@ -114,6 +120,16 @@ test "a file for the unused notes only takes the end off a jumbled document" (
   expect parts.join(line_break) == whole.document
   expect parted.report == whole.report.map(line => line.replace("set aside", "set aside in cut.md"))
   expect parted.has_faults == whole.has_faults
+}
+
+test "the unused notes can't be taken away if tidying again would then change a mention" {
+  cut = each("See[^1].", "See note 1.")
+  text = "a[^1] b[^2] note %\n\n[^1]: A\n\n[^2]: B\n\n[^x]: {cut}\n"
+  layout = Layout { placement: :inline, renumbers_mentions: true, unused_file: "cut.md" }
+  (later, earlier) = (text.replace("%", "2"), text.replace("%", "1"))
+  expect tidy([Source { name: "in.md", text: later }], layout) fails Misread { near: "note 2" }
+  expect tidy([Source { name: "in.md", text: earlier }], layout).document
+    == "a[^1] b^[B] note 1\n\n[^1]: A\n"
 }
 
 test "a document is cut where its unused notes begin, whatever else looks like their marker" {
