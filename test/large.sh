@@ -90,3 +90,15 @@ for part in 'note 1; ' 'notes 1, ' ', 1' '[n.1' '[n.1]' 'n.  ' '_'; do
   }' > many.md
   "$PROGRAM" --mentions many.md 2> findings | cmp - many.md
 done
+
+# The twenty drafts, with each note cited by an unused one that defines a link.
+for draft in draft*.md; do
+  awk '1; /^\[\^/ { print "[^cut" ++n "]: Cut " $4 "[^" n "]\n\n    [" $4 "]: /u\n" }' \
+    "mentions-$draft" > "cut-$draft"
+done
+for place in end section inline; do
+  "$PROGRAM" --mentions --place "$place" cut-draft*.md > whole.md 2> findings
+  "$PROGRAM" --mentions --place "$place" cut-draft*.md -o kept.md --unused cut.md 2> findings
+  test "$(grep -c 'is set aside in cut.md$' findings)" = 50000
+  { cat kept.md; printf '\n<!-- Unused notes -->\n\n'; cat cut.md; } | cmp - whole.md
+done
