@@ -124,6 +124,8 @@ fn refuse_shared_output(out: Path?, unused: Path) {
 }
 
 fn save_unused_notes(outcome: Outcome, out: Path?, unused: Path) {
+  claim if succeeds { io.save_or_print(unused, _) returned _ }
+
   notes = outcome.unused_notes else panic("the layout gave them a file")
   io.save_or_print(unused, add => add(notes)) catch cause { fail UnusedNotSaved { cause } }
 
@@ -135,6 +137,8 @@ fn save_unused_notes(outcome: Outcome, out: Path?, unused: Path) {
 // mistake in either path changes neither file, and a document never lacks notes that weren't saved.
 fn save(outcome: Outcome, out: Path?, unused: Path?) {
   io.save_or_print(out, add => {
+    claim if succeeds and unused is some(path) { save_unused_notes(_, out, path) returned _ }
+
     if unused is some(path) { save_unused_notes(outcome, out, path) }
     add(outcome.document)
   })

@@ -340,6 +340,7 @@ pub fn check(
 ) {
   claim if succeeds { compare_running_text returned _ and check_labels returned _ }
   claim if succeeds { Matching.check_mentions returned _ }
+  claim if succeeds and unused_text is some(text) { check_apart(document, text, _, _) returned _ }
 
   written = match unused_text {
     some(text) => read_document("{document}\n{text}", search)
