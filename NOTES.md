@@ -73,11 +73,11 @@ document and a warning?
   of a line are dropped, and so is a byte-order mark at the start of a file.
 - The output can't be a source, even by way of `- < FILE` or `>> FILE`. `> FILE` is refused too, but
   by then the shell has emptied the file.
-- The file for `--unused` can't be a source either. Nor can it be where the document goes, unless that's
-  a device such as a terminal. If that only shows once the file exists, as with a link that led nowhere,
+- The file for `--unused` can't be the file or pipe that the document goes to, though they can share a
+  device such as a terminal. If that only shows once the file exists, as with a link that led nowhere,
   the file gets the unused notes, the document isn't written, and the exit code is 3.
-- That file is saved before the document, and if it can't be, the document isn't written. It's left alone
-  if the document is refused or OUT can't be opened, but not if writing the document fails later.
+- That file is left alone if the document is refused or OUT can't be opened, but not if writing the
+  document fails later.
 - Each file's YAML front matter stays where it is, and references in it count.
 - If moving a note would complete some half-written markup around it, such as a link's address or an
   HTML tag with an open quote, nothing is written, and the message quotes the text.

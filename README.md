@@ -9,7 +9,8 @@ Build it with `stet release -o out/footnote-tidier`.
 
 ## Using it
 
-    footnote-tidier [--place end|section|inline] [--section-level N] [--mentions] [-o OUT] FILE...
+    footnote-tidier [--place end|section|inline] [--section-level N] [--mentions]
+                    [-o OUT] [--unused FILE] FILE...
 
 | `--place` | Where the notes go |
 |-|-|
@@ -50,8 +51,25 @@ and lists:
 |-|-|
 | 0 | The document was written. There may be unused notes or duplicates. |
 | 1 | It was written, but a note is missing, a file repeats a label, a link has two addresses, a mention is lost, or a code block or comment is never closed. |
-| 2 | The command line is wrong, the output is a source, or a source can't be read as UTF-8. Nothing was written. |
-| 3 | The document couldn't be saved, or wouldn't have read the same as the sources. |
+| 2 | The command line is wrong, an output is a source, the two outputs are one file, or a source can't be read as UTF-8. Nothing was written. |
+| 3 | The document or the unused notes couldn't be saved, or wouldn't have read the same as the sources. |
+
+## Unused notes in a file of their own
+`--unused FILE` writes the unused notes to FILE, just as they'd stand below `<!-- Unused notes -->`.
+The document has neither them nor that comment, and is otherwise the same. The list says where they
+went:
+
+    opening.md:5: unused note: [^1] (now [^unused-1]) is set aside in cut.md
+
+FILE is replaced, and is written empty if no note is unused. It can't be `-`, a source or the
+document's own file. It's saved first, and if it can't be, the document isn't written.
+
+Nothing is written, and the exit code is 3, if the document can't do without its unused notes. The
+message quotes the link or the mention:
+- It uses a link that only an unused note defines. Move the definition out of that note.
+- With `--place inline --mentions`, a note keeps its number only because an unused note cites or
+  mentions it, and tidying the document again would put it inline and change a mention. Take that
+  reference or mention out of the unused note, or choose another placement.
 
 ## What it reads
 `[^label]` is a reference, a line that begins `[^label]:` is a note, and `^[text]` is an inline note.
@@ -118,6 +136,11 @@ The Markdown is CommonMark with GitHub's tables.
 - Pandoc counts inline notes when it shows numbers, so with `--place inline` the number that it shows
   for a note may not be the one that's mentioned.
 - Mend lost mentions before you tidy the document again, since their numbers may now be other notes'.
+- Tidying a document that has no unused notes left empties the file for `--unused`, so give it another
+  name if you still want the last run's.
+- The references and links in that file may lead to notes and definitions that are in the document.
+- OUT and that file are each saved whole, but not as one. A crash or a full disk can leave the new
+  unused notes beside the old document, and two runs at once can leave one file from each.
 - A file behind a pipe can't be protected: `cat a.md | footnote-tidier - -o a.md` replaces a.md.
 - Three unusual inputs take quadratic time: thousands of notes with no numbers that all draw on the
   same few hundred words, thousands of nested lists, and one missing label in thousands of mixtures
@@ -149,9 +172,9 @@ the read-back uses it too, so neither can catch its mistakes.
 - If two of the links' definitions that were found have one name and different addresses, at least one
   of them is picked for the list. Any that's picked differs from the first of its name. Finding the
   definitions, matching their names and printing the list are only tested.
-- No file is changed but the output. That's written only after the system has said that it's none of
-  the sources, or isn't a regular file. Standard input and output count, but a file behind a pipe
-  doesn't.
+- No file is changed but the outputs: the document's and the unused notes'. Each is written only after
+  the system has said that it's none of the sources, or isn't a regular file. Standard input and output
+  count, but a file behind a pipe doesn't. That they aren't one file is only tested.
 - Nothing is written until a document has passed the check below, against all the sources that were
   read. That those are the bytes which get saved is only tested.
 
@@ -170,12 +193,17 @@ compared with the joined essay, and nothing is written unless:
   names the same notes unless it's to be listed as skipped or lost;
 - with `--place inline`, tidying the document again would change no mention.
 
+With `--unused`, the document and that file are read back as one text. Then they're read apart, and
+nothing is written unless the file has just the unused notes, the document has none, no link in it has
+lost its definition, and with `--place inline`, tidying it again would change no mention.
+
 After a reference, `\:` and `\(` count as `:` and `(`, and before one in its paragraph, `]\:` counts
 as `]:`. After a mention, `\.` and `\)` count as `.` and `)`. The check's test of the numbers' order is
 proved to be exact. The rest of it is tested on documents that are wrong in each of these ways.
 
 **Only tested:** everything else, including where notes are placed, which ones count as unused, the
-list of findings, and that a saved document is whole after a crash.
+list of findings, that a saved document is whole after a crash, and that its unused notes are saved
+before it is.
 - Generated essays are compared with a plain model's exact document and findings. They have lists,
   quotes, tables, code, headings, mentions, repeated labels and labels that differ in case, in every
   layout.
@@ -184,6 +212,7 @@ list of findings, and that a saved document is whole after a crash.
 - Tables, HTML, links, lists, front matter and escapes are tried against CommonMark's and GitHub's
   rules. Repeated links, boxes, dialogue and lists that meet are tried in quotes, lists and notes too.
 - Tidying again is tested to add no backslash or `<!-- -->`, and to change no mention.
-- The built program is run on 50,000 notes, with as many mentions.
+- With `--unused`, the document and that file are tested to be the two parts of the document without it.
+- The built program is run on 50,000 notes, with as many mentions and unused notes.
 
 The reader hasn't been compared with Pandoc's or GitHub's.
