@@ -149,34 +149,36 @@ The Markdown is CommonMark with GitHub's tables.
 
 ## What's proved, checked and tested
 The program reads each file's Markdown, joins the files into one essay, writes that out, and reads
-the document back. **The Markdown reader is only tested.** The proofs start from what it found, and
-the read-back uses it too, so neither can catch its mistakes.
+the document back. **Reading Markdown is only tested:** what's a reference, a mention, a link or code,
+and where a note ends. The proofs and the check below take that on trust. So a reference that's
+overlooked can lead to another note, and text that's mistaken for a note can move, without a warning.
 
-**Proved,** for every input on which the program doesn't crash:
-- When the files are joined, each reference leads to a note of its own file. That's the note with its
-  label, or failing that one that differs only in case or in how an accent is encoded. Of several,
-  it's the first that isn't above the reference, or else the last. A reference is missing its note
-  only if none fits.
-- The joined essay has each `[^label]` reference once, and each labeled note once, with the text that
-  was read. The text of inline notes and of the essay itself is only tested this far.
-- Numbers are given out from 1, without gaps, in the order that the writer asks for them. A note keeps
-  its number, and no two share one.
-- A note is chosen to go inline only if it was read as one paragraph, and the essay and its notes hold
-  exactly one reference to it. That a note which can go inline does is only tested.
-- A mention is only ever matched with notes of its own file that are in use. Finding mentions, and
-  which of those notes they name, are only tested.
-- The range or list that's chosen for some new numbers has just those numbers. Spelling it is only
-  tested.
-- A note that the writer is told is mentioned isn't chosen to go inline.
-- The maker of `missing-` and `unused-` labels never gives out the same one twice.
-- If two of the links' definitions that were found have one name and different addresses, at least one
-  of them is picked for the list. Any that's picked differs from the first of its name. Finding the
-  definitions, matching their names and printing the list are only tested.
-- No file is changed but the outputs: the document's and the unused notes'. Each is written only after
-  the system has said that it's none of the sources, or isn't a regular file. Standard input and output
-  count, but a file behind a pipe doesn't. That they aren't one file is only tested.
-- Nothing is written until a document has passed the check below, against all the sources that were
-  read. That those are the bytes which get saved is only tested.
+**Proved,** for every input on which the program doesn't crash. Apart from the last two, these are
+about the joined essay and the choices made for it. Writing those out is checked on every run, below.
+- Each reference leads to the note with its label in its own file, or failing that to one whose label
+  differs only in case or in how an accent is encoded. It's missing its note only if none fits.
+- If several notes fit, a reference gets the first one below it, or else the last. A reference in a
+  note looks from the top of its run of notes, so it may get one above it.
+- Joining loses or repeats no `[^label]` reference and no labeled note, and each of those notes keeps
+  its text. That it keeps the running text and inline notes is only tested.
+- Numbers are given out from 1, without gaps. A note keeps its number, and no two share one. That
+  they're in reading order is checked on every run.
+- A note goes inline only if it has one paragraph and exactly one reference, counting those in notes.
+  That a note which can go inline does is only tested.
+- A mention never names another file's note, or one that counts as unused. Which of its own file's
+  notes it names is only tested.
+- A mention's new range or list takes in all of its new numbers, and no others.
+- A note that's marked as mentioned doesn't go inline. Marking the right notes isn't proved.
+- No `missing-` or `unused-` label is given out twice.
+- If two definitions of a link have one name and different addresses, at least one is picked for the
+  list, and any that's picked differs from the first of its name. Deciding which names are the same,
+  and printing the list, are only tested.
+- Only the document and the unused notes are saved, and only if neither file was a source when the run
+  began. That covers `- < FILE` and `>> FILE`, but not a source behind a pipe, a terminal or other
+  device, or a file that you send the list to, as with `2>> FILE`. That the two outputs aren't one
+  file is only tested.
+- Nothing is saved until a document has passed the check below, against all the sources. That the
+  text which is saved is the one that passed is only tested.
 
 **Checked on every run:** writing the document isn't proved. So the finished text is read back and
 compared with the joined essay, and nothing is written unless:
@@ -197,9 +199,9 @@ With `--unused`, the document and that file are read back as one text. Then they
 nothing is written unless the file has just the unused notes, the document has none, no link in it has
 lost its definition, and with `--place inline`, tidying it again would change no mention.
 
-After a reference, `\:` and `\(` count as `:` and `(`, and before one in its paragraph, `]\:` counts
-as `]:`. After a mention, `\.` and `\)` count as `.` and `)`. The check's test of the numbers' order is
-proved to be exact. The rest of it is tested on documents that are wrong in each of these ways.
+The check allows for the backslashes that the program adds: `\:` and `\(` after a reference, `]\:`
+before one in its paragraph, and `\.` and `\)` after a mention. Its test of whether a series of numbers
+is in order is proved. The rest of it is tested, on documents that are wrong in each of these ways.
 
 **Only tested:** everything else, including where notes are placed, which ones count as unused, the
 list of findings, that a saved document is whole after a crash, and that its unused notes are saved
