@@ -146,3 +146,136 @@ Also:
 - The two refusals in NOTES.md's open question happen as it says. Their message blames "moving the
   notes", and doesn't name `--unused`, a file or a line.
 - 10,000 notes with no numbers, each with 30 of the same 200 words, take 21 seconds.
+
+## 2027-01-07, second review, at 0b774ae
+The code is the same as above, so those seven bugs are still there. This looks where that review didn't:
+- About 110 handwritten drafts, with other kinds of front matter, HTML tags, line endings, citation
+  styles and stitched files. I checked the Markdown below with rustdoc, and the YAML with PyYAML.
+- 26,000 random drafts of lists, quotes, tables and notes, rendered by rustdoc before and after tidying.
+  I only sampled the first 11,000, where harmless differences, such as rustdoc's own numbering, hid any
+  others. One of those, with a note in a quote in a list in a note, was refused. In the rest, I filtered
+  out repeated references, tables and indented text near a quoted note, which left only bug 12.
+- 60,000 random drafts with non-ASCII spaces, labels and digits and control characters, each tidied
+  again if it had no fault. None crashed, and the only refusal was the one for `^[a note][name]`. A
+  second run changed only documents that began with a stray byte-order mark.
+- About 40 odd command lines and outputs, and 23 more large shapes. The slowest, 20,000 notes of 60
+  words with no numbers, took 7 seconds.
+
+### Bugs, worst first
+Each is a file given with no options, unless some are shown. All but bug 11 exit with 0.
+
+**8. An HTML tag is rewritten if it has spaces around `=`, or a value such as `#top` without quotes.**
+
+    Type it in <input pattern = "^[0-9]+">.
+
+That's a tag in CommonMark, and README.md says that tags are left alone (rule 6). It becomes
+`<input pattern = "[^1]+">`, with a new note `[^1]: 0-9`, and nothing is listed. So too with
+`<input form=#a pattern="^[0-9]+">`. With `--mentions`, in a draft whose note 2 becomes note 1:
+- `<a href = "https://example.org/v.12/n.2/art">` gets the address `…/n.1/art`, and the link
+  `<ann.n.2@example.org>` becomes `<ann.n.1@example.org>`. Each is listed as an ordinary mention.
+- `<see note 2>` and `<<see note 2>>` aren't tags, so they should be renumbered or listed (rule 10).
+  They're neither, and now name another note.
+
+**9. Front matter is broken if it has a line such as `]` or `rating (1-5): 4`.** Run `--place inline` on:
+
+    ---
+    title: The ferry[^1]
+    tags: [
+      rivers, boats
+    ]
+    ---
+
+    Text.
+
+    [^1]: London: Penguin, 1990.
+
+The note should go to the end and be listed as not inline, as it is when the other line is `rating: 4`.
+The title becomes `The ferry^[London: Penguin, 1990.]`, so the YAML no longer parses, and nothing is
+listed. In a second draft with `--place section`, such front matter gets the first draft's notes below
+its opening `---`. So does one with a blank line there, or the key `dc/type`. That's bug 5's harm,
+though here the first key is one word.
+
+**10. Front matter that ends with `...` runs on into the essay.**
+
+    ---
+    tags:
+      - rivers
+    ...
+
+        grep "^[0-9]" log
+
+The last line is code, and should stay, as it does after `---`. It becomes `grep "[^1]" log`, with a new
+note `[^1]: 0-9`, and nothing is listed. Or run `--place section a.md b.md`, where a.md is `One.[^1]`
+with its note, and b.md is:
+
+    ---
+    title: Two
+    ...
+    The bridge
+    ==========
+
+The note should go above `The bridge`, as it does with a blank line after `...`. It's written inside the
+front matter, between `---` and `title:`.
+
+**11. A lone CR doesn't end a line,** though it does in CommonMark, and in old Mac files. Take
+`printf 'The ferry ran.[^1]\r\r[^1]: Parish records.\r'`. The reference has its note, and should keep
+the label `[^1]`. Both labels become `[^missing-1]`, and the note is listed twice as missing, with exit
+code 1. Where line endings are mixed, as in `A.[^1]\n\n[^1]: One.\r\rThe essay goes on.\n`, the last
+paragraph is taken for part of the note, with exit code 0.
+
+**12. A paragraph that's indented by a tab moves into another list item** when a note above it is cut out.
+The last line here begins with a tab:
+
+    - Ferry[^1]
+      - Tolls
+
+      [^1]: Daily.
+
+    	More on the ferry.
+
+It's the second paragraph of "Ferry", and `<!-- -->` should keep it so (NOTES.md), as it does if the tab
+is four spaces. None is added, so it becomes part of "Tolls", and nothing is listed.
+
+**13. Identical notes that begin with the word "ID" aren't listed.** Two cited notes that both read
+`ID cards came in 1915.` are likely duplicates, since NOTES.md excepts only "Ibid." and "Id." Nothing is
+listed, though it is for `Pay cards came in 1915.`
+
+### For the owner to decide
+These follow README.md, NOTES.md or CommonMark. I saw each, and each could hurt.
+
+Work can be lost:
+- `-o *.md`, with OUT forgotten, replaces the first draft and exits with 0, as `--unused *.md` does.
+- `-o out.md 2> out.md` loses the list, and so does the same with `--unused`.
+
+Text can move or change, with nothing listed:
+- A half-open interval upsets an inline note. `^[That is, (0, 1], as Smith says.]` ends at `1`, and the
+  rest stays in the essay. In `^[That is, [0, 1).] The toll rose.^[To (0, 1].]`, the essay's sentence
+  moves into a note. `^[That is, [0, 1).]` alone stays inline, as does one with two paragraphs.
+- A line with only a no-break space looks blank, but doesn't end a note, so the next paragraph joins it.
+  If the note is unused, `--unused` takes that paragraph out of the document.
+- With `cat a.md b.md | footnote-tidier -`, b.md's byte-order mark hides its first heading, which moves
+  into a.md's last note.
+- `pattern: "^[a-z]+$"` in front matter becomes a note. An inline note in a quoted title takes YAML's
+  `\"` or `''` along. With `--mentions`, `image: figs/n.2/a.png` changes, and is listed as a mention.
+- A label with a space, as in `[^my note]`, is only text. So two drafts' notes clash, and aren't listed.
+- A comment that opens partway along a line and spans paragraphs isn't one. The notes cited in it get
+  numbers, and `--unused` leaves them for the editor.
+- With `--place section`, a heading just inside `<details>`, `<div hidden>` or `::: box` draws the
+  section before's notes into that box.
+- A new label of another length shifts the columns of one of Pandoc's grid tables.
+
+A reference can lead to another note, and the only sign is that its own is listed as unused:
+- One between two quotations typed as ``` ``yes'' ```, which CommonMark takes for code.
+- One in the indented second paragraph of an item of Pandoc's `a.` lists.
+
+A link can change, with nothing listed (rule 7 covers only definitions):
+- If two drafts have the heading "Sources", the second's `[above](#sources)` leads to the first's.
+- One draft's plain `[1]` becomes a link if another draft defines `[1]`.
+
+With `--mentions`, these are renumbered and listed as ordinary mentions, with exit code 0:
+- Another book's notes, in "410 U.S. at 153 & n.2", "xii n. 2", "12f. n. 2", "12 (n. 2)" and the second
+  half of "12 n. 1 and n. 2".
+- The wiki link `[[Note 2]]`, and the heading "On note 2", though a link to `#on-note-2` isn't.
+
+Also, a missing note that only an unused note cites gives exit code 1, even with `--unused`, when the
+document has no fault.
