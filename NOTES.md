@@ -1,13 +1,5 @@
 # Notes
 
-## Open questions about the spec
-`--unused` is to work with every option and leave the essay as it would be. On two kinds of input that
-breaks a rule below, so for now nothing is written, with exit code 3. Would you rather have the
-document and a warning?
-- The document uses a link that only an unused note defines, and the link would be dead (rules 7, 11).
-- With `--place inline --mentions`, only an unused note keeps some note from going inline, and tidying
-  the document again would put it inline and change a mention (rule 12).
-
 ## Rules that must always hold
 1. Every reference leads to the same note text afterwards. One that had no note still has none.
 2. A label in one file never leads to a note in another.
@@ -78,6 +70,10 @@ document and a warning?
   the file gets the unused notes, the document isn't written, and the exit code is 3.
 - That file is left alone if the document is refused or OUT can't be opened, but not if writing the
   document fails later.
+- With `--unused`, nothing is written, and the exit code is 3, if the document uses a link that only an
+  unused note defines, since the link would be dead.
+- So too with `--unused --place inline --mentions`, if only an unused note keeps some note from going
+  inline, and tidying the document again would put it inline and change a mention.
 - Each file's YAML front matter stays where it is, and references in it count.
 - If moving a note would complete some half-written markup around it, such as a link's address or an
   HTML tag with an open quote, nothing is written, and the message quotes the text.
