@@ -424,6 +424,29 @@ test "--unused needs a file that's neither a source nor the document's" with sce
   })
 }
 
+test "forgetting the FILE after --unused doesn't cost a draft" with scenarios {
+  with_tool(() => {
+    one = "# The river\n\nThe ferry ran until 1911.[^ferry]\n\n[^ferry]: Parish records.\n"
+    write_file("one.md", one)
+    write_file(
+      "two.md",
+      "It opened that spring.[^1]\n\n[^1]: The date is disputed.\n\n[^2]: Cut from the second.\n",
+    )
+    expect run_command("--unused one.md two.md") == CommandResult {
+      exit_code: 2,
+      stderr: "footnote-tidier: nothing was written, as one.md doesn't look like unused notes\n",
+    }
+
+    expect read_file("one.md") == one
+    expect run_command("one.md") == CommandResult { stdout: one.replace("^ferry", "^1") }
+    write_file("cut.md", "")
+    expect run_command("--unused cut.md two.md") == CommandResult {
+      stdout: "It opened that spring.[^1]\n\n[^1]: The date is disputed.\n",
+      stderr: "two.md:5: unused note: [^2] (now [^unused-2]) is set aside in cut.md\n",
+    }
+  })
+}
+
 test "a path that can't be saved to gives 3, and neither file changes" with scenarios {
   with_tool(() => {
     write_file("old.md", "old")
