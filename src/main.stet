@@ -21,6 +21,27 @@ claim before io.save_or_print(_, _) {
   any read_sources(_, _) returned sources { tidy.tidy(sources, _) returned _ }
 }
 
+// Apart from OUT, a regular file is only replaced if it was found to be empty, or to begin as a
+// file of unused notes.
+claim before io.save_or_print(path, _) {
+  any cli.read<Options>(_, _, _, _, _) returned options {
+    identical(path, options.out?.path()) or (path is some(unused) and held_no_draft(unused))
+  }
+}
+
+spec fn held_no_draft(path: Path) -> Bool {
+  io.stat(path) returned none
+    or any io.stat(seen) returned some(stat) { identical(seen, path) and stat.kind is not :file }
+    or any io.open(opened) returned file {
+      identical(opened, path) and any io.File.read_exact(source, at, size) returned start {
+        identical(source, file) and at == 0 and match start {
+          none => size == 1
+          some(bytes) => bytes == "[^unused-".bytes
+        }
+      }
+    }
+}
+
 // Joins Markdown files into one document, with its footnotes renumbered in reading order.
 data Options {
   files: Files,                  // the sources, in reading order, or - for standard input

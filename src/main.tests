@@ -1,4 +1,5 @@
 // These tests run the real main on a simulated machine.
+import random
 import server/scenarios {
   CommandResult, check_all_or_nothing, check_concurrent, read_file, remove_file, run_command,
   write_file,
@@ -443,6 +444,38 @@ test "forgetting the FILE after --unused doesn't cost a draft" with scenarios {
     expect run_command("--unused cut.md two.md") == CommandResult {
       stdout: "It opened that spring.[^1]\n\n[^1]: The date is disputed.\n",
       stderr: "two.md:5: unused note: [^2] (now [^unused-2]) is set aside in cut.md\n",
+    }
+  })
+}
+
+test "--unused replaces just the files that are empty or begin as unused notes" (
+  seed: u32,
+  rest: List<u8>,
+) with scenarios {
+  var rng = random.new(seed)
+  lead = ["", "", "", "\n", " ", "\u{feff}", "<!-- Unused notes -->\n\n"][rng.below(7)]
+  label = ["[^unused-", "[^unused-", "[^Unused-", "[^unused]", "[^missing-"][rng.below(5)]
+  whole = concat([lead, label, rest])
+  contents = whole[..if rng.below(2) == 0 { whole.size } else { rng.below(whole.size) }]
+  with_tool(() => {
+    write_file("cut.md", contents)
+    result = run_command("- --unused cut.md -o out.md", input: "a\n\n[^x]: b")
+    if contents.is_empty() or contents.starts_with("[^unused-") {
+      expect result.exit_code == 0 and read_file("cut.md") == "[^unused-x]: b\n"
+    } else {
+      expect result.exit_code == 2 and result.stderr.contains("cut.md doesn't look like unused")
+      expect scenarios.read_file_bytes("cut.md") == copy contents and read_file("out.md") is none
+    }
+  })
+}
+
+test "--unused accepts any file that it wrote" with scenarios {
+  label = each("x", "unused-", "UNUSED-x", "missing-x", "注")
+  note = each("", " b", "\n\n        code", " b[^y]\n> [^y]: c")
+  source = "{each("", "\u{feff}", "a\r\n")}[^{label}]:{note}\n"
+  with_tool(() => {
+    for input in [source[..], source[..], "a", "a"] {
+      expect run_command("- --unused cut.md", input: input).exit_code == 0
     }
   })
 }
