@@ -16,6 +16,8 @@
 12. Tidying a tidied document again with the same options changes no mention.
 13. With `--unused`, the running text, the numbered notes and every label are just as they'd be without
     it, and the unused notes are in its file and not in the document.
+14. `--unused` never replaces a file that isn't empty and doesn't begin as a file of unused notes, and it
+    accepts any file that it wrote itself.
 
 ## Other rules
 - The files are CommonMark with GitHub's tables, and README.md gives the limits of that.
@@ -68,6 +70,9 @@
 - The file for `--unused` can't be the file or pipe that the document goes to, though they can share a
   device such as a terminal. If that only shows once the file exists, as with a link that led nowhere,
   the file gets the unused notes, the document isn't written, and the exit code is 3.
+- Nothing may come before `[^unused-` in that file, not even a blank line or a byte-order mark. It's
+  judged once the sources are read. A link is judged by the file behind it. `/dev/stdout` and
+  `/dev/stderr` count as devices, wherever they're sent.
 - That file is left alone if the document is refused or OUT can't be opened, but not if writing the
   document fails later.
 - With `--unused`, nothing is written, and the exit code is 3, if the document uses a link that only an

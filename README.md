@@ -18,6 +18,9 @@ Build it with `stet release -o out/footnote-tidier`.
 | `section` | At the end of the section that first cites them. Any heading ends a section, or with `--section-level 2`, only `#` and `##` do. |
 | `inline` | In the text, as `^[…]`, if they have one paragraph and one reference. The rest go to the end, and are listed with the reason. |
 
+**`-o` replaces any file that isn't a source.** If you forget OUT and type `-o *.md`, your first draft
+is taken for OUT, and is lost.
+
 The document goes to standard output or to OUT, and the list to standard error. `-` reads standard
 input. In the folder example/, `../out/footnote-tidier --place section opening.md ending.md` prints:
 
@@ -51,7 +54,7 @@ and lists:
 |-|-|
 | 0 | The document was written. There may be unused notes or duplicates. |
 | 1 | It was written, but a note is missing, a file repeats a label, a link has two addresses, a mention is lost, or a code block or comment is never closed. |
-| 2 | The command line is wrong, an output is a source, the two outputs are one file, or a source can't be read as UTF-8. Nothing was written. |
+| 2 | The command line is wrong, an output is a source, the two outputs are one file, the file for `--unused` holds something else, or a source can't be read as UTF-8. Nothing was written. |
 | 3 | The document or the unused notes couldn't be saved, or wouldn't have read the same as the sources. |
 
 ## Unused notes in a file of their own
@@ -61,8 +64,12 @@ went:
 
     opening.md:5: unused note: [^1] (now [^unused-1]) is set aside in cut.md
 
-FILE is replaced, and is written empty if no note is unused. It can't be `-`, a source or the
-document's own file. It's saved first, and if it can't be, the document isn't written.
+FILE is written empty if no note is unused. It can't be `-`, a source or the document's own file. It's
+saved first, and if it can't be, the document isn't written.
+
+An existing FILE is replaced only if it's empty or begins with `[^unused-`, as the last run's does.
+Otherwise, or if it can't be read, nothing is written and the exit code is 2. So `--unused *.md` doesn't
+cost you a draft. A device or a pipe is just written to.
 
 Nothing is written, and the exit code is 3, if the document can't do without its unused notes. The
 message quotes the link or the mention:
@@ -153,7 +160,7 @@ the document back. **Reading Markdown is only tested:** what's a reference, a me
 and where a note ends. The proofs and the check below take that on trust. So a reference that's
 overlooked can lead to another note, and text that's mistaken for a note can move, without a warning.
 
-**Proved,** for every input on which the program doesn't crash. Apart from the last two, these are
+**Proved,** for every input on which the program doesn't crash. Apart from the last three, these are
 about the joined essay and the choices made for it. Writing those out is checked on every run, below.
 - Each reference leads to the note with its label in its own file, or failing that to one whose label
   differs only in case or in how an accent is encoded. It's missing its note only if none fits.
@@ -177,6 +184,9 @@ about the joined essay and the choices made for it. Writing those out is checked
   began. That covers `- < FILE` and `>> FILE`, but not a source behind a pipe, a terminal or other
   device, or a file that you send the list to, as with `2>> FILE`. That the two outputs aren't one
   file is only tested.
+- A regular file is only replaced with unused notes if the run found it empty, or beginning with
+  `[^unused-`. Another program could still change it between that look and the save. That the last
+  run's file is accepted is only tested.
 - Nothing is saved until a document has passed the check below, against all the sources. That the
   text which is saved is the one that passed is only tested.
 

@@ -22,10 +22,14 @@ claim before io.save_or_print(_, _) {
 }
 
 // Apart from OUT, a regular file is only replaced if it was found to be empty, or to begin as a
-// file of unused notes.
+// file of unused notes. A standard stream is added to, and never replaced.
 claim before io.save_or_print(path, _) {
   any cli.read<Options>(_, _, _, _, _) returned options {
-    identical(path, options.out?.path()) or (path is some(unused) and held_no_draft(unused))
+    identical(path, options.out?.path())
+      or (options.unused is some(file)
+        and path is some(unused)
+        and identical(unused, file.path())
+        and (file.text() is "/dev/stdout" | "/dev/stderr" or held_no_draft(unused)))
   }
 }
 
@@ -58,6 +62,8 @@ Options is cli.Cli {
   files as "FILE", out as "-o --out FILE", unused as "--unused FILE", place as "-p --place"
 }
 
+const unused_start = "[^unused-"  // how a file of unused notes begins, unless it's empty
+
 const exit_has_faults = 1
 const exit_bad_input = 2
 const exit_not_written = 3
@@ -70,6 +76,7 @@ NotUtf8 is Shown {
 
 type OutIsSource {}
 type OutIsUnusedFile {}
+type NotUnusedNotes { cause: io.Error? = none }  // It has a cause if the file couldn't be read.
 type UnusedNotSaved { cause: io.Error }
 
 // After `< essay.md`, standard input is a source file too. It's compared here as well, since not
@@ -144,6 +151,27 @@ fn refuse_shared_output(out: Path?, unused: Path) {
   if is_shared { fail OutIsUnusedFile {} }
 }
 
+// After `--unused *.md`, the file for the unused notes is the first draft.
+fn refuse_draft(named: cli.File) {
+  claim if succeeds {
+    named.text() is "/dev/stdout" | "/dev/stderr" or held_no_draft(named.path())
+  }
+
+  if named.text() is "/dev/stdout" | "/dev/stderr" { return }
+  unused = named.path()
+  is_replaceable = {
+    stat = io.stat(unused) else return
+    if stat.kind is not :file { return }
+    file = io.open(unused)
+    file.read_exact(0, 1) is none
+      or (file.read_exact(0, unused_start.size) is some(start) and start == unused_start.bytes)
+  } catch cause {
+    fail NotUnusedNotes { cause }
+  }
+
+  if not is_replaceable { fail NotUnusedNotes {} }
+}
+
 fn save_unused_notes(outcome: Outcome, out: Path?, unused: Path) {
   claim if succeeds { io.save_or_print(unused, _) returned _ }
 
@@ -193,7 +221,17 @@ fn main() -> u8 {
 
   var layout = Layout { placement: options.place, renumbers_mentions: options.mentions }
   if options.section_level is some(level) { layout.section_level = level }
-  if options.unused is some(file) { layout.unused_file = file.text() }
+  if options.unused is some(file) {
+    layout.unused_file = file.text()
+    refuse_draft(file) catch e {
+      refusal: LogLine = "nothing was written, as {file.text()} doesn't look like unused notes"
+      return io.report(exit_bad_input, match e.cause {
+        some(cause) => "footnote-tidier: {refusal}: {cause}"
+        none => "footnote-tidier: {refusal}"
+      })
+    }
+  }
+
   outcome = tidy.tidy(sources, layout) catch e {
     return io.report(
       exit_not_written,

@@ -1,4 +1,5 @@
 // These tests run the real main on a simulated machine.
+import file_details
 import random
 import server/scenarios {
   CommandResult, check_all_or_nothing, check_concurrent, read_file, remove_file, run_command,
@@ -469,6 +470,16 @@ test "--unused replaces just the files that are empty or begin as unused notes" 
   })
 }
 
+test "--unused doesn't replace a file that it can't read" with scenarios {
+  with_tool(() => {
+    write_file("cut.md", each("", stale))
+    scenarios.main_host().run_function(() => file_details.chmod("cut.md", 0o200))
+    result = run_command("a.md --unused cut.md -o out.md")
+    expect result.exit_code == 2 and result.stderr.contains("cut.md doesn't look like unused")
+    expect read_file("out.md") is none
+  })
+}
+
 test "--unused accepts any file that it wrote" with scenarios {
   label = each("x", "unused-", "UNUSED-x", "missing-x", "注")
   note = each("", " b", "\n\n        code", " b[^y]\n> [^y]: c")
@@ -482,7 +493,7 @@ test "--unused accepts any file that it wrote" with scenarios {
 
 test "a path that can't be saved to gives 3, and neither file changes" with scenarios {
   with_tool(() => {
-    write_file("old.md", "old")
+    write_file("old.md", stale)
     expect run_command("a.md --unused nowhere/cut.md") == CommandResult {
       exit_code: 3,
       stderr: "footnote-tidier: couldn't write the unused notes: \"nowhere/cut.md\": no such file or folder\n",
@@ -495,7 +506,7 @@ test "a path that can't be saved to gives 3, and neither file changes" with scen
       "--unused old.md -o nowhere/out.md",
     ] {
       expect run_command("a.md {options}").exit_code == 3
-      expect read_file("old.md") == "old" and read_file("new.md") is none
+      expect read_file("old.md") == stale and read_file("new.md") is none
     }
   })
 }
@@ -513,12 +524,12 @@ test "whatever fails, a new document's unused notes have been saved" with scenar
   with_tool(() => {
     write_file("a.md", "a\n\n[^x]: b\n")
     write_file("out.md", "old")
-    write_file("cut.md", "old")
+    write_file("cut.md", stale)
     result = simulate(() => run_command("a.md -o out.md --unused cut.md"))
     saved = (read_file("out.md") else "", read_file("cut.md") else "")
     notes = "[^unused-x]: b\n"
     expect saved == ("a\n", notes)
-      or (result.exit_code != 0 and (saved == ("old", notes) or saved == ("old", "old")))
+      or (result.exit_code != 0 and (saved == ("old", notes) or saved == ("old", stale)))
   })
 }
 

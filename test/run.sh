@@ -86,6 +86,24 @@ for outputs in '--unused new -o dangling' '--unused dangling -o new'; do
   rm new
 done
 
+# A draft isn't taken for the last run's unused notes, however it's named.
+for file in in link hard_link; do
+  expect_exit 2 "$PROGRAM" --unused "$file" draft
+  expect_text err "$file doesn't look like unused notes"
+  cmp in original
+  test ! -s out
+done
+expect_exit 2 sh -c 'cat in | "$PROGRAM" - --unused in'
+cmp in original
+expect_exit 0 "$PROGRAM" draft --unused folder/cut
+
+# A pipe or a standard stream is written, and isn't read first.
+echo earlier > log
+"$PROGRAM" draft -o essay --unused /dev/stderr 2>> log
+expect_text log earlier
+expect_text log '[^unused-x]: b'
+test "$("$PROGRAM" draft -o essay --unused /dev/stdout 2> err)" = '[^unused-x]: b'
+
 ln -s loop loop
 for file in folder loop; do
   expect_exit 3 "$PROGRAM" draft --unused "$file"
