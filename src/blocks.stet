@@ -1,5 +1,6 @@
 // Finds Markdown's block structure, as far as notes need it: which lines are prose and which are
 // code, where the headings are, and which lines belong to a note.
+import ./front_matter
 import ./html_blocks
 import ./links
 
@@ -180,34 +181,6 @@ pub fn escape_block_start(line: Str) -> Text {
   }
 
   "{line[..at]}\\{line[at..]}"
-}
-
-// Returns the key, if the line is `key: value` or `key:`.
-fn yaml_key(line: Str) -> Text? {
-  spaced = "{line} ".replace("\t", " ")
-  (key, some(_)) = spaced.cut_text(": ") else return none
-  is_plain = key.bytes.all(byte => {
-    byte.is_letter() or byte.is_digit() or byte >= 128 or "_-.: \"'".has(byte)
-  })
-
-  if is_plain and not key.is_empty() { key } else { none }
-}
-
-// Returns how many lines the YAML front matter has, if these lines begin with some. To tell it from
-// a rule and some prose, its first key has to be one word, with only comments above it.
-fn metadata_size(lines: [Str]) -> Int? {
-  if lines[0].trim_end() != "---" { return none }
-  first = 1 + try lines[1..].find_where(line => not line.starts_with("#"))
-  if (try yaml_key(lines[first])).has(' ') { return none }
-  for index in first + 1..lines.size {
-    line = lines[index].trim_end()
-    if line == "---" or line == "..." { return index + 1 }
-    if not (line.is_empty() or line[0] is ' ' | '-' | '#' or yaml_key(line) is not none) {
-      return none
-    }
-  }
-
-  none
 }
 
 // A place in a line. Indentation is counted in columns, so it can be partway through a tab.
@@ -590,7 +563,7 @@ pub fn scan(text: Str, prose_lines: Set<Int> = Set()) -> Blocks {
   var scanner = Scanner { prose_lines }
   while scanner.lines.size < lines.size {
     rest = lines[scanner.lines.size..]
-    if scanner.open is :nothing and metadata_size(rest) is some(size) {
+    if scanner.open is :nothing and front_matter.size(rest) is some(size) {
       scanner.read_metadata(rest[..size])
     } else {
       scanner.read_line(rest[0])
