@@ -1,3 +1,4 @@
+import random
 import ./tidy { Source }
 import ./writer { Layout, Placement }
 
@@ -29,4 +30,128 @@ test "nor does it take the abstract's next paragraph, or the closing line" {
   expect tidied([text])
     == "---\nabstract: |\n    It ran.[^1]\n\n    It sank.[^2]\n\n...\n\nText.\n\n"
       + "[^1]: Parish records,\n    vol. 3.\n\n[^2]: In a storm.\n"
+}
+
+// How a value begins, how far its lines are indented at least, and a key that can come next.
+table Opening | start: Str                       | indent: Int | next_key: Str {
+  literal     | "a: |"                           | 1           | "b: c"
+  folded      | "a: >- # b"                      | 1           | "# b"
+  anchored    | "a: &b !!str |+"                 | 1           | "b:"
+  plain       | "a: b"                           | 1           | "b: c"
+  below_key   | "a:\n % b"                       | 1           | "b: c"
+  quoted      | "a:\n % \"b: c"                  | 1           | "b: c"
+  item        | "a:\n- |"                        | 1           | "- b"
+  plain_item  | "a:\n    - b"                    | 5           | "    -"
+  nested      | "a:\n    b:\n        c: |"       | 9           | "        d: e"
+  in_item     | "a:\n  - b: c\n\n    d e (f): >" | 5           | "    g: h"
+}
+
+// A value's blocks. Each `%` is a reference to the next note, and nothing else is one.
+const value_blocks: List<Text> = [
+  "b%",
+  "b: c%\nd%",
+  "# b%",
+  "> b\n> c%",
+  "- b\n\n    c%\n\nd",
+  "b\n\n    [^x] ^[c]",
+  "~~~\n[^x]\n\n[^x]: b\n~~~",
+  "b%\n---",
+]
+
+// A note as it's written in a value, and as it's written at the end of the document.
+const value_notes: List<(Text, Text)> = [
+  ("n", "n"),
+  ("n\no: p", "n\n    o: p"),
+  ("n\n\n    o", "n\n\n    o"),
+  ("n\n\n        [^x]", "n\n\n        [^x]"),
+]
+
+fn indented(text: Str, margin: Str) -> Text {
+  text.lines().map(line => "{margin}{line}".trim_end() + "\n").join("")
+}
+
+// Drafts, and the document that they should give. A draft's labels count down from 99.
+type Drawn { source: Text = "", running_text: Text = "", notes: Text = "", note_count: Int = 0 }
+
+fn Drawn.add(edit self, text: Str) {
+  @source.add(text)
+  @running_text.add(text)
+}
+
+// Returns the block's notes, as the source has them.
+fn Drawn.add_block(edit self, edit rng: random.Rng, block: Str) -> List<Text> {
+  var notes = List<Text>()
+  for index, part in block.split('%').list() {
+    if index > 0 {
+      @note_count += 1
+      (written, moved) = value_notes[rng.below(value_notes.size)]
+      @source.add("[^{100 - @note_count}]")
+      @running_text.add("[^{@note_count}]")
+      @notes.add("\n[^{@note_count}]: {@note_count} {moved}\n")
+      notes.push("[^{100 - @note_count}]: {@note_count} {written}")
+    }
+
+    @add(part)
+  }
+
+  notes
+}
+
+fn Drawn.add_draft(edit self, edit rng: random.Rng) {
+  var later_notes = List<Text>()
+  @add("---\ntitle: a\n")
+  for _ in 0..=rng.below(2) {
+    opening = Opening.all[rng.below(Opening.all.size)]
+    margin = " ".repeat(opening.indent + rng.below(8))
+    @add("{opening.start.replace(" % ", margin)}\n")
+    var gap = if opening.start.ends_with("|") { "" } else { "\n" }
+    for _ in 0..=rng.below(3) {
+      @add(gap)
+      notes = @add_block(edit rng, indented(value_blocks[rng.below(value_blocks.size)], margin))
+      gap = "\n"
+      if notes.is_empty() or rng.below(2) == 0 {
+        later_notes += notes
+      } else {
+        @add("\n")
+        @source.add(indented(notes.join("\n"), margin))
+        if rng.below(2) == 0 { break }
+        @source.add("\n")
+        gap = ""
+      }
+    }
+
+    if rng.below(2) == 0 { @add("{opening.next_key}\n") }
+  }
+
+  @add("{["---", "..."][rng.below(2)]}\n    [^x] ^[code]\n")
+  @source.add("\n{later_notes.join("\n")}")
+}
+
+test "however a value is indented, it's Markdown, and just its notes leave it" (seed: u32) {
+  var rng = random.new(seed), drawn = Drawn {}, sources = List<Text>()
+  for file in 0..2 {
+    if file > 0 { drawn.running_text.add("\n") }
+    drawn.add_draft(edit rng)
+    sources.push(replace(edit drawn.source, ""))
+  }
+
+  document = drawn.running_text + drawn.notes
+  placement: Placement = each(:end, :section)
+  expect tidied(sources, placement) == document
+  expect tidied([document], placement) == document
+}
+
+test "a note ends before any line that's indented less than its label" {
+  margin = " ".repeat(each(1..=5))
+  extra = " ".repeat(each(1..=3))
+  above = "---\na: |\n{margin}b[^1]\n\n"
+  below = "{margin}{extra[1..]}c\n---\n"
+  expect tidied(["{above}{margin}{extra}[^1]: n\n{margin}{extra}o\n{below}"])
+    == "{above}{below}\n[^1]: n\n    o\n"
+}
+
+test "no markup runs on from one key into the next" {
+  (opener, closer) = each(("^[", "]"), ("`", "`"), ("|\n  ~~~", ""), ("|\n  <!--", "-->"))
+  text = "---\na: {opener}\nb: c%{closer}\n---\n\nd%\n\n%: n\n"
+  expect tidied([text.replace("%", "[^x]")]) == text.replace("%", "[^1]")
 }
