@@ -1,14 +1,15 @@
 # Notes
 
 ## Rules that must always hold
-1. Every reference leads to the same note text afterwards. One that had no note still has none.
+1. Every reference leads to the same note text afterwards, even from front matter. One that had no note
+   still has none.
 2. A label in one file never leads to a note in another.
 3. Numbers run from 1, without gaps, in order of first use.
 4. A note goes inline only if it has one paragraph and one reference.
 5. No note is lost or written twice. Unused notes are set aside intact.
 6. The rest of my essay is left as I wrote it, and my source files are never changed.
 7. Joining my drafts never sends a link from its own file's address to another without telling me.
-8. No line of my essay vanishes or moves into a note.
+8. No line of my essay or its front matter vanishes or moves into a note.
 9. Tidying a tidied document again adds no further backslash or `<!-- -->`.
 10. With `--mentions`, every mention names the same notes afterwards, or is left as written and listed.
 11. No mention changes without being listed, and the rest of my essay and its notes still reads as I
@@ -79,7 +80,12 @@
   unused note defines, since the link would be dead.
 - So too with `--unused --place inline --mentions`, if only an unused note keeps some note from going
   inline, and tidying the document again would put it inline and change a mention.
-- Each file's YAML front matter stays where it is, and references in it count.
+- Each file's YAML front matter stays where it is, and references in it count. Each value is Markdown
+  of its own, however it's nested or quoted, so no note, code or comment runs on into the next key.
+- A value's shared indentation is the least of its lines', and a note's later paragraphs are indented
+  by four spaces more than that.
+- Code stays code if joining files or cutting out a note makes it look like front matter. With
+  `--mentions`, nothing is written if tidying again would then change a mention.
 - If moving a note would complete some half-written markup around it, such as a link's address or an
   HTML tag with an open quote, nothing is written, and the message quotes the text.
 - So too if a reference would become a link's text, as in `[^1][name]` when any source defines

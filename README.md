@@ -87,6 +87,10 @@ Code, HTML tags and comments, links' addresses and titles, and `\[^escapes]` are
 that's indented by four spaces is code, as in CommonMark, unless it continues a paragraph, a list or
 a note. A note ends at a line such as `</div>` or `:::`, unless that's indented with it.
 
+In any draft's YAML front matter, the indentation that a value's lines share is YAML's, so it doesn't
+make code or continue a note. A note there ends before any line that's indented less than its label,
+and before the closing `---` or `...`.
+
 Links' names, unlike labels, are shared by all the files. Links are left as written, and a definition
 whose address isn't that of the first of its name is listed:
 

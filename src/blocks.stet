@@ -43,8 +43,8 @@ pub data Line {
   note_start: NoteStart? = none,
   list_start: Box<ListStart>? = none,
   heading_level: Int? = none,  // on the first line of a heading that's in no quote, list or note
-  // A mark for each container that it's in, outermost first: `>` for a quote, `^` for a note, and
-  // the last character of a list item's marker.
+  // A mark for each container that it's in, outermost first: `>` for a quote, `^` for a note, `|`
+  // for a value in front matter, and the last character of a list item's marker.
   nesting: Frozen<Text>,
   continued_depth: Size,  // how many of those an earlier line began
   is_empty_item: Bool,    // It ends with a list item's marker, so a blank line would end that item.
@@ -60,7 +60,11 @@ pub data Line {
 // A code block or a comment that's still open at the end of the file.
 pub data Unclosed { line_number: Int, closer: Text }
 
-pub data Blocks { lines: List<Line>, unclosed: Unclosed? }
+pub data Blocks {
+  lines: List<Line>,
+  unclosed: Unclosed?,
+  openers: List<Bool>,  // for each `---` that could open front matter, whether it does
+}
 
 // The paragraph that these lines begin with, or else just the first of them.
 pub fn first_block(lines: [Line]) -> [Line] {
@@ -72,7 +76,7 @@ pub fn joined_contents(lines: [Line]) -> Text { lines.map(line => line.content[.
 pub const spaces = ascii_set(" \t")
 const digits = ascii_set("0123456789")
 const label_enders = ascii_set(" \t\r\n[]")
-const code_indent = 4  // This is also how far a note's later lines are indented.
+pub const code_indent = 4  // This is also how far a note's later lines are indented.
 
 // Returns the label, if the text begins with `[^label]`.
 pub fn leading_label(text: Str) -> Str? {
@@ -216,9 +220,11 @@ fn Cursor.advance(edit self, columns: Int) {
 
 fn Cursor.text_until(self, end: Int) -> Text { " ".repeat(@tab_columns_left) + @line[@at..end] }
 
+pub fn indentation(line: Str) -> Int { Cursor { line }.indent() }
+
 // Whether the line would be part of a list item that has this indentation, if it came after it.
 pub fn continues_item(line: Str, list_indent: Int?) -> Bool {
-  list_indent is some(indent) and Cursor { line }.indent() >= indent
+  list_indent is some(indent) and indentation(line) >= indent
 }
 
 // Like `text_until`, with the spaces that each tab stands for.
@@ -232,7 +238,7 @@ fn Cursor.columns_until(self, end: Int) -> Text {
   text
 }
 
-type Container = quote | item(indent: Int, mark: u8) | note(index: Size)
+type Container = quote | item(indent: Int, mark: u8) | note(index: Size) | value(indent: Int)
 
 fn nesting_of(containers: [Container]) -> Text {
   var marks = ""
@@ -241,6 +247,7 @@ fn nesting_of(containers: [Container]) -> Text {
       :quote => '>'
       :item(_, mark) => Char(mark)
       :note(_) => '^'
+      :value(_) => '|'
     })
   }
 
@@ -256,7 +263,7 @@ fn Cursor.enter(edit self, container: Container) -> Bool {
       @advance(min(@indent(), 1))
       return true
     }
-    :item(columns, _) => columns
+    :item(columns, _) | :value(columns) => columns
     :note(_) => code_indent
   }
 
@@ -273,7 +280,7 @@ type Scanner {
   lines: List<Line> = [],
   containers: List<Container> = [],
   open: Open = :nothing,
-  note_count: Size = 0,
+  label_indents: List<Int> = [],  // for each note, the indentation of its label's line
 }
 
 // What's known of the line that's being read.
@@ -367,8 +374,8 @@ fn Scanner.list_start(self, reading: Reading, marker: Str) -> Box<ListStart>? {
 
 // Opens the quotes, list items and note that begin on this line.
 fn Scanner.open_containers(edit self, edit reading: Reading) {
-  // After a list marker or a label, `[^a]:` is a reference and a colon.
-  var can_start_note = true
+  // After a list marker, YAML's dash or a label, `[^a]:` is a reference and a colon.
+  var can_start_note = not reading.cursor.line[..reading.cursor.at].has('-')
   while reading.cursor.indent() < code_indent {
     indent = reading.cursor.indent()
     content = reading.cursor.content()
@@ -384,8 +391,8 @@ fn Scanner.open_containers(edit self, edit reading: Reading) {
       reading.cursor.advance(indent + label.size + "[^]:".size)
       reading.cursor.advance(reading.cursor.indent())
       reading.origin = reading.cursor
-      @open_container(edit reading, :note(@note_count))
-      @note_count += 1
+      @open_container(edit reading, :note(@label_indents.size))
+      @label_indents.push(indentation(reading.cursor.line))
       can_start_note = false
     } else if list_marker(content) is some(marker)
         and not is_rule(content)
@@ -518,9 +525,15 @@ fn Scanner.read_line(edit self, line: Str) {
     if container is :note(_) { reading.origin = reading.cursor }
   }
 
+  reading.continued_depth = reading.depth
+  @read_content(reading)
+}
+
+// Reads the rest of a line, from inside the containers that it's known to be in.
+fn Scanner.read_content(edit self, take reading: Reading) {
+  line = reading.cursor.line
   is_raw = reading.depth == @containers.size and @open is :fence(_) | :html(_)
   reading.is_raw = is_raw
-  reading.continued_depth = reading.depth
   if not is_raw { @open_containers(edit reading) }
   at = reading.cursor.content_at()
   is_indented = reading.cursor.indent() >= code_indent
@@ -546,27 +559,69 @@ fn Scanner.read_line(edit self, line: Str) {
   }
 }
 
-// Front matter is read like any other lines, since joining files or cutting out a note can make
-// something that looks like it, and that mustn't change what's a reference.
-fn Scanner.read_metadata(edit self, lines: [Str]) {
-  start = @lines.size
-  for line in lines { @read_line(line) }
-  for edit line in @lines[start..] {
-    line.is_metadata = true
-    line.heading_level = none
+// A value is a container, much like a list item whose marker is its key.
+fn Scanner.read_value(edit self, lines: [Str], value: front_matter.Value) {
+  var reading = Reading { cursor: Cursor { line: lines[0] }, origin: Cursor { line: lines[0] } }
+  @open_container(edit reading, :value(value.indent))
+  if value.first_column is some(column) {
+    reading.cursor.advance(column)
+    @read_content(reading)
+  } else {
+    @add(reading, :single, reading.cursor.content_at())
+  }
+
+  for line in lines[1..] {
+    // A note ends before any line that's indented less than its label.
+    ended = @containers.find_where(container => {
+      container is :note(index) and indentation(line) < @label_indents[index]
+    })
+
+    if ended is some(depth) and not line.is_blank() { @close_blocks(depth) }
+    @read_line(line)
   }
 }
 
-pub fn scan(text: Str, prose_lines: Set<Int> = Set()) -> Blocks {
+fn Scanner.add_delimiter(edit self, line: Str) {
+  @close_blocks(0)
+  @add(Reading { cursor: Cursor { line }, origin: Cursor { line } }, :verbatim, 0)
+}
+
+fn Scanner.read_metadata(edit self, lines: [Str]) {
+  start = @lines.size
+  @add_delimiter(lines[0])
+  for value in front_matter.values(lines[1..lines.size - 1]) {
+    @read_value(lines[@lines.size - start..][..value.size], value)
+  }
+
+  @add_delimiter(lines[lines.size - 1])
+  for edit line in @lines[start..] { line.is_metadata = true }
+}
+
+// `known_openers` says where the front matter is, if that isn't to be judged by its looks.
+pub fn scan(text: Str, prose_lines: Set<Int> = Set(), known_openers: List<Bool>? = none) -> Blocks {
   // This drops a byte-order mark. A file that was converted to CR LF twice has extra CRs.
   lines = text.lines().map(line => line.trim_end_chars("\r"))
-  var scanner = Scanner { prose_lines }
+  var scanner = Scanner { prose_lines }, openers = List<Bool>()
   while scanner.lines.size < lines.size {
     rest = lines[scanner.lines.size..]
-    if scanner.open is :nothing and front_matter.size(rest) is some(size) {
-      scanner.read_metadata(rest[..size])
-    } else {
-      scanner.read_line(rest[0])
+    var metadata_size: Int? = none
+    if front_matter.is_opener(rest[0]) {
+      metadata_size = match known_openers {
+        _ if scanner.open is not :nothing => none
+        some(known) => if known.get(openers.size) == true {
+          front_matter.closed_size(rest)
+        } else {
+          none
+        }
+        none => front_matter.size(rest, is_top_of_file: scanner.lines.is_empty())
+      }
+
+      openers.push(metadata_size is not none)
+    }
+
+    match metadata_size {
+      some(size) => scanner.read_metadata(rest[..size])
+      none => scanner.read_line(rest[0])
     }
   }
 
@@ -576,5 +631,5 @@ pub fn scan(text: Str, prose_lines: Set<Int> = Set()) -> Blocks {
     else => none
   }
 
-  Blocks { lines: take scanner.lines, unclosed }
+  Blocks { lines: take scanner.lines, unclosed, openers }
 }

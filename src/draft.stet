@@ -47,6 +47,7 @@ pub data Draft {
   nesting: Text,                // that of its last block
   list_indent: Int?,            // that of its last line
   unclosed: blocks.Unclosed?,   // The body has its closer added, or it would hide all that follows.
+  openers: List<Bool>,          // for each `---` that could open front matter, whether it does
 }
 
 // This line comes before the unused notes in the output, so it's dropped from a source.
@@ -117,7 +118,8 @@ fn Collector.begin_block(edit self, first: Line) {
     // A quote that held only notes is gone with them, and no longer ends the list before it.
     is_quote_gone =
       first.note is none and gap == "\n" and not blocks.continues_item(margin, @list_indent)
-    outer = if is_quote_gone { "" } else { margin[..] }
+    yaml_indent = if first.is_metadata { margin.bytes.skip(0, blocks.spaces) } else { 0 }
+    outer = if is_quote_gone { margin[..yaml_indent] } else { margin[..] }
     if @could_swallow(first, outer) {
       @add_text("{outer}{list_ender}\n{gap}")
     } else if first.list_start is some(list) and list.would_join(@nesting, gap) {
@@ -267,8 +269,8 @@ fn OpenNote.finish(take self) -> Definition {
   }
 }
 
-pub fn read(text: Str, search: MentionSearch? = none) -> Draft {
-  scanned = blocks.scan(text)
+pub fn read(text: Str, search: MentionSearch? = none, known_openers: List<Bool>? = none) -> Draft {
+  scanned = blocks.scan(text, known_openers: known_openers)
   var reader = Reader {}, at = 0
   while at < scanned.lines.size {
     lines = blocks.first_block(scanned.lines[at..])
@@ -288,6 +290,7 @@ pub fn read(text: Str, search: MentionSearch? = none) -> Draft {
     definitions,
     links: take reader.links,
     unclosed: scanned.unclosed,
+    openers: scanned.openers,
   }
 }
 

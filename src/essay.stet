@@ -65,6 +65,7 @@ pub data Essay {
   references: List<Reference> = [],  // all of them, in the running text and in notes
   mentions: List<Mention> = [],      // likewise, if they were asked for
   links: List<Link> = [],            // in the sources' order
+  openers: List<Bool> = [],          // for each `---` that could open front matter, whether it does
 }
 
 pub fn cited_notes(text: [Piece]) -> List<NoteId> {
@@ -425,7 +426,8 @@ pub fn join(drafts: [Draft]) -> Essay {
   // A mention never names another file's note, or one that's unused or missing.
   claim every mention in result.mentions { mention.names_own_notes(result.notes) }
 
-  var essay = Essay { links: links_in(drafts) }, last_with_text: Size? = none
+  openers = drafts.flat_map(source => copy source.openers)
+  var essay = Essay { links: links_in(drafts), openers }, last_with_text: Size? = none
   for file, source in drafts {
     invariant every note in essay.notes {
       if note.definition is some(index) {

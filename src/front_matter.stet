@@ -1,29 +1,129 @@
-// Finds YAML front matter.
+// Finds YAML front matter, and parts it into values, each of which is Markdown of its own.
+import ./blocks { code_indent, indentation, spaces }
 
-// Returns the key, if the line is `key: value` or `key:`.
-fn yaml_key(line: Str) -> Text? {
-  spaced = "{line} ".replace("\t", " ")
-  (key, some(_)) = spaced.cut_text(": ") else return none
+// A key or a list's dash, and the lines below it that hold its text.
+pub data Value {
+  size: Int,           // in lines
+  first_column: Int?,  // where to read its first line from, unless its text begins below that
+  indent: Int,         // the indentation that its other lines share
+}
+
+pub fn is_opener(line: Str) -> Bool { line.trim_end() == "---" }
+
+// How many lines there are from this opener to its closing line.
+pub fn closed_size(lines: [Str]) -> Int? {
+  2 + try lines[1..].find_where(line => line.trim_end() is "---" | "...")
+}
+
+// Splits `key: value` or `key:`. A colon doesn't end a key if it's in quotes or after a bracket.
+fn cut_key(text: Str) -> (Text, Text)? {
+  spaced = "{text} ".replace("\t", " ")
+  from = if spaced[0] is '"' | '\'' { 1 + try spaced.bytes[1..].find(spaced[0]) } else { 0 }
+  colon = from + try spaced.bytes[from..].find_bytes(": ")
+  if colon == 0 or spaced[from..colon].has('[') or spaced[0] is '\{' | '#' { return none }
+  (spaced[..colon], spaced[colon + 1..])
+}
+
+fn plain_key(line: Str) -> Text? {
+  (key, _) = try cut_key(line)
   is_plain = key.bytes.all(byte => {
     byte.is_letter() or byte.is_digit() or byte >= 128 or "_-.: \"'".has(byte)
   })
 
-  if is_plain and not key.is_empty() { key } else { none }
+  if is_plain { key } else { none }
 }
 
-// Returns how many lines the YAML front matter has, if these lines begin with some. To tell it from
-// a rule and some prose, its first key has to be one word, with only comments above it.
-pub fn size(lines: [Str]) -> Int? {
-  if lines[0].trim_end() != "---" { return none }
-  first = 1 + try lines[1..].find_where(line => not line.starts_with("#"))
-  if (try yaml_key(lines[first])).has(' ') { return none }
-  for index in first + 1..lines.size {
-    line = lines[index].trim_end()
-    if line == "---" or line == "..." { return index + 1 }
-    if not (line.is_empty() or line[0] is ' ' | '-' | '#' or yaml_key(line) is not none) {
-      return none
-    }
+// How a value begins on its first line, after any anchor or tag: not at all, with the `|` or `>`
+// of a block, or with its text.
+type Start = nothing | block | text
+
+fn start_of(value: Str) -> Start {
+  word = value.words().first_where(word => word[0] is not '&' | '!') else return :nothing
+  is_block = word[0] is '|' | '>' and word[1..].trim_chars(ascii_set("+-123456789")).is_empty()
+  if is_block { :block } else if word[0] == '#' { :nothing } else { :text }
+}
+
+// Whether each key could be a line of prose such as `Example:`, and something below is its code.
+fn could_be_prose_and_code(lines: [Str]) -> Bool {
+  for index, line in lines {
+    if line.get(0) is none | some(' ' | '-') { continue }
+    (_, value) = cut_key(line) else continue
+    is_alone = (lines.get(index + 1) else "").is_blank()
+    if not is_alone or start_of(value) is :block { return false }
   }
 
-  none
+  lines.any(line => not line.is_blank() and indentation(line) >= code_indent)
+}
+
+// Returns how many lines the front matter has, if this opener begins some. To tell it from a rule
+// and some prose, its first key has to be one word, with only comments above it.
+pub fn size(lines: [Str], is_top_of_file: Bool) -> Int? {
+  whole = try closed_size(lines)
+  inner = lines[1..whole - 1]
+  first = try inner.first_where(line => not line.starts_with("#"))
+  is_yaml = not (try plain_key(first)).has(' ')
+    and inner.all(line => {
+      line.is_blank() or line[0] is ' ' | '-' | '#' or plain_key(line) is not none
+    })
+    and (is_top_of_file or not could_be_prose_and_code(inner))
+  if is_yaml { whole } else { none }
+}
+
+// What a line is to YAML, if it isn't part of a value above it.
+type Entry {
+  column: Int,   // past its indentation and its lists' dashes
+  holder: Int?,  // the column of its key, or else of its last dash
+  start: Start,
+}
+
+fn entry(line: Str) -> Entry {
+  var at = line.bytes.skip(0, spaces), dash: Int? = none
+  while line.get(at) == '-' and line.get(at + 1) is none | some(' ' | '\t') {
+    dash = at
+    at = line.bytes.skip(at + 1, spaces)
+  }
+
+  lead = line[..at].replace("-", " ")
+  column = indentation(lead)
+  match cut_key(line[at..]) {
+    some((_, value)) => Entry { column, holder: column, start: start_of(value) }
+    none => Entry {
+      column,
+      holder: dash.map(end => indentation(lead[..end])),
+      start: start_of(line[at..]),
+    }
+  }
+}
+
+// A value's lines are indented further than its key. A note that's written among the keys also
+// keeps the lines that it's wrapped on to.
+fn is_in_value(line: Str, first: Entry, holder: Int) -> Bool {
+  if line.is_blank() { return true }
+  if first.start is :nothing { return false }
+  indentation(line) > holder
+    or (indentation(line) == holder
+      and first.holder is none
+      and entry(line) is Entry { holder: none, start: :text, .. })
+}
+
+// Parts the lines that are between the opener and the closing line.
+pub fn values(lines: [Str]) -> List<Value> {
+  var found = List<Value>(), rest = lines, holder = 0
+  while rest is [line, ..] {
+    first = entry(line)
+    holder = first.holder else holder
+    count =
+      1 + (rest[1..].find_where(next => not is_in_value(next, first, holder)) else rest.size - 1)
+    has_own_line = first.holder is none and first.start is :text
+    shared = rest[if has_own_line { 0 } else { 1 }..count].filter(next => not next.is_blank())
+    found.push(Value {
+      size: count,
+      first_column: if first.start is :text { first.column } else { none },
+      indent: shared.map(next => indentation(next)).min() else first.column,
+    })
+
+    rest = rest[count..]
+  }
+
+  found
 }

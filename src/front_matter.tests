@@ -1,4 +1,5 @@
 import random
+import ./read_back
 import ./tidy { Source }
 import ./writer { Layout, Placement }
 
@@ -154,4 +155,34 @@ test "no markup runs on from one key into the next" {
   (opener, closer) = each(("^[", "]"), ("`", "`"), ("|\n  ~~~", ""), ("|\n  <!--", "-->"))
   text = "---\na: {opener}\nb: c%{closer}\n---\n\nd%\n\n%: n\n"
   expect tidied([text.replace("%", "[^x]")]) == text.replace("%", "[^1]")
+}
+
+test "what follows a list's dash is Markdown too" {
+  text = "---\na:\n- <script>/^[b]/\n  [^x]</script>\n- %: c\n-\n---\n\n%: n\n"
+  expect tidied([text.replace("%", "[^x]")]) == text.replace("%", "[^1]")
+}
+
+test "a comment that ends a list stays inside the value" {
+  (list, next) = each(("- b[^1]", "  c"), ("1. b[^1]", "1. c"))
+  expect tidied(["---\na: |\n{indented("{list}\n\n[^1]: n\n\n{next}", "    ")}---"])
+    == "---\na: |\n{indented("{list}\n\n<!-- -->\n\n{next}", "    ")}---\n\n[^1]: n\n"
+}
+
+test "a lone key and an indented line are YAML at the top of a draft, and prose and code below it" {
+  text = "---\n{each("Example:", "Example: b")}\n\n    c^[n]\n\n---\n"
+  expect tidied(["a", text]) == "a\n\n{text.replace("^[n]", "[^1]")}\n[^1]: n\n"
+  expect tidied(["a\n\n{text}"]) == "a\n\n{text}"
+}
+
+test "a draft's front matter is still read if the draft before it ends like the start of some" {
+  second = "---\nb: |\n    c\n\n    d%\n---\n\n%: n\n"
+  expect tidied(["---\nk: v", second.replace("%", "[^x]")])
+    == "---\nk: v\n\n{second.replace("%", "[^1]")}"
+}
+
+test "code isn't made to look like front matter if tidying again would then change a mention" {
+  sources = ["---\nk: v", "    [^2]\n---\n\na[^1] b[^2] note 2\n\n[^1]: A\n[^2]: B"].map(
+    text => Source { name: "in.md", text }
+  )
+  expect tidy.tidy(sources, Layout { renumbers_mentions: true }) fails read_back.Misread { .. }
 }

@@ -7,7 +7,7 @@ import ./links
 import ./mentions { one_line }
 import ./renumbering { Fate }
 import ./spans { MentionSearch }
-import ./writer { Placement }
+import ./writer { Layout, Placement }
 
 // `near` quotes the source's text where the two first differ.
 pub data Misread { near: Text }
@@ -226,8 +226,8 @@ fn Matching.check_mentions(self, before: Essay, after: Essay, fates: [Fate]) {
 
 // A note's text can keep another from going inline, as with a stray backtick. Once it has moved, a
 // second run would put that one inline, and the numbers after it would change.
-fn check_mentions_stay(written: Essay) {
-  for id, fate in renumbering.renumber(written, writer.Layout { placement: :inline }).fates {
+fn check_mentions_stay(written: Essay, layout: Layout) {
+  for id, fate in renumbering.renumber(written, layout).fates {
     if fate is :renumbered(_) { fail misread_mention(written.mentions[id]) }
   }
 }
@@ -298,8 +298,16 @@ fn masked(joined: Essay) -> Essay? {
 }
 
 // The reader drops one byte-order mark, and any that the document begins with is text.
-fn read_document(text: Str, search: MentionSearch?) -> Essay {
-  essay.join([draft.read("\u{feff}{text}", search)])
+// Joining files or cutting out a note can make something that looks like front matter, and that
+// mustn't change what's a reference. So the document has front matter just where its sources had.
+fn read_document(text: Str, sources: Essay, placement: Placement, search: MentionSearch?) -> Essay {
+  marked = "\u{feff}{text}"
+  by_looks = essay.join([draft.read(marked, search)])
+  if by_looks.openers == sources.openers { return by_looks }
+
+  // A second run has only the document's looks to go by.
+  check_mentions_stay(by_looks, Layout { placement })
+  essay.join([draft.read(marked, search, known_openers: sources.openers)])
 }
 
 // An unused note takes any link's definition along, and the document's links can't do without it.
@@ -313,8 +321,14 @@ fn check_links_stay(document: Str, kept: Essay, cut: Draft) {
 }
 
 // The unused notes' own file has all of them and nothing else, and the document can stand alone.
-fn check_apart(document: Str, unused_text: Str, placement: Placement, search: MentionSearch?) {
-  kept = read_document(document, search)
+fn check_apart(
+  document: Str,
+  unused_text: Str,
+  sources: Essay,
+  placement: Placement,
+  search: MentionSearch?,
+) {
+  kept = read_document(document, sources, placement, search)
   if unused_notes(kept).first() is some(id) { fail misread_note(kept.notes[id]) }
   cut = draft.read(unused_text)
   if not cut.body.is_empty() or not cut.definitions.all(note => note.label.starts_with("unused-")) {
@@ -324,7 +338,7 @@ fn check_apart(document: Str, unused_text: Str, placement: Placement, search: Me
   check_links_stay(document, kept, cut)
 
   // A note that only kept its number for an unused note's sake would go inline in a second run.
-  if placement is :inline { check_mentions_stay(kept) }
+  if placement is :inline { check_mentions_stay(kept, Layout { placement }) }
 }
 
 // Fails unless the document has the same text and notes, every reference leads to the same one, and
@@ -340,11 +354,13 @@ pub fn check(
 ) {
   claim if succeeds { compare_running_text returned _ and check_labels returned _ }
   claim if succeeds { Matching.check_mentions returned _ }
-  claim if succeeds and unused_text is some(text) { check_apart(document, text, _, _) returned _ }
+  claim if succeeds and unused_text is some(text) {
+    check_apart(document, text, _, _, _) returned _
+  }
 
   written = match unused_text {
-    some(text) => read_document("{document}\n{text}", search)
-    none => read_document(document, search)
+    some(text) => read_document("{document}\n{text}", sources, placement, search)
+    none => read_document(document, sources, placement, search)
   }
 
   (masked_sources, masked_written) = (masked(sources), masked(written))
@@ -381,6 +397,6 @@ pub fn check(
   matching.check_next_names(before, after)
   check_labels(after)
   matching.check_mentions(before, after, fates)
-  if placement is :inline { check_mentions_stay(written) }
-  if unused_text is some(text) { check_apart(document, text, placement, search) }
+  if placement is :inline { check_mentions_stay(written, Layout { placement }) }
+  if unused_text is some(text) { check_apart(document, text, sources, placement, search) }
 }
