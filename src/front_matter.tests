@@ -186,3 +186,9 @@ test "code isn't made to look like front matter if tidying again would then chan
   )
   expect tidy.tidy(sources, Layout { renumbers_mentions: true }) fails read_back.Misread { .. }
 }
+
+test "front matter is found though its first key has a space" {
+  above = "---\ndate created: 2026-03-01\nabstract: |\n    It ran.\n\n    It sank.%\n\n"
+  expect tidied(["{above.replace("%", "[^a]")}    [^a]: In a storm.\nauthor: Ann\n---\n"])
+    == "{above.replace("%", "[^1]")}author: Ann\n---\n\n[^1]: In a storm.\n"
+}
