@@ -192,3 +192,25 @@ test "front matter is found though its first key has a space" {
   expect tidied(["{above.replace("%", "[^a]")}    [^a]: In a storm.\nauthor: Ann\n---\n"])
     == "{above.replace("%", "[^1]")}author: Ann\n---\n\n[^1]: In a storm.\n"
 }
+
+const entries: List<Text> = [
+  "b c: d",
+  "rating (1-5): 4",
+  "dc/type:",
+  "\"b: [c]\": d",
+  "b: [\n  c, d\n]",
+  "b: \{\n  c: d\n}",
+  "b: |\n\tc\n\n\td",
+  "# b\nc:\n- d",
+]
+
+test "a draft's front matter is read as such, whatever its keys are" (seed: u32) {
+  var rng = random.new(seed)
+  [first, last] = List.filled_by(2, _ => copy entries[rng.below(entries.size)]) else panic("two")
+  margin = ["    ", "\t", ""][rng.below(3)]
+  note = "{margin}[^x]: n: o\n{margin}p\n"
+  above = "---\n{first}\na: |\n    b\n\n    c%\n\n"
+  below = "{["", "{last}\n"][rng.below(2)]}{["---", "..."][rng.below(2)]}\n"
+  expect tidied(["z^[m]", "{above.replace("%", "[^x]")}{note}{below}"], each(:end, :section))
+    == "z[^1]\n\n{above.replace("%", "[^2]")}{below}\n[^1]: m\n\n[^2]: n: o\n    p\n"
+}
