@@ -84,6 +84,7 @@
   of its own, however it's nested or quoted, so no note, code or comment runs on into the next key.
 - A value's shared indentation is the least of its lines', and a note's later paragraphs are indented
   by four spaces more than that.
+- A note at the left margin of a draft's front matter ends at the next key, dash or comment.
 - Code stays code if joining files or cutting out a note makes it look like front matter. With
   `--mentions`, nothing is written if tidying again would then change a mention.
 - If moving a note would complete some half-written markup around it, such as a link's address or an

@@ -133,6 +133,11 @@ a singular word would need commas.
 The Markdown is CommonMark with GitHub's tables.
 - Text that's indented under MkDocs's `!!! note` is code. A reference there keeps its old label, which
   may now be another note's, and its own note is listed as unused.
+- Front matter needs a key right below its `---`, or below comments there. Further down a file, as a
+  later draft's is when you tidy the document again, it's only recognized if its first key is one
+  word, and its keys have no marks such as `(` or `/`. Nor is it if it has a line such as `]`, or
+  could be prose and code: an indented line, no `|` or `>`, and a blank line after every key. It's
+  then read as Markdown, so a reference that's indented in it may be taken for code.
 - Math gets no special treatment, so `$a^[i]$` has a note in it.
 - `- [^x]: text` isn't a note. It's a reference and a colon, so a list of such notes is reported as
   missing.

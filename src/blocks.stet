@@ -85,7 +85,7 @@ pub fn leading_label(text: Str) -> Str? {
   if end > 0 and rest[end] == ']' { rest[..end] } else { none }
 }
 
-fn note_label(text: Str) -> Str? {
+pub fn note_label(text: Str) -> Str? {
   label = try leading_label(text)
   if text.get(label.size + 3) == ':' { label } else { none }
 }
@@ -292,6 +292,10 @@ type Reading {
   is_raw: Bool = false,       // in fenced code or raw HTML that an earlier line began
   note_start: NoteStart? = none,
   list_start: Box<ListStart>? = none,
+}
+
+fn Reading.new(line: Str) -> Reading {
+  Reading { cursor: Cursor { line }, origin: Cursor { line } }
 }
 
 fn innermost_note(containers: [Container]) -> Size? {
@@ -515,7 +519,7 @@ fn stays_out_of(containers: [Container], content: Str) -> Bool {
 }
 
 fn Scanner.read_line(edit self, line: Str) {
-  var reading = Reading { cursor: Cursor { line }, origin: Cursor { line } }
+  var reading = Reading(line)
   for container in @containers {
     ends_empty_item = reading.depth == @containers.size - 1
       and @lines[@lines.size - 1].is_empty_item
@@ -560,8 +564,8 @@ fn Scanner.read_content(edit self, take reading: Reading) {
 }
 
 // A value is a container, much like a list item whose marker is its key.
-fn Scanner.read_value(edit self, lines: [Str], value: front_matter.Value) {
-  var reading = Reading { cursor: Cursor { line: lines[0] }, origin: Cursor { line: lines[0] } }
+fn Scanner.read_value(edit self, value: front_matter.Value) {
+  var reading = Reading(value.lines[0])
   @open_container(edit reading, :value(value.indent))
   if value.first_column is some(column) {
     reading.cursor.advance(column)
@@ -570,7 +574,7 @@ fn Scanner.read_value(edit self, lines: [Str], value: front_matter.Value) {
     @add(reading, :single, reading.cursor.content_at())
   }
 
-  for line in lines[1..] {
+  for line in value.lines[1..] {
     // A note ends before any line that's indented less than its label.
     ended = @containers.find_where(container => {
       container is :note(index) and indentation(line) < @label_indents[index]
@@ -583,16 +587,13 @@ fn Scanner.read_value(edit self, lines: [Str], value: front_matter.Value) {
 
 fn Scanner.add_delimiter(edit self, line: Str) {
   @close_blocks(0)
-  @add(Reading { cursor: Cursor { line }, origin: Cursor { line } }, :verbatim, 0)
+  @add(Reading(line), :verbatim, 0)
 }
 
 fn Scanner.read_metadata(edit self, lines: [Str]) {
   start = @lines.size
   @add_delimiter(lines[0])
-  for value in front_matter.values(lines[1..lines.size - 1]) {
-    @read_value(lines[@lines.size - start..][..value.size], value)
-  }
-
+  for value in front_matter.values(lines[1..lines.size - 1]) { @read_value(value) }
   @add_delimiter(lines[lines.size - 1])
   for edit line in @lines[start..] { line.is_metadata = true }
 }

@@ -3,7 +3,7 @@ import ./blocks { code_indent, indentation, spaces }
 
 // A key or a list's dash, and the lines below it that hold its text.
 pub data Value {
-  size: Int,           // in lines
+  lines: [Str],
   first_column: Int?,  // where to read its first line from, unless its text begins below that
   indent: Int,         // the indentation that its other lines share
 }
@@ -24,13 +24,8 @@ fn cut_key(text: Str) -> (Text, Text)? {
   (spaced[..colon], spaced[colon + 1..])
 }
 
-fn plain_key(line: Str) -> Text? {
-  (key, _) = try cut_key(line)
-  is_plain = key.bytes.all(byte => {
-    byte.is_letter() or byte.is_digit() or byte >= 128 or "_-.: \"'".has(byte)
-  })
-
-  if is_plain { key } else { none }
+fn is_plain(key: Str) -> Bool {
+  key.bytes.all(byte => byte.is_letter() or byte.is_digit() or byte >= 128 or "_-.: \"'".has(byte))
 }
 
 // How a value begins on its first line, after any anchor or tag: not at all, with the `|` or `>`
@@ -55,17 +50,36 @@ fn could_be_prose_and_code(lines: [Str]) -> Bool {
   lines.any(line => not line.is_blank() and indentation(line) >= code_indent)
 }
 
-// Returns how many lines the front matter has, if this opener begins some. To tell it from a rule
-// and some prose, its first key has to be one word, with only comments above it.
+// Below the top of a file, more is needed to tell front matter from a rule and some prose. Its keys
+// have to be plain, and the first has to be one word.
+fn is_clearly_yaml(lines: [Str], first_key: Str) -> Bool {
+  not first_key.has(' ')
+    and is_plain(first_key)
+    and lines.all(line => {
+      line.is_blank()
+        or line[0] is ' ' | '-' | '#'
+        or (cut_key(line) is some((key, _)) and is_plain(key))
+    })
+    and not could_be_prose_and_code(lines)
+}
+
+// Whether the only lines at the left margin are keys, dashes, comments, closing brackets and notes.
+fn could_be_yaml(lines: [Str]) -> Bool {
+  values(lines).all(value => {
+    line = value.lines[0]
+    line[0] is ' ' | '\t' | '-' | '#' | ']' | '}'
+      or cut_key(line) is not none
+      or blocks.note_label(line) is not none
+  })
+}
+
+// Returns how many lines the front matter has, if this opener begins some. Only comments can come
+// above its first key.
 pub fn size(lines: [Str], is_top_of_file: Bool) -> Int? {
   whole = try closed_size(lines)
   inner = lines[1..whole - 1]
-  first = try inner.first_where(line => not line.starts_with("#"))
-  is_yaml = not (try plain_key(first)).has(' ')
-    and inner.all(line => {
-      line.is_blank() or line[0] is ' ' | '-' | '#' or plain_key(line) is not none
-    })
-    and (is_top_of_file or not could_be_prose_and_code(inner))
+  (first_key, _) = try cut_key(try inner.first_where(line => not line.starts_with("#")))
+  is_yaml = if is_top_of_file { could_be_yaml(inner) } else { is_clearly_yaml(inner, first_key) }
   if is_yaml { whole } else { none }
 }
 
@@ -111,13 +125,13 @@ pub fn values(lines: [Str]) -> List<Value> {
   var found = List<Value>(), rest = lines, holder = 0
   while rest is [line, ..] {
     first = entry(line)
-    holder = first.holder else holder
+    holder = first.holder else min(holder, first.column)
     count =
       1 + (rest[1..].find_where(next => not is_in_value(next, first, holder)) else rest.size - 1)
     has_own_line = first.holder is none and first.start is :text
     shared = rest[if has_own_line { 0 } else { 1 }..count].filter(next => not next.is_blank())
     found.push(Value {
-      size: count,
+      lines: rest[..count],
       first_column: if first.start is :text { first.column } else { none },
       indent: shared.map(next => indentation(next)).min() else first.column,
     })
