@@ -197,6 +197,16 @@ test "a note doesn't take along the colons that close a box" {
     == "::: box\nHidden[^1]\n\n:::\n\nAfter.[^2]\n\n[^1]: hb\n\n[^2]: {boxed}"
 }
 
+test "a note isn't cut in two where it's wrapped before a colon" {
+  text = "The ferry ran.[^b] It sank.^[Febvre, Paris\n: Michel, 1942.]\n\n"
+    + "[^b]: Braudel, La Méditerranée, Paris\n: Colin, 1949.\n\n"
+    + "Ferry\n: A flat boat.\n\n    It had one oar.[^oar]\n\n[^oar]: Or a pole.\n"
+  expect tidied(text, :end)
+    == "The ferry ran.[^1] It sank.[^2]\n\nFerry\n: A flat boat.\n\n    It had one oar.[^3]\n\n"
+      + "[^1]: Braudel, La Méditerranée, Paris\n    : Colin, 1949.\n\n"
+      + "[^2]: Febvre, Paris : Michel, 1942.\n\n[^3]: Or a pole.\n"
+}
+
 test "a note with two paragraphs of HTML doesn't go inline" {
   expect tidied("a[^x]\n\n[^x]: <p>b</p>\n    <p>c</p>", :inline)
     == "a[^1]\n\n[^1]: <p>b</p>\n    <p>c</p>\n"
