@@ -101,6 +101,75 @@ test "other colons are part of the note's paragraph" {
   expect tidied("a[^x]\n\n[^x]: n\n{line}", :inline) == "a^[n {line}]\n"
 }
 
+// In CommonMark, none of these begins a block in the middle of a paragraph.
+const wrapped_words: List<Text> = [
+  ": b", ": b", ":\tb", ":  b", ":b", ":", "::", "; b", "~ b", "| b", "= b", "-b", "#b", "é",
+]
+
+// Where some text can be, and the margin of its later lines.
+const places: List<(Text, Text)> = [
+  ("", ""),
+  ("> ", "> "),
+  ("- ", "  "),
+  ("t\n: ", "  "),
+  ("---\nk: |\n    ", "    "),
+]
+
+fn in_place(text: Str, start: Str, margin: Str) -> Text {
+  closer = if start.starts_with("---") { "---\n" } else { "" }
+  start + with_margin(text, margin)[margin.size..] + closer
+}
+
+test "a wrapped note moves just as it does if its lines are indented" (seed: u32, layout: Layout) {
+  var rng = random.new(seed)
+  (start, margin) = places[rng.below(places.size)]
+  lines = draw(edit rng, wrapped_words.map(word => "\n%{word}"), 4)
+  later = ["", "\n\n    c[^y]"][rng.below(2)]
+  text = "a{["", "[^x]"][rng.below(2)]}\n\n[^x]: n{lines}{later}\n\nz\n\n[^y]: o"
+  [wrapped, indented] = ["", "    "].map(indent => {
+    source = Source { name: "in.md", text: in_place(text.replace("%", indent), start, margin) }
+    tidy.tidy([source], layout)
+  }) else panic("there are two")
+
+  expect wrapped == indented
+}
+
+test "a wrapped inline note moves just as it does if it's on one line" (
+  seed: u32,
+  placement: Placement,
+) {
+  var rng = random.new(seed)
+  (start, margin) = (places + [("z[^1][^1]\n\n[^1]: ", "    ")])[rng.below(places.size + 1)]
+  gap = ["\n", "\n", "\n "][rng.below(3)]
+  var text = "a"
+  for _ in 0..=rng.below(2) {
+    text.add(" ^[n{draw(edit rng, wrapped_words.map(word => "%{word}") + [" [c]", " `]`"], 4)}]")
+  }
+
+  text.add(["", "\n\n    ^[code]", "\n: d\n\n    e^[f]"][rng.below(3)])
+  expect tidied(in_place(text.replace("%", gap), start, margin), placement)
+    == tidied(in_place(text.replace("%", " "), start, margin), placement)
+}
+
+test "a definition list keeps its lines and its references" {
+  (start, margin) = places[each(0..places.size)]
+  text = each(
+    "b%\n: c%\n: d\n\n    e%",
+    "b\n\n: c\n\n    e%",
+    "`\n: c% `\n\n    e%",
+    "^[\n: c%\n\n    e%",
+    "^[\n: c\n- d]\n\n    e%",
+    "[b\n: c]\n\n    e%",
+  )
+  expect tidied("{in_place(text.replace("%", "[^x]"), start, margin)}\n[^x]: n")
+    == "{in_place(text.replace("%", "[^1]"), start, margin)}\n[^1]: n\n"
+}
+
+test "a note doesn't take a definition that's after a blank line, or the next of its own list" {
+  expect tidied("a[^x]\n\n[^x]: n\n\n: c") == "a[^1]\n\n: c\n\n[^1]: n\n"
+  expect tidied("a\n: b[^x]\n\n  [^x]: n\n: c") == "a\n: b[^1]\n\n: c\n\n[^1]: n\n"
+}
+
 test "a fence doesn't end a list, so it hides no reference there" {
   expect tidied("- a\n:::\n\n    b[^x]\n\n[^x]: n") == "- a\n:::\n\n    b[^1]\n\n[^1]: n\n"
 }
