@@ -9,7 +9,8 @@
 5. No note is lost or written twice. Unused notes are set aside intact.
 6. The rest of my essay is left as I wrote it, and my source files are never changed.
 7. Joining my drafts never sends a link from its own file's address to another without telling me.
-8. No line of my essay or its front matter vanishes or moves into a note.
+8. No line of my essay or its front matter vanishes or moves into a note, and no line of a note is left
+   behind.
 9. Tidying a tidied document again adds no further backslash or `<!-- -->`.
 10. With `--mentions`, every mention names the same notes afterwards, or is left as written and listed.
 11. No mention changes without being listed, and the rest of my essay and its notes still reads as I
@@ -36,6 +37,9 @@
 - A note that holds a table, a block of HTML or a link's definition isn't one paragraph.
 - A line that begins with three or more colons ends the note above it and stays where it is, unless
   it's indented as part of the note. It's read as prose, but an underline doesn't make it a heading.
+- A labeled note with a later line that begins `: ` holds a definition list, whether or not that line
+  is indented, so it isn't one paragraph. If the note is itself in a definition, such a line at the
+  list's own margin is the next definition, and stays.
 - An inline note can't run from one cell of a table into another. Code can, within a row.
 - A note isn't put inline inside another note, or where its text would be misread, as with an
   unmatched bracket, a hard line break or a `|` in a table. An empty note isn't either.

@@ -85,7 +85,8 @@ Notes can cite other notes.
 
 Code, HTML tags and comments, links' addresses and titles, and `\[^escapes]` are left alone. Text
 that's indented by four spaces is code, as in CommonMark, unless it continues a paragraph, a list or
-a note. A note ends at a line such as `</div>` or `:::`, unless that's indented with it.
+a note. A note ends at a line such as `</div>` or `:::`, unless that's indented with it. A line that
+begins `: ` starts a definition, as in Pandoc, but a note of either kind can be wrapped there.
 
 In any draft's YAML front matter, the indentation that a value's lines share is YAML's, so it doesn't
 make code or continue a note. A note there ends before any line that's indented less than its label,

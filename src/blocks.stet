@@ -3,6 +3,7 @@
 import ./front_matter
 import ./html_blocks
 import ./links
+import ./spans
 
 pub type Kind =
   | blank
@@ -281,6 +282,9 @@ type Scanner {
   containers: List<Container> = [],
   open: Open = :nothing,
   label_indents: List<Int> = [],  // for each note, the indentation of its label's line
+  // For each line that's been looked ahead to, whether it begins inside an inline note.
+  wraps: Map<Int, Bool> = Map(),
+  is_looking_ahead: Bool = false,  // If so, no colon ends a paragraph.
 }
 
 // What's known of the line that's being read.
@@ -374,6 +378,65 @@ fn Scanner.list_start(self, reading: Reading, marker: Str) -> Box<ListStart>? {
     nesting: nesting_of(@containers[..reading.depth]) + mark,
     margin: reading.origin.columns_until(reading.cursor.at),
   })
+}
+
+// Finds which lines of the open paragraph would begin inside an inline note, if no colon ended it.
+// `rest` is the lines that are still to be read.
+fn Scanner.look_ahead(edit self, first_line: Size, rest: [Str]) {
+  var ahead = Scanner {
+    prose_lines: Set(),
+    lines: copy @lines[first_line..],
+    containers: copy @containers,
+    open: :paragraph(0),
+    is_looking_ahead: true,
+  }
+
+  for at in 0..rest.size {
+    ahead.read_line(rest[at..])
+    if ahead.lines[ahead.lines.size - 1].kind is not :continuation { break }
+  }
+
+  paragraph = first_block(ahead.lines)
+  marks = spans.scan(joined_contents(paragraph)).marks
+  var unread = marks[..], line_start = 0, note_end = 0
+  for index, line in paragraph {
+    while unread is [mark, ..] and mark.start < line_start {
+      note_end = max(note_end, mark.note_end else 0)
+      unread = unread[1..]
+    }
+
+    @wraps[first_line + index] = line_start < note_end
+    line_start += line.content.size + 1
+  }
+}
+
+// Whether the colon that begins this line goes on with the open paragraph, and begins no
+// definition.
+fn Scanner.is_colon_prose(edit self, reading: Reading, first_line: Size, rest: [Str]) -> Bool {
+  is_bare = not can_interrupt_paragraph(reading.cursor.content(), ":")
+  if is_bare and (@is_in_paragraph(reading) or innermost_note(@containers) is not none) {
+    return true
+  }
+
+  if @is_looking_ahead { return true }
+  if not @wraps.has(@lines.size)
+      and @lines[@lines.size - 1].kind is not :row
+      and @lines[first_line..].any(line => line.content.contains("^[")) {
+    @look_ahead(first_line, rest)
+  }
+
+  @wraps.get(@lines.size) == true
+}
+
+// A note that's wrapped before a colon reads as if that line were indented with it, unless the line
+// is the next definition of a list that the note is in.
+fn Scanner.enter_wrapped_note(self, edit reading: Reading) {
+  left_out = @containers[reading.depth..]
+  if left_out.first() is some(:item(_, ':')) { return }
+  reading.depth += 1 + (left_out.find_last_where(container => container is :note(_)) else return)
+  reading.continued_depth = reading.depth
+  reading.cursor.advance(reading.cursor.indent())
+  reading.origin = reading.cursor
 }
 
 // Opens the quotes, list items and note that begin on this line.
@@ -518,8 +581,9 @@ fn stays_out_of(containers: [Container], content: Str) -> Bool {
     or (is_box_fence(content) and innermost_note(containers) is not none)
 }
 
-fn Scanner.read_line(edit self, line: Str) {
-  var reading = Reading(line)
+// Reads the first of these lines.
+fn Scanner.read_line(edit self, rest: [Str]) {
+  var reading = Reading(rest[0])
   for container in @containers {
     ends_empty_item = reading.depth == @containers.size - 1
       and @lines[@lines.size - 1].is_empty_item
@@ -530,6 +594,13 @@ fn Scanner.read_line(edit self, line: Str) {
   }
 
   reading.continued_depth = reading.depth
+  if @open is :paragraph(first)
+      and list_marker(reading.cursor.content()) == ":"
+      and reading.cursor.indent() < code_indent {
+    if @is_colon_prose(reading, first, rest) { return @continue_paragraph(reading) }
+    @enter_wrapped_note(edit reading)
+  }
+
   @read_content(reading)
 }
 
@@ -574,14 +645,16 @@ fn Scanner.read_value(edit self, value: front_matter.Value) {
     @add(reading, :single, reading.cursor.content_at())
   }
 
-  for line in value.lines[1..] {
+  for at in 1..value.lines.size {
+    line = value.lines[at]
+
     // A note ends before any line that's indented less than its label.
     ended = @containers.find_where(container => {
       container is :note(index) and indentation(line) < @label_indents[index]
     })
 
     if ended is some(depth) and not line.is_blank() { @close_blocks(depth) }
-    @read_line(line)
+    @read_line(value.lines[at..])
   }
 }
 
@@ -622,7 +695,7 @@ pub fn scan(text: Str, prose_lines: Set<Int> = Set(), known_openers: List<Bool>?
 
     match metadata_size {
       some(size) => scanner.read_metadata(rest[..size])
-      none => scanner.read_line(rest[0])
+      none => scanner.read_line(rest)
     }
   }
 
