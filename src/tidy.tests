@@ -207,6 +207,14 @@ test "a note isn't cut in two where it's wrapped before a colon" {
       + "[^2]: Febvre, Paris : Michel, 1942.\n\n[^3]: Or a pole.\n"
 }
 
+test "code in a block of HTML is left alone" {
+  text = "<div class=\"highlight\"><pre><code>grep \"^[0-9]\" log\ngrep \"[^b]\" log\n"
+    + "</code></pre></div>\n\n"
+    + "<table>\n<tr><td><code>^[a-z]+$</code></td><td>Letters%</td></tr>\n</table>\n\n"
+    + "%: Lower case only.\n"
+  expect tidied(text.replace("%", "[^b]"), :end) == text.replace("%", "[^1]")
+}
+
 test "a note with two paragraphs of HTML doesn't go inline" {
   expect tidied("a[^x]\n\n[^x]: <p>b</p>\n    <p>c</p>", :inline)
     == "a[^1]\n\n[^1]: <p>b</p>\n    <p>c</p>\n"
