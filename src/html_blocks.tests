@@ -1,0 +1,112 @@
+import random
+import ./read_back
+import ./tidy { Source }
+import ./writer { Layout, Placement }
+
+fn tidied(text: Str, placement: Placement = :end) -> Text {
+  layout = Layout { placement, renumbers_mentions: true }
+  tidy.tidy([Source { name: "in.md", text }], layout).document
+}
+
+fn pick(edit rng: random.Rng, choices: [Text]) -> Text { copy choices[rng.below(choices.size)] }
+
+// Each `%` is a reference that counts.
+const block_starts: List<Text> = [
+  "<div>",
+  "<TABLE>\n    <tr><td>%</td><td>",
+  "a\n<figure class=\"<code>\">% ",
+  "<a href=\"b\">\n",
+  "</span>\n%",
+  "<div><!-- <pre> -->`<code>`%",
+  "<div>\n<!-- b -->\n    <p>%",
+  "<div>\n<pre>b</pre>",
+  "<div>\n- b%",
+  "<div>\n***\n",
+]
+
+// Anywhere else, each of these would be Markdown.
+const code: List<Text> = [
+  "^[0-9]",
+  "[^x]",
+  " note 7 ",
+  "^[",
+  "]",
+  "`",
+  "\\",
+  "|",
+  "<!--",
+  "</coded>",
+  "é",
+  "\n[^x]: b",
+  "\n# b",
+  "\n- b",
+  "\n> b",
+  "\n: b",
+  "\n~~~",
+  "\n-|-",
+  "\n---\nb: c\n---",
+  "\n\t^[b]",
+  "\n:::",
+  "\n<!-- Unused notes -->",
+]
+
+test "code in a block of HTML is as it was, and the references around it count" (
+  seed: u32,
+  placement: Placement,
+) {
+  var rng = random.new(seed), block = pick(edit rng, block_starts)
+  for index in reverse 0..=rng.below(3) {
+    name = pick(edit rng, ["pre", "code", "code", "CODE", "script", "style", "textarea"])
+    block.add("b<{name}{pick(edit rng, [">", " class=\"^[b]\">", "\nid=b>"])}")
+    for _ in 0..rng.below(6) { block.add(pick(edit rng, code)) }
+    if index == 0 and rng.below(3) == 0 { break }
+    block.add("{pick(edit rng, ["", "\n"])}</{name}{pick(edit rng, [">", " >"])}")
+    block.add(pick(edit rng, ["", "%", "\nb%"]))
+  }
+
+  (start, margin) = [("", ""), ("> ", "> "), ("- ", "  "), ("[^1]: ", "    ")][rng.below(4)]
+  text = "a[^1][^1]%%\n\n{start}{block.replace("\n", "\n{margin}")}\n\nc%\n"
+  other: Text = if start.has('^') { "" } else { "\n[^1]: b\n" }
+  document = tidied("{text.replace("%", "[^7]")}{other}\n[^7]: n\n", placement)
+  expect document.contains("{start}{block.replace("\n", "\n{margin}").replace("%", "[^2]")}\n\n")
+  expect document.contains("\nc[^2]\n") and document.contains("\n[^2]: n\n")
+  expect not document.contains("[^3]")
+}
+
+test "a block of HTML ends with its container" {
+  text = "> <div><code>[^x]\n- b%\n\n%: n\n"
+  expect tidied(text.replace("%", "[^x]")) == text.replace("%", "[^1]")
+}
+
+test "outside a block of HTML, what's between those tags is prose" {
+  start = each("", "a ", "<i>a</i>\n", "a\n<br>\n", "<http://a>\n", "<div>\n\n", "<!-- a -->\n")
+  expect tidied("{start}<code>^[b]</code>") == "{start}<code>[^1]</code>\n\n[^1]: b\n"
+}
+
+test "no other element hides a reference" {
+  tag = each("<kbd>", "<coded>", "<pre-b>", "</code>", "< code>")
+  expect tidied("<div>{tag}^[b]") == "<div>{tag}[^1]\n\n[^1]: b\n"
+}
+
+test "a note only goes inline in a block of HTML if it reads the same there" {
+  (note, goes_inline) = each(
+    ("<code>b</code>", true),
+    ("<code>b", false),
+    ("<code>[^2]</code>", false),
+    ("<code>note 2</code>", false),
+  )
+  text = "<p>a[^1] c[^2][^2]</p>\n\n[^1]: {note}\n\n[^2]: d\n"
+  expect tidied(text, :inline)
+    == if goes_inline { "<p>a^[{note}] c[^1][^1]</p>\n\n[^1]: d\n" } else { text }
+}
+
+test "a note whose own block of HTML has code doesn't go inline, where that would be prose" {
+  text = "a[^1]\n\n[^1]: <code>\n    [^x]\n    </code>\n"
+  expect tidied(text, :inline) == text
+}
+
+test "a heading doesn't end a block of HTML, and notes aren't put there if that would" {
+  text = "a%\n\n<div>\n# b\n<code>^[c]</code>\n\n%: n\n"
+  expect tidied(text.replace("%", "[^x]")) == text.replace("%", "[^1]")
+  expect tidied(text.replace("%", "[^x]"), :section) fails read_back.Misread { .. }
+}
