@@ -40,9 +40,15 @@
 - A labeled note with a later line that begins `: ` holds a definition list, whether or not that line
   is indented, so it isn't one paragraph. If the note is itself in a definition, such a line at the
   list's own margin is the next definition, and stays.
+- A block of HTML begins as in CommonMark, and ends at a blank line, a note's label or the end of its
+  quote, list item or note. `<script>`, `<style>` and `<textarea>` hide what's in them there, as `<pre>`
+  and `<code>` do. A tag doesn't if it's right after a backtick, in an attribute or in a one-line comment.
+- Nothing is written if such code would leave its block and be read as a note or a reference, as when
+  it's in an inline note that moves, or below a heading that a section's notes would go above.
 - An inline note can't run from one cell of a table into another. Code can, within a row.
 - A note isn't put inline inside another note, or where its text would be misread, as with an
-  unmatched bracket, a hard line break or a `|` in a table. An empty note isn't either.
+  unmatched bracket, a hard line break, a `|` in a table, or a reference in `<code>` in a block of
+  HTML. An empty note isn't either.
 - In `[name]: word[^1]`, the reference counts, unless a `/` before it shows that it's in an address.
 - Links' names are shared by all the files, and links are left as written. A definition is listed as a
   repeated link if its address isn't that of the first definition of its name, in the sources' order.

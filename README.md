@@ -88,6 +88,9 @@ that's indented by four spaces is code, as in CommonMark, unless it continues a 
 a note. A note ends at a line such as `</div>` or `:::`, unless that's indented with it. A line that
 begins `: ` starts a definition, as in Pandoc, but a note of either kind can be wrapped there.
 
+In a block of HTML, such as a `<div>` or a `<table>`, everything from `<pre>` or `<code>` to its closing
+tag is left alone, or else to the block's end. References elsewhere in the block count.
+
 In any draft's YAML front matter, the indentation that a value's lines share is YAML's, so it doesn't
 make code or continue a note. A note there ends before any line that's indented less than its label,
 and before the closing `---` or `...`.
@@ -139,6 +142,10 @@ The Markdown is CommonMark with GitHub's tables.
   word, and its keys have no marks such as `(` or `/`. Nor is it if it has a line such as `]`, or
   could be prose and code: an indented line, no `|` or `>`, and a blank line after every key. It's
   then read as Markdown, so a reference that's indented in it may be taken for code.
+- In an ordinary paragraph, what's between `<code>` or `<pre>` and its closing tag is still prose, so
+  `Type <code>^[0-9]</code>` has a note in it. Use backticks there.
+- A blank line ends a block of HTML, so what follows it is Markdown again, even inside `<div><pre>`.
+  A `<pre>` that begins its line runs on to its closing tag, over any blank lines.
 - Math gets no special treatment, so `$a^[i]$` has a note in it.
 - `- [^x]: text` isn't a note. It's a reference and a colon, so a list of such notes is reported as
   missing.

@@ -52,8 +52,10 @@ pub data Line {
   is_in_list: Bool,
   // the indentation that stays in its outermost container after a blank line, if that's a list item
   list_indent: Int?,
-  is_nested: Bool,            // in a quote or a list of its own note, or of the running text
-  is_raw: Bool,               // in fenced code or raw HTML that an earlier line began
+  is_nested: Bool,  // in a quote or a list of its own note, or of the running text
+  is_raw: Bool,  // in fenced code or raw HTML that an earlier line began
+  is_html: Bool = false,  // in a block of HTML
+  prose: Box<Text>? = none,  // its content with spaces in place of that block's code, if it has any
   is_metadata: Bool = false,  // in YAML front matter
   list_risk: ListRisk = :safe,
 }
@@ -73,6 +75,11 @@ pub fn first_block(lines: [Line]) -> [Line] {
 }
 
 pub fn joined_contents(lines: [Line]) -> Text { lines.map(line => line.content[..]).join("\n") }
+
+// The same, with spaces in place of any code that's in a block of HTML.
+pub fn joined_prose(lines: [Line]) -> Text {
+  lines.map(line => if line.prose is some(prose) { prose[..] } else { line.content[..] }).join("\n")
+}
 
 pub const spaces = ascii_set(" \t")
 const digits = ascii_set("0123456789")
@@ -276,11 +283,18 @@ fn Cursor.enter(edit self, container: Container) -> Bool {
 // The block that the next line may continue.
 type Open = nothing | paragraph(first_line: Size) | fence(Unclosed) | html(Unclosed)
 
+// Apart from its code, a block of HTML is read like any other lines.
+type HtmlBlock {
+  depth: Size,         // how many containers it's in
+  code: Text? = none,  // the element of code that's open in it
+}
+
 type Scanner {
   prose_lines: Set<Int>,  // the indexes of lines that are known to define no link
   lines: List<Line> = [],
   containers: List<Container> = [],
   open: Open = :nothing,
+  html: HtmlBlock? = none,
   label_indents: List<Int> = [],  // for each note, the indentation of its label's line
   // For each line that's been looked ahead to, whether it begins inside an inline note.
   wraps: Map<Int, Bool> = Map(),
@@ -353,7 +367,44 @@ fn Scanner.add(edit self, reading: Reading, kind: Kind, content_at: Int) {
     is_nested: @containers.last() is some(:quote | :item(_, _)),
     is_raw: reading.is_raw,
   })
+
+  @follow_html(reading)
 }
+
+// Marks the line that was just added as HTML, and hides its code.
+fn Scanner.mark_html(edit self, edit code: Text?) {
+  edit line = @lines[@lines.size - 1]
+  line.is_html = true
+  prose = html_blocks.hide_code(line.content, edit code)
+  if prose != line.content { line.prose = Box.of(prose) }
+}
+
+// Ends or begins a block of HTML at the line that was just added. A note ends one too, since it
+// leaves a blank line behind.
+fn Scanner.follow_html(edit self, reading: Reading) {
+  line = @lines[@lines.size - 1]
+  kind = line.kind
+  is_inside = @is_in_html(reading) or kind is :continuation | :row
+  if kind is :blank or line.note_start is not none or not is_inside { @html = none }
+  if kind is :blank | :verbatim { return }
+  starts_html = (kind is :paragraph and html_blocks.is_lone_tag(line.content))
+    or (kind is not :single
+      and reading.cursor.indent() < code_indent
+      and html_blocks.starts_block(line.content))
+  var block = @html.take()
+    else if starts_html { HtmlBlock { depth: @containers.size } } else { return }
+  @mark_html(edit block.code)
+
+  // Code runs on into the next line, even from a heading.
+  if block.code is not none and @open is :nothing { @open = :paragraph(@lines.size - 1) }
+  @html = block
+}
+
+fn Scanner.is_in_html(self, reading: Reading) -> Bool {
+  @html is some(block) and reading.continued_depth >= block.depth
+}
+
+fn Scanner.has_open_code(self) -> Bool { @html is some(block) and block.code is not none }
 
 fn Scanner.close_blocks(edit self, depth: Size) {
   @containers.truncate(depth)
@@ -388,6 +439,7 @@ fn Scanner.look_ahead(edit self, first_line: Size, rest: [Str]) {
     lines: copy @lines[first_line..],
     containers: copy @containers,
     open: :paragraph(0),
+    html: copy @html,
     is_looking_ahead: true,
   }
 
@@ -397,7 +449,7 @@ fn Scanner.look_ahead(edit self, first_line: Size, rest: [Str]) {
   }
 
   paragraph = first_block(ahead.lines)
-  marks = spans.scan(joined_contents(paragraph)).marks
+  marks = spans.scan(joined_prose(paragraph)).marks
   var unread = marks[..], line_start = 0, note_end = 0
   for index, line in paragraph {
     while unread is [mark, ..] and mark.start < line_start {
@@ -486,6 +538,10 @@ fn Scanner.add_html(edit self, reading: Reading, closer: Str) {
   if reading.cursor.content().lower_ascii().bytes.find_bytes(closer) is some(offset) {
     @open = :nothing
     @add(reading, :single, at + offset + closer.size)
+
+    // If it's in no other block of HTML, this one ends with its line.
+    var code: Text? = none
+    if @html is none { @mark_html(edit code) }
   } else {
     @add(reading, :verbatim, at)
   }
@@ -557,7 +613,10 @@ fn Scanner.list_risk(self, reading: Reading) -> ListRisk {
 // divider makes a table of the rest, from the line above it.
 fn Scanner.continue_paragraph(edit self, reading: Reading) {
   above = @lines.size - 1
-  if is_table_divider(reading.cursor.content()) { @lines[above].kind = :row }
+  if is_table_divider(reading.cursor.content()) and not @has_open_code() {
+    @lines[above].kind = :row
+  }
+
   kind: Kind = if @lines[above].kind is :row { :row } else { :continuation }
   @add(reading, kind, reading.cursor.content_at())
   @lines[above + 1].list_risk = @list_risk(reading)
@@ -581,6 +640,14 @@ fn stays_out_of(containers: [Container], content: Str) -> Bool {
     or (is_box_fence(content) and innermost_note(containers) is not none)
 }
 
+// Whether a block of HTML goes on here after a comment or a `</pre>`, however it's indented.
+fn Scanner.resumes_html(self, reading: Reading) -> Bool {
+  @is_in_html(reading)
+    and @lines.last() is some(above)
+    and above.kind is :single
+    and hash_level(above.content) is none
+}
+
 // Reads the first of these lines.
 fn Scanner.read_line(edit self, rest: [Str]) {
   var reading = Reading(rest[0])
@@ -597,7 +664,10 @@ fn Scanner.read_line(edit self, rest: [Str]) {
   if @open is :paragraph(first)
       and list_marker(reading.cursor.content()) == ":"
       and reading.cursor.indent() < code_indent {
-    if @is_colon_prose(reading, first, rest) { return @continue_paragraph(reading) }
+    if not @has_open_code() and @is_colon_prose(reading, first, rest) {
+      return @continue_paragraph(reading)
+    }
+
     @enter_wrapped_note(edit reading)
   }
 
@@ -607,6 +677,11 @@ fn Scanner.read_line(edit self, rest: [Str]) {
 // Reads the rest of a line, from inside the containers that it's known to be in.
 fn Scanner.read_content(edit self, take reading: Reading) {
   line = reading.cursor.line
+  if @has_open_code() and @is_in_html(reading) and not reading.cursor.content().is_empty() {
+    reading.is_raw = true
+    return @continue_paragraph(reading)
+  }
+
   is_raw = reading.depth == @containers.size and @open is :fence(_) | :html(_)
   reading.is_raw = is_raw
   if not is_raw { @open_containers(edit reading) }
@@ -628,9 +703,10 @@ fn Scanner.read_content(edit self, take reading: Reading) {
   } else if @open is :paragraph(_) and not leaves_container {
     @continue_paragraph(reading)
   } else {
+    is_code = is_indented and not @resumes_html(reading)
     @close_blocks(reading.depth)
-    if not is_indented { @open = :paragraph(@lines.size) }
-    @add(reading, if is_indented { :verbatim } else { :paragraph }, at)
+    if not is_code { @open = :paragraph(@lines.size) }
+    @add(reading, if is_code { :verbatim } else { :paragraph }, at)
   }
 }
 
@@ -660,6 +736,7 @@ fn Scanner.read_value(edit self, value: front_matter.Value) {
 
 fn Scanner.add_delimiter(edit self, line: Str) {
   @close_blocks(0)
+  @html = none
   @add(Reading(line), :verbatim, 0)
 }
 

@@ -15,6 +15,7 @@ pub data Spot {
   // A file is made of stretches: some running text, and then the notes that follow it.
   stretch: Int,
   banned: Text = "",  // characters that would break the block, if an inline note here had them
+  is_in_html: Bool = false,
   next_name: Box<NextName>? = none,
 }
 
@@ -157,7 +158,7 @@ fn structural_characters(line: Line) -> Str {
 fn is_plain_paragraph(lines: [Line], text: Str) -> Bool {
   lines[0].kind is :paragraph
     and not lines[0].is_nested
-    and not lines.any(line => html_blocks.starts_block(line.content))
+    and not lines.any(line => html_blocks.starts_block(line.content) or line.prose is not none)
     and links.definitions_size(text) == 0
 }
 
@@ -175,7 +176,7 @@ fn Collector.add_block(edit self, lines: [Line], text: Str, spot: Spot, search: 
   @begin_block(first)
   var at = 0, row = 0
   if first.kind is not :verbatim {
-    found = spans.scan(text, is_row: first.kind is :row, search: search)
+    found = spans.scan(blocks.joined_prose(lines), is_row: first.kind is :row, search: search)
     banned = found.awaited + structural_characters(first)
     for mark in found.marks {
       @add_prose(text[at..mark.start], lines, edit row)
@@ -183,6 +184,7 @@ fn Collector.add_block(edit self, lines: [Line], text: Str, spot: Spot, search: 
         ..spot,
         line_number: spot.line_number + row,
         banned,
+        is_in_html: lines[row].is_html,
         next_name: name_after(text, mark),
       }
 
@@ -301,7 +303,7 @@ pub fn used_link_names(text: Str, link_names: Set<Text>) -> List<Text> {
   var used = List<Text>()
   for at, line in lines {
     if line.kind is :blank | :verbatim | :continuation { continue }
-    block = blocks.joined_contents(blocks.first_block(lines[at..]))
+    block = blocks.joined_prose(blocks.first_block(lines[at..]))
     used += spans.scan(block, is_row: line.kind is :row, search: search).link_names
   }
 

@@ -38,6 +38,7 @@ pub data Reference {
   stretch: Int,
   holder: NoteId?,  // the note that it's in, unless it's in the running text
   banned: Text,     // characters that an inline note can't have here
+  is_in_html: Bool,
   next_name: Box<NextName>?,
 }
 
@@ -188,6 +189,7 @@ fn Essay.add_reference(
     stretch: spot.stretch,
     holder: to,
     banned: spot.banned,
+    is_in_html: spot.is_in_html,
     next_name: spot.next_name,
   })
 }

@@ -1,4 +1,5 @@
-// Recognizes the lines that begin a block of HTML, by CommonMark's lists of elements.
+// Recognizes the lines that begin a block of HTML, by CommonMark's lists of elements, and the
+// code that's in such a block.
 
 // What's in these isn't Markdown.
 const raw_elements = "pre script style textarea"
@@ -33,4 +34,98 @@ pub fn starts_block(text: Str) -> Bool {
     or text.starts_with("<?")
     or text.starts_with("<![CDATA[")
     or (text.starts_with("<!") and text.get(2) is some(byte) and byte.is_letter())
+}
+
+const tag_bytes = ascii_set_where(byte => {
+  byte.is_letter()
+    or byte.is_digit()
+    or byte.is_space()
+    or byte is '-' | '_' | ':' | '.' | '/' | '='
+})
+
+// Returns the size of the `<name attribute="value">` that the text begins with.
+pub fn tag_size(text: [u8]) -> Int? {
+  if not (try text.get(1)).is_letter() { return none }
+  var at = 1
+  loop {
+    at = text.skip(at, tag_bytes)
+    byte = try text.get(at)
+    if byte == '>' { return at + 1 }
+    if byte is not '"' | '\'' or text[at - 1] != '=' { return none }
+    at += 2 + try text[at + 1..].find(byte)
+  }
+}
+
+const name_bytes = ascii_set_where(byte => byte.is_letter() or byte.is_digit() or byte == '-')
+const blanks = ascii_set(" \t")
+
+// The name of the tag that begins with this opener, such as `</`, unless it's no tag's name.
+fn tag_name(text: Str, opener: Str) -> Text? {
+  rest = try text.strip_prefix(opener)
+  end = rest.bytes.skip(0, name_bytes)
+  if rest.get(end) is none | some(' ' | '\t' | '>' | '/') {
+    rest[..end].lower_ascii()
+  } else {
+    none
+  }
+}
+
+// Whether the line is just one tag. That begins a block of HTML too, if no paragraph is open.
+pub fn is_lone_tag(line: Str) -> Bool {
+  if not line.starts_with("<") { return false }
+  tag = "<{line[1..].trim_prefix("/").trim_end()}"
+  tag_name(tag, "<") is not none and tag_size(tag) == tag.size
+}
+
+// Finds the next tag that opens code, and its name. One that's in a comment or in another tag, or
+// that's quoted with backticks, is only text.
+fn next_code_tag(line: Str, from: Int) -> (Int, Text)? {
+  var at = from, has_open_comment = false
+  loop {
+    start = at + try line.bytes[at..].find('<')
+    rest = line[start..]
+    if line.get(start - 1) == '`' and rest.bytes.find('`') is some(offset) {
+      at = start + offset
+    } else if rest.starts_with("<!--") and not has_open_comment {
+      end = rest.bytes.find_bytes("-->")
+      has_open_comment = end is none
+      at = start + (end else 1)
+    } else if tag_name(rest, "<") is some(name)
+        and (name == "code" or raw_elements.words().has(name)) {
+      return (start, name)
+    } else {
+      at = start + (tag_size(rest) else 1)
+    }
+  }
+}
+
+fn closing_tag_end(line: Str, from: Int, name: Text) -> Int? {
+  var at = from
+  loop {
+    at += try line.bytes[at..].find_bytes("</")
+    if tag_name(line[at..], "</") == name {
+      end = line.bytes.skip(at + "</".size + name.size, blanks)
+      return if line.get(end) == '>' { end + 1 } else { end }
+    }
+
+    at += 1
+  }
+}
+
+// Returns a line of HTML with a space for each byte of its code. The code's first `<` is left, so
+// that the words around it stay apart. `element` is the code that's open, before and afterwards.
+pub fn hide_code(line: Str, edit element: Text?) -> Text {
+  var shown = ""
+  loop {
+    if element is some(name) {
+      end = closing_tag_end(line, shown.size, name)
+      shown.add(" ".repeat((end else line.size) - shown.size))
+      if end is none { return shown }
+      element = none
+    }
+
+    (start, name) = next_code_tag(line, shown.size) else return shown + line[shown.size..]
+    shown.add(line[shown.size..=start])
+    element = name
+  }
 }

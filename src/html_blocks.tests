@@ -110,3 +110,9 @@ test "a heading doesn't end a block of HTML, and notes aren't put there if that 
   expect tidied(text.replace("%", "[^x]")) == text.replace("%", "[^1]")
   expect tidied(text.replace("%", "[^x]"), :section) fails read_back.Misread { .. }
 }
+
+test "an inline note keeps its code in a block of HTML, and isn't moved where that would be prose" {
+  text = "<p>a^[<code>{each("^[b]", "[^x]")}</code>]</p>\n"
+  expect tidied(text, :inline) == text
+  expect tidied(text, :end) fails read_back.Misread { .. }
+}

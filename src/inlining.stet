@@ -1,5 +1,6 @@
 // Decides which notes can go inline.
 import ./essay { Essay, Note, NoteId, Piece, Reference }
+import ./html_blocks
 import ./prose
 import ./spans
 
@@ -14,11 +15,16 @@ pub table Obstacle   | reason: Str {
 // Each note that has a reference is in one of these.
 pub data Choice { inline_notes: Set<NoteId> = Set(), obstacles: Map<NoteId, Obstacle> = Map() }
 
+// Counts the references, mentions and notes' brackets, any of which `<code>` would hide in HTML.
+fn mark_count(text: Str) -> Int {
+  spans.scan(text, search: spans.MentionSearch { link_names: Set() }).marks.size
+}
+
 // Tries the text between `^[` and `]`, where a stray bracket or backtick would end it too soon or
 // too late.
-fn fits_in_brackets(text: [Piece], banned: Str) -> Bool {
+fn fits_in_brackets(note: Note, place: Reference) -> Bool {
   line = prose.unwrapped(
-    text
+    note.text
       .map(piece => match piece {
         :text(part) => part[..]
         :reference(_) => "[^1]"
@@ -26,14 +32,20 @@ fn fits_in_brackets(text: [Piece], banned: Str) -> Bool {
       })
       .join("")
   )
-  bracketed = "^[{line}]"
+  var bracketed = "^[{line}]", code: Text? = none
+  if place.is_in_html {
+    prose_there = html_blocks.hide_code(bracketed, edit code)
+    if note.kind is not :inline and mark_count(prose_there) < mark_count(bracketed) { return false }
+    bracketed = prose_there
+  }
+
   found = spans.scan(bracketed)
   [open, close] = found.marks.filter(mark => mark.kind is not :reference)[..] else return false
   open.start == 0
     and close.end == bracketed.size
     and found.awaited.is_empty()
     and not line.has('\n')
-    and not banned.bytes.any(byte => line.has(byte))
+    and not place.banned.bytes.any(byte => line.has(byte))
 }
 
 fn obstacle(
@@ -48,7 +60,7 @@ fn obstacle(
     :not_one_paragraph
   } else if reference.holder is not none {
     :cited_by_note
-  } else if not fits_in_brackets(note.text, reference.banned) {
+  } else if not fits_in_brackets(note, reference) {
     :would_be_misread
   } else if is_mentioned {
     :mentioned

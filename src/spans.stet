@@ -1,6 +1,7 @@
 // Finds the references, inline notes and mentions in one paragraph or row. It passes over escapes,
 // code spans, HTML and link addresses, where `[^a]` is only text.
 import ./blocks
+import ./html_blocks
 import ./links
 import ./mentions { Wording }
 
@@ -29,32 +30,12 @@ const address_enders = ascii_set(" \t\n<>")
 const scheme_bytes =
   ascii_set_where(byte => byte.is_letter() or byte.is_digit() or byte is '+' | '-' | '.')
 
-const tag_bytes = ascii_set_where(byte => {
-  byte.is_letter()
-    or byte.is_digit()
-    or byte.is_space()
-    or byte is '-' | '_' | ':' | '.' | '/' | '='
-})
-
 // Returns the size of the `<scheme:address>` that the text begins with.
 fn autolink_size(text: [u8]) -> Int? {
   colon = text.skip(1, scheme_bytes)
   if colon < 3 or text.get(colon) != ':' { return none }
   end = colon + try text[colon..].find_in(address_enders)
   if text[end] == '>' { end + 1 } else { none }
-}
-
-// Returns the size of the `<name attribute="value">` that the text begins with.
-fn tag_size(text: [u8]) -> Int? {
-  if not (try text.get(1)).is_letter() { return none }
-  var at = 1
-  loop {
-    at = text.skip(at, tag_bytes)
-    byte = try text.get(at)
-    if byte == '>' { return at + 1 }
-    if byte is not '"' | '\'' or text[at - 1] != '=' { return none }
-    at += 2 + try text[at + 1..].find(byte)
-  }
 }
 
 type Bracket = plain(start: Int) | note(start: Int)
@@ -128,7 +109,7 @@ fn Scanner.after_angle(edit self, start: Int) -> Int {
     @has_open_comment = true
   }
 
-  start + (autolink_size(rest) else tag_size(rest) else 1)
+  start + (autolink_size(rest) else html_blocks.tag_size(rest) else 1)
 }
 
 fn Scanner.after_opening_bracket(edit self, start: Int) -> Int {
