@@ -102,3 +102,28 @@ for place in end section inline; do
   test "$(grep -c 'is set aside in cut.md$' findings)" = 50000
   { cat kept.md; printf '\n<!-- Unused notes -->\n\n'; cat cut.md; } | cmp - whole.md
 done
+
+# Each draft has front matter with a note, notes that are wrapped before a colon, and code in HTML.
+awk 'BEGIN {
+  for (n = 1; n <= 15000; n++) {
+    print "---\nabstract: |\n    a\n\n    b[^a" n "]\n\n    [^a" n "]: " n "\nauthor: c\n---\n"
+    print "d[^d" n "]^[e " n "\n: f]\n\n[^d" n "]: g " n "\n: h\n"
+    print "<div><pre>^[0-9]\n[^a1]: i\n</pre></div>\n"
+  }
+}' > mixed.md
+"$PROGRAM" mixed.md > sorted.md
+tail -n 1 sorted.md | grep -qxF '[^45000]: e 15000 : f'
+for line in 'author: c' '    : h' '<div><pre>^[0-9]' '[^a1]: i'; do
+  test "$(grep -cxF "$line" sorted.md)" = 15000
+done
+"$PROGRAM" sorted.md | cmp - sorted.md
+
+# One block that goes on and on, and has no note in it.
+for start in '^[' '<div>' '<div><code>' '---\nk: |'; do
+  for part in '\n: ^[' '\n:' '\n  k: v' '\n---' '<code>' '</' '`<' '<!--'; do
+    awk -v start="$start" -v part="$part" 'BEGIN {
+      printf "%sa", start; for (n = 0; n < 100000; n++) printf "%s", part; print "\n..."
+    }' > long.md
+    "$PROGRAM" long.md | cmp - long.md
+  done
+done
