@@ -145,7 +145,7 @@ The Markdown is CommonMark with GitHub's tables.
 - In an ordinary paragraph, what's between `<code>` or `<pre>` and its closing tag is still prose, so
   `Type <code>^[0-9]</code>` has a note in it. Use backticks there.
 - A blank line ends a block of HTML, so what follows it is Markdown again, even inside `<div><pre>`.
-  A `<pre>` that begins its line runs on to its closing tag, over any blank lines.
+  A `<pre>` that begins its line runs on over blank lines, if it has a closing tag.
 - Math gets no special treatment, so `$a^[i]$` has a note in it.
 - `- [^x]: text` isn't a note. It's a reference and a colon, so a list of such notes is reported as
   missing.

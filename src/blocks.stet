@@ -563,7 +563,7 @@ fn Scanner.has_only_definitions(self, first_line: Size) -> Bool {
 }
 
 // Adds the line if it begins a block that's neither a paragraph nor indented code.
-fn Scanner.start_block(edit self, reading: Reading) -> Bool {
+fn Scanner.start_block(edit self, reading: Reading, rest: [Str]) -> Bool {
   content = reading.cursor.content()
   at = reading.cursor.content_at()
   line_number = @lines.size + 1
@@ -589,6 +589,11 @@ fn Scanner.start_block(edit self, reading: Reading) -> Bool {
     @open = :fence(Unclosed { line_number, closer: fence })
     @add(reading, :verbatim, at)
   } else if html_blocks.raw_closer(content) is some(closer) {
+    // In a block of HTML, code that's never closed ends with that block.
+    if @is_in_html(reading) and closer != "-->" and not html_blocks.is_closed(rest, closer) {
+      return false
+    }
+
     @close_blocks(reading.depth)
     @open = :html(Unclosed { line_number, closer })
     @add_html(reading, closer)
@@ -671,11 +676,11 @@ fn Scanner.read_line(edit self, rest: [Str]) {
     @enter_wrapped_note(edit reading)
   }
 
-  @read_content(reading)
+  @read_content(reading, rest)
 }
 
 // Reads the rest of a line, from inside the containers that it's known to be in.
-fn Scanner.read_content(edit self, take reading: Reading) {
+fn Scanner.read_content(edit self, take reading: Reading, rest: [Str]) {
   line = reading.cursor.line
   if @has_open_code() and @is_in_html(reading) and not reading.cursor.content().is_empty() {
     reading.is_raw = true
@@ -698,7 +703,7 @@ fn Scanner.read_content(edit self, take reading: Reading) {
     @add(reading, :verbatim, at)
   } else if is_raw and @open is :html(html) {
     @add_html(reading, html.closer)
-  } else if not is_indented and @start_block(reading) {
+  } else if not is_indented and @start_block(reading, rest) {
     return
   } else if @open is :paragraph(_) and not leaves_container {
     @continue_paragraph(reading)
@@ -716,7 +721,7 @@ fn Scanner.read_value(edit self, value: front_matter.Value) {
   @open_container(edit reading, :value(value.indent))
   if value.first_column is some(column) {
     reading.cursor.advance(column)
-    @read_content(reading)
+    @read_content(reading, value.lines)
   } else {
     @add(reading, :single, reading.cursor.content_at())
   }

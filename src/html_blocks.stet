@@ -112,6 +112,19 @@ fn closing_tag_end(line: Str, from: Int, name: Text) -> Int? {
   }
 }
 
+// Whether the element that these lines begin with is closed, before another of its name opens.
+pub fn is_closed(lines: [Str], closer: Str) -> Bool {
+  opener = closer.replace("</", "<").trim_suffix(">")
+  for index, line in lines {
+    lower = line.lower_ascii()
+    (before, after) = lower.cut_text(closer)
+    if index > 0 and before.contains(opener) { return false }
+    if after is not none { return true }
+  }
+
+  false
+}
+
 // Returns a line of HTML with a space for each byte of its code. The code's first `<` is left, so
 // that the words around it stay apart. `element` is the code that's open, before and afterwards.
 pub fn hide_code(line: Str, edit element: Text?) -> Text {

@@ -78,6 +78,17 @@ test "a block of HTML ends with its container" {
   expect tidied(text.replace("%", "[^x]")) == text.replace("%", "[^1]")
 }
 
+test "code that's never closed ends with its block, even if its tag begins a line" {
+  later = each("", "<pre>\n[^x]\n</pre>\n\n")
+  text = "<div>{each("", "\n", "\n  ")}<{each("pre", "code")}>^[a]\n</div>\n\nb%\n\n{later}%: n\n"
+  expect tidied(text.replace("%", "[^x]")) == text.replace("%", "[^1]")
+}
+
+test "a `<pre>` that begins a line runs on over blank lines to its closing tag" {
+  text = "<div>\n<pre>a\n\n^[b]\n</PRE>\n</div>\n"
+  expect tidied(text) == text
+}
+
 test "outside a block of HTML, what's between those tags is prose" {
   start = each("", "a ", "<i>a</i>\n", "a\n<br>\n", "<http://a>\n", "<div>\n\n", "<!-- a -->\n")
   expect tidied("{start}<code>^[b]</code>") == "{start}<code>[^1]</code>\n\n[^1]: b\n"
