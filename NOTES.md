@@ -42,7 +42,7 @@
   list's own margin is the next definition, and stays.
 - A block of HTML begins as in CommonMark, and ends at a blank line, a note's label or the end of its
   quote, list item or note. `<script>`, `<style>` and `<textarea>` hide what's in them there, as `<pre>`
-  and `<code>` do. A tag doesn't if it's right after a backtick, in an attribute or in a one-line comment.
+  and `<code>` do. A tag doesn't if backticks quote it, or it's in an attribute or in a one-line comment.
 - Nothing is written if such code would leave its block and be read as a note or a reference, as when
   it's in an inline note that moves, or below a heading that a section's notes would go above.
 - An inline note can't run from one cell of a table into another. Code can, within a row.

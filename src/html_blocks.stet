@@ -77,15 +77,23 @@ pub fn is_lone_tag(line: Str) -> Bool {
   tag_name(tag, "<") is not none and tag_size(tag) == tag.size
 }
 
+// Where the text that these backticks quote ends. A stray one mustn't hide a tag further on.
+fn quotation_end(line: Str, start: Int) -> Int {
+  inside = line.bytes.skip(start, "`")
+  (quoted, some(_)) = line[inside..].cut('`') else return inside
+  if quoted.has('<') and not quoted.starts_with("<") { return inside }
+  line.bytes.skip(inside + quoted.size, "`")
+}
+
 // Finds the next tag that opens code, and its name. One that's in a comment or in another tag, or
 // that's quoted with backticks, is only text.
 fn next_code_tag(line: Str, from: Int) -> (Int, Text)? {
   var at = from, has_open_comment = false
   loop {
-    start = at + try line.bytes[at..].find('<')
+    start = at + try line.bytes[at..].find_in(ascii_set("<`"))
     rest = line[start..]
-    if line.get(start - 1) == '`' and rest.bytes.find('`') is some(offset) {
-      at = start + offset
+    if rest.starts_with("`") {
+      at = quotation_end(line, start)
     } else if rest.starts_with("<!--") and not has_open_comment {
       end = rest.bytes.find_bytes("-->")
       has_open_comment = end is none

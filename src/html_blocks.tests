@@ -18,6 +18,7 @@ const block_starts: List<Text> = [
   "<a href=\"b\">\n",
   "</span>\n%",
   "<div><!-- <pre> -->`<code>`%",
+  "<div>``<pre>``%",
   "<div>\n<!-- b -->\n    <p>%",
   "<div>\n<pre>b</pre>",
   "<div>\n- b%",
@@ -92,6 +93,11 @@ test "a `<pre>` that begins a line runs on over blank lines to its closing tag" 
 test "outside a block of HTML, what's between those tags is prose" {
   start = each("", "a ", "<i>a</i>\n", "a\n<br>\n", "<http://a>\n", "<div>\n\n", "<!-- a -->\n")
   expect tidied("{start}<code>^[b]</code>") == "{start}<code>[^1]</code>\n\n[^1]: b\n"
+}
+
+test "backticks beside code don't quote its tag" {
+  text = "<div>{each("`a`", "` ", "``a`` ")}<code>`^[b]</code> `c`\n"
+  expect tidied(text) == text
 }
 
 test "no other element hides a reference" {
