@@ -84,6 +84,7 @@
 - Nothing may come before `[^unused-` in that file, not even a blank line or a byte-order mark. It's
   judged once the sources are read. A link is judged by the file behind it. `/dev/stdout` and
   `/dev/stderr` count as devices, wherever they're sent.
+- If that file's path can't be followed, as with a loop of links, the exit code is 3.
 - That file is left alone if the document is refused or OUT can't be opened, but not if writing the
   document fails later.
 - With `--unused`, nothing is written, and the exit code is 3, if the document uses a link that only an
@@ -93,7 +94,8 @@
 - Each file's YAML front matter stays where it is, and references in it count. Each value is Markdown
   of its own, however it's nested or quoted, so no note, code or comment runs on into the next key.
 - A value's shared indentation is the least of its lines', and a note's later paragraphs are indented
-  by four spaces more than that.
+  by four spaces more than that. Nothing is written if cutting out its least indented line, a note,
+  would turn code in it into a reference or a note.
 - A note at the left margin of a draft's front matter ends at the next key, dash or comment.
 - Code stays code if joining files or cutting out a note makes it look like front matter. With
   `--mentions`, nothing is written if tidying again would then change a mention.

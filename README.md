@@ -146,6 +146,8 @@ The Markdown is CommonMark with GitHub's tables.
   `Type <code>^[0-9]</code>` has a note in it. Use backticks there.
 - A blank line ends a block of HTML, so what follows it is Markdown again, even inside `<div><pre>`.
   A `<pre>` that begins its line runs on over blank lines, if it has a closing tag.
+- A note in front matter takes the whole of its last line, even a quotation mark that closes the value.
+  Write such a value with `|`.
 - Math gets no special treatment, so `$a^[i]$` has a note in it.
 - `- [^x]: text` isn't a note. It's a reference and a colon, so a list of such notes is reported as
   missing.
@@ -226,9 +228,10 @@ With `--unused`, the document and that file are read back as one text. Then they
 nothing is written unless the file has just the unused notes, the document has none, no link in it has
 lost its definition, and with `--place inline`, tidying it again would change no mention.
 
-The check allows for the backslashes that the program adds: `\:` and `\(` after a reference, `]\:`
-before one in its paragraph, and `\.` and `\)` after a mention. Its test of whether a series of numbers
-is in order is proved. The rest of it is tested, on documents that are wrong in each of these ways.
+The document is read with its front matter just where the sources had it. The check allows for the
+backslashes that the program adds: `\:` and `\(` after a reference, `]\:` before one in its paragraph,
+and `\.` and `\)` after a mention. Its test of whether a series of numbers is in order is proved. The
+rest of it is tested, on documents that are wrong in each of these ways.
 
 **Only tested:** everything else, including where notes are placed, which ones count as unused, the
 list of findings, that a saved document is whole after a crash, and that its unused notes are saved
@@ -240,6 +243,9 @@ before it is.
   tags show where each reference leads, what each mention names and how the numbers run.
 - Tables, HTML, links, lists, front matter and escapes are tried against CommonMark's and GitHub's
   rules. Repeated links, boxes, dialogue and lists that meet are tried in quotes, lists and notes too.
+- Drawn front matter, in every style of value and at any indentation, is compared with its exact
+  document. Wrapped notes have to move as unwrapped ones do, and drawn code in HTML has to come through
+  unchanged.
 - Tidying again is tested to add no backslash or `<!-- -->`, and to change no mention.
 - With `--unused`, the document and that file are tested to be the two parts of the document without it.
 - The built program is run on 50,000 notes, with as many mentions and unused notes.
