@@ -120,7 +120,7 @@ done
 
 # One block that goes on and on, and has no note in it.
 for start in '^[' '<div>' '<div><code>' '---\nk: |'; do
-  for part in '\n: ^[' '\n:' '\n  k: v' '\n---' '\n<pre>\n\n<p>' '<code>' '</' '`<' '<!--'; do
+  for part in '\n: ^[' '\n:' '\n  k: v' '\n---' '\n\n<p>\n<pre>' '<code>' '</' '`<' '<!--'; do
     awk -v start="$start" -v part="$part" 'BEGIN {
       printf "%sa", start; for (n = 0; n < 100000; n++) printf "%s", part; print "\n..."
     }' > long.md
