@@ -138,10 +138,10 @@ The Markdown is CommonMark with GitHub's tables.
 - Text that's indented under MkDocs's `!!! note` is code. A reference there keeps its old label, which
   may now be another note's, and its own note is listed as unused.
 - Front matter needs a key right below its `---`, or below comments there. Further down a file, as a
-  later draft's is when you tidy the document again, it's only recognized if its first key is one
-  word, and its keys have no marks such as `(` or `/`. Nor is it if it has a line such as `]`, or
-  could be prose and code: an indented line, no `|` or `>`, and a blank line after every key. It's
-  then read as Markdown, so a reference that's indented in it may be taken for code.
+  later draft's is when you tidy the document again, it's harder to tell from a rule and some prose.
+  Unless it has a `key: |` or `key: >`, it's read as Markdown if its first key has a space, a key has a
+  mark such as `(` or `/`, a line is just `]`, or it has an indented line and a blank one after every
+  key. A reference that's indented in it may then be taken for code.
 - In an ordinary paragraph, what's between `<code>` or `<pre>` and its closing tag is still prose, so
   `Type <code>^[0-9]</code>` has a note in it. Use backticks there.
 - A blank line ends a block of HTML, so what follows it is Markdown again, even inside `<div><pre>`.

@@ -42,16 +42,14 @@ fn start_of(value: Str) -> Start {
 fn could_be_prose_and_code(lines: [Str]) -> Bool {
   for index, line in lines {
     if line.get(0) is none | some(' ' | '-') { continue }
-    (_, value) = cut_key(line) else continue
-    is_alone = (lines.get(index + 1) else "").is_blank()
-    if not is_alone or start_of(value) is :block { return false }
+    if cut_key(line) is not none and not (lines.get(index + 1) else "").is_blank() { return false }
   }
 
   lines.any(line => not line.is_blank() and indentation(line) >= code_indent)
 }
 
-// Below the top of a file, more is needed to tell front matter from a rule and some prose. Its keys
-// have to be plain, and the first has to be one word.
+// To tell front matter from a rule and some prose, its keys have to be plain, and the first has to
+// be one word.
 fn is_clearly_yaml(lines: [Str], first_key: Str) -> Bool {
   not first_key.has(' ')
     and is_plain(first_key)
@@ -79,7 +77,11 @@ pub fn size(lines: [Str], is_top_of_file: Bool) -> Int? {
   whole = try closed_size(lines)
   inner = lines[1..whole - 1]
   (first_key, _) = try cut_key(try inner.first_where(line => not line.starts_with("#")))
-  is_yaml = if is_top_of_file { could_be_yaml(inner) } else { is_clearly_yaml(inner, first_key) }
+
+  // Less is asked at the top of a file, or if there's a `key: |`, which prose doesn't have.
+  is_likely = is_top_of_file
+    or inner.any(line => cut_key(line) is some((_, value)) and start_of(value) is :block)
+  is_yaml = if is_likely { could_be_yaml(inner) } else { is_clearly_yaml(inner, first_key) }
   if is_yaml { whole } else { none }
 }
 

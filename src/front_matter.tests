@@ -211,6 +211,8 @@ test "a draft's front matter is read as such, whatever its keys are" (seed: u32)
   note = "{margin}[^x]: n: o\n{margin}p\n"
   above = "---\n{first}\na: |\n    b\n\n    c%\n\n"
   below = "{["", "{last}\n"][rng.below(2)]}{["---", "..."][rng.below(2)]}\n"
-  expect tidied(["z^[m]", "{above.replace("%", "[^x]")}{note}{below}"], each(:end, :section))
-    == "z[^1]\n\n{above.replace("%", "[^2]")}{below}\n[^1]: m\n\n[^2]: n: o\n    p\n"
+  document = "z[^1]\n\n{above.replace("%", "[^2]")}{below}\n[^1]: m\n\n[^2]: n: o\n    p\n"
+  placement: Placement = each(:end, :section)
+  expect tidied(["z^[m]", "{above.replace("%", "[^x]")}{note}{below}"], placement) == document
+  expect tidied([document], placement) == document
 }
