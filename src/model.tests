@@ -1,5 +1,5 @@
-// A plain model of the whole job, built from the rules in NOTES.md. It works on an essay's
-// structure, so it never has to read Markdown, and it shares no code with the program.
+// A plain model of the whole job, built from the rules in README.md and NOTES.md. It works on an
+// essay's structure, so it never has to read Markdown, and it shares no code with the program.
 import random
 import ./tidy { Source }
 import ./writer { Layout }
