@@ -216,3 +216,13 @@ test "a draft's front matter is read as such, whatever its keys are" (seed: u32)
   expect tidied(["z^[m]", "{above.replace("%", "[^x]")}{note}{below}"], placement) == document
   expect tidied([document], placement) == document
 }
+
+test "a section's notes go below a later draft's front matter, which `...` can close" {
+  metadata = "---\ndate created: 2026-03-01\ntags: [\n  rivers\n]\nthanks:\n  - To Ann.[^2]\n...\n"
+  heading = "Bridge\n======\n\n    code[^2]\n\n"
+  first = "# River\n\nOne.[^1]\n\n[^1]: Ash.\n"
+  second = "{metadata}{heading}Two.[^1]\n\n[^1]: Beech.\n\n[^2]: Cedar.\n"
+  expect tidied([first, second], :section)
+    == "# River\n\nOne.[^1]\n\n{metadata}\n[^1]: Ash.\n\n[^2]: Cedar.\n\n"
+      + "{heading}Two.[^3]\n\n[^3]: Beech.\n"
+}

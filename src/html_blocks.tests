@@ -90,6 +90,15 @@ test "a `<pre>` that begins a line runs on over blank lines to its closing tag" 
   expect tidied(text) == text
 }
 
+test "a script, a quoted tag, open code and a `<pre>` can all be in one essay" {
+  text = "<div><script>a = b^[0]</script> One.[^b]\nWrite `<code>` here.[^a]\n<code>open^[1]\n"
+    + "</div>\n\nTwo.^[Cedar.]\n\n<pre>\nx^[2]\n\ny[^a]\n</pre>\n\n[^a]: Ash.\n\n[^b]: Beech.\n"
+  expect tidied(text)
+    == "<div><script>a = b^[0]</script> One.[^1]\nWrite `<code>` here.[^2]\n<code>open^[1]\n"
+      + "</div>\n\nTwo.[^3]\n\n<pre>\nx^[2]\n\ny[^a]\n</pre>\n\n"
+      + "[^1]: Beech.\n\n[^2]: Ash.\n\n[^3]: Cedar.\n"
+}
+
 test "outside a block of HTML, what's between those tags is prose" {
   start = each("", "a ", "<i>a</i>\n", "a\n<br>\n", "<http://a>\n", "<div>\n\n", "<!-- a -->\n")
   expect tidied("{start}<code>^[b]</code>") == "{start}<code>[^1]</code>\n\n[^1]: b\n"

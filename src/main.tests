@@ -77,6 +77,41 @@ test "--place section" with scenarios {
   })
 }
 
+test "a section runs on through a deeper heading and the end of a file" with scenarios {
+  with_tool(() => {
+    write_file(
+      "one.md",
+      "# Book\n\n## River\n\nA.[^a]\n\n### Tolls\n\nB.[^b]\n\n[^a]: Ash.\n\n[^b]: Beech.\n",
+    )
+    write_file("two.md", "C.[^a]\n\nBridge\n------\n\nD.[^b]\n\n[^a]: Cedar.\n\n[^b]: Damson.\n")
+    expect run_command("--place section --section-level 2 one.md two.md") == CommandResult {
+      stdout: "# Book\n\n## River\n\nA.[^1]\n\n### Tolls\n\nB.[^2]\n\nC.[^3]\n\n"
+        + "[^1]: Ash.\n\n[^2]: Beech.\n\n[^3]: Cedar.\n\n"
+        + "Bridge\n------\n\nD.[^4]\n\n[^4]: Damson.\n",
+    }
+  })
+}
+
+test "--place inline lists each note that keeps a number" with scenarios {
+  with_tool(() => {
+    write_file(
+      "a.md",
+      "A.[^a] B.[^b] C.[^b] D.[^d]\n\n| Toll | Year |\n|-|-|\n| 1d[^e] | 1911[^f] |\n\n"
+        + "[^a]: Ash,\nwrapped.\n[^b]: Beech.[^c]\n[^c]: Cedar.\n[^d]: Damson.\n\n    More.\n"
+        + "[^e]: In|out.\n[^f]: Fir.\n",
+    )
+    expect run_command("--place inline a.md") == CommandResult {
+      stdout: "A.^[Ash, wrapped.] B.[^1] C.[^1] D.[^2]\n\n"
+        + "| Toll | Year |\n|-|-|\n| 1d[^3] | 1911^[Fir.] |\n\n"
+        + "[^1]: Beech.[^4]\n\n[^2]: Damson.\n\n    More.\n\n[^3]: In|out.\n\n[^4]: Cedar.\n",
+      stderr: "a.md:9: not inline: [^b] (now [^1]) has more than one reference\n"
+        + "a.md:10: not inline: [^c] (now [^4]) is cited by another note\n"
+        + "a.md:11: not inline: [^d] (now [^2]) isn't a single paragraph\n"
+        + "a.md:14: not inline: [^e] (now [^3]) has a line break or a character that would be misread there\n",
+    }
+  })
+}
+
 test "findings go to standard error, and only a fault gives 1" with scenarios {
   with_tool(() => {
     expect run_command("-", input: "a[^1]") == CommandResult {
@@ -88,6 +123,48 @@ test "findings go to standard error, and only a fault gives 1" with scenarios {
     expect run_command("- --place inline", input: "a[^1]\n\n[^1]: b\n[^2]: c") == CommandResult {
       stdout: "a^[b]\n\n<!-- Unused notes -->\n\n[^unused-2]: c\n",
       stderr: "stdin:4: unused note: [^2] (now [^unused-2]) is set aside\n",
+    }
+  })
+}
+
+test "a label may differ in case, be missing or be repeated" with scenarios {
+  with_tool(() => {
+    write_file(
+      "a.md",
+      "First.[^1] Second.[^Smith] Third.[^gone]\n\n[^1]: Ash.\n\n[^smith]: Beech.\n\n"
+        + "Fourth.[^1]\n\n[^1]: Cedar.\n",
+    )
+    expect run_command("a.md") == CommandResult {
+      exit_code: 1,
+      stdout: "First.[^1] Second.[^2] Third.[^missing-gone]\n\nFourth.[^3]\n\n"
+        + "[^1]: Ash.\n\n[^2]: Beech.\n\n[^3]: Cedar.\n",
+      stderr: "a.md:1: missing note: [^gone] (now [^missing-gone]) has no note in this file\n"
+        + "a.md:9: repeated label: [^1] (now [^3]) has the same label as the note at a.md:3\n",
+    }
+  })
+}
+
+test "a likely duplicate is listed, and isn't merged" with scenarios {
+  with_tool(() => {
+    write_file("one.md", "A.[^1]\n\n[^1]: Smith, *The River*, p. 12.\n")
+    write_file("two.md", "B.^[Smith, the river, p 12] C.[^1]\n\n[^1]: Smith, *The River*, p. 14.\n")
+    expect run_command("one.md two.md") == CommandResult {
+      stdout: "A.[^1]\n\nB.[^2] C.[^3]\n\n[^1]: Smith, *The River*, p. 12.\n\n"
+        + "[^2]: Smith, the river, p 12\n\n[^3]: Smith, *The River*, p. 14.\n",
+      stderr: "two.md:1: likely duplicate: the inline note (now [^2]) reads like [^1] (now [^1]) at one.md:3\n",
+    }
+  })
+}
+
+test "a code block that's left open doesn't hide the next file" with scenarios {
+  with_tool(() => {
+    write_file("b.md", "B.[^x]\n\n[^x]: Beech.\n")
+    input = "\u{feff}A.[^x]\r\n\r\n[^x]: Ash.\r\n\r\n```\r\ncode[^x]\r\n"
+    expect run_command("- b.md", input: input) == CommandResult {
+      exit_code: 1,
+      stdout: "A.[^1]\r\n\r\n```\r\ncode[^x]\r\n```\r\n\r\nB.[^2]\r\n\r\n"
+        + "[^1]: Ash.\r\n\r\n[^2]: Beech.\r\n",
+      stderr: "stdin:5: unclosed block: the rest of the file is in it, so ``` was added at the end\n",
     }
   })
 }
@@ -517,6 +594,21 @@ test "a run that's refused leaves the unused notes' file alone" with scenarios {
     expect run_command("a.md c.md --unused cut.md").exit_code == 2
     expect run_command("- --unused cut.md", input: "[sic](see^[a note])").exit_code == 3
     expect read_file("cut.md") == stale
+  })
+}
+
+test "--unused can't take away the definition of a link that the document uses" with scenarios {
+  with_tool(() => {
+    write_file(
+      "a.md",
+      "See the [old map].\n\n[^cut]: Cut from this draft.\n\n    [old map]: http://a.example/map\n",
+    )
+    expect run_command("--unused cut.md a.md") == CommandResult {
+      exit_code: 3,
+      stderr: "footnote-tidier: nothing was written, as moving the notes would change how this reads: \"[old map]\"\n",
+    }
+
+    expect read_file("cut.md") is none
   })
 }
 
