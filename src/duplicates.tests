@@ -1,9 +1,9 @@
-import ./draft
+import ./helpers { essay_of }
 
 fn duplicates_among(notes: [Text]) -> List<(Int, Int)> {
   var text = ""
   for index, note in notes { text.add("[^{index}]: {note}\n") }
-  find(essay.join([draft.read(text)])).map(pair => (Int(pair.note), Int(pair.original)))
+  find(essay_of([text])).map(pair => (Int(pair.note), Int(pair.original)))
 }
 
 test "case, punctuation, spacing and a changed word don't hide a duplicate" {

@@ -1,6 +1,5 @@
+import ./helpers { essay_of }
 import ./spans
-
-fn essay_of(texts: [Str]) -> Essay { join(texts.map(text => draft.read(text))) }
 
 fn shown(text: [Piece]) -> Text {
   text
@@ -43,8 +42,8 @@ test "a list doesn't run on into the next file" {
   expect essay_of(["- a", "  # b"]).body() == "- a\n\n<!-- -->\n\n§  # b\n"
 }
 
-fn with_mentions(texts: [Str]) -> Essay {
-  join(texts.map(text => draft.read(text, spans.MentionSearch { link_names: Set() })))
+fn essay_with_mentions(texts: [Str]) -> Essay {
+  essay_of(texts, spans.MentionSearch { link_names: Set() })
 }
 
 // The texts of the notes that each mention names.
@@ -57,18 +56,18 @@ fn Essay.named(self) -> List<Text> {
 
 test "a number names the note that a reference would lead to from the same spot" {
   first = "note 1[^1]\n\n[^1]: A\n\nnote 1[^1]\n\n[^1]: B\n[^u]: note 1\n\nnote 1"
-  expect with_mentions([first, "note 1", "^[note 1][^1]\n\n[^1]: C"]).named()
+  expect essay_with_mentions([first, "note 1", "^[note 1][^1]\n\n[^1]: C"]).named()
     == ["A", "B", "B", "B", "none", "C"]
 }
 
 test "a range names every number in it" {
   text = "[^9][^10][^11][^08][^09] nn. 9–11, 08–10 and 9\n\n"
     + "[^11]: C\n[^10]: B\n[^9]: A\n[^08]: Y\n[^09]: Z"
-  expect with_mentions([text]).named() == ["ABC YZB A"]
+  expect essay_with_mentions([text]).named() == ["ABC YZB A"]
 }
 
 test "a mention names no note unless all of it does, and isn't a use" {
   mention = each("n. 3", "n. 4", "n. 01", "nn. 1, 3", "nn. 1–5", "nn. 2–1", "nn. 1–1", "7 n. 1")
-  essay = with_mentions(["[^1][^2][^4][^5] {mention}\n\n[^1]: A\n[^2]: B\n[^3]: C\n[^5]: E"])
+  essay = essay_with_mentions(["[^1][^2][^4][^5] {mention}\n\n[^1]: A\n[^2]: B\n[^3]: C\n[^5]: E"])
   expect essay.named() == ["none"] and essay.notes[2].kind is :unused
 }

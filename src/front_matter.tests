@@ -1,18 +1,14 @@
 import random
+import ./helpers { indented, outcome_of, pick, tidied_files }
 import ./read_back
-import ./tidy { Source }
 import ./writer { Layout, Placement }
-
-fn tidied(texts: [Text], placement: Placement = :end) -> Text {
-  tidy.tidy(texts.map(text => Source { name: "in.md", text }), Layout { placement }).document
-}
 
 test "a reference in an abstract's second paragraph keeps its note, in any draft" {
   first = "---\nabstract: |\n    It ran.[^2]\n\n    It sank.[^1]\n---\n\n"
     + "[^1]: On sinking.\n\n[^2]: On running.\n"
   second = "---\nabstract: |\n    The bridge opened.\n\n    It flooded.[^1]\n---\n\n"
     + "    code[^1]\n\nText.\n\n[^1]: On floods.\n"
-  expect tidied([first, second])
+  expect tidied_files([first, second])
     == "---\nabstract: |\n    It ran.[^1]\n\n    It sank.[^2]\n---\n\n"
       + "---\nabstract: |\n    The bridge opened.\n\n    It flooded.[^3]\n---\n\n"
       + "    code[^1]\n\nText.\n\n[^1]: On running.\n\n[^2]: On sinking.\n\n[^3]: On floods.\n"
@@ -21,14 +17,14 @@ test "a reference in an abstract's second paragraph keeps its note, in any draft
 test "a note in front matter doesn't take the keys below it" {
   above = "---\ntitle: The ferry\nabstract: |\n  It ran until 1911.[^1]\n\n"
   below = "author: Ann Smith\ndate: 2026-03-01\n---\n\nText.\n"
-  expect tidied(["{above}  [^1]: Parish records.\n{below}"])
+  expect tidied_files(["{above}  [^1]: Parish records.\n{below}"])
     == "{above}{below}\n[^1]: Parish records.\n"
 }
 
 test "nor does it take the abstract's next paragraph, or the closing line" {
   text = "---\nabstract: |\n    It ran.[^a]\n\n    [^a]: Parish records,\n    vol. 3.\n\n"
     + "    It sank.[^b]\n\n    [^b]: In a storm.\n...\n\nText.\n"
-  expect tidied([text])
+  expect tidied_files([text])
     == "---\nabstract: |\n    It ran.[^1]\n\n    It sank.[^2]\n\n...\n\nText.\n\n"
       + "[^1]: Parish records,\n    vol. 3.\n\n[^2]: In a storm.\n"
 }
@@ -66,10 +62,6 @@ const value_notes: List<(Text, Text)> = [
   ("n\n\n    o", "n\n\n    o"),
   ("n\n\n        [^x]", "n\n\n        [^x]"),
 ]
-
-fn indented(text: Str, margin: Str) -> Text {
-  text.lines().map(line => "{margin}{line}".trim_end() + "\n").join("")
-}
 
 // Drafts, and the document that they should give. A draft's labels count down from 99.
 type Drawn { source: Text = "", running_text: Text = "", notes: Text = "", note_count: Int = 0 }
@@ -138,8 +130,8 @@ test "however a value is indented, it's Markdown, and just its notes leave it" (
 
   document = drawn.running_text + drawn.notes
   placement: Placement = each(:end, :section)
-  expect tidied(sources, placement) == document
-  expect tidied([document], placement) == document
+  expect tidied_files(sources, placement) == document
+  expect tidied_files([document], placement) == document
 }
 
 test "a note ends before any line that's indented less than its label" {
@@ -147,49 +139,47 @@ test "a note ends before any line that's indented less than its label" {
   extra = " ".repeat(each(1..=3))
   above = "---\na: |\n{margin}b[^1]\n\n"
   below = "{margin}{extra[1..]}c\n---\n"
-  expect tidied(["{above}{margin}{extra}[^1]: n\n{margin}{extra}o\n{below}"])
+  expect tidied_files(["{above}{margin}{extra}[^1]: n\n{margin}{extra}o\n{below}"])
     == "{above}{below}\n[^1]: n\n    o\n"
 }
 
 test "no markup runs on from one key into the next" {
   (opener, closer) = each(("^[", "]"), ("`", "`"), ("|\n  ~~~", ""), ("|\n  <!--", "-->"))
   text = "---\na: {opener}\nb: c%{closer}\n---\n\nd%\n\n%: n\n"
-  expect tidied([text.replace("%", "[^x]")]) == text.replace("%", "[^1]")
+  expect tidied_files([text.replace("%", "[^x]")]) == text.replace("%", "[^1]")
 }
 
 test "what follows a list's dash is Markdown too" {
   text = "---\na:\n- <script>/^[b]/\n  [^x]</script>\n- %: c\n-\n---\n\n%: n\n"
-  expect tidied([text.replace("%", "[^x]")]) == text.replace("%", "[^1]")
+  expect tidied_files([text.replace("%", "[^x]")]) == text.replace("%", "[^1]")
 }
 
 test "a comment that ends a list stays inside the value" {
   (list, next) = each(("- b[^1]", "  c"), ("1. b[^1]", "1. c"))
-  expect tidied(["---\na: |\n{indented("{list}\n\n[^1]: n\n\n{next}", "    ")}---"])
+  expect tidied_files(["---\na: |\n{indented("{list}\n\n[^1]: n\n\n{next}", "    ")}---"])
     == "---\na: |\n{indented("{list}\n\n<!-- -->\n\n{next}", "    ")}---\n\n[^1]: n\n"
 }
 
 test "a lone key and an indented line are YAML at the top of a draft, and prose and code below it" {
   text = "---\n{each("Example:", "Example: b")}\n\n    c^[n]\n\n---\n"
-  expect tidied(["a", text]) == "a\n\n{text.replace("^[n]", "[^1]")}\n[^1]: n\n"
-  expect tidied(["a\n\n{text}"]) == "a\n\n{text}"
+  expect tidied_files(["a", text]) == "a\n\n{text.replace("^[n]", "[^1]")}\n[^1]: n\n"
+  expect tidied_files(["a\n\n{text}"]) == "a\n\n{text}"
 }
 
 test "a draft's front matter is still read if the draft before it ends like the start of some" {
   second = "---\nb: |\n    c\n\n    d%\n---\n\n%: n\n"
-  expect tidied(["---\nk: v", second.replace("%", "[^x]")])
+  expect tidied_files(["---\nk: v", second.replace("%", "[^x]")])
     == "---\nk: v\n\n{second.replace("%", "[^1]")}"
 }
 
 test "code isn't made to look like front matter if tidying again would then change a mention" {
-  sources = ["---\nk: v", "    [^2]\n---\n\na[^1] b[^2] note 2\n\n[^1]: A\n[^2]: B"].map(
-    text => Source { name: "in.md", text }
-  )
-  expect tidy.tidy(sources, Layout { renumbers_mentions: true }) fails read_back.Misread { .. }
+  texts: List<Text> = ["---\nk: v", "    [^2]\n---\n\na[^1] b[^2] note 2\n\n[^1]: A\n[^2]: B"]
+  expect outcome_of(texts, Layout { renumbers_mentions: true }) fails read_back.Misread { .. }
 }
 
 test "front matter is found though its first key has a space" {
   above = "---\ndate created: 2026-03-01\nabstract: |\n    It ran.\n\n    It sank.%\n\n"
-  expect tidied(["{above.replace("%", "[^a]")}    [^a]: In a storm.\nauthor: Ann\n---\n"])
+  expect tidied_files(["{above.replace("%", "[^a]")}    [^a]: In a storm.\nauthor: Ann\n---\n"])
     == "{above.replace("%", "[^1]")}author: Ann\n---\n\n[^1]: In a storm.\n"
 }
 
@@ -206,15 +196,15 @@ const entries: List<Text> = [
 
 test "a draft's front matter is read as such, whatever its keys are" (seed: u32) {
   var rng = random.new(seed)
-  [first, last] = List.filled_by(2, _ => copy entries[rng.below(entries.size)]) else panic("two")
+  [first, last] = List.filled_by(2, _ => pick(edit rng, entries)) else panic("two")
   margin = ["    ", "\t", ""][rng.below(3)]
   note = "{margin}[^x]: n: o\n{margin}p\n"
   above = "---\n{first}\na: |\n    b\n\n    c%\n\n"
   below = "{["", "{last}\n"][rng.below(2)]}{["---", "..."][rng.below(2)]}\n"
   document = "z[^1]\n\n{above.replace("%", "[^2]")}{below}\n[^1]: m\n\n[^2]: n: o\n    p\n"
   placement: Placement = each(:end, :section)
-  expect tidied(["z^[m]", "{above.replace("%", "[^x]")}{note}{below}"], placement) == document
-  expect tidied([document], placement) == document
+  expect tidied_files(["z^[m]", "{above.replace("%", "[^x]")}{note}{below}"], placement) == document
+  expect tidied_files([document], placement) == document
 }
 
 test "a section's notes go below a later draft's front matter, which `...` can close" {
@@ -222,7 +212,7 @@ test "a section's notes go below a later draft's front matter, which `...` can c
   heading = "Bridge\n======\n\n    code[^2]\n\n"
   first = "# River\n\nOne.[^1]\n\n[^1]: Ash.\n"
   second = "{metadata}{heading}Two.[^1]\n\n[^1]: Beech.\n\n[^2]: Cedar.\n"
-  expect tidied([first, second], :section)
+  expect tidied_files([first, second], :section)
     == "# River\n\nOne.[^1]\n\n{metadata}\n[^1]: Ash.\n\n[^2]: Cedar.\n\n"
       + "{heading}Two.[^3]\n\n[^3]: Beech.\n"
 }

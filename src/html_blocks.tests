@@ -1,14 +1,7 @@
 import random
+import ./helpers { pick, tidied, with_mentions }
 import ./read_back
-import ./tidy { Source }
-import ./writer { Layout, Placement }
-
-fn tidied(text: Str, placement: Placement = :end) -> Text {
-  layout = Layout { placement, renumbers_mentions: true }
-  tidy.tidy([Source { name: "in.md", text }], layout).document
-}
-
-fn pick(edit rng: random.Rng, choices: [Text]) -> Text { copy choices[rng.below(choices.size)] }
+import ./writer { Placement }
 
 // Each `%` is a reference that counts.
 const block_starts: List<Text> = [
@@ -68,7 +61,7 @@ test "code in a block of HTML is as it was, and the references around it count" 
   (start, margin) = [("", ""), ("> ", "> "), ("- ", "  "), ("[^1]: ", "    ")][rng.below(4)]
   text = "a[^1][^1]%%\n\n{start}{block.replace("\n", "\n{margin}")}\n\nc%\n"
   other: Text = if start.has('^') { "" } else { "\n[^1]: b\n" }
-  document = tidied("{text.replace("%", "[^7]")}{other}\n[^7]: n\n", placement)
+  document = with_mentions("{text.replace("%", "[^7]")}{other}\n[^7]: n\n", placement).document
   expect document.contains("{start}{block.replace("\n", "\n{margin}").replace("%", "[^2]")}\n\n")
   expect document.contains("\nc[^2]\n") and document.contains("\n[^2]: n\n")
   expect not document.contains("[^3]")
@@ -76,18 +69,18 @@ test "code in a block of HTML is as it was, and the references around it count" 
 
 test "a block of HTML ends with its container" {
   text = "> <div><code>[^x]\n- b%\n\n%: n\n"
-  expect tidied(text.replace("%", "[^x]")) == text.replace("%", "[^1]")
+  expect with_mentions(text.replace("%", "[^x]")).document == text.replace("%", "[^1]")
 }
 
 test "code that's never closed ends with its block, even if its tag begins a line" {
   later = each("", "<pre>\n[^x]\n</pre>\n\n")
   text = "<div>{each("", "\n", "\n  ")}<{each("pre", "code")}>^[a]\n</div>\n\nb%\n\n{later}%: n\n"
-  expect tidied(text.replace("%", "[^x]")) == text.replace("%", "[^1]")
+  expect with_mentions(text.replace("%", "[^x]")).document == text.replace("%", "[^1]")
 }
 
 test "a `<pre>` that begins a line runs on over blank lines to its closing tag" {
   text = "<div>\n<pre>a\n\n^[b]\n</PRE>\n</div>\n"
-  expect tidied(text) == text
+  expect with_mentions(text).document == text
 }
 
 test "a script, a quoted tag, open code and a `<pre>` can all be in one essay" {
@@ -101,17 +94,18 @@ test "a script, a quoted tag, open code and a `<pre>` can all be in one essay" {
 
 test "outside a block of HTML, what's between those tags is prose" {
   start = each("", "a ", "<i>a</i>\n", "a\n<br>\n", "<http://a>\n", "<div>\n\n", "<!-- a -->\n")
-  expect tidied("{start}<code>^[b]</code>") == "{start}<code>[^1]</code>\n\n[^1]: b\n"
+  expect with_mentions("{start}<code>^[b]</code>").document
+    == "{start}<code>[^1]</code>\n\n[^1]: b\n"
 }
 
 test "backticks beside code don't quote its tag" {
   text = "<div>{each("`a`", "` ", "``a`` ")}<code>`^[b]</code> `c`\n"
-  expect tidied(text) == text
+  expect with_mentions(text).document == text
 }
 
 test "no other element hides a reference" {
   tag = each("<kbd>", "<coded>", "<pre-b>", "</code>", "< code>")
-  expect tidied("<div>{tag}^[b]") == "<div>{tag}[^1]\n\n[^1]: b\n"
+  expect with_mentions("<div>{tag}^[b]").document == "<div>{tag}[^1]\n\n[^1]: b\n"
 }
 
 test "a note only goes inline in a block of HTML if it reads the same there" {
@@ -122,23 +116,23 @@ test "a note only goes inline in a block of HTML if it reads the same there" {
     ("<code>note 2</code>", false),
   )
   text = "<p>a[^1] c[^2][^2]</p>\n\n[^1]: {note}\n\n[^2]: d\n"
-  expect tidied(text, :inline)
+  expect with_mentions(text, :inline).document
     == if goes_inline { "<p>a^[{note}] c[^1][^1]</p>\n\n[^1]: d\n" } else { text }
 }
 
 test "a note whose own block of HTML has code doesn't go inline, where that would be prose" {
   text = "a[^1]\n\n[^1]: <code>\n    [^x]\n    </code>\n"
-  expect tidied(text, :inline) == text
+  expect with_mentions(text, :inline).document == text
 }
 
 test "a heading doesn't end a block of HTML, and notes aren't put there if that would" {
   text = "a%\n\n<div>\n# b\n<code>^[c]</code>\n\n%: n\n"
-  expect tidied(text.replace("%", "[^x]")) == text.replace("%", "[^1]")
-  expect tidied(text.replace("%", "[^x]"), :section) fails read_back.Misread { .. }
+  expect with_mentions(text.replace("%", "[^x]")).document == text.replace("%", "[^1]")
+  expect with_mentions(text.replace("%", "[^x]"), :section) fails read_back.Misread { .. }
 }
 
 test "an inline note keeps its code in a block of HTML, and isn't moved where that would be prose" {
   text = "<p>a^[<code>{each("^[b]", "[^x]")}</code>]</p>\n"
-  expect tidied(text, :inline) == text
-  expect tidied(text, :end) fails read_back.Misread { .. }
+  expect with_mentions(text, :inline).document == text
+  expect with_mentions(text, :end) fails read_back.Misread { .. }
 }

@@ -1,8 +1,8 @@
-import ./draft
+import ./helpers { essay_of }
 
 // Why the file's first note can't go inline.
 fn first_obstacle(text: Str) -> Obstacle? {
-  choice = choose(essay.join([draft.read(text)]))
+  choice = choose(essay_of([text]))
   expect choice.inline_notes.has(0) != choice.obstacles.has(0)
   choice.obstacles.get(0)
 }

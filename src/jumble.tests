@@ -1,6 +1,7 @@
 // Tries the rules on jumbled Markdown. The document is judged by plain searches and comparisons, so
 // these tests can catch a mistake in the program's reader, which the read-back check would share.
 import random
+import ./helpers { jumbled, outcome_of, pick, tidied, with_mentions }
 import ./tidy { Source }
 import ./writer { Layout, Placement }
 
@@ -10,10 +11,6 @@ const markup: List<Text> = [
   "---", "===", "\n~~~\n", "~~~", "`x`", "\\", "[", "]", "|", "-|-", "\n<!--\n", "-->", "é", "k: v",
 ]
 
-fn jumbled(picks: [u8], scraps: [Text]) -> Text {
-  picks.map(pick => scraps[Int(pick) % scraps.size][..]).join("")
-}
-
 // The lines from the first that isn't blank to the last, each with its indentation and line break.
 fn inner_lines(text: Str, indent: Str = "") -> Text {
   lines = text.lines()
@@ -22,13 +19,9 @@ fn inner_lines(text: Str, indent: Str = "") -> Text {
   lines[first..=last].map(line => if line.is_empty() { "\n" } else { "{indent}{line}\n" }).join("")
 }
 
-fn tidied(text: Str, placement: Placement) -> tidy.Outcome {
-  tidy.tidy([Source { name: "in.md", text }], Layout { placement })
-}
-
 test "text that has no notes is left as it is" (picks: List<u8>, placement: Placement) {
   text = jumbled(picks, markup)
-  outcome = tidied(text, placement)
+  outcome = outcome_of([text], Layout { placement })
   closer = if outcome.has_faults { outcome.document.lines().last() else "" } else { "" }
   expect outcome.document == inner_lines(text) + inner_lines(closer)
   expect closer == "" or closer == "-->" or closer.trim_chars("~").is_empty()
@@ -36,14 +29,13 @@ test "text that has no notes is left as it is" (picks: List<u8>, placement: Plac
 
 test "a note that moves keeps its exact text" (picks: List<u8>, placement: Placement) {
   rest = inner_lines("b{jumbled(picks, markup)}", indent: "    ").trim_start()
-  expect tidied("[^n]: {rest}\na[^n][^n]", placement).document == "a[^1][^1]\n\n[^1]: {rest}"
+  expect tidied("[^n]: {rest}\na[^n][^n]", placement) == "a[^1][^1]\n\n[^1]: {rest}"
 }
 
 test "an unused note is intact" (picks: List<u8>, placement: Placement) {
   scraps = markup + ["^[c", "^[d]"]
   rest = inner_lines("b{jumbled(picks, scraps)}", indent: "    ").trim_start()
-  expect tidied("[^n]: {rest}\na", placement).document
-    == "a\n\n<!-- Unused notes -->\n\n[^unused-n]: {rest}"
+  expect tidied("[^n]: {rest}\na", placement) == "a\n\n<!-- Unused notes -->\n\n[^unused-n]: {rest}"
 }
 
 // A word that follows a reference or begins a note, and says where that was written. As text, it
@@ -82,7 +74,7 @@ fn Tagged.add_file(edit self, edit rng: random.Rng) {
       6 => "^[{@tag('i', at, :note)}"
       7 => "]"
       8 => "\n\nx"
-      else => copy markup[rng.below(markup.size)]
+      else => pick(edit rng, markup)
     })
   }
 
@@ -182,7 +174,7 @@ const sayings: List<Text> = [
   "?(n 8–9!hi",
 ]
 
-fn with_mentions(seed: u32) -> Text {
+fn mentioning_essay(seed: u32) -> Text {
   var rng = random.new(seed), text = ""
 
   // With a colon right after it, a reference could become a second note with its label.
@@ -194,14 +186,10 @@ fn with_mentions(seed: u32) -> Text {
       else => markup[..]
     }
 
-    text.add(scraps[rng.below(scraps.size)])
+    text.add(pick(edit rng, scraps))
   }
 
   "{text}\n\n[^7]: G\n[^8]: H\n[^9]: I\n"
-}
-
-fn renumbered(text: Str, placement: Placement) -> tidy.Outcome {
-  tidy.tidy([Source { name: "in.md", text }], Layout { placement, renumbers_mentions: true })
 }
 
 fn numbers_in(mention: Str) -> List<Int> {
@@ -225,7 +213,7 @@ test "a jumbled mention is as it was written, or is listed and names the same no
   seed: u32,
   placement: Placement,
 ) {
-  outcome = renumbered(with_mentions(seed), placement)
+  outcome = with_mentions(mentioning_essay(seed), placement)
   for part in outcome.document.split('?').list()[1..] {
     (mention, some(rest)) = part.cut('!') else panic("a mention has its `!`")
     letters = rest[..rest.bytes.skip(0, ascii_set("ghi"))]
@@ -256,13 +244,13 @@ test "a jumbled document that's written without its unused notes keeps its menti
   placement: Placement,
 ) {
   layout = Layout { placement, renumbers_mentions: true, unused_file: "cut.md" }
-  source = with_mentions(seed) + ["", "[^cut]: [^7]\n", "[^cut]: note 8\n"][Int(seed) % 3]
-  whole = renumbered(source, placement).document
+  source = mentioning_essay(seed) + ["", "[^cut]: [^7]\n", "[^cut]: note 8\n"][Int(seed) % 3]
+  whole = with_mentions(source, placement).document
   before = whole.cut_text("<!-- Unused notes -->\n")
   kept = if before.1 is none { before.0 } else { before.0.trim_suffix("\n") }
   is_stable =
-    not renumbered(kept, placement).report.any(line => line.contains("renumbered mention"))
-  once = tidy.tidy([Source { name: "in.md", text: source }], layout) catch _ {
+    not with_mentions(kept, placement).report.any(line => line.contains("renumbered mention"))
+  once = outcome_of([source], layout) catch _ {
     expect not is_stable
     return
   }
@@ -274,12 +262,12 @@ test "renumbering jumbled mentions changes only numbers, and only once" (
   seed: u32,
   placement: Placement,
 ) {
-  source = with_mentions(seed)
-  once = renumbered(source, placement).document
-  again = renumbered(once, placement)
+  source = mentioning_essay(seed)
+  once = with_mentions(source, placement).document
+  again = with_mentions(once, placement)
   expect not again.report.any(line => line.contains("renumbered mention"))
   expect again.document.count("\\") == once.count("\\")
   if placement is not :inline {
-    expect outside_mentions(once) == outside_mentions(tidied(source, placement).document)
+    expect outside_mentions(once) == outside_mentions(tidied(source, placement))
   }
 }

@@ -1,4 +1,5 @@
 import random
+import ./helpers { outcome_of, pick, tidied, tidied_files }
 import ./read_back
 import ./tidy { Source }
 import ./writer { Layout, Placement }
@@ -32,8 +33,6 @@ table Setting  | template: Str        | margin: Str | defines: Bool {
   comment      | "<!--\n\n%\n\n-->"   | ""          | false
   on_comment   | "<!-- a -->%"        | ""          | false
 }
-
-fn pick(edit rng: random.Rng, choices: [Text]) -> Text { copy choices[rng.below(choices.size)] }
 
 test "just the definitions that differ from the first of their name are listed" (
   seed: u32,
@@ -70,10 +69,6 @@ test "just the definitions that differ from the first of their name are listed" 
   listed = outcome.report.filter(line => line.split_text(": ").get(1) == "repeated link")
   expect listed == expected
   expect outcome.has_faults == not expected.is_empty()
-}
-
-fn tidied(text: Str, placement: Placement) -> Text {
-  tidy.tidy([Source { name: "in.md", text }], Layout { placement }).document
 }
 
 // Prose with an inline note at the `%`. There's a `~` where it needs a backslash, if the note
@@ -138,7 +133,7 @@ test "a line that would become the title of the definition above it is refused" 
 
 // Whether the sources are refused. If they are, the message has to quote the name.
 fn is_refused(texts: [Text], placement: Placement) -> Bool {
-  _ = tidy.tidy(texts.map(text => Source { name: "in.md", text }), Layout { placement }) catch e {
+  _ = tidied_files(texts, placement) catch e {
     expect e.near.contains("][")
     return true
   }
@@ -180,9 +175,8 @@ test "an inline note in an unused note stays as it is, whatever follows it" {
 
 // The quote that the text is refused with, if its unused notes are to have their own file.
 fn refusal_apart(text: Text, placement: Placement) -> Text? {
-  sources = [Source { name: "in.md", text }]
-  _ = tidy.tidy(sources, Layout { placement })
-  _ = tidy.tidy(sources, Layout { placement, unused_file: "cut.md" }) catch e { return e.near }
+  _ = tidied(text, placement)
+  _ = outcome_of([text], Layout { placement, unused_file: "cut.md" }) catch e { return e.near }
   none
 }
 

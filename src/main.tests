@@ -5,6 +5,7 @@ import server/scenarios {
   CommandResult, check_all_or_nothing, check_concurrent, read_file, remove_file, run_command,
   write_file,
 }
+import ./helpers { indented }
 
 const first = "# One\n\nA[^x].\n\n[^x]: Ex.\n"
 const second = "# Two\n\nB[^x].\n\n[^x]: Why.\n"
@@ -636,18 +637,13 @@ const readme: [u8] = embed "../README.md"
 const opening: [u8] = embed "../example/opening.md"
 const ending: [u8] = embed "../example/ending.md"
 
-fn indented(text: Str) -> Text {
-  text.lines().map(line => if line.is_empty() { "\n" } else { "    {line}\n" }).join("")
-}
-
 test "the README's example" with scenarios {
   with_tool(() => {
     write_file("opening.md", opening)
     write_file("ending.md", ending)
     result = run_command("--place section opening.md ending.md")
     expect result.exit_code == 1
-    expect readme.contains(
-      "prints:\n\n{indented(result.stdout)}\nand lists:\n\n{indented(result.stderr)}\n|"
-    )
+    (document, findings) = (indented(result.stdout, "    "), indented(result.stderr, "    "))
+    expect readme.contains("prints:\n\n{document}\nand lists:\n\n{findings}\n|")
   })
 }

@@ -1,15 +1,11 @@
 // Holds the reader and the writer to CommonMark's rules, one kind of markup at a time. The
 // read-back can't, since it would misread the document just as the source was misread.
 import random
-import ./tidy { Source }
+import ./helpers { indented, outcome_of, pick, tidied, tidied_files }
 import ./writer { Layout, Placement }
 
-fn tidied(text: Str, placement: Placement = :end) -> Text {
-  tidy.tidy([Source { name: "in.md", text }], Layout { placement }).document
-}
-
 fn draw(edit rng: random.Rng, scraps: [Text], max_count: Int) -> Text {
-  List.filled_by(rng.below(max_count + 1), _ => copy scraps[rng.below(scraps.size)]).join("")
+  List.filled_by(rng.below(max_count + 1), _ => pick(edit rng, scraps)).join("")
 }
 
 test "a table's cells are tidied as if each were a paragraph" (seed: u32) {
@@ -117,7 +113,7 @@ const places: List<(Text, Text)> = [
 
 fn in_place(text: Str, start: Str, margin: Str) -> Text {
   closer = if start.starts_with("---") { "---\n" } else { "" }
-  start + with_margin(text, margin)[margin.size..] + closer
+  start + indented(text, margin)[margin.size..] + closer
 }
 
 test "a wrapped note moves just as it does if its lines are indented" (seed: u32, layout: Layout) {
@@ -126,12 +122,11 @@ test "a wrapped note moves just as it does if its lines are indented" (seed: u32
   lines = draw(edit rng, wrapped_words.map(word => "\n%{word}"), 4)
   later = ["", "\n\n    c[^y]"][rng.below(2)]
   text = "a{["", "[^x]"][rng.below(2)]}\n\n[^x]: n{lines}{later}\n\nz\n\n[^y]: o"
-  [wrapped, indented] = ["", "    "].map(indent => {
-    source = Source { name: "in.md", text: in_place(text.replace("%", indent), start, margin) }
-    tidy.tidy([source], layout)
+  [wrapped, in_full] = ["", "    "].map(indent => {
+    outcome_of([in_place(text.replace("%", indent), start, margin)], layout)
   }) else panic("there are two")
 
-  expect wrapped == indented
+  expect wrapped == in_full
 }
 
 test "a wrapped inline note moves just as it does if it's on one line" (
@@ -356,10 +351,6 @@ fn must_be_parted(first: Str, second: Str) -> Bool {
   number == "1{marker}" and marker is "." | ")"
 }
 
-fn with_margin(text: Str, margin: Str) -> Text {
-  text.lines().map(line => "{margin}{line}".trim_end() + "\n").join("")
-}
-
 test "a comment parts just the numbered lists that would lose their 1, wherever they are" (
   seed: u32,
 ) {
@@ -371,8 +362,8 @@ test "a comment parts just the numbered lists that would lose their 1, wherever 
   note = ["\n[^x]: n\n", "\n\n[^x]: 1. n\n\n", "\n\n> [^x]: n\n\n"][rng.below(3)]
   ender = if must_be_parted(first, second) { "<!-- -->\n\n" } else { "" }
   head = "z[^1][^x]\n\n{if start.has('^') { "" } else { "[^1]: c\n\n" }}{start}"
-  document = tidied(head + with_margin("\n{first}{note}{second}", margin))
-  expect document.contains(start + with_margin("\n{first}\n\n{ender}{second}", margin))
+  document = tidied(head + indented("\n{first}{note}{second}", margin))
+  expect document.contains(start + indented("\n{first}\n\n{ender}{second}", margin))
   expect tidied(document) == document
 }
 
@@ -380,8 +371,8 @@ test "a comment parts just those lists where two files join" {
   first = first_lists[each(0..first_lists.size)]
   second = each("", " ") + second_lists[each(0..second_lists.size)]
   ender = if must_be_parted(first, second.trim()) { "<!-- -->\n\n" } else { "" }
-  sources = [copy first, "", "[^x]: n\n\n{second}"].map(text => Source { name: "in.md", text })
-  expect tidy.tidy(sources, Layout {}).document.starts_with("{first}\n\n{ender}{second}\n")
+  document = tidied_files([first, "", "[^x]: n\n\n{second}"])
+  expect document.starts_with("{first}\n\n{ender}{second}\n")
 }
 
 test "no comment goes into one list, or between lists that stay apart without it" {

@@ -1,7 +1,7 @@
-fn essay_of(text: Str) -> Essay { essay.join([draft.read(text)]) }
+import ./helpers { essay_of }
 
 fn original() -> Essay {
-  essay_of("a[^x] b[^y] c[^x] d[^m]\n\n[^x]: X\n[^y]: X\n[^u]: U[^y]")
+  essay_of(["a[^x] b[^y] c[^x] d[^m]\n\n[^x]: X\n[^y]: X\n[^u]: U[^y]"])
 }
 
 const sound = "a[^1] b[^2] c[^1] d[^missing-m]\n\n[^1]: X\n\n[^2]: X\n\n[^unused-u]: U[^2]\n"
@@ -48,7 +48,7 @@ test "the unused notes' own file has all of them, intact, and nothing else" {
 }
 
 test "the running text doesn't go into the unused notes' file" {
-  expect check(essay_of("a\n\nb"), "a\n", :end, unused_text: "b\n") fails Misread { .. }
+  expect check(essay_of(["a\n\nb"]), "a\n", :end, unused_text: "b\n") fails Misread { .. }
 }
 
 test "labels that lead to the right notes, but aren't the right labels" {
@@ -66,7 +66,7 @@ test "labels that lead to the right notes, but aren't the right labels" {
 }
 
 test "first use is by position in the document, even for a note that a note cites" {
-  before = essay_of("a[^x]\n\n# B[^y]\n\n[^x]: X[^z]\n[^y]: Y\n[^z]: Z")
+  before = essay_of(["a[^x]\n\n# B[^y]\n\n[^x]: X[^z]\n[^y]: Y\n[^z]: Z"])
   check(before, "a[^1]\n\n[^1]: X[^2]\n\n[^2]: Z\n\n# B[^3]\n\n[^3]: Y\n", :section)
   expect check(
     before,
@@ -76,20 +76,20 @@ test "first use is by position in the document, even for a note that a note cite
 }
 
 test "a note is inline only if that was asked for, and it had one paragraph and one reference" {
-  check(essay_of("a[^x]\n\n[^x]: b"), "a^[b]\n", :inline)
+  check(essay_of(["a[^x]\n\n[^x]: b"]), "a^[b]\n", :inline)
   (source, document, placement): (Str, Str, Placement) = each(
     ("a[^x]\n\n[^x]: b", "a^[b]\n", :end),
     ("a[^x]\n\n[^x]: - b", "a^[- b]\n", :inline),
     ("a[^x][^x]\n\n[^x]: b", "a^[b]^[b]\n", :inline),
     ("a[^x][^x]\n\n[^x]: b", "a^[b][^1]\n\n[^1]: b\n", :inline),
   )
-  expect check(essay_of(source), document, placement) fails Misread { .. }
+  expect check(essay_of([source]), document, placement) fails Misread { .. }
 }
 
 test "a note that stays a note keeps every byte, whether or not it's used" {
   start = each("a[^1]\n\n[^1]: ", "a\n\n[^unused-1]: ")
   note = "b \\*  \n    c\n\n    > d\n\n        e\n          f\n"
-  check(essay_of(start + note), start + note, :end)
+  check(essay_of([start + note]), start + note, :end)
   (part, by) = each(
     ("c\n\n", "c\n"),  // a paragraph break
     ("> ", ""),
@@ -99,18 +99,18 @@ test "a note that stays a note keeps every byte, whether or not it's used" {
     ("\\", ""),
     ("b ", "b\n    "),
   )
-  expect check(essay_of(start + note), start + note.replace(part, by), :end) fails Misread { .. }
+  expect check(essay_of([start + note]), start + note.replace(part, by), :end) fails Misread { .. }
 }
 
 test "a note that goes inline only has its lines joined" {
-  before = essay_of("a[^x]\n\n[^x]: 1 \n      b  c")
+  before = essay_of(["a[^x]\n\n[^x]: 1 \n      b  c"])
   check(before, "a^[1 b  c]\n", :inline)
   text = each("1b  c", "1 b c", "1\nb  c", "1 b  c\nd", "1 > b  c", "\\1 b  c")
   expect check(before, "a^[{text}]\n", :inline) fails Misread { .. }
 }
 
 test "going inline can't lose a paragraph break or a hard line break" {
-  var before = essay_of("a[^x]\n\n[^x]: b{each("\n\n", "  \n", "\\\n")}    c")
+  var before = essay_of(["a[^x]\n\n[^x]: b{each("\n\n", "  \n", "\\\n")}    c"])
   before.notes[0].is_one_paragraph = true  // even if the reader was wrong
   expect check(before, "a^[b{each(" c", "  c", "\\ c", "  ", "\\")}]\n", :inline) fails Misread {
     ..,
@@ -118,7 +118,7 @@ test "going inline can't lose a paragraph break or a hard line break" {
 }
 
 test "a note that comes out of the text may gain a backslash where a block would begin" {
-  before = essay_of("a^[1990.\nb  \nc.]")
+  before = essay_of(["a^[1990.\nb  \nc.]"])
   check(before, "a[^1]\n\n[^1]: 1990\\. b  \n    c.\n", :end)
   text =
     each("1990\\. b c.", "\\1990. b  \n    c.", "1990\\. b  \n    \\c.", "1990\\. b  \n    c\\.")
@@ -126,7 +126,7 @@ test "a note that comes out of the text may gain a backslash where a block would
 }
 
 test "a backslash may keep a line with a reference from defining a link, and unmake no definition" {
-  before = essay_of("[a]: b c\n\n[d]: /e\n[f]: g^[h i]\n\n[j]: k l")
+  before = essay_of(["[a]: b c\n\n[d]: /e\n[f]: g^[h i]\n\n[j]: k l"])
   document = "[a]: b c\n\n[d]: /e\n[f]\\: g[^1]\n\n[j]: k l\n\n[^1]: h i\n"
   check(before, document, :end)
   name = each("[a]", "[d]", "[j]")
@@ -134,7 +134,7 @@ test "a backslash may keep a line with a reference from defining a link, and unm
 }
 
 test "blank lines only change where a section ends" {
-  before = essay_of("a^[b]\n\n\n# C\n\n\nd")
+  before = essay_of(["a^[b]\n\n\n# C\n\n\nd"])
   check(before, "a[^1]\n\n[^1]: b\n\n# C\n\n\nd\n", :section)
   (document, placement): (Str, Placement) = each(
     ("a[^1]\n\n[^1]: b\n\n# C\n\nd\n", :section),
@@ -146,14 +146,14 @@ test "blank lines only change where a section ends" {
 }
 
 test "a note that was wrongly taken to be used, and so was never written, is missed" {
-  var before = essay_of("a\n\n[^x]: b")
+  var before = essay_of(["a\n\n[^x]: b"])
   before.notes[0].kind = :labeled
   expect check(before, "a\n", :end) fails Misread { near: "[^x]" }
 }
 
 fn check_with_mentions(source: Str, document: Str, fates: [Fate]) {
   search = MentionSearch { link_names: Set() }
-  check(essay.join([draft.read(source, search)]), document, :end, search, fates)
+  check(essay_of([source], search), document, :end, search, fates)
 }
 
 const mentioning = "[^2][^1] note 1; 3 n. 1; note 9.\n\n[^1]: a\n[^2]: nn. 1–2"

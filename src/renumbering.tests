@@ -1,10 +1,6 @@
+import ./helpers { outcome_of, with_mentions }
 import ./read_back { Misread }
-import ./tidy { Outcome, Source }
 import ./writer { Placement }
-
-fn tidied(text: Str, placement: Placement = :end) -> Outcome {
-  tidy.tidy([Source { name: "a", text }], Layout { placement, renumbers_mentions: true })
-}
 
 // Cites notes with these labels in turn, so that's the order of their new numbers.
 fn essay_with(prose: Str, labels: Str) -> Text {
@@ -15,7 +11,7 @@ fn essay_with(prose: Str, labels: Str) -> Text {
 
 // What becomes of the prose.
 fn renumbered(prose: Str, labels: Str, placement: Placement = :end) -> Text {
-  rest = tidied(essay_with(prose, labels), placement).document.cut_text("\n\n").1
+  rest = with_mentions(essay_with(prose, labels), placement).document.cut_text("\n\n").1
   (rest else panic("the prose is the second block")).cut_text("\n\n***").0
 }
 
@@ -28,7 +24,7 @@ test "a shortened end is only written out if an end changes" {
   labels = "1 2 3 4 5 6 7 8 9 10 12 11 13"
   expect renumbered("nn. 11–3, 10–1, 12–3, 10–2", labels) == "nn. 11–3, 10, 12, 11, 13, 10–2"
   expect renumbered("nn. 11–3", "x {labels}") == "nn. 12–14"
-  expect tidied(essay_with("nn. 11–3", labels)).report.is_empty()
+  expect with_mentions(essay_with("nn. 11–3", labels)).report.is_empty()
 }
 
 test "spaces, line breaks and margins stay, unless they're in a range that becomes a list" {
@@ -40,41 +36,43 @@ test "spaces, line breaks and margins stay, unless they're in a range that becom
 }
 
 test "a mention is quoted on one line, at the line where it begins" {
-  expect tidied(essay_with("> a notes  \n> 5 and\\\n>   6; 3\n> n.\n> 5; (n\n> 9)", "5 6")).report
+  expect with_mentions(
+    essay_with("> a notes  \n> 5 and\\\n>   6; 3\n> n.\n> 5; (n\n> 9)", "5 6")
+  ).report
     == [
-      "a:3: renumbered mention: notes 5 and 6 is now notes 1 and 2",
-      "a:6: skipped mention: n. 5 follows a number",
-      "a:7: lost mention: (n 9 can't be renumbered",
+      "in.md:3: renumbered mention: notes 5 and 6 is now notes 1 and 2",
+      "in.md:6: skipped mention: n. 5 follows a number",
+      "in.md:7: lost mention: (n 9 can't be renumbered",
     ]
 }
 
 test "only a lost mention is a fault" {
-  expect not tidied(essay_with("note 5, and 12 n. 9", "5")).has_faults
-  expect tidied(essay_with("note 9", "5")).has_faults
+  expect not with_mentions(essay_with("note 5, and 12 n. 9", "5")).has_faults
+  expect with_mentions(essay_with("note 9", "5")).has_faults
 }
 
 test "a mention in an inline note moves with it" {
-  expect tidied("> a^[notes\n> 5–\n> 6]^[b](n 5)[^5][^6]\n\n[^5]: c\n[^6]: d").document
+  expect with_mentions("> a^[notes\n> 5–\n> 6]^[b](n 5)[^5][^6]\n\n[^5]: c\n[^6]: d").document
     == "> a[^1][^2]\\(n 3)[^3][^4]\n\n[^1]: notes 3– 4\n\n[^2]: b\n\n[^3]: c\n\n[^4]: d\n"
 }
 
 test "a link's name is shared by all the files" {
-  sources =
-    ["[note 2][^2] [a][note 2]\n\n[^2]: b", "[Note 2]: /u"].map(text => Source { name: "a", text })
-  expect tidy.tidy(sources, Layout { renumbers_mentions: true }).document
+  texts: List<Text> = ["[note 2][^2] [a][note 2]\n\n[^2]: b", "[Note 2]: /u"]
+  expect outcome_of(texts, Layout { renumbers_mentions: true }).document
     == "[note 2][^1] [a][note 2]\n\n[Note 2]: /u\n\n[^1]: b\n"
 }
 
 test "likely duplicates are judged with the new numbers" {
-  report =
-    tidied("[^5][^6]^[See n. 5]^[See n. 6]^[See 1 n. 5]^[See N. 2]\n\n[^5]: a\n[^6]: b").report
+  report = with_mentions(
+    "[^5][^6]^[See n. 5]^[See n. 6]^[See 1 n. 5]^[See N. 2]\n\n[^5]: a\n[^6]: b"
+  ).report
   expect report.filter(line => line.contains("duplicate")) == [
-    "a:1: likely duplicate: the inline note (now [^6]) reads like the inline note (now [^4]) at a:1",
+    "in.md:1: likely duplicate: the inline note (now [^6]) reads like the inline note (now [^4]) at in.md:1",
   ]
 
-  source = Source { name: "a", text: "[^1]^[See note 1]\n\n[^1]: Ibid." }
-  expect tidy.tidy([source, source], Layout { renumbers_mentions: true }).report
-    == ["a:1: renumbered mention: note 1 is now note 3"]
+  text = "[^1]^[See note 1]\n\n[^1]: Ibid."
+  expect outcome_of([text, text], Layout { renumbers_mentions: true }).report
+    == ["in.md:1: renumbered mention: note 1 is now note 3"]
 }
 
 // The new number goes at the `%`. There's a `~` where it needs a backslash, if it's 1.
@@ -114,11 +112,11 @@ test "a note's line needs one too, unless the note's lines are joined" {
     ("^[note\n5. b]", :end, "[^2]: note 1. b"),
     ("^[note  \n5. b]", :end, "[^2]: note  \n    1\\. b"),
   )
-  expect tidied("[^5][^5]{source}\n\n[^5]: c", placement).document.contains(expected)
+  expect with_mentions("[^5][^5]{source}\n\n[^5]: c", placement).document.contains(expected)
 }
 
 fn first_line_inline(prose: Str, labels: Str) -> Text {
-  tidied(essay_with(prose, labels), :inline).document.cut('\n').0.replace("Text ", "")
+  with_mentions(essay_with(prose, labels), :inline).document.cut('\n').0.replace("Text ", "")
 }
 
 test "a mentioned note keeps a number, and those between may go inline" {
@@ -134,16 +132,16 @@ test "a skipped or lost mention keeps no note from going inline" {
 }
 
 test "being mentioned is only given as the reason if there's no other" {
-  expect tidied("[^1][^1][^2] nn. 1–2\n\n[^1]: a\n[^2]: b", :inline).report == [
-    "a:3: not inline: [^1] (now [^1]) has more than one reference",
-    "a:4: not inline: [^2] (now [^2]) is mentioned by number",
+  expect with_mentions("[^1][^1][^2] nn. 1–2\n\n[^1]: a\n[^2]: b", :inline).report == [
+    "in.md:3: not inline: [^1] (now [^1]) has more than one reference",
+    "in.md:4: not inline: [^2] (now [^2]) is mentioned by number",
   ]
 }
 
 test "a range is lost if a note that another lost range frees brings a number into it" {
   text = "[^1][^x][^x][^5][^2][^6] note 1–2; note 5–6\n\n"
     + "[^1]: a\n[^2]: b[^y]\n[^5]: c\n[^6]: d\n[^x]: e\n[^y]: f"
-  expect tidied(text, :inline).document
+  expect with_mentions(text, :inline).document
     == "^[a][^1][^1]^[c]^[b[^2]]^[d] note 1–2; note 5–6\n\n[^1]: e\n\n[^2]: f\n"
 }
 
@@ -164,27 +162,27 @@ test "of two ranges that would part each other, the one with the smaller gap or 
 }
 
 test "nothing is written if a new number would make a link's name" {
-  expect tidied("See [note 2].[^2]\n\n[note 1]: /u\n\n[^2]: a") fails Misread {
+  expect with_mentions("See [note 2].[^2]\n\n[note 1]: /u\n\n[^2]: a") fails Misread {
     near: "See [note …].",
   }
 }
 
 test "a range is lost if its last number would begin another range in a list" {
   rest = each("–3", " to 9")
-  expect tidied(essay_with("nn. 5–6{rest}", "5 x 6")).report
-    == ["a:3: lost mention: nn. 5–6 can't be renumbered"]
+  expect with_mentions(essay_with("nn. 5–6{rest}", "5 x 6")).report
+    == ["in.md:3: lost mention: nn. 5–6 can't be renumbered"]
   expect renumbered("nn. 5–6, 6–7{rest}", "5 x 6 7") == "nn. 1, 3, 3–4{rest}"
 }
 
 test "nothing is written if tidying again would change a mention" {
   text = "[^a]^[`][^2]\n\nnote 2\n\n[^a]: `b`\n[^2]: c"
-  expect tidied(text).document.contains("note 3")
-  expect tidied(text, :inline) fails Misread { near: "note 3" }
+  expect with_mentions(text).document.contains("note 3")
+  expect with_mentions(text, :inline) fails Misread { near: "note 3" }
 }
 
 test "a mention ends with its heading or its row" {
   expect renumbered("# nn. 7 -\n8", "7 8") == "# nn. 1 -\n8"
   expect renumbered("a | b\n-|-\nnotes 8 and\n7", "7 8") == "a | b\n-|-\nnotes 2 and\n7"
-  expect tidied("[^7]\n\n[^x]: # nn. 7 -\n8\n\n[^7]: a").document
+  expect with_mentions("[^7]\n\n[^x]: # nn. 7 -\n8\n\n[^7]: a").document
     == "[^1]\n\n8\n\n[^1]: a\n\n<!-- Unused notes -->\n\n[^unused-x]: # nn. 1 -\n"
 }

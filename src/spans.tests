@@ -1,3 +1,5 @@
+import ./helpers { jumbled }
+
 fn marks_in(text: Str) -> Text {
   scan(text).marks.map(mark => text[mark.start..mark.end]).join(" ")
 }
@@ -35,8 +37,7 @@ test "what only looks like those hides nothing" {
 }
 
 test "marks never overlap, and inline notes are balanced" (picks: List<u8>) {
-  pieces = ["[", "]", "^", "[^a]", "`", "\\", "(", ")", "<", ">", "é", " "]
-  text = picks.map(pick => pieces[Int(pick) % pieces.size]).join("")
+  text = jumbled(picks, ["[", "]", "^", "[^a]", "`", "\\", "(", ")", "<", ">", "é", " "])
   var end = 0, depth = 0
   for mark in scan(text).marks {
     expect end <= mark.start < mark.end <= text.size

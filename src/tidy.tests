@@ -1,12 +1,9 @@
 import random
 import tasks
+import ./helpers { jumbled, outcome_of, tidied, tidied_files }
 import ./model { Block, Model }
 import ./read_back { Misread }
 import ./writer { HeadingLevel, Layout, Placement }
-
-fn tidied(text: Str, placement: Placement) -> Text {
-  tidy([Source { name: "in.md", text }], Layout { placement }).document
-}
 
 fn compare_with_model(essay: Model, layout: Layout) {
   if essay.is_refused(layout) {
@@ -51,8 +48,7 @@ test "going by way of another placement loses nothing" (
   // A lost mention may find a note once the files are joined, so this leaves mentions alone.
   (outward, onward) = (without_mentions(by_way_of), without_mentions(layout))
   first_run = tidy(essay.sources, outward)
-  halfway = Source { name: "in.md", text: "{first_run.document}\n{first_run.unused_notes else ""}" }
-  second_run = tidy([halfway], onward)
+  second_run = outcome_of(["{first_run.document}\n{first_run.unused_notes else ""}"], onward)
   expect second_run.document == essay.document(onward)
   expect second_run.unused_notes == essay.unused_notes(onward)
 }
@@ -92,17 +88,13 @@ const scraps: List<Text> = [
   "\n<!-- Unused notes -->\n",
 ]
 
-fn scrambled(picks: [u8], from: [Text] = scraps) -> Source {
-  Source { name: "in.md", text: picks.map(pick => from[Int(pick) % from.size][..]).join("") }
-}
-
 // `tidy` fails unless its document reads back as the same essay.
 test "jumbled Markdown is tidied without loss" (
   first: List<u8>,
   second: List<u8>,
   placement: Placement,
 ) {
-  _ = tidy([scrambled(first), scrambled(second)], Layout { placement })
+  _ = tidied_files([jumbled(first, scraps), jumbled(second, scraps)], placement)
 }
 
 test "a file for the unused notes only takes the end off a jumbled document" (
@@ -110,9 +102,9 @@ test "a file for the unused notes only takes the end off a jumbled document" (
   second: List<u8>,
   placement: Placement,
 ) {
-  sources = [first, second].map(picks => scrambled(picks, scraps + ["\r\n"]))
-  whole = tidy(sources, Layout { placement })
-  parted = tidy(sources, Layout { placement, unused_file: "cut.md" })
+  texts = [first, second].map(picks => jumbled(picks, scraps + ["\r\n"]))
+  whole = outcome_of(texts, Layout { placement })
+  parted = outcome_of(texts, Layout { placement, unused_file: "cut.md" })
   notes = parted.unused_notes else panic("a file was asked for")
   line_break = if whole.document.ends_with("\r\n") { "\r\n" } else { "\n" }
   marker: Text = if notes.is_empty() { "" } else { "<!-- Unused notes -->{line_break}" }
@@ -127,16 +119,14 @@ test "the unused notes can't be taken away if tidying again would then change a 
   text = "a[^1] b[^2] note %\n\n[^1]: A\n\n[^2]: B\n\n[^x]: {cut}\n"
   layout = Layout { placement: :inline, renumbers_mentions: true, unused_file: "cut.md" }
   (later, earlier) = (text.replace("%", "2"), text.replace("%", "1"))
-  expect tidy([Source { name: "in.md", text: later }], layout) fails Misread { near: "note 2" }
-  expect tidy([Source { name: "in.md", text: earlier }], layout).document
-    == "a[^1] b^[B] note 1\n\n[^1]: A\n"
+  expect outcome_of([later], layout) fails Misread { near: "note 2" }
+  expect outcome_of([earlier], layout).document == "a[^1] b^[B] note 1\n\n[^1]: A\n"
 }
 
 test "a document is cut where its unused notes begin, whatever else looks like their marker" {
   code = "~~~\n<!-- Unused notes -->\n\n[^unused-1]: a\n~~~\n"
   note = "b\n\n    <!-- Unused notes -->\n\n    c\n"
-  source = Source { name: "in.md", text: "[^x]: {note}\n{code}" }
-  outcome = tidy([source], Layout { unused_file: "cut.md" })
+  outcome = outcome_of(["[^x]: {note}\n{code}"], Layout { unused_file: "cut.md" })
   expect outcome.document == code and outcome.unused_notes == "[^unused-x]: {note}"
 }
 
@@ -146,8 +136,8 @@ test "tidying jumbled Markdown again adds no backslash or comment" (
   placement: Placement,
 ) {
   more: List<Text> = ["\n1. ", "\n\n1. x\n", "\n-\n", "\n\n[S]: x", "\n:::"]
-  sources = [first, second].map(picks => scrambled(picks, scraps + more))
-  once = tidy(sources, Layout { placement }).document
+  texts = [first, second].map(picks => jumbled(picks, scraps + more))
+  once = tidied_files(texts, placement)
   again = tidied(once, placement)
   expect again.count("\\") == once.count("\\") and again.count("<!-- -->") == once.count("<!-- -->")
 }
@@ -158,8 +148,7 @@ test "notes can go between a list and a heading that's indented, but not enough 
 }
 
 test "code stays code, though the joined files look like front matter" {
-  sources = ["---\nk: v", "    [^a]\n---"].map(text => Source { name: "in.md", text })
-  expect tidy(sources, Layout {}).document == "---\nk: v\n\n    [^a]\n---\n"
+  expect tidied_files(["---\nk: v", "    [^a]\n---"]) == "---\nk: v\n\n    [^a]\n---\n"
 }
 
 test "a note's unindented line doesn't become an underline" {
@@ -267,11 +256,8 @@ test "code below an empty list item is left alone" {
 }
 
 test "numbered lists stay apart when a note or the end of a file was between them" {
-  sources = [
-    "1. Row[^x]\n\n[^x]: By oar.\n\n2. Land[^y]\n\n[^y]: At dusk.\n\n1. Again\n",
-    "1. Last\n",
-  ].map(text => Source { name: "in.md", text })
-  expect tidy(sources, Layout {}).document
+  first = "1. Row[^x]\n\n[^x]: By oar.\n\n2. Land[^y]\n\n[^y]: At dusk.\n\n1. Again\n"
+  expect tidied_files([first, "1. Last\n"])
     == "1. Row[^1]\n\n2. Land[^2]\n\n<!-- -->\n\n1. Again\n\n<!-- -->\n\n1. Last\n\n"
       + "[^1]: By oar.\n\n[^2]: At dusk.\n"
 }

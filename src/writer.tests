@@ -1,4 +1,4 @@
-fn essay_of(texts: [Str]) -> Essay { essay.join(texts.map(text => draft.read(text))) }
+import ./helpers { essay_of }
 
 fn at_end(texts: [Str]) -> Text { write(essay_of(texts), Layout {}).text }
 
