@@ -1,3 +1,5 @@
+import ./helpers { tidied }
+
 fn shown(tokens: [Token]) -> Text {
   tokens
     .map(token => match token {
@@ -54,6 +56,20 @@ test "a code block that's left open is closed" { expect body("```\n[^1]") == "``
 
 test "a byte-order mark, CR LF and the marker of unused notes are dropped" {
   expect body("\u{feff}a\r\nb\r\n\r\n<!-- Unused notes -->\r\n\r\n[^x]: 1\r\n") == "a\nb\n"
+}
+
+test "a byte-order mark that isn't at the start of its file is text" {
+  expect tidied("\u{feff}\n\u{feff}a") == "\u{feff}a\n"
+}
+
+test "a line break with two CRs is still one line break" {
+  expect tidied("a[^x]\n\n[^x]: b\n\nc\n".replace("\n", "\r\r\n"))
+    == "a[^1]\r\n\r\nc\r\n\r\n[^1]: b\r\n"
+}
+
+test "the marker of unused notes is kept if it closes the author's own comment" {
+  text = "<!--\nold\n<!-- Unused notes -->\n\na\n"
+  expect tidied(text) == text
 }
 
 test "a mention is marked at its first number, and has the line of its word" {

@@ -1,5 +1,5 @@
 import random
-import ./helpers { indented, outcome_of, pick, tidied_files }
+import ./helpers { indented, outcome_of, pick, tidied, tidied_files }
 import ./read_back
 import ./writer { Layout, Placement }
 
@@ -172,6 +172,10 @@ test "a draft's front matter is still read if the draft before it ends like the 
     == "---\nk: v\n\n{second.replace("%", "[^1]")}"
 }
 
+test "code stays code, though the joined files look like front matter" {
+  expect tidied_files(["---\nk: v", "    [^a]\n---"]) == "---\nk: v\n\n    [^a]\n---\n"
+}
+
 test "code isn't made to look like front matter if tidying again would then change a mention" {
   texts: List<Text> = ["---\nk: v", "    [^2]\n---\n\na[^1] b[^2] note 2\n\n[^1]: A\n[^2]: B"]
   expect outcome_of(texts, Layout { renumbers_mentions: true }) fails read_back.Misread { .. }
@@ -215,4 +219,9 @@ test "a section's notes go below a later draft's front matter, which `...` can c
   expect tidied_files([first, second], :section)
     == "# River\n\nOne.[^1]\n\n{metadata}\n[^1]: Ash.\n\n[^2]: Cedar.\n\n"
       + "{heading}Two.[^3]\n\n[^3]: Beech.\n"
+}
+
+test "a section's notes aren't put inside front matter that begins with a comment" {
+  expect tidied("a^[b]\n\n---\n# draft 2\ntitle: c\n---\n\nd", :section)
+    == "a[^1]\n\n---\n# draft 2\ntitle: c\n---\n\nd\n\n[^1]: b\n"
 }

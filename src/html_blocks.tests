@@ -3,6 +3,14 @@ import ./helpers { pick, tidied, with_mentions }
 import ./read_back
 import ./writer { Placement }
 
+test "code in a block of HTML is left alone" {
+  text = "<div class=\"highlight\"><pre><code>grep \"^[0-9]\" log\ngrep \"[^b]\" log\n"
+    + "</code></pre></div>\n\n"
+    + "<table>\n<tr><td><code>^[a-z]+$</code></td><td>Letters%</td></tr>\n</table>\n\n"
+    + "%: Lower case only.\n"
+  expect tidied(text.replace("%", "[^b]")) == text.replace("%", "[^1]")
+}
+
 // Each `%` is a reference that counts.
 const block_starts: List<Text> = [
   "<div>",
@@ -106,6 +114,16 @@ test "backticks beside code don't quote its tag" {
 test "no other element hides a reference" {
   tag = each("<kbd>", "<coded>", "<pre-b>", "</code>", "< code>")
   expect with_mentions("<div>{tag}^[b]").document == "<div>{tag}[^1]\n\n[^1]: b\n"
+}
+
+test "a note doesn't take along the closing tag below it" {
+  expect tidied("<details>\n\na[^x]\n\n[^x]: b\n</details>\n\nc")
+    == "<details>\n\na[^1]\n\n</details>\n\nc\n\n[^1]: b\n"
+}
+
+test "a note with two paragraphs of HTML doesn't go inline" {
+  expect tidied("a[^x]\n\n[^x]: <p>b</p>\n    <p>c</p>", :inline)
+    == "a[^1]\n\n[^1]: <p>b</p>\n    <p>c</p>\n"
 }
 
 test "a note only goes inline in a block of HTML if it reads the same there" {

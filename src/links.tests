@@ -71,6 +71,19 @@ test "just the definitions that differ from the first of their name are listed" 
   expect outcome.has_faults == not expected.is_empty()
 }
 
+test "the address of a link with a title, or of a link's definition, is left alone" {
+  text = "[a](https://example.org/?q=[^a-z] \"Search\")\n\n[b]: https://example.org/?q=[^0-9]\n"
+  expect tidied(text) == text
+}
+
+test "a line of dialogue doesn't become a link's definition" {
+  expect tidied(
+    "[Smith]: Yes^[a note]\n\n[Jones]: No, never.^[with feeling][sic]\n\n[r]: /u^[one more]\n"
+  )
+    == "[Smith]\\: Yes[^1]\n\n[Jones]: No, never.[^2][sic]\n\n[r]\\: /u[^3]\n\n"
+      + "[^1]: a note\n\n[^2]: with feeling\n\n[^3]: one more\n"
+}
+
 // Prose with an inline note at the `%`. There's a `~` where it needs a backslash, if the note
 // leaves.
 const dialogue: List<Text> = [
@@ -125,6 +138,10 @@ test "so does a line whose note stays inline, and loses its spaces" {
 
 test "so does an inline note's own text, whatever its name is made of" {
   expect tidied("a^[[`S`]: Yes]", :end) == "a[^1]\n\n[^1]: [`S`]\\: Yes\n"
+}
+
+test "an inline note's text doesn't become a link's definition" {
+  expect tidied("a^[[Smith]: 1990]") == "a[^1]\n\n[^1]: [Smith]\\: 1990\n"
 }
 
 test "a line that would become the title of the definition above it is refused" {

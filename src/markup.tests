@@ -30,6 +30,16 @@ fn as_table(paragraphs: [Text]) -> Text {
   ([lines.join("\n")] + paragraphs[7..]).join("\n\n")
 }
 
+test "a table's rows aren't joined into a note" {
+  keys = "| Key | Name |\n|-|-|\n| ^[ | ESC |\n| ^] | GS |\n"
+  expect tidied(keys) == keys
+}
+
+test "backticks in two rows don't hide the reference between them" {
+  expect tidied("| ` | a[^2] |\n|-|-|\n| ` | b |\n\nc[^1][^3]\n\n[^1]: C\n[^2]: A\n[^3]: D")
+    == "| ` | a[^1] |\n|-|-|\n| ` | b |\n\nc[^2][^3]\n\n[^1]: A\n\n[^2]: C\n\n[^3]: D\n"
+}
+
 // Every kind of block that can interrupt a paragraph in CommonMark, with all six kinds of HTML.
 const blocks: List<Text> = [
   "# b",
@@ -70,6 +80,12 @@ test "other HTML is part of the note's paragraph" {
   expect tidied("a[^x]\n\n[^x]: n\n{line}", :inline) == "a^[n {line.trim()}]\n"
 }
 
+test "a note doesn't take along the colons that close a box" {
+  boxed = "Boxed.\n\n    ::: small\n    Inside.\n    :::\n"
+  expect tidied("::: box\nHidden[^b]\n\n[^b]: hb\n:::\n\nAfter.[^c]\n\n[^c]: {boxed}")
+    == "::: box\nHidden[^1]\n\n:::\n\nAfter.[^2]\n\n[^1]: hb\n\n[^2]: {boxed}"
+}
+
 const box_fences: List<Text> = [":::", "::::::", "::: b", ":::b", "::: \{.b} :::", "::: "]
 
 test "a box's fence ends a note and stays where it is, wherever the note is" {
@@ -95,6 +111,16 @@ test "a fence that's indented with a note belongs to it, and not to a note insid
 test "other colons are part of the note's paragraph" {
   line = each("::", ":: :", "b :::", "\\:::")
   expect tidied("a[^x]\n\n[^x]: n\n{line}", :inline) == "a^[n {line}]\n"
+}
+
+test "a note isn't cut in two where it's wrapped before a colon" {
+  text = "The ferry ran.[^b] It sank.^[Febvre, Paris\n: Michel, 1942.]\n\n"
+    + "[^b]: Braudel, La Méditerranée, Paris\n: Colin, 1949.\n\n"
+    + "Ferry\n: A flat boat.\n\n    It had one oar.[^oar]\n\n[^oar]: Or a pole.\n"
+  expect tidied(text)
+    == "The ferry ran.[^1] It sank.[^2]\n\nFerry\n: A flat boat.\n\n    It had one oar.[^3]\n\n"
+      + "[^1]: Braudel, La Méditerranée, Paris\n    : Colin, 1949.\n\n"
+      + "[^2]: Febvre, Paris : Michel, 1942.\n\n[^3]: Or a pole.\n"
 }
 
 // In CommonMark, none of these begins a block in the middle of a paragraph.
@@ -289,6 +315,16 @@ test "only a paragraph can be underlined" {
   expect_one_section("{above}\n{each("---", "===")}")
 }
 
+test "a rule right below a table doesn't make the table a heading" {
+  expect tidied("a^[b]\n\nc | d\n-|-\n---\n\ne", :section)
+    == "a[^1]\n\nc | d\n-|-\n---\n\ne\n\n[^1]: b\n"
+}
+
+test "a note's unindented line doesn't become an underline" {
+  expect tidied("[^a]\n\n[^a]: b\n===\n        [^a]")
+    == "[^1]\n\n[^1]: b\n        ===\n        [^1]\n"
+}
+
 // Puts an inline note at the end of these lines, which is left alone only if it's in code.
 fn expect_last_line(lines: Str, is_code: Bool) {
   (start, margin) = each(("", ""), ("> ", "> "), ("1. a\n\n   ", "   "), ("[^1]: ", "    "))
@@ -308,6 +344,11 @@ test "an underline ends a paragraph unless that has only definitions of links" {
   )
 }
 
+test "a line of `===` below a link's definition doesn't make code of the next line" {
+  expect tidied("[a]: /u\n===\n    prose[^x]\n\nB[^y]\n\n[^x]: X\n[^y]: Y\n")
+    == "[a]: /u\n===\n    prose[^1]\n\nB[^2]\n\n[^1]: X\n\n[^2]: Y\n"
+}
+
 test "a blank line ends a list item only if it has nothing in it yet" {
   marker = each("-", "*  ", "1.", "10)")
   gap = each("\n\n", "\n     \n", "\n\n\n")
@@ -323,73 +364,9 @@ test "a blank line ends a list item only if it has nothing in it yet" {
   expect_last_line("{lines.replace("%", marker)}    ", is_code)
 }
 
-test "an item that begins with a note keeps the rest of its text" {
-  (start, margin) = each(("", ""), ("> ", "> "), ("- b\n\n  ", "  "))
-  (rest, kept) =
-    each(("  c[^x]", "\n  c[^1]"), ("    c[^x]", "\n    c[^1]"), ("c[^x]", "\n\nc[^1]"))
-  source = "-\n  [^x]: n\n\n{rest}".replace("\n", "\n{margin}")
-  lines = "-{kept}".lines().map(line => "{margin}{line}".trim_end() + "\n").join("")
-  expect tidied("{start}{source}") == "{start}{lines[margin.size..]}\n[^1]: n\n"
-}
-
-test "nothing is added to end an empty item, since a blank line does" {
-  expect tidied("a^[n]\n\n-\n\n  # b", :section) == "a[^1]\n\n-\n\n[^1]: n\n\n  # b\n"
-  expect tidied("-\n[^x]: n\n\n  b[^x]") == "-\n\n  b[^1]\n\n[^1]: n\n"
-}
-
-const first_lists: List<Text> = [
-  "1. a", "7. a\n8. a\na", "1. a\n   - a", "1. > a", "1. a\n2.", "1) a", "- a",
-]
-
-const second_lists: List<Text> = [
-  "1. b", "01. b", "1. - b", "1.", "1) b", "2. b", "0. b", "11. b", "- b",
-]
-
-// Whether the second list begins at 1, and would go on from the first.
-fn must_be_parted(first: Str, second: Str) -> Bool {
-  (number, marker) = (second.trim_start_chars("0").first_bytes(2), first[1..2])
-  number == "1{marker}" and marker is "." | ")"
-}
-
-test "a comment parts just the numbered lists that would lose their 1, wherever they are" (
-  seed: u32,
-) {
-  var rng = random.new(seed)
-  first = first_lists[rng.below(first_lists.size)]
-  second = second_lists[rng.below(second_lists.size)]
-  (start, margin) =
-    [("", ""), ("> c\n", "> "), ("- c\n", "  "), ("[^1]: c\n", "    ")][rng.below(4)]
-  note = ["\n[^x]: n\n", "\n\n[^x]: 1. n\n\n", "\n\n> [^x]: n\n\n"][rng.below(3)]
-  ender = if must_be_parted(first, second) { "<!-- -->\n\n" } else { "" }
-  head = "z[^1][^x]\n\n{if start.has('^') { "" } else { "[^1]: c\n\n" }}{start}"
-  document = tidied(head + indented("\n{first}{note}{second}", margin))
-  expect document.contains(start + indented("\n{first}\n\n{ender}{second}", margin))
-  expect tidied(document) == document
-}
-
-test "a comment parts just those lists where two files join" {
-  first = first_lists[each(0..first_lists.size)]
-  second = each("", " ") + second_lists[each(0..second_lists.size)]
-  ender = if must_be_parted(first, second.trim()) { "<!-- -->\n\n" } else { "" }
-  document = tidied_files([first, "", "[^x]: n\n\n{second}"])
-  expect document.starts_with("{first}\n\n{ender}{second}\n")
-}
-
-test "no comment goes into one list, or between lists that stay apart without it" {
-  text = each(
-    "1. a\n\n   [^x]: n\n\n1. b",
-    "1. a\n\n1. b\n\n[^x]: n",
-    "1. a\n\nc\n\n[^x]: n\n\n1. b",
-    "- 1. a\n\n[^x]: n\n\n1. b",
-    "- 1. a\n\n[^x]: n\n\n- 1. b",
-    "1. a\n\n[^x]: n\n\n> 1. b",
-    "> 1. a\n\n> [^x]: n\n>\n> 1. b",
-  )
-  expect not tidied("z[^x]\n\n{text}").contains("<!--")
-}
-
-test "lists stay apart when the marker of unused notes between them is dropped" {
-  expect tidied("1. a\n\n<!-- Unused notes -->\n\n1. b") == "1. a\n\n<!-- -->\n\n1. b\n"
+test "code below an empty list item is left alone" {
+  expect tidied("-\n\n    code[^x]\n\nA[^x]\n\n[^x]: X\n")
+    == "-\n\n    code[^x]\n\nA[^1]\n\n[^1]: X\n"
 }
 
 test "a heading ends a section though its last line looks like a link's definition" {

@@ -1,4 +1,4 @@
-import ./helpers { essay_of }
+import ./helpers { essay_of, tidied }
 
 fn at_end(texts: [Str]) -> Text { write(essay_of(texts), Layout {}).text }
 
@@ -34,6 +34,14 @@ test "a note may be empty, or begin with code" {
 
 test "moving a note doesn't make new Markdown" {
   expect at_end(["> ^[1990. a]: b"]) == "> [^1]\\: b\n\n[^1]: 1990\\. a\n"
+}
+
+test "an inline note that begins a list item doesn't become a second note" {
+  expect tidied("* ^[a]: b") == "* [^1]\\: b\n\n[^1]: a\n"
+}
+
+test "an inline note before a parenthesis doesn't become a link" {
+  expect tidied("a^[b](1990)") == "a[^1]\\(1990)\n\n[^1]: b\n"
 }
 
 test "nothing comes of nothing" { expect at_end(["", "\n"]) == "" }
