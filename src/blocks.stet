@@ -302,7 +302,7 @@ type Scanner {
 }
 
 // What's known of the line that's being read.
-type Reading {
+type LineState {
   cursor: Cursor,
   origin: Cursor,             // where the text of its note begins, or else the line
   depth: Size = 0,            // how many of the open containers it's in
@@ -312,8 +312,8 @@ type Reading {
   list_start: Box<ListStart>? = none,
 }
 
-fn Reading.new(line: Str) -> Reading {
-  Reading { cursor: Cursor { line }, origin: Cursor { line } }
+fn LineState.new(line: Str) -> LineState {
+  LineState { cursor: Cursor { line }, origin: Cursor { line } }
 }
 
 fn innermost_note(containers: [Container]) -> Size? {
@@ -327,18 +327,18 @@ fn innermost_note(containers: [Container]) -> Size? {
 // A tab's width depends on its column. That changes after a new label, and when a note leaves a
 // quote or a list, which could turn prose into code. So there, tabs become the spaces they stand
 // for.
-fn Scanner.margin(self, reading: Reading, content_at: Int) -> Text {
-  origin = reading.origin
-  if reading.note_start is none and origin.column % 4 == 0 { return origin.text_until(content_at) }
-  is_in_code = reading.is_raw and @open is not :nothing
-  end = if is_in_code { reading.cursor.at } else { reading.cursor.content_at() }
+fn Scanner.margin(self, state: LineState, content_at: Int) -> Text {
+  origin = state.origin
+  if state.note_start is none and origin.column % 4 == 0 { return origin.text_until(content_at) }
+  is_in_code = state.is_raw and @open is not :nothing
+  end = if is_in_code { state.cursor.at } else { state.cursor.content_at() }
   origin.columns_until(end) + origin.line[end..content_at]
 }
 
 // Lines share this until it changes, since many short ones can be deep in the same containers.
-fn Scanner.nesting(self, reading: Reading) -> Frozen<Text> {
+fn Scanner.nesting(self, state: LineState) -> Frozen<Text> {
   if @lines.last() is some(above)
-      and reading.depth == reading.continued_depth
+      and state.depth == state.continued_depth
       and above.nesting.size == @containers.size {
     return above.nesting
   }
@@ -346,9 +346,9 @@ fn Scanner.nesting(self, reading: Reading) -> Frozen<Text> {
   Frozen.of(nesting_of(@containers))
 }
 
-fn Scanner.add(edit self, reading: Reading, kind: Kind, content_at: Int) {
-  margin = @margin(reading, content_at)
-  content = reading.cursor.line[content_at..]
+fn Scanner.add(edit self, state: LineState, kind: Kind, content_at: Int) {
+  margin = @margin(state, content_at)
+  content = state.cursor.line[content_at..]
   is_empty_item =
     kind is :verbatim and content.is_empty() and @containers.last() is some(:item(_, _))
   lasting = @containers[..@containers.size - if is_empty_item { 1 } else { 0 }]
@@ -357,18 +357,18 @@ fn Scanner.add(edit self, reading: Reading, kind: Kind, content_at: Int) {
     margin,
     content,
     note: innermost_note(@containers),
-    note_start: reading.note_start,
-    list_start: reading.list_start,
-    nesting: @nesting(reading),
-    continued_depth: reading.continued_depth,
+    note_start: state.note_start,
+    list_start: state.list_start,
+    nesting: @nesting(state),
+    continued_depth: state.continued_depth,
     is_empty_item,
     is_in_list: lasting.any(container => container is :item(_, _)),
     list_indent: if lasting.first() is some(:item(indent, _)) { indent } else { none },
     is_nested: @containers.last() is some(:quote | :item(_, _)),
-    is_raw: reading.is_raw,
+    is_raw: state.is_raw,
   })
 
-  @follow_html(reading)
+  @follow_html(state)
 }
 
 // Marks the line that was just added as HTML, and hides its code.
@@ -381,15 +381,15 @@ fn Scanner.mark_html(edit self, edit code: Text?) {
 
 // Ends or begins a block of HTML at the line that was just added. A note ends one too, since it
 // leaves a blank line behind.
-fn Scanner.follow_html(edit self, reading: Reading) {
+fn Scanner.follow_html(edit self, state: LineState) {
   line = @lines[@lines.size - 1]
   kind = line.kind
-  is_inside = @is_in_html(reading) or kind is :continuation | :row
+  is_inside = @is_in_html(state) or kind is :continuation | :row
   if kind is :blank or line.note_start is not none or not is_inside { @html = none }
   if kind is :blank | :verbatim { return }
   starts_html = (kind is :paragraph and html_blocks.is_lone_tag(line.content))
     or (kind is not :single
-      and reading.cursor.indent() < code_indent
+      and state.cursor.indent() < code_indent
       and html_blocks.starts_block(line.content))
   var block = @html.take()
     else if starts_html { HtmlBlock { depth: @containers.size } } else { return }
@@ -400,8 +400,8 @@ fn Scanner.follow_html(edit self, reading: Reading) {
   @html = block
 }
 
-fn Scanner.is_in_html(self, reading: Reading) -> Bool {
-  @html is some(block) and reading.continued_depth >= block.depth
+fn Scanner.is_in_html(self, state: LineState) -> Bool {
+  @html is some(block) and state.continued_depth >= block.depth
 }
 
 fn Scanner.has_open_code(self) -> Bool { @html is some(block) and block.code is not none }
@@ -411,23 +411,23 @@ fn Scanner.close_blocks(edit self, depth: Size) {
   @open = :nothing
 }
 
-fn Scanner.open_container(edit self, edit reading: Reading, container: Container) {
-  @close_blocks(reading.depth)
+fn Scanner.open_container(edit self, edit state: LineState, container: Container) {
+  @close_blocks(state.depth)
   @containers.push(container)
-  reading.depth += 1
+  state.depth += 1
 }
 
-fn Scanner.is_in_paragraph(self, reading: Reading) -> Bool {
-  @open is :paragraph(_) and reading.depth == @containers.size
+fn Scanner.is_in_paragraph(self, state: LineState) -> Bool {
+  @open is :paragraph(_) and state.depth == @containers.size
 }
 
-fn Scanner.list_start(self, reading: Reading, marker: Str) -> Box<ListStart>? {
+fn Scanner.list_start(self, state: LineState, marker: Str) -> Box<ListStart>? {
   (number, mark) = (marker[..marker.size - 1], marker[marker.size - 1..])
-  is_later_item = @containers.get(reading.depth) is some(:item(_, _))
+  is_later_item = @containers.get(state.depth) is some(:item(_, _))
   if number.to_int() != 1 or is_later_item { return none }
   Box.of(ListStart {
-    nesting: nesting_of(@containers[..reading.depth]) + mark,
-    margin: reading.origin.columns_until(reading.cursor.at),
+    nesting: nesting_of(@containers[..state.depth]) + mark,
+    margin: state.origin.columns_until(state.cursor.at),
   })
 }
 
@@ -464,9 +464,9 @@ fn Scanner.look_ahead(edit self, first_line: Size, rest: [Str]) {
 
 // Whether the colon that begins this line goes on with the open paragraph, and begins no
 // definition.
-fn Scanner.is_colon_prose(edit self, reading: Reading, first_line: Size, rest: [Str]) -> Bool {
-  is_bare = not can_interrupt_paragraph(reading.cursor.content(), ":")
-  if is_bare and (@is_in_paragraph(reading) or innermost_note(@containers) is not none) {
+fn Scanner.is_colon_prose(edit self, state: LineState, first_line: Size, rest: [Str]) -> Bool {
+  is_bare = not can_interrupt_paragraph(state.cursor.content(), ":")
+  if is_bare and (@is_in_paragraph(state) or innermost_note(@containers) is not none) {
     return true
   }
 
@@ -482,49 +482,47 @@ fn Scanner.is_colon_prose(edit self, reading: Reading, first_line: Size, rest: [
 
 // A note that's wrapped before a colon reads as if that line were indented with it, unless the line
 // is the next definition of a list that the note is in.
-fn Scanner.enter_wrapped_note(self, edit reading: Reading) {
-  left_out = @containers[reading.depth..]
+fn Scanner.enter_wrapped_note(self, edit state: LineState) {
+  left_out = @containers[state.depth..]
   if left_out.first() is some(:item(_, ':')) { return }
-  reading.depth += 1 + (left_out.find_last_where(container => container is :note(_)) else return)
-  reading.continued_depth = reading.depth
-  reading.cursor.advance(reading.cursor.indent())
-  reading.origin = reading.cursor
+  state.depth += 1 + (left_out.find_last_where(container => container is :note(_)) else return)
+  state.continued_depth = state.depth
+  state.cursor.advance(state.cursor.indent())
+  state.origin = state.cursor
 }
 
 // Opens the quotes, list items and note that begin on this line.
-fn Scanner.open_containers(edit self, edit reading: Reading) {
+fn Scanner.open_containers(edit self, edit state: LineState) {
   // After a list marker, YAML's dash or a label, `[^a]:` is a reference and a colon.
-  var can_start_note = not reading.cursor.line[..reading.cursor.at].has('-')
-  while reading.cursor.indent() < code_indent {
-    indent = reading.cursor.indent()
-    content = reading.cursor.content()
-    if reading.cursor.enter(:quote) {
-      @open_container(edit reading, :quote)
+  var can_start_note = not state.cursor.line[..state.cursor.at].has('-')
+  while state.cursor.indent() < code_indent {
+    indent = state.cursor.indent()
+    content = state.cursor.content()
+    if state.cursor.enter(:quote) {
+      @open_container(edit state, :quote)
     } else if can_start_note and note_label(content) is some(label) {
-      reading.note_start = NoteStart {
+      state.note_start = NoteStart {
         label,
-        parent: innermost_note(@containers[..reading.depth]),
-        margin: reading.origin.text_until(reading.cursor.at),
+        parent: innermost_note(@containers[..state.depth]),
+        margin: state.origin.text_until(state.cursor.at),
       }
 
-      reading.cursor.advance(indent + label.size + "[^]:".size)
-      reading.cursor.advance(reading.cursor.indent())
-      reading.origin = reading.cursor
-      @open_container(edit reading, :note(@label_indents.size))
-      @label_indents.push(indentation(reading.cursor.line))
+      state.cursor.advance(indent + label.size + "[^]:".size)
+      state.cursor.advance(state.cursor.indent())
+      state.origin = state.cursor
+      @open_container(edit state, :note(@label_indents.size))
+      @label_indents.push(indentation(state.cursor.line))
       can_start_note = false
     } else if list_marker(content) is some(marker)
         and not is_rule(content)
-        and (not @is_in_paragraph(reading) or can_interrupt_paragraph(content, marker)) {
-      if reading.depth == reading.continued_depth {
-        reading.list_start = @list_start(reading, marker)
-      }
+        and (not @is_in_paragraph(state) or can_interrupt_paragraph(content, marker)) {
+      if state.depth == state.continued_depth { state.list_start = @list_start(state, marker) }
 
-      reading.cursor.advance(indent + marker.size)
-      gap = reading.cursor.indent()
-      padding = if gap > code_indent or reading.cursor.content().is_empty() { 1 } else { gap }
-      reading.cursor.advance(padding)
-      @open_container(edit reading, :item(indent + marker.size + padding, marker[marker.size - 1]))
+      state.cursor.advance(indent + marker.size)
+      gap = state.cursor.indent()
+      padding = if gap > code_indent or state.cursor.content().is_empty() { 1 } else { gap }
+      state.cursor.advance(padding)
+      @open_container(edit state, :item(indent + marker.size + padding, marker[marker.size - 1]))
       can_start_note = false
     } else {
       return
@@ -533,17 +531,17 @@ fn Scanner.open_containers(edit self, edit reading: Reading) {
 }
 
 // Adds a line of raw HTML. Whatever follows its closer is prose again.
-fn Scanner.add_html(edit self, reading: Reading, closer: Str) {
-  at = reading.cursor.content_at()
-  if reading.cursor.content().lower_ascii().bytes.find_bytes(closer) is some(offset) {
+fn Scanner.add_html(edit self, state: LineState, closer: Str) {
+  at = state.cursor.content_at()
+  if state.cursor.content().lower_ascii().bytes.find_bytes(closer) is some(offset) {
     @open = :nothing
-    @add(reading, :single, at + offset + closer.size)
+    @add(state, :single, at + offset + closer.size)
 
     // If it's in no other block of HTML, this one ends with its line.
     var code: Text? = none
     if @html is none { @mark_html(edit code) }
   } else {
-    @add(reading, :verbatim, at)
+    @add(state, :verbatim, at)
   }
 }
 
@@ -563,11 +561,11 @@ fn Scanner.has_only_definitions(self, first_line: Size) -> Bool {
 }
 
 // Adds the line if it begins a block that's neither a paragraph nor indented code.
-fn Scanner.start_block(edit self, reading: Reading, rest: [Str]) -> Bool {
-  content = reading.cursor.content()
-  at = reading.cursor.content_at()
+fn Scanner.start_block(edit self, state: LineState, rest: [Str]) -> Bool {
+  content = state.cursor.content()
+  at = state.cursor.content_at()
   line_number = @lines.size + 1
-  if @is_in_paragraph(reading)
+  if @is_in_paragraph(state)
       and @open is :paragraph(first)
       and underline_level(content) is some(level)
       and not @has_only_definitions(first) {
@@ -576,27 +574,27 @@ fn Scanner.start_block(edit self, reading: Reading, rest: [Str]) -> Bool {
     }
 
     @open = :nothing
-    @add(reading, :verbatim, at)
+    @add(state, :verbatim, at)
   } else if hash_level(content) is some(level) {
-    @close_blocks(reading.depth)
-    @add(reading, :single, at)
+    @close_blocks(state.depth)
+    @add(state, :single, at)
     if @containers.is_empty() { @lines[line_number - 1].heading_level = level }
   } else if is_rule(content) {
-    @close_blocks(reading.depth)
-    @add(reading, :verbatim, at)
+    @close_blocks(state.depth)
+    @add(state, :verbatim, at)
   } else if opening_fence(content) is some(fence) {
-    @close_blocks(reading.depth)
+    @close_blocks(state.depth)
     @open = :fence(Unclosed { line_number, closer: fence })
-    @add(reading, :verbatim, at)
+    @add(state, :verbatim, at)
   } else if html_blocks.raw_closer(content) is some(closer) {
     // In a block of HTML, code that's never closed ends with that block.
-    if @is_in_html(reading) and closer != "-->" and not html_blocks.is_closed(rest, closer) {
+    if @is_in_html(state) and closer != "-->" and not html_blocks.is_closed(rest, closer) {
       return false
     }
 
-    @close_blocks(reading.depth)
+    @close_blocks(state.depth)
     @open = :html(Unclosed { line_number, closer })
-    @add_html(reading, closer)
+    @add_html(state, closer)
   } else {
     return false
   }
@@ -604,34 +602,32 @@ fn Scanner.start_block(edit self, reading: Reading, rest: [Str]) -> Bool {
   true
 }
 
-fn Scanner.list_risk(self, reading: Reading) -> ListRisk {
-  content = reading.cursor.content()
+fn Scanner.list_risk(self, state: LineState) -> ListRisk {
+  content = state.cursor.content()
   digit_count = content.bytes.skip(0, digits)
-  if digit_count == 0 or reading.cursor.indent() >= code_indent { return :safe }
+  if digit_count == 0 or state.cursor.indent() >= code_indent { return :safe }
   item = "1{content[digit_count..]}"
   marker = list_marker(item) else return :safe
-  if not @is_in_paragraph(reading) { return :if_any }  // Only its number's length kept it prose.
+  if not @is_in_paragraph(state) { return :if_any }  // Only its number's length kept it prose.
   if can_interrupt_paragraph(item, marker) { :if_one } else { :safe }
 }
 
 // A paragraph's later lines may leave out the marks of its containers, and are still in them. A
 // divider makes a table of the rest, from the line above it.
-fn Scanner.continue_paragraph(edit self, reading: Reading) {
+fn Scanner.continue_paragraph(edit self, state: LineState) {
   above = @lines.size - 1
-  if is_table_divider(reading.cursor.content()) and not @has_open_code() {
-    @lines[above].kind = :row
-  }
+  if is_table_divider(state.cursor.content()) and not @has_open_code() { @lines[above].kind = :row }
 
   kind: Kind = if @lines[above].kind is :row { :row } else { :continuation }
-  @add(reading, kind, reading.cursor.content_at())
-  @lines[above + 1].list_risk = @list_risk(reading)
-  left_out = @containers[reading.depth..]
+  @add(state, kind, state.cursor.content_at())
+  @lines[above + 1].list_risk = @list_risk(state)
+  left_out = @containers[state.depth..]
   note_at = left_out.find_last_where(container => container is :note(_)) else return
 
   // The line will be indented with the rest of its note. If it could then start a block or
   // underline a heading, it needs a margin that's too deep for that.
   is_fragile =
-    reading.cursor.indent() >= code_indent or underline_level(reading.cursor.content()) is not none
+    state.cursor.indent() >= code_indent or underline_level(state.cursor.content()) is not none
   item_indents =
     left_out[note_at..].sum(container => if container is :item(indent, _) { indent } else { 0 })
   margin: Text = if is_fragile { " ".repeat(item_indents + code_indent) } else { "" }
@@ -646,8 +642,8 @@ fn stays_out_of(containers: [Container], content: Str) -> Bool {
 }
 
 // Whether a block of HTML goes on here after a comment or a `</pre>`, however it's indented.
-fn Scanner.resumes_html(self, reading: Reading) -> Bool {
-  @is_in_html(reading)
+fn Scanner.resumes_html(self, state: LineState) -> Bool {
+  @is_in_html(state)
     and @lines.last() is some(above)
     and above.kind is :single
     and hash_level(above.content) is none
@@ -655,75 +651,75 @@ fn Scanner.resumes_html(self, reading: Reading) -> Bool {
 
 // Reads the first of these lines.
 fn Scanner.read_line(edit self, rest: [Str]) {
-  var reading = Reading(rest[0])
+  var state = LineState(rest[0])
   for container in @containers {
-    ends_empty_item = reading.depth == @containers.size - 1
+    ends_empty_item = state.depth == @containers.size - 1
       and @lines[@lines.size - 1].is_empty_item
-      and reading.cursor.content().is_empty()
-    if ends_empty_item or not reading.cursor.enter(container) { break }
-    reading.depth += 1
-    if container is :note(_) { reading.origin = reading.cursor }
+      and state.cursor.content().is_empty()
+    if ends_empty_item or not state.cursor.enter(container) { break }
+    state.depth += 1
+    if container is :note(_) { state.origin = state.cursor }
   }
 
-  reading.continued_depth = reading.depth
+  state.continued_depth = state.depth
   if @open is :paragraph(first)
-      and list_marker(reading.cursor.content()) == ":"
-      and reading.cursor.indent() < code_indent {
-    if not @has_open_code() and @is_colon_prose(reading, first, rest) {
-      return @continue_paragraph(reading)
+      and list_marker(state.cursor.content()) == ":"
+      and state.cursor.indent() < code_indent {
+    if not @has_open_code() and @is_colon_prose(state, first, rest) {
+      return @continue_paragraph(state)
     }
 
-    @enter_wrapped_note(edit reading)
+    @enter_wrapped_note(edit state)
   }
 
-  @read_content(reading, rest)
+  @read_content(state, rest)
 }
 
 // Reads the rest of a line, from inside the containers that it's known to be in.
-fn Scanner.read_content(edit self, take reading: Reading, rest: [Str]) {
-  line = reading.cursor.line
-  if @has_open_code() and @is_in_html(reading) and not reading.cursor.content().is_empty() {
-    reading.is_raw = true
-    return @continue_paragraph(reading)
+fn Scanner.read_content(edit self, take state: LineState, rest: [Str]) {
+  line = state.cursor.line
+  if @has_open_code() and @is_in_html(state) and not state.cursor.content().is_empty() {
+    state.is_raw = true
+    return @continue_paragraph(state)
   }
 
-  is_raw = reading.depth == @containers.size and @open is :fence(_) | :html(_)
-  reading.is_raw = is_raw
-  if not is_raw { @open_containers(edit reading) }
-  at = reading.cursor.content_at()
-  is_indented = reading.cursor.indent() >= code_indent
-  leaves_container = not is_indented and stays_out_of(@containers[reading.depth..], line[at..])
+  is_raw = state.depth == @containers.size and @open is :fence(_) | :html(_)
+  state.is_raw = is_raw
+  if not is_raw { @open_containers(edit state) }
+  at = state.cursor.content_at()
+  is_indented = state.cursor.indent() >= code_indent
+  leaves_container = not is_indented and stays_out_of(@containers[state.depth..], line[at..])
   if at == line.size {
-    if not is_raw { @close_blocks(reading.depth) }
+    if not is_raw { @close_blocks(state.depth) }
     is_bare_marker =
-      reading.depth > reading.continued_depth and @containers.last() is some(:quote | :item(_, _))
-    @add(reading, if is_bare_marker { :verbatim } else { :blank }, at)
+      state.depth > state.continued_depth and @containers.last() is some(:quote | :item(_, _))
+    @add(state, if is_bare_marker { :verbatim } else { :blank }, at)
   } else if is_raw and @open is :fence(fence) {
     if not is_indented and closes_fence(line[at..], fence.closer) { @open = :nothing }
-    @add(reading, :verbatim, at)
+    @add(state, :verbatim, at)
   } else if is_raw and @open is :html(html) {
-    @add_html(reading, html.closer)
-  } else if not is_indented and @start_block(reading, rest) {
+    @add_html(state, html.closer)
+  } else if not is_indented and @start_block(state, rest) {
     return
   } else if @open is :paragraph(_) and not leaves_container {
-    @continue_paragraph(reading)
+    @continue_paragraph(state)
   } else {
-    is_code = is_indented and not @resumes_html(reading)
-    @close_blocks(reading.depth)
+    is_code = is_indented and not @resumes_html(state)
+    @close_blocks(state.depth)
     if not is_code { @open = :paragraph(@lines.size) }
-    @add(reading, if is_code { :verbatim } else { :paragraph }, at)
+    @add(state, if is_code { :verbatim } else { :paragraph }, at)
   }
 }
 
 // A value is a container, much like a list item whose marker is its key.
 fn Scanner.read_value(edit self, value: front_matter.Value) {
-  var reading = Reading(value.lines[0])
-  @open_container(edit reading, :value(value.indent))
+  var state = LineState(value.lines[0])
+  @open_container(edit state, :value(value.indent))
   if value.first_column is some(column) {
-    reading.cursor.advance(column)
-    @read_content(reading, value.lines)
+    state.cursor.advance(column)
+    @read_content(state, value.lines)
   } else {
-    @add(reading, :single, reading.cursor.content_at())
+    @add(state, :single, state.cursor.content_at())
   }
 
   for at in 1..value.lines.size {
@@ -742,7 +738,7 @@ fn Scanner.read_value(edit self, value: front_matter.Value) {
 fn Scanner.add_delimiter(edit self, line: Str) {
   @close_blocks(0)
   @html = none
-  @add(Reading(line), :verbatim, 0)
+  @add(LineState(line), :verbatim, 0)
 }
 
 fn Scanner.read_metadata(edit self, lines: [Str]) {

@@ -34,15 +34,16 @@ pub type Token =
   | heading(level: Int)    // comes just before a heading's line
   | mention(Box<Mention>)  // comes just before its first number, and its text follows as usual
 
-// A labeled note. Its tokens have no indentation of their own, and no line break at the end.
-pub data Definition { label: Text, spot: Spot, tokens: List<Token>, is_one_paragraph: Bool }
+// A note that begins `[^label]:`. Its tokens have no indentation of their own, and no line break at
+// the end.
+pub data LabeledNote { label: Text, spot: Spot, tokens: List<Token>, is_one_paragraph: Bool }
 
 // The definition of a link. It stays in the text too.
 pub data Link { name: Text, address: Text, line_number: Int }
 
 pub data Draft {
   body: List<Token>,  // Each line ends with a line break.
-  definitions: List<Definition>,
+  notes: List<LabeledNote>,
   links: List<Link>,
   list_start: Box<ListStart>?,  // that of the body's first line
   nesting: Text,                // that of its last block
@@ -259,11 +260,11 @@ fn Reader.add_block(edit self, lines: [Line], line_number: Int, search: MentionS
   }
 }
 
-fn OpenNote.finish(take self) -> Definition {
+fn OpenNote.finish(take self) -> LabeledNote {
   @collector.end_quotes("")
   var tokens = take @collector.tokens
   _ = tokens.pop()  // the last line's break
-  Definition {
+  LabeledNote {
     label: take @label,
     spot: @spot,
     tokens,
@@ -282,14 +283,14 @@ pub fn read(text: Str, search: MentionSearch? = none, known_openers: List<Bool>?
 
   reader.body.end_quotes("")
   if scanned.unclosed is some(block) { reader.body.add_text("{block.closer}\n") }
-  var definitions = List<Definition>()
-  for note in take reader.notes { definitions.push(note.finish()) }
+  var notes = List<LabeledNote>()
+  for note in take reader.notes { notes.push(note.finish()) }
   Draft {
     list_start: reader.body.list_start,
     nesting: reader.body.nesting,
     list_indent: reader.body.list_indent,
     body: take reader.body.tokens,
-    definitions,
+    notes,
     links: take reader.links,
     unclosed: scanned.unclosed,
     openers: scanned.openers,

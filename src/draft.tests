@@ -16,7 +16,7 @@ fn shown(tokens: [Token]) -> Text {
 fn body(text: Str) -> Text { shown(read(text).body) }
 
 fn notes(text: Str) -> List<Text> {
-  read(text).definitions.map(note => "{note.label}={shown(note.tokens)}")
+  read(text).notes.map(note => "{note.label}={shown(note.tokens)}")
 }
 
 test "the running text and the notes are separated" {
@@ -48,7 +48,7 @@ test "a list that a note ended still ends there" {
 }
 
 test "a stretch ends with its notes" {
-  expect read("a\n\n[^1]: x\n\n[^2]: y\n\nb\n\n[^1]: z").definitions.map(note => note.spot.stretch)
+  expect read("a\n\n[^1]: x\n\n[^2]: y\n\nb\n\n[^1]: z").notes.map(note => note.spot.stretch)
     == [0, 0, 1]
 }
 

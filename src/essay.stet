@@ -1,7 +1,7 @@
 // Joins the drafts into one essay, in which a reference holds its note and no longer a label.
 import graph
 import ./blocks { ListRisk }
-import ./draft { Definition, Draft, NextName, Spot, Token }
+import ./draft { Draft, LabeledNote, NextName, Spot, Token }
 import ./labels { Labels, is_match }
 import ./links
 import ./mentions { Item, Wording }
@@ -26,7 +26,7 @@ pub data Note {
   kind: Kind,
   label: Text,
   location: Location,
-  definition: Size? = none,  // which of its file's labeled notes it is
+  draft_index: Size? = none,  // which of its file's labeled notes it is
   text: List<Piece> = [],
   is_one_paragraph: Bool = false,
 }
@@ -104,17 +104,17 @@ fn Scope.locate(self, spot: Spot) -> Location {
   Location { file: @file, line_number: spot.line_number }
 }
 
-fn cited_definitions(tokens: [Token], labels: Labels) -> List<Size> {
+fn cited_indexes(tokens: [Token], labels: Labels) -> List<Size> {
   tokens.filter_map(token => {
     if token is :reference(label, spot) { labels.find(label, spot.stretch) } else { none }
   })
 }
 
 // A note is used if a reader can get to it from the running text.
-fn used_definitions(source: Draft, labels: Labels) -> Set<Size> {
+fn used_indexes(source: Draft, labels: Labels) -> Set<Size> {
   graph.reachable(
-    cited_definitions(source.body, labels),
-    index => cited_definitions(source.definitions[index].tokens, labels),
+    cited_indexes(source.body, labels),
+    index => cited_indexes(source.notes[index].tokens, labels),
   )
 }
 
@@ -305,52 +305,50 @@ fn Essay.add_draft(edit self, file: Size, source: Draft) {
   claim @lists_its_references()
   claim (old @notes).size <= @notes.size
     and every id, note in old @notes { identical(@notes[id], note) }
-  claim every index, definition in source.definitions {
+  claim every index, labeled in source.notes {
     @notes.get((old @notes).size + index) is some(note)
       and note.location.file == file
-      and note.definition == index
-      and note.is_from(definition)
+      and note.draft_index == index
+      and note.is_from(labeled)
   }
 
-  claim every id in (old @notes).size + source.definitions.size..@notes.size {
-    @notes[id].definition is none
+  claim every id in (old @notes).size + source.notes.size..@notes.size {
+    @notes[id].draft_index is none
   }
 
-  claim @grew_from(old self, file, source.definitions)
+  claim @grew_from(old self, file, source.notes)
   claim citations_kept(@references) == citations_kept(old @references) + citations_of(file, source)
 
-  labels = Labels(source.definitions)
-  used = used_definitions(source, labels)
+  labels = Labels(source.notes)
+  used = used_indexes(source, labels)
   var scope = Scope { file, labels, first_note: @notes.size }
-  for index, definition in source.definitions {
-    invariant @notes.size == scope.first_note + index
-      and @grew_from(old self, file, source.definitions)
+  for index, labeled in source.notes {
+    invariant @notes.size == scope.first_note + index and @grew_from(old self, file, source.notes)
     invariant every id in scope.first_note..@notes.size {
-      @notes[id].definition == id - scope.first_note
+      @notes[id].draft_index == id - scope.first_note
         and @notes[id].location.file == file
         and @notes[id].kind is not :missing
         and @notes[id].text.is_empty()
-        and @notes[id].label == source.definitions[id - scope.first_note].label
-        and @notes[id].is_one_paragraph
-          == source.definitions[id - scope.first_note].is_one_paragraph
+        and @notes[id].label == source.notes[id - scope.first_note].label
+        and @notes[id].is_one_paragraph == source.notes[id - scope.first_note].is_one_paragraph
     }
 
     _ = @add_note(Note {
       kind: if used.has(index) { :labeled } else { :unused },
-      label: definition.label,
-      location: scope.locate(definition.spot),
-      definition: index,
-      is_one_paragraph: definition.is_one_paragraph,
+      label: labeled.label,
+      location: scope.locate(labeled.spot),
+      draft_index: index,
+      is_one_paragraph: labeled.is_one_paragraph,
     })
   }
 
   @add_tokens(edit scope, none, source.body)
-  for index, definition in source.definitions {
+  for index, labeled in source.notes {
     invariant (old @notes).size <= @notes.size
       and every id, note in old @notes { identical(@notes[id], note) }
       and scope.first_note == (old @notes).size
 
-    invariant every at, each in source.definitions {
+    invariant every at, each in source.notes {
       @notes.get(scope.first_note + at) is some(note)
         and if at < index {
           note.is_from(each)
@@ -363,10 +361,10 @@ fn Essay.add_draft(edit self, file: Size, source: Draft) {
 
     invariant scope.fits(@notes)
       and scope.file == file
-      and identical(scope.labels.notes, source.definitions)
-    invariant @grew_from(old self, file, source.definitions)
+      and identical(scope.labels.notes, source.notes)
+    invariant @grew_from(old self, file, source.notes)
 
-    @add_tokens(edit scope, scope.first_note + index, definition.tokens)
+    @add_tokens(edit scope, scope.first_note + index, labeled.tokens)
   }
 }
 
@@ -401,7 +399,7 @@ pub fn join(drafts: [Draft]) -> Essay {
   // Each leads to the note that its label finds in its own file, and never to another file's.
   claim every reference in result.references {
     drafts.get(reference.location.file) is some(source)
-      and is_matched(reference, result.notes, source.definitions)
+      and is_matched(reference, result.notes, source.notes)
   }
 
   // Those are the references that the texts hold, and that get written.
@@ -409,17 +407,17 @@ pub fn join(drafts: [Draft]) -> Essay {
 
   // Each labeled note has the text that it had in its draft.
   claim every note in result.notes {
-    if note.definition is some(index) {
+    if note.draft_index is some(index) {
       drafts.get(note.location.file) is some(source)
-        and source.definitions.get(index) is some(definition)
-        and note.is_from(definition)
+        and source.notes.get(index) is some(labeled)
+        and note.is_from(labeled)
     }
   }
 
   // None is left out, and none is there twice.
   claim every file, source in drafts {
-    every index in 0..source.definitions.size {
-      any note in result.notes { note.location.file == file and note.definition == index }
+    every index in 0..source.notes.size {
+      any note in result.notes { note.location.file == file and note.draft_index == index }
     }
   }
 
@@ -432,10 +430,10 @@ pub fn join(drafts: [Draft]) -> Essay {
   var essay = Essay { links: links_in(drafts), openers }, last_with_text: Size? = none
   for file, source in drafts {
     invariant every note in essay.notes {
-      if note.definition is some(index) {
+      if note.draft_index is some(index) {
         note.location.file < file
-          and drafts[note.location.file].definitions.get(index) is some(definition)
-          and note.is_from(definition)
+          and drafts[note.location.file].notes.get(index) is some(labeled)
+          and note.is_from(labeled)
       }
     }
 

@@ -3,11 +3,11 @@ part of essay
 
 // The reference leads to a note of its own file, which has these labeled notes. That's the one that
 // its label finds, or a missing one if its label finds none.
-pub spec fn is_matched(reference: Reference, notes: [Note], definitions: [Definition]) -> Bool {
+pub spec fn is_matched(reference: Reference, notes: [Note], draft_notes: [LabeledNote]) -> Bool {
   note = notes.get(reference.note) else return false
   note.location.file == reference.location.file and match reference.label {
-    some(label) => is_match(definitions, label, reference.stretch, note.definition)
-      and (note.kind is :missing) == (note.definition is none)
+    some(label) => is_match(draft_notes, label, reference.stretch, note.draft_index)
+      and (note.kind is :missing) == (note.draft_index is none)
     none => note.kind is :inline
   }
 }
@@ -24,7 +24,7 @@ pub spec fn citations_in(file: Int, tokens: [Token]) -> [Citation] {
 
 pub spec fn citations_of(file: Int, source: Draft) -> [Citation] {
   citations_in(file, source.body)
-    + source.definitions.flat_map(definition => citations_in(file, definition.tokens))
+    + source.notes.flat_map(labeled => citations_in(file, labeled.tokens))
 }
 
 pub spec fn citations_kept(references: [Reference]) -> [Citation] {
@@ -86,18 +86,18 @@ pub spec fn as_read(tokens: [Token], stays_intact: Bool) -> [u8] {
   }
 }
 
-pub spec fn Note.is_from(self, definition: Definition) -> Bool {
-  @label == definition.label
-    and @is_one_paragraph == definition.is_one_paragraph
-    and spelled(@text) == as_read(definition.tokens, @kind is :unused)
+pub spec fn Note.is_from(self, labeled: LabeledNote) -> Bool {
+  @label == labeled.label
+    and @is_one_paragraph == labeled.is_one_paragraph
+    and spelled(@text) == as_read(labeled.tokens, @kind is :unused)
 }
 
 // No two of the notes come from the same labeled note of the same file.
 pub spec fn are_distinct(notes: [Note]) -> Bool {
   every id, note in notes {
     every other in 0..id {
-      note.definition is none
-        or note.definition != notes[other].definition
+      note.draft_index is none
+        or note.draft_index != notes[other].draft_index
         or note.location.file != notes[other].location.file
     }
   }
@@ -120,13 +120,13 @@ pub spec fn Mention.names_own_notes(self, notes: [Note]) -> Bool {
 spec fn Scope.fits(self, notes: [Note]) -> Bool {
   @first_note + @labels.notes.size <= notes.size
     and every id in @first_note..@first_note + @labels.notes.size {
-      notes[id].definition == id - @first_note
+      notes[id].draft_index == id - @first_note
         and notes[id].location.file == @file
         and notes[id].kind is not :missing
     }
     and every _, id in @missing {
       id < notes.size
-        and notes[id].definition is none
+        and notes[id].draft_index is none
         and notes[id].location.file == @file
         and notes[id].kind is :missing
     }
@@ -135,16 +135,16 @@ spec fn Scope.fits(self, notes: [Note]) -> Bool {
 // Notes may have been added, or have gained text, but each is still the note that it was. The
 // references that have been added are in this file, and are matched with its notes. The new
 // mentions name their own files' notes.
-spec fn Essay.grew_from(self, before: Essay, file: Int, definitions: [Definition]) -> Bool {
+spec fn Essay.grew_from(self, before: Essay, file: Int, draft_notes: [LabeledNote]) -> Bool {
   before.notes.size <= @notes.size
     and every id, note in before.notes {
       @notes[id].kind == note.kind
         and @notes[id].location == note.location
-        and @notes[id].definition == note.definition
+        and @notes[id].draft_index == note.draft_index
     }
     and before.references.is_prefix_of(@references)
     and every at in before.references.size..@references.size {
-      @references[at].location.file == file and is_matched(@references[at], @notes, definitions)
+      @references[at].location.file == file and is_matched(@references[at], @notes, draft_notes)
     }
     and before.mentions.is_prefix_of(@mentions)
     and every at in before.mentions.size..@mentions.size { @mentions[at].names_own_notes(@notes) }
@@ -155,7 +155,7 @@ spec fn Essay.changed_only(self, owner: NoteId?, before: Essay) -> Bool {
   before.notes.size <= @notes.size and every id, note in @notes {
     match before.notes.get(id) {
       some(was) => identical(note, if owner == id { Note { ..was, text: note.text } } else { was })
-      none => note.definition is none
+      none => note.draft_index is none
     }
   }
 }

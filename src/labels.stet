@@ -1,10 +1,10 @@
 // Matches a reference's label with one of its own file's notes.
 import unicode
-import ./draft { Definition }
+import ./draft { LabeledNote }
 
 // Some Markdown readers ignore a label's case and some don't. Trying the exact label first suits
 // both.
-pub spec fn fits(notes: [Definition], note: Definition, label: Text) -> Bool {
+pub spec fn fits(notes: [LabeledNote], note: LabeledNote, label: Text) -> Bool {
   if any other in notes { other.label == label } {
     note.label == label
   } else {
@@ -13,7 +13,7 @@ pub spec fn fits(notes: [Definition], note: Definition, label: Text) -> Bool {
 }
 
 // Of the notes that fit, a reference gets the first that isn't above its stretch, or else the last.
-pub spec fn is_match(notes: [Definition], label: Text, stretch: Int, found: Size?) -> Bool {
+pub spec fn is_match(notes: [LabeledNote], label: Text, stretch: Int, found: Size?) -> Bool {
   chosen = found else return every note in notes { not fits(notes, note, label) }
   chosen < notes.size
     and fits(notes, notes[chosen], label)
@@ -44,14 +44,14 @@ fn Index.add(edit self, name: Text) {
   @names.push(name)
 }
 
-spec fn are_in_order(notes: [Definition]) -> Bool {
+spec fn are_in_order(notes: [LabeledNote]) -> Bool {
   every i in 0..notes.size {
     every j in 0..i { notes[j].spot.stretch <= notes[i].spot.stretch }
   }
 }
 
 // Of several notes with the name, this gives the first that isn't above, or else the last.
-fn Index.find(self, name: Text, notes: [Definition], stretch: Int) -> Size? {
+fn Index.find(self, name: Text, notes: [LabeledNote], stretch: Int) -> Size? {
   proved require notes.size == @names.size and are_in_order(notes)
   claim (result is none) == not @names.has(name)
   claim if result is some(note) { note < @names.size and @names[note] == name }
@@ -72,7 +72,7 @@ fn Index.find(self, name: Text, notes: [Definition], stretch: Int) -> Size? {
   found[min(above, found.size - 1)]
 }
 
-pub type Labels { pub readonly notes: [Definition], exact: Index, folded: Index }
+pub type Labels { pub readonly notes: [LabeledNote], exact: Index, folded: Index }
   claim are_in_order(@notes)
   claim @exact.names.size == @notes.size and @folded.names.size == @notes.size
   claim every index, note in @notes {
@@ -80,7 +80,7 @@ pub type Labels { pub readonly notes: [Definition], exact: Index, folded: Index 
   }
 
 // The notes have to be in the file's order.
-pub fn Labels.new(notes: [Definition]) -> Labels {
+pub fn Labels.new(notes: [LabeledNote]) -> Labels {
   require every index in 1..notes.size {
     notes[index - 1].spot.stretch <= notes[index].spot.stretch
   }

@@ -1,6 +1,6 @@
-fn notes_of(notes: [(Text, Int)]) -> List<Definition> {
+fn notes_of(notes: [(Text, Int)]) -> List<LabeledNote> {
   notes.map(((label, stretch)) => {
-    Definition {
+    LabeledNote {
       label,
       spot: draft.Spot { line_number: 1, stretch },
       tokens: [],

@@ -6,7 +6,7 @@ import unicode
 pub data Definition { name: Str, address: Str, start: Int, colon: Int, end: Int }
 
 // Markdown readers take a word with a note in it for an address. The program's own reader doesn't.
-pub type Reading = lenient | strict
+pub type Strictness = lenient | strict
 
 const blanks = ascii_set(" \t")
 const whitespace = ascii_set(" \t\n")
@@ -85,22 +85,22 @@ pub fn leading_name(text: Str) -> Str? {
 // Names match whatever their case and runs of spaces.
 pub fn name_key(name: Str) -> Text { unicode.fold_full(name.words().list().join(" ")) }
 
-fn definition_at(text: Str, start: Int, reading: Reading) -> Definition? {
+fn definition_at(text: Str, start: Int, strictness: Strictness) -> Definition? {
   name = try leading_name(text[start..])
   colon = start + name.size + "[]".size
   if text.get(colon) != ':' { return none }
   from = text.bytes.skip(colon + 1, whitespace)
   to = try address_end(text, from)
-  if to == from or (reading is :lenient and is_word_with_note(text[from..to])) { return none }
+  if to == from or (strictness is :lenient and is_word_with_note(text[from..to])) { return none }
   end = try (line_end(text, title_end(text, to) else to) else line_end(text, to))
   address = if text[from] == '<' { text[from + 1..to - 1] } else { text[from..to] }
   Definition { name, address, start, colon, end }
 }
 
 // The definitions that a paragraph begins with.
-pub fn definitions(paragraph: Str, reading: Reading = :lenient) -> List<Definition> {
+pub fn definitions(paragraph: Str, strictness: Strictness = :lenient) -> List<Definition> {
   var found = List<Definition>()
-  while definition_at(paragraph, found.last()?.end else 0, reading) is some(next) {
+  while definition_at(paragraph, found.last()?.end else 0, strictness) is some(next) {
     found.push(next)
   }
 

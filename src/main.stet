@@ -62,7 +62,8 @@ Options is cli.Cli {
   files as "FILE", out as "-o --out FILE", unused as "--unused FILE", place as "-p --place"
 }
 
-const unused_start = "[^unused-"  // how a file of unused notes begins, unless it's empty
+// How a file of unused notes begins, unless it's empty.
+const unused_start = "[^{writer.unused_prefix}"
 
 const exit_has_faults = 1
 const exit_bad_input = 2

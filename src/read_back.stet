@@ -331,7 +331,7 @@ fn check_apart(
   kept = read_document(document, sources, placement, search)
   if unused_notes(kept).first() is some(id) { fail misread_note(kept.notes[id]) }
   cut = draft.read(unused_text)
-  if not cut.body.is_empty() or not cut.definitions.all(note => note.label.starts_with("unused-")) {
+  if not cut.body.is_empty() or not cut.notes.all(note => note.label.starts_with("unused-")) {
     fail Misread { near: "the unused notes" }
   }
 

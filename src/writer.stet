@@ -7,6 +7,9 @@ import ./inlining { Obstacle }
 import ./numbering { Numbering, SpareLabels }
 import ./prose
 
+pub const unused_prefix = "unused-"
+const missing_prefix = "missing-"
+
 pub type Placement = end | section | inline
 pub type HeadingLevel = Int where 1 <= it <= 6
 
@@ -35,7 +38,11 @@ type Writer {
 fn spare_labels(essay: Essay) -> Map<NoteId, Text> {
   var spare = SpareLabels(), labels = Map<NoteId, Text>()
   for id, note in essay.notes {
-    if note.kind is :unused | :missing { labels[id] = spare.make("{note.kind.name}-", note.label) }
+    match note.kind {
+      :unused => labels[id] = spare.make(unused_prefix, note.label)
+      :missing => labels[id] = spare.make(missing_prefix, note.label)
+      :labeled | :inline => {}
+    }
   }
 
   labels
