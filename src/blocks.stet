@@ -1,8 +1,11 @@
 // Finds Markdown's block structure, as far as notes need it: which lines are prose and which are
 // code, where the headings are, and which lines belong to a note.
+import ./columns { Cursor, code_indent, indentation }
+import ./containers { Container, innermost_note, nesting_of, stays_out_of }
 import ./front_matter
 import ./html_blocks
 import ./links
+import ./markers
 import ./spans
 
 pub type Kind =
@@ -81,203 +84,9 @@ pub fn joined_prose(lines: [Line]) -> Text {
   lines.map(line => if line.prose is some(prose) { prose[..] } else { line.content[..] }).join("\n")
 }
 
-pub const spaces = ascii_set(" \t")
-const digits = ascii_set("0123456789")
-const label_enders = ascii_set(" \t\r\n[]")
-pub const code_indent = 4  // This is also how far a note's later lines are indented.
-
-// Returns the label, if the text begins with `[^label]`.
-pub fn leading_label(text: Str) -> Str? {
-  rest = try text.strip_prefix("[^")
-  end = try rest.bytes.find_in(label_enders)
-  if end > 0 and rest[end] == ']' { rest[..end] } else { none }
-}
-
-pub fn note_label(text: Str) -> Str? {
-  label = try leading_label(text)
-  if text.get(label.size + 3) == ':' { label } else { none }
-}
-
-fn run_size(text: Str, mark: u8) -> Int {
-  text.bytes.find_where(byte => byte != mark) else text.size
-}
-
-fn is_space_or_end(text: Str, at: Int) -> Bool { at == text.size or spaces.has(text[at]) }
-
-fn hash_level(text: Str) -> Int? {
-  level = run_size(text, '#')
-  if 1 <= level <= 6 and is_space_or_end(text, level) { level } else { none }
-}
-
-fn underline_level(text: Str) -> Int? {
-  marks = text.trim_end()
-  mark = try marks.get(0)
-  if run_size(marks, mark) < marks.size { return none }
-  match mark {
-    '=' => 1
-    '-' => 2
-    else => none
-  }
-}
-
-fn is_rule(text: Str) -> Bool {
-  mark = text.get(0) else return false
-  mark is '-' | '*' | '_'
-    and text.bytes.all(byte => byte == mark or spaces.has(byte))
-    and text.bytes.count(byte => byte == mark) >= 3
-}
-
-// A line such as `|---|:-:|`, which divides a table's header from its other rows.
-fn is_table_divider(text: Str) -> Bool {
-  text.has('|') and text.has('-') and text.trim_chars(ascii_set("|-: \t")).is_empty()
-}
-
-fn opening_fence(text: Str) -> Str? {
-  mark = try text.get(0)
-  if mark is not '`' | '~' { return none }
-  size = run_size(text, mark)
-  if size < 3 or (mark == '`' and text[size..].has('`')) { none } else { text[..size] }
-}
-
-fn closes_fence(text: Str, fence: Str) -> Bool {
-  text.starts_with(fence) and text[run_size(text, fence[0])..].is_blank()
-}
-
-// The line that opens or closes one of Pandoc's boxes.
-fn is_box_fence(text: Str) -> Bool { text.starts_with(":::") }
-
-// What list markers and quote marks are made of, with the spaces between them.
-pub const marker_bytes = ascii_set("0123456789.)-+*:> ")
-
-// A colon begins an item of one of Pandoc's definition lists.
-fn list_marker(text: Str) -> Str? {
-  digit_count = text.bytes.skip(0, digits)
-  mark = try text.get(digit_count)
-  is_marker = if digit_count == 0 {
-    mark is '-' | '+' | '*' | ':'
-  } else {
-    digit_count <= 9 and mark is '.' | ')'
-  }
-
-  if is_marker and is_space_or_end(text, digit_count + 1) { text[..digit_count + 1] } else { none }
-}
-
-fn can_interrupt_paragraph(item: Str, marker: Str) -> Bool {
-  not item[marker.size..].is_blank() and (marker.size == 1 or marker == "1." or marker == "1)")
-}
-
-// The size of the `[name]` before a colon, with which a note or a link's definition begins.
-fn defined_name_size(text: Str) -> Int? {
-  rest = try text.strip_prefix("[")
-  end = try rest.bytes.find_in(ascii_set("[]`"))
-  if rest.bytes[end..].starts_with("]:") { end + "[]".size } else { none }
-}
-
-// Adds a backslash to a line of prose, if it would otherwise begin a list, a heading or the like.
-pub fn escape_block_start(line: Str) -> Text {
-  is_block = line.starts_with(">")
-    or hash_level(line) is not none
-    or is_rule(line)
-    or underline_level(line) is not none
-    or is_table_divider(line)
-    or opening_fence(line) is not none
-    or (html_blocks.raw_closer(line) is some(closer) and not line.lower_ascii().contains(closer))
-  at = if defined_name_size(line) is some(size) {
-    size
-  } else if list_marker(line) is some(marker) {
-    marker.size - 1
-  } else if is_block {
-    0
-  } else {
-    return line
-  }
-
-  "{line[..at]}\\{line[at..]}"
-}
-
-// A place in a line. Indentation is counted in columns, so it can be partway through a tab.
-type Cursor { line: Str, at: Int = 0, column: Int = 0, tab_columns_left: Int = 0 }
-
-fn width(byte: u8, column: Int) -> Int {
-  if byte == '\t' { 4 - column % 4 } else { 1 }
-}
-
-fn Cursor.content_at(self) -> Int { @line.bytes.skip(@at, spaces) }
-
-fn Cursor.content(self) -> Str { @line[@content_at()..] }
-
-fn Cursor.indent(self) -> Int {
-  var column = @column + @tab_columns_left
-  for byte in @line[@at..@content_at()].bytes { column += width(byte, column) }
-  column - @column
-}
-
-// Moves on by this many columns, or to the end of the line.
-fn Cursor.advance(edit self, columns: Int) {
-  for _ in 0..columns {
-    if @tab_columns_left == 0 {
-      byte = @line.get(@at) else return
-      @tab_columns_left = width(byte, @column)
-      @at += 1
-    }
-
-    @tab_columns_left -= 1
-    @column += 1
-  }
-}
-
-fn Cursor.text_until(self, end: Int) -> Text { " ".repeat(@tab_columns_left) + @line[@at..end] }
-
-pub fn indentation(line: Str) -> Int { Cursor { line }.indent() }
-
 // Whether the line would be part of a list item that has this indentation, if it came after it.
 pub fn continues_item(line: Str, list_indent: Int?) -> Bool {
   list_indent is some(indent) and indentation(line) >= indent
-}
-
-// Like `text_until`, with the spaces that each tab stands for.
-fn Cursor.columns_until(self, end: Int) -> Text {
-  var text = " ".repeat(@tab_columns_left)
-  for index, part in @line[@at..end].split('\t').list() {
-    if index > 0 { text.add(" ".repeat(width('\t', @column + text.size))) }
-    text.add(part)
-  }
-
-  text
-}
-
-type Container = quote | item(indent: Int, mark: u8) | note(index: Size) | value(indent: Int)
-
-fn nesting_of(containers: [Container]) -> Text {
-  var marks = ""
-  for container in containers {
-    marks.push_char(match container {
-      :quote => '>'
-      :item(_, mark) => Char(mark)
-      :note(_) => '^'
-      :value(_) => '|'
-    })
-  }
-
-  marks
-}
-
-// Moves past what keeps this line in the container. Returns false if the line isn't in it.
-fn Cursor.enter(edit self, container: Container) -> Bool {
-  indent = match container {
-    :quote => {
-      if @indent() >= code_indent or not @content().starts_with(">") { return false }
-      @advance(@indent() + 1)
-      @advance(min(@indent(), 1))
-      return true
-    }
-    :item(columns, _) | :value(columns) => columns
-    :note(_) => code_indent
-  }
-
-  if @indent() < indent and not @content().is_empty() { return false }
-  @advance(indent)
-  true
 }
 
 // The block that the next line may continue.
@@ -314,14 +123,6 @@ type LineState {
 
 fn LineState.new(line: Str) -> LineState {
   LineState { cursor: Cursor { line }, origin: Cursor { line } }
-}
-
-fn innermost_note(containers: [Container]) -> Size? {
-  for container in reverse containers {
-    if container is :note(index) { return index }
-  }
-
-  none
 }
 
 // A tab's width depends on its column. That changes after a new label, and when a note leaves a
@@ -465,7 +266,7 @@ fn Scanner.look_ahead(edit self, first_line: Size, rest: [Str]) {
 // Whether the colon that begins this line goes on with the open paragraph, and begins no
 // definition.
 fn Scanner.is_colon_prose(edit self, state: LineState, first_line: Size, rest: [Str]) -> Bool {
-  is_bare = not can_interrupt_paragraph(state.cursor.content(), ":")
+  is_bare = not markers.can_interrupt_paragraph(state.cursor.content(), ":")
   if is_bare and (@is_in_paragraph(state) or innermost_note(@containers) is not none) {
     return true
   }
@@ -498,9 +299,9 @@ fn Scanner.open_containers(edit self, edit state: LineState) {
   while state.cursor.indent() < code_indent {
     indent = state.cursor.indent()
     content = state.cursor.content()
-    if state.cursor.enter(:quote) {
+    if Container.quote.enter(edit state.cursor) {
       @open_container(edit state, :quote)
-    } else if can_start_note and note_label(content) is some(label) {
+    } else if can_start_note and markers.note_label(content) is some(label) {
       state.note_start = NoteStart {
         label,
         parent: innermost_note(@containers[..state.depth]),
@@ -513,9 +314,9 @@ fn Scanner.open_containers(edit self, edit state: LineState) {
       @open_container(edit state, :note(@label_indents.size))
       @label_indents.push(indentation(state.cursor.line))
       can_start_note = false
-    } else if list_marker(content) is some(marker)
-        and not is_rule(content)
-        and (not @is_in_paragraph(state) or can_interrupt_paragraph(content, marker)) {
+    } else if markers.list_marker(content) is some(marker)
+        and not markers.is_rule(content)
+        and (not @is_in_paragraph(state) or markers.can_interrupt_paragraph(content, marker)) {
       if state.depth == state.continued_depth { state.list_start = @list_start(state, marker) }
 
       state.cursor.advance(indent + marker.size)
@@ -549,7 +350,7 @@ fn Scanner.add_html(edit self, state: LineState, closer: Str) {
 fn can_be_underlined(line: Line) -> Bool {
   line.kind is not :row
     and not html_blocks.starts_block(line.content)
-    and not is_box_fence(line.content)
+    and not markers.is_box_fence(line.content)
 }
 
 // Whether the open paragraph is all definitions of links so far, so that it has nothing to
@@ -567,7 +368,7 @@ fn Scanner.start_block(edit self, state: LineState, rest: [Str]) -> Bool {
   line_number = @lines.size + 1
   if @is_in_paragraph(state)
       and @open is :paragraph(first)
-      and underline_level(content) is some(level)
+      and markers.underline_level(content) is some(level)
       and not @has_only_definitions(first) {
     if @containers.is_empty() and can_be_underlined(@lines[@lines.size - 1]) {
       @lines[first].heading_level = level
@@ -575,14 +376,14 @@ fn Scanner.start_block(edit self, state: LineState, rest: [Str]) -> Bool {
 
     @open = :nothing
     @add(state, :verbatim, at)
-  } else if hash_level(content) is some(level) {
+  } else if markers.hash_level(content) is some(level) {
     @close_blocks(state.depth)
     @add(state, :single, at)
     if @containers.is_empty() { @lines[line_number - 1].heading_level = level }
-  } else if is_rule(content) {
+  } else if markers.is_rule(content) {
     @close_blocks(state.depth)
     @add(state, :verbatim, at)
-  } else if opening_fence(content) is some(fence) {
+  } else if markers.opening_fence(content) is some(fence) {
     @close_blocks(state.depth)
     @open = :fence(Unclosed { line_number, closer: fence })
     @add(state, :verbatim, at)
@@ -604,19 +405,21 @@ fn Scanner.start_block(edit self, state: LineState, rest: [Str]) -> Bool {
 
 fn Scanner.list_risk(self, state: LineState) -> ListRisk {
   content = state.cursor.content()
-  digit_count = content.bytes.skip(0, digits)
+  digit_count = content.bytes.skip(0, markers.digits)
   if digit_count == 0 or state.cursor.indent() >= code_indent { return :safe }
   item = "1{content[digit_count..]}"
-  marker = list_marker(item) else return :safe
+  marker = markers.list_marker(item) else return :safe
   if not @is_in_paragraph(state) { return :if_any }  // Only its number's length kept it prose.
-  if can_interrupt_paragraph(item, marker) { :if_one } else { :safe }
+  if markers.can_interrupt_paragraph(item, marker) { :if_one } else { :safe }
 }
 
 // A paragraph's later lines may leave out the marks of its containers, and are still in them. A
 // divider makes a table of the rest, from the line above it.
 fn Scanner.continue_paragraph(edit self, state: LineState) {
   above = @lines.size - 1
-  if is_table_divider(state.cursor.content()) and not @has_open_code() { @lines[above].kind = :row }
+  if markers.is_table_divider(state.cursor.content()) and not @has_open_code() {
+    @lines[above].kind = :row
+  }
 
   kind: Kind = if @lines[above].kind is :row { :row } else { :continuation }
   @add(state, kind, state.cursor.content_at())
@@ -626,19 +429,12 @@ fn Scanner.continue_paragraph(edit self, state: LineState) {
 
   // The line will be indented with the rest of its note. If it could then start a block or
   // underline a heading, it needs a margin that's too deep for that.
-  is_fragile =
-    state.cursor.indent() >= code_indent or underline_level(state.cursor.content()) is not none
+  is_fragile = state.cursor.indent() >= code_indent
+    or markers.underline_level(state.cursor.content()) is not none
   item_indents =
     left_out[note_at..].sum(container => if container is :item(indent, _) { indent } else { 0 })
   margin: Text = if is_fragile { " ".repeat(item_indents + code_indent) } else { "" }
   @lines[@lines.size - 1].margin = margin
-}
-
-// These lines are read as prose, but other HTML isn't drawn into a container above it, and a box's
-// fence isn't drawn into a note.
-fn stays_out_of(containers: [Container], content: Str) -> Bool {
-  (not containers.is_empty() and html_blocks.starts_block(content))
-    or (is_box_fence(content) and innermost_note(containers) is not none)
 }
 
 // Whether a block of HTML goes on here after a comment or a `</pre>`, however it's indented.
@@ -646,7 +442,7 @@ fn Scanner.resumes_html(self, state: LineState) -> Bool {
   @is_in_html(state)
     and @lines.last() is some(above)
     and above.kind is :single
-    and hash_level(above.content) is none
+    and markers.hash_level(above.content) is none
 }
 
 // Reads the first of these lines.
@@ -656,14 +452,14 @@ fn Scanner.read_line(edit self, rest: [Str]) {
     ends_empty_item = state.depth == @containers.size - 1
       and @lines[@lines.size - 1].is_empty_item
       and state.cursor.content().is_empty()
-    if ends_empty_item or not state.cursor.enter(container) { break }
+    if ends_empty_item or not container.enter(edit state.cursor) { break }
     state.depth += 1
     if container is :note(_) { state.origin = state.cursor }
   }
 
   state.continued_depth = state.depth
   if @open is :paragraph(first)
-      and list_marker(state.cursor.content()) == ":"
+      and markers.list_marker(state.cursor.content()) == ":"
       and state.cursor.indent() < code_indent {
     if not @has_open_code() and @is_colon_prose(state, first, rest) {
       return @continue_paragraph(state)
@@ -695,7 +491,7 @@ fn Scanner.read_content(edit self, take state: LineState, rest: [Str]) {
       state.depth > state.continued_depth and @containers.last() is some(:quote | :item(_, _))
     @add(state, if is_bare_marker { :verbatim } else { :blank }, at)
   } else if is_raw and @open is :fence(fence) {
-    if not is_indented and closes_fence(line[at..], fence.closer) { @open = :nothing }
+    if not is_indented and markers.closes_fence(line[at..], fence.closer) { @open = :nothing }
     @add(state, :verbatim, at)
   } else if is_raw and @open is :html(html) {
     @add_html(state, html.closer)

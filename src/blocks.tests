@@ -30,8 +30,8 @@ test "a note can be in a quote, a list item or another note" {
 }
 
 test "a label has no spaces or brackets, and can be in any script" {
-  expect leading_label("[^né-1]: a") == "né-1"
-  expect leading_label(each("[^]", "[^a b]", "[^a[b]", "[^a", "[a]")) is none
+  expect markers.leading_label("[^né-1]: a") == "né-1"
+  expect markers.leading_label(each("[^]", "[^a b]", "[^a[b]", "[^a", "[a]")) is none
   expect note_lines("[^注]: a") == ["a"]
 }
 

@@ -1,5 +1,6 @@
 // Reads one source file, and separates its running text from its labeled notes.
 import ./blocks { Line, ListRisk, ListStart }
+import ./columns
 import ./html_blocks
 import ./links
 import ./mentions { Wording }
@@ -120,7 +121,7 @@ fn Collector.begin_block(edit self, first: Line) {
     // A quote that held only notes is gone with them, and no longer ends the list before it.
     is_quote_gone =
       first.note is none and gap == "\n" and not blocks.continues_item(margin, @list_indent)
-    yaml_indent = if first.is_metadata { margin.bytes.skip(0, blocks.spaces) } else { 0 }
+    yaml_indent = if first.is_metadata { margin.bytes.skip(0, columns.blanks) } else { 0 }
     outer = if is_quote_gone { margin[..yaml_indent] } else { margin[..] }
     if @could_swallow(first, outer) {
       @add_text("{outer}{list_ender}\n{gap}")

@@ -1,5 +1,6 @@
 // Finds YAML front matter, and parts it into values, each of which is Markdown of its own.
-import ./blocks { code_indent, indentation, spaces }
+import ./columns { blanks, code_indent, indentation }
+import ./markers
 
 // A key or a list's dash, and the lines below it that hold its text.
 pub data Value {
@@ -67,7 +68,7 @@ fn could_be_yaml(lines: [Str]) -> Bool {
     line = value.lines[0]
     line[0] is ' ' | '\t' | '-' | '#' | ']' | '}'
       or cut_key(line) is not none
-      or blocks.note_label(line) is not none
+      or markers.note_label(line) is not none
   })
 }
 
@@ -93,10 +94,10 @@ type Entry {
 }
 
 fn entry(line: Str) -> Entry {
-  var at = line.bytes.skip(0, spaces), dash: Int? = none
+  var at = line.bytes.skip(0, blanks), dash: Int? = none
   while line.get(at) == '-' and line.get(at + 1) is none | some(' ' | '\t') {
     dash = at
-    at = line.bytes.skip(at + 1, spaces)
+    at = line.bytes.skip(at + 1, blanks)
   }
 
   lead = line[..at].replace("-", " ")

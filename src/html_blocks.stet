@@ -1,5 +1,6 @@
 // Recognizes the lines that begin a block of HTML, by CommonMark's lists of elements, and the
 // code that's in such a block.
+import ./columns { blanks }
 
 // What's in these isn't Markdown.
 const raw_elements = "pre script style textarea"
@@ -57,7 +58,6 @@ pub fn tag_size(text: [u8]) -> Int? {
 }
 
 const name_bytes = ascii_set_where(byte => byte.is_letter() or byte.is_digit() or byte == '-')
-const blanks = ascii_set(" \t")
 
 // The name of the tag that begins with this opener, such as `</`, unless it's no tag's name.
 fn tag_name(text: Str, opener: Str) -> Text? {

@@ -1,6 +1,7 @@
 // Reads links' definitions, and measures the addresses and titles in which `[^a]` is only text. The
 // functions whose names end in `_end` read what begins at `start`, and return where it ends.
 import unicode
+import ./columns { blanks }
 
 // `[name]: address "title"`, and where it is in its paragraph.
 pub data Definition { name: Str, address: Str, start: Int, colon: Int, end: Int }
@@ -8,7 +9,6 @@ pub data Definition { name: Str, address: Str, start: Int, colon: Int, end: Int 
 // Markdown readers take a word with a note in it for an address. The program's own reader doesn't.
 pub type Strictness = lenient | strict
 
-const blanks = ascii_set(" \t")
 const whitespace = ascii_set(" \t\n")
 
 // Markdown readers stop at this depth too. Without a limit, `](](](…` would take quadratic time.

@@ -1,6 +1,8 @@
 // Reshapes a paragraph for its new place, without changing how it reads.
 import ./blocks
+import ./html_blocks
 import ./links
+import ./markers
 
 fn ends_with_hard_break(line: Str) -> Bool {
   backslashes = line.size - line.trim_end_chars("\\").size
@@ -47,8 +49,37 @@ pub fn escape_definitions(text: Str, prose_lines: Set<Int>) -> Text {
   escaped.join("\n")
 }
 
+// The size of the `[name]` before a colon, with which a note or a link's definition begins.
+fn defined_name_size(text: Str) -> Int? {
+  rest = try text.strip_prefix("[")
+  end = try rest.bytes.find_in(ascii_set("[]`"))
+  if rest.bytes[end..].starts_with("]:") { end + "[]".size } else { none }
+}
+
+// Adds a backslash to a line of prose, if it would otherwise begin a list, a heading or the like.
+fn escape_block_start(line: Str) -> Text {
+  is_block = line.starts_with(">")
+    or markers.hash_level(line) is not none
+    or markers.is_rule(line)
+    or markers.underline_level(line) is not none
+    or markers.is_table_divider(line)
+    or markers.opening_fence(line) is not none
+    or (html_blocks.raw_closer(line) is some(closer) and not line.lower_ascii().contains(closer))
+  at = if defined_name_size(line) is some(size) {
+    size
+  } else if markers.list_marker(line) is some(marker) {
+    marker.size - 1
+  } else if is_block {
+    0
+  } else {
+    return line
+  }
+
+  "{line[..at]}\\{line[at..]}"
+}
+
 // Gives an inline note's text a paragraph of its own, where `1990. A year` would begin a list.
 pub fn standalone(inline_text: Str) -> Text {
-  lines = unwrapped(inline_text).split('\n').map(line => blocks.escape_block_start(line))
+  lines = unwrapped(inline_text).split('\n').map(line => escape_block_start(line))
   escape_definitions(lines.join("\n"), Set.of([0]))
 }

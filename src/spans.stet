@@ -1,8 +1,8 @@
 // Finds the references, inline notes and mentions in one paragraph or row. It passes over escapes,
 // code spans, HTML and link addresses, where `[^a]` is only text.
-import ./blocks
 import ./html_blocks
 import ./links
+import ./markers
 import ./mentions { Wording }
 
 // `[^label]`, `^[`, the `]` that ends an inline note, and "note 2".
@@ -113,7 +113,7 @@ fn Scanner.after_angle(edit self, start: Int) -> Int {
 }
 
 fn Scanner.after_opening_bracket(edit self, start: Int) -> Int {
-  label = blocks.leading_label(@text[start..]) else {
+  label = markers.leading_label(@text[start..]) else {
     @brackets.push(:plain(start))
     return start + 1
   }
@@ -126,7 +126,7 @@ fn Scanner.after_opening_bracket(edit self, start: Int) -> Int {
 // In `x^[^a]`, the caret is only text.
 fn Scanner.after_caret(edit self, start: Int) -> Int {
   rest = @text[start + 1..]
-  if not rest.starts_with("[") or blocks.leading_label(rest) is not none { return start + 1 }
+  if not rest.starts_with("[") or markers.leading_label(rest) is not none { return start + 1 }
   @brackets.push(:note(start))
   start + 2
 }

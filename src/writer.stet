@@ -1,9 +1,9 @@
 // Writes the essay as one Markdown document. Notes get their numbers as their references are
 // written, so the numbers are in the order that a reader meets them.
-import ./blocks
 import ./draft
 import ./essay { Essay, NoteId, Piece }
 import ./inlining { Obstacle }
+import ./markers
 import ./numbering { Numbering, SpareLabels }
 import ./prose
 
@@ -54,7 +54,7 @@ fn Writer.reference(edit self, id: NoteId) -> Text {
 }
 
 fn could_begin_block(before: Str) -> Bool {
-  last = before.bytes.last_where(byte => byte != '\t' and not blocks.marker_bytes.has(byte))
+  last = before.bytes.last_where(byte => byte != '\t' and not markers.marker_bytes.has(byte))
   last is none | some('\n')
 }
 
@@ -124,7 +124,7 @@ fn Writer.begin_block(edit self) {
 
 // On the label's line, indentation is ignored, and a tab after a list marker has another width.
 fn needs_own_line(text: Str) -> Bool {
-  text.starts_with(" ") or text.trim_start_chars(blocks.marker_bytes).starts_with("\t")
+  text.starts_with(" ") or text.trim_start_chars(markers.marker_bytes).starts_with("\t")
 }
 
 fn Writer.write_note(edit self, label: Str, id: NoteId) {
