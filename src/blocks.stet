@@ -1,67 +1,15 @@
 // Finds Markdown's block structure, as far as notes need it: which lines are prose and which are
 // code, where the headings are, and which lines belong to a note.
 import ./columns { Cursor, code_indent, indentation }
-import ./containers { Container, innermost_note, nesting_of, stays_out_of }
+import ./containers { Container, Nesting, innermost_note, marks_of, stays_out_of }
 import ./front_matter
 import ./html_blocks
+import ./lines {
+  Kind, Line, ListRisk, ListStart, NoteStart, first_block, joined_contents, joined_prose,
+}
 import ./links
 import ./markers
 import ./spans
-
-pub type Kind =
-  | blank
-  | verbatim      // code, a comment or a rule, where nothing is a reference
-  | paragraph     // the first line of a paragraph
-  | continuation  // a later line of one
-  | row           // a line of a table
-  | single        // prose that ends with its line, such as a `#` heading
-
-// The `[^label]:` that begins a note.
-pub data NoteStart {
-  label: Text,
-  parent: Size?,  // the note that it's nested in, if any
-  margin: Text,   // the quote marks and indentation of the blocks around it
-}
-
-// The first item of a list that begins at 1, if no other marker comes before it on its line.
-pub data ListStart {
-  nesting: Text,  // that of a line, as far as this item
-  margin: Text,   // the quote marks and indentation of the blocks around it
-}
-
-// Whether its items would be numbered on from those of a block above, with only this blank line
-// between.
-pub fn ListStart.would_join(self, nesting_above: Str, blank_line: Str) -> Bool {
-  nesting_above.starts_with(@nesting) and blank_line.count(">") == @margin.count(">")
-}
-
-// Whether a paragraph's later line, such as `2. It`, would begin a list if it had another number.
-pub type ListRisk = safe | if_one | if_any
-
-// Without its note's label and indentation, a line reads `margin + content`.
-pub data Line {
-  kind: Kind,
-  margin: Text,  // indentation, quote marks and list markers
-  content: Text,
-  note: Size?,  // the innermost note that it's in, counting the file's notes from 0
-  note_start: NoteStart? = none,
-  list_start: Box<ListStart>? = none,
-  heading_level: Int? = none,  // on the first line of a heading that's in no quote, list or note
-  // A mark for each container that it's in, outermost first: `>` for a quote, `^` for a note, `|`
-  // for a value in front matter, and the last character of a list item's marker.
-  nesting: Frozen<Text>,
-  continued_depth: Size,  // how many of those an earlier line began
-  is_empty_item: Bool,    // It ends with a list item's marker, so a blank line would end that item.
-  is_in_list: Bool,
-  // the indentation that stays in its outermost container after a blank line, if that's a list item
-  list_indent: Int?,
-  is_nested: Bool,  // in a quote or a list of its own note, or of the running text
-  is_raw: Bool,  // in fenced code or raw HTML that an earlier line began
-  is_html: Bool = false,  // in a block of HTML
-  prose: Box<Text>? = none,  // its content with spaces in place of that block's code, if it has any
-  is_metadata: Bool = false,  // in YAML front matter
-  list_risk: ListRisk = :safe,
-}
 
 // A code block or a comment that's still open at the end of the file.
 pub data Unclosed { line_number: Int, closer: Text }
@@ -70,23 +18,6 @@ pub data Blocks {
   lines: List<Line>,
   unclosed: Unclosed?,
   openers: List<Bool>,  // for each `---` that could open front matter, whether it does
-}
-
-// The paragraph that these lines begin with, or else just the first of them.
-pub fn first_block(lines: [Line]) -> [Line] {
-  lines[..1 + (lines[1..].find_where(line => line.kind is not :continuation) else lines.size - 1)]
-}
-
-pub fn joined_contents(lines: [Line]) -> Text { lines.map(line => line.content[..]).join("\n") }
-
-// The same, with spaces in place of any code that's in a block of HTML.
-pub fn joined_prose(lines: [Line]) -> Text {
-  lines.map(line => if line.prose is some(prose) { prose[..] } else { line.content[..] }).join("\n")
-}
-
-// Whether the line would be part of a list item that has this indentation, if it came after it.
-pub fn continues_item(line: Str, list_indent: Int?) -> Bool {
-  list_indent is some(indent) and indentation(line) >= indent
 }
 
 // The block that the next line may continue.
@@ -136,36 +67,38 @@ fn Scanner.margin(self, state: LineState, content_at: Int) -> Text {
   origin.columns_until(end) + origin.line[end..content_at]
 }
 
-// Lines share this until it changes, since many short ones can be deep in the same containers.
-fn Scanner.nesting(self, state: LineState) -> Frozen<Text> {
+// Lines share these until they change, since many short ones can be deep in the same containers.
+fn Scanner.marks(self, state: LineState) -> Frozen<Text> {
   if @lines.last() is some(above)
       and state.depth == state.continued_depth
-      and above.nesting.size == @containers.size {
-    return above.nesting
+      and above.nesting.marks.size == @containers.size {
+    return above.nesting.marks
   }
 
-  Frozen.of(nesting_of(@containers))
+  Frozen.of(marks_of(@containers))
+}
+
+fn Scanner.nesting(self, state: LineState, is_bare: Bool) -> Nesting {
+  is_empty_item = is_bare and @containers.last() is some(:item(_, _))
+  lasting = @containers[..@containers.size - if is_empty_item { 1 } else { 0 }]
+  Nesting {
+    marks: @marks(state),
+    continued_depth: state.continued_depth,
+    is_empty_item,
+    list_indent: if lasting.first() is some(:item(indent, _)) { indent } else { none },
+  }
 }
 
 fn Scanner.add(edit self, state: LineState, kind: Kind, content_at: Int) {
-  margin = @margin(state, content_at)
   content = state.cursor.line[content_at..]
-  is_empty_item =
-    kind is :verbatim and content.is_empty() and @containers.last() is some(:item(_, _))
-  lasting = @containers[..@containers.size - if is_empty_item { 1 } else { 0 }]
   @lines.push(Line {
     kind,
-    margin,
+    margin: @margin(state, content_at),
     content,
+    nesting: @nesting(state, is_bare: kind is :verbatim and content.is_empty()),
     note: innermost_note(@containers),
     note_start: state.note_start,
     list_start: state.list_start,
-    nesting: @nesting(state),
-    continued_depth: state.continued_depth,
-    is_empty_item,
-    is_in_list: lasting.any(container => container is :item(_, _)),
-    list_indent: if lasting.first() is some(:item(indent, _)) { indent } else { none },
-    is_nested: @containers.last() is some(:quote | :item(_, _)),
     is_raw: state.is_raw,
   })
 
@@ -227,7 +160,7 @@ fn Scanner.list_start(self, state: LineState, marker: Str) -> Box<ListStart>? {
   is_later_item = @containers.get(state.depth) is some(:item(_, _))
   if number.to_int() != 1 or is_later_item { return none }
   Box.of(ListStart {
-    nesting: nesting_of(@containers[..state.depth]) + mark,
+    marks: marks_of(@containers[..state.depth]) + mark,
     margin: state.origin.columns_until(state.cursor.at),
   })
 }
@@ -450,7 +383,7 @@ fn Scanner.read_line(edit self, rest: [Str]) {
   var state = LineState(rest[0])
   for container in @containers {
     ends_empty_item = state.depth == @containers.size - 1
-      and @lines[@lines.size - 1].is_empty_item
+      and @lines[@lines.size - 1].nesting.is_empty_item
       and state.cursor.content().is_empty()
     if ends_empty_item or not container.enter(edit state.cursor) { break }
     state.depth += 1

@@ -1,5 +1,5 @@
 // The blocks that hold other blocks. A line is in a list of them, with the outermost first.
-import ./columns { Cursor, code_indent }
+import ./columns { Cursor, code_indent, indentation }
 import ./html_blocks
 import ./markers
 
@@ -8,20 +8,6 @@ pub type Container =
   | item(indent: Int, mark: u8)  // `mark` is the last character of its marker
   | note(index: Size)            // counting the file's notes from 0
   | value(indent: Int)           // in front matter
-
-pub fn nesting_of(containers: [Container]) -> Text {
-  var marks = ""
-  for container in containers {
-    marks.push_char(match container {
-      :quote => '>'
-      :item(_, mark) => Char(mark)
-      :note(_) => '^'
-      :value(_) => '|'
-    })
-  }
-
-  marks
-}
 
 // Moves the cursor past what keeps its line in this container. Returns false if the line
 // isn't in it.
@@ -55,4 +41,50 @@ pub fn innermost_note(containers: [Container]) -> Size? {
 pub fn stays_out_of(containers: [Container], content: Str) -> Bool {
   (not containers.is_empty() and html_blocks.starts_block(content))
     or (markers.is_box_fence(content) and innermost_note(containers) is not none)
+}
+
+// Spells the containers with a character each: `>` for a quote, `^` for a note, `|` for a value,
+// and a list item's own mark.
+pub fn marks_of(containers: [Container]) -> Text {
+  var marks = ""
+  for container in containers {
+    marks.push_char(match container {
+      :quote => '>'
+      :item(_, mark) => Char(mark)
+      :note(_) => '^'
+      :value(_) => '|'
+    })
+  }
+
+  marks
+}
+
+// What a line keeps of its containers. It says which lists are still open below the line.
+pub data Nesting {
+  marks: Frozen<Text>,    // as `marks_of` spells them
+  continued_depth: Size,  // how many of them an earlier line began
+  // The line ends with a list item's marker, so a blank line would end that item.
+  is_empty_item: Bool,
+  // If the outermost is a list item that outlasts a blank line, this indentation stays in it.
+  list_indent: Int?,
+}
+
+// Whether it's in a quote or a list of its own note, or of the running text.
+pub fn Nesting.is_in_quote_or_item(self) -> Bool {
+  @marks.bytes.last() is not none | some('^' | '|')
+}
+
+// Whether it's in any list item that outlasts a blank line.
+pub fn Nesting.is_in_list(self) -> Bool {
+  lasting = @marks.bytes[..@marks.size - if @is_empty_item { 1 } else { 0 }]
+  lasting.any(mark => mark is not '>' | '^' | '|')
+}
+
+// Whether a line with this margin would be in the outermost list item, after a blank line.
+pub fn Nesting.would_take_in(self, margin: Str) -> Bool {
+  @list_indent is some(indent) and indentation(margin) >= indent
+}
+
+pub fn Nesting.is_inside(self, earlier: Nesting) -> Bool {
+  @marks[..@continued_depth].starts_with(earlier.marks)
 }

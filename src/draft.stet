@@ -1,8 +1,10 @@
 // Reads one source file, and separates its running text from its labeled notes.
-import ./blocks { Line, ListRisk, ListStart }
-import ./columns
+import ./blocks
+import ./containers { Nesting }
 import ./html_blocks
+import ./lines { Line, ListRisk, first_block, joined_contents, joined_prose }
 import ./links
+import ./lists { Gap }
 import ./mentions { Wording }
 import ./spans { MentionSearch }
 
@@ -46,30 +48,21 @@ pub data Draft {
   body: List<Token>,  // Each line ends with a line break.
   notes: List<LabeledNote>,
   links: List<Link>,
-  list_start: Box<ListStart>?,  // that of the body's first line
-  nesting: Text,                // that of its last block
-  list_indent: Int?,            // that of its last line
-  unclosed: blocks.Unclosed?,   // The body has its closer added, or it would hide all that follows.
-  openers: List<Bool>,          // for each `---` that could open front matter, whether it does
+  first_line: Line?,           // that of the body, unless it's empty
+  last_nesting: Nesting?,      // that of the line that began its last block
+  unclosed: blocks.Unclosed?,  // The body has its closer added, or it would hide all that follows.
+  openers: List<Bool>,         // for each `---` that could open front matter, whether it does
 }
 
 // This line comes before the unused notes in the output, so it's dropped from a source.
 pub const unused_marker = "<!-- Unused notes -->"
 
-// Markdown's way to end a list, so that the list doesn't swallow an indented line or another list.
-pub const list_ender = "<!-- -->"
-
 // Collects the lines of the running text, or of one note.
 type Collector {
   tokens: List<Token> = [],
-  blank_lines: List<Text> = [],        // held back until another line follows
-  cut_margin: Text? = none,            // the margin of a note that was cut out since the last line
-  list_start: Box<ListStart>? = none,  // that of the first line
-  // These are as in the line that began the last block.
-  nesting: Text = "",
-  is_empty_item: Bool = false,
-  is_in_list: Bool = false,
-  list_indent: Int? = none,
+  blank_lines: List<Text> = [],   // held back until another line follows
+  cut_margin: Text? = none,       // the margin of a note that was cut out since the last line
+  last_nesting: Nesting? = none,  // that of the line that began the last block
   is_one_paragraph: Bool = false,
 }
 
@@ -96,48 +89,24 @@ fn Collector.cut(edit self, margin: Str) {
   @blank_lines.push(margin)
 }
 
-// Whether a list that a note ended could run on into this line, now that the note is gone. Inside
-// another block, any extra indentation counts.
-fn Collector.could_swallow(self, next: Line, cut_margin: Str) -> Bool {
-  if cut_margin.is_empty() and next.note is none {
-    return blocks.continues_item(next.margin, @list_indent)
-  }
+// What goes between the last block and the one that this line begins.
+fn Collector.gap_before(self, next: Line) -> Text {
+  above = @last_nesting else return ""  // Blank lines at the start are dropped.
 
-  @is_in_list and next.margin.strip_prefix(cut_margin)?.get(0) is some(' ' | '\t')
+  // If the item began with a note, a blank line in its place would end the item.
+  if above.is_empty_item and next.nesting.is_inside(above) { return "" }
+  note_margin = @cut_margin else return @blank_lines.map(line => "{line}\n").join("")
+
+  // One blank line is left where a note was. The one with fewest `>` ends the same quotes.
+  blank = @blank_lines.min_by(line => line.count(">")) else panic("a cut adds a blank line")
+  lists.separator(above, next, Gap { blank_line: blank.trim_end(), note_margin })
 }
 
 fn Collector.begin_block(edit self, first: Line) {
-  if @tokens.is_empty() {
-    // Blank lines at the start are dropped.
-    @list_start = first.list_start
-  } else if @is_empty_item and first.nesting[..first.continued_depth].starts_with(@nesting) {
-    // If the item began with a note, a blank line in its place would end the item.
-  } else if @cut_margin.take() is some(margin) {
-    // One blank line is left where a note was. The one with fewest `>` ends the same quotes.
-    blank = @blank_lines.min_by(line => line.count(">")) else panic("a cut adds a blank line")
-    gap = "{blank.trim_end()}\n"
-    @add_text(gap)
-
-    // A quote that held only notes is gone with them, and no longer ends the list before it.
-    is_quote_gone =
-      first.note is none and gap == "\n" and not blocks.continues_item(margin, @list_indent)
-    yaml_indent = if first.is_metadata { margin.bytes.skip(0, columns.blanks) } else { 0 }
-    outer = if is_quote_gone { margin[..yaml_indent] } else { margin[..] }
-    if @could_swallow(first, outer) {
-      @add_text("{outer}{list_ender}\n{gap}")
-    } else if first.list_start is some(list) and list.would_join(@nesting, gap) {
-      @add_text("{list.margin}{list_ender}\n{gap}")
-    }
-  } else {
-    @add_text(@blank_lines.map(line => "{line}\n").join(""))
-  }
-
+  @add_text(@gap_before(first))
   @blank_lines.clear()
   @cut_margin = none
-  @nesting = first.nesting
-  @is_empty_item = first.is_empty_item
-  @is_in_list = first.is_in_list
-  @list_indent = first.list_indent
+  @last_nesting = first.nesting
   if first.heading_level is some(level) { @tokens.push(:heading(level)) }
   @add_text(first.margin)
 }
@@ -159,7 +128,7 @@ fn structural_characters(line: Line) -> Str {
 
 fn is_plain_paragraph(lines: [Line], text: Str) -> Bool {
   lines[0].kind is :paragraph
-    and not lines[0].is_nested
+    and not lines[0].nesting.is_in_quote_or_item()
     and not lines.any(line => html_blocks.starts_block(line.content) or line.prose is not none)
     and links.definitions_size(text) == 0
 }
@@ -178,7 +147,7 @@ fn Collector.add_block(edit self, lines: [Line], text: Str, spot: Spot, search: 
   @begin_block(first)
   var at = 0, row = 0
   if first.kind is not :verbatim {
-    found = spans.scan(blocks.joined_prose(lines), is_row: first.kind is :row, search: search)
+    found = spans.scan(joined_prose(lines), is_row: first.kind is :row, search: search)
     banned = found.awaited + structural_characters(first)
     for mark in found.marks {
       @add_prose(text[at..mark.start], lines, edit row)
@@ -212,6 +181,7 @@ fn Collector.add_block(edit self, lines: [Line], text: Str, spot: Spot, search: 
 
 type Reader {
   body: Collector = Collector {},
+  first_line: Line? = none,  // that of the body
   notes: List<OpenNote> = [],
   links: List<Link> = [],
   stretch: Int = 0,
@@ -253,9 +223,10 @@ fn Reader.add_block(edit self, lines: [Line], line_number: Int, search: MentionS
   } else if is_unused_marker(first) {
     @body.cut("")
   } else {
+    if first.note is none and @first_line is none { @first_line = first }
     if first.note is none and replace(edit @is_after_note, false) { @stretch += 1 }
     spot = Spot { line_number, stretch: @stretch }
-    text = blocks.joined_contents(lines)
+    text = joined_contents(lines)
     if first.kind is :paragraph { @add_links(text, line_number) }
     @collector(first.note).add_block(lines, text, spot, search)
   }
@@ -277,7 +248,7 @@ pub fn read(text: Str, search: MentionSearch? = none, known_openers: List<Bool>?
   scanned = blocks.scan(text, known_openers: known_openers)
   var reader = Reader {}, at = 0
   while at < scanned.lines.size {
-    lines = blocks.first_block(scanned.lines[at..])
+    lines = first_block(scanned.lines[at..])
     reader.add_block(lines, at + 1, search)
     at += lines.size
   }
@@ -287,9 +258,8 @@ pub fn read(text: Str, search: MentionSearch? = none, known_openers: List<Bool>?
   var notes = List<LabeledNote>()
   for note in take reader.notes { notes.push(note.finish()) }
   Draft {
-    list_start: reader.body.list_start,
-    nesting: reader.body.nesting,
-    list_indent: reader.body.list_indent,
+    first_line: take reader.first_line,
+    last_nesting: reader.body.last_nesting,
     body: take reader.body.tokens,
     notes,
     links: take reader.links,
@@ -305,7 +275,7 @@ pub fn used_link_names(text: Str, link_names: Set<Text>) -> List<Text> {
   var used = List<Text>()
   for at, line in lines {
     if line.kind is :blank | :verbatim | :continuation { continue }
-    block = blocks.joined_prose(blocks.first_block(lines[at..]))
+    block = joined_prose(first_block(lines[at..]))
     used += spans.scan(block, is_row: line.kind is :row, search: search).link_names
   }
 

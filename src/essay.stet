@@ -1,9 +1,11 @@
 // Joins the drafts into one essay, in which a reference holds its note and no longer a label.
 import graph
-import ./blocks { ListRisk }
+import ./containers { Nesting }
 import ./draft { Draft, LabeledNote, NextName, Spot, Token }
 import ./labels { Labels, is_match }
+import ./lines { ListRisk }
 import ./links
+import ./lists
 import ./mentions { Item, Wording }
 
 part essay_terms
@@ -368,13 +370,6 @@ fn Essay.add_draft(edit self, file: Size, source: Draft) {
   }
 }
 
-fn separator(before: Draft, after: Draft) -> Text {
-  first = after.body.first_where(token => token is not :heading(_))
-  is_swallowed = first is some(:text(text)) and blocks.continues_item(text, before.list_indent)
-  is_joined = after.list_start is some(list) and list.would_join(before.nesting, "\n")
-  if is_swallowed or is_joined { "\n{draft.list_ender}\n\n" } else { "\n" }
-}
-
 fn links_in(drafts: [Draft]) -> List<Link> {
   var found = List<Link>()
   for file, source in drafts {
@@ -427,7 +422,7 @@ pub fn join(drafts: [Draft]) -> Essay {
   claim every mention in result.mentions { mention.names_own_notes(result.notes) }
 
   openers = drafts.flat_map(source => copy source.openers)
-  var essay = Essay { links: links_in(drafts), openers }, last_with_text: Size? = none
+  var essay = Essay { links: links_in(drafts), openers }, above: Nesting? = none
   for file, source in drafts {
     invariant every note in essay.notes {
       if note.draft_index is some(index) {
@@ -437,9 +432,9 @@ pub fn join(drafts: [Draft]) -> Essay {
       }
     }
 
-    if not source.body.is_empty() {
-      if last_with_text is some(last) { essay.add_text(none, separator(drafts[last], source)) }
-      last_with_text = file
+    if source.first_line is some(first) {
+      if above is some(nesting) { essay.add_text(none, lists.separator(nesting, first)) }
+      above = source.last_nesting
     }
 
     essay.add_draft(file, source)

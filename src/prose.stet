@@ -1,6 +1,7 @@
 // Reshapes a paragraph for its new place, without changing how it reads.
 import ./blocks
 import ./html_blocks
+import ./lines { first_block, joined_contents }
 import ./links
 import ./markers
 
@@ -32,7 +33,7 @@ pub fn escape_definitions(text: Str, prose_lines: Set<Int>) -> Text {
   var escaped = text.split('\n').map(line => "{line}")
   for first, line in lines {
     if line.kind is not :paragraph { continue }
-    paragraph = blocks.joined_contents(blocks.first_block(lines[first..]))
+    paragraph = joined_contents(first_block(lines[first..]))
     var start = first
     for found in links.definitions(paragraph, :strict) {
       end = start + paragraph[found.start..found.end].lines().size

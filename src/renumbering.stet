@@ -1,6 +1,6 @@
 // Gives each mention the new numbers of the notes that it names.
-import ./blocks { ListRisk }
 import ./essay { Essay, Mention, MentionId, NoteId }
+import ./lines { ListRisk }
 import ./mentions { Item, Wording, cut_number, one_line }
 import ./writer { Document, Layout }
 
