@@ -11,6 +11,8 @@ import ./links
 import ./markers
 import ./spans
 
+part blocks_html
+
 // A code block or a comment that's still open at the end of the file.
 pub data Unclosed { line_number: Int, closer: Text }
 
@@ -21,20 +23,20 @@ pub data Blocks {
 }
 
 // The block that the next line may continue.
-type Open = nothing | paragraph(first_line: Size) | fence(Unclosed) | html(Unclosed)
-
-// Apart from its code, a block of HTML is read like any other lines.
-type HtmlBlock {
-  depth: Size,         // how many containers it's in
-  code: Text? = none,  // the element of code that's open in it
-}
+type Open =
+  | nothing
+  | paragraph(first_line: Size)
+  | fence(Unclosed)
+  // A comment, or an element such as `<pre>` that begins its line. It's read like a fence, whether
+  // or not it's in a block of HTML: all is verbatim up to its closer, even over blank lines.
+  | raw_text(Unclosed)
 
 type Scanner {
   prose_lines: Set<Int>,  // the indexes of lines that are known to define no link
   lines: List<Line> = [],
   containers: List<Container> = [],
   open: Open = :nothing,
-  html: HtmlBlock? = none,
+  html: HtmlBlock? = none,        // the block of HTML that the last line was in
   label_indents: List<Int> = [],  // for each note, the indentation of its label's line
   // For each line that's been looked ahead to, whether it begins inside an inline note.
   wraps: Map<Int, Bool> = Map(),
@@ -44,10 +46,10 @@ type Scanner {
 // What's known of the line that's being read.
 type LineState {
   cursor: Cursor,
-  origin: Cursor,             // where the text of its note begins, or else the line
-  depth: Size = 0,            // how many of the open containers it's in
-  continued_depth: Size = 0,  // how many of those an earlier line began
-  is_raw: Bool = false,       // in fenced code or raw HTML that an earlier line began
+  origin: Cursor,                // where the text of its note begins, or else the line
+  depth: Size = 0,               // how many of the open containers it's in
+  continued_depth: Size = 0,     // how many of those an earlier line began
+  begins_in_code: Bool = false,  // as in `Line`
   note_start: NoteStart? = none,
   list_start: Box<ListStart>? = none,
 }
@@ -62,7 +64,7 @@ fn LineState.new(line: Str) -> LineState {
 fn Scanner.margin(self, state: LineState, content_at: Int) -> Text {
   origin = state.origin
   if state.note_start is none and origin.column % 4 == 0 { return origin.text_until(content_at) }
-  is_in_code = state.is_raw and @open is not :nothing
+  is_in_code = state.begins_in_code and @open is not :nothing
   end = if is_in_code { state.cursor.at } else { state.cursor.content_at() }
   origin.columns_until(end) + origin.line[end..content_at]
 }
@@ -99,46 +101,11 @@ fn Scanner.add(edit self, state: LineState, kind: Kind, content_at: Int) {
     note: innermost_note(@containers),
     note_start: state.note_start,
     list_start: state.list_start,
-    is_raw: state.is_raw,
+    begins_in_code: state.begins_in_code,
   })
 
   @follow_html(state)
 }
-
-// Marks the line that was just added as HTML, and hides its code.
-fn Scanner.mark_html(edit self, edit code: Text?) {
-  edit line = @lines[@lines.size - 1]
-  line.is_html = true
-  prose = html_blocks.hide_code(line.content, edit code)
-  if prose != line.content { line.prose = Box.of(prose) }
-}
-
-// Ends or begins a block of HTML at the line that was just added. A note ends one too, since it
-// leaves a blank line behind.
-fn Scanner.follow_html(edit self, state: LineState) {
-  line = @lines[@lines.size - 1]
-  kind = line.kind
-  is_inside = @is_in_html(state) or kind is :continuation | :row
-  if kind is :blank or line.note_start is not none or not is_inside { @html = none }
-  if kind is :blank | :verbatim { return }
-  starts_html = (kind is :paragraph and html_blocks.is_lone_tag(line.content))
-    or (kind is not :single
-      and state.cursor.indent() < code_indent
-      and html_blocks.starts_block(line.content))
-  var block = @html.take()
-    else if starts_html { HtmlBlock { depth: @containers.size } } else { return }
-  @mark_html(edit block.code)
-
-  // Code runs on into the next line, even from a heading.
-  if block.code is not none and @open is :nothing { @open = :paragraph(@lines.size - 1) }
-  @html = block
-}
-
-fn Scanner.is_in_html(self, state: LineState) -> Bool {
-  @html is some(block) and state.continued_depth >= block.depth
-}
-
-fn Scanner.has_open_code(self) -> Bool { @html is some(block) and block.code is not none }
 
 fn Scanner.close_blocks(edit self, depth: Size) {
   @containers.truncate(depth)
@@ -264,19 +231,17 @@ fn Scanner.open_containers(edit self, edit state: LineState) {
   }
 }
 
-// Adds a line of raw HTML. Whatever follows its closer is prose again.
-fn Scanner.add_html(edit self, state: LineState, closer: Str) {
+// Whatever follows the closer is prose again.
+fn Scanner.add_raw_text(edit self, state: LineState, closer: Str) {
   at = state.cursor.content_at()
-  if state.cursor.content().lower_ascii().bytes.find_bytes(closer) is some(offset) {
-    @open = :nothing
-    @add(state, :single, at + offset + closer.size)
+  offset = state.cursor.content().lower_ascii().bytes.find_bytes(closer)
+    else return @add(state, :verbatim, at)
+  @open = :nothing
+  @add(state, :single, at + offset + closer.size)
 
-    // If it's in no other block of HTML, this one ends with its line.
-    var code: Text? = none
-    if @html is none { @mark_html(edit code) }
-  } else {
-    @add(state, :verbatim, at)
-  }
+  // Outside a block of HTML, the rest of the line is read as a block of its own.
+  var open_code: Text? = none
+  if @html is none { mark_as_html(edit @lines[@lines.size - 1], edit open_code) }
 }
 
 // These are read like a paragraph's lines, but an underline doesn't make a heading of them.
@@ -327,8 +292,8 @@ fn Scanner.start_block(edit self, state: LineState, rest: [Str]) -> Bool {
     }
 
     @close_blocks(state.depth)
-    @open = :html(Unclosed { line_number, closer })
-    @add_html(state, closer)
+    @open = :raw_text(Unclosed { line_number, closer })
+    @add_raw_text(state, closer)
   } else {
     return false
   }
@@ -370,14 +335,6 @@ fn Scanner.continue_paragraph(edit self, state: LineState) {
   @lines[@lines.size - 1].margin = margin
 }
 
-// Whether a block of HTML goes on here after a comment or a `</pre>`, however it's indented.
-fn Scanner.resumes_html(self, state: LineState) -> Bool {
-  @is_in_html(state)
-    and @lines.last() is some(above)
-    and above.kind is :single
-    and markers.hash_level(above.content) is none
-}
-
 // Reads the first of these lines.
 fn Scanner.read_line(edit self, rest: [Str]) {
   var state = LineState(rest[0])
@@ -408,32 +365,32 @@ fn Scanner.read_line(edit self, rest: [Str]) {
 fn Scanner.read_content(edit self, take state: LineState, rest: [Str]) {
   line = state.cursor.line
   if @has_open_code() and @is_in_html(state) and not state.cursor.content().is_empty() {
-    state.is_raw = true
+    state.begins_in_code = true
     return @continue_paragraph(state)
   }
 
-  is_raw = state.depth == @containers.size and @open is :fence(_) | :html(_)
-  state.is_raw = is_raw
-  if not is_raw { @open_containers(edit state) }
+  is_verbatim = state.depth == @containers.size and @open is :fence(_) | :raw_text(_)
+  state.begins_in_code = is_verbatim
+  if not is_verbatim { @open_containers(edit state) }
   at = state.cursor.content_at()
   is_indented = state.cursor.indent() >= code_indent
   leaves_container = not is_indented and stays_out_of(@containers[state.depth..], line[at..])
   if at == line.size {
-    if not is_raw { @close_blocks(state.depth) }
+    if not is_verbatim { @close_blocks(state.depth) }
     is_bare_marker =
       state.depth > state.continued_depth and @containers.last() is some(:quote | :item(_, _))
     @add(state, if is_bare_marker { :verbatim } else { :blank }, at)
-  } else if is_raw and @open is :fence(fence) {
+  } else if is_verbatim and @open is :fence(fence) {
     if not is_indented and markers.closes_fence(line[at..], fence.closer) { @open = :nothing }
     @add(state, :verbatim, at)
-  } else if is_raw and @open is :html(html) {
-    @add_html(state, html.closer)
+  } else if is_verbatim and @open is :raw_text(raw) {
+    @add_raw_text(state, raw.closer)
   } else if not is_indented and @start_block(state, rest) {
     return
   } else if @open is :paragraph(_) and not leaves_container {
     @continue_paragraph(state)
   } else {
-    is_code = is_indented and not @resumes_html(state)
+    is_code = is_indented and not @follows_raw_text_in_html(state)
     @close_blocks(state.depth)
     if not is_code { @open = :paragraph(@lines.size) }
     @add(state, if is_code { :verbatim } else { :paragraph }, at)
@@ -508,7 +465,7 @@ pub fn scan(text: Str, prose_lines: Set<Int> = Set(), known_openers: List<Bool>?
 
   // Inside a container, a block ends when the container does, so it needs no closer.
   unclosed: Unclosed? = match scanner.open {
-    :fence(block) | :html(block) if scanner.containers.is_empty() => block
+    :fence(block) | :raw_text(block) if scanner.containers.is_empty() => block
     else => none
   }
 

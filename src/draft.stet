@@ -197,7 +197,7 @@ fn Reader.collector(self, note: Size?) -> edit Collector {
 fn is_unused_marker(line: Line) -> Bool {
   line.kind is :single
     and line.note is none
-    and not line.is_raw
+    and not line.begins_in_code
     and line.margin == unused_marker
     and line.content.is_blank()
 }

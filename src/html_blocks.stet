@@ -12,29 +12,42 @@ const block_elements = """
   section summary table tbody td tfoot th thead title tr track ul
   """
 
-const name_enders = ascii_set(" \t>")
+const name_bytes = ascii_set_where(byte => byte.is_letter() or byte.is_digit() or byte == '-')
 
-// The element's name, if the text begins with this opener of a tag.
-fn element_name(text: Str, opener: Str) -> Text? {
+// If the text begins with this opener of a tag, such as `</`, returns the name after it, in lower
+// case, and the rest of the text.
+fn cut_name(text: Str, opener: Str) -> (Text, Str)? {
   rest = try text.strip_prefix(opener)
-  rest[..rest.bytes.find_in(name_enders) else rest.size].lower_ascii()
+  end = rest.bytes.skip(0, name_bytes)
+  (rest[..end].lower_ascii(), rest[end..])
 }
 
-// Returns what ends the HTML, if the text begins a comment or an element that isn't Markdown
-// inside.
+// Whether this text can follow a name. The three functions below differ over a slash there, since
+// each follows its own rule of CommonMark or HTML.
+fn ends_name(rest: Str) -> Bool { rest.get(0) is none | some(' ' | '\t' | '>') }
+
+// Returns what ends the raw text, if this begins a comment or an element that isn't Markdown
+// inside. CommonMark allows no slash here, so `<pre/>` doesn't hide the lines below it.
 pub fn raw_closer(text: Str) -> Text? {
   if text.starts_with("<!--") { return "-->" }
-  name = try element_name(text, "<")
-  if raw_elements.words().has(name) { "</{name}>" } else { none }
+  (name, rest) = try cut_name(text, "<")
+  if ends_name(rest) and raw_elements.words().has(name) { "</{name}>" } else { none }
 }
 
-// Whether the text begins any other HTML that can't be part of a paragraph.
+// Whether the text begins any other HTML that can't be part of a paragraph. CommonMark allows a
+// slash here, as in `<hr/>`.
 pub fn starts_block(text: Str) -> Bool {
-  name = element_name(text, "</") else element_name(text, "<") else return false
-  block_elements.words().has(name.trim_suffix("/"))
+  (name, rest) = cut_name(text, "</") else cut_name(text, "<") else return false
+  (ends_name(rest.trim_prefix("/")) and block_elements.words().has(name))
     or text.starts_with("<?")
     or text.starts_with("<![CDATA[")
     or (text.starts_with("<!") and text.get(2) is some(byte) and byte.is_letter())
+}
+
+// The tag's name as a browser reads it, which any slash ends.
+fn tag_name(text: Str, opener: Str) -> Text? {
+  (name, rest) = try cut_name(text, opener)
+  if ends_name(rest) or rest.starts_with("/") { name } else { none }
 }
 
 const tag_bytes = ascii_set_where(byte => {
@@ -54,19 +67,6 @@ pub fn tag_size(text: [u8]) -> Int? {
     if byte == '>' { return at + 1 }
     if byte is not '"' | '\'' or text[at - 1] != '=' { return none }
     at += 2 + try text[at + 1..].find(byte)
-  }
-}
-
-const name_bytes = ascii_set_where(byte => byte.is_letter() or byte.is_digit() or byte == '-')
-
-// The name of the tag that begins with this opener, such as `</`, unless it's no tag's name.
-fn tag_name(text: Str, opener: Str) -> Text? {
-  rest = try text.strip_prefix(opener)
-  end = rest.bytes.skip(0, name_bytes)
-  if rest.get(end) is none | some(' ' | '\t' | '>' | '/') {
-    rest[..end].lower_ascii()
-  } else {
-    none
   }
 }
 

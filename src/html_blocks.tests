@@ -116,6 +116,12 @@ test "no other element hides a reference" {
   expect with_mentions("<div>{tag}^[b]").document == "<div>{tag}[^1]\n\n[^1]: b\n"
 }
 
+test "each of the rules for a tag's name has its own answer to a slash" {
+  expect raw_closer("<PRE a>") == "</pre>" and raw_closer("<pre/>") is none
+  expect starts_block("<hr/>") and not starts_block("<hr/a>")
+  expect tag_name("<code/a>", "<") == "code" and tag_name("<code:a>", "<") is none
+}
+
 test "a note doesn't take along the closing tag below it" {
   expect tidied("<details>\n\na[^x]\n\n[^x]: b\n</details>\n\nc")
     == "<details>\n\na[^1]\n\n</details>\n\nc\n\n[^1]: b\n"

@@ -36,7 +36,9 @@ pub data Line {
   list_start: Box<ListStart>? = none,
   list_risk: ListRisk = :safe,
   heading_level: Int? = none,  // on the first line of a heading that's in no quote, list or note
-  is_raw: Bool,  // in fenced code or raw HTML that an earlier line began
+  // An earlier line opened a fence, a comment or an element such as `<pre>` or `<code>`, which
+  // hides the start of this one.
+  begins_in_code: Bool,
   is_html: Bool = false,  // in a block of HTML
   prose: Box<Text>? = none,  // its content with spaces in place of that block's code, if it has any
   is_metadata: Bool = false,  // in YAML front matter
