@@ -11,7 +11,7 @@ import ./links
 import ./markers
 import ./spans
 
-part blocks_html
+part blocks_colons, blocks_html
 
 // A code block or a comment that's still open at the end of the file.
 pub data Unclosed { line_number: Int, closer: Text }
@@ -32,15 +32,13 @@ type Open =
   | raw_text(Unclosed)
 
 type Scanner {
-  prose_lines: Set<Int>,  // the indexes of lines that are known to define no link
+  prose_lines: Set<Int> = Set(),  // the indexes of lines that are known to define no link
   lines: List<Line> = [],
   containers: List<Container> = [],
   open: Open = :nothing,
   html: HtmlBlock? = none,        // the block of HTML that the last line was in
   label_indents: List<Int> = [],  // for each note, the indentation of its label's line
-  // For each line that's been looked ahead to, whether it begins inside an inline note.
-  wraps: Map<Int, Bool> = Map(),
-  is_looking_ahead: Bool = false,  // If so, no colon ends a paragraph.
+  look_ahead: LookAhead = LookAhead {},
 }
 
 // What's known of the line that's being read.
@@ -130,66 +128,6 @@ fn Scanner.list_start(self, state: LineState, marker: Str) -> Box<ListStart>? {
     marks: marks_of(@containers[..state.depth]) + mark,
     margin: state.origin.columns_until(state.cursor.at),
   })
-}
-
-// Finds which lines of the open paragraph would begin inside an inline note, if no colon ended it.
-// `rest` is the lines that are still to be read.
-fn Scanner.look_ahead(edit self, first_line: Size, rest: [Str]) {
-  var ahead = Scanner {
-    prose_lines: Set(),
-    lines: copy @lines[first_line..],
-    containers: copy @containers,
-    open: :paragraph(0),
-    html: copy @html,
-    is_looking_ahead: true,
-  }
-
-  for at in 0..rest.size {
-    ahead.read_line(rest[at..])
-    if ahead.lines[ahead.lines.size - 1].kind is not :continuation { break }
-  }
-
-  paragraph = first_block(ahead.lines)
-  marks = spans.scan(joined_prose(paragraph)).marks
-  var unread = marks[..], line_start = 0, note_end = 0
-  for index, line in paragraph {
-    while unread is [mark, ..] and mark.start < line_start {
-      note_end = max(note_end, mark.note_end else 0)
-      unread = unread[1..]
-    }
-
-    @wraps[first_line + index] = line_start < note_end
-    line_start += line.content.size + 1
-  }
-}
-
-// Whether the colon that begins this line goes on with the open paragraph, and begins no
-// definition.
-fn Scanner.is_colon_prose(edit self, state: LineState, first_line: Size, rest: [Str]) -> Bool {
-  is_bare = not markers.can_interrupt_paragraph(state.cursor.content(), ":")
-  if is_bare and (@is_in_paragraph(state) or innermost_note(@containers) is not none) {
-    return true
-  }
-
-  if @is_looking_ahead { return true }
-  if not @wraps.has(@lines.size)
-      and @lines[@lines.size - 1].kind is not :row
-      and @lines[first_line..].any(line => line.content.contains("^[")) {
-    @look_ahead(first_line, rest)
-  }
-
-  @wraps.get(@lines.size) == true
-}
-
-// A note that's wrapped before a colon reads as if that line were indented with it, unless the line
-// is the next definition of a list that the note is in.
-fn Scanner.enter_wrapped_note(self, edit state: LineState) {
-  left_out = @containers[state.depth..]
-  if left_out.first() is some(:item(_, ':')) { return }
-  state.depth += 1 + (left_out.find_last_where(container => container is :note(_)) else return)
-  state.continued_depth = state.depth
-  state.cursor.advance(state.cursor.indent())
-  state.origin = state.cursor
 }
 
 // Opens the quotes, list items and note that begin on this line.
@@ -335,9 +273,11 @@ fn Scanner.continue_paragraph(edit self, state: LineState) {
   @lines[@lines.size - 1].margin = margin
 }
 
-// Reads the first of these lines.
-fn Scanner.read_line(edit self, rest: [Str]) {
-  var state = LineState(rest[0])
+// Begins on a line, by moving past the margins of the open containers that it stays in.
+fn Scanner.enter_containers(self, line: Str) -> LineState {
+  from line
+
+  var state = LineState(line)
   for container in @containers {
     ends_empty_item = state.depth == @containers.size - 1
       and @lines[@lines.size - 1].nesting.is_empty_item
@@ -348,17 +288,13 @@ fn Scanner.read_line(edit self, rest: [Str]) {
   }
 
   state.continued_depth = state.depth
-  if @open is :paragraph(first)
-      and markers.list_marker(state.cursor.content()) == ":"
-      and state.cursor.indent() < code_indent {
-    if not @has_open_code() and @is_colon_prose(state, first, rest) {
-      return @continue_paragraph(state)
-    }
+  state
+}
 
-    @enter_wrapped_note(edit state)
-  }
-
-  @read_content(state, rest)
+// Reads the first of these lines.
+fn Scanner.read_line(edit self, rest: [Str]) {
+  state = @enter_containers(rest[0])
+  if @is_colon_line(state) { @read_colon_line(state, rest) } else { @read_content(state, rest) }
 }
 
 // Reads the rest of a line, from inside the containers that it's known to be in.
