@@ -1,5 +1,6 @@
 // Finds Markdown's block structure, as far as notes need it: which lines are prose and which are
-// code, where the headings are, and which lines belong to a note.
+// code, where the headings are, and which lines belong to a note. A scanner reads a line at a
+// time: it enters the containers that are open, opens any new ones, and then reads what's left.
 import ./columns { Cursor, code_indent, indentation }
 import ./containers { Container, Nesting, innermost_note, marks_of, stays_out_of }
 import ./front_matter
@@ -11,7 +12,7 @@ import ./links
 import ./markers
 import ./spans
 
-part blocks_colons, blocks_html
+part blocks_colons, blocks_front_matter, blocks_html
 
 // A code block or a comment that's still open at the end of the file.
 pub data Unclosed { line_number: Int, closer: Text }
@@ -32,13 +33,14 @@ type Open =
   | raw_text(Unclosed)
 
 type Scanner {
-  prose_lines: Set<Int> = Set(),  // the indexes of lines that are known to define no link
   lines: List<Line> = [],
   containers: List<Container> = [],
   open: Open = :nothing,
-  html: HtmlBlock? = none,        // the block of HTML that the last line was in
-  label_indents: List<Int> = [],  // for each note, the indentation of its label's line
+  html: HtmlBlock? = none,  // the block of HTML that the last line was in
   look_ahead: LookAhead = LookAhead {},
+  label_indents: List<Int> = [],  // for each note, the indentation of its label's line
+  openers: List<Bool> = [],       // as in `Blocks`
+  prose_lines: Set<Int> = Set(),  // as in `scan_before_escapes`
 }
 
 // What's known of the line that's being read.
@@ -48,6 +50,8 @@ type LineState {
   depth: Size = 0,               // how many of the open containers it's in
   continued_depth: Size = 0,     // how many of those an earlier line began
   begins_in_code: Bool = false,  // as in `Line`
+  // After a list marker, YAML's dash or a label, `[^a]:` is a reference and a colon.
+  can_start_note: Bool = true,
   note_start: NoteStart? = none,
   list_start: Box<ListStart>? = none,
 }
@@ -130,39 +134,44 @@ fn Scanner.list_start(self, state: LineState, marker: Str) -> Box<ListStart>? {
   })
 }
 
+fn Scanner.open_note(edit self, edit state: LineState, label: Str) {
+  state.note_start = NoteStart {
+    label,
+    parent: innermost_note(@containers[..state.depth]),
+    margin: state.origin.text_until(state.cursor.at),
+  }
+
+  state.cursor.advance(state.cursor.indent() + label.size + "[^]:".size)
+  state.cursor.advance(state.cursor.indent())
+  state.origin = state.cursor
+  state.can_start_note = false
+  @open_container(edit state, :note(@label_indents.size))
+  @label_indents.push(indentation(state.cursor.line))
+}
+
+fn Scanner.open_item(edit self, edit state: LineState, marker: Str) {
+  if state.depth == state.continued_depth { state.list_start = @list_start(state, marker) }
+  width = state.cursor.indent() + marker.size
+  state.cursor.advance(width)
+  gap = state.cursor.indent()
+  padding = if gap > code_indent or state.cursor.content().is_empty() { 1 } else { gap }
+  state.cursor.advance(padding)
+  state.can_start_note = false
+  @open_container(edit state, :item(width + padding, marker[marker.size - 1]))
+}
+
 // Opens the quotes, list items and note that begin on this line.
 fn Scanner.open_containers(edit self, edit state: LineState) {
-  // After a list marker, YAML's dash or a label, `[^a]:` is a reference and a colon.
-  var can_start_note = not state.cursor.line[..state.cursor.at].has('-')
   while state.cursor.indent() < code_indent {
-    indent = state.cursor.indent()
     content = state.cursor.content()
     if Container.quote.enter(edit state.cursor) {
       @open_container(edit state, :quote)
-    } else if can_start_note and markers.note_label(content) is some(label) {
-      state.note_start = NoteStart {
-        label,
-        parent: innermost_note(@containers[..state.depth]),
-        margin: state.origin.text_until(state.cursor.at),
-      }
-
-      state.cursor.advance(indent + label.size + "[^]:".size)
-      state.cursor.advance(state.cursor.indent())
-      state.origin = state.cursor
-      @open_container(edit state, :note(@label_indents.size))
-      @label_indents.push(indentation(state.cursor.line))
-      can_start_note = false
+    } else if state.can_start_note and markers.note_label(content) is some(label) {
+      @open_note(edit state, label)
     } else if markers.list_marker(content) is some(marker)
         and not markers.is_rule(content)
         and (not @is_in_paragraph(state) or markers.can_interrupt_paragraph(content, marker)) {
-      if state.depth == state.continued_depth { state.list_start = @list_start(state, marker) }
-
-      state.cursor.advance(indent + marker.size)
-      gap = state.cursor.indent()
-      padding = if gap > code_indent or state.cursor.content().is_empty() { 1 } else { gap }
-      state.cursor.advance(padding)
-      @open_container(edit state, :item(indent + marker.size + padding, marker[marker.size - 1]))
-      can_start_note = false
+      @open_item(edit state, marker)
     } else {
       return
     }
@@ -333,77 +342,35 @@ fn Scanner.read_content(edit self, take state: LineState, rest: [Str]) {
   }
 }
 
-// A value is a container, much like a list item whose marker is its key.
-fn Scanner.read_value(edit self, value: front_matter.Value) {
-  var state = LineState(value.lines[0])
-  @open_container(edit state, :value(value.indent))
-  if value.first_column is some(column) {
-    state.cursor.advance(column)
-    @read_content(state, value.lines)
-  } else {
-    @add(state, :single, state.cursor.content_at())
-  }
-
-  for at in 1..value.lines.size {
-    line = value.lines[at]
-
-    // A note ends before any line that's indented less than its label.
-    ended = @containers.find_where(container => {
-      container is :note(index) and indentation(line) < @label_indents[index]
-    })
-
-    if ended is some(depth) and not line.is_blank() { @close_blocks(depth) }
-    @read_line(value.lines[at..])
-  }
-}
-
-fn Scanner.add_delimiter(edit self, line: Str) {
-  @close_blocks(0)
-  @html = none
-  @add(LineState(line), :verbatim, 0)
-}
-
-fn Scanner.read_metadata(edit self, lines: [Str]) {
-  start = @lines.size
-  @add_delimiter(lines[0])
-  for value in front_matter.values(lines[1..lines.size - 1]) { @read_value(value) }
-  @add_delimiter(lines[lines.size - 1])
-  for edit line in @lines[start..] { line.is_metadata = true }
-}
-
-// `known_openers` says where the front matter is, if that isn't to be judged by its looks.
-pub fn scan(text: Str, prose_lines: Set<Int> = Set(), known_openers: List<Bool>? = none) -> Blocks {
+fn Scanner.read_all(take self, text: Str, known_openers: List<Bool>?) -> Blocks {
   // This drops a byte-order mark. A file that was converted to CR LF twice has extra CRs.
   lines = text.lines().map(line => line.trim_end_chars("\r"))
-  var scanner = Scanner { prose_lines }, openers = List<Bool>()
-  while scanner.lines.size < lines.size {
-    rest = lines[scanner.lines.size..]
-    var metadata_size: Int? = none
+  while @lines.size < lines.size {
+    rest = lines[@lines.size..]
     if front_matter.is_opener(rest[0]) {
-      metadata_size = match known_openers {
-        _ if scanner.open is not :nothing => none
-        some(known) => if known.get(openers.size) == true {
-          front_matter.closed_size(rest)
-        } else {
-          none
-        }
-        none => front_matter.size(rest, is_top_of_file: scanner.lines.is_empty())
-      }
-
-      openers.push(metadata_size is not none)
-    }
-
-    match metadata_size {
-      some(size) => scanner.read_metadata(rest[..size])
-      none => scanner.read_line(rest)
+      @read_opener(rest, known_openers)
+    } else {
+      @read_line(rest)
     }
   }
 
   // Inside a container, a block ends when the container does, so it needs no closer.
-  unclosed: Unclosed? = match scanner.open {
-    :fence(block) | :raw_text(block) if scanner.containers.is_empty() => block
+  unclosed: Unclosed? = match @open {
+    :fence(block) | :raw_text(block) if @containers.is_empty() => block
     else => none
   }
 
-  Blocks { lines: take scanner.lines, unclosed, openers }
+  Blocks { lines: take @lines, unclosed, openers: take @openers }
+}
+
+// `known_openers` says where the front matter is, if that isn't to be judged by its looks.
+pub fn scan(text: Str, known_openers: List<Bool>? = none) -> Blocks {
+  Scanner {}.read_all(text, known_openers)
+}
+
+// Scans the writer's text as it will read once it has its escapes. The `prose_lines`, which count
+// from 0, may look like links' definitions now, but won't be. That matters because a `===` below
+// prose ends its paragraph, while one below a definition doesn't.
+pub fn scan_before_escapes(text: Str, prose_lines: Set<Int>) -> List<Line> {
+  Scanner { prose_lines }.read_all(text, known_openers: none).lines
 }

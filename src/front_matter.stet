@@ -7,6 +7,7 @@ pub data Value {
   lines: [Str],
   first_column: Int?,  // where to read its first line from, unless its text begins below that
   indent: Int,         // the indentation that its other lines share
+  has_dash: Bool,      // Its first line begins an item of a list.
 }
 
 pub fn is_opener(line: Str) -> Bool { line.trim_end() == "---" }
@@ -90,6 +91,7 @@ pub fn size(lines: [Str], is_top_of_file: Bool) -> Int? {
 type Entry {
   column: Int,   // past its indentation and its lists' dashes
   holder: Int?,  // the column of its key, or else of its last dash
+  has_dash: Bool,
   start: Start,
 }
 
@@ -102,11 +104,13 @@ fn entry(line: Str) -> Entry {
 
   lead = line[..at].replace("-", " ")
   column = indentation(lead)
+  has_dash = dash is not none
   match cut_key(line[at..]) {
-    some((_, value)) => Entry { column, holder: column, start: start_of(value) }
+    some((_, value)) => Entry { column, holder: column, has_dash, start: start_of(value) }
     none => Entry {
       column,
       holder: dash.map(end => indentation(lead[..end])),
+      has_dash,
       start: start_of(line[at..]),
     }
   }
@@ -137,6 +141,7 @@ pub fn values(lines: [Str]) -> List<Value> {
       lines: rest[..count],
       first_column: if first.start is :text { first.column } else { none },
       indent: shared.map(next => indentation(next)).min() else first.column,
+      has_dash: first.has_dash,
     })
 
     rest = rest[count..]

@@ -29,7 +29,7 @@ pub fn unwrapped(paragraph: Str) -> Text {
 // as `[Smith]: Yes[^1]` would. The lines are counted from 0.
 pub fn escape_definitions(text: Str, prose_lines: Set<Int>) -> Text {
   if prose_lines.is_empty() or not text.contains("]:") { return text }
-  lines = blocks.scan(text, prose_lines).lines
+  lines = blocks.scan_before_escapes(text, prose_lines)
   var escaped = text.split('\n').map(line => "{line}")
   for first, line in lines {
     if line.kind is not :paragraph { continue }
