@@ -178,7 +178,7 @@ test "code stays code, though the joined files look like front matter" {
 
 test "code isn't made to look like front matter if tidying again would then change a mention" {
   texts: List<Text> = ["---\nk: v", "    [^2]\n---\n\na[^1] b[^2] note 2\n\n[^1]: A\n[^2]: B"]
-  expect outcome_of(texts, Layout { renumbers_mentions: true }) fails read_back.Misread { .. }
+  expect outcome_of(texts, Layout {}, renumbers_mentions: true) fails read_back.Misread { .. }
 }
 
 test "front matter is found though its first key has a space" {

@@ -3,11 +3,12 @@ import random
 import ./draft
 import ./essay { Essay }
 import ./spans { MentionSearch }
-import ./tidy { Outcome, Source }
+import ./tidy { Outcome, Settings, Source }
 import ./writer { Layout, Placement }
 
-pub fn outcome_of(texts: [Text], layout: Layout) -> Outcome {
-  tidy.tidy(texts.map(text => Source { name: "in.md", text }), layout)
+pub fn outcome_of(texts: [Text], layout: Layout, renumbers_mentions: Bool = false) -> Outcome {
+  sources = texts.map(text => Source { name: "in.md", text })
+  tidy.tidy(sources, Settings { layout, renumbers_mentions })
 }
 
 pub fn tidied_files(texts: [Text], placement: Placement = :end) -> Text {
@@ -17,7 +18,7 @@ pub fn tidied_files(texts: [Text], placement: Placement = :end) -> Text {
 pub fn tidied(text: Text, placement: Placement = :end) -> Text { tidied_files([text], placement) }
 
 pub fn with_mentions(text: Text, placement: Placement = :end) -> Outcome {
-  outcome_of([text], Layout { placement, renumbers_mentions: true })
+  outcome_of([text], Layout { placement }, renumbers_mentions: true)
 }
 
 pub fn essay_of(texts: [Str], search: MentionSearch? = none) -> Essay {

@@ -2,7 +2,7 @@
 // these tests can catch a mistake in the program's reader, which the read-back check would share.
 import random
 import ./helpers { jumbled, outcome_of, pick, tidied, with_mentions }
-import ./tidy { Source }
+import ./tidy { Settings, Source }
 import ./writer { Layout, Placement }
 
 // None of these can make a note or a reference.
@@ -110,7 +110,7 @@ test "jumbled references lead to their own file's note with that label" (
   placement: Placement,
 ) {
   essay = tagged_essay(seed)
-  document = tidy.tidy(essay.sources, Layout { placement }).document
+  document = tidy.tidy(essay.sources, Settings { layout: Layout { placement } }).document
   for tag in essay.tags {
     if tag.role is not :reference { continue }
     before = document.cut_text(tag.text()).0
@@ -131,8 +131,8 @@ test "jumbled references lead to their own file's note with that label" (
   }
 }
 
-test "jumbled notes are numbered in order of first use" (seed: u32, layout: Layout) {
-  document = tidy.tidy(tagged_essay(seed).sources, layout).document
+test "jumbled notes are numbered in order of first use" (seed: u32, settings: Settings) {
+  document = tidy.tidy(tagged_essay(seed).sources, settings).document
   var cited = List<Int>(), written = List<Int>()
   for part in document.split_text("[^") {
     (label, some(rest)) = part.cut(']') else continue
@@ -153,7 +153,7 @@ test "no jumbled note is lost or written twice, or goes inline with two paragrap
   placement: Placement,
 ) {
   essay = tagged_essay(seed)
-  document = tidy.tidy(essay.sources, Layout { placement }).document
+  document = tidy.tidy(essay.sources, Settings { layout: Layout { placement } }).document
   for tag in essay.tags {
     expect document.count(tag.text()) == 1
     if tag.role is :later_paragraph {
@@ -243,14 +243,14 @@ test "a jumbled document that's written without its unused notes keeps its menti
   seed: u32,
   placement: Placement,
 ) {
-  layout = Layout { placement, renumbers_mentions: true, unused_file: "cut.md" }
+  layout = Layout { placement, unused_file: "cut.md" }
   source = mentioning_essay(seed) + ["", "[^cut]: [^7]\n", "[^cut]: note 8\n"][Int(seed) % 3]
   whole = with_mentions(source, placement).document
   before = whole.cut_text("<!-- Unused notes -->\n")
   kept = if before.1 is none { before.0 } else { before.0.trim_suffix("\n") }
   is_stable =
     not with_mentions(kept, placement).report.any(line => line.contains("renumbered mention"))
-  once = outcome_of([source], layout) catch _ {
+  once = outcome_of([source], layout, renumbers_mentions: true) catch _ {
     expect not is_stable
     return
   }

@@ -1,7 +1,7 @@
 import random
 import ./helpers { outcome_of, pick, tidied, tidied_files }
 import ./read_back
-import ./tidy { Source }
+import ./tidy { Settings, Source }
 import ./writer { Layout, Placement }
 
 // Each row has the ways to write one name, or one address.
@@ -37,6 +37,7 @@ table Setting  | template: Str        | margin: Str | defines: Bool {
 test "just the definitions that differ from the first of their name are listed" (
   seed: u32,
   layout: Layout,
+  renumbers_mentions: Bool,
 ) {
   var rng = random.new(seed), sources = List<Source>(), expected = List<Text>()
   var firsts = Map<Int, (Int, Text)>()
@@ -65,7 +66,8 @@ test "just the definitions that differ from the first of their name are listed" 
   }
 
   // A `[name]` that defines nothing may be a link, and then an unused note can't take its address.
-  outcome = tidy.tidy(sources, Layout { ..layout, unused_file: none })
+  settings = Settings { layout: Layout { ..layout, unused_file: none }, renumbers_mentions }
+  outcome = tidy.tidy(sources, settings)
   listed = outcome.report.filter(line => line.split_text(": ").get(1) == "repeated link")
   expect listed == expected
   expect outcome.has_faults == not expected.is_empty()

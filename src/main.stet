@@ -1,7 +1,7 @@
 // The command: reads the files, and writes the tidied document.
 import cli
 import io
-import ./tidy { Outcome, Source }
+import ./tidy { Outcome, Settings, Source }
 import ./writer { HeadingLevel, Layout, Placement }
 
 // No file is ever changed but those that the document and the unused notes are saved to.
@@ -60,6 +60,13 @@ type Files = List<cli.FileOrDash> where it.size > 0
 
 Options is cli.Cli {
   files as "FILE", out as "-o --out FILE", unused as "--unused FILE", place as "-p --place"
+}
+
+fn Options.settings(self) -> Settings {
+  var layout = Layout { placement: @place }
+  if @section_level is some(level) { layout.section_level = level }
+  if @unused is some(file) { layout.unused_file = file.text() }
+  Settings { layout, renumbers_mentions: @mentions }
 }
 
 // How a file of unused notes begins, unless it's empty.
@@ -220,10 +227,7 @@ fn main() -> u8 {
     }
   }
 
-  var layout = Layout { placement: options.place, renumbers_mentions: options.mentions }
-  if options.section_level is some(level) { layout.section_level = level }
   if options.unused is some(file) {
-    layout.unused_file = file.text()
     refuse_draft(file) catch e {
       refusal: LogLine = "nothing was written, as {file.text()} doesn't look like unused notes"
       return io.report(exit_bad_input, match e.cause {
@@ -233,7 +237,7 @@ fn main() -> u8 {
     }
   }
 
-  outcome = tidy.tidy(sources, layout) catch e {
+  outcome = tidy.tidy(sources, options.settings()) catch e {
     return io.report(
       exit_not_written,
       "footnote-tidier: nothing was written, as moving the notes would change how this reads: {e.near}",

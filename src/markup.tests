@@ -142,14 +142,18 @@ fn in_place(text: Str, start: Str, margin: Str) -> Text {
   start + indented(text, margin)[margin.size..] + closer
 }
 
-test "a wrapped note moves just as it does if its lines are indented" (seed: u32, layout: Layout) {
+test "a wrapped note moves just as it does if its lines are indented" (
+  seed: u32,
+  layout: Layout,
+  renumbers_mentions: Bool,
+) {
   var rng = random.new(seed)
   (start, margin) = places[rng.below(places.size)]
   lines = draw(edit rng, wrapped_words.map(word => "\n%{word}"), 4)
   later = ["", "\n\n    c[^y]"][rng.below(2)]
   text = "a{["", "[^x]"][rng.below(2)]}\n\n[^x]: n{lines}{later}\n\nz\n\n[^y]: o"
   [wrapped, in_full] = ["", "    "].map(indent => {
-    outcome_of([in_place(text.replace("%", indent), start, margin)], layout)
+    outcome_of([in_place(text.replace("%", indent), start, margin)], layout, renumbers_mentions)
   }) else panic("there are two")
 
   expect wrapped == in_full

@@ -1,8 +1,7 @@
 // A plain model of the whole job, built from the rules in README.md and NOTES.md. It works on an
 // essay's structure, so it never has to read Markdown, and it shares no code with the program.
 import random
-import ./tidy { Source }
-import ./writer { Layout }
+import ./tidy { Settings, Source }
 
 // With so few labels, files clash, labels repeat and notes cite each other. Two of them look like
 // new numbers, and three differ only in case.
@@ -260,9 +259,9 @@ fn Model.mentions(self) -> List<Mention> {
   })
 }
 
-pub fn Model.has_faults(self, layout: Layout) -> Bool {
+pub fn Model.has_faults(self, settings: Settings) -> Bool {
   @notes.any((name, note) => note.origin is :missing or @first_with_label(name) != name)
-    or @findings(layout).any(finding => finding.split_text(": ").get(1) == "lost mention")
+    or @findings(settings).any(finding => finding.split_text(": ").get(1) == "lost mention")
 }
 
 // The first note in this one's file that has the very same label.
@@ -294,7 +293,7 @@ fn Model.obstacle(self, name: Text) -> Text? {
 
 type Page {
   model: read Model,
-  layout: Layout,
+  settings: Settings,
   spare: Map<Text, Text> = Map(),  // the labels of unused and missing notes
   mentioned: List<Text>,
   numbers: Map<Text, Int>,  // as an earlier page had them, since a mention can look ahead
@@ -335,7 +334,7 @@ fn Page.renumber(self, mention: Mention) -> Text? {
 }
 
 fn Page.show_mention(self, mention: Mention, is_inline: Bool) -> Text {
-  new = if @layout.renumbers_mentions { @renumber(mention) } else { none }
+  new = if @settings.renumbers_mentions { @renumber(mention) } else { none }
   text = (new else "{mention.saying.template}").replace("~", mention.wrap)
   begins_list = new == "fn.~1" and mention.wrap.has('\n') and not is_inline
   if begins_list { "{text}\\" } else { text }
@@ -363,7 +362,7 @@ fn Page.show_link(edit self, name: Text, is_in_unused: Bool) -> Text {
   note = copy @model.notes[name]
   if is_in_unused and note.origin is :aside { return "^[{@show(note.passage)}]" }
   if @spare.get(name) is some(label) { return "[^{label}]" }
-  if @layout.placement is :inline and @obstacle(name) is none {
+  if @settings.layout.placement is :inline and @obstacle(name) is none {
     return "^[{joined(@show(note.passage, is_inline: true))}]"
   }
 
@@ -385,10 +384,15 @@ fn Page.add_numbered_notes(edit self) {
   }
 }
 
-fn Model.page_with(self, layout: Layout, mentioned: List<Text>, numbers: Map<Text, Int>) -> Page {
+fn Model.page_with(
+  self,
+  settings: Settings,
+  mentioned: List<Text>,
+  numbers: Map<Text, Int>,
+) -> Page {
   from self
 
-  var page = Page { model: self, layout, mentioned, numbers }
+  var page = Page { model: self, settings, mentioned, numbers }
   unused = @unused()
   for name, note in @notes {
     if unused.has(name) { page.set_spare(name, "unused-") }
@@ -396,8 +400,8 @@ fn Model.page_with(self, layout: Layout, mentioned: List<Text>, numbers: Map<Tex
   }
 
   for passage in @body {
-    ends_section = passage.form.level is some(level) and level <= layout.section_level
-    if ends_section and layout.placement is :section { page.add_numbered_notes() }
+    ends_section = passage.form.level is some(level) and level <= settings.layout.section_level
+    if ends_section and settings.layout.placement is :section { page.add_numbered_notes() }
     text = page.show(passage)
     page.paragraphs.push(text)
   }
@@ -410,24 +414,24 @@ fn Model.page_with(self, layout: Layout, mentioned: List<Text>, numbers: Map<Tex
 }
 
 // The page on which these mentions' notes keep numbers.
-fn Model.page_naming(self, layout: Layout, mentions: [Mention]) -> Page {
+fn Model.page_naming(self, settings: Settings, mentions: [Mention]) -> Page {
   from self
 
   mentioned = mentions.flat_map(mention => copy mention.names)
   var numbers = Map<Text, Int>()
-  for index, name in @page_with(layout, mentioned, Map()).numbered { numbers[name] = index + 1 }
-  @page_with(layout, mentioned, numbers)
+  for index, name in @page_with(settings, mentioned, Map()).numbered { numbers[name] = index + 1 }
+  @page_with(settings, mentioned, numbers)
 }
 
-fn Model.page(self, layout: Layout) -> Page {
-  if not layout.renumbers_mentions { return @page_naming(layout, []) }
+fn Model.page(self, settings: Settings) -> Page {
+  if not settings.renumbers_mentions { return @page_naming(settings, []) }
   unused = @unused()
   found = @mentions().filter(mention => {
     mention.names.all(name => @notes.has(name) and not unused.has(name))
   })
 
-  hopeful = @page_naming(layout, found)
-  @page_naming(layout, found.filter(mention => hopeful.renumber(mention) is not none))
+  hopeful = @page_naming(settings, found)
+  @page_naming(settings, found.filter(mention => hopeful.renumber(mention) is not none))
 }
 
 // A lost mention keeps its numbers, so in the document it names whichever notes now have them.
@@ -444,9 +448,9 @@ fn Page.reread(self, take passage: Passage) -> Passage {
 }
 
 // Whether a mention would change if the document were tidied again, without its unused notes.
-pub fn Model.is_refused(self, layout: Layout) -> Bool {
-  if layout.unused_file is none or not layout.renumbers_mentions { return false }
-  page = @page(layout)
+pub fn Model.is_refused(self, settings: Settings) -> Bool {
+  if settings.layout.unused_file is none or not settings.renumbers_mentions { return false }
+  page = @page(settings)
   unused = @unused()
   var kept = Model { can_wrap: @can_wrap, body: @body.map(passage => page.reread(passage)) }
   for name, note in @notes {
@@ -455,24 +459,28 @@ pub fn Model.is_refused(self, layout: Layout) -> Bool {
     }
   }
 
-  again = kept.page(layout)
+  again = kept.page(settings)
   kept.mentions()
     .any(mention => again.renumber(mention) is some(new) and page.renumber(mention) != new)
 }
 
 fn file_of(paragraphs: [Text]) -> Text { paragraphs.map(text => "{text}\n").join("\n") }
 
-pub fn Model.document(self, layout: Layout) -> Text {
-  page = @page(layout)
-  if layout.unused_file is not none or page.unused_paragraphs.is_empty() {
+pub fn Model.document(self, settings: Settings) -> Text {
+  page = @page(settings)
+  if settings.layout.unused_file is not none or page.unused_paragraphs.is_empty() {
     return file_of(page.paragraphs)
   }
 
   file_of(page.paragraphs + ["<!-- Unused notes -->"] + page.unused_paragraphs)
 }
 
-pub fn Model.unused_notes(self, layout: Layout) -> Text? {
-  if layout.unused_file is none { none } else { file_of(@page(layout).unused_paragraphs) }
+pub fn Model.unused_notes(self, settings: Settings) -> Text? {
+  if settings.layout.unused_file is none {
+    none
+  } else {
+    file_of(@page(settings).unused_paragraphs)
+  }
 }
 
 fn Place.text(self) -> Text { "{@file}.md:{@line}" }
@@ -498,8 +506,8 @@ fn Model.hint(self, label: Str) -> Text {
   ""
 }
 
-pub fn Model.findings(self, layout: Layout) -> List<Text> {
-  page = @page(layout)
+pub fn Model.findings(self, settings: Settings) -> List<Text> {
+  page = @page(settings)
   var found = List<(Place, Text)>()
   for link in @all_links() {
     note = @notes[link.name]
@@ -519,8 +527,10 @@ pub fn Model.findings(self, layout: Layout) -> List<Text> {
   for name, note in @notes {
     if unused.has(name) {
       line = "unused note: {page.name(name)} is set aside"
-      found.push((note.place, layout.unused_file.map(file => "{line} in {file}") else line))
-    } else if layout.placement is :inline and page.numbered.has(name) {
+      found.push(
+        (note.place, settings.layout.unused_file.map(file => "{line} in {file}") else line)
+      )
+    } else if settings.layout.placement is :inline and page.numbered.has(name) {
       reason = page.obstacle(name) else panic("it would have gone inline")
       found.push((note.place, "not inline: {page.name(name)} {reason}"))
     }
@@ -535,7 +545,7 @@ pub fn Model.findings(self, layout: Layout) -> List<Text> {
   }
 
   for mention in @mentions() {
-    if not layout.renumbers_mentions { break }
+    if not settings.renumbers_mentions { break }
     quote = mention.saying.template.replace("~", " ")
     if mention.saying is :other_book {
       found.push((mention.place, "skipped mention: {quote} follows a number"))

@@ -58,7 +58,7 @@ test "a mention in an inline note moves with it" {
 
 test "a link's name is shared by all the files" {
   texts: List<Text> = ["[note 2][^2] [a][note 2]\n\n[^2]: b", "[Note 2]: /u"]
-  expect outcome_of(texts, Layout { renumbers_mentions: true }).document
+  expect outcome_of(texts, Layout {}, renumbers_mentions: true).document
     == "[note 2][^1] [a][note 2]\n\n[Note 2]: /u\n\n[^1]: b\n"
 }
 
@@ -71,7 +71,7 @@ test "likely duplicates are judged with the new numbers" {
   ]
 
   text = "[^1]^[See note 1]\n\n[^1]: Ibid."
-  expect outcome_of([text, text], Layout { renumbers_mentions: true }).report
+  expect outcome_of([text, text], Layout {}, renumbers_mentions: true).report
     == ["in.md:1: renumbered mention: note 1 is now note 3"]
 }
 

@@ -6,9 +6,11 @@ import ./read_back
 import ./renumbering
 import ./report
 import ./spans { MentionSearch }
-import ./writer
+import ./writer { Layout }
 
 pub data Source { name: Text, text: Text }
+
+pub data Settings { layout: Layout = Layout {}, renumbers_mentions: Bool = false }
 
 pub data Outcome {
   document: Text,
@@ -24,27 +26,28 @@ fn with_line_breaks(text: Text, is_crlf: Bool) -> Text {
 }
 
 // Any source can define a link's name, so they're all read for those before mentions can be found.
-fn mention_search(sources: [Source], layout: writer.Layout) -> MentionSearch? {
-  if not layout.renumbers_mentions { return none }
+fn mention_search(sources: [Source], settings: Settings) -> MentionSearch? {
+  if not settings.renumbers_mentions { return none }
   defined = sources.flat_map(source => draft.read(source.text).links)
   MentionSearch { link_names: Set.of(defined.map(link => links.name_key(link.name))) }
 }
 
-pub fn tidy(sources: [Source], layout: writer.Layout) -> Outcome {
+pub fn tidy(sources: [Source], settings: Settings) -> Outcome {
   // The texts that are returned are the very ones that passed the check, against all of the
   // sources.
   claim if succeeds {
     read_back.check(
-      essay.join(sources.map(source => draft.read(source.text, mention_search(sources, layout)))),
+      essay.join(sources.map(source => draft.read(source.text, mention_search(sources, settings)))),
       result.document,
-      layout.placement,
-      mention_search(sources, layout),
+      settings.layout.placement,
+      mention_search(sources, settings),
       _,
       result.unused_notes,
     ) returned _
   }
 
-  search = mention_search(sources, layout)
+  layout = settings.layout
+  search = mention_search(sources, settings)
   drafts = sources.map(source => draft.read(source.text, search))
   joined = essay.join(drafts)
   renumbered = renumbering.renumber(joined, layout)

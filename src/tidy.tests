@@ -5,21 +5,21 @@ import ./model { Block, Model }
 import ./read_back { Misread }
 import ./writer { HeadingLevel, Layout, Placement }
 
-fn compare_with_model(essay: Model, layout: Layout) {
-  if essay.is_refused(layout) {
-    expect tidy(essay.sources, layout) fails Misread { .. }
+fn compare_with_model(essay: Model, settings: Settings) {
+  if essay.is_refused(settings) {
+    expect tidy(essay.sources, settings) fails Misread { .. }
     return
   }
 
-  outcome = tidy(essay.sources, layout)
-  expect outcome.document == essay.document(layout)
-  expect outcome.unused_notes == essay.unused_notes(layout)
-  expect outcome.report == essay.findings(layout)
-  expect outcome.has_faults == essay.has_faults(layout)
+  outcome = tidy(essay.sources, settings)
+  expect outcome.document == essay.document(settings)
+  expect outcome.unused_notes == essay.unused_notes(settings)
+  expect outcome.report == essay.findings(settings)
+  expect outcome.has_faults == essay.has_faults(settings)
 }
 
-test "matches a plain model" (first: List<Block>, second: List<Block>, layout: Layout) {
-  compare_with_model(Model.of([first, second]), layout)
+test "matches a plain model" (first: List<Block>, second: List<Block>, settings: Settings) {
+  compare_with_model(Model.of([first, second]), settings)
 }
 
 test "busy essays match the model in every placement" (seed: u32, section_level: HeadingLevel) {
@@ -27,14 +27,13 @@ test "busy essays match the model in every placement" (seed: u32, section_level:
   essay = Model.of(List.filled_by(3, _ => model.draw_file(edit rng)))
   for placement in Placement.all {
     for renumbers_mentions in [false, true] {
-      layout = Layout { placement, section_level, renumbers_mentions }
-      compare_with_model(essay, layout)
-      compare_with_model(essay, Layout { ..layout, unused_file: "cut.md" })
+      var settings = Settings { layout: Layout { placement, section_level }, renumbers_mentions }
+      compare_with_model(essay, settings)
+      settings.layout.unused_file = "cut.md"
+      compare_with_model(essay, settings)
     }
   }
 }
-
-fn without_mentions(layout: Layout) -> Layout { Layout { ..layout, renumbers_mentions: false } }
 
 test "going by way of another placement loses nothing" (
   first: List<Block>,
@@ -46,9 +45,9 @@ test "going by way of another placement loses nothing" (
   essay = Model.of([first, second], can_wrap: by_way_of.placement is not :inline)
 
   // A lost mention may find a note once the files are joined, so this leaves mentions alone.
-  (outward, onward) = (without_mentions(by_way_of), without_mentions(layout))
+  (outward, onward) = (Settings { layout: by_way_of }, Settings { layout })
   first_run = tidy(essay.sources, outward)
-  second_run = outcome_of(["{first_run.document}\n{first_run.unused_notes else ""}"], onward)
+  second_run = outcome_of(["{first_run.document}\n{first_run.unused_notes else ""}"], layout)
   expect second_run.document == essay.document(onward)
   expect second_run.unused_notes == essay.unused_notes(onward)
 }
@@ -117,10 +116,11 @@ test "a file for the unused notes only takes the end off a jumbled document" (
 test "the unused notes can't be taken away if tidying again would then change a mention" {
   cut = each("See[^1].", "See note 1.")
   text = "a[^1] b[^2] note %\n\n[^1]: A\n\n[^2]: B\n\n[^x]: {cut}\n"
-  layout = Layout { placement: :inline, renumbers_mentions: true, unused_file: "cut.md" }
+  layout = Layout { placement: :inline, unused_file: "cut.md" }
   (later, earlier) = (text.replace("%", "2"), text.replace("%", "1"))
-  expect outcome_of([later], layout) fails Misread { near: "note 2" }
-  expect outcome_of([earlier], layout).document == "a[^1] b^[B] note 1\n\n[^1]: A\n"
+  expect outcome_of([later], layout, renumbers_mentions: true) fails Misread { near: "note 2" }
+  expect outcome_of([earlier], layout, renumbers_mentions: true).document
+    == "a[^1] b^[B] note 1\n\n[^1]: A\n"
 }
 
 test "a document is cut where its unused notes begin, whatever else looks like their marker" {

@@ -16,8 +16,7 @@ pub type HeadingLevel = Int where 1 <= it <= 6
 pub data Layout {
   placement: Placement = :end,
   section_level: HeadingLevel = 6,  // Deeper headings don't end a section.
-  renumbers_mentions: Bool = false,
-  unused_file: Text? = none,  // the name of the unused notes' own file, if they have one
+  unused_file: Text? = none,        // the name of the unused notes' own file, if they have one
 }
 
 pub data Document {
