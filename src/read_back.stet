@@ -12,6 +12,14 @@ import ./writer { Layout, Placement }
 // `near` quotes the source's text where the two first differ.
 pub data Misread { near: Text }
 
+// What a document has to match, and the options that it was made with.
+pub data Expected {
+  essay: read Essay,  // as the sources have it
+  placement: Placement,
+  search: read MentionSearch? = none,
+  fates: [Fate] = [],  // what's listed for each mention
+}
+
 const digits = ascii_set("0123456789")
 
 fn misread(text: [u8], at: Int) -> Misread {
@@ -173,6 +181,51 @@ fn Matching.pair_all(edit self, before: Essay, notes: [NoteId], others: [NoteId]
   }
 }
 
+fn cited_in_running_text(joined: Essay) -> List<NoteId> {
+  joined.sections.flat_map(section => essay.cited_notes(section.text))
+}
+
+fn unused_notes(joined: Essay) -> List<NoteId> {
+  var ids = List<NoteId>()
+  for id, note in joined.notes {
+    if note.kind is :unused { ids.push(id) }
+  }
+
+  ids
+}
+
+// Follows the references of both essays side by side, and compares the notes that they lead to.
+// Fails unless each note has exactly one partner, with the same text.
+fn match_notes(before: Essay, after: Essay, placement: Placement) -> Matching {
+  var matching = Matching {}
+  matching.pair_all(before, cited_in_running_text(before), cited_in_running_text(after))
+  matching.pair_all(before, unused_notes(before), unused_notes(after))
+  while matching.to_compare.pop() is some((id, other_id)) {
+    note = before.notes[id]
+    other = after.notes[other_id]
+    if (note.kind is :missing) != (other.kind is :missing) { fail misread_note(note) }
+
+    // An inline note has one reference, so the pairing has shown that this note had just one too.
+    if other.kind is :inline and not (placement is :inline and note.is_one_paragraph) {
+      fail misread_note(note)
+    }
+
+    compare_notes(note, other)
+    matching.pair_all(before, essay.cited_notes(note.text), essay.cited_notes(other.text))
+  }
+
+  // No note has been lost or added, even one that nothing leads to.
+  for id, note in before.notes {
+    if not matching.partners.has(id) { fail misread_note(note) }
+  }
+
+  for id, note in after.notes {
+    if not matching.taken.has(id) { fail misread_note(note) }
+  }
+
+  matching
+}
+
 // If any file defines `[name]`, `[^1][name]` is a link, and no longer leads to a note. That's only
 // accepted where it was a link in its own file too.
 fn Matching.check_next_names(self, before: Essay, after: Essay) {
@@ -224,25 +277,13 @@ fn Matching.check_mentions(self, before: Essay, after: Essay, fates: [Fate]) {
   if after.mentions.size != before.mentions.size { fail Misread { near: "the mentions" } }
 }
 
-// A note's text can keep another from going inline, as with a stray backtick. Once it has moved, a
-// second run would put that one inline, and the numbers after it would change.
-fn check_mentions_stay(written: Essay, layout: Layout) {
-  for id, fate in renumbering.renumber(written, layout).fates {
+// Fails if a second run with this placement would change a mention. A note's text can keep another
+// from going inline, as with a stray backtick. Once it has moved, a second run would put that one
+// inline, and the numbers after it would change. Here every heading ends a section.
+fn check_mentions_stay(written: Essay, placement: Placement) {
+  for id, fate in renumbering.renumber(written, Layout { placement }).fates {
     if fate is :renumbered(_) { fail misread_mention(written.mentions[id]) }
   }
-}
-
-fn cited_in_running_text(joined: Essay) -> List<NoteId> {
-  joined.sections.flat_map(section => essay.cited_notes(section.text))
-}
-
-fn unused_notes(joined: Essay) -> List<NoteId> {
-  var ids = List<NoteId>()
-  for id, note in joined.notes {
-    if note.kind is :unused { ids.push(id) }
-  }
-
-  ids
 }
 
 // Whether the numbers run from 1, without gaps, in order of first use.
@@ -297,17 +338,21 @@ fn masked(joined: Essay) -> Essay? {
   })
 }
 
-// The reader drops one byte-order mark, and any that the document begins with is text.
+// The reader drops one byte-order mark. Any that the document begins with is the author's text, so
+// this gives the reader another to drop.
+fn as_source(document: Str) -> Text { "\u{feff}{document}" }
+
 // Joining files or cutting out a note can make something that looks like front matter, and that
-// mustn't change what's a reference. So the document has front matter just where its sources had.
-fn read_document(text: Str, sources: Essay, placement: Placement, search: MentionSearch?) -> Essay {
-  marked = "\u{feff}{text}"
-  by_looks = essay.join([draft.read(marked, search)])
-  if by_looks.openers == sources.openers { return by_looks }
+// mustn't change what's a reference. So the document is read with front matter just where its
+// sources had it.
+fn read_document(document: Str, expected: Expected) -> Essay {
+  text = as_source(document)
+  by_looks = essay.join([draft.read(text, expected.search)])
+  if by_looks.openers == expected.essay.openers { return by_looks }
 
   // A second run has only the document's looks to go by.
-  check_mentions_stay(by_looks, Layout { placement })
-  essay.join([draft.read(marked, search, known_openers: sources.openers)])
+  check_mentions_stay(by_looks, expected.placement)
+  essay.join([draft.read(text, expected.search, known_openers: expected.essay.openers)])
 }
 
 // An unused note takes any link's definition along, and the document's links can't do without it.
@@ -315,20 +360,14 @@ fn check_links_stay(document: Str, kept: Essay, cut: Draft) {
   defined = Set.of(kept.links.map(link => copy link.key))
   gone = Set.of(cut.links.map(link => links.name_key(link.name))).difference(defined)
   if gone.is_empty() { return }
-  for name in draft.used_link_names("\u{feff}{document}", defined.union(gone)) {
+  for name in draft.used_link_names(as_source(document), defined.union(gone)) {
     if gone.has(links.name_key(name)) { fail Misread { near: "[{name}]" } }
   }
 }
 
 // The unused notes' own file has all of them and nothing else, and the document can stand alone.
-fn check_apart(
-  document: Str,
-  unused_text: Str,
-  sources: Essay,
-  placement: Placement,
-  search: MentionSearch?,
-) {
-  kept = read_document(document, sources, placement, search)
+fn check_apart(expected: Expected, document: Str, unused_text: Str) {
+  kept = read_document(document, expected)
   if unused_notes(kept).first() is some(id) { fail misread_note(kept.notes[id]) }
   cut = draft.read(unused_text)
   if not cut.body.is_empty() or not cut.notes.all(note => note.label.starts_with("unused-")) {
@@ -338,65 +377,34 @@ fn check_apart(
   check_links_stay(document, kept, cut)
 
   // A note that only kept its number for an unused note's sake would go inline in a second run.
-  if placement is :inline { check_mentions_stay(kept, Layout { placement }) }
+  if expected.placement is :inline { check_mentions_stay(kept, :inline) }
 }
 
 // Fails unless the document has the same text and notes, every reference leads to the same one, and
-// the notes are numbered and put inline by the rules. `fates` is what's listed for each mention.
-// If the unused notes have their own file, its text is read as the end of the document.
-pub fn check(
-  sources: Essay,
-  document: Str,
-  placement: Placement,
-  search: MentionSearch? = none,
-  fates: [Fate] = [],
-  unused_text: Text? = none,
-) {
+// the notes are numbered and put inline by the rules. If the unused notes have their own file, its
+// text is read as the end of the document.
+pub fn check(expected: Expected, document: Str, unused_text: Text? = none) {
   claim if succeeds { compare_running_text returned _ and check_labels returned _ }
-  claim if succeeds { Matching.check_mentions returned _ }
-  claim if succeeds and unused_text is some(text) {
-    check_apart(document, text, _, _, _) returned _
+  claim if succeeds {
+    match_notes returned _ and Matching.check_mentions returned _
   }
+
+  claim if succeeds and unused_text is some(text) { check_apart(_, document, text) returned _ }
 
   written = match unused_text {
-    some(text) => read_document("{document}\n{text}", sources, placement, search)
-    none => read_document(document, sources, placement, search)
+    some(text) => read_document("{document}\n{text}", expected)
+    none => read_document(document, expected)
   }
 
-  (masked_sources, masked_written) = (masked(sources), masked(written))
-  before = masked_sources else sources
+  (masked_sources, masked_written) = (masked(expected.essay), masked(written))
+  before = masked_sources else expected.essay
   after = masked_written else written
-  compare_running_text(before, after, placement)
-  var matching = Matching {}
-  matching.pair_all(before, cited_in_running_text(before), cited_in_running_text(after))
-  matching.pair_all(before, unused_notes(before), unused_notes(after))
-  while matching.to_compare.pop() is some((id, other_id)) {
-    note = before.notes[id]
-    other = after.notes[other_id]
-    if (note.kind is :missing) != (other.kind is :missing) { fail misread_note(note) }
-
-    // An inline note has one reference, so the pairing has shown that this note had just one too.
-    if other.kind is :inline and not (placement is :inline and note.is_one_paragraph) {
-      fail misread_note(note)
-    }
-
-    compare_notes(note, other)
-    matching.pair_all(before, essay.cited_notes(note.text), essay.cited_notes(other.text))
-  }
-
-  // No note has been lost or added, even one that nothing leads to.
-  for id, note in before.notes {
-    if not matching.partners.has(id) { fail misread_note(note) }
-  }
-
-  for id, note in after.notes {
-    if not matching.taken.has(id) { fail misread_note(note) }
-  }
-
+  compare_running_text(before, after, expected.placement)
+  matching = match_notes(before, after, expected.placement)
   compare_links(before, after)
   matching.check_next_names(before, after)
   check_labels(after)
-  matching.check_mentions(before, after, fates)
-  if placement is :inline { check_mentions_stay(written, Layout { placement }) }
-  if unused_text is some(text) { check_apart(document, text, sources, placement, search) }
+  matching.check_mentions(before, after, expected.fates)
+  if expected.placement is :inline { check_mentions_stay(written, :inline) }
+  if unused_text is some(text) { check_apart(expected, document, text) }
 }

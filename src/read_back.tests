@@ -1,12 +1,16 @@
 import ./helpers { essay_of }
 
+fn check_against(essay: Essay, document: Str, placement: Placement, unused_text: Text? = none) {
+  check(Expected { essay, placement }, document, unused_text)
+}
+
 fn original() -> Essay {
   essay_of(["a[^x] b[^y] c[^x] d[^m]\n\n[^x]: X\n[^y]: X\n[^u]: U[^y]"])
 }
 
 const sound = "a[^1] b[^2] c[^1] d[^missing-m]\n\n[^1]: X\n\n[^2]: X\n\n[^unused-u]: U[^2]\n"
 
-test "new labels aren't a difference" { check(original(), sound, :end) }
+test "new labels aren't a difference" { check_against(original(), sound, :end) }
 
 test "every other change is" {
   (part, by) = each(
@@ -29,13 +33,13 @@ test "every other change is" {
     (" b", " \\b"),
     ("a[^1]", "> a[^1]"),
   )
-  expect check(original(), sound.replace(part, by), :end) fails Misread { .. }
+  expect check_against(original(), sound.replace(part, by), :end) fails Misread { .. }
 }
 
 test "the unused notes' own file has all of them, intact, and nothing else" {
   (text, notes, unused) =
     ("a[^1] b[^2] c[^1] d[^missing-m]\n", "\n[^1]: X\n\n[^2]: X\n", "[^unused-u]: U[^2]\n")
-  check(original(), text + notes, :end, unused_text: unused)
+  check_against(original(), text + notes, :end, unused_text: unused)
   (document, file): (Text, Text) = each(
     (text + notes, ""),
     (sound, ""),
@@ -44,11 +48,11 @@ test "the unused notes' own file has all of them, intact, and nothing else" {
     (text + notes, unused.replace("U", "V")),
     (text + notes, unused.replace("2", "1")),
   )
-  expect check(original(), document, :end, unused_text: file) fails Misread { .. }
+  expect check_against(original(), document, :end, unused_text: file) fails Misread { .. }
 }
 
 test "the running text doesn't go into the unused notes' file" {
-  expect check(essay_of(["a\n\nb"]), "a\n", :end, unused_text: "b\n") fails Misread { .. }
+  expect check_against(essay_of(["a\n\nb"]), "a\n", :end, unused_text: "b\n") fails Misread { .. }
 }
 
 test "labels that lead to the right notes, but aren't the right labels" {
@@ -62,13 +66,13 @@ test "labels that lead to the right notes, but aren't the right labels" {
     sound.replace("missing-m", "3"),
     sound.replace("unused-u", "3"),
   )
-  expect check(original(), document, :end) fails Misread { .. }
+  expect check_against(original(), document, :end) fails Misread { .. }
 }
 
 test "first use is by position in the document, even for a note that a note cites" {
   before = essay_of(["a[^x]\n\n# B[^y]\n\n[^x]: X[^z]\n[^y]: Y\n[^z]: Z"])
-  check(before, "a[^1]\n\n[^1]: X[^2]\n\n[^2]: Z\n\n# B[^3]\n\n[^3]: Y\n", :section)
-  expect check(
+  check_against(before, "a[^1]\n\n[^1]: X[^2]\n\n[^2]: Z\n\n# B[^3]\n\n[^3]: Y\n", :section)
+  expect check_against(
     before,
     "a[^1]\n\n[^1]: X[^3]\n\n# B[^2]\n\n[^2]: Y\n\n[^3]: Z\n",
     :section,
@@ -76,20 +80,20 @@ test "first use is by position in the document, even for a note that a note cite
 }
 
 test "a note is inline only if that was asked for, and it had one paragraph and one reference" {
-  check(essay_of(["a[^x]\n\n[^x]: b"]), "a^[b]\n", :inline)
+  check_against(essay_of(["a[^x]\n\n[^x]: b"]), "a^[b]\n", :inline)
   (source, document, placement): (Str, Str, Placement) = each(
     ("a[^x]\n\n[^x]: b", "a^[b]\n", :end),
     ("a[^x]\n\n[^x]: - b", "a^[- b]\n", :inline),
     ("a[^x][^x]\n\n[^x]: b", "a^[b]^[b]\n", :inline),
     ("a[^x][^x]\n\n[^x]: b", "a^[b][^1]\n\n[^1]: b\n", :inline),
   )
-  expect check(essay_of([source]), document, placement) fails Misread { .. }
+  expect check_against(essay_of([source]), document, placement) fails Misread { .. }
 }
 
 test "a note that stays a note keeps every byte, whether or not it's used" {
   start = each("a[^1]\n\n[^1]: ", "a\n\n[^unused-1]: ")
   note = "b \\*  \n    c\n\n    > d\n\n        e\n          f\n"
-  check(essay_of([start + note]), start + note, :end)
+  check_against(essay_of([start + note]), start + note, :end)
   (part, by) = each(
     ("c\n\n", "c\n"),  // a paragraph break
     ("> ", ""),
@@ -99,61 +103,68 @@ test "a note that stays a note keeps every byte, whether or not it's used" {
     ("\\", ""),
     ("b ", "b\n    "),
   )
-  expect check(essay_of([start + note]), start + note.replace(part, by), :end) fails Misread { .. }
+  expect check_against(
+    essay_of([start + note]),
+    start + note.replace(part, by),
+    :end,
+  ) fails Misread { .. }
 }
 
 test "a note that goes inline only has its lines joined" {
   before = essay_of(["a[^x]\n\n[^x]: 1 \n      b  c"])
-  check(before, "a^[1 b  c]\n", :inline)
+  check_against(before, "a^[1 b  c]\n", :inline)
   text = each("1b  c", "1 b c", "1\nb  c", "1 b  c\nd", "1 > b  c", "\\1 b  c")
-  expect check(before, "a^[{text}]\n", :inline) fails Misread { .. }
+  expect check_against(before, "a^[{text}]\n", :inline) fails Misread { .. }
 }
 
 test "going inline can't lose a paragraph break or a hard line break" {
   var before = essay_of(["a[^x]\n\n[^x]: b{each("\n\n", "  \n", "\\\n")}    c"])
   before.notes[0].is_one_paragraph = true  // even if the reader was wrong
-  expect check(before, "a^[b{each(" c", "  c", "\\ c", "  ", "\\")}]\n", :inline) fails Misread {
-    ..,
-  }
+  expect check_against(
+    before,
+    "a^[b{each(" c", "  c", "\\ c", "  ", "\\")}]\n",
+    :inline,
+  ) fails Misread { .. }
 }
 
 test "a note that comes out of the text may gain a backslash where a block would begin" {
   before = essay_of(["a^[1990.\nb  \nc.]"])
-  check(before, "a[^1]\n\n[^1]: 1990\\. b  \n    c.\n", :end)
+  check_against(before, "a[^1]\n\n[^1]: 1990\\. b  \n    c.\n", :end)
   text =
     each("1990\\. b c.", "\\1990. b  \n    c.", "1990\\. b  \n    \\c.", "1990\\. b  \n    c\\.")
-  expect check(before, "a[^1]\n\n[^1]: {text}\n", :end) fails Misread { .. }
+  expect check_against(before, "a[^1]\n\n[^1]: {text}\n", :end) fails Misread { .. }
 }
 
 test "a backslash may keep a line with a reference from defining a link, and unmake no definition" {
   before = essay_of(["[a]: b c\n\n[d]: /e\n[f]: g^[h i]\n\n[j]: k l"])
   document = "[a]: b c\n\n[d]: /e\n[f]\\: g[^1]\n\n[j]: k l\n\n[^1]: h i\n"
-  check(before, document, :end)
+  check_against(before, document, :end)
   name = each("[a]", "[d]", "[j]")
-  expect check(before, document.replace(name, "{name}\\"), :end) fails Misread { .. }
+  expect check_against(before, document.replace(name, "{name}\\"), :end) fails Misread { .. }
 }
 
 test "blank lines only change where a section ends" {
   before = essay_of(["a^[b]\n\n\n# C\n\n\nd"])
-  check(before, "a[^1]\n\n[^1]: b\n\n# C\n\n\nd\n", :section)
+  check_against(before, "a[^1]\n\n[^1]: b\n\n# C\n\n\nd\n", :section)
   (document, placement): (Str, Placement) = each(
     ("a[^1]\n\n[^1]: b\n\n# C\n\nd\n", :section),
     ("a[^1]\n# C\n\n\nd\n\n[^1]: b\n", :section),
     ("a[^1]\n\n# C\n\n\nd\n\n[^1]: b\n", :end),
     ("a[^1]\n\n\n# C\n\n\nd\n\ne\n\n[^1]: b\n", :end),
   )
-  expect check(before, document, placement) fails Misread { .. }
+  expect check_against(before, document, placement) fails Misread { .. }
 }
 
 test "a note that was wrongly taken to be used, and so was never written, is missed" {
   var before = essay_of(["a\n\n[^x]: b"])
   before.notes[0].kind = :labeled
-  expect check(before, "a\n", :end) fails Misread { near: "[^x]" }
+  expect check_against(before, "a\n", :end) fails Misread { near: "[^x]" }
 }
 
 fn check_with_mentions(source: Str, document: Str, fates: [Fate]) {
   search = MentionSearch { link_names: Set() }
-  check(essay_of([source], search), document, :end, search, fates)
+  essay = essay_of([source], search)
+  check(Expected { essay, placement: :end, search, fates }, document)
 }
 
 const mentioning = "[^2][^1] note 1; 3 n. 1; note 9.\n\n[^1]: a\n[^2]: nn. 1–2"

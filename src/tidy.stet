@@ -2,7 +2,7 @@
 import ./draft
 import ./essay
 import ./links
-import ./read_back
+import ./read_back { Expected }
 import ./renumbering
 import ./report
 import ./spans { MentionSearch }
@@ -36,14 +36,15 @@ pub fn tidy(sources: [Source], settings: Settings) -> Outcome {
   // The texts that are returned are the very ones that passed the check, against all of the
   // sources.
   claim if succeeds {
-    read_back.check(
-      essay.join(sources.map(source => draft.read(source.text, mention_search(sources, settings)))),
-      result.document,
-      settings.layout.placement,
-      mention_search(sources, settings),
-      _,
-      result.unused_notes,
-    ) returned _
+    any read_back.check(expected, checked, checked_notes) returned _ {
+      checked == result.document
+        and checked_notes == result.unused_notes
+        and expected.placement == settings.layout.placement
+        and expected.search == mention_search(sources, settings)
+        and expected.essay == essay.join(
+          sources.map(source => draft.read(source.text, mention_search(sources, settings)))
+        )
+    }
   }
 
   layout = settings.layout
@@ -56,7 +57,14 @@ pub fn tidy(sources: [Source], settings: Settings) -> Outcome {
   is_crlf = sources.first() is some(first) and uses_crlf(first.text)
   text = with_line_breaks(document.text, is_crlf)
   unused_notes = document.unused_notes.map(notes => with_line_breaks(notes, is_crlf))
-  read_back.check(joined, text, layout.placement, search, renumbered.fates, unused_notes)
+  expected = Expected {
+    essay: joined,
+    placement: layout.placement,
+    search,
+    fates: renumbered.fates,
+  }
+
+  read_back.check(expected, text, unused_notes)
   names = sources.map(source => copy source.name)
   findings =
     report.findings(names, drafts, finished, document, renumbered.fates, layout.unused_file)
