@@ -1,6 +1,7 @@
 // The command: reads the files, and writes the tidied document.
 import cli
 import io
+import ./failures { Failure }
 import ./tidy { Outcome, Settings, Source }
 import ./writer { HeadingLevel, Layout, Placement }
 
@@ -73,19 +74,6 @@ fn Options.settings(self) -> Settings {
 const unused_start = "[^{writer.unused_prefix}"
 
 const exit_has_faults = 1
-const exit_bad_input = 2
-const exit_not_written = 3
-
-type NotUtf8 { name: Text }
-
-NotUtf8 is Shown {
-  fn text(self) -> LogLine { "{@name} isn't UTF-8" }
-}
-
-type OutIsSource {}
-type OutIsUnusedFile {}
-type NotUnusedNotes { cause: io.Error? = none }  // It has a cause if the file couldn't be read.
-type UnusedNotSaved { cause: io.Error }
 
 // After `< essay.md`, standard input is a source file too. It's compared here as well, since not
 // every system's /dev/stdin shows which file that is. Once it's opened, it can only be read through
@@ -94,7 +82,7 @@ fn read_standard_input(outputs: [Path?]) -> List<u8> {
   input = io.open_stdin() else return io.read_stdin()
   for out in outputs {
     if out is some(path) and io.stat(path) is some(stat) and stat.is_same_file(input.stat()) {
-      fail OutIsSource {}
+      fail Failure.out_is_source
     }
   }
 
@@ -110,7 +98,7 @@ fn read_source(file: cli.FileOrDash, outputs: [Path?]) -> Source {
     read_standard_input(outputs)
   }
 
-  Source { name, text: bytes.into_text() else fail NotUtf8 { name } }
+  Source { name, text: bytes.into_text() else fail Failure.not_utf8(name) }
 }
 
 fn standard_input() -> Path { "/dev/stdin" }
@@ -132,7 +120,7 @@ fn refuse_sources(files: [cli.FileOrDash], out: Path?) {
   is_stream = io.stat(output) is some(stat) and stat.kind is not :file
   if not is_stream {
     for file in files {
-      if io.is_same_file(file.path() else standard_input(), output) { fail OutIsSource {} }
+      if io.is_same_file(file.path() else standard_input(), output) { fail Failure.out_is_source }
     }
   }
 }
@@ -142,21 +130,29 @@ fn read_sources(files: [cli.FileOrDash], outputs: [Path?]) -> List<Source> {
     every out in outputs { refuse_sources(files, out) returned _ }
   }
 
-  for out in outputs { refuse_sources(files, out) }
-  files.map(file => read_source(file, outputs))
+  {
+    for out in outputs { refuse_sources(files, out) }
+    files.map(file => read_source(file, outputs))
+  } catch io.Error(cause) {
+    fail Failure.unreadable_source(cause)
+  }
 }
 
-// In one file the document would replace the unused notes, and in one pipe it would run on from
-// them. Neither path has to exist yet.
-fn refuse_shared_output(out: Path?, unused: Path) {
+// Neither path has to exist yet. A device such as a terminal can take both.
+fn is_shared_output(out: Path?, unused: Path) -> Bool {
   output = out else standard_output()
-  is_shared = match (io.stat(output), io.stat(unused)) {
+  match (io.stat(output), io.stat(unused)) {
     (some(one), some(other)) => one.is_same_file(other) and one.kind is not :char_device
     (none, none) => io.is_within(output, unused) and io.is_within(unused, output)
     else => false
   }
+}
 
-  if is_shared { fail OutIsUnusedFile {} }
+// In one file the document would replace the unused notes, and in one pipe it would run on from
+// them.
+fn refuse_shared_output(out: Path?, unused: Path) {
+  is_shared = is_shared_output(out, unused) catch cause { fail Failure.bad_output_path(cause) }
+  if is_shared { fail Failure.out_is_unused_file }
 }
 
 // After `--unused *.md`, the file for the unused notes is the first draft.
@@ -165,6 +161,8 @@ fn refuse_draft(named: cli.File) {
     named.text() is "/dev/stdout" | "/dev/stderr" or held_no_draft(named.path())
   }
 
+  // These may lead to a regular file, as after `2>> log`, but saving only adds to the stream. So
+  // nothing in that file can be lost.
   if named.text() is "/dev/stdout" | "/dev/stderr" { return }
   unused = named.path()
   is_replaceable = {
@@ -174,20 +172,20 @@ fn refuse_draft(named: cli.File) {
     file.read_exact(0, 1) is none
       or (file.read_exact(0, unused_start.size) is some(start) and start == unused_start.bytes)
   } catch cause {
-    fail NotUnusedNotes { cause }
+    fail Failure.not_unused_notes(named.text(), cause)
   }
 
-  if not is_replaceable { fail NotUnusedNotes {} }
+  if not is_replaceable { fail Failure.not_unused_notes(named.text(), none) }
 }
 
 fn save_unused_notes(outcome: Outcome, out: Path?, unused: Path) {
   claim if succeeds { io.save_or_print(unused, _) returned _ }
 
   notes = outcome.unused_notes else panic("the layout gave them a file")
-  io.save_or_print(unused, add => add(notes)) catch cause { fail UnusedNotSaved { cause } }
+  io.save_or_print(unused, add => add(notes)) catch cause { fail Failure.unused_not_saved(cause) }
 
   // Two names may only prove to be one file now that it exists, as on a disk that ignores case.
-  refuse_shared_output(out, unused)
+  if is_shared_output(out, unused) { fail Failure.out_became_unused_file }
 }
 
 // The unused notes are saved once the document's file is open, and before it's written. So a
@@ -198,62 +196,30 @@ fn save(outcome: Outcome, out: Path?, unused: Path?) {
 
     if unused is some(path) { save_unused_notes(outcome, out, path) }
     add(outcome.document)
-  })
+  }) catch io.Error(cause) {
+    fail Failure.document_not_saved(cause)
+  }
 }
 
-fn main() -> u8 {
-  options = cli.read<Options>("footnote-tidier") catch e { return cli.report(e) }
+fn run(options: Options) -> Outcome {
   out = options.out?.path()
   unused = options.unused?.path()
   var outputs: List<Path?> = [out]
   if unused is some(path) {
     outputs.push(path)
-    refuse_shared_output(out, path) catch e {
-      return match e {
-        OutIsUnusedFile(_) =>
-          cli.report(cli.invalid("footnote-tidier", "--unused names the document's own file"))
-        io.Error(failure) =>
-          io.report(exit_not_written, "footnote-tidier: nothing was written: {failure}")
-      }
-    }
+    refuse_shared_output(out, path)
   }
 
-  sources = read_sources(options.files, outputs) catch e {
-    return match e {
-      OutIsSource(_) =>
-        cli.report(cli.invalid("footnote-tidier", "the output is one of the sources"))
-      NotUtf8(failure) => io.report(exit_bad_input, "footnote-tidier: {failure}")
-      io.Error(failure) => io.report(exit_bad_input, "footnote-tidier: {failure}")
-    }
-  }
+  sources = read_sources(options.files, outputs)
+  if options.unused is some(file) { refuse_draft(file) }
+  outcome = tidy.tidy(sources, options.settings()) catch e { fail Failure.misread(e.near) }
+  save(outcome, out, unused)
+  outcome
+}
 
-  if options.unused is some(file) {
-    refuse_draft(file) catch e {
-      refusal: LogLine = "nothing was written, as {file.text()} doesn't look like unused notes"
-      return io.report(exit_bad_input, match e.cause {
-        some(cause) => "footnote-tidier: {refusal}: {cause}"
-        none => "footnote-tidier: {refusal}"
-      })
-    }
-  }
-
-  outcome = tidy.tidy(sources, options.settings()) catch e {
-    return io.report(
-      exit_not_written,
-      "footnote-tidier: nothing was written, as moving the notes would change how this reads: {e.near}",
-    )
-  }
-
-  save(outcome, out, unused) catch e {
-    reason: LogLine = match e {
-      UnusedNotSaved(failure) => "the unused notes: {failure.cause}"
-      OutIsUnusedFile(_) => "the document: --unused names the same file"
-      io.Error(failure) => "the document: {failure}"
-    }
-
-    return io.report(exit_not_written, "footnote-tidier: couldn't write {reason}")
-  }
-
+fn main() -> u8 {
+  options = cli.read<Options>("footnote-tidier") catch e { return cli.report(e) }
+  outcome = run(options) catch failure { return failure.report() }
   for line in outcome.report { io.print_error(line) }
   if outcome.has_faults { exit_has_faults } else { 0 }
 }
