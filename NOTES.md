@@ -71,7 +71,7 @@ These are the ones that neither SPEC.md nor README.md gives.
 - Files are joined by one blank line, and one is left where notes were, even between a list's items. None
   is left where an item began with a note and goes on, since it would end the item.
 - `<!-- -->` is also added there if a list would otherwise swallow the next line. Lists that meet become
-  one, unless README.md says that they're parted, and so do blocks of indented code.
+  one, unless both are numbered and the second begins at 1. Blocks of indented code become one too.
 - A line that's just `<!-- Unused notes -->` is dropped, and written again if the document has any.
 - A code block or a comment that's open at the end of a file is closed there.
 - Line breaks are CR LF if the first file's first line has one, and otherwise LF. Extra CRs at the end
@@ -93,7 +93,7 @@ These are the ones that neither SPEC.md nor README.md gives.
   counting a file's running text before its notes.
 
 ### When the document is refused
-Nothing is written, the exit code is 3 and the message quotes the text, if:
+Besides the cases in README.md, nothing is written, the exit code is 3 and the message quotes the text, if:
 - moving a note would complete some half-written markup around it, such as a link's address or an HTML
   tag with an open quote;
 - a labeled reference would become a link's text, as in `[^1][name]`, where only another file defines

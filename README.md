@@ -1,28 +1,37 @@
 # Footnote Tidier
 
-Joins Markdown drafts into one document, renumbers their footnotes in reading order, and puts the
-notes where you want them. Each file's labels are its own, so two drafts can both have a `[^1]`.
-It also lists missing notes, unused ones, likely duplicates, and links that are defined again with
-another address. It never changes a file that it's given as a source.
+Footnote Tidier is a command for writers who stitch an essay together from several Markdown drafts. It
+joins the drafts into one document, renumbers their footnotes in reading order, and puts the notes where
+you want them. Each file's labels are its own, so two drafts can both have a `[^1]`.
 
-Build it with `stet release -o out/footnote-tidier`.
+It also lists what you should look at, such as missing notes, unused ones and likely duplicates. It never
+changes a file that it's given as a source.
 
-## Using it
+## An example
+The file example/opening.md has a labeled note, an inline note, and a note that nothing cites:
 
-    footnote-tidier [--place end|section|inline] [--section-level N] [--mentions]
-                    [-o OUT] [--unused FILE] FILE...
+    # The river
 
-| `--place` | Where the notes go |
-|-|-|
-| `end` (the default) | At the end of the document. |
-| `section` | At the end of the section that first cites them. Any heading ends a section, or with `--section-level 2`, only `#` and `##` do. |
-| `inline` | In the text, as `^[…]`, if they have one paragraph and one reference. The rest go to the end, and are listed with the reason. |
+    The ferry ran until 1911.[^2] Nobody missed it.^[Except the ferryman.]
 
-**`-o` replaces any file that isn't a source.** If you forget OUT and type `-o *.md`, your first draft
-is taken for OUT, and is lost.
+    [^1]: Cut from this draft.
+    [^2]: Parish records, vol. 3.
 
-The document goes to standard output or to OUT, and the list to standard error. `-` reads standard
-input. In the folder example/, `../out/footnote-tidier --place section opening.md ending.md` prints:
+The file example/ending.md uses the same labels for other notes, and cites one that doesn't exist:
+
+    # The bridge
+
+    It opened that spring,[^1] and flooded twice.[^floods]
+
+    [^1]: The date is disputed.[^2]
+    [^2]: *Parish Records*, vol 3
+
+From the top of the project, build the program and run it on both files:
+
+    stet release -o out/footnote-tidier
+    out/footnote-tidier --place section example/opening.md example/ending.md
+
+It prints the document on standard output:
 
     # The river
 
@@ -44,11 +53,33 @@ input. In the folder example/, `../out/footnote-tidier --place section opening.m
 
     [^unused-1]: Cut from this draft.
 
-and lists:
+It prints this list on standard error, and exits with 1 because a note is missing:
 
-    opening.md:5: unused note: [^1] (now [^unused-1]) is set aside
-    ending.md:3: missing note: [^floods] (now [^missing-floods]) has no note in this file
-    ending.md:6: likely duplicate: [^2] (now [^4]) reads like [^2] (now [^1]) at opening.md:6
+    example/opening.md:5: unused note: [^1] (now [^unused-1]) is set aside
+    example/ending.md:3: missing note: [^floods] (now [^missing-floods]) has no note in this file
+    example/ending.md:6: likely duplicate: [^2] (now [^4]) reads like [^2] (now [^1]) at example/opening.md:6
+
+An unused note keeps its text, and its label gains `unused-`. A reference that has no note gains
+`missing-`, so that it can't lead to another note.
+
+## Using it
+
+    footnote-tidier [--place end|section|inline] [--section-level N] [--mentions]
+                    [-o OUT] [--unused FILE] FILE...
+
+Name your drafts in reading order, and use `-` for standard input.
+
+| Option | What it does |
+|-|-|
+| `--place end` | The notes go at the end of the document. This is the default. |
+| `--place section` | Each note goes at the end of the section that first cites it. Any heading ends a section, or with `--section-level 2`, only `#` and `##` do. |
+| `--place inline` | A note goes in the text, as `^[…]`, if it has one paragraph and one reference. The rest go to the end, and are listed with the reason. |
+| `--mentions` | The numbers in prose such as "see note 2" are renumbered too. |
+| `-o OUT` | The document is saved as OUT, and isn't printed. |
+| `--unused FILE` | The unused notes are saved as FILE, and are left out of the document. |
+
+**`-o` replaces any file that isn't a source.** If you forget OUT and type `-o *.md`, your first draft
+is taken for OUT, and is lost.
 
 | Exit code | Meaning |
 |-|-|
@@ -57,12 +88,31 @@ and lists:
 | 2 | The command line is wrong, an output is a source, the two outputs are one file, the file for `--unused` holds something else, or a source can't be read as UTF-8. Nothing was written. |
 | 3 | The document or the unused notes couldn't be saved, or wouldn't have read the same as the sources. |
 
+## What's proved, and what's only tested
+The program reads each file's Markdown, joins the files into one essay, writes that out, and reads
+the document back.
+- **Reading Markdown is only tested.** That covers what's a reference, a mention, a link or code, and
+  where a note ends. The proofs and the check take it on trust. So a reference that's overlooked can lead
+  to another note, and text that's mistaken for a note can move, without a warning. The
+  [limits](#limits) give examples.
+- **Matching references with notes is proved.** In the joined essay, each `[^label]` leads to the note
+  with that label in its own file, if there is one, and no labeled note is lost or repeated. It's also
+  proved that numbers are given out without gaps, and that a note is only chosen to go inline if it has
+  one paragraph and one reference.
+- **Writing the document is checked on every run.** The program reads its own document back, and writes
+  nothing unless every reference leads to the same note, the numbers are in reading order, and the text
+  and the notes have only changed in the small ways that tidying needs.
+- **Where the notes are placed and what's listed are only tested.**
+
+[The guarantees in full](#the-guarantees-in-full) has the exact statements. The rest of this page gives
+the fine points, and NOTES.md has the rarer rules.
+
 ## Unused notes in a file of their own
 `--unused FILE` writes the unused notes to FILE, just as they'd stand below `<!-- Unused notes -->`.
 The document has neither them nor that comment, and is otherwise the same. The list says where they
 went:
 
-    opening.md:5: unused note: [^1] (now [^unused-1]) is set aside in cut.md
+    example/opening.md:5: unused note: [^1] (now [^unused-1]) is set aside in cut.md
 
 FILE is written empty if no note is unused. It can't be `-`, a source or the document's own file. It's
 saved first, and if it can't be, the document isn't written.
@@ -135,6 +185,47 @@ a singular word would need commas.
 
 ## Limits
 The Markdown is CommonMark with GitHub's tables.
+
+### Files that can be lost
+- `-o` replaces any file that isn't a source, and a file behind a pipe can't be known for one. So
+  `cat a.md | footnote-tidier - -o a.md` replaces a.md.
+- Tidying a document that has no unused notes left empties the file for `--unused`, so give it another
+  name if you still want the last run's.
+- OUT and that file are each saved whole, but not as one. A crash or a full disk can leave the new
+  unused notes beside the old document, and two runs at once can leave one file from each.
+
+### Text that can be mistaken for a note
+- Math gets no special treatment, so `$a^[i]$` has a note in it. The link in `x^2^[link](/u)` becomes a
+  note too, and so does `pattern: "^[a-z]"` in front matter.
+- In an ordinary paragraph, what's between `<code>` or `<pre>` and its closing tag is still prose, so
+  `Type <code>^[0-9]</code>` has a note in it. Use backticks there.
+- A tag with spaces around `=`, such as `<input pattern = "^[0-9]">`, is read as prose.
+- A blank line ends a block of HTML, so what follows it is Markdown again, even inside `<div><pre>`.
+  A `<pre>` that begins its line runs on over blank lines, if it has a closing tag.
+
+### Text that can change when a note moves
+- An unmatched `]`, as in `(0, 1]`, ends an inline note early.
+- A lone CR ends no line, and a line of only a no-break space ends no note. The paragraph below can then
+  move with the note.
+- A note in front matter takes the whole of its last line, even a quotation mark that closes the value.
+  Write such a value with `|`.
+- A table right below a note, with no blank line, is only text until it's indented with the note.
+- A paragraph that's indented with a tab can move to another list item when the note above it leaves.
+- A note that holds a `:::` box, with no blank line, can go inline.
+- `[name]^[a note]` becomes `[name][^1]`, in which CommonMark no longer takes `[name]` for a link.
+  `[name][]^[a note]` is safe.
+
+### Mentions that can come out wrong
+- `--mentions` changes `n.2` in a bare web address, and another book's `xii n. 2`.
+- "Please note 3 things" is taken for a mention, unless a comment parts it: `note <!-- -->3 things`.
+- Only the first number of `notes 1 & 2` or `notes 1 through 3` is renumbered.
+- A mention's numbers are matched to labels. If your draft's second note is `[^smith]`, "note 2" doesn't
+  name it.
+- Pandoc counts inline notes when it shows numbers, so with `--place inline` the number that it shows
+  for a note may not be the one that's mentioned.
+- Mend lost mentions before you tidy the document again, since their numbers may now be other notes'.
+
+### References, notes and links that can be overlooked
 - Text that's indented under MkDocs's `!!! note` is code. A reference there keeps its old label, which
   may now be another note's, and its own note is listed as unused.
 - Front matter needs a key right below its `---`, or below comments there. Further down a file, as a
@@ -142,45 +233,26 @@ The Markdown is CommonMark with GitHub's tables.
   Unless it has a `key: |` or `key: >`, it's read as Markdown if its first key has a space, a key has a
   mark such as `(` or `/`, a line is just `]`, or it has an indented line and a blank one after every
   key. A reference that's indented in it may then be taken for code.
-- In an ordinary paragraph, what's between `<code>` or `<pre>` and its closing tag is still prose, so
-  `Type <code>^[0-9]</code>` has a note in it. Use backticks there.
-- A blank line ends a block of HTML, so what follows it is Markdown again, even inside `<div><pre>`.
-  A `<pre>` that begins its line runs on over blank lines, if it has a closing tag.
-- A note in front matter takes the whole of its last line, even a quotation mark that closes the value.
-  Write such a value with `|`.
-- Math gets no special treatment, so `$a^[i]$` has a note in it.
 - `- [^x]: text` isn't a note. It's a reference and a colon, so a list of such notes is reported as
   missing.
-- A table right below a note, with no blank line, is only text until it's indented with the note.
 - A line right below `:::` goes on with its paragraph, so a link's definition counts only after a
   blank line.
-- `[name]^[a note]` becomes `[name][^1]`, in which CommonMark no longer takes `[name]` for a link.
-  `[name][]^[a note]` is safe.
-- A mention's numbers are matched to labels. If your draft's second note is `[^smith]`, "note 2" doesn't
-  name it.
-- "Please note 3 things" is taken for a mention, unless a comment parts it: `note <!-- -->3 things`.
-- Pandoc counts inline notes when it shows numbers, so with `--place inline` the number that it shows
-  for a note may not be the one that's mentioned.
-- Mend lost mentions before you tidy the document again, since their numbers may now be other notes'.
-- Tidying a document that has no unused notes left empties the file for `--unused`, so give it another
-  name if you still want the last run's.
-- The references and links in that file may lead to notes and definitions that are in the document.
-- OUT and that file are each saved whole, but not as one. A crash or a full disk can leave the new
-  unused notes beside the old document, and two runs at once can leave one file from each.
-- A file behind a pipe can't be protected: `cat a.md | footnote-tidier - -o a.md` replaces a.md.
+
+### Limits that change no text
+- Some likely duplicates aren't listed: those with their numbers in another order, those that begin
+  "ID", and one that resembles only another duplicate.
+- The references and links in the file for `--unused` may lead to notes and definitions that are in the
+  document.
+- With `--mentions` and `--section-level`, a sound document can be refused if joining the drafts makes
+  something that looks like front matter.
 - Three unusual inputs take quadratic time: thousands of notes with no numbers that all draw on the
   same few hundred words, thousands of nested lists, and one missing label in thousands of mixtures
   of case. A range takes time and memory for each number in it, so hundreds of ranges that each name
   50,000 notes take seconds.
 
-## What's proved, checked and tested
-The program reads each file's Markdown, joins the files into one essay, writes that out, and reads
-the document back. **Reading Markdown is only tested:** what's a reference, a mention, a link or code,
-and where a note ends. The proofs and the check below take that on trust. So a reference that's
-overlooked can lead to another note, and text that's mistaken for a note can move, without a warning.
-
-**Proved,** for every input on which the program doesn't crash. Apart from the last three, these are
-about the joined essay and the choices made for it. Writing those out is checked on every run, below.
+## The guarantees in full
+These rules are **proved** for every input on which the program doesn't crash. Apart from the last three,
+they're about the joined essay and the choices made for it. Writing those out is checked on every run.
 - Each reference leads to the note with its label in its own file, or failing that to one whose label
   differs only in case or in how an accent is encoded. It's missing its note only if none fits.
 - If several notes fit, a reference gets the first one below it, or else the last. A reference in a
@@ -209,7 +281,7 @@ about the joined essay and the choices made for it. Writing those out is checked
 - Nothing is saved until a document has passed the check below, against all the sources. That the
   text which is saved is the one that passed is only tested.
 
-**Checked on every run:** writing the document isn't proved. So the finished text is read back and
+Writing the document isn't proved, so it's **checked on every run.** The finished text is read back and
 compared with the joined essay, and nothing is written unless:
 - every reference leads to the same note, or still to none, and no note is lost, added or merged;
 - the numbers run from 1, without gaps, in order of first use from the top of the document;
@@ -233,7 +305,7 @@ backslashes that the program adds: `\:` and `\(` after a reference, `]\:` before
 and `\.` and `\)` after a mention. Its test of whether a series of numbers is in order is proved. The
 rest of it is tested, on documents that are wrong in each of these ways.
 
-**Only tested:** everything else, including where notes are placed, which ones count as unused, the
+Everything else is **only tested,** including where notes are placed, which ones count as unused, the
 list of findings, that a saved document is whole after a crash, and that its unused notes are saved
 before it is.
 - Generated essays are compared with a plain model's exact document and findings. They have lists,
@@ -251,3 +323,16 @@ before it is.
 - The built program is run on 50,000 notes, with as many mentions and unused notes.
 
 The reader hasn't been compared with Pandoc's or GitHub's.
+
+## Finding your way in the code
+Start with src/tidy.stet, which does the whole job on plain text. A module's tests are in the `.tests`
+file of the same name, and `stet test` runs them all. The scripts in test/ try the built program.
+
+| Step | Modules in src/ |
+|-|-|
+| Read the options, and read and save the files | main, failures |
+| Find each line's place among Markdown's blocks | blocks and its parts, lines, containers, columns, markers, front_matter, html_blocks |
+| Find the references, links and mentions in prose | spans, links, mentions |
+| Separate each file's text from its notes, and join the files | draft, lists, labels, essay |
+| Number the notes and the mentions, and write the document | renumbering, inlining, numbering, prose, writer |
+| Check the document, and list the findings | read_back, report, duplicates |

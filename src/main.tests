@@ -634,16 +634,18 @@ test "two runs that share the unused notes' file act as if one ran after the oth
 }
 
 const readme: [u8] = embed "../README.md"
-const opening: [u8] = embed "../example/opening.md"
-const ending: [u8] = embed "../example/ending.md"
+const opening: Str = embed "../example/opening.md"
+const ending: Str = embed "../example/ending.md"
 
-test "the README's example" with scenarios {
-  with_tool(() => {
-    write_file("opening.md", opening)
-    write_file("ending.md", ending)
-    result = run_command("--place section opening.md ending.md")
-    expect result.exit_code == 1
-    (document, findings) = (indented(result.stdout, "    "), indented(result.stderr, "    "))
-    expect readme.contains("prints:\n\n{document}\nand lists:\n\n{findings}\n|")
+test "the README's example shows its input, and runs as shown" with scenarios {
+  files = [("example/opening.md", opening.bytes), ("example/ending.md", ending.bytes)]
+  arguments = "--place section example/opening.md example/ending.md"
+  scenarios.run(main, autostart: false, files: files, () => {
+    result = run_command(arguments)
+    expect result.exit_code == 1 and readme.contains("    out/footnote-tidier {arguments}\n")
+    for block in [opening, ending, result.stdout[..], result.stderr[..]] {
+      after = readme.cut_bytes(":\n\n{indented(block, "    ")}\n").1
+      expect after is some(rest) and not rest.starts_with(" ")
+    }
   })
 }
