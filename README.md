@@ -325,8 +325,9 @@ before it is.
 The reader hasn't been compared with Pandoc's or GitHub's.
 
 ## Finding your way in the code
-Start with src/tidy.stet, which does the whole job on plain text. A module's tests are in the `.tests`
-file of the same name, and `stet test` runs them all. The scripts in test/ try the built program.
+Start with src/tidy.stet, which does the whole job on plain text. The tests are in the `.tests` files
+beside the code, each named for its module or its subject, and `stet test` runs them all. The scripts in
+test/ try the built program.
 
 | Step | Modules in src/ |
 |-|-|

@@ -85,6 +85,7 @@ pub fn Nesting.would_take_in(self, margin: Str) -> Bool {
   @list_indent is some(indent) and indentation(margin) >= indent
 }
 
+// Whether it goes on in all of an earlier line's containers.
 pub fn Nesting.is_inside(self, earlier: Nesting) -> Bool {
   @marks[..@continued_depth].starts_with(earlier.marks)
 }
